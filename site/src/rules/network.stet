@@ -1,0 +1,58 @@
+// The strands that have been grown in a log, and what they cost.
+import ./lattice { Pore, Strand }
+import ./level { Growth, Level }
+
+pub type Refusal = knot | out_of_growth
+
+pub type Network {
+  pub readonly level: Level,
+  pub readonly strands: List<Strand>,
+  pub readonly growth_left: Growth,
+}
+  // Threads drawn on top of each other count as one strand.
+  claim every later in 0..@strands.size {
+    every earlier in 0..later { @strands[earlier] != @strands[later] }
+  }
+  // Each strand is paid for once, out of the log's growth.
+  claim @growth_left + @strands.sum(strand => @level.price(strand)) == @level.growth
+  claim every strand in @strands { @level.is_open(strand) }
+
+pub fn Network.new(level: Level) -> Network {
+  Network { level, strands: [], growth_left: level.growth }
+}
+
+// Returns the reason, if the strand can't be grown.
+pub fn Network.grow(edit self, strand: Strand) -> Refusal? {
+  spec is_new = not old @strands.has(strand)
+  spec is_possible = old (@level.is_open(strand) and @level.price(strand) <= @growth_left)
+  claim (result is none) == (is_possible or not is_new)
+  claim if is_new and is_possible { @strands == old @strands + [strand] } else { self == old self }
+  claim @level == old @level
+
+  if @strands.has(strand) { return none }
+  if not @level.is_open(strand) { return :knot }
+  if @level.price(strand) > @growth_left { return :out_of_growth }
+  @growth_left -= @level.price(strand)
+  @strands.push(strand)
+  none
+}
+
+// Grows each strand in turn, and leaves out any that's refused.
+pub fn Network.grow_all(edit self, strands: [Strand]) {
+  for strand in strands { _ = @grow(strand) }
+}
+
+// Takes a strand away, and gives back all that it cost.
+pub fn Network.prune(edit self, strand: Strand) {
+  claim every other: Strand {
+    @strands.has(other) == (other != strand and old @strands.has(other))
+  }
+
+  claim @level == old @level
+
+  position = @strands.find(strand) else return
+  @growth_left += @level.price(strand)
+  _ = @strands.remove(position)
+}
+
+pub fn Network.touches(self, pore: Pore) -> Bool { @strands.any(strand => strand.touches(pore)) }
