@@ -1,6 +1,4 @@
-import ./lattice { strand_between }
-
-fn strand(a: Pore, b: Pore) -> Strand { strand_between(a, b) else panic("not neighbors") }
+import ./samples { strand }
 
 test "a strand that's drawn again, either way, is neither added nor paid for" {
   var network = Network(Level("F . M", growth: 10))

@@ -1,0 +1,45 @@
+// Networks for the tests of the rules to share.
+import random
+import ./lattice { Pore, Strand, neighbors, strand_between }
+import ./level { Level, SlugCount }
+import ./network { Network }
+
+pub fn strand(a: Pore, b: Pore) -> Strand { strand_between(a, b) else panic("not neighbors") }
+
+pub fn drawn(level: Level, threads: List<List<Pore>>) -> Network {
+  var network = Network(level)
+  for thread in threads {
+    for i in 1..thread.size { network.grow_all([strand(thread[i - 1], thread[i])]) }
+  }
+
+  network
+}
+
+// Random strands in one corner of a log, close enough together to make loops, spurs and islands.
+pub fn tangle(seed: u32, slugs: SlugCount = 1) -> Network {
+  var rng = random.new(seed)
+  var network = Network(Level("M . . M\n . F M .\nM . . .\n . M . F", slugs: slugs))
+  for _ in 0..rng.below(45) {
+    from = Pore(rng.below(4) * 15 + rng.below(4))
+    to = rng.choice(neighbors(from)) else continue
+    network.grow_all([strand(from, to)])
+  }
+
+  network
+}
+
+// A slow model of glowing, which searches from the mushroom where the rules spread from the food.
+pub fn finds_food(network: Network, bites: [Strand], mushroom: Pore) -> Bool {
+  var seen = Set.of([mushroom]), waiting: List<Pore> = [mushroom]
+  while waiting.pop() is some(pore) {
+    if network.level.food.has(pore) { return true }
+    for next in neighbors(pore) {
+      way = strand(pore, next)
+      if seen.has(next) or bites.has(way) or not network.strands.has(way) { continue }
+      seen.add(next)
+      waiting.push(next)
+    }
+  }
+
+  false
+}
