@@ -1,0 +1,47 @@
+// The score combines the lights that still glow with the growth that was saved.
+import ./glow { joined_mushrooms, lights }
+import ./lattice { Strand }
+import ./level { Growth }
+import ./network { Network }
+import ./slug { choose_bites }
+
+pub const points_per_light = 100
+
+pub type Stars = Int where 0 <= it <= 3
+
+pub data Score { lights: Size, saved: Growth }
+
+pub data Attack { bites: List<Strand>, score: Score }
+
+// A dark log scores nothing, or the way to save the most would be not to play.
+pub fn Score.points(self) -> Int {
+  claim result == if @lights == 0 { 0 } else { 100 * @lights + @saved }
+
+  if @lights == 0 { 0 } else { @lights * points_per_light + @saved }
+}
+
+// It never pays to let a mushroom go dark, however much growth that saves.
+pub proof fn lights_come_first(brighter: Score, dimmer: Score) {
+  claim if brighter.lights > dimmer.lights { brighter.points() > dimmer.points() }
+}
+
+// There's a star for any light, one for as many lights as the target, and one for its points.
+pub fn Score.stars(self, target: Score) -> Stars {
+  if @lights == 0 { return 0 }
+  if @lights < target.lights { return 1 }
+  if @points() < target.points() { 2 } else { 3 }
+}
+
+pub fn attack(network: Network) -> Attack {
+  claim result.score.lights == joined_mushrooms(network, result.bites)
+  claim result.score.saved
+    == network.level.growth - network.strands.sum(strand => network.level.price(strand))
+
+  // The score counts no more lights than any bites would leave.
+  claim every other: [Strand] {
+    if other.size <= network.level.slugs { result.score.lights <= joined_mushrooms(network, other) }
+  }
+
+  bites = choose_bites(network)
+  Attack { score: Score { lights: lights(network, bites), saved: network.growth_left }, bites }
+}
