@@ -1,5 +1,6 @@
+import ./lattice { joining }
 import ./level { Level }
-import ./samples { drawn, finds_food, strand, tangle }
+import ./samples { drawn, finds_food, tangle }
 
 test "a thread that stops short lights nothing" {
   expect lights(drawn(Level("F . . M"), [[0, 1], [2, 3]]), []) == 0
@@ -8,7 +9,7 @@ test "a thread that stops short lights nothing" {
 test "food passes through a mushroom, as far as the bite" {
   network = drawn(Level("F M . M"), [[3, 2, 1, 0]])
   expect lights(network, []) == 2
-  expect lights(network, [strand(1, 2)]) == 1
+  expect lights(network, [joining(1, 2)]) == 1
 }
 
 test "threads that cross make a junction" {

@@ -48,6 +48,17 @@ pub fn strand_between(a: Pore, b: Pore) -> Strand? {
   if low < high and steps_between(low, high) == 1 { Strand { low, high } } else { none }
 }
 
+// This is for pores that are known to be neighbors.
+pub fn joining(a: Pore, b: Pore) -> Strand {
+  strand_between(a, b) else panic("a strand only joins neighbors")
+}
+
+pub fn strands_along(pores: [Pore]) -> List<Strand> {
+  var strands = List<Strand>()
+  for i in 1..pores.size { strands.push(joining(pores[i - 1], pores[i])) }
+  strands
+}
+
 pub proof fn direction_makes_no_difference(a: Pore, b: Pore) {
   claim strand_between(a, b) == strand_between(b, a)
 }

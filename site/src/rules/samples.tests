@@ -1,16 +1,12 @@
 // Networks for the tests of the rules to share.
 import random
-import ./lattice { Pore, Strand, neighbors, strand_between }
+import ./lattice { Pore, Strand, neighbors, joining, strands_along }
 import ./level { Level, SlugCount }
 import ./network { Network }
 
-pub fn strand(a: Pore, b: Pore) -> Strand { strand_between(a, b) else panic("not neighbors") }
-
 pub fn drawn(level: Level, threads: List<List<Pore>>) -> Network {
   var network = Network(level)
-  for thread in threads {
-    for i in 1..thread.size { network.grow_all([strand(thread[i - 1], thread[i])]) }
-  }
+  for thread in threads { network.grow_all(strands_along(thread)) }
 
   network
 }
@@ -22,7 +18,7 @@ pub fn tangle(seed: u32, slugs: SlugCount = 1) -> Network {
   for _ in 0..rng.below(45) {
     from = Pore(rng.below(4) * 15 + rng.below(4))
     to = rng.choice(neighbors(from)) else continue
-    network.grow_all([strand(from, to)])
+    network.grow_all([joining(from, to)])
   }
 
   network
@@ -34,7 +30,7 @@ pub fn finds_food(network: Network, bites: [Strand], mushroom: Pore) -> Bool {
   while waiting.pop() is some(pore) {
     if network.level.food.has(pore) { return true }
     for next in neighbors(pore) {
-      way = strand(pore, next)
+      way = joining(pore, next)
       if seen.has(next) or bites.has(way) or not network.strands.has(way) { continue }
       seen.add(next)
       waiting.push(next)

@@ -1,12 +1,13 @@
+import ./lattice { joining }
 import ./level { Level, SlugCount }
-import ./samples { drawn, finds_food, strand, tangle }
+import ./samples { drawn, finds_food, tangle }
 
 expect choose_bites(Network(Level("F M"))) == []
-expect choose_bites(drawn(Level("F M", slugs: 2), [[0, 1]])) == [strand(0, 1)]
+expect choose_bites(drawn(Level("F M", slugs: 2), [[0, 1]])) == [joining(0, 1)]
 
 test "the slug bites the branch with more mushrooms on it" {
   network = drawn(Level("M F M M"), [[0, 1, 2, 3]])
-  expect choose_bites(network) == [strand(1, 2)]
+  expect choose_bites(network) == [joining(1, 2)]
 }
 
 test "going over a thread again doesn't protect it" {
@@ -18,8 +19,8 @@ test "going over a thread again doesn't protect it" {
 test "one slug takes the spur, but two join forces against the loop" {
   map = "M F M\n . M"
   threads: List<List<Pore>> = [[0, 1], [1, 2, 16, 1]]
-  expect choose_bites(drawn(Level(map), threads)) == [strand(0, 1)]
-  expect choose_bites(drawn(Level(map, slugs: 2), threads)) == [strand(1, 2), strand(1, 16)]
+  expect choose_bites(drawn(Level(map), threads)) == [joining(0, 1)]
+  expect choose_bites(drawn(Level(map, slugs: 2), threads)) == [joining(1, 2), joining(1, 16)]
 }
 
 test "a slow search finds no worse bites" (seed: u32, slugs: SlugCount) {

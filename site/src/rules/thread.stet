@@ -1,7 +1,7 @@
 // A thread that's being drawn. It follows the pointer from pore to pore, and only becomes part of
 // the network when it's let go.
 import ./lattice {
-  Pore, Strand, half_steps_along, neighbors, row_of, steps_between, strand_between,
+  Pore, Strand, half_steps_along, neighbors, row_of, steps_between, joining, strands_along,
 }
 import ./network { Network, Refusal }
 
@@ -12,9 +12,7 @@ pub fn Thread.new(start: Pore) -> Thread { Thread { pores: [start] } }
 
 pub fn Thread.tip(self) -> Pore { @pores[@pores.size - 1] }
 
-pub fn Thread.strands(self) -> List<Strand> {
-  List.filled_by(@pores.size - 1, i => joining(@pores[i], @pores[i + 1]))
-}
+pub fn Thread.strands(self) -> List<Strand> { strands_along(@pores) }
 
 pub fn Thread.added_to(self, take network: Network) -> Network {
   network.grow_all(@strands())
@@ -52,10 +50,6 @@ fn Thread.step_to(edit self, pore: Pore, network: Network) -> Refusal? {
   next.pores.push(pore)
   self = next
   none
-}
-
-fn joining(a: Pore, b: Pore) -> Strand {
-  strand_between(a, b) else panic("a thread only steps between neighbors")
 }
 
 // The pores after `from` on a shortest way to `to`, which keeps close to the line between them.

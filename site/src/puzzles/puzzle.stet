@@ -1,0 +1,25 @@
+// A puzzle is a level, with the elder's network and its score to measure the player's against.
+import ../rules/lattice { strands_along }
+import ../rules/level { Level }
+import ../rules/network { Network }
+import ../rules/score { Score, attack }
+import ./one_slug
+import ./remembered
+import ./two_slugs
+
+pub const handmade = one_slug.levels + two_slugs.levels
+
+pub type LogNumber = Int where it >= 1
+
+pub data Puzzle { number: LogNumber, level: Level, elder: Network, target: Score }
+
+pub fn Puzzle.new(number: LogNumber) -> Puzzle {
+  elder = remembered_network(number)
+  Puzzle { number, level: elder.level, target: attack(elder).score, elder }
+}
+
+fn remembered_network(number: LogNumber) -> Network {
+  var network = Network(handmade[number - 1])
+  for pores in remembered.threads_by_log[number - 1] { network.grow_all(strands_along(pores)) }
+  network
+}
