@@ -38,13 +38,39 @@ h1, h2 { font-family: var(--font-heading) }
 .masthead h2 { margin: 0; font-size: 1.5rem; font-weight: 400 }
 
 .message { min-height: 1.5rem; margin: 0.125rem 0; text-align: center; color: var(--faint) }
+.message.refused { color: var(--slug) }
 
 /* The board's proportions are `length` and `girth` in src/picture/layout.stet. */
 
 .stage { container-type: size; display: grid; place-items: center }
 .board { position: relative; width: min(100cqw, 100cqh * 18 / 10.2); aspect-ratio: 18 / 10.2 }
 .board canvas { position: absolute; inset: 0; width: 100%; height: 100% }
+#log { touch-action: none; user-select: none; cursor: crosshair; border-radius: 1rem }
 
 @container (orientation: portrait) {
   .board { width: min(100cqw, 100cqh * 10.2 / 18); aspect-ratio: 10.2 / 18 }
 }
+
+/* The panel below the log */
+
+.panel {
+  display: flex;
+  align-items: center;
+  justify-content: space-between;
+  gap: 0.5rem 1.5rem;
+  width: min(100%, 68rem);
+  min-height: 5.25rem;
+  margin-inline: auto;
+  padding: 0.625rem 1.25rem;
+  border: 1px solid var(--edge);
+  border-radius: 1rem;
+  background: var(--panel);
+}
+
+.figures { display: flex; gap: 1.5rem; margin: 0; white-space: nowrap }
+.figures dt { font-size: 0.7rem; letter-spacing: 0.08em; text-transform: uppercase; color: var(--faint) }
+.figures dd { margin: 0; color: var(--faint); font-variant-numeric: tabular-nums }
+.figures b { font: 600 1.6rem/1.2 var(--font-heading); color: var(--ink) }
+.figures .growth { width: 7rem }
+.gauge { display: block; height: 4px; border-radius: 2px; background: var(--edge) }
+.gauge span { display: block; height: 100%; border-radius: inherit; background: var(--foxfire); box-shadow: 0 0 0.5rem var(--foxfire) }

@@ -1,15 +1,33 @@
 // The log on the screen. The wood is on one canvas, and all that moves is on another above it.
 import browser
 import ./game
-import ./picture/landmarks { paint_food, paint_mushroom }
+import ./hand
+import ./picture/light { Light }
+import ./picture/scene { Scene, paint_scene }
 import ./picture/surface { begin_picture, pixel_size }
 import ./picture/wood { paint_log }
+
+live scene = Scene {
+  network: hand.draft,
+  cursor: hand.cursor,
+  is_refused: hand.refusal is not none,
+}
 
 pub view Board() {
   <div class="stage">
     <div class="board">
       <canvas aria-hidden="true" on.mount={await keep_log_painted(element)}></canvas>
-      <canvas id="log" role="img" aria-label="The log" on.mount={await animate(element)}></canvas>
+      <canvas
+        id="log"
+        role="img"
+        aria-label="The log"
+        on.mount={await animate(element)}
+        on.pointerdown={hand.press(event)}
+        on.pointermove={hand.move(event)}
+        on.pointerup={hand.lift(event)}
+        on.pointerleave={hand.leave()}
+        on.pointercancel={hand.cancel()}
+      ></canvas>
     </div>
   </div>
 }
@@ -25,10 +43,11 @@ fn keep_log_painted(canvas: HTMLCanvasElement) {
 
 fn animate(canvas: HTMLCanvasElement) {
   pen = canvas.get_context("2d") else return
+  var light = Light(), last_frame = 0.0
   loop {
-    seconds = (await Window.next_frame()) / 1000.0
-    layout = begin_picture(pen)
-    for patch in game.puzzle.level.food { paint_food(pen, layout.spot(patch), seconds) }
-    for pore in game.puzzle.level.mushrooms { paint_mushroom(pen, layout.spot(pore), 0.0, seconds) }
+    now = (await Window.next_frame()) / 1000.0
+    light.advance(@scene.network, [], now - last_frame)
+    last_frame = now
+    paint_scene(pen, begin_picture(pen), @scene, light, now)
   }
 }

@@ -1,0 +1,54 @@
+import test_tabs { wait }
+import ./player {
+  drag_through, figures, hold_through, log, open_game, painted_alight, pixel_of, point_at,
+  upper_half,
+}
+
+with test_tabs
+
+test "a thread lights the mushrooms on it, and costs less in soft wood" {
+  tab = open_game()
+  expect figures(tab) == ["30 of 30", "0 of 3"]
+  drag_through(tab, upper_half)
+  expect figures(tab) == ["22 of 30", "2 of 3"]
+  drag_through(tab, [97, 82, 67])
+  expect figures(tab) == ["18 of 30", "2 of 3"]
+  wait(2s)
+  expect painted_alight(tab, [38, 70, 97]) == [38, 70]
+}
+
+test "drawing back over a thread costs nothing" {
+  tab = open_game()
+  drag_through(tab, upper_half)
+  drag_through(tab, upper_half.reversed())
+  expect figures(tab) == ["22 of 30", "2 of 3"]
+}
+
+test "a thread stops where the growth runs out, and the page says why" {
+  tab = open_game()
+  drag_through(tab, [0, 14, 74])
+  expect figures(tab) == ["0 of 30", "0 of 3"]
+  expect tab.is_visible("There isn't enough growth left. Prune a thread to get some back.")
+}
+
+test "the figures follow a thread as it's drawn and wound back" {
+  tab = open_game()
+  hold_through(tab, [64, 70])
+  expect figures(tab) == ["18 of 30", "1 of 3"]
+  point_at(tab, 66)
+  tab.pointer_up()
+  expect figures(tab) == ["26 of 30", "0 of 3"]
+}
+
+test "on a phone, a second finger is ignored and a canceled touch grows nothing" {
+  tab = open_game(width: 390, height: 800)
+  (food, mushroom, corner) = (pixel_of(tab, 64), pixel_of(tab, 70), pixel_of(tab, 0))
+  tab.finger_down(log, food.x, food.y)
+  tab.finger_down(log, corner.x, corner.y, finger: 2)
+  tab.finger_move(log, corner.x + 40.0, corner.y, finger: 2)
+  tab.finger_up(finger: 2)
+  tab.finger_move(log, mushroom.x, mushroom.y)
+  expect figures(tab) == ["18 of 30", "1 of 3"]
+  tab.cancel_touch()
+  expect figures(tab) == ["30 of 30", "0 of 3"]
+}

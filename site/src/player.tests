@@ -1,0 +1,66 @@
+// Steps and questions that the page tests share.
+import test_tabs { BrowserTab, TestColor, css, open_blank_tab }
+import ./picture/layout { Layout, Point }
+import ./rules/lattice { Pore }
+
+pub const log = css("#log")
+
+// In the first log the food is at 64, and the mushrooms are at 38, 70 and 97. Each of these halves
+// of its ring of soft wood costs 8.
+pub const upper_half: List<Pore> = [64, 35, 39, 70]
+pub const lower_half: List<Pore> = [70, 99, 95, 64]
+
+pub fn open_game(width: Int = 1000, height: Int = 700) -> BrowserTab {
+  tab = open_blank_tab()
+  tab.resize(width, height)
+  tab.set_frame_rate(10)
+  tab.visit("/")
+  tab
+}
+
+pub fn layout_of(tab: BrowserTab) -> Layout {
+  box = tab.bounding_box(log)
+  Layout(box.width, box.height)
+}
+
+pub fn pixel_at(tab: BrowserTab, point: Point) -> Point {
+  point * (tab.bounding_box(log).width / layout_of(tab).width())
+}
+
+pub fn pixel_of(tab: BrowserTab, pore: Pore) -> Point { pixel_at(tab, layout_of(tab).spot(pore)) }
+
+pub fn point_at(tab: BrowserTab, pore: Pore) {
+  pixel = pixel_of(tab, pore)
+  tab.point_at(log, pixel.x, pixel.y)
+}
+
+// Drags through the pores, and keeps the button down.
+pub fn hold_through(tab: BrowserTab, pores: [Pore]) {
+  point_at(tab, pores[0])
+  tab.pointer_down()
+  for pore in pores[1..] { point_at(tab, pore) }
+}
+
+pub fn drag_through(tab: BrowserTab, pores: [Pore]) {
+  hold_through(tab, pores)
+  tab.pointer_up()
+}
+
+// The growth that's left, and how many mushrooms glow.
+pub fn figures(tab: BrowserTab) -> List<Text> { tab.texts(css("#growth, #glowing")) }
+
+pub fn color_at(tab: BrowserTab, point: Point) -> TestColor {
+  pixel = pixel_at(tab, point)
+  tab.color_at(log, pixel.x, pixel.y)
+}
+
+// Reads from the canvas which of these mushrooms have a green cap.
+pub fn painted_alight(tab: BrowserTab, mushrooms: [Pore]) -> List<Pore> {
+  var alight = List<Pore>()
+  for mushroom in mushrooms {
+    cap = color_at(tab, layout_of(tab).spot(mushroom) - Point(0.0, 0.33))
+    if cap.g > 220 and cap.r < 160 { alight.push(mushroom) }
+  }
+
+  alight
+}
