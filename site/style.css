@@ -74,3 +74,29 @@ h1, h2 { font-family: var(--font-heading) }
 .figures .growth { width: 7rem }
 .gauge { display: block; height: 4px; border-radius: 2px; background: var(--edge) }
 .gauge span { display: block; height: 100%; border-radius: inherit; background: var(--foxfire); box-shadow: 0 0 0.5rem var(--foxfire) }
+
+.buttons { display: flex; align-items: center; gap: 0.375rem }
+.release { min-height: 2.75rem; border: 0; font-weight: 600; color: #2a1204; background: var(--slug) }
+.release:hover:enabled { background: #ffb184 }
+.suspense { margin: 0; font: italic 1.2rem var(--font-heading); color: var(--slug) }
+
+.total { display: flex; align-items: center; gap: 0.75rem; font-size: 1.35rem }
+.total b { font: 600 2.6rem/1 var(--font-heading); color: var(--foxfire); text-shadow: 0 0 1rem #5dffb466 }
+.reckoning { flex: 1 }
+.reckoning p { margin: 0 }
+#comparison { font-size: 0.9rem; color: var(--faint) }
+
+.stars, .stars span { display: inline-flex; color: #587064 }
+.stars .earned { color: var(--amber) }
+.stars .earned svg { fill: currentColor }
+
+@media (prefers-reduced-motion: no-preference) {
+  .verdict .earned { animation: pop 0.4s backwards }
+  .verdict .earned:nth-child(2) { animation-delay: 0.15s }
+  .verdict .earned:nth-child(3) { animation-delay: 0.3s }
+}
+
+@keyframes pop {
+  from { scale: 0 }
+  60% { scale: 1.4 }
+}

@@ -1,18 +1,26 @@
 // Foxfire and the Slug: grow a fungus that stays alight after the worst possible bite.
 import ./board { Board }
+import ./commands
 import ./game
 import ./hand
+import ./verdict { Suspense, Verdict }
 import ./words
 import ./workbench { Workbench }
 
 view Page() {
-  <main class="game dark">
+  <main class="game dark" on.keydown={commands.press_key(event)}>
     <header class="masthead">
       <h1>"Foxfire " <span>"and the Slug"</span></h1>
       <h2>{game.puzzle.level.name}</h2>
     </header>
     <p class="message" class.refused={hand.refusal is not none} role="status">{words.guidance}</p>
     <Board/>
-    <Workbench/>
+    if game.verdict is some(attack) {
+      <Verdict score={attack.score}/>
+    } else if game.is_hunting {
+      <Suspense/>
+    } else {
+      <Workbench/>
+    }
   </main>
 }

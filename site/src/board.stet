@@ -9,6 +9,7 @@ import ./picture/wood { paint_log }
 
 live scene = Scene {
   network: hand.draft,
+  hunt: game.hunt,
   cursor: hand.cursor,
   is_refused: hand.refusal is not none,
 }
@@ -46,8 +47,14 @@ fn animate(canvas: HTMLCanvasElement) {
   var light = Light(), last_frame = 0.0
   loop {
     now = (await Window.next_frame()) / 1000.0
-    light.advance(@scene.network, [], now - last_frame)
+    light.advance(@scene.network, @scene.bites(), now - last_frame)
     last_frame = now
-    paint_scene(pen, begin_picture(pen), @scene, light, now)
+    paint_scene(
+      pen,
+      begin_picture(pen),
+      @scene,
+      light,
+      if game.prefers_stillness() { 0.0 } else { now },
+    )
   }
 }

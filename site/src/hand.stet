@@ -24,7 +24,8 @@ pub live draft = match @gesture {
 }
 
 pub fn press(event: PointerEvent) {
-  if @held_pointer is not none or event.button != 0 { return }
+  if @held_pointer is not none or event.button != 0 or game.is_hunting { return }
+  game.keep_growing()
   @held_pointer = event.id
   pore = pore_under(event)
   @gesture = :drawing(Thread(pore))

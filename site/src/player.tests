@@ -46,6 +46,11 @@ pub fn drag_through(tab: BrowserTab, pores: [Pore]) {
   tab.pointer_up()
 }
 
+pub fn release_and_skip(tab: BrowserTab) {
+  tab.press("s")
+  tab.click("Skip")
+}
+
 // The growth that's left, and how many mushrooms glow.
 pub fn figures(tab: BrowserTab) -> List<Text> { tab.texts(css("#growth, #glowing")) }
 

@@ -1,11 +1,19 @@
 // The sentences that the page says about the game.
 import ./game
 import ./hand
+import ./rules/glow { lights }
 import ./rules/network { Refusal }
+import ./rules/score { Score }
 
+pub live slugs = if game.puzzle.level.slugs == 1 { "slug" } else { "slugs" }
 pub live guidance = guidance_now()
 
 fn guidance_now() -> Text {
+  if game.is_hunting {
+    return "The {@slugs} {if game.puzzle.level.slugs == 1 { "is" } else { "are" }} studying your network."
+  }
+
+  if game.verdict is some(attack) { return damage_report(attack.score.lights) }
   if hand.refusal is some(refusal) { return explain(refusal) }
   if game.puzzle.number == 1 and game.network.strands.is_empty() {
     return "Drag from the acorn to each mushroom. A mushroom glows once it's fed."
@@ -17,4 +25,26 @@ fn guidance_now() -> Text {
 table explain(refusal: Refusal) -> Str {
   :knot          => "Nothing grows through a knot. Go round it."
   :out_of_growth => "There isn't enough growth left. Prune a thread to get some back."
+}
+
+fn damage_report(left: Int) -> Text {
+  before = lights(game.network, [])
+  glowing = "{left} of {game.puzzle.level.mushrooms.size} glowing"
+  if before == 0 {
+    return "No mushroom was joined to food, so there was no light to put out."
+  }
+
+  if left == before {
+    return "Foiled! The {@slugs} couldn't put out a single light, which leaves {glowing}."
+  }
+
+  "Chomp! The {@slugs} put out {(before - left).with_noun("light", "lights")}, which leaves {glowing}."
+}
+
+pub fn compare(score: Score, elder: Score) -> Text {
+  lead = score.points() - elder.points()
+  if lead > 0 { return "You've beaten the elder fungus by {lead}!" }
+  if lead == 0 { return "You've matched the elder fungus." }
+  if score.lights == elder.lights { return "The elder fungus did it with {-lead} less growth." }
+  "The elder fungus kept {elder.lights.with_noun("light", "lights")} here."
 }

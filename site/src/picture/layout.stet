@@ -40,6 +40,11 @@ pub fn Layout.place(self, point: Point) -> Point {
   if self == :upright { Point(point.y, point.x) } else { point }
 }
 
+pub fn Layout.shows(self, point: Point) -> Bool {
+  corner = @place(Point(length, girth))
+  0.0 <= point.x <= corner.x and 0.0 <= point.y <= corner.y
+}
+
 pub fn Layout.spot(self, pore: Pore) -> Point { @place(spots[pore]) }
 
 pub fn Layout.middle(self, strand: Strand) -> Point {

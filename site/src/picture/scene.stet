@@ -1,23 +1,32 @@
 // Puts together all that's painted over the wood in one frame.
-import ../rules/lattice { Pore }
+import ../hunt { Hunt }
+import ../rules/lattice { Pore, Strand }
 import ../rules/network { Network }
 import ./brush { Pen, ring }
 import ./landmarks { paint_food, paint_mushroom }
 import ./layout { Layout }
 import ./light { Light }
-import ./strands { paint_strands }
+import ./slugs { paint_hunt }
+import ./strands { paint_strands, paint_stumps }
 
-pub data Scene { network: Network, cursor: Pore?, is_refused: Bool }
+pub data Scene { network: Network, hunt: Hunt?, cursor: Pore?, is_refused: Bool }
+
+pub fn Scene.bites(self) -> List<Strand> { @hunt?.bites_so_far() else [] }
 
 pub fn paint_scene(pen: Pen, layout: Layout, scene: Scene, light: Light, seconds: F64) {
   level = scene.network.level
-  paint_strands(pen, layout, scene.network.strands, light, seconds)
+  bites = scene.bites()
+  unbroken = scene.network.strands.filter(strand => not bites.has(strand))
+  paint_strands(pen, layout, unbroken, light, seconds)
+  for bite in bites { paint_stumps(pen, layout, bite, light) }
   for patch in level.food { paint_food(pen, layout.spot(patch), seconds) }
   for pore in level.mushrooms {
     paint_mushroom(pen, layout.spot(pore), light.glow[pore], seconds)
   }
 
-  if scene.cursor is some(pore) {
+  if scene.hunt is some(hunt) {
+    paint_hunt(pen, layout, scene.network, hunt, seconds)
+  } else if scene.cursor is some(pore) {
     radius = if level.is_landmark(pore) { 0.6 } else { 0.24 }
     ring(
       pen,

@@ -21,6 +21,12 @@ pub fn paint_strands(pen: Pen, layout: Layout, strands: [Strand], light: Light, 
   paint_junctions(pen, layout, strands, light)
 }
 
+pub fn paint_stumps(pen: Pen, layout: Layout, bitten: Strand, light: Light) {
+  points = curve(layout, bitten)
+  line(pen, points[..3], 0.065, thread_color(light.glow[bitten.low]))
+  line(pen, points[points.size - 3..], 0.065, thread_color(light.glow[bitten.high]))
+}
+
 fn glow_of(strand: Strand, light: Light) -> F64 {
   min(light.glow[strand.low], light.glow[strand.high])
 }

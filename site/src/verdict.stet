@@ -1,0 +1,45 @@
+// The panel below the log, while the slugs are out and once they've bitten.
+import icons { Icon }
+import ./commands
+import ./game
+import ./rules/score { Score, Stars, points_per_light }
+import ./words
+
+pub view Suspense() {
+  <section class="panel" aria-label="The hunt">
+    <button autofocus on.click={commands.run(:skip)}>"Skip"</button>
+    <p class="suspense">"Hold your breath…"</p>
+  </section>
+}
+
+pub view Verdict(score: Score) {
+  target = game.puzzle.target
+
+  <section class="panel verdict" aria-label="Result">
+    <div class="total">
+      <b id="points">{score.points()}</b>
+      <StarRow stars={score.stars(target)}/>
+    </div>
+    <div class="reckoning">
+      <p id="sum">
+        if score.lights == 0 {
+          "A dark log scores nothing."
+        } else {
+          "{score.lights.with_noun("light", "lights")} × {points_per_light} + {score.saved} growth saved"
+        }
+      </p>
+      <p id="comparison">{words.compare(score, target)}</p>
+    </div>
+    <div class="buttons">
+      <button autofocus on.click={commands.run(:keep_growing)}>"Keep growing"</button>
+    </div>
+  </section>
+}
+
+pub view StarRow(stars: Stars) {
+  <span class="stars" role="img" aria-label="{stars} of 3 stars">
+    for star in 1..=3 {
+      <span class.earned={star <= stars}><Icon name={icons.star}/></span>
+    }
+  </span>
+}
