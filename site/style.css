@@ -46,6 +46,7 @@ h1, h2 { font-family: var(--font-heading) }
 .board { position: relative; width: min(100cqw, 100cqh * 18 / 10.2); aspect-ratio: 18 / 10.2 }
 .board canvas { position: absolute; inset: 0; width: 100%; height: 100% }
 #log { touch-action: none; user-select: none; cursor: crosshair; border-radius: 1rem }
+#log.pruning { cursor: cell }
 
 @container (orientation: portrait) {
   .board { width: min(100cqw, 100cqh * 10.2 / 18); aspect-ratio: 10.2 / 18 }

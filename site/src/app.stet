@@ -1,4 +1,5 @@
 // Foxfire and the Slug: grow a fungus that stays alight after the worst possible bite.
+import widgets/tooltips { Tooltips }
 import ./board { Board }
 import ./commands
 import ./game
@@ -22,5 +23,6 @@ view Page() {
     } else {
       <Workbench/>
     }
+    <Tooltips/>
   </main>
 }

@@ -11,7 +11,7 @@ live scene = Scene {
   network: hand.draft,
   hunt: game.hunt,
   cursor: hand.cursor,
-  is_refused: hand.refusal is not none,
+  is_cursor_red: hand.refusal is not none or hand.tool == :prune,
 }
 
 pub view Board() {
@@ -20,6 +20,7 @@ pub view Board() {
       <canvas aria-hidden="true" on.mount={await keep_log_painted(element)}></canvas>
       <canvas
         id="log"
+        class.pruning={hand.tool == :prune}
         role="img"
         aria-label="The log"
         on.mount={await animate(element)}
@@ -27,6 +28,7 @@ pub view Board() {
         on.pointermove={hand.move(event)}
         on.pointerup={hand.lift(event)}
         on.pointerleave={hand.leave()}
+        on.contextmenu={event.prevent_default()}
         on.pointercancel={hand.cancel()}
       ></canvas>
     </div>

@@ -4,6 +4,11 @@ import ./game
 import ./hand
 
 pub table Command | label: Str         | keys: shortcuts.Keys {
+  grow            | "Grow"             | "g"
+  prune           | "Prune"            | "p"
+  undo            | "Undo"             | "mod+z"
+  redo            | "Redo"             | "mod+shift+z"
+  clear           | "Clear the log"    | ""
   release         | "Release the slug" | "s"
   skip            | "Skip"             | ""
   keep_growing    | "Keep growing"     | ""
@@ -18,10 +23,12 @@ pub const with_keys = Command.all
 
 pub fn is_allowed(command: Command) -> Bool {
   match command {
-    :release => game.is_growing and not game.network.strands.is_empty()
+    :undo => game.is_growing and game.history.can_undo()
+    :redo => game.is_growing and game.history.can_redo()
+    :clear | :release => game.is_growing and not game.network.strands.is_empty()
     :skip => game.is_hunting
     :keep_growing => not game.is_growing
-    :cancel => game.is_growing
+    :grow | :prune | :cancel => game.is_growing
   }
 }
 
@@ -29,6 +36,14 @@ pub fn run(command: Command) {
   if not is_allowed(command) { return }
   hand.cancel()
   match command {
+    :grow => hand.pick_up(:grow)
+    :prune => hand.pick_up(:prune)
+    :undo => game.undo_change()
+    :redo => game.redo_change()
+    :clear => {
+      game.clear()
+      hand.pick_up(:grow)
+    }
     :release => game.release_slugs()
     :skip => game.skip_hunt()
     :keep_growing => game.keep_growing()

@@ -1,4 +1,5 @@
 // The game in progress.
+import extra/undo { History }
 import ./hunt { Act, Hunt }
 import ./puzzles/puzzle { Puzzle }
 import ./rules/network { Network }
@@ -6,6 +7,7 @@ import ./rules/score { attack }
 
 pub var puzzle = Puzzle(1)
 pub var network = Network(@puzzle.level)
+pub var history = History<Network>.new(max_steps: 200)
 
 // This is none while the player is growing. The slugs never change the network itself.
 pub var hunt: Hunt? = none
@@ -14,7 +16,17 @@ pub live is_growing = @hunt is none
 pub live is_hunting = @hunt is some(hunt) and not hunt.has_reached(:finished)
 pub live verdict = if @is_hunting { none } else { @hunt?.attack }
 
-pub fn change_network(changed: Network) { @network = changed }
+pub fn change_network(changed: Network) {
+  if changed == @network { return }
+  @history.record(@network)
+  @network = changed
+}
+
+pub fn undo_change() { @history.undo(edit @network) }
+
+pub fn redo_change() { @history.redo(edit @network) }
+
+pub fn clear() { change_network(Network(@puzzle.level)) }
 
 pub fn release_slugs() {
   @hunt = Hunt { attack: attack(@network) }

@@ -1,7 +1,7 @@
 import test_tabs { wait }
 import ./player {
-  drag_through, figures, hold_through, log, open_game, painted_alight, pixel_of, point_at,
-  upper_half,
+  drag_through, figures, hold_through, log, lower_half, open_game, painted_alight, pixel_of,
+  point_at, upper_half,
 }
 
 with test_tabs
@@ -50,5 +50,50 @@ test "on a phone, a second finger is ignored and a canceled touch grows nothing"
   tab.finger_move(log, mushroom.x, mushroom.y)
   expect figures(tab) == ["18 of 30", "1 of 3"]
   tab.cancel_touch()
+  expect figures(tab) == ["30 of 30", "0 of 3"]
+}
+
+test "a swipe of the shears cuts what it crosses, and gives the growth back" {
+  tab = open_game()
+  drag_through(tab, upper_half + lower_half)
+  tab.click("Prune")
+  drag_through(tab, [21, 111])
+  expect figures(tab) == ["16 of 30", "0 of 3"]
+}
+
+test "pruning along a thread leaves its branches" {
+  tab = open_game()
+  drag_through(tab, [64, 70])
+  drag_through(tab, [67, 38])
+  tab.press("p")
+  drag_through(tab, [64, 70])
+  expect figures(tab) == ["26 of 30", "0 of 3"]
+}
+
+test "Undo takes back a whole thread or a clearing, and passes over a gesture that did nothing" {
+  tab = open_game()
+  expect tab.is_disabled("Undo") and tab.is_disabled("Redo")
+  drag_through(tab, upper_half)
+  drag_through(tab, lower_half)
+  drag_through(tab, lower_half)
+  tab.click("Clear the log")
+  expect figures(tab) == ["30 of 30", "0 of 3"]
+  tab.click("Undo")
+  tab.click("Undo")
+  expect figures(tab) == ["22 of 30", "2 of 3"]
+  tab.click("Redo")
+  expect figures(tab) == ["14 of 30", "3 of 3"]
+}
+
+test "Escape or Undo in the middle of a drag drops the thread" {
+  tab = open_game()
+  drag_through(tab, upper_half)
+  hold_through(tab, lower_half)
+  tab.press("escape")
+  tab.pointer_up()
+  expect figures(tab) == ["22 of 30", "2 of 3"]
+  hold_through(tab, lower_half)
+  tab.press("ctrl+z")
+  tab.pointer_up()
   expect figures(tab) == ["30 of 30", "0 of 3"]
 }

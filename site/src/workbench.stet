@@ -1,5 +1,6 @@
 // The figures and tools below the log, while the player is growing.
 import icons { Icon }
+import ./buttons { IconButton }
 import ./commands
 import ./game
 import ./hand
@@ -9,6 +10,7 @@ import ./words
 pub view Workbench() {
   <section class="panel" aria-label="Tools">
     <Figures/>
+    <Tools/>
     <button
       class="release"
       disabled={not commands.is_allowed(:release)}
@@ -41,4 +43,20 @@ view Figures() {
       <dd id="target"><b>{game.puzzle.target.points()}</b></dd>
     </div>
   </dl>
+}
+
+view Tools() {
+  <div class="buttons tools">
+    <div class="segmented" role="group" aria-label="Tool">
+      <button aria-pressed={hand.tool == :grow} on.click={commands.run(:grow)}>
+        <Icon name={icons.sprout}/>"Grow"
+      </button>
+      <button aria-pressed={hand.tool == :prune} on.click={commands.run(:prune)}>
+        <Icon name={icons.scissors}/>"Prune"
+      </button>
+    </div>
+    <IconButton command={:undo}><Icon name={icons.undo_2}/></IconButton>
+    <IconButton command={:redo}><Icon name={icons.redo_2}/></IconButton>
+    <IconButton command={:clear}><Icon name={icons.trash_2}/></IconButton>
+  </div>
 }

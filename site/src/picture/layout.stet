@@ -20,6 +20,14 @@ pub fn Point.distance_to(self, other: Point) -> F64 { (@x - other.x).hypot(@y - 
 
 pub fn Point.toward(self, other: Point, share: F64) -> Point { self + (other - self) * share }
 
+// The line stops at its two ends.
+pub fn Point.distance_to_line(self, from: Point, to: Point) -> F64 {
+  (line, offset) = (to - from, self - from)
+  span = line.x * line.x + line.y * line.y
+  share = if span == 0.0 { 0.0 } else { (line.x * offset.x + line.y * offset.y) / span }
+  @distance_to(from.toward(to, share.clamp(0.0, 1.0)))
+}
+
 pub fn Point.quarter_turned(self) -> Point { Point(-@y, @x) }
 
 pub fn heading(angle: F64) -> Point { Point(angle.cos(), angle.sin()) }

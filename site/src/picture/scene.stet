@@ -9,7 +9,7 @@ import ./light { Light }
 import ./slugs { paint_hunt }
 import ./strands { paint_strands, paint_stumps }
 
-pub data Scene { network: Network, hunt: Hunt?, cursor: Pore?, is_refused: Bool }
+pub data Scene { network: Network, hunt: Hunt?, cursor: Pore?, is_cursor_red: Bool }
 
 pub fn Scene.bites(self) -> List<Strand> { @hunt?.bites_so_far() else [] }
 
@@ -33,7 +33,7 @@ pub fn paint_scene(pen: Pen, layout: Layout, scene: Scene, light: Light, seconds
       layout.spot(pore),
       radius,
       0.035,
-      if scene.is_refused { "#ff7a5c" } else { "#e6efe4cc" },
+      if scene.is_cursor_red { "#ff7a5c" } else { "#e6efe4cc" },
     )
   }
 }
