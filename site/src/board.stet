@@ -1,7 +1,9 @@
 // The log on the screen. The wood is on one canvas, and all that moves is on another above it.
 import browser
+import page
 import ./game
 import ./hand
+import ./picture/layout { Layout }
 import ./picture/light { Light }
 import ./picture/scene { Scene, paint_scene }
 import ./picture/surface { begin_picture, pixel_size }
@@ -10,6 +12,7 @@ import ./picture/wood { paint_log }
 live scene = Scene {
   network: hand.draft,
   hunt: game.hunt,
+  pin: hand.pin,
   cursor: hand.cursor,
   is_cursor_red: hand.refusal is not none or hand.tool == :prune,
 }
@@ -21,9 +24,12 @@ pub view Board() {
       <canvas
         id="log"
         class.pruning={hand.tool == :prune}
-        role="img"
-        aria-label="The log"
+        role="application"
+        tabindex="0"
+        aria-label="The log. Move with the arrow keys, and press Space at each end of a thread."
         on.mount={await animate(element)}
+        on.focus={hand.show_cursor()}
+        on.keydown={hand.press_key(event, current_layout())}
         on.pointerdown={hand.press(event)}
         on.pointermove={hand.move(event)}
         on.pointerup={hand.lift(event)}
@@ -33,6 +39,11 @@ pub view Board() {
       ></canvas>
     </div>
   </div>
+}
+
+fn current_layout() -> Layout {
+  box = page.rect("#log") else return :lying
+  Layout(box.width, box.height)
 }
 
 fn keep_log_painted(canvas: HTMLCanvasElement) {

@@ -2,6 +2,7 @@
 import extra/undo { History }
 import ./hunt { Act, Hunt }
 import ./puzzles/puzzle { Puzzle }
+import ./rules/lattice { Pore }
 import ./rules/network { Network }
 import ./rules/score { attack }
 
@@ -20,6 +21,15 @@ pub fn change_network(changed: Network) {
   if changed == @network { return }
   @history.record(@network)
   @network = changed
+}
+
+pub fn prune_around(pore: Pore) {
+  var pruned = copy @network
+  for strand in @network.strands {
+    if strand.touches(pore) { pruned.prune(strand) }
+  }
+
+  change_network(pruned)
 }
 
 pub fn undo_change() { @history.undo(edit @network) }

@@ -2,7 +2,7 @@
 // that's interrupted leaves nothing behind.
 import ./game
 import ./picture/layout { Layout, Point }
-import ./rules/lattice { Pore }
+import ./rules/lattice { Pore, column_of, pore_at, row_of }
 import ./rules/network { Network, Refusal }
 import ./rules/thread { Thread }
 
@@ -15,10 +15,17 @@ const shears_reach = 0.4
 
 pub type Tool = grow | prune
 
-type Gesture = resting | drawing(Thread) | pruning(left: Network, last_point: Point)
+// A thread is drawn by dragging, or else pinned by one tap and stretched straight to the next.
+type Gesture =
+  | resting
+  | drawing(Thread)
+  | stretching(Thread)
+  | pruning(left: Network, last_point: Point)
+
+data Press { pointer: Int, pore: Pore }
 
 var gesture = Gesture.resting
-var held_pointer: Int? = none
+var held: Press? = none
 
 pub var tool = Tool.grow
 pub var cursor: Pore? = none
@@ -27,56 +34,102 @@ pub var refusal: Refusal? = none
 // The network as it would be if the gesture finished now.
 pub live draft = match @gesture {
   :resting => game.network
-  :drawing(thread) => thread.added_to(game.network)
+  :drawing(thread) | :stretching(thread) => thread.added_to(game.network)
   :pruning(left, _) => left
 }
+
+pub live pin = if @gesture is :stretching(thread) { thread.pores.first() } else { none }
 
 pub fn pick_up(chosen: Tool) { @tool = chosen }
 
 pub fn press(event: PointerEvent) {
-  if @held_pointer is not none or event.button is not 0 | 2 or game.is_hunting { return }
+  if @held is not none or event.button is not 0 | 2 or game.is_hunting { return }
   game.keep_growing()
-  @held_pointer = event.id
+  @held = Press { pointer: event.id, pore: pore_under(event) }
   @refusal = none
-  @gesture = if @tool == :prune or event.button == 2 {
-    :pruning(game.network, locate(event).1)
-  } else {
-    :drawing(Thread(pore_under(event)))
-  }
-
+  if @tool == :prune or event.button == 2 { @gesture = :pruning(game.network, locate(event).1) }
   move(event)
 }
 
 pub fn move(event: PointerEvent) {
-  if @held_pointer is some(id) and id != event.id { return }
-  aim_at(pore_under(event))
+  pore = pore_under(event)
+  if @held is some(held) {
+    if held.pointer != event.id { return }
+    if pore != held.pore and not is_dragging() { @gesture = :drawing(Thread(held.pore)) }
+  }
+
+  aim_at(pore)
   prune_toward(event)
 }
 
 pub fn lift(event: PointerEvent) {
-  if @held_pointer != event.id { return }
-  @held_pointer = none
-  finish()
+  if @held?.pointer != event.id { return }
+  @held = none
+  if is_dragging() { finish() } else { tap() }
 }
 
 pub fn leave() {
-  if @held_pointer is none { @cursor = none }
+  if @held is not none { return }
+  if @pin is some(pin) { aim_at(pin) }
+  @cursor = none
+}
+
+pub fn press_key(event: KeyEvent, layout: Layout) {
+  if @held is not none or not game.is_growing or event.alt or event.ctrl or event.meta { return }
+  match event.key {
+    "ArrowLeft" => nudge(-1, 0, layout)
+    "ArrowRight" => nudge(1, 0, layout)
+    "ArrowUp" => nudge(0, -1, layout)
+    "ArrowDown" => nudge(0, 1, layout)
+    " " | "Enter" => if not event.repeat { tap() }
+    else => return
+  }
+
+  event.prevent_default()
+}
+
+pub fn show_cursor() {
+  if @cursor is none { @cursor = game.puzzle.level.food.first() }
 }
 
 pub fn cancel() {
   @gesture = :resting
-  @held_pointer = none
+  @held = none
   @refusal = none
 }
+
+fn is_dragging() -> Bool { @gesture is :drawing(_) | :pruning(_, _) }
 
 fn finish() {
   game.change_network(@draft)
   @gesture = :resting
 }
 
+fn tap() {
+  pore = @cursor else return
+  if @pin is not none {
+    finish()
+  } else if @tool == :prune {
+    game.prune_around(pore)
+  } else {
+    @refusal = none
+    @gesture = :stretching(Thread(pore))
+  }
+}
+
+fn nudge(right: Int, down: Int, layout: Layout) {
+  show_cursor()
+  from = @cursor else return
+  (along, across) = if layout == :upright { (down, right) } else { (right, down) }
+  aim_at(pore_at(column_of(from) + along, row_of(from) + across) else from)
+}
+
 fn aim_at(pore: Pore) {
   @cursor = pore
-  if edit @gesture is :drawing(thread) { @refusal = thread.reach(pore, game.network) }
+  if @pin is some(pin) { @gesture = :stretching(Thread(pin)) }
+  if edit @gesture is :drawing(thread) | :stretching(thread) {
+    @refusal = thread.reach(pore, game.network)
+  }
 }
 
 // A quick pointer moves a long way between events, so this looks all along the way.

@@ -97,3 +97,34 @@ test "Escape or Undo in the middle of a drag drops the thread" {
   tab.pointer_up()
   expect figures(tab) == ["30 of 30", "0 of 3"]
 }
+
+test "two taps grow a straight thread" {
+  tab = open_game()
+  drag_through(tab, [64])
+  expect tab.is_visible("Now pick where this thread ends, or the same spot to drop it.")
+  drag_through(tab, [70])
+  point_at(tab, 0)
+  expect figures(tab) == ["18 of 30", "1 of 3"]
+}
+
+test "a stray tap is dropped by tapping it again, or by dragging" {
+  tab = open_game()
+  drag_through(tab, [0])
+  drag_through(tab, [0])
+  drag_through(tab, [5])
+  drag_through(tab, upper_half)
+  expect figures(tab) == ["22 of 30", "2 of 3"]
+}
+
+test "the keyboard grows and prunes, whichever way the log lies" {
+  (width, forward) = each((1000, "right"), (390, "down"))
+  tab = open_game(width: width, height: 800)
+  tab.focus(log)
+  tab.press("space")
+  for _ in 0..6 { tab.press(forward) }
+  tab.press("space")
+  expect figures(tab) == ["18 of 30", "1 of 3"]
+  tab.press("p")
+  tab.press("space")
+  expect figures(tab) == ["20 of 30", "0 of 3"]
+}

@@ -15,6 +15,14 @@ fn guidance_now() -> Text {
 
   if game.verdict is some(attack) { return damage_report(attack.score.lights) }
   if hand.refusal is some(refusal) { return explain(refusal) }
+  if hand.pin is not none {
+    return "Now pick where this thread ends, or the same spot to drop it."
+  }
+
+  if hand.tool == :prune {
+    return "Swipe across a strand to prune it. You get its growth back."
+  }
+
   if game.puzzle.number == 1 and game.network.strands.is_empty() {
     return "Drag from the acorn to each mushroom. A mushroom glows once it's fed."
   }

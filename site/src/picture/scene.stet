@@ -2,14 +2,14 @@
 import ../hunt { Hunt }
 import ../rules/lattice { Pore, Strand }
 import ../rules/network { Network }
-import ./brush { Pen, ring }
+import ./brush { Pen, disc, ring }
 import ./landmarks { paint_food, paint_mushroom }
 import ./layout { Layout }
 import ./light { Light }
 import ./slugs { paint_hunt }
 import ./strands { paint_strands, paint_stumps }
 
-pub data Scene { network: Network, hunt: Hunt?, cursor: Pore?, is_cursor_red: Bool }
+pub data Scene { network: Network, hunt: Hunt?, pin: Pore?, cursor: Pore?, is_cursor_red: Bool }
 
 pub fn Scene.bites(self) -> List<Strand> { @hunt?.bites_so_far() else [] }
 
@@ -24,6 +24,7 @@ pub fn paint_scene(pen: Pen, layout: Layout, scene: Scene, light: Light, seconds
     paint_mushroom(pen, layout.spot(pore), light.glow[pore], seconds)
   }
 
+  if scene.pin is some(pin) { disc(pen, layout.spot(pin), 0.13, "#ffffff") }
   if scene.hunt is some(hunt) {
     paint_hunt(pen, layout, scene.network, hunt, seconds)
   } else if scene.cursor is some(pore) {
