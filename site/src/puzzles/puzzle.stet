@@ -6,6 +6,7 @@ import ../rules/score { Score, attack }
 import ./one_slug
 import ./remembered
 import ./two_slugs
+import ./wild { wild_network }
 
 pub const handmade = one_slug.levels + two_slugs.levels
 
@@ -14,7 +15,7 @@ pub type LogNumber = Int where it >= 1
 pub data Puzzle { number: LogNumber, level: Level, elder: Network, target: Score }
 
 pub fn Puzzle.new(number: LogNumber) -> Puzzle {
-  elder = remembered_network(number)
+  elder = if number <= handmade.size { remembered_network(number) } else { wild_network(number) }
   Puzzle { number, level: elder.level, target: attack(elder).score, elder }
 }
 
