@@ -36,6 +36,7 @@ h1, h2 { font-family: var(--font-heading) }
 .masthead h1 { margin: 0; font-size: 1.5rem; color: var(--foxfire); text-shadow: 0 0 1rem #5dffb488 }
 .masthead h1 span { font-size: 1.05rem; font-style: italic; font-weight: 400; color: var(--faint); text-shadow: none }
 .masthead h2 { margin: 0; font-size: 1.5rem; font-weight: 400 }
+.masthead .buttons { justify-content: end }
 
 .message { min-height: 1.5rem; margin: 0.125rem 0; text-align: center; color: var(--faint) }
 .message.refused { color: var(--slug) }
@@ -101,3 +102,22 @@ h1, h2 { font-family: var(--font-heading) }
   from { scale: 0 }
   60% { scale: 1.4 }
 }
+
+/* The dialogs */
+
+.leaflet { width: 52rem; max-width: calc(100vw - 1.5rem); color: var(--ink); background: var(--panel) }
+.leaflet header { display: flex; align-items: center; justify-content: space-between }
+.leaflet h2 { margin: 0; font-size: 1.6rem; font-weight: 400 }
+
+.forest { display: grid; grid-template-columns: repeat(auto-fill, minmax(8.75rem, 1fr)); gap: 0.625rem; padding: 0; list-style: none }
+.forest li { margin: 0 }
+.forest button { display: grid; grid-template-columns: 100%; gap: 0.25rem; width: 100%; padding: 0.5rem; border: 1px solid var(--edge); border-radius: var(--radius); font-size: 0.85rem; text-align: start }
+.forest button:hover { background: var(--edge) }
+.forest [aria-current=true] { border-color: var(--foxfire) }
+.facts { display: flex; align-items: center; gap: 0.375rem; color: var(--faint) }
+.slugs { display: inline-flex; margin-inline-start: auto; color: var(--slug) }
+
+.forest .thumbnail { width: 100%; height: auto; border-radius: 6px; background: #2b1f18 }
+.thumbnail line { stroke: var(--foxfire); stroke-width: 0.18; stroke-linecap: round }
+.thumbnail .food { fill: var(--amber) }
+.thumbnail .mushrooms { fill: #b4b0bd }

@@ -1,7 +1,9 @@
 // Foxfire and the Slug: grow a fungus that stays alight after the worst possible bite.
+import icons { Icon }
 import widgets/tooltips { Tooltips }
 import ./board { Board }
 import ./commands
+import ./forest { Forest }
 import ./game
 import ./hand
 import ./verdict { Suspense, Verdict }
@@ -12,7 +14,12 @@ view Page() {
   <main class="game dark" on.keydown={commands.press_key(event)}>
     <header class="masthead">
       <h1>"Foxfire " <span>"and the Slug"</span></h1>
-      <h2>{game.puzzle.level.name}</h2>
+      <h2>"{game.puzzle.number}. {game.puzzle.level.name}"</h2>
+      <div class="buttons">
+        <button class="ghost" aria-label="Choose a log" on.click={commands.run(:choose_log)}>
+          <Icon name={icons.trees}/><span class="wide-only">"Choose a log"</span>
+        </button>
+      </div>
     </header>
     <p class="message" class.refused={hand.refusal is not none} role="status">{words.guidance}</p>
     <Board/>
@@ -23,6 +30,7 @@ view Page() {
     } else {
       <Workbench/>
     }
+    if commands.popup == :forest { <Forest/> }
     <Tooltips/>
   </main>
 }

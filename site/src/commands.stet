@@ -2,6 +2,7 @@
 import widgets/shortcuts
 import ./game
 import ./hand
+import ./puzzles/puzzle { LogNumber }
 
 pub table Command | label: Str         | keys: shortcuts.Keys {
   grow            | "Grow"             | "g"
@@ -12,9 +13,14 @@ pub table Command | label: Str         | keys: shortcuts.Keys {
   release         | "Release the slug" | "s"
   skip            | "Skip"             | ""
   keep_growing    | "Keep growing"     | ""
+  next_log        | "Next log"         | ""
+  choose_log      | "Choose a log"     | "l"
   cancel          | "Drop the thread"  | "escape"
 }
 
+pub type Popup = | forest
+
+pub var popup: Popup? = none
 var listener = shortcuts.Listener()
 
 pub const with_keys = Command.all
@@ -27,7 +33,8 @@ pub fn is_allowed(command: Command) -> Bool {
     :redo => game.is_growing and game.history.can_redo()
     :clear | :release => game.is_growing and not game.network.strands.is_empty()
     :skip => game.is_hunting
-    :keep_growing => not game.is_growing
+    :keep_growing | :next_log => game.verdict is not none
+    :choose_log => true
     :grow | :prune | :cancel => game.is_growing
   }
 }
@@ -47,9 +54,19 @@ pub fn run(command: Command) {
     :release => game.release_slugs()
     :skip => game.skip_hunt()
     :keep_growing => game.keep_growing()
+    :next_log => open_log(game.puzzle.number + 1)
+    :choose_log => @popup = :forest
     :cancel => {}
   }
 }
+
+pub fn open_log(number: LogNumber) {
+  close_popup()
+  hand.pick_up(:grow)
+  game.open_log(number)
+}
+
+pub fn close_popup() { @popup = none }
 
 pub fn press_key(event: KeyEvent) {
   if @listener.press(event, with_keys) is some(command) { run(command) }

@@ -1,13 +1,18 @@
 // The game in progress.
+import storage
 import extra/undo { History }
 import ./hunt { Act, Hunt }
-import ./puzzles/puzzle { Puzzle }
+import ./progress { Progress }
+import ./puzzles/puzzle { LogNumber, Puzzle }
 import ./rules/lattice { Pore }
 import ./rules/network { Network }
 import ./rules/score { attack }
 
-pub var puzzle = Puzzle(1)
-pub var network = Network(@puzzle.level)
+live saved = storage.slot("progress", Progress {}, on.outside_change: follow_other_tab())
+pub live progress = @saved.value
+
+pub var puzzle = Puzzle(@progress.current)
+pub var network = @progress.network_in(@puzzle)
 pub var history = History<Network>.new(max_steps: 200)
 
 // This is none while the player is growing. The slugs never change the network itself.
@@ -17,10 +22,33 @@ pub live is_growing = @hunt is none
 pub live is_hunting = @hunt is some(hunt) and not hunt.has_reached(:finished)
 pub live verdict = if @is_hunting { none } else { @hunt?.attack }
 
+pub fn open_log(number: LogNumber) {
+  @hunt = none
+  if number == @puzzle.number { return }
+  @puzzle = Puzzle(number)
+  @network = @progress.network_in(@puzzle)
+  @history.clear()
+  @saved.change(it => it.current = number)
+}
+
+fn follow_other_tab() {
+  theirs = @progress.network_in(@puzzle)
+  if theirs == @network { return }
+  @network = theirs
+  @history.clear()
+  @hunt = none
+}
+
+fn save_network() {
+  (number, strands) = (@puzzle.number, @network.strands)
+  @saved.change(it => it.keep_strands(number, strands))
+}
+
 pub fn change_network(changed: Network) {
   if changed == @network { return }
   @history.record(@network)
   @network = changed
+  save_network()
 }
 
 pub fn prune_around(pore: Pore) {
@@ -32,14 +60,21 @@ pub fn prune_around(pore: Pore) {
   change_network(pruned)
 }
 
-pub fn undo_change() { @history.undo(edit @network) }
+pub fn undo_change() {
+  if @history.undo(edit @network) { save_network() }
+}
 
-pub fn redo_change() { @history.redo(edit @network) }
+pub fn redo_change() {
+  if @history.redo(edit @network) { save_network() }
+}
 
 pub fn clear() { change_network(Network(@puzzle.level)) }
 
 pub fn release_slugs() {
-  @hunt = Hunt { attack: attack(@network) }
+  outcome = attack(@network)
+  (number, stars) = (@puzzle.number, outcome.score.stars(@puzzle.target))
+  @saved.change(it => it.keep_best(number, outcome.score.points(), stars))
+  @hunt = Hunt { attack: outcome }
   if prefers_stillness() { skip_hunt() }
 }
 

@@ -46,6 +46,11 @@ pub fn drag_through(tab: BrowserTab, pores: [Pore]) {
   tab.pointer_up()
 }
 
+pub fn choose_log(tab: BrowserTab, number: Int) {
+  tab.click("Choose a log")
+  tab.click(css("#log-{number}"))
+}
+
 pub fn release_and_skip(tab: BrowserTab) {
   tab.press("s")
   tab.click("Skip")

@@ -32,6 +32,9 @@ pub view Verdict(score: Score) {
     </div>
     <div class="buttons">
       <button autofocus on.click={commands.run(:keep_growing)}>"Keep growing"</button>
+      <button class.primary={score.stars(target) >= 2} on.click={commands.run(:next_log)}>
+        "Next log"
+      </button>
     </div>
   </section>
 }

@@ -1,6 +1,6 @@
 // The figures and tools below the log, while the player is growing.
 import icons { Icon }
-import ./buttons { IconButton }
+import ./parts { IconButton }
 import ./commands
 import ./game
 import ./hand

@@ -6,7 +6,7 @@ import ../rules/score { Score, attack }
 import ./one_slug
 import ./remembered
 import ./two_slugs
-import ./wild { wild_network }
+import ./wild { wild_level, wild_network }
 
 pub const handmade = one_slug.levels + two_slugs.levels
 
@@ -17,6 +17,12 @@ pub data Puzzle { number: LogNumber, level: Level, elder: Network, target: Score
 pub fn Puzzle.new(number: LogNumber) -> Puzzle {
   elder = if number <= handmade.size { remembered_network(number) } else { wild_network(number) }
   Puzzle { number, level: elder.level, target: attack(elder).score, elder }
+}
+
+// Shows what a log looks like without running the elder's search, which settles a wild log's
+// growth.
+pub fn glimpse(number: LogNumber) -> Level {
+  if number <= handmade.size { handmade[number - 1] } else { wild_level(number) }
 }
 
 fn remembered_network(number: LogNumber) -> Network {

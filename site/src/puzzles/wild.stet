@@ -19,13 +19,13 @@ pub fn wild_network(number: Int) -> Network {
   network
 }
 
-fn wild_level(number: Int) -> Level {
+pub fn wild_level(number: Int) -> Level {
   var rng = random.new(number)
   slugs: SlugCount = if number % 2 == 1 { 1 } else { 2 }
   patches = slugs + rng.below(2)
   landmarks = scattered(patches + rng.between(5, 9 - slugs), edit rng)
   Level {
-    name: wild_name(number),
+    name: "Wild Log",
     advice: "Nobody planned this log, and the elder fungus was in a hurry.",
     wood: wild_wood(landmarks, edit rng),
     food: landmarks[..patches],
@@ -34,8 +34,6 @@ fn wild_level(number: Int) -> Level {
     slugs,
   }
 }
-
-pub fn wild_name(number: Int) -> Text { "Wild Log {number}" }
 
 // Picks up to `count` pores that are away from the log's edge, and from each other.
 fn scattered(count: Int, edit rng: Rng) -> List<Pore> {

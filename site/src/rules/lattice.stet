@@ -1,5 +1,6 @@
 // The wood has pores, in rows that are staggered like a honeycomb, and threads run from pore to
 // pore. No two strands can cross between pores, so wherever threads meet they share a pore.
+import json { Json }
 
 pub const columns = 15
 pub const rows = 9
@@ -11,6 +12,7 @@ pub type Pore = Int where 0 <= it < pore_count
 // A strand joins two neighboring pores. Its ends are kept in order, so that it's the same value
 // whichever way it was drawn.
 pub data Strand { low: Pore, high: Pore } where low < high and steps_between(low, high) == 1
+pub Strand is Json
 
 pub fn pore_at(column: Int, row: Int) -> Pore? {
   if 0 <= column < columns and 0 <= row < rows { row * columns + column } else { none }

@@ -1,0 +1,28 @@
+import icons { Icon }
+import widgets/dialog { Dialog }
+import ./commands { Command }
+
+// A button that shows only an icon, and gives its command's name in a tooltip.
+pub view IconButton(command: Command, children: view()) {
+  <button
+    class="ghost icon"
+    aria-label={command.label}
+    data-tip={command.label}
+    disabled={not commands.is_allowed(command)}
+    on.click={commands.run(command)}
+  >
+    children()
+  </button>
+}
+
+pub view Sheet(title: Str, children: view()) {
+  <Dialog class="leaflet" aria-label={title} on.close={commands.close_popup()}>
+    <header>
+      <h2>{title}</h2>
+      <button class="ghost icon" aria-label="Close" on.click={commands.close_popup()}>
+        <Icon name={icons.x}/>
+      </button>
+    </header>
+    children()
+  </Dialog>
+}
