@@ -9,7 +9,9 @@ import ./picture/scene { Scene, paint_scene }
 import ./picture/surface { begin_picture, pixel_size }
 import ./picture/wood { paint_log }
 
-live scene = Scene {
+live scene = if game.is_showing_elder { Scene { network: game.puzzle.elder } } else { @own_scene }
+
+live own_scene = Scene {
   network: hand.draft,
   hunt: game.hunt,
   pin: hand.pin,

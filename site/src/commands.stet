@@ -13,6 +13,7 @@ pub table Command | label: Str         | keys: shortcuts.Keys {
   release         | "Release the slug" | "s"
   skip            | "Skip"             | ""
   keep_growing    | "Keep growing"     | ""
+  show_elder      | "Elder's way"      | ""
   next_log        | "Next log"         | ""
   choose_log      | "Choose a log"     | "l"
   cancel          | "Drop the thread"  | "escape"
@@ -33,7 +34,7 @@ pub fn is_allowed(command: Command) -> Bool {
     :redo => game.is_growing and game.history.can_redo()
     :clear | :release => game.is_growing and not game.network.strands.is_empty()
     :skip => game.is_hunting
-    :keep_growing | :next_log => game.verdict is not none
+    :keep_growing | :show_elder | :next_log => game.verdict is not none
     :choose_log => true
     :grow | :prune | :cancel => game.is_growing
   }
@@ -54,6 +55,7 @@ pub fn run(command: Command) {
     :release => game.release_slugs()
     :skip => game.skip_hunt()
     :keep_growing => game.keep_growing()
+    :show_elder => game.toggle_elder()
     :next_log => open_log(game.puzzle.number + 1)
     :choose_log => @popup = :forest
     :cancel => {}

@@ -17,13 +17,14 @@ pub var history = History<Network>.new(max_steps: 200)
 
 // This is none while the player is growing. The slugs never change the network itself.
 pub var hunt: Hunt? = none
+pub var is_showing_elder = false
 
 pub live is_growing = @hunt is none
 pub live is_hunting = @hunt is some(hunt) and not hunt.has_reached(:finished)
 pub live verdict = if @is_hunting { none } else { @hunt?.attack }
 
 pub fn open_log(number: LogNumber) {
-  @hunt = none
+  keep_growing()
   if number == @puzzle.number { return }
   @puzzle = Puzzle(number)
   @network = @progress.network_in(@puzzle)
@@ -36,7 +37,7 @@ fn follow_other_tab() {
   if theirs == @network { return }
   @network = theirs
   @history.clear()
-  @hunt = none
+  keep_growing()
 }
 
 fn save_network() {
@@ -82,7 +83,12 @@ pub fn skip_hunt() {
   if edit @hunt is some(hunt) { hunt.seconds = Act.finished.start }
 }
 
-pub fn keep_growing() { @hunt = none }
+pub fn keep_growing() {
+  @hunt = none
+  @is_showing_elder = false
+}
+
+pub fn toggle_elder() { @is_showing_elder = not @is_showing_elder }
 
 pub fn prefers_stillness() -> Bool { Window.matches_media("(prefers-reduced-motion: reduce)") }
 

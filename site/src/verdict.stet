@@ -31,6 +31,13 @@ pub view Verdict(score: Score) {
       <p id="comparison">{words.compare(score, target)}</p>
     </div>
     <div class="buttons">
+      <button
+        class="ghost"
+        aria-pressed={game.is_showing_elder}
+        on.click={commands.run(:show_elder)}
+      >
+        "Elder's way"
+      </button>
       <button autofocus on.click={commands.run(:keep_growing)}>"Keep growing"</button>
       <button class.primary={score.stars(target) >= 2} on.click={commands.run(:next_log)}>
         "Next log"

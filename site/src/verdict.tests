@@ -73,3 +73,16 @@ test "someone who asks for less motion gets the verdict at once" {
   tab.click("Release the slug")
   expect tab.texts(css("#points")) == ["314"]
 }
+
+test "the elder's network can be looked at, but doesn't become the player's" {
+  tab = open_game()
+  drag_through(tab, upper_half)
+  release_and_skip(tab)
+  tab.click("Elder's way")
+  wait(2s)
+  expect painted_alight(tab, [38, 70, 97]) == [38, 70, 97]
+  tab.click("Keep growing")
+  wait(2s)
+  expect painted_alight(tab, [38, 70, 97]) == [38, 70]
+  expect figures(tab) == ["22 of 30", "2 of 3"]
+}

@@ -13,6 +13,10 @@ fn guidance_now() -> Text {
     return "The {@slugs} {if game.puzzle.level.slugs == 1 { "is" } else { "are" }} studying your network."
   }
 
+  if game.is_showing_elder {
+    return "This is the elder's network, which scored {game.puzzle.target.points()}. Yours is as you left it."
+  }
+
   if game.verdict is some(attack) { return damage_report(attack.score.lights) }
   if hand.refusal is some(refusal) { return explain(refusal) }
   if hand.pin is not none {

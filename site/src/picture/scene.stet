@@ -9,7 +9,13 @@ import ./light { Light }
 import ./slugs { paint_hunt }
 import ./strands { paint_strands, paint_stumps }
 
-pub data Scene { network: Network, hunt: Hunt?, pin: Pore?, cursor: Pore?, is_cursor_red: Bool }
+pub data Scene {
+  network: Network,
+  hunt: Hunt? = none,
+  pin: Pore? = none,
+  cursor: Pore? = none,
+  is_cursor_red: Bool = false,
+}
 
 pub fn Scene.bites(self) -> List<Strand> { @hunt?.bites_so_far() else [] }
 
