@@ -21,7 +21,7 @@ h1, h2 { font-family: var(--font-heading) }
 
 .game {
   display: grid;
-  grid-template: auto auto minmax(14rem, 1fr) auto / minmax(0, 1fr);
+  grid-template: auto auto minmax(14rem, 1fr) auto auto / minmax(0, 1fr);
   height: 100dvh;
   max-width: 90rem;
   margin: auto;
@@ -52,6 +52,15 @@ h1, h2 { font-family: var(--font-heading) }
 @container (orientation: portrait) {
   .board { width: min(100cqw, 100cqh * 10.2 / 18); aspect-ratio: 10.2 / 18 }
 }
+
+.legend { display: flex; flex-wrap: wrap; justify-content: center; gap: 0 1rem; margin: 0 0 0.5rem; padding: 0; font-size: 0.8rem; color: var(--faint) }
+.legend li { display: flex; align-items: center; gap: 0.3rem; margin: 0 }
+.legend li::before { content: ""; width: 0.85rem; height: 0.85rem; border: 1px solid #ffffff40; border-radius: 50% }
+.legend b { color: var(--ink) }
+.wood-soft::before { background: #6c5d38 }
+.wood-firm::before { background: #33251c }
+.wood-heartwood::before { background: #732c22 }
+.wood-knot::before { background: #050404; box-shadow: inset 0 0 0 2px #54402c }
 
 /* The panel below the log */
 
@@ -121,3 +130,10 @@ h1, h2 { font-family: var(--font-heading) }
 .thumbnail line { stroke: var(--foxfire); stroke-width: 0.18; stroke-linecap: round }
 .thumbnail .food { fill: var(--amber) }
 .thumbnail .mushrooms { fill: #b4b0bd }
+
+.help { display: grid; grid-template-columns: repeat(auto-fit, minmax(min(18rem, 100%), 1fr)); gap: 0.75rem 2rem; font-size: 0.92rem }
+.help h3 { margin: 0; font: 1.25rem var(--font-heading); color: var(--foxfire) }
+.help p { margin: 0.5rem 0 }
+.help ul { justify-content: start; padding: 0 }
+.help li { display: flex; align-items: center; gap: 0.375rem }
+.help .shortcuts { font-size: 0.8rem }

@@ -6,23 +6,18 @@ import ./commands
 import ./forest { Forest }
 import ./game
 import ./hand
+import ./help { Help, Legend }
+import ./parts { IconButton }
 import ./verdict { Suspense, Verdict }
 import ./words
 import ./workbench { Workbench }
 
 view Page() {
   <main class="game dark" on.keydown={commands.press_key(event)}>
-    <header class="masthead">
-      <h1>"Foxfire " <span>"and the Slug"</span></h1>
-      <h2>"{game.puzzle.number}. {game.puzzle.level.name}"</h2>
-      <div class="buttons">
-        <button class="ghost" aria-label="Choose a log" on.click={commands.run(:choose_log)}>
-          <Icon name={icons.trees}/><span class="wide-only">"Choose a log"</span>
-        </button>
-      </div>
-    </header>
+    <Masthead/>
     <p class="message" class.refused={hand.refusal is not none} role="status">{words.guidance}</p>
     <Board/>
+    <Legend/>
     if game.verdict is some(attack) {
       <Verdict score={attack.score}/>
     } else if game.is_hunting {
@@ -31,6 +26,20 @@ view Page() {
       <Workbench/>
     }
     if commands.popup == :forest { <Forest/> }
+    if commands.popup == :help { <Help/> }
     <Tooltips/>
   </main>
+}
+
+view Masthead() {
+  <header class="masthead">
+    <h1>"Foxfire " <span>"and the Slug"</span></h1>
+    <h2>"{game.puzzle.number}. {game.puzzle.level.name}"</h2>
+    <div class="buttons">
+      <button class="ghost" aria-label="Choose a log" on.click={commands.run(:choose_log)}>
+        <Icon name={icons.trees}/><span class="wide-only">"Choose a log"</span>
+      </button>
+      <IconButton command={:help}><Icon name={icons.circle_question_mark}/></IconButton>
+    </div>
+  </header>
 }

@@ -14,6 +14,7 @@ live scene = if game.is_showing_elder { Scene { network: game.puzzle.elder } } e
 live own_scene = Scene {
   network: hand.draft,
   hunt: game.hunt,
+  shows_how: game.is_first_move and hand.draft.strands.is_empty(),
   pin: hand.pin,
   cursor: hand.cursor,
   is_cursor_red: hand.refusal is not none or hand.tool == :prune,

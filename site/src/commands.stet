@@ -16,10 +16,11 @@ pub table Command | label: Str         | keys: shortcuts.Keys {
   show_elder      | "Elder's way"      | ""
   next_log        | "Next log"         | ""
   choose_log      | "Choose a log"     | "l"
+  help            | "How to play"      | "?"
   cancel          | "Drop the thread"  | "escape"
 }
 
-pub type Popup = | forest
+pub type Popup = forest | help
 
 pub var popup: Popup? = none
 var listener = shortcuts.Listener()
@@ -35,7 +36,7 @@ pub fn is_allowed(command: Command) -> Bool {
     :clear | :release => game.is_growing and not game.network.strands.is_empty()
     :skip => game.is_hunting
     :keep_growing | :show_elder | :next_log => game.verdict is not none
-    :choose_log => true
+    :choose_log | :help => true
     :grow | :prune | :cancel => game.is_growing
   }
 }
@@ -58,6 +59,7 @@ pub fn run(command: Command) {
     :show_elder => game.toggle_elder()
     :next_log => open_log(game.puzzle.number + 1)
     :choose_log => @popup = :forest
+    :help => @popup = :help
     :cancel => {}
   }
 }

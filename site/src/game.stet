@@ -19,6 +19,7 @@ pub var history = History<Network>.new(max_steps: 200)
 pub var hunt: Hunt? = none
 pub var is_showing_elder = false
 
+pub live is_first_move = @puzzle.number == 1 and @network.strands.is_empty()
 pub live is_growing = @hunt is none
 pub live is_hunting = @hunt is some(hunt) and not hunt.has_reached(:finished)
 pub live verdict = if @is_hunting { none } else { @hunt?.attack }

@@ -27,7 +27,7 @@ fn guidance_now() -> Text {
     return "Swipe across a strand to prune it. You get its growth back."
   }
 
-  if game.puzzle.number == 1 and game.network.strands.is_empty() {
+  if game.is_first_move {
     return "Drag from the acorn to each mushroom. A mushroom glows once it's fed."
   }
 

@@ -2,9 +2,9 @@
 import ../hunt { Hunt }
 import ../rules/lattice { Pore, Strand }
 import ../rules/network { Network }
-import ./brush { Pen, disc, ring }
+import ./brush { Pen, disc, line, ring }
 import ./landmarks { paint_food, paint_mushroom }
-import ./layout { Layout }
+import ./layout { Layout, Point }
 import ./light { Light }
 import ./slugs { paint_hunt }
 import ./strands { paint_strands, paint_stumps }
@@ -12,6 +12,7 @@ import ./strands { paint_strands, paint_stumps }
 pub data Scene {
   network: Network,
   hunt: Hunt? = none,
+  shows_how: Bool = false,
   pin: Pore? = none,
   cursor: Pore? = none,
   is_cursor_red: Bool = false,
@@ -25,6 +26,10 @@ pub fn paint_scene(pen: Pen, layout: Layout, scene: Scene, light: Light, seconds
   unbroken = scene.network.strands.filter(strand => not bites.has(strand))
   paint_strands(pen, layout, unbroken, light, seconds)
   for bite in bites { paint_stumps(pen, layout, bite, light) }
+  if scene.shows_how {
+    paint_how(pen, layout.spot(level.food[0]), layout.spot(level.mushrooms[0]), seconds)
+  }
+
   for patch in level.food { paint_food(pen, layout.spot(patch), seconds) }
   for pore in level.mushrooms {
     paint_mushroom(pen, layout.spot(pore), light.glow[pore], seconds)
@@ -43,4 +48,12 @@ pub fn paint_scene(pen: Pen, layout: Layout, scene: Scene, light: Light, seconds
       if scene.is_cursor_red { "#ff7a5c" } else { "#e6efe4cc" },
     )
   }
+}
+
+// A ghostly finger shows a newcomer how to drag.
+fn paint_how(pen: Pen, from: Point, to: Point, seconds: F64) {
+  finger = from.toward(to, min(0.6 * (seconds % 2.4), 1.0))
+  line(pen, [from, finger], 0.06, "rgb(230 239 228 / 0.3)")
+  disc(pen, finger, 0.16, "rgb(230 239 228 / 0.8)")
+  ring(pen, finger, 0.28, 0.03, "rgb(230 239 228 / 0.5)")
 }

@@ -18,7 +18,7 @@ pub data Level {
 }
 
 // A strand pays for the harder wood of its two ends.
-table price_between(one_end: Wood, other_end: Wood) -> Int {
+pub table price_between(one_end: Wood, other_end: Wood) -> Int {
   :soft          | :soft          => 1
   :soft or :firm | :soft or :firm => 2
   _              | _              => 4

@@ -1,0 +1,62 @@
+// The rules, as the player is told them.
+import widgets/shortcuts
+import ./commands
+import ./parts { Sheet }
+import ./rules/level { Wood, price_between }
+import ./rules/score { points_per_light }
+import ./verdict { StarRow }
+
+pub view Help() {
+  <Sheet title="How to play">
+    <div class="help">
+      <section>
+        <h3>"Grow"</h3>
+        <p>
+          "Drag to grow a thread, or tap its two ends. A mushroom glows when an unbroken path joins it to an acorn."
+        </p>
+        <p>
+          "Threads join wherever they meet, and threads on top of each other count as one strand. Each step costs the price of the harder wood at its two ends."
+        </p>
+        <Legend/>
+      </section>
+      <section>
+        <h3>"Survive"</h3>
+        <p>
+          "The slug bites one strand, and always one that darkens the most mushrooms. So give each mushroom two ways to food that share no strand."
+        </p>
+        <p>
+          "Two slugs plan their bites together, and then it takes three ways. Try as often as you like, since bitten strands grow back."
+        </p>
+      </section>
+      <section>
+        <h3>"Score"</h3>
+        <p>
+          "Each light that survives is worth {points_per_light}, and each unit of growth that you saved is worth 1. A dark log scores nothing. An elder fungus has been in each log before you."
+        </p>
+        <ul>
+          <li><StarRow stars={1}/>"Keep a light."</li>
+          <li><StarRow stars={2}/>"Keep as many as the elder."</li>
+          <li><StarRow stars={3}/>"Match its score, or beat it."</li>
+        </ul>
+      </section>
+      <section>
+        <h3>"Keys"</h3>
+        <p>"On the log, the arrow keys move and Space taps. The right mouse button prunes."</p>
+        <shortcuts.Sheet commands={commands.with_keys}/>
+      </section>
+    </div>
+  </Sheet>
+}
+
+pub view Legend() {
+  <ul class="legend" aria-label="What a step costs">
+    for wood in Wood.all {
+      <li class="wood-{wood.name}">
+        {wood.name}" "
+        <b>
+          if wood == :knot { "blocks" } else { "{price_between(wood, wood)}" }
+        </b>
+      </li>
+    }
+  </ul>
+}
