@@ -8,6 +8,7 @@ import ./game
 import ./hand
 import ./help { Help, Legend }
 import ./parts { IconButton }
+import ./sound
 import ./verdict { Suspense, Verdict }
 import ./words
 import ./workbench { Workbench }
@@ -38,6 +39,15 @@ view Masthead() {
     <div class="buttons">
       <button class="ghost" aria-label="Choose a log" on.click={commands.run(:choose_log)}>
         <Icon name={icons.trees}/><span class="wide-only">"Choose a log"</span>
+      </button>
+      <button
+        class="ghost icon"
+        aria-label="Mute"
+        data-tip="Mute"
+        aria-pressed={not sound.is_on}
+        on.click={sound.toggle()}
+      >
+        <Icon name={if sound.is_on { icons.volume_2 } else { icons.volume_x }}/>
       </button>
       <IconButton command={:help}><Icon name={icons.circle_question_mark}/></IconButton>
     </div>

@@ -19,3 +19,11 @@ test "the help opens by its key, and the game's keys rest until it's closed" {
   tab.press("escape")
   expect not tab.is_visible("Survive") and tab.attribute("Prune", "aria-pressed") == "false"
 }
+
+test "muting is remembered" {
+  tab = open_tab("/")
+  expect tab.attribute("Mute", "aria-pressed") == "false"
+  tab.click("Mute")
+  tab.reload()
+  expect tab.attribute("Mute", "aria-pressed") == "true"
+}

@@ -2,6 +2,7 @@
 // that's interrupted leaves nothing behind.
 import ./game
 import ./picture/layout { Layout, Point }
+import ./rules/glow { lights }
 import ./rules/lattice { Pore, column_of, pore_at, row_of }
 import ./rules/network { Network, Refusal }
 import ./rules/thread { Thread }
@@ -38,6 +39,7 @@ pub live draft = match @gesture {
   :pruning(left, _) => left
 }
 
+pub live lights_glowing = lights(@draft, [])
 pub live pin = if @gesture is :stretching(thread) { thread.pores.first() } else { none }
 
 pub fn pick_up(chosen: Tool) { @tool = chosen }

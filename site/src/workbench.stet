@@ -4,7 +4,6 @@ import ./parts { IconButton }
 import ./commands
 import ./game
 import ./hand
-import ./rules/glow { lights }
 import ./words
 
 pub view Workbench() {
@@ -36,7 +35,7 @@ view Figures() {
     </div>
     <div>
       <dt>"Glowing"</dt>
-      <dd id="glowing"><b>{lights(hand.draft, [])}</b>" of {level.mushrooms.size}"</dd>
+      <dd id="glowing"><b>{hand.lights_glowing}</b>" of {level.mushrooms.size}"</dd>
     </div>
     <div>
       <dt>"To match"</dt>
