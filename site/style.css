@@ -137,3 +137,38 @@ h1, h2 { font-family: var(--font-heading) }
 .help ul { justify-content: start; padding: 0 }
 .help li { display: flex; align-items: center; gap: 0.375rem }
 .help .shortcuts { font-size: 0.8rem }
+
+/* On a small screen, what's round the log has a fixed height, so that the log never moves under a finger. */
+
+@media (max-width: 60rem) {
+  .message { display: grid; align-content: center; height: 2.25rem; font-size: 0.85rem; line-height: 1.25; text-wrap: balance }
+  .panel { flex-wrap: wrap; align-content: center; height: 7.25rem; gap: 0.375rem 0.75rem; padding: 0.375rem 0.75rem }
+  .panel .figures, .verdict .buttons { flex-basis: 100%; justify-content: space-between }
+  .verdict .buttons button { flex: auto }
+}
+
+@media (max-width: 40rem), (max-height: 30rem) {
+  .game { padding: 0.25rem 0.5rem 0.5rem }
+  .masthead { grid-template-columns: auto 1fr auto }
+  .masthead h1, .masthead h2 { font-size: 1.05rem; text-align: center }
+  .masthead h1 span, .release svg, .segmented svg { display: none }
+  .masthead .buttons, .tools { gap: 0 }
+  .legend { column-gap: 0.625rem; margin-bottom: 0.25rem; font-size: 0.72rem }
+  .panel { column-gap: 0.25rem; padding-inline: 0.5rem }
+  .panel button { padding-inline: 0.45rem; font-size: 0.8rem }
+  .panel button.icon { width: 1.75rem; min-width: 0; padding: 0 }
+  .figures b { font-size: 1.2rem }
+  .total { flex-direction: column; gap: 0; padding-inline-end: 0.5rem; font-size: 0.9rem }
+  .total b { font-size: 1.8rem }
+  .reckoning, #comparison { font-size: 0.8rem }
+}
+
+/* A phone on its side has the panel beside the log. */
+@media (max-height: 30rem) and (orientation: landscape) {
+  .game { grid-template: auto auto minmax(10rem, 1fr) auto / minmax(0, 1fr) 16rem; column-gap: 0.5rem }
+  .masthead, .message { grid-column: 1 / -1 }
+  .message { height: 1.5rem }
+  .panel { grid-area: 3 / 2 / 5; justify-content: center; height: auto; row-gap: 1rem }
+  .figures { gap: 0.5rem }
+  .figures .growth { width: 5.5rem }
+}

@@ -1,4 +1,5 @@
 import test_tabs { css, open_tab }
+import ./player { choose_log, drag_through, log, open_game, release_and_skip }
 
 with test_tabs
 
@@ -26,4 +27,17 @@ test "muting is remembered" {
   tab.click("Mute")
   tab.reload()
   expect tab.attribute("Mute", "aria-pressed") == "true"
+}
+
+test "the page fits its screen, and the log stays put when the verdict comes" {
+  (width, height) = each((360, 700), (800, 370), (700, 900), (1000, 700))
+  tab = open_game(width: width, height: height)
+  choose_log(tab, 10)
+  drag_through(tab, [16, 49])
+  (board, release, panel) =
+    (tab.bounding_box(log), tab.bounding_box("Release the slugs"), tab.bounding_box(css(".panel")))
+  expect release.y + release.height <= panel.y + panel.height <= F64(height)
+  expect not tab.overflows_horizontally(css("html"))
+  release_and_skip(tab)
+  expect tab.bounding_box(log) == board
 }
