@@ -41,3 +41,10 @@ test "the page fits its screen, and the log stays put when the verdict comes" {
   release_and_skip(tab)
   expect tab.bounding_box(log) == board
 }
+
+test "random use never makes the page panic" {
+  set_time_limit(120s)
+  tab = open_game()
+  drag_through(tab, [64, 70])
+  tab.run_random_steps(40)
+}

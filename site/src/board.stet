@@ -32,6 +32,7 @@ pub view Board() {
         aria-label="The log. Move with the arrow keys, and press Space at each end of a thread."
         on.mount={await animate(element)}
         on.focus={hand.show_cursor()}
+        on.blur={hand.cancel()}
         on.keydown={hand.press_key(event, current_layout())}
         on.pointerdown={hand.press(event)}
         on.pointermove={hand.move(event)}

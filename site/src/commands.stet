@@ -55,7 +55,10 @@ pub fn run(command: Command) {
     }
     :release => game.release_slugs()
     :skip => game.skip_hunt()
-    :keep_growing => game.keep_growing()
+    :keep_growing => {
+      game.keep_growing()
+      Window.focus("log")
+    }
     :show_elder => game.toggle_elder()
     :next_log => open_log(game.puzzle.number + 1)
     :choose_log => @popup = :forest
@@ -68,6 +71,7 @@ pub fn open_log(number: LogNumber) {
   close_popup()
   hand.pick_up(:grow)
   game.open_log(number)
+  Window.focus("log")
 }
 
 pub fn close_popup() { @popup = none }

@@ -1,6 +1,6 @@
 import test_tabs { css, role, wait }
 import ./player {
-  choose_log, drag_through, figures, lower_half, open_game, painted_alight, release_and_skip,
+  choose_log, drag_through, figures, log, lower_half, open_game, painted_alight, release_and_skip,
   upper_half,
 }
 
@@ -11,6 +11,7 @@ test "each log keeps its own network, through a reload too" {
   drag_through(tab, upper_half + lower_half)
   release_and_skip(tab)
   tab.click("Next log")
+  expect tab.is_focused(log)
   expect figures(tab) == ["40 of 40", "0 of 4"] and tab.is_disabled("Undo")
   tab.reload()
   expect tab.texts(css("h2, #target")) == ["2. Two Larders", "407"]

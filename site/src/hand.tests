@@ -128,3 +128,25 @@ test "the keyboard grows and prunes, whichever way the log lies" {
   tab.press("space")
   expect figures(tab) == ["20 of 30", "0 of 3"]
 }
+
+test "a half-laid thread is dropped when the focus leaves the log" {
+  tab = open_game()
+  tab.focus(log)
+  tab.press("space")
+  tab.press("right")
+  expect figures(tab) == ["28 of 30", "0 of 3"]
+  tab.press("tab")
+  expect figures(tab) == ["30 of 30", "0 of 3"]
+}
+
+test "a finger can tap out a thread, and the right button prunes the strand under it" {
+  tab = open_game()
+  for end in [pixel_of(tab, 64), pixel_of(tab, 70)] {
+    tab.finger_down(log, end.x, end.y)
+    tab.finger_up()
+  }
+
+  expect figures(tab) == ["18 of 30", "1 of 3"]
+  tab.right_click(log)
+  expect figures(tab) == ["20 of 30", "0 of 3"]
+}

@@ -1,7 +1,7 @@
 import test_tabs { css, role, wait }
 import ./player {
-  color_at, drag_through, figures, hold_through, layout_of, lower_half, open_game, painted_alight,
-  release_and_skip, upper_half,
+  color_at, drag_through, figures, hold_through, layout_of, log, lower_half, open_game,
+  painted_alight, release_and_skip, upper_half,
 }
 import ./rules/lattice { joining }
 
@@ -55,6 +55,7 @@ test "nothing grows while the slug is out, and the network is whole again afterw
   tab.click("Skip")
   expect tab.texts(css("#points")) == ["0"]
   tab.click("Keep growing")
+  expect tab.is_focused(log)
   expect figures(tab) == ["22 of 30", "2 of 3"]
 }
 
