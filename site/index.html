@@ -6,6 +6,7 @@
   <title>Foxfire and the Slug</title>
   <meta name="description" content="Grow the shortest glowing fungus network that survives the worst bite a slug can find.">
   <meta name="theme-color" content="#07100e">
+  <link rel="icon" href="/icon.svg">
   %SCRIPTS%
   %STYLES%
 </head>

@@ -89,8 +89,10 @@ h1, h2 { font-family: var(--font-heading) }
 .buttons { display: flex; align-items: center; gap: 0.375rem }
 .release { min-height: 2.75rem; border: 0; font-weight: 600; color: #2a1204; background: var(--slug) }
 .release:hover:enabled { background: #ffb184 }
+.slug-icon { width: 1.4em; height: 1em; fill: currentColor; stroke: currentColor; stroke-width: 1.8; stroke-linecap: round; stroke-linejoin: round }
 .suspense { margin: 0; font: italic 1.2rem var(--font-heading); color: var(--slug) }
 
+.verdict .buttons { gap: 0.625rem }
 .total { display: flex; align-items: center; gap: 0.75rem; font-size: 1.35rem }
 .total b { font: 600 2.6rem/1 var(--font-heading); color: var(--foxfire); text-shadow: 0 0 1rem #5dffb466 }
 .reckoning { flex: 1 }
@@ -123,7 +125,7 @@ h1, h2 { font-family: var(--font-heading) }
 .forest button { display: grid; grid-template-columns: 100%; gap: 0.25rem; width: 100%; padding: 0.5rem; border: 1px solid var(--edge); border-radius: var(--radius); font-size: 0.85rem; text-align: start }
 .forest button:hover { background: var(--edge) }
 .forest [aria-current=true] { border-color: var(--foxfire) }
-.facts { display: flex; align-items: center; gap: 0.375rem; color: var(--faint) }
+.facts { display: flex; height: 1.25rem; align-items: center; gap: 0.375rem; color: var(--faint) }
 .slugs { display: inline-flex; margin-inline-start: auto; color: var(--slug) }
 
 .forest .thumbnail { width: 100%; height: auto; border-radius: 6px; background: #2b1f18 }

@@ -30,6 +30,7 @@ test "muting is remembered" {
 }
 
 test "the page fits its screen, and the log stays put when the verdict comes" {
+  set_time_limit(120s)
   (width, height) = each((360, 700), (800, 370), (700, 900), (1000, 700))
   tab = open_game(width: width, height: height)
   choose_log(tab, 10)

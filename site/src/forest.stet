@@ -1,6 +1,5 @@
 // The dialog in which a log is chosen.
-import icons { Icon }
-import ./parts { Sheet }
+import ./parts { Sheet, SlugIcon }
 import ./commands
 import ./game
 import ./picture/layout { Layout }
@@ -35,7 +34,7 @@ view LogCard(number: LogNumber) {
         if record.points > 0 { "{record.points}" }
       </span>
       <span class="slugs" role="img" aria-label={level.slugs.with_noun("slug", "slugs")}>
-        for _ in 0..level.slugs { <Icon name={icons.snail}/> }
+        for _ in 0..level.slugs { <SlugIcon/> }
       </span>
     </span>
   </button>

@@ -31,7 +31,7 @@ pub view Help() {
       <section>
         <h3>"Score"</h3>
         <p>
-          "Each light that survives is worth {points_per_light}, and each unit of growth that you saved is worth 1. A dark log scores nothing. An elder fungus has been in each log before you."
+          "Each light that survives is worth {points_per_light}, and each unit of growth that you saved is worth 1. A dark log scores nothing. An elder fungus has been in each log before you, and its score is par."
         </p>
         <ul>
           <li><StarRow stars={1}/>"Keep a light."</li>

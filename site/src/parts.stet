@@ -26,3 +26,10 @@ pub view Sheet(title: Str, children: view()) {
     children()
   </Dialog>
 }
+
+// The icon set has a snail, but nothing without a shell.
+pub view SlugIcon() {
+  <svg class="slug-icon" viewBox="0 0 28 20" aria-hidden="true">
+    <path d="M1 18C7 16 9 10 15 11c3 0 3-4 6-4 5 0 5 11-2 11zM20 7l-2-5M23 7l3-5"/>
+  </svg>
+}

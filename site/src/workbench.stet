@@ -1,6 +1,6 @@
 // The figures and tools below the log, while the player is growing.
 import icons { Icon }
-import ./parts { IconButton }
+import ./parts { IconButton, SlugIcon }
 import ./commands
 import ./game
 import ./hand
@@ -15,7 +15,8 @@ pub view Workbench() {
       disabled={not commands.is_allowed(:release)}
       on.click={commands.run(:release)}
     >
-      <Icon name={icons.snail}/>"Release the {words.slugs}"
+      for _ in 0..game.puzzle.level.slugs { <SlugIcon/> }
+      "Release the {words.slugs}"
     </button>
   </section>
 }
@@ -38,7 +39,7 @@ view Figures() {
       <dd id="glowing"><b>{hand.lights_glowing}</b>" of {level.mushrooms.size}"</dd>
     </div>
     <div>
-      <dt>"To match"</dt>
+      <dt>"Par score"</dt>
       <dd id="target"><b>{game.puzzle.target.points()}</b></dd>
     </div>
   </dl>
