@@ -26,6 +26,7 @@ pub table price_between(one_end: Wood, other_end: Wood) -> Int {
 
 pub fn Level.price(self, strand: Strand) -> Int {
   claim 1 <= result <= 4
+  claim (result == 1) == (@wood[strand.low] == :soft and @wood[strand.high] == :soft)
 
   price_between(@wood[strand.low], @wood[strand.high])
 }

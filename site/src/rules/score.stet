@@ -3,7 +3,7 @@ import ./glow { joined_mushrooms, lights }
 import ./lattice { Strand }
 import ./level { Growth }
 import ./network { Network }
-import ./slug { choose_bites }
+import ./slug { choose_bites, is_fair }
 
 pub const points_per_light = 100
 
@@ -33,6 +33,7 @@ pub fn Score.stars(self, target: Score) -> Stars {
 }
 
 pub fn attack(network: Network) -> Attack {
+  claim is_fair(network, result.bites)
   claim result.score.lights == joined_mushrooms(network, result.bites)
   claim result.score.saved
     == network.level.growth - network.strands.sum(strand => network.level.price(strand))
