@@ -38,10 +38,6 @@ pub fn fed_pores(network: Network, bites: [Strand]) -> Fed {
 
   var fed = [false; pore_count]
   for at, patch in network.level.food {
-    invariant every pore: Pore {
-      if fed[pore] { is_joined_to_food(network, bites, pore) }
-    }
-
     invariant every pore in network.level.food[..at] { fed[pore] }
 
     prove leads_from_food(network, bites, Trail { pores: [patch] }, patch)
@@ -49,12 +45,6 @@ pub fn fed_pores(network: Network, bites: [Strand]) -> Fed {
   }
 
   loop {
-    invariant every pore: Pore {
-      if fed[pore] { is_joined_to_food(network, bites, pore) }
-    }
-
-    invariant every pore in network.level.food { fed[pore] }
-
     if not spread(network, bites, edit fed) { break }
   }
 
@@ -92,19 +82,14 @@ fn spread(network: Network, bites: [Strand], edit fed: Fed) -> Bool {
   claim result or is_settled(network, bites, fed)
 
   var has_spread = false
-  for at, strand in network.strands {
+  for strand in network.strands {
     invariant every pore: Pore {
       if fed[pore] { is_joined_to_food(network, bites, pore) }
     }
 
-    invariant every pore: Pore {
-      if (old fed)[pore] { fed[pore] }
-    }
-
-    invariant has_spread
-      or every done in network.strands[..at] { bites.has(done) or fed[done.low] == fed[done.high] }
-
     if fed[strand.low] == fed[strand.high] or bites.has(strand) { continue }
+
+    // Whichever end is fed, its path goes on to the other.
     proof path_goes_on(network, bites, strand.low, strand.high)
     proof path_goes_on(network, bites, strand.high, strand.low)
     fed[strand.low] = true
@@ -134,6 +119,7 @@ proof fn paths_stay_fed(network: Network, bites: [Strand], fed: Fed) {
     if is_joined_to_food(network, bites, pore) { fed[pore] }
   }
 
+  // A path starts at food, and each fed pore on it feeds the next.
   prove every trail: Trail, end: Pore {
     if leads_from_food(network, bites, trail, end) {
       every i in 0..trail.pores.size { fed[trail.pores[i]] }

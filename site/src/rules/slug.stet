@@ -19,6 +19,8 @@ pub fn choose_bites(network: Network) -> List<Strand> {
   plans = possible_plans(network)
   worst = plans.min_by(plan => (lights(network, plan), -elbow_room(network, plan)))
     else panic("there's always a plan")
+
+  // Any other bites are part of some plan, and the rest of that plan can only do more harm.
   prove every other: [Strand] {
     if other.size <= network.level.slugs {
       joined_mushrooms(network, worst) <= joined_mushrooms(network, other)
@@ -60,11 +62,7 @@ fn pairs_of(strands: [Strand]) -> List<List<Strand>> {
 
   var pairs = List<List<Strand>>()
   for later in 0..strands.size {
-    invariant every pair in pairs { is_pair_from(strands, pair) }
-    invariant has_pairs(pairs, strands, later)
-
     for earlier in 0..later {
-      invariant every pair in pairs { is_pair_from(strands, pair) }
       invariant has_pairs(pairs, strands, later)
       invariant every done in 0..earlier { has_both(pairs, strands[done], strands[later]) }
 
@@ -139,9 +137,5 @@ pub proof fn more_bites_never_help(network: Network, more: [Strand], fewer: [Str
 
   prove every trail: Trail, end: Pore {
     if leads_from_food(network, more, trail, end) { leads_from_food(network, fewer, trail, end) }
-  }
-
-  prove every pore: Pore {
-    if is_joined_to_food(network, more, pore) { is_joined_to_food(network, fewer, pore) }
   }
 }
