@@ -79,3 +79,12 @@ test "the game goes on when its save is damaged, or there's no room for one" {
   drag_through(tab, upper_half)
   expect figures(tab) == ["22 of 30", "2 of 3"]
 }
+
+test "a thread that was undone stays undone after a reload" {
+  tab = open_game()
+  drag_through(tab, upper_half)
+  drag_through(tab, lower_half)
+  tab.click("Undo")
+  tab.reload()
+  expect figures(tab) == ["22 of 30", "2 of 3"]
+}
