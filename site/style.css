@@ -93,6 +93,7 @@ h1, h2 { font-family: var(--font-heading) }
 .suspense { margin: 0; font: italic 1.2rem var(--font-heading); color: var(--slug) }
 
 .verdict .buttons { gap: 0.625rem }
+.verdict [aria-pressed=true] { color: var(--foxfire) }
 .total { display: flex; align-items: center; gap: 0.75rem; font-size: 1.35rem }
 .total b { font: 600 2.6rem/1 var(--font-heading); color: var(--foxfire); text-shadow: 0 0 1rem #5dffb466 }
 .reckoning { flex: 1 }

@@ -14,21 +14,28 @@ pub view Suspense() {
 
 pub view Verdict(score: Score) {
   target = game.puzzle.target
+  shown = if game.is_showing_elder { target } else { score }
 
   <section class="panel verdict" aria-label="Result">
     <div class="total">
-      <b id="points">{score.points()}</b>
-      <StarRow stars={score.stars(target)}/>
+      <b id="points">{shown.points()}</b>
+      <StarRow stars={shown.stars(target)}/>
     </div>
     <div class="reckoning">
       <p id="sum">
-        if score.lights == 0 {
+        if shown.lights == 0 {
           "A dark log scores nothing."
         } else {
-          "{score.lights.with_noun("light", "lights")} × {points_per_light} + {score.saved} growth saved"
+          "{shown.lights.with_noun("light", "lights")} × {points_per_light} + {shown.saved} growth saved"
         }
       </p>
-      <p id="comparison">{words.compare(score, target)}</p>
+      <p id="comparison">
+        if game.is_showing_elder {
+          "You scored {score.points()}."
+        } else {
+          "{words.compare(score, target)}"
+        }
+      </p>
     </div>
     <div class="buttons">
       <button

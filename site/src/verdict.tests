@@ -80,6 +80,7 @@ test "the elder's network can be looked at, but doesn't become the player's" {
   drag_through(tab, upper_half)
   release_and_skip(tab)
   tab.click("Elder's way")
+  expect tab.texts(css("#points, #comparison")) == ["314", "You scored 0."]
   wait(2s)
   expect painted_alight(tab, [38, 70, 97]) == [38, 70, 97]
   tab.click("Keep growing")

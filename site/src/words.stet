@@ -14,7 +14,7 @@ fn guidance_now() -> Text {
   }
 
   if game.is_showing_elder {
-    return "This is the elder's network, which scored {game.puzzle.target.points()}. Yours is as you left it."
+    return "This is the elder's network. Yours is as you left it."
   }
 
   if game.verdict is some(attack) { return damage_report(attack.score.lights) }
