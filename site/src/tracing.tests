@@ -1,26 +1,38 @@
 // Which of the pores that a drag passes end up in its thread.
 import json
+import math { tau }
+import random
 import test_tabs { BrowserTab, css, role }
-import ./picture/layout { Point }
+import ./picture/layout { Point, heading }
 import ./player {
   choose_log, drag_through, figures, layout_of, log, open_game, pixel_at, release_and_skip,
 }
 import ./progress { Progress }
 import ./rules/lattice { Strand, joining }
+import ./rules/level { Level }
+import ./rules/samples { drawn, ramble }
 
 with test_tabs
 
 const out_of_growth = "There isn't enough growth left. Prune a thread to get some back."
 
+type Pointer = mouse | finger
+
 // Drags through points of the picture, and the page hears of none between them.
-fn drag_over(tab: BrowserTab, points: [Point]) {
+fn drag_over(tab: BrowserTab, points: [Point], pointer: Pointer = :mouse) {
   for i, point in points {
     pixel = pixel_at(tab, point)
-    tab.point_at(log, pixel.x, pixel.y)
-    if i == 0 { tab.pointer_down() }
+    match pointer {
+      :mouse => {
+        tab.point_at(log, pixel.x, pixel.y)
+        if i == 0 { tab.pointer_down() }
+      }
+      :finger if i == 0 => tab.finger_down(log, pixel.x, pixel.y)
+      :finger => tab.finger_move(log, pixel.x, pixel.y)
+    }
   }
 
-  tab.pointer_up()
+  if pointer == :mouse { tab.pointer_up() } else { tab.finger_up() }
 }
 
 fn growth(tab: BrowserTab) -> Text { figures(tab)[0] }
@@ -92,4 +104,23 @@ test "a detour grows as far as it can be paid for, and the page says why it stop
   expect growth(tab) == "0 of 30"
   expect saved_strands(tab).last() == joining(35, 20)
   expect tab.is_visible(out_of_growth)
+}
+
+test "any thread that's traced pore by pore grows just the strands that were traced" (seed: u32) {
+  set_time_limit(120s)
+  var rng = random.new(seed)
+  tab = open_game(width: if rng.below(2) == 0 { 1000 } else { 390 })
+  pointer = Pointer.all[rng.below(2)]
+  layout = layout_of(tab)
+  pores = ramble(seed)
+  var points = List<Point>()
+  for i, pore in pores {
+    // Until it has left its first pore a press may be a tap, which a mushroom beside it would
+    // catch.
+    miss = if i < 2 { 0.2 } else { 0.32 }
+    points.push(layout.spot(pore) + heading(tau * rng.float()) * miss)
+  }
+
+  drag_over(tab, points, pointer: pointer)
+  expect saved_strands(tab) == drawn(Level(""), [pores]).strands
 }

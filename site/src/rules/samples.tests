@@ -1,6 +1,6 @@
 // Networks for the tests of the rules to share.
 import random
-import ./lattice { Pore, Strand, neighbors, joining, strands_along }
+import ./lattice { Pore, Strand, neighbors, joining, pore_count, strands_along }
 import ./level { Level, SlugCount }
 import ./network { Network }
 
@@ -22,6 +22,18 @@ pub fn tangle(seed: u32, slugs: SlugCount = 1) -> Network {
   }
 
   network
+}
+
+// Ten random steps, which may turn sharply or cross themselves but never go straight back.
+pub fn ramble(seed: u32) -> List<Pore> {
+  var rng = random.stream(seed, 1)
+  var pores: List<Pore> = [Pore(rng.below(pore_count))]
+  for i in 0..10 {
+    onward = neighbors(pores[i]).filter(pore => i == 0 or pore != pores[i - 1])
+    pores.push(onward[rng.below(onward.size)])
+  }
+
+  pores
 }
 
 // A slow model of glowing, which searches from the mushroom where the rules spread from the food.
