@@ -15,9 +15,20 @@ Drag to grow a thread, or tap its two ends. On a keyboard, the arrow keys move o
 
 Each light that survives scores 100, and each unit of growth that you saved scores 1. An elder fungus sets par for each log, and you can see its network after a try. Your networks and best scores are kept in the browser. Press `?` for the rest.
 
+## How a drag becomes a thread
+
+The page can't always tell a detour from a shaky hand, so it has one rule, for a mouse or a finger, on a lying or an upright log:
+
+- **If the pointer passes within a third of a step of a pore while the thread goes through it, you meant that pore.** The thread keeps it, however sharp the turn.
+- **A pore that you only brushed, from further off, is cut from a sharp turn,** unless it has food, a mushroom or a thread on it already.
+
+The rule goes by distance alone, and that's its limit. A shake that comes within a third of a step grows a detour, and a detour that stays further off is straightened. A quick pointer is taken to move straight between the places where the browser reports it. Food and mushrooms catch a press from 0.6 of a step, so a drag that starts that near one starts from it.
+
+Going back along a thread winds it in, whether or not its pores were meant. Brushing the pore before a corner, on the inside of the turn, isn't going back. What a thread shows while you hold it is what grows when you let go, and one drag is one Undo.
+
 ## Where the brief was silent
 
-- **Two slugs plan together.** They take the pair of bites that darkens the most, even if neither bite would do any harm alone.
+- **Two slugs plan together.** They take the pair of bites that darkens the most, even if neither bite would do any harm alone. The owner has confirmed this.
 - **Threads run between pores** that are laid out like a honeycomb. A strand is one step between two of them, so it's never in doubt whether threads meet or overlap.
 - **A dark log scores nothing,** however much growth was saved.
 - **Among bites that are equally bad,** slugs take those that are easiest to see. They bite even when it does no harm.

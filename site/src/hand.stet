@@ -3,12 +3,15 @@
 import ./game
 import ./picture/layout { Layout, Point }
 import ./rules/glow { lights }
-import ./rules/lattice { Pore, column_of, pore_at, row_of }
+import ./rules/lattice { Pore, column_of, neighbors, pore_at, row_of }
 import ./rules/network { Network, Refusal }
 import ./rules/thread { Thread }
 
 // Food, mushrooms and the tip of a thread hold the pointer from a little further than other pores.
 const grip = 0.6
+
+// A drag passes a pore squarely if it comes this near, and from any further off only brushes it.
+const square_reach = 1.0 / 3.0
 
 // The shears cut a strand if they pass this near its middle. Any further, and pruning along a
 // thread would take the branches off it too.
@@ -17,13 +20,9 @@ const shears_reach = 0.4
 pub type Tool = grow | prune
 
 // A thread is drawn by dragging, or else pinned by one tap and stretched straight to the next.
-type Gesture =
-  | resting
-  | drawing(Thread)
-  | stretching(Thread)
-  | pruning(left: Network, last_point: Point)
+type Gesture = resting | drawing(Thread) | stretching(Thread) | pruning(left: Network)
 
-data Press { pointer: Int, pore: Pore }
+data Press { pointer: Int, pore: Pore, last_point: Point }
 
 var gesture = Gesture.resting
 var held: Press? = none
@@ -36,7 +35,7 @@ pub var refusal: Refusal? = none
 pub live draft = match @gesture {
   :resting => game.network
   :drawing(thread) | :stretching(thread) => thread.added_to(game.network)
-  :pruning(left, _) => left
+  :pruning(left) => left
 }
 
 pub live lights_glowing = lights(@draft, [])
@@ -47,21 +46,23 @@ pub fn pick_up(chosen: Tool) { @tool = chosen }
 pub fn press(event: PointerEvent) {
   if @held is not none or event.button is not 0 | 2 or game.is_hunting { return }
   game.keep_growing()
-  @held = Press { pointer: event.id, pore: pore_under(event) }
+  @held = Press { pointer: event.id, pore: pore_under(event), last_point: locate(event).1 }
   @refusal = none
-  if @tool == :prune or event.button == 2 { @gesture = :pruning(game.network, locate(event).1) }
+  if @tool == :prune or event.button == 2 { @gesture = :pruning(game.network) }
   move(event)
 }
 
 pub fn move(event: PointerEvent) {
   pore = pore_under(event)
-  if @held is some(held) {
-    if held.pointer != event.id { return }
-    if pore != held.pore and not is_dragging() { @gesture = :drawing(Thread(held.pore)) }
-  }
+  start = @held else return aim_at(pore)
+  if start.pointer != event.id { return }
+  if pore != start.pore and not is_dragging() { @gesture = :drawing(Thread(start.pore)) }
 
-  aim_at(pore)
-  prune_toward(event)
+  // A quick pointer moves a long way between events, so these look all along the way.
+  (layout, point) = locate(event)
+  aim_at(pore, passed: layout.pores_near(start.last_point, point, square_reach))
+  prune_along(layout, start.last_point, point)
+  @held = Press { ..start, last_point: point }
 }
 
 pub fn lift(event: PointerEvent) {
@@ -100,7 +101,7 @@ pub fn cancel() {
   @refusal = none
 }
 
-fn is_dragging() -> Bool { @gesture is :drawing(_) | :pruning(_, _) }
+fn is_dragging() -> Bool { @gesture is :drawing(_) | :pruning(_) }
 
 fn finish() {
   game.change_network(@draft)
@@ -126,25 +127,19 @@ fn nudge(right: Int, down: Int, layout: Layout) {
   aim_at(pore_at(column_of(from) + along, row_of(from) + across) else from)
 }
 
-fn aim_at(pore: Pore) {
+fn aim_at(pore: Pore, passed: [Pore] = []) {
   @cursor = pore
   if @pin is some(pin) { @gesture = :stretching(Thread(pin)) }
   if edit @gesture is :drawing(thread) | :stretching(thread) {
-    @refusal = thread.reach(pore, game.network)
+    @refusal = thread.reach(pore, game.network, passed: passed)
   }
 }
 
-// A quick pointer moves a long way between events, so this looks all along the way.
-fn prune_toward(event: PointerEvent) {
-  (layout, point) = locate(event)
-  if edit @gesture is :pruning(left, last_point) {
+fn prune_along(layout: Layout, from: Point, to: Point) {
+  if edit @gesture is :pruning(left) {
     for strand in game.network.strands {
-      if layout.middle(strand).distance_to_line(last_point, point) < shears_reach {
-        left.prune(strand)
-      }
+      if layout.middle(strand).distance_to_line(from, to) < shears_reach { left.prune(strand) }
     }
-
-    last_point = point
   }
 }
 
@@ -155,8 +150,27 @@ fn locate(event: PointerEvent) -> (Layout, Point) {
 
 fn pore_under(event: PointerEvent) -> Pore {
   (layout, point) = locate(event)
-  var sticky = game.puzzle.level.food + game.puzzle.level.mushrooms
-  if @gesture is :drawing(thread) { sticky.push(thread.tip()) }
+  landmarks = game.puzzle.level.food + game.puzzle.level.mushrooms
+  if @gesture is :drawing(thread) { return pore_to_reach(thread, landmarks, layout, point) }
+  gripping_pore(landmarks, layout, point)
+}
+
+fn gripping_pore(sticky: [Pore], layout: Layout, point: Point) -> Pore {
   sticky.first_where(pore => layout.spot(pore).distance_to(point) < grip)
     else layout.nearest_pore(point)
+}
+
+fn pore_to_reach(thread: Thread, landmarks: [Pore], layout: Layout, point: Point) -> Pore {
+  // Some pores are so close that one's grip would pull the thread off another that was meant.
+  if layout.pores_near(point, point, square_reach) is [meant] { return meant }
+  brushed = gripping_pore(landmarks + [thread.tip()], layout, point)
+
+  // The inside of a sharp turn brushes the pore before the corner, and that isn't going back.
+  corner = thread.meant_after(brushed) else return brushed
+  is_turning = neighbors(corner).any(next => {
+    next != brushed
+      and point.distance_to_line(layout.spot(corner), layout.spot(next)) <= square_reach
+  })
+
+  if is_turning { thread.tip() } else { brushed }
 }

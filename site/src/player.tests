@@ -1,7 +1,9 @@
 // Steps and questions that the page tests share.
+import math { tau }
+import random
 import test_tabs { BrowserTab, TestColor, css, open_blank_tab }
-import ./picture/layout { Layout, Point }
-import ./rules/lattice { Pore }
+import ./picture/layout { Layout, Point, heading }
+import ./rules/lattice { Pore, steps_between }
 
 pub const log = css("#log")
 
@@ -9,6 +11,7 @@ pub const log = css("#log")
 // of its ring of soft wood costs 8.
 pub const upper_half: List<Pore> = [64, 35, 39, 70]
 pub const lower_half: List<Pore> = [70, 99, 95, 64]
+pub const first_landmarks: List<Pore> = [64, 38, 70, 97]
 
 pub fn open_game(width: Int = 1000, height: Int = 700) -> BrowserTab {
   tab = open_blank_tab()
@@ -44,6 +47,29 @@ pub fn hold_through(tab: BrowserTab, pores: [Pore]) {
 pub fn drag_through(tab: BrowserTab, pores: [Pore]) {
   hold_through(tab, pores)
   tab.pointer_up()
+}
+
+// Where a shaky hand goes as it traces these pores in the first log. It misses each by almost a
+// third of a step, except where README.md's limits say that it would draw something else.
+pub fn shaky_points(layout: Layout, pores: [Pore], seed: u32) -> List<Point> {
+  // A mushroom beside the first step would catch the press.
+  var misses = List.filled_by(pores.size, i => if i < 2 { 0.2 } else { 0.32 })
+
+  // Food, mushrooms and the thread's own earlier pores are kept even if they're only brushed.
+  for i in 1..pores.size {
+    kept = first_landmarks + pores[..max(i - 2, 0)]
+    if kept.any(pore => pores[i - 1..i + 1].all(end => steps_between(pore, end) == 1)) {
+      misses[i - 1] = 0.1
+      misses[i] = 0.1
+    }
+  }
+
+  var rng = random.stream(seed, 2), points = List<Point>()
+  for i, pore in pores {
+    points.push(layout.spot(pore) + heading(tau * rng.float()) * misses[i])
+  }
+
+  points
 }
 
 pub fn choose_log(tab: BrowserTab, number: Int) {

@@ -3,12 +3,13 @@ import json
 import math { tau }
 import random
 import test_tabs { BrowserTab, css, role }
-import ./picture/layout { Point, heading }
+import ./picture/layout { Layout, Point, heading }
 import ./player {
   choose_log, drag_through, figures, layout_of, log, open_game, pixel_at, release_and_skip,
+  shaky_points,
 }
 import ./progress { Progress }
-import ./rules/lattice { Strand, joining }
+import ./rules/lattice { Pore, Strand, joining, strands_along }
 import ./rules/level { Level }
 import ./rules/samples { drawn, ramble }
 
@@ -18,7 +19,7 @@ const out_of_growth = "There isn't enough growth left. Prune a thread to get som
 
 type Pointer = mouse | finger
 
-// Drags through points of the picture, and the page hears of none between them.
+// Drags straight from each point of the picture to the next.
 fn drag_over(tab: BrowserTab, points: [Point], pointer: Pointer = :mouse) {
   for i, point in points {
     pixel = pixel_at(tab, point)
@@ -33,6 +34,12 @@ fn drag_over(tab: BrowserTab, points: [Point], pointer: Pointer = :mouse) {
   }
 
   if pointer == :mouse { tab.pointer_up() } else { tab.finger_up() }
+}
+
+// The point that's this many steps from one pore, in the direction of another.
+fn beside(layout: Layout, pore: Pore, other: Pore, steps: F64) -> Point {
+  (from, to) = (layout.spot(pore), layout.spot(other))
+  from.toward(to, steps / from.distance_to(to))
 }
 
 fn growth(tab: BrowserTab) -> Text { figures(tab)[0] }
@@ -89,6 +96,39 @@ test "a pore that's only brushed is left out, however often" {
   }
 }
 
+test "a pore is meant from a third of a step, even if the thread got there first" {
+  tab = open_game(width: each(1000, 390))
+  layout = layout_of(tab)
+  (from, to, brush) = (layout.spot(35), layout.spot(36), beside(layout, 20, 50, 0.42))
+  drag_over(tab, [from, brush, beside(layout, 20, 50, 0.35), brush, to])
+  expect growth(tab) == "29 of 30"
+  drag_over(tab, [from, brush, beside(layout, 20, 50, 0.32), brush, to])
+  expect growth(tab) == "27 of 30"
+}
+
+test "a pore is meant if a quick pointer passes it between two events" {
+  tab = open_game()
+  layout = layout_of(tab)
+  (before, after) = (beside(layout, 20, 19, 0.4), beside(layout, 20, 21, 0.4))
+  drag_over(tab, [layout.spot(35), before, after, layout.spot(36)])
+  expect growth(tab) == "28 of 30"
+}
+
+test "a mushroom doesn't pull the thread off a pore that's close beside it" {
+  tab = open_game()
+  layout = layout_of(tab)
+  drag_over(tab, [layout.spot(68), layout.spot(67), beside(layout, 52, 38, 0.3), layout.spot(51)])
+  expect saved_strands(tab) == strands_along([68, 67, 52, 51])
+}
+
+test "a sharp turn that's taken on the inside keeps its corner" {
+  tab = open_game()
+  layout = layout_of(tab)
+  (corner, next) = (beside(layout, 22, 38, 0.32), beside(layout, 37, 38, 0.32))
+  drag_over(tab, [layout.spot(38), corner, corner.toward(next, 0.5), next, layout.spot(38)])
+  expect growth(tab) == "27 of 30"
+}
+
 test "going back round a sharp turn winds it in" {
   tab = open_game()
   drag_through(tab, [35, 20, 36, 20, 35])
@@ -111,16 +151,7 @@ test "any thread that's traced pore by pore grows just the strands that were tra
   var rng = random.new(seed)
   tab = open_game(width: if rng.below(2) == 0 { 1000 } else { 390 })
   pointer = Pointer.all[rng.below(2)]
-  layout = layout_of(tab)
   pores = ramble(seed)
-  var points = List<Point>()
-  for i, pore in pores {
-    // Until it has left its first pore a press may be a tap, which a mushroom beside it would
-    // catch.
-    miss = if i < 2 { 0.2 } else { 0.32 }
-    points.push(layout.spot(pore) + heading(tau * rng.float()) * miss)
-  }
-
-  drag_over(tab, points, pointer: pointer)
+  drag_over(tab, shaky_points(layout_of(tab), pores, seed), pointer: pointer)
   expect saved_strands(tab) == drawn(Level(""), [pores]).strands
 }

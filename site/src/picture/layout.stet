@@ -68,6 +68,16 @@ pub fn Layout.nearest_pore(self, point: Point) -> Pore {
   nearest
 }
 
+// The pores that are within reach of the line between two points.
+pub fn Layout.pores_near(self, from: Point, to: Point, reach: F64) -> List<Pore> {
+  var near = List<Pore>()
+  for pore in 0..pore_count {
+    if @spot(pore).distance_to_line(from, to) <= reach { near.push(pore) }
+  }
+
+  near
+}
+
 fn nudged_spot(pore: Pore) -> Point {
   var rng = random.stream(7, pore)
   nudge = Point(rng.float() - 0.5, rng.float() - 0.5) * 0.13

@@ -5,7 +5,8 @@ import ./lattice {
 }
 import ./network { Network, Refusal }
 
-pub type Thread { pub readonly pores: List<Pore> }
+// `meant` has those of its pores that the pointer has passed squarely. The rest were only brushed.
+pub type Thread { pub readonly pores: List<Pore>, meant: List<Pore> = [] }
   claim @pores.size > 0
 
 pub fn Thread.new(start: Pore) -> Thread { Thread { pores: [start] } }
@@ -14,35 +15,76 @@ pub fn Thread.tip(self) -> Pore { @pores[@pores.size - 1] }
 
 pub fn Thread.strands(self) -> List<Strand> { strands_along(@pores) }
 
+// Where the thread last went from this pore, if it's a pore that was meant.
+pub fn Thread.meant_after(self, pore: Pore) -> Pore? {
+  next = try @pores.get((try @pores.find_last(pore)) + 1)
+  if @meant.has(next) { next } else { none }
+}
+
 pub fn Thread.added_to(self, take network: Network) -> Network {
   network.grow_all(@strands())
   network
 }
 
 // Grows straight toward the target, and returns what stopped it if it didn't get there. Going back
-// along the thread winds it in.
-pub fn Thread.reach(edit self, target: Pore, network: Network) -> Refusal? {
+// along the thread winds it in. `passed` has the pores that the pointer passed squarely on its way.
+pub fn Thread.reach(edit self, target: Pore, network: Network, passed: [Pore] = []) -> Refusal? {
+  @update_meant(passed)
   for pore in straight_line(@tip(), target) {
     if @step_to(pore, network) is some(refusal) { return refusal }
+    @update_meant(passed)
   }
 
   none
 }
 
+// A pore that has been wound in is forgotten.
+fn Thread.update_meant(edit self, passed: [Pore]) {
+  @meant = @pores.filter(pore => @meant.has(pore) or passed.has(pore))
+}
+
+fn Thread.is_tip_meant(self) -> Bool { @meant.has(@tip()) }
+
+fn Thread.is_tip_needed(self, network: Network) -> Bool {
+  tip = @tip()
+  network.level.is_landmark(tip) or network.touches(tip) or @pores.count(other => other == tip) > 1
+}
+
+fn Thread.before_tip(self) -> Pore? { @pores.get(@pores.size - 2) }
+
 fn Thread.step_to(edit self, pore: Pore, network: Network) -> Refusal? {
+  // However sharp the turn, the thread goes on from a pore that was meant.
+  claim if result is none and old (@is_tip_meant() and @before_tip() != pore) {
+    @pores == old @pores + [pore]
+  }
+
+  // A pore that was meant is only ever lost by winding in.
+  claim every kept in old @pores {
+    if old @meant.has(kept) and not @pores.has(kept) {
+      (old @pores).starts_with(@pores) and @tip() == pore
+    }
+  }
+
   var next = self
-  if @pores is [.., before_tip, tip] {
+  if @before_tip() is some(before_tip) {
     if pore == before_tip {
       _ = @pores.pop()
       return none
     }
 
-    // A wobbly hand goes round two sides of a triangle. That's only worth paying for if there's
-    // something at the corner.
-    is_corner_needed = network.level.is_landmark(tip)
-      or network.touches(tip)
-      or @pores.count(other => other == tip) > 1
-    if steps_between(before_tip, pore) == 1 and not is_corner_needed { _ = next.pores.pop() }
+    // A wobbly hand goes round two sides of a triangle. That's only worth paying for if the player
+    // meant the corner, or there's something at it.
+    if steps_between(before_tip, pore) == 1
+        and not @is_tip_meant()
+        and not @is_tip_needed(network) {
+      _ = next.pores.pop()
+
+      // A hand wobbles on its way back too, and having meant a pore doesn't stop it winding in.
+      if next.before_tip() == pore and next.is_tip_meant() and not next.is_tip_needed(network) {
+        @pores.truncate(@pores.size - 2)
+        return none
+      }
+    }
   }
 
   var trial = next.added_to(network)

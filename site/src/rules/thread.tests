@@ -1,9 +1,13 @@
 import ./level { Growth, Level }
-import ./samples { drawn }
+import ./samples { drawn, ramble }
 
-fn traced(network: Network, targets: List<Pore>) -> List<Pore> {
+// The pointer only brushes each target, unless it's one of those that are `meant`.
+fn traced(network: Network, targets: List<Pore>, meant: [Pore] = []) -> List<Pore> {
   var thread = Thread(targets[0])
-  for target in targets { _ = thread.reach(target, network) }
+  for target in targets {
+    _ = thread.reach(target, network, passed: meant.filter(pore => pore == target))
+  }
+
   thread.pores
 }
 
@@ -20,6 +24,32 @@ test "a needless corner is cut, but not one at a mushroom or a junction" {
   expect traced(drawn(Level(""), [[1, 2]]), [0, 1, 15]) == [0, 1, 15]
 }
 
+test "a loop keeps the corners that were meant, and cuts one that was brushed" {
+  expect traced(Network(Level("")), [36, 21, 22, 37, 36], meant: [21, 37]) == [36, 21, 37, 36]
+}
+
+test "a pore that was wound in is no longer meant" {
+  network = Network(Level(""))
+  var thread = Thread(35)
+  _ = thread.reach(20, network, passed: [35, 20])
+  _ = thread.reach(35, network, passed: [35, 20])
+  _ = thread.reach(20, network)
+  _ = thread.reach(36, network)
+  expect thread.pores == [35, 36]
+}
+
+test "a hand that wobbles on its way back still winds the thread in" {
+  expect traced(Network(Level("")), [0, 3, 17, 2, 16, 1], meant: [0, 1, 2, 3]) == [0, 1]
+}
+
+test "any traced thread keeps its pores, and winds in as far as it's retraced" (seed: u32) {
+  pores = ramble(seed)
+  for last in 0..pores.size {
+    there_and_back = pores + pores[last..].reversed()
+    expect traced(Network(Level("")), there_and_back, meant: pores) == pores[..last + 1]
+  }
+}
+
 test "a thread stops at a knot" {
   var thread = Thread(0)
   expect thread.reach(3, Network(Level(". . O ."))) == :knot
@@ -32,10 +62,16 @@ test "a thread runs free along old strands, and stops when the growth runs out" 
   expect thread.pores == [0, 1, 2, 3]
 }
 
-test "all that a thread shows is grown when it's let go" (growth: Growth, targets: List<Pore>) {
+test "all that a thread shows is grown when it's let go" (
+  growth: Growth,
+  targets: List<(Pore, Bool)>,
+) {
   network = Network(Level("F ~ O #\n ~ M O #\n. . . O", growth: growth))
   var thread = Thread(0)
-  for target in targets { _ = thread.reach(target, network) }
+  for (target, is_meant) in targets {
+    _ = thread.reach(target, network, passed: if is_meant { [target] } else { [] })
+  }
+
   grown = thread.added_to(network)
   expect thread.strands().all(strand => grown.strands.has(strand))
 }
