@@ -146,6 +146,24 @@ test "a detour grows as far as it can be paid for, and the page says why it stop
   expect tab.is_visible(out_of_growth)
 }
 
+test "a loop that runs out of growth keeps what it could pay for, and the page says why" {
+  tab = open_game()
+  drag_through(tab, [0, 14])
+  drag_through(tab, [35, 36])
+  drag_through(tab, [38, 22, 37, 38])
+  expect growth(tab) == "0 of 30"
+  expect saved_strands(tab).last() == joining(38, 22)
+  expect tab.is_visible(out_of_growth)
+}
+
+test "a loop that's traced through a knot doesn't vanish without a word" {
+  tab = open_game()
+  choose_log(tab, 4)
+  drag_through(tab, [36, 51, 52, 37, 36])
+  expect saved_strands(tab).first() == joining(36, 51)
+  expect tab.is_visible("Nothing grows through a knot. Go round it.")
+}
+
 test "any thread that's traced pore by pore grows just the strands that were traced" (seed: u32) {
   set_time_limit(120s)
   var rng = random.new(seed)
