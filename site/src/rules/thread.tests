@@ -62,6 +62,28 @@ test "a thread runs free along old strands, and stops when the growth runs out" 
   expect thread.pores == [0, 1, 2, 3]
 }
 
+test "any traced thread grows up to what stops it, and still says so at the end" (
+  seed: u32,
+  growth: Growth,
+) {
+  network = Network(Level(". ~ ~ . . . . O . ~ ~ # . . .\n".repeat(9), growth: growth))
+  pores = ramble(seed)
+  var thread = Thread(pores[0]), model = copy network, allowed: List<Pore> = [pores[0]]
+  var is_stopped = false
+  for i in 1..pores.size {
+    // The rule is about threads that aren't gone back along.
+    for earlier in 1..i {
+      if (pores[earlier], pores[earlier - 1]) == (pores[i - 1], pores[i]) { return }
+    }
+
+    is_stopped = is_stopped or model.grow(joining(pores[i - 1], pores[i])) is not none
+    if not is_stopped { allowed.push(pores[i]) }
+    refusal = thread.reach(pores[i], network, passed: pores[i - 1..i + 1])
+    expect thread.pores.starts_with(allowed)
+    expect (refusal is not none) == is_stopped
+  }
+}
+
 test "all that a thread shows is grown when it's let go" (
   growth: Growth,
   targets: List<(Pore, Bool)>,
