@@ -24,7 +24,11 @@ The page can't always tell a detour from a shaky hand, so it has one rule, for a
 
 The rule goes by distance alone, and that's its limit. A shake that comes within a third of a step grows a detour, and a detour that stays further off is straightened. A quick pointer is taken to move straight between the places where the browser reports it. Food and mushrooms catch a press from 0.6 of a step, so a drag that starts that near one starts from it.
 
-Going back along a thread winds it in, whether or not its pores were meant. Brushing the pore before a corner, on the inside of the turn, isn't going back. What a thread shows while you hold it is what grows when you let go, and one drag is one Undo.
+Going back along a thread winds it in, whether or not its pores were meant. Brushing the pore before a corner, on the inside of the turn, isn't going back.
+
+A knot or a lack of growth stops a thread, and the page says which. If you meant the pore that was refused, the sentence and the pores that you meant before it stay until you go back along the thread, even if you go on to close the loop. The thread still follows you wherever it can.
+
+What a thread shows while you hold it is what grows when you let go, and one drag is one Undo.
 
 ## Where the brief was silent
 

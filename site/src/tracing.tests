@@ -159,8 +159,8 @@ test "a loop that runs out of growth keeps what it could pay for, and the page s
 test "a loop that's traced through a knot doesn't vanish without a word" {
   tab = open_game()
   choose_log(tab, 4)
-  drag_through(tab, [36, 51, 52, 37, 36])
-  expect saved_strands(tab).first() == joining(36, 51)
+  drag_through(tab, [35, 36, 51, 50, 35])
+  expect saved_strands(tab).first() == joining(35, 36)
   expect tab.is_visible("Nothing grows through a knot. Go round it.")
 }
 

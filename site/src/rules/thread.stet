@@ -5,11 +5,20 @@ import ./lattice {
 }
 import ./network { Network, Refusal }
 
-// `meant` has those of its pores that the pointer has passed squarely. The rest were only brushed.
-pub type Thread { pub readonly pores: List<Pore>, meant: List<Pore> = [] }
+// A pore that was meant but refused, and the thread's route up to and including it.
+data Stop { route: List<Pore>, refusal: Refusal }
+
+pub type Thread {
+  pub readonly pores: List<Pore>,
+  // Those of its pores that the pointer has passed squarely. The rest were only brushed.
+  meant: List<Pore> = [],
+  // These stand until the pointer goes back, so that finishing a loop doesn't undo them.
+  stops: List<Stop> = [],
+  last_target: Pore,
+}
   claim @pores.size > 0
 
-pub fn Thread.new(start: Pore) -> Thread { Thread { pores: [start] } }
+pub fn Thread.new(start: Pore) -> Thread { Thread { pores: [start], last_target: start } }
 
 pub fn Thread.tip(self) -> Pore { @pores[@pores.size - 1] }
 
@@ -29,13 +38,28 @@ pub fn Thread.added_to(self, take network: Network) -> Network {
 // Grows straight toward the target, and returns what stopped it if it didn't get there. Going back
 // along the thread winds it in. `passed` has the pores that the pointer passed squarely on its way.
 pub fn Thread.reach(edit self, target: Pore, network: Network, passed: [Pore] = []) -> Refusal? {
+  retraced = @stops.find_where(stop => goes_back_along(stop.route, @last_target, target))
+  if retraced is some(first) { @stops.truncate(first) }
+  @last_target = target
   @update_meant(passed)
   for pore in straight_line(@tip(), target) {
-    if @step_to(pore, network) is some(refusal) { return refusal }
+    if @step_to(pore, network) is some(refusal) {
+      if passed.has(pore) and @stop_ahead() is none {
+        @stops.push(Stop { route: @pores + [pore], refusal })
+      }
+
+      return refusal
+    }
+
     @update_meant(passed)
   }
 
-  none
+  @stops.last()?.refusal
+}
+
+// What stopped the thread when it went on from here.
+fn Thread.stop_ahead(self) -> Refusal? {
+  @stops.last_where(stop => stop.route.starts_with(@pores))?.refusal
 }
 
 // A pore that has been wound in is forgotten.
@@ -52,6 +76,15 @@ fn Thread.is_tip_needed(self, network: Network) -> Bool {
 
 fn Thread.before_tip(self) -> Pore? { @pores.get(@pores.size - 2) }
 
+// A pointer that has run on from a stop and come round behind the tip isn't going back.
+fn Thread.wind_in(edit self) -> Refusal? {
+  require @pores.size > 1
+
+  if @is_tip_meant() and @stop_ahead() is some(refusal) { return refusal }
+  _ = @pores.pop()
+  none
+}
+
 fn Thread.step_to(edit self, pore: Pore, network: Network) -> Refusal? {
   // However sharp the turn, the thread goes on from a pore that was meant.
   claim if result is none and old (@is_tip_meant() and @before_tip() != pore) {
@@ -67,10 +100,7 @@ fn Thread.step_to(edit self, pore: Pore, network: Network) -> Refusal? {
 
   var next = self
   if @before_tip() is some(before_tip) {
-    if pore == before_tip {
-      _ = @pores.pop()
-      return none
-    }
+    if pore == before_tip { return @wind_in() }
 
     // A wobbly hand goes round two sides of a triangle. That's only worth paying for if the player
     // meant the corner, or there's something at it.
@@ -81,7 +111,8 @@ fn Thread.step_to(edit self, pore: Pore, network: Network) -> Refusal? {
 
       // A hand wobbles on its way back too, and having meant a pore doesn't stop it winding in.
       if next.before_tip() == pore and next.is_tip_meant() and not next.is_tip_needed(network) {
-        @pores.truncate(@pores.size - 2)
+        if next.wind_in() is some(refusal) { return refusal }
+        self = next
         return none
       }
     }
@@ -92,6 +123,19 @@ fn Thread.step_to(edit self, pore: Pore, network: Network) -> Refusal? {
   next.pores.push(pore)
   self = next
   none
+}
+
+fn goes_back_along(route: [Pore], from: Pore, to: Pore) -> Bool {
+  var here = from
+  for pore in straight_line(from, to) {
+    for i in 1..route.size {
+      if route[i] == here and route[i - 1] == pore { return true }
+    }
+
+    here = pore
+  }
+
+  false
 }
 
 // The pores after `from` on a shortest way to `to`, which keeps close to the line between them.

@@ -56,6 +56,24 @@ test "a thread stops at a knot" {
   expect thread.pores == [0, 1]
 }
 
+test "a thread follows the pointer round a knot, and only keeps the reason if the knot was meant" {
+  is_meant = each(false, true)
+  network = Network(Level(". . O ."))
+  var thread = Thread(0)
+  _ = thread.reach(2, network, passed: if is_meant { [0, 1, 2] } else { [0, 1] })
+  expect thread.reach(16, network, passed: [16]) == if is_meant { :knot } else { none }
+  expect thread.pores == [0, 1, 16]
+}
+
+test "going back from a stop drops its reason, and winds the thread in" {
+  last: Pore = each(0, 1, 2)
+  network = Network(Level("", growth: 4))
+  var thread = Thread(0)
+  expect thread.reach(5, network, passed: [0, 1, 2, 3, 4, 5]) == :out_of_growth
+  expect thread.reach(last, network) is none
+  expect thread.tip() == last and thread.pores.size == last + 1
+}
+
 test "a thread runs free along old strands, and stops when the growth runs out" {
   var thread = Thread(0)
   expect thread.reach(9, drawn(Level("", growth: 7), [[0, 1, 2]])) == :out_of_growth
