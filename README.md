@@ -24,7 +24,7 @@ The page can't always tell a detour from a shaky hand, so it has one rule, for a
 
 The rule goes by distance alone, and that's its limit. A shake that comes within a third of a step grows a detour, and a detour that stays further off is straightened. A quick pointer is taken to move straight between the places where the browser reports it. Food and mushrooms catch a press from 0.6 of a step, so a drag that starts that near one starts from it.
 
-Going back along a thread winds it in, whether or not its pores were meant. Brushing the pore before a corner, on the inside of the turn, isn't going back.
+Going back along a thread winds it in, whether or not its pores were meant. Brushing the pore before a corner, on the inside of the turn, isn't going back. Nor is coming back by other pores, which makes a loop.
 
 A knot or a lack of growth stops a thread, and the page says which. If you meant the pore that was refused, the sentence and the pores that you meant before it stay until you go back along the thread, even if you go on to close the loop. The thread still follows you wherever it can.
 
@@ -63,6 +63,6 @@ The sounds run in the tests, but nothing checks what they sound like.
 
 ## The code
 
-In site/src, rules/ has the rules, puzzles/ has the logs and the elder, and picture/ paints. game.stet and hand.stet hold the state, commands.stet has what the buttons and keys do, and app.stet puts the views together.
+In site/src, rules/ has the rules, puzzles/ has the logs and the elder, and picture/ paints. game.stet and hand.stet hold the state, drag.stet turns a pointer's way into a thread, commands.stet has what the buttons and keys do, and app.stet puts the views together.
 
 The page uses Stet's look, icons, dialog, tooltips, shortcuts and extra/undo. It leaves out toasts, since a message about the log belongs in the one line above it, where it covers nothing. The slug's icon is drawn here, since the set only has a snail.

@@ -1,17 +1,12 @@
 // What the player is doing to the log. A gesture only changes the game once it's finished, so one
 // that's interrupted leaves nothing behind.
+import ./drag { Drag, pointed_pore }
 import ./game
 import ./picture/layout { Layout, Point }
 import ./rules/glow { lights }
-import ./rules/lattice { Pore, column_of, neighbors, pore_at, row_of }
+import ./rules/lattice { Pore, column_of, pore_at, row_of }
 import ./rules/network { Network, Refusal }
 import ./rules/thread { Thread }
-
-// Food, mushrooms and the tip of a thread hold the pointer from a little further than other pores.
-const grip = 0.6
-
-// A drag passes a pore squarely if it comes this near, and from any further off only brushes it.
-const square_reach = 1.0 / 3.0
 
 // The shears cut a strand if they pass this near its middle. Any further, and pruning along a
 // thread would take the branches off it too.
@@ -20,7 +15,7 @@ const shears_reach = 0.4
 pub type Tool = grow | prune
 
 // A thread is drawn by dragging, or else pinned by one tap and stretched straight to the next.
-type Gesture = resting | drawing(Thread) | stretching(Thread) | pruning(left: Network)
+type Gesture = resting | drawing(Drag) | stretching(Thread) | pruning(left: Network)
 
 data Press { pointer: Int, pore: Pore, last_point: Point }
 
@@ -34,7 +29,8 @@ pub var refusal: Refusal? = none
 // The network as it would be if the gesture finished now.
 pub live draft = match @gesture {
   :resting => game.network
-  :drawing(thread) | :stretching(thread) => thread.added_to(game.network)
+  :drawing(drawn) => drawn.thread.added_to(game.network)
+  :stretching(thread) => thread.added_to(game.network)
   :pruning(left) => left
 }
 
@@ -56,12 +52,18 @@ pub fn move(event: PointerEvent) {
   pore = pore_under(event)
   start = @held else return aim_at(pore)
   if start.pointer != event.id { return }
-  if pore != start.pore and not is_dragging() { @gesture = :drawing(Thread(start.pore)) }
+  if pore != start.pore and not is_dragging() { @gesture = :drawing(Drag(start.pore)) }
 
   // A quick pointer moves a long way between events, so these look all along the way.
   (layout, point) = locate(event)
-  aim_at(pore, passed: layout.pores_near(start.last_point, point, square_reach))
-  prune_along(layout, start.last_point, point)
+  if edit @gesture is :drawing(drawn) {
+    @refusal = drawn.follow(layout, start.last_point, point, game.network)
+    @cursor = drawn.thread.last_target
+  } else {
+    aim_at(pore)
+    prune_along(layout, start.last_point, point)
+  }
+
   @held = Press { ..start, last_point: point }
 }
 
@@ -127,12 +129,10 @@ fn nudge(right: Int, down: Int, layout: Layout) {
   aim_at(pore_at(column_of(from) + along, row_of(from) + across) else from)
 }
 
-fn aim_at(pore: Pore, passed: [Pore] = []) {
+fn aim_at(pore: Pore) {
   @cursor = pore
   if @pin is some(pin) { @gesture = :stretching(Thread(pin)) }
-  if edit @gesture is :drawing(thread) | :stretching(thread) {
-    @refusal = thread.reach(pore, game.network, passed: passed)
-  }
+  if edit @gesture is :stretching(thread) { @refusal = thread.reach(pore, game.network) }
 }
 
 fn prune_along(layout: Layout, from: Point, to: Point) {
@@ -150,27 +150,5 @@ fn locate(event: PointerEvent) -> (Layout, Point) {
 
 fn pore_under(event: PointerEvent) -> Pore {
   (layout, point) = locate(event)
-  landmarks = game.puzzle.level.food + game.puzzle.level.mushrooms
-  if @gesture is :drawing(thread) { return pore_to_reach(thread, landmarks, layout, point) }
-  gripping_pore(landmarks, layout, point)
-}
-
-fn gripping_pore(sticky: [Pore], layout: Layout, point: Point) -> Pore {
-  sticky.first_where(pore => layout.spot(pore).distance_to(point) < grip)
-    else layout.nearest_pore(point)
-}
-
-fn pore_to_reach(thread: Thread, landmarks: [Pore], layout: Layout, point: Point) -> Pore {
-  // Some pores are so close that one's grip would pull the thread off another that was meant.
-  if layout.pores_near(point, point, square_reach) is [meant] { return meant }
-  brushed = gripping_pore(landmarks + [thread.tip()], layout, point)
-
-  // The inside of a sharp turn brushes the pore before the corner, and that isn't going back.
-  corner = thread.meant_after(brushed) else return brushed
-  is_turning = neighbors(corner).any(next => {
-    next != brushed
-      and point.distance_to_line(layout.spot(corner), layout.spot(next)) <= square_reach
-  })
-
-  if is_turning { thread.tip() } else { brushed }
+  pointed_pore(layout, point, game.puzzle.level)
 }

@@ -1,10 +1,8 @@
 import test_tabs { wait }
 import ./player {
-  drag_through, figures, first_landmarks, hold_through, log, lower_half, open_game, painted_alight,
-  pixel_of, point_at, shaky_points, upper_half,
+  drag_through, figures, hold_through, log, lower_half, open_game, painted_alight, pixel_of,
+  point_at, upper_half,
 }
-import ./puzzles/one_slug
-import ./rules/samples { ramble }
 
 with test_tabs
 
@@ -151,24 +149,4 @@ test "a finger can tap out a thread, and the right button prunes the strand unde
   expect figures(tab) == ["18 of 30", "1 of 3"]
   tab.right_click(log)
   expect figures(tab) == ["20 of 30", "0 of 3"]
-}
-
-test "a slow and shaky hand draws just the pores that it traces" (layout: Layout, seed: u32) {
-  network = Network(one_slug.levels[0])
-  pores = ramble(seed)
-  points = shaky_points(layout, pores, seed)
-  var thread = Thread(pores[0])
-  for i in 1..points.size {
-    for tenths in 1..=10 {
-      point = points[i - 1].toward(points[i], F64(tenths) / 10.0)
-      passed = layout.pores_near(point, point, square_reach)
-      _ = thread.reach(
-        pore_to_reach(thread, first_landmarks, layout, point),
-        network,
-        passed: passed,
-      )
-    }
-  }
-
-  expect thread.pores == pores
 }

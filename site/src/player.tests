@@ -11,7 +11,7 @@ pub const log = css("#log")
 // of its ring of soft wood costs 8.
 pub const upper_half: List<Pore> = [64, 35, 39, 70]
 pub const lower_half: List<Pore> = [70, 99, 95, 64]
-pub const first_landmarks: List<Pore> = [64, 38, 70, 97]
+const first_landmarks: List<Pore> = [64, 38, 70, 97]
 
 pub fn open_game(width: Int = 1000, height: Int = 700) -> BrowserTab {
   tab = open_blank_tab()

@@ -135,6 +135,14 @@ test "going back round a sharp turn winds it in" {
   expect growth(tab) == "30 of 30"
 }
 
+test "a thread that's drawn straight across the rows winds in along the same line" {
+  tab = open_game()
+  (from, to) = (layout_of(tab).spot(92), layout_of(tab).spot(2))
+  out = List.filled_by(9, eighths => from.toward(to, F64(eighths) / 8.0))
+  drag_over(tab, out + out.reversed())
+  expect growth(tab) == "30 of 30"
+}
+
 test "a detour grows as far as it can be paid for, and the page says why it stopped" {
   tab = open_game()
   drag_through(tab, [0, 14])
@@ -164,11 +172,12 @@ test "a loop that's traced through a knot doesn't vanish without a word" {
   expect tab.is_visible("Nothing grows through a knot. Go round it.")
 }
 
-test "any thread that's traced pore by pore grows just the strands that were traced" (seed: u32) {
+// Each walk needs a browser of its own, so drag.tests is where many more are tried.
+test "any thread that's traced pore by pore grows just the strands that were traced" {
   set_time_limit(120s)
-  var rng = random.new(seed)
-  tab = open_game(width: if rng.below(2) == 0 { 1000 } else { 390 })
-  pointer = Pointer.all[rng.below(2)]
+  seed = u32(each(0..12))
+  tab = open_game(width: if seed % 4 < 2 { 1000 } else { 390 })
+  pointer = Pointer.all[seed % 2]
   pores = ramble(seed)
   drag_over(tab, shaky_points(layout_of(tab), pores, seed), pointer: pointer)
   expect saved_strands(tab) == drawn(Level(""), [pores]).strands

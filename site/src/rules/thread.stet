@@ -14,7 +14,7 @@ pub type Thread {
   meant: List<Pore> = [],
   // These stand until the pointer goes back, so that finishing a loop doesn't undo them.
   stops: List<Stop> = [],
-  last_target: Pore,
+  pub readonly last_target: Pore,
 }
   claim @pores.size > 0
 
@@ -24,11 +24,7 @@ pub fn Thread.tip(self) -> Pore { @pores[@pores.size - 1] }
 
 pub fn Thread.strands(self) -> List<Strand> { strands_along(@pores) }
 
-// Where the thread last went from this pore, if it's a pore that was meant.
-pub fn Thread.meant_after(self, pore: Pore) -> Pore? {
-  next = try @pores.get((try @pores.find_last(pore)) + 1)
-  if @meant.has(next) { next } else { none }
-}
+pub fn Thread.is_meant(self, pore: Pore) -> Bool { @meant.has(pore) }
 
 pub fn Thread.added_to(self, take network: Network) -> Network {
   network.grow_all(@strands())

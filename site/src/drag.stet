@@ -1,0 +1,78 @@
+// Turns the way that a held pointer takes into a thread.
+import ./picture/layout { Layout, Point }
+import ./rules/lattice { Pore, neighbors, steps_between }
+import ./rules/level { Level }
+import ./rules/network { Network, Refusal }
+import ./rules/thread { Thread }
+
+// Food, mushrooms and the tip of a thread hold the pointer from a little further than other pores.
+const grip = 0.6
+
+// A drag passes a pore squarely if it comes this near, and from any further off only brushes it.
+const square_reach = 1.0 / 3.0
+
+// The inside of a sharp turn brushes the pore before the corner, and so does going back. Only
+// where the pointer goes next tells them apart.
+data Graze { pore: Pore, corner: Pore }
+
+pub type Drag { pub readonly thread: Thread, graze: Graze? = none }
+
+pub fn Drag.new(start: Pore) -> Drag { Drag { thread: Thread(start) } }
+
+// Follows the pointer from one event to the next, and returns what has stopped the thread.
+pub fn Drag.follow(
+  edit self,
+  layout: Layout,
+  from: Point,
+  to: Point,
+  network: Network,
+) -> Refusal? {
+  passed = layout.pores_near(from, to, square_reach)
+  if @graze is some(graze) {
+    if passed.any(pore => steps_between(pore, graze.corner) <= 1) {
+      @graze = none
+    } else if not graze.may_be_turning(layout, to) {
+      // It was going back after all.
+      _ = @thread.reach(graze.pore, network)
+      @graze = none
+    }
+  }
+
+  target = @pick_target(layout, to, network.level)
+  @thread.reach(target, network, passed: passed)
+}
+
+fn Drag.pick_target(edit self, layout: Layout, point: Point, level: Level) -> Pore {
+  // Some pores are so close that one's grip would pull the thread off another that was meant.
+  if layout.pores_near(point, point, square_reach) is [meant] { return meant }
+  pore = pointed_pore(layout, point, level, tip: @thread.tip())
+  graze = graze_at(pore, @thread) else return pore
+  if not graze.may_be_turning(layout, point) { return pore }
+  @graze = graze
+  @thread.tip()
+}
+
+// This is none unless the thread last went from this pore to one that was meant.
+fn graze_at(pore: Pore, thread: Thread) -> Graze? {
+  at = try thread.pores.find_last(pore)
+  corner = try thread.pores.get(at + 1)
+
+  // A mushroom that snagged the thread from beside a step is brushed again on the way back.
+  is_snag =
+    not thread.is_meant(pore) and at > 0 and steps_between(thread.pores[at - 1], corner) == 1
+  if thread.is_meant(corner) and not is_snag { Graze { pore, corner } } else { none }
+}
+
+// True while the pointer keeps close to a step that goes on from the corner.
+fn Graze.may_be_turning(self, layout: Layout, point: Point) -> Bool {
+  onward = neighbors(@corner).filter(next => next != @pore)
+  corner = layout.spot(@corner)
+  onward.any(next => point.distance_to_line(corner, layout.spot(next)) <= square_reach)
+}
+
+pub fn pointed_pore(layout: Layout, point: Point, level: Level, tip: Pore? = none) -> Pore {
+  var sticky = level.food + level.mushrooms
+  if tip is some(pore) { sticky.push(pore) }
+  sticky.first_where(pore => layout.spot(pore).distance_to(point) < grip)
+    else layout.nearest_pore(point)
+}
