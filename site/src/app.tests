@@ -1,7 +1,14 @@
-import test_tabs { css, open_tab }
+import test_tabs { BrowserTab, css, open_tab }
 import ./player { choose_log, drag_through, log, open_game, release_and_skip }
 
 with test_tabs
+
+// How many pixels there are between a control and the nearest edge of the panel.
+fn room_round(tab: BrowserTab, control: Str) -> F64 {
+  (box, panel) = (tab.bounding_box(control), tab.bounding_box(css(".panel")))
+  (left, top) = (box.x - panel.x, box.y - panel.y)
+  min(min(left, top), min(panel.width - box.width - left, panel.height - box.height - top))
+}
 
 test "the page opens on the first log" {
   expect open_tab("/").texts(css("h2")) == ["1. First Light"]
@@ -41,6 +48,16 @@ test "the page fits its screen, and the log stays put when the verdict comes" {
   expect not tab.overflows_horizontally(css("html"))
   release_and_skip(tab)
   expect tab.bounding_box(log) == board
+}
+
+test "the result's buttons keep clear of the panel's edges" {
+  set_time_limit(120s)
+  tab = open_game(width: 800, height: 390)
+  drag_through(tab, [64, 70])
+  release_and_skip(tab)
+  for button in ["Elder's way", "Keep growing", "Next log"] {
+    expect room_round(tab, button) >= 8.0
+  }
 }
 
 test "random use never makes the page panic" {
