@@ -50,13 +50,23 @@ test "the page fits its screen, and the log stays put when the verdict comes" {
   expect tab.bounding_box(log) == board
 }
 
-test "the result's buttons keep clear of the panel's edges" {
+test "the panel's buttons keep clear of its edges, on every shape of screen" {
   set_time_limit(120s)
-  tab = open_game(width: 800, height: 390)
-  drag_through(tab, [64, 70])
-  release_and_skip(tab)
-  for button in ["Elder's way", "Keep growing", "Next log"] {
-    expect room_round(tab, button) >= 8.0
+  tab = open_game()
+  choose_log(tab, 10)
+  drag_through(tab, [16, 49])
+  var buttons: List<Text> = ["Grow", "Clear the log", "Release the slugs"]
+  if each(false, true) {
+    release_and_skip(tab)
+    buttons = ["Elder's way", "Keep growing", "Next log"]
+  }
+
+  // These take in each mix of style.css's rules for width and height.
+  short = [(800, 390), (568, 320), (1000, 390)]
+  tall = [(360, 700), (700, 900), (1000, 700)]
+  for (width, height) in each(short, tall) {
+    tab.resize(width, height)
+    for button in buttons { expect room_round(tab, button) >= 8.0 }
   }
 }
 
