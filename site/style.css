@@ -143,7 +143,7 @@ h1, h2 { font-family: var(--font-heading) }
 
 /* On a small screen, what's round the log has a fixed height, so that the log never moves under a finger. */
 
-@media (max-width: 60rem) {
+@media (max-width: 60rem), (max-height: 30rem) {
   .message { display: grid; align-content: center; height: 2.25rem; font-size: 0.85rem; line-height: 1.25; text-wrap: balance }
   .panel { flex-wrap: wrap; align-content: center; height: 7.25rem; gap: 0.375rem 0.75rem; padding: 0.375rem 0.75rem }
   .panel .figures, .verdict .buttons { flex-basis: 100%; justify-content: space-between }
@@ -172,6 +172,7 @@ h1, h2 { font-family: var(--font-heading) }
   .masthead, .message { grid-column: 1 / -1 }
   .message { height: 1.5rem }
   .panel { grid-area: 3 / 2 / 5; justify-content: center; height: auto; row-gap: 1rem }
+  .verdict .buttons { flex-wrap: wrap; padding-inline: 0.5rem }
   .figures { gap: 0.5rem }
   .figures .growth { width: 5.5rem }
 }

@@ -3,11 +3,12 @@ import ./player { choose_log, drag_through, log, open_game, release_and_skip }
 
 with test_tabs
 
-// How many pixels there are between a control and the nearest edge of the panel.
-fn room_round(tab: BrowserTab, control: Str) -> F64 {
+// The panel's narrowest padding is 8 pixels at the sides, and 6 above and below.
+fn has_room(tab: BrowserTab, control: Str) -> Bool {
   (box, panel) = (tab.bounding_box(control), tab.bounding_box(css(".panel")))
   (left, top) = (box.x - panel.x, box.y - panel.y)
-  min(min(left, top), min(panel.width - box.width - left, panel.height - box.height - top))
+  (right, bottom) = (panel.width - box.width - left, panel.height - box.height - top)
+  min(left, right) >= 8.0 and min(top, bottom) >= 6.0
 }
 
 test "the page opens on the first log" {
@@ -66,7 +67,7 @@ test "the panel's buttons keep clear of its edges, on every shape of screen" {
   tall = [(360, 700), (700, 900), (1000, 700)]
   for (width, height) in each(short, tall) {
     tab.resize(width, height)
-    for button in buttons { expect room_round(tab, button) >= 8.0 }
+    for button in buttons { expect has_room(tab, button) }
   }
 }
 
