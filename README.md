@@ -47,6 +47,7 @@ These are proved for every log and every network, of calls that return. That the
 | No bite leaves fewer lights than the slug's, and no one or two bites leave fewer than the two slugs'. Each slug bites a different strand of the network, if there are enough. | rules/slug.stet |
 | A strand is the same whichever way it's drawn, is in the network only once, and is paid for only once. | rules/lattice.stet, rules/network.stet |
 | Growth that's spent and growth that's left add up to the log's allowance. A new strand is refused exactly when it touches a knot or can't be paid for. | rules/network.stet |
+| A step of a thread never cuts the corner at a pore that's marked as meant, and only loses such a pore by winding in. | rules/thread.stet |
 | A strand that's wholly in soft wood costs less than any other. | rules/level.stet |
 | The score counts the lights that are left after those bites, and the growth that wasn't spent. One more light beats any saving. | rules/score.stet |
 | Recording a try never lowers a log's best points or stars. | progress.stet |
@@ -54,7 +55,7 @@ These are proved for every log and every network, of calls that return. That the
 These are only tested:
 
 - Which pores are neighbors, the prices of firm wood and heartwood, and the stars.
-- Turning drags, taps and keys into strands, including gestures that are interrupted.
+- Turning drags, taps and keys into strands, including gestures that are interrupted. That takes in which pores a drag marks as meant, when it's going back, and that a stopped thread says why.
 - That the canvas, the figures and the sentences show what the rules worked out. The painted light takes a moment to follow.
 - Undo, saving, a second tab, and fitting a phone.
 - The elder's search and the generated logs. Par is the score of a real network under the same rules, so it can be matched. It isn't known to be the best.
