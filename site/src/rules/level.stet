@@ -24,15 +24,27 @@ pub table price_between(one_end: Wood, other_end: Wood) -> Int {
   _              | _              => 4
 }
 
+// What README.md says that a step costs in each wood but a knot.
+spec fn listed_price(wood: Wood) -> Int {
+  if wood == :soft { 1 } else if wood == :firm { 2 } else { 4 }
+}
+
 pub fn Level.price(self, strand: Strand) -> Int {
   claim 1 <= result <= 4
   claim (result == 1) == (@wood[strand.low] == :soft and @wood[strand.high] == :soft)
+  claim if @is_open(strand) {
+    result == max(listed_price(@wood[strand.low]), listed_price(@wood[strand.high]))
+  }
 
   price_between(@wood[strand.low], @wood[strand.high])
 }
 
 // Nothing grows through a knot.
 pub fn Level.is_open(self, strand: Strand) -> Bool {
+  claim result == every pore: Pore {
+    if strand.touches(pore) { @wood[pore] != :knot }
+  }
+
   @wood[strand.low] != :knot and @wood[strand.high] != :knot
 }
 

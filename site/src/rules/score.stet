@@ -27,9 +27,18 @@ pub proof fn lights_come_first(brighter: Score, dimmer: Score) {
 
 // There's a star for any light, one for as many lights as the target, and one for its points.
 pub fn Score.stars(self, target: Score) -> Stars {
+  claim (result >= 1) == (@lights > 0)
+  claim (result >= 2) == (@lights > 0 and @lights >= target.lights)
+  claim (result == 3) == (@lights > 0 and @points() >= target.points())
+
   if @lights == 0 { return 0 }
   if @lights < target.lights { return 1 }
   if @points() < target.points() { 2 } else { 3 }
+}
+
+// A try that scores more never earns fewer stars, so a log's best points and stars go together.
+pub proof fn more_points_never_cost_a_star(better: Score, worse: Score, target: Score) {
+  claim if better.points() >= worse.points() { better.stars(target) >= worse.stars(target) }
 }
 
 pub fn attack(network: Network) -> Attack {
