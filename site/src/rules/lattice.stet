@@ -56,6 +56,11 @@ pub fn joining(a: Pore, b: Pore) -> Strand {
 }
 
 pub fn strands_along(pores: [Pore]) -> List<Strand> {
+  claim result.size == max(pores.size - 1, 0)
+  claim every i, strand in result {
+    strand.low == min(pores[i], pores[i + 1]) and strand.high == max(pores[i], pores[i + 1])
+  }
+
   var strands = List<Strand>()
   for i in 1..pores.size { strands.push(joining(pores[i - 1], pores[i])) }
   strands

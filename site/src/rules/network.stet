@@ -18,6 +18,8 @@ pub type Network {
   claim every strand in @strands { @level.is_open(strand) }
 
 pub fn Network.new(level: Level) -> Network {
+  claim result.level == level and result.strands.is_empty()
+
   Network { level, strands: [], growth_left: level.growth }
 }
 
@@ -26,6 +28,7 @@ pub fn Network.grow(edit self, strand: Strand) -> Refusal? {
   spec is_new = not old @strands.has(strand)
   spec is_possible = old (@level.is_open(strand) and @level.price(strand) <= @growth_left)
   claim (result is none) == (is_possible or not is_new)
+  claim if result is some(refusal) { (refusal == :knot) == not @level.is_open(strand) }
   claim if is_new and is_possible { @strands == old @strands + [strand] } else { self == old self }
   claim @level == old @level
 
@@ -39,7 +42,33 @@ pub fn Network.grow(edit self, strand: Strand) -> Refusal? {
 
 // Grows each strand in turn, and leaves out any that's refused.
 pub fn Network.grow_all(edit self, strands: [Strand]) {
-  for strand in strands { _ = @grow(strand) }
+  claim @strands == grown_in_turn(@level, old @strands, strands)
+  claim @level == old @level
+
+  // Nothing is lost, and nothing grows that wasn't drawn.
+  claim @strands.starts_with(old @strands)
+  claim every strand in @strands { old @strands.has(strand) or strands.has(strand) }
+
+  // Nothing is left out that could have been paid for.
+  claim every strand in strands {
+    @strands.has(strand) or not @level.is_open(strand) or @level.price(strand) > @growth_left
+  }
+
+  for at, strand in strands {
+    invariant @level == old @level
+    invariant @strands == grown_in_turn(@level, old @strands, strands[..at])
+
+    _ = @grow(strand)
+  }
+}
+
+// A strand that's drawn earlier has first call on the log's growth.
+pub spec fn grown_in_turn(level: Level, there: [Strand], drawn: [Strand]) -> [Strand] {
+  last = drawn.last() else return there
+  before = grown_in_turn(level, there, drawn[..drawn.size - 1])
+  cost = before.sum(strand => level.price(strand)) + level.price(last)
+  if before.has(last) or not level.is_open(last) or cost > level.growth { return before }
+  before + [last]
 }
 
 // Takes a strand away, and gives back all that it cost.

@@ -15,6 +15,12 @@ test "growth can be spent to the last unit, and no further" {
   expect network.growth_left == 0
 }
 
+test "strands grow in the order drawn, and one that's refused doesn't hold up the rest" {
+  var network = Network(Level(". . . O ~ ~", growth: 3))
+  network.grow_all([joining(1, 2), joining(0, 1), joining(2, 3), joining(4, 5)])
+  expect network.strands == [joining(1, 2), joining(4, 5)]
+}
+
 test "nothing grows into a knot, or out of one" {
   var network = Network(Level(". O ."))
   expect network.grow(joining(0, 1)) == :knot

@@ -3,7 +3,7 @@
 import ./lattice {
   Pore, Strand, half_steps_along, neighbors, row_of, steps_between, joining, strands_along,
 }
-import ./network { Network, Refusal }
+import ./network { Network, Refusal, grown_in_turn }
 
 // A pore that was meant but refused, and the thread's route up to and including it.
 data Stop { route: List<Pore>, refusal: Refusal }
@@ -27,6 +27,9 @@ pub fn Thread.strands(self) -> List<Strand> { strands_along(@pores) }
 pub fn Thread.is_meant(self, pore: Pore) -> Bool { @meant.has(pore) }
 
 pub fn Thread.added_to(self, take network: Network) -> Network {
+  claim result.level == old network.level
+  claim result.strands == grown_in_turn(result.level, old network.strands, strands_along(@pores))
+
   network.grow_all(@strands())
   network
 }
