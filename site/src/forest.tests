@@ -71,6 +71,18 @@ test "what another tab saves is grown by the rules, and can't be undone from her
   expect figures(tab) == ["28 of 30", "0 of 3"] and tab.is_disabled("Undo")
 }
 
+test "a save that was edited by hand can't grow through a knot, or leap between pores" {
+  tab = open_game()
+  choose_log(tab, 4)
+
+  // In The Narrows, 37 is beside 36, 51 is a knot beside it, and 38 is two steps away.
+  for (high, growth_left) in [(37, 56), (51, 58), (38, 58)] {
+    strand = `{"low":36,"high":` + "{high}" + `}`
+    tab.store(:local, "progress", `{"records":[[4,{"strands":[` + strand + `]}]]}`)
+    expect figures(tab)[0] == "{growth_left} of 58"
+  }
+}
+
 test "the game goes on when its save is damaged, or there's no room for one" {
   tab = open_game()
   tab.store(:local, "progress", `{"current":-4}`)

@@ -2,7 +2,7 @@
 import json { Json }
 import ./puzzles/puzzle { LogNumber, Puzzle, handmade }
 import ./rules/lattice { Strand }
-import ./rules/network { Network }
+import ./rules/network { Network, grown_in_turn }
 import ./rules/score { Stars }
 
 // The strands are the latest that were grown, and the points and stars are the best so far.
@@ -16,17 +16,38 @@ pub fn Progress.record(self, number: LogNumber) -> Record { @records.get(number)
 
 // The saved strands are grown afresh, so a save that was edited by hand can't break the rules.
 pub fn Progress.network_in(self, puzzle: Puzzle) -> Network {
-  var network = Network(puzzle.level)
-  network.grow_all(@record(puzzle.number).strands)
-  network
+  claim result.level == puzzle.level
+  claim result.strands == grown_in_turn(puzzle.level, [], @record(puzzle.number).strands)
+
+  Network.regrown(puzzle.level, @record(puzzle.number).strands)
 }
 
 pub fn Progress.keep_strands(edit self, number: LogNumber, strands: [Strand]) {
+  claim every other: LogNumber {
+    (now, before) = (@record(other), (old self).record(other))
+    now.points == before.points
+      and now.stars == before.stars
+      and if other == number { now.strands == strands } else { now.strands == before.strands }
+  }
+
   @records.get_or_insert(number, Record {}).strands = strands
+}
+
+pub proof fn a_saved_network_comes_back(progress: Progress, puzzle: Puzzle, network: Network) {
+  require network.level == puzzle.level
+  require progress.record(puzzle.number).strands == network.strands
+  claim progress.network_in(puzzle) == network
 }
 
 pub fn Progress.keep_best(edit self, number: LogNumber, points: Int, stars: Stars) {
   claim @record(number).points == max(points, old @record(number).points)
+  claim @record(number).stars == max(stars, old @record(number).stars)
+
+  // A try leaves the saved network alone, and earns nothing in any other log.
+  claim @record(number).strands == (old self).record(number).strands
+  claim every other: LogNumber {
+    other == number or @record(other) == (old self).record(other)
+  }
 
   // No log ever loses points or stars.
   claim every other: LogNumber {

@@ -23,9 +23,7 @@ pub fn elder_network(level: Level, rounds: Int) -> Network {
     if next.merit() >= current.merit() - patience { current = next }
   }
 
-  var network = Network(level)
-  network.grow_all(best.strands.map(strand => all_strands[strand]))
-  network
+  Network.regrown(level, best.strands.map(strand => all_strands[strand]))
 }
 
 fn torn(draft: Draft, edit rng: Rng) -> List<Int> {

@@ -14,9 +14,7 @@ const spare_growth = 10
 pub fn wild_network(number: Int) -> Network {
   found = elder_network(wild_level(number), search_rounds)
   growth = min(found.level.growth - found.growth_left + spare_growth, max_growth)
-  var network = Network(Level { ..found.level, growth })
-  network.grow_all(found.strands)
-  network
+  Network.regrown(Level { ..found.level, growth }, found.strands)
 }
 
 pub fn wild_level(number: Int) -> Level {

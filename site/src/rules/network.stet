@@ -23,6 +23,26 @@ pub fn Network.new(level: Level) -> Network {
   Network { level, strands: [], growth_left: level.growth }
 }
 
+// Grows the strands afresh in an empty log.
+pub fn Network.regrown(level: Level, strands: [Strand]) -> Network {
+  claim result.level == level and result.strands == grown_in_turn(level, [], strands)
+
+  // A network's own strands give just that network back.
+  claim every earlier: Network {
+    if earlier.level == level and earlier.strands == strands { result == earlier }
+  }
+
+  var network = Network(level)
+  network.grow_all(strands)
+  prove every earlier: Network {
+    grown_in_turn(earlier.level, [], earlier.strands) == earlier.strands
+  } by {
+    grows_back(earlier, earlier.strands.size)
+  }
+
+  network
+}
+
 // Returns the reason, if the strand can't be grown.
 pub fn Network.grow(edit self, strand: Strand) -> Refusal? {
   spec is_new = not old @strands.has(strand)
@@ -85,3 +105,10 @@ pub fn Network.prune(edit self, strand: Strand) {
 }
 
 pub fn Network.touches(self, pore: Pore) -> Bool { @strands.any(strand => strand.touches(pore)) }
+
+proof fn grows_back(network: Network, count: Int) {
+  require 0 <= count <= network.strands.size
+  claim grown_in_turn(network.level, [], network.strands[..count]) == network.strands[..count]
+
+  if count > 0 { grows_back(network, count - 1) }
+}
