@@ -9,7 +9,7 @@ import ./hand
 import ./help { Help, Legend }
 import ./parts { IconButton }
 import ./sound
-import ./verdict { Suspense, Verdict }
+import ./verdict { Suspense, VerdictPanel }
 import ./words
 import ./workbench { Workbench }
 
@@ -19,8 +19,8 @@ view Page() {
     <p class="message" class.refused={hand.refusal is not none} role="status">{words.guidance}</p>
     <Board/>
     <Legend/>
-    if game.verdict is some(attack) {
-      <Verdict score={attack.score}/>
+    if game.verdict is some(verdict) {
+      <VerdictPanel verdict={verdict}/>
     } else if game.is_hunting {
       <Suspense/>
     } else {

@@ -9,10 +9,11 @@ import ./picture/scene { Scene, paint_scene }
 import ./picture/surface { begin_picture, pixel_size }
 import ./picture/wood { paint_log }
 
-live scene = if game.is_showing_elder { Scene { network: game.puzzle.elder } } else { @own_scene }
+live network = if game.is_growing { hand.draft } else { game.network_on_show }
+live scene = if game.is_showing_elder { Scene { network: @network } } else { @own_scene }
 
 live own_scene = Scene {
-  network: hand.draft,
+  network: @network,
   hunt: game.hunt,
   shows_how: game.is_first_move and hand.draft.strands.is_empty(),
   pin: hand.pin,

@@ -31,8 +31,8 @@ pub const with_keys = Command.all
 
 pub fn is_allowed(command: Command) -> Bool {
   match command {
-    :undo => game.is_growing and game.history.can_undo()
-    :redo => game.is_growing and game.history.can_redo()
+    :undo => game.is_growing and game.can_undo
+    :redo => game.is_growing and game.can_redo
     :clear | :release => game.is_growing and not game.network.strands.is_empty()
     :skip => game.is_hunting
     :keep_growing | :show_elder | :next_log => game.verdict is not none

@@ -1,44 +1,39 @@
 // The game in progress.
 import storage
-import extra/undo { History }
-import ./hunt { Act, Hunt }
+import ./play { Play }
 import ./progress { Progress }
 import ./puzzles/puzzle { LogNumber, Puzzle }
 import ./rules/lattice { Pore }
 import ./rules/network { Network }
-import ./rules/score { attack }
 
 live saved = storage.slot("progress", Progress {}, on.outside_change: follow_other_tab())
 pub live progress = @saved.value
 
-pub var puzzle = Puzzle(@progress.current)
-pub var network = @progress.network_in(@puzzle)
-pub var history = History<Network>.new(max_steps: 200)
+var play = Play(Puzzle(@progress.current), @progress)
 
-// This is none while the player is growing. The slugs never change the network itself.
-pub var hunt: Hunt? = none
-pub var is_showing_elder = false
+pub live puzzle = @play.puzzle
+pub live network = @play.network
+pub live hunt = @play.hunt
+pub live is_showing_elder = @play.is_showing_elder
+pub live can_undo = @play.history.can_undo()
+pub live can_redo = @play.history.can_redo()
 
 pub live is_first_move = @puzzle.number == 1 and @network.strands.is_empty()
 pub live is_growing = @hunt is none
-pub live is_hunting = @hunt is some(hunt) and not hunt.has_reached(:finished)
-pub live verdict = if @is_hunting { none } else { @hunt?.attack }
+pub live is_hunting = @play.is_hunting()
+pub live verdict = @play.verdict()
+pub live network_on_show = @play.network_on_show()
 
 pub fn open_log(number: LogNumber) {
   keep_growing()
   if number == @puzzle.number { return }
-  @puzzle = Puzzle(number)
-  @network = @progress.network_in(@puzzle)
-  @history.clear()
+  @play = Play(Puzzle(number), @progress)
   @saved.change(it => it.current = number)
 }
 
 fn follow_other_tab() {
-  theirs = @progress.network_in(@puzzle)
-  if theirs == @network { return }
-  @network = theirs
-  @history.clear()
-  keep_growing()
+  theirs = Play(@puzzle, @progress)
+  if theirs.network != @network { @play = theirs }
 }
 
 fn save_network() {
@@ -48,8 +43,7 @@ fn save_network() {
 
 pub fn change_network(changed: Network) {
   if changed == @network { return }
-  @history.record(@network)
-  @network = changed
+  @play.change_network(changed)
   save_network()
 }
 
@@ -63,33 +57,27 @@ pub fn prune_around(pore: Pore) {
 }
 
 pub fn undo_change() {
-  if @history.undo(edit @network) { save_network() }
+  if @play.undo() { save_network() }
 }
 
 pub fn redo_change() {
-  if @history.redo(edit @network) { save_network() }
+  if @play.redo() { save_network() }
 }
 
 pub fn clear() { change_network(Network(@puzzle.level)) }
 
 pub fn release_slugs() {
-  outcome = attack(@network)
-  (number, stars) = (@puzzle.number, outcome.score.stars(@puzzle.target))
-  @saved.change(it => it.keep_best(number, outcome.score.points(), stars))
-  @hunt = Hunt { attack: outcome }
+  score = @play.release_slugs()
+  (number, stars) = (@puzzle.number, score.stars(@puzzle.target))
+  @saved.change(it => it.keep_best(number, score.points(), stars))
   if prefers_stillness() { skip_hunt() }
 }
 
-pub fn skip_hunt() {
-  if edit @hunt is some(hunt) { hunt.seconds = Act.finished.start }
-}
+pub fn skip_hunt() { @play.skip_hunt() }
 
-pub fn keep_growing() {
-  @hunt = none
-  @is_showing_elder = false
-}
+pub fn keep_growing() { @play.keep_growing() }
 
-pub fn toggle_elder() { @is_showing_elder = not @is_showing_elder }
+pub fn toggle_elder() { @play.toggle_elder() }
 
 pub fn prefers_stillness() -> Bool { Window.matches_media("(prefers-reduced-motion: reduce)") }
 
@@ -101,7 +89,7 @@ task play_hunt {
     now = await Window.next_frame()
 
     // A hidden tab gets no frames, so a long gap counts as a short one.
-    if edit @hunt is some(hunt) { hunt.seconds += min(now - last_frame, 150.0) / 1000.0 }
+    @play.advance_hunt(min(now - last_frame, 150.0) / 1000.0)
     last_frame = now
   }
 }

@@ -40,8 +40,8 @@ task munch {
 task ring_for_each_star {
   run while game.verdict is not none
 
-  attack = game.verdict else return
-  for star in 0..attack.score.stars(game.puzzle.target) {
+  verdict = game.verdict else return
+  for star in 0..verdict.stars {
     play(pitch(3 + 2 * star), :sine, 1.4, delay: 0.15 * F64(star))
   }
 }

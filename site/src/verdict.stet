@@ -2,7 +2,8 @@
 import icons { Icon }
 import ./commands
 import ./game
-import ./rules/score { Score, Stars, points_per_light }
+import ./play { Verdict }
+import ./rules/score { Stars, points_per_light }
 import ./words
 
 pub view Suspense() {
@@ -12,14 +13,13 @@ pub view Suspense() {
   </section>
 }
 
-pub view Verdict(score: Score) {
-  target = game.puzzle.target
-  shown = if game.is_showing_elder { target } else { score }
+pub view VerdictPanel(verdict: Verdict) {
+  (score, shown, target) = (verdict.own, verdict.shown, game.puzzle.target)
 
   <section class="panel verdict" aria-label="Result">
     <div class="total">
       <b id="points">{shown.points()}</b>
-      <StarRow stars={shown.stars(target)}/>
+      <StarRow stars={verdict.stars}/>
     </div>
     <div class="reckoning">
       <p id="sum">

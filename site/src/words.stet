@@ -17,7 +17,7 @@ fn guidance_now() -> Text {
     return "This is the elder's network. Yours is as you left it."
   }
 
-  if game.verdict is some(attack) { return damage_report(attack.score.lights) }
+  if game.verdict is some(verdict) { return damage_report(verdict.own.lights) }
   if hand.refusal is some(refusal) { return explain(refusal) }
   if hand.pin is not none {
     return "Now pick where this thread ends, or the same spot to drop it."

@@ -2,7 +2,7 @@
 import ../rules/lattice { strands_along }
 import ../rules/level { Level }
 import ../rules/network { Network }
-import ../rules/score { Score, attack }
+import ../rules/score { Score, attack, is_score_of }
 import ./one_slug
 import ./remembered
 import ./two_slugs
@@ -12,9 +12,19 @@ pub const handmade = one_slug.levels + two_slugs.levels
 
 pub type LogNumber = Int where it >= 1
 
-pub data Puzzle { number: LogNumber, level: Level, elder: Network, target: Score }
+pub type Puzzle {
+  pub readonly number: LogNumber,
+  pub readonly level: Level,
+  pub readonly elder: Network,
+  pub readonly target: Score,
+}
+  // Par is the score of a real network in this very log, so it can be matched.
+  claim @elder.level == @level and is_score_of(@elder, @target)
 
 pub fn Puzzle.new(number: LogNumber) -> Puzzle {
+  claim result.number == number
+  claim if number <= handmade.size { result.level == handmade[number - 1] }
+
   elder = if number <= handmade.size { remembered_network(number) } else { wild_network(number) }
   Puzzle { number, level: elder.level, target: attack(elder).score, elder }
 }

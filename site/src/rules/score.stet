@@ -41,16 +41,26 @@ pub proof fn more_points_never_cost_a_star(better: Score, worse: Score, target: 
   claim if better.points() >= worse.points() { better.stars(target) >= worse.stars(target) }
 }
 
-pub fn attack(network: Network) -> Attack {
-  claim is_fair(network, result.bites)
-  claim result.score.lights == joined_mushrooms(network, result.bites)
-  claim result.score.saved
-    == network.level.growth - network.strands.sum(strand => network.level.price(strand))
+pub spec fn is_attack_on(network: Network, outcome: Attack) -> Bool {
+  (level, score) = (network.level, outcome.score)
 
   // The score counts no more lights than any bites would leave.
-  claim every other: [Strand] {
-    if other.size <= network.level.slugs { result.score.lights <= joined_mushrooms(network, other) }
+  is_worst = every other: [Strand] {
+    if other.size <= level.slugs { score.lights <= joined_mushrooms(network, other) }
   }
+
+  is_fair(network, outcome.bites)
+    and is_worst
+    and score.lights == joined_mushrooms(network, outcome.bites)
+    and score.saved == level.growth - network.strands.sum(strand => level.price(strand))
+}
+
+pub spec fn is_score_of(network: Network, score: Score) -> Bool {
+  any outcome: Attack { is_attack_on(network, outcome) and outcome.score == score }
+}
+
+pub fn attack(network: Network) -> Attack {
+  claim is_attack_on(network, result)
 
   bites = choose_bites(network)
   Attack { score: Score { lights: lights(network, bites), saved: network.growth_left }, bites }
