@@ -143,6 +143,14 @@ test "a thread that's drawn straight across the rows winds in along the same lin
   expect growth(tab) == "30 of 30"
 }
 
+test "a thread that's drawn slowly to the acorn winds in along the same line" {
+  tab = open_game()
+  (from, to) = (layout_of(tab).spot(94), layout_of(tab).spot(64))
+  out = List.filled_by(21, twentieths => from.toward(to, F64(twentieths) / 20.0))
+  drag_over(tab, out + out.reversed())
+  expect growth(tab) == "30 of 30"
+}
+
 test "a detour grows as far as it can be paid for, and the page says why it stopped" {
   tab = open_game()
   drag_through(tab, [0, 14])

@@ -17,6 +17,9 @@ pub type Thread {
   pub readonly last_target: Pore,
 }
   claim @pores.size > 0
+  claim every i in 1..@pores.size { steps_between(@pores[i - 1], @pores[i]) == 1 }
+  // A thread never turns straight back on itself, which would leave the strand that it turned on.
+  claim every i in 2..@pores.size { @pores[i] != @pores[i - 2] }
 
 pub fn Thread.new(start: Pore) -> Thread { Thread { pores: [start], last_target: start } }
 
@@ -90,6 +93,11 @@ fn Thread.step_to(edit self, pore: Pore, network: Network) -> Refusal? {
     @pores == old @pores + [pore]
   }
 
+  // A step back winds in the tip, whatever is there, unless the thread has been stopped.
+  claim if old (@before_tip() == pore and @stops.is_empty()) {
+    result is none and @pores + [old @tip()] == old @pores
+  }
+
   // A pore that was meant is only ever lost by winding in.
   claim every kept in old @pores {
     if old @meant.has(kept) and not @pores.has(kept) {
@@ -108,8 +116,8 @@ fn Thread.step_to(edit self, pore: Pore, network: Network) -> Refusal? {
         and not @is_tip_needed(network) {
       _ = next.pores.pop()
 
-      // A hand wobbles on its way back too, and having meant a pore doesn't stop it winding in.
-      if next.before_tip() == pore and next.is_tip_meant() and not next.is_tip_needed(network) {
+      // A hand wobbles on its way back too, and that winds in the tip, whatever is there.
+      if next.before_tip() == pore {
         if next.wind_in() is some(refusal) { return refusal }
         self = next
         return none

@@ -42,6 +42,13 @@ test "a hand that wobbles on its way back still winds the thread in" {
   expect traced(Network(Level("")), [0, 3, 17, 2, 16, 1], meant: [0, 1, 2, 3]) == [0, 1]
 }
 
+test "a wobble on the way back winds in food, a mushroom, a junction or a brushed pore too" {
+  level = Level(each(". . F", ". . M", ". . ."))
+  network = if each(false, true) { drawn(level, [[2, 3]]) } else { Network(level) }
+  expect traced(network, [0, 2, 16, 1]) == [0, 1]
+  expect traced(network, [0, 2, 16, 1], meant: [0, 1, 2]) == [0, 1]
+}
+
 test "any traced thread keeps its pores, and winds in as far as it's retraced" (seed: u32) {
   pores = ramble(seed)
   for last in 0..pores.size {
