@@ -4,6 +4,7 @@ import ./rules/lattice { Pore, neighbors, steps_between }
 import ./rules/level { Level }
 import ./rules/network { Network, Refusal }
 import ./rules/thread { Thread }
+import ./track { Track }
 
 // Food, mushrooms and the tip of a thread hold the pointer from a little further than other pores.
 const grip = 0.6
@@ -15,7 +16,7 @@ const square_reach = 1.0 / 3.0
 // where the pointer goes next tells them apart.
 data Graze { pore: Pore, corner: Pore }
 
-pub type Drag { pub readonly thread: Thread, graze: Graze? = none }
+pub type Drag { pub readonly thread: Thread, graze: Graze? = none, track: Track = Track() }
 
 pub fn Drag.new(start: Pore) -> Drag { Drag { thread: Thread(start) } }
 
@@ -39,7 +40,21 @@ pub fn Drag.follow(
   }
 
   target = @pick_target(layout, to, network.level)
-  @thread.reach(target, network, passed: passed)
+  if @retraced_length(target, to, passed) is some(length) { @thread.wind_back_to(length) }
+  refusal = @thread.reach(target, network, passed: passed)
+  @track.add(to, passed, @thread.pores.size)
+  refusal
+}
+
+// How much of the thread is left, if the pointer has come back its own way to a pore on it.
+fn Drag.retraced_length(self, target: Pore, point: Point, passed: [Pore]) -> Size? {
+  // The pointer may yet pass the target squarely.
+  meant = passed + [target]
+  for at, pore in @thread.pores {
+    if pore == target and @track.is_retraced(point, meant, at + 1) { return at + 1 }
+  }
+
+  none
 }
 
 fn Drag.pick_target(edit self, layout: Layout, point: Point, level: Level) -> Pore {

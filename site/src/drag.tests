@@ -1,22 +1,34 @@
+import ./picture/layout { heading }
 import ./player { shaky_points }
-import ./puzzles/one_slug
-import ./rules/samples { ramble }
+import ./puzzles/puzzle { handmade }
+import ./rules/lattice { joining, pore_count }
+import ./rules/samples { drawn, ramble }
 
 type EventCount = Int where 1 <= it <= 40
 
-// Drags over the first log, with this many events from each point to the next.
-fn dragged(layout: Layout, points: [Point], events: EventCount) -> List<Pore> {
-  network = Network(one_slug.levels[0])
-  var drag = Drag(pointed_pore(layout, points[0], network.level)), last_point = points[0]
+const first_light = Network(handmade[0])
+
+// Where the pointer is reported, with this many events from each point to the next.
+fn reported(points: [Point], events: EventCount) -> List<Point> {
+  var way: List<Point> = [points[0]]
   for i in 1..points.size {
     for event in 1..=events {
-      point = points[i - 1].toward(points[i], F64(event) / F64(events))
-      _ = drag.follow(layout, last_point, point, network)
-      last_point = point
+      way.push(points[i - 1].toward(points[i], F64(event) / F64(events)))
     }
   }
 
-  drag.thread.pores
+  way
+}
+
+// Returns the thread's pores, and what has stopped it.
+fn followed(layout: Layout, way: [Point], network: Network) -> (List<Pore>, Refusal?) {
+  var drag = Drag(pointed_pore(layout, way[0], network.level)), refusal: Refusal? = none
+  for i in 1..way.size { refusal = drag.follow(layout, way[i - 1], way[i], network) }
+  (drag.thread.pores, refusal)
+}
+
+fn dragged(layout: Layout, points: [Point], events: EventCount) -> List<Pore> {
+  followed(layout, reported(points, events), first_light).0
 }
 
 test "a shaky hand draws just the pores that it traces, at any speed" (
@@ -32,4 +44,77 @@ test "a thread that a mushroom snagged winds in along the same line" (layout: La
   (from, to) = (layout.spot(114), layout.spot(12))
   expect dragged(layout, [from, to], 40) == [114, 100, 85, 70, 71, 56, 41, 26, 12]
   expect dragged(layout, [from, to, from], 40) == [114]
+}
+
+test "a line between two pores winds in from the acorn, whichever of them it brushes" {
+  layout = each(Layout.all)
+  (from, to) = (layout.spot(94), layout.spot(64))
+  expect dragged(layout, [from, to, from], EventCount(each(1..41))) == [94]
+}
+
+test "every short line that ends on or beside food or a mushroom winds in" {
+  layout = Layout.lying
+  landmark = each(first_light.level.food + first_light.level.mushrooms)
+  events: EventCount = each(7, 16, 25)
+  for end in neighbors(landmark) + [landmark] {
+    for start in 0..pore_count {
+      if steps_between(start, end) > 3 { continue }
+      (from, to) = (layout.spot(start), layout.spot(end))
+      expect dragged(layout, [from, to], events).last() == end
+      expect dragged(layout, [from, to, from], events) == [start]
+    }
+  }
+}
+
+test "any line winds in and leaves no sentence, over any wood and threads, at any two speeds" (
+  layout: Layout,
+  seed: u32,
+  start: Pore,
+  end: Pore,
+  out: EventCount,
+  back: EventCount,
+) {
+  network = drawn(handmade[Int(seed) % handmade.size], [ramble(seed)])
+  (from, to) = (layout.spot(start) + heading(F64(seed)) * 0.2, layout.spot(end))
+  way = reported([from, to], out) + reported([to, from], back)
+  expect followed(layout, way, network) == ([start], none)
+}
+
+test "a thread winds in round any bend that's no sharper than a right angle" (
+  start: Pore,
+  bend: Pore,
+  end: Pore,
+  events: EventCount,
+) {
+  layout = Layout.lying
+  (from, corner, to) = (layout.spot(start), layout.spot(bend), layout.spot(end))
+  if from.distance_to(to) < corner.distance_to(from).hypot(corner.distance_to(to)) { return }
+  expect dragged(layout, [from, corner, to, corner, from], events) == [start]
+}
+
+test "going part of the way back leaves the rest, and the thread goes on from there" {
+  spots = [124, 94, 64, 94, 96].map(pore => Layout.lying.spot(pore))
+  expect dragged(:lying, spots, 16) == [124, 109, 94, 95, 96]
+}
+
+test "a way back that's well clear of the way out makes a loop, even of brushed pores" {
+  layout = Layout.lying
+  (from, to, middle) = (layout.spot(4), layout.spot(34), layout.middle(joining(18, 19)))
+  (gap, size) = each((0.18, 1), (0.24, 5))
+  aside = Point(gap / 2.0, 0.0)
+  expect dragged(layout, [from, middle + aside, to, middle - aside, from], 10).size == size
+}
+
+test "a triangle grows however flat it's traced, if its three pores were meant" {
+  layout = Layout.lying
+  (from, to) = (layout.spot(1) + Point(0.0, 0.32), layout.spot(2) + Point(0.0, 0.32))
+  corner = layout.spot(16) - Point(0.0, 0.32)
+  expect dragged(layout, [from, to, corner, from], each(1, 10)) == [1, 2, 16, 1]
+}
+
+test "a flat loop keeps its meant pores as it nears a mushroom that it snagged before" {
+  layout = Layout.lying
+  misses = [(76, 0.1, 0.3), (91, 0.31, 0.07), (106, 0.04, -0.32), (92, -0.32, -0.02)]
+  points = misses.map(((pore, x, y)) => layout.spot(pore) + Point(x, y))
+  expect followed(layout, reported(points, 4), Network(handmade[5])).0 == [76, 92, 91, 106, 92]
 }

@@ -146,7 +146,10 @@ test "a thread that's drawn straight across the rows winds in along the same lin
 test "a thread that's drawn slowly to the acorn winds in along the same line" {
   tab = open_game()
   (from, to) = (layout_of(tab).spot(94), layout_of(tab).spot(64))
-  out = List.filled_by(21, twentieths => from.toward(to, F64(twentieths) / 20.0))
+
+  // At one speed the way back brushes the pore that the way out did, and at the other it doesn't.
+  events = each(20, 16)
+  out = List.filled_by(events + 1, event => from.toward(to, F64(event) / F64(events)))
   drag_over(tab, out + out.reversed())
   expect growth(tab) == "30 of 30"
 }

@@ -59,6 +59,16 @@ pub fn Thread.reach(edit self, target: Pore, network: Network, passed: [Pore] = 
   @stops.last()?.refusal
 }
 
+// Keeps the first `length` pores, and forgets whatever stopped the thread beyond them.
+pub fn Thread.wind_back_to(edit self, length: Size) {
+  require 0 < length <= @pores.size
+  claim @pores == (old @pores)[..length]
+
+  @pores.truncate(length)
+  @stops.retain(stop => stop.route.size <= length + 1)
+  @update_meant([])
+}
+
 // What stopped the thread when it went on from here.
 fn Thread.stop_ahead(self) -> Refusal? {
   @stops.last_where(stop => stop.route.starts_with(@pores))?.refusal
