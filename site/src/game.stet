@@ -47,14 +47,7 @@ pub fn change_network(changed: Network) {
   save_network()
 }
 
-pub fn prune_around(pore: Pore) {
-  var pruned = copy @network
-  for strand in @network.strands {
-    if strand.touches(pore) { pruned.prune(strand) }
-  }
-
-  change_network(pruned)
-}
+pub fn prune_around(pore: Pore) { change_network(@network.pruned_around(pore)) }
 
 pub fn undo_change() {
   if @play.undo() { save_network() }

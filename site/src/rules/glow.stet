@@ -45,6 +45,8 @@ pub fn fed_pores(network: Network, bites: [Strand]) -> Fed {
   }
 
   loop {
+    decreases unfed_count(fed)
+
     if not spread(network, bites, edit fed) { break }
   }
 
@@ -65,6 +67,8 @@ spec fn is_settled(network: Network, bites: [Strand], fed: Fed) -> Bool {
   every strand in network.strands { bites.has(strand) or fed[strand.low] == fed[strand.high] }
 }
 
+spec fn unfed_count(fed: Fed) -> Int { fed.count(is_fed => not is_fed) }
+
 // Goes over the strands once, and returns whether that fed any more pores.
 fn spread(network: Network, bites: [Strand], edit fed: Fed) -> Bool {
   proved require every pore: Pore {
@@ -80,12 +84,15 @@ fn spread(network: Network, bites: [Strand], edit fed: Fed) -> Bool {
   }
 
   claim result or is_settled(network, bites, fed)
+  claim if result { unfed_count(fed) < unfed_count(old fed) }
 
   var has_spread = false
   for strand in network.strands {
     invariant every pore: Pore {
       if fed[pore] { is_joined_to_food(network, bites, pore) }
     }
+
+    invariant unfed_count(fed) + (if has_spread { 1 } else { 0 }) <= unfed_count(old fed)
 
     if fed[strand.low] == fed[strand.high] or bites.has(strand) { continue }
 

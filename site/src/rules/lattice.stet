@@ -70,4 +70,15 @@ pub proof fn direction_makes_no_difference(a: Pore, b: Pore) {
   claim strand_between(a, b) == strand_between(b, a)
 }
 
+// A pore joins the two beside it in its row, and the two nearest in the rows above and below.
+pub proof fn strands_make_a_honeycomb(low: Pore, high: Pore) {
+  require low < high
+
+  spec down = high / 15 - low / 15
+  spec along = high % 15 - low % 15
+  spec stagger = low / 15 % 2
+  claim (strand_between(low, high) is not none)
+    == ((down == 0 and along == 1) or (down == 1 and stagger - 1 <= along <= stagger))
+}
+
 pub fn Strand.touches(self, pore: Pore) -> Bool { @low == pore or @high == pore }

@@ -64,6 +64,8 @@ pub fn Network.grow(edit self, strand: Strand) -> Refusal? {
 pub fn Network.grow_all(edit self, strands: [Strand]) {
   claim @strands == grown_in_turn(@level, old @strands, strands)
   claim @level == old @level
+  claim never panics
+  claim terminates
 
   // Nothing is lost, and nothing grows that wasn't drawn.
   claim @strands.starts_with(old @strands)
@@ -102,6 +104,26 @@ pub fn Network.prune(edit self, strand: Strand) {
   position = @strands.find(strand) else return
   @growth_left += @level.price(strand)
   _ = @strands.remove(position)
+}
+
+pub fn Network.pruned_around(self, pore: Pore) -> Network {
+  claim result.level == @level
+  claim every strand: Strand {
+    result.strands.has(strand)
+      == (@strands.has(strand) and strand.low != pore and strand.high != pore)
+  }
+
+  var pruned = self
+  for at, strand in @strands {
+    invariant every other: Strand {
+      pruned.strands.has(other)
+        == (@strands.has(other) and not (other.touches(pore) and @strands[..at].has(other)))
+    }
+
+    if strand.touches(pore) { pruned.prune(strand) }
+  }
+
+  pruned
 }
 
 pub fn Network.touches(self, pore: Pore) -> Bool { @strands.any(strand => strand.touches(pore)) }

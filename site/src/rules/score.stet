@@ -61,6 +61,8 @@ pub spec fn is_score_of(network: Network, score: Score) -> Bool {
 
 pub fn attack(network: Network) -> Attack {
   claim is_attack_on(network, result)
+  claim never panics
+  claim terminates
 
   bites = choose_bites(network)
   Attack { score: Score { lights: lights(network, bites), saved: network.growth_left }, bites }
