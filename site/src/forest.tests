@@ -100,3 +100,36 @@ test "a thread that was undone stays undone after a reload" {
   tab.reload()
   expect figures(tab) == ["22 of 30", "2 of 3"]
 }
+
+test "a thread that was redone is still there after a reload" {
+  tab = open_game()
+  drag_through(tab, upper_half)
+  tab.click("Undo")
+  tab.click("Redo")
+  tab.reload()
+  expect figures(tab) == ["22 of 30", "2 of 3"]
+}
+
+test "choosing the log that's open goes back to growing, and keeps its Undo" {
+  tab = open_game()
+  drag_through(tab, upper_half)
+  release_and_skip(tab)
+  choose_log(tab, 1)
+  expect figures(tab) == ["22 of 30", "2 of 3"] and not tab.is_disabled("Undo")
+}
+
+test "a verdict stands while a second tab hunts, and goes when that tab changes the network" {
+  set_time_limit(120s)
+  tab = open_game()
+  drag_through(tab, upper_half)
+  release_and_skip(tab)
+  other = open_game()
+  expect figures(other) == ["22 of 30", "2 of 3"]
+  choose_log(other, 2)
+  drag_through(other, [0, 2])
+  release_and_skip(other)
+  expect tab.texts(css("h2, #points")) == ["1. First Light", "0"]
+  choose_log(other, 1)
+  drag_through(other, lower_half)
+  expect tab.count(css("#points")) == 0 and figures(tab) == ["14 of 30", "3 of 3"]
+}

@@ -59,6 +59,18 @@ test "nothing grows while the slug is out, and the network is whole again afterw
   expect figures(tab) == ["22 of 30", "2 of 3"]
 }
 
+test "no key grows, prunes or undoes, while the slug is out or its verdict is up" {
+  tab = open_game()
+  drag_through(tab, upper_half)
+  tab.press("s")
+  if each(false, true) { tab.click("Skip") }
+  tab.focus(log)
+  for key in ["space", "right", "space", "p", "left", "space", "ctrl+z"] { tab.press(key) }
+  if tab.is_visible("Skip") { tab.click("Skip") }
+  tab.click("Keep growing")
+  expect figures(tab) == ["22 of 30", "2 of 3"]
+}
+
 test "drawing on the log after a verdict goes back to growing" {
   tab = open_game()
   drag_through(tab, upper_half)
@@ -81,6 +93,8 @@ test "the elder's network can be looked at, but doesn't become the player's" {
   release_and_skip(tab)
   tab.click("Elder's way")
   expect tab.texts(css("#points, #comparison")) == ["314", "You scored 0."]
+  expect tab.is_visible(role(:img, "3 of 3 stars"))
+  expect tab.is_visible("This is the elder's network. Yours is as you left it.")
   wait(2s)
   expect painted_alight(tab, [38, 70, 97]) == [38, 70, 97]
   tab.click("Keep growing")
