@@ -37,9 +37,7 @@ pub fn fed_pores(network: Network, bites: [Strand]) -> Fed {
   claim every pore: Pore { result[pore] == is_joined_to_food(network, bites, pore) }
 
   var fed = [false; pore_count]
-  for at, patch in network.level.food {
-    invariant every pore in network.level.food[..at] { fed[pore] }
-
+  for patch in network.level.food {
     prove leads_from_food(network, bites, Trail { pores: [patch] }, patch)
     fed[patch] = true
   }
@@ -88,6 +86,7 @@ fn spread(network: Network, bites: [Strand], edit fed: Fed) -> Bool {
 
   var has_spread = false
   for strand in network.strands {
+    // Food only ever reaches a pore along a path.
     invariant every pore: Pore {
       if fed[pore] { is_joined_to_food(network, bites, pore) }
     }

@@ -77,7 +77,6 @@ pub fn Network.grow_all(edit self, strands: [Strand]) {
   }
 
   for at, strand in strands {
-    invariant @level == old @level
     invariant @strands == grown_in_turn(@level, old @strands, strands[..at])
 
     _ = @grow(strand)
