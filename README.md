@@ -41,31 +41,43 @@ What a thread shows while you hold it is what grows when you let go, and one dra
 
 ## The rules, and what's proved
 
-These are proved for every log and every network, of calls that return. That the calls end, and don't panic, is only tested.
+These are proved for every log and every network, of calls that return. Growing a list of strands, and choosing and scoring the bites, are proved to end and never to panic. For the other calls, that's only tested.
 
 | Rule | In site/src |
 |-|-|
 | A mushroom counts as glowing exactly when a path of unbitten strands joins it to food. | rules/glow.stet |
 | No bite leaves fewer lights than the slug's, and no one or two bites leave fewer than the two slugs'. Each slug bites a different strand of the network, if there are enough. | rules/slug.stet |
-| A strand is the same whichever way it's drawn, is in the network only once, and is paid for only once. | rules/lattice.stet, rules/network.stet |
-| Growth that's spent and growth that's left add up to the log's allowance. A new strand is refused exactly when it touches a knot or can't be paid for. | rules/network.stet |
+| A strand can join two pores exactly when they're neighbors in the honeycomb. It's the same whichever way it's drawn, is in the network only once, and is paid for only once. | rules/lattice.stet, rules/network.stet |
+| A strand costs 1 in soft wood, 2 in firm wood and 4 in heartwood, by the harder of its ends. | rules/level.stet |
+| Growth that's spent and growth that's left add up to the log's allowance. A new strand is refused exactly when it touches a knot or can't be paid for, and for the right one of those reasons. | rules/network.stet |
+| A thread's strands, or a save's, grow in order. Each one grows unless it touches a knot or can't be paid for by then. Nothing else grows, and nothing that was there is lost. | rules/network.stet, rules/thread.stet, progress.stet |
+| Pruning takes just the strand that's named, or just those at the pore that's named. | rules/network.stet |
 | A step of a thread never cuts the corner at a pore that's marked as meant, and only loses such a pore by winding in. | rules/thread.stet |
-| A strand that's wholly in soft wood costs less than any other. | rules/level.stet |
-| The score counts the lights that are left after those bites, and the growth that wasn't spent. One more light beats any saving. | rules/score.stet |
-| Recording a try never lowers a log's best points or stars. | progress.stet |
+| A thread has no gaps, and never turns straight back on itself. Unless it has been stopped, a step back to the pore before its tip winds the tip in, whatever is there. | rules/thread.stet |
+| The score counts the lights that are left after the worst bites, and the growth that wasn't spent. One more light beats any saving. | rules/score.stet |
+| A dark log earns no star. Any light earns one, as many lights as the elder's earn two, and its points earn three. More points never earn fewer stars. | rules/score.stet |
+| Par is the score of the elder's network in the same log, so it can be matched. | puzzles/puzzle.stet |
+| Starting, playing, skipping or leaving a hunt, or looking at the elder's way, never changes your network. A change to the network ends the hunt. | play.stet |
+| There's a verdict exactly when a hunt has finished. Its score is that of the network on show, yours or the elder's, in the log that's open, and its stars are against that log's par. | play.stet |
+| A network whose strands are kept in its log's record comes back just as it was. Keeping strands or recording a try changes no other log's record. | progress.stet |
+| Recording a try keeps the better points and the better stars, and leaves the saved strands alone. | progress.stet |
+
+These are checked as the page runs:
+
+- Each strand in a save joins neighboring pores. If one doesn't, the save is set aside.
+- The network that a gesture leaves is one of the log that's open.
 
 These are only tested:
 
-- Which pores are neighbors, the prices of firm wood and heartwood, and the stars.
-- Turning drags, taps and keys into strands, including gestures that are interrupted. That takes in which pores a drag marks as meant, when it's going back, and that a stopped thread says why.
-- That the canvas, the figures and the sentences show what the rules worked out. The painted light takes a moment to follow.
-- Undo, saving, a second tab, and fitting a phone.
-- The elder's search and the generated logs. Par is the score of a real network under the same rules, so it can be matched. It isn't known to be the best.
+- Turning drags, taps and keys into a thread's pores, or into the strands to prune, including gestures that are interrupted. That takes in which pores a drag marks as meant, when it's going back and how far, and that a stopped thread says why.
+- That each button and key calls the right rule, and that the canvas, the figures and the sentences show what the rules worked out. The proofs about a hunt stop at the network and the verdict that the views are given. The painted light takes a moment to follow.
+- Which network Undo and Redo bring back, opening another log, writing and reading the browser's storage, a second tab, and fitting a phone.
+- Reading a log's map, the generated logs, and the elder's search. Par isn't known to be the best score.
 
 The sounds run in the tests, but nothing checks what they sound like.
 
 ## The code
 
-In site/src, rules/ has the rules, puzzles/ has the logs and the elder, and picture/ paints. game.stet and hand.stet hold the state, drag.stet turns a pointer's way into a thread, commands.stet has what the buttons and keys do, and app.stet puts the views together.
+In site/src, rules/ has the rules, puzzles/ has the logs and the elder, and picture/ paints. play.stet has a log in play, game.stet and hand.stet hold the state, drag.stet and track.stet turn a pointer's way into a thread, commands.stet has what the buttons and keys do, and app.stet puts the views together.
 
 The page uses Stet's look, icons, dialog, tooltips, shortcuts and extra/undo. It leaves out toasts, since a message about the log belongs in the one line above it, where it covers nothing. The slug's icon is drawn here, since the set only has a snail.
