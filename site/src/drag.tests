@@ -80,6 +80,14 @@ test "any line winds in and leaves no sentence, over any wood and threads, at an
   expect followed(layout, way, network) == ([start], none)
 }
 
+test "coming back quickly over a knot drops its sentence" {
+  layout = Layout.lying
+  (from, to) = (layout.spot(34) + heading(10.0) * 0.2, layout.spot(15))
+  (out, network) = (reported([from, to], 1), Network(handmade[10]))
+  expect followed(layout, out, network) == ([34], :knot)
+  expect followed(layout, out + reported([to, from], 2), network) == ([34], none)
+}
+
 test "a thread winds in round any bend that's no sharper than a right angle" (
   start: Pore,
   bend: Pore,

@@ -40,7 +40,7 @@ pub fn Thread.added_to(self, take network: Network) -> Network {
 // Grows straight toward the target, and returns what stopped it if it didn't get there. Going back
 // along the thread winds it in. `passed` has the pores that the pointer passed squarely on its way.
 pub fn Thread.reach(edit self, target: Pore, network: Network, passed: [Pore] = []) -> Refusal? {
-  retraced = @stops.find_where(stop => goes_back_along(stop.route, @last_target, target))
+  retraced = @stops.find_where(stop => stop.is_retraced(@last_target, target, passed))
   if retraced is some(first) { @stops.truncate(first) }
   @last_target = target
   @update_meant(passed)
@@ -140,6 +140,12 @@ fn Thread.step_to(edit self, pore: Pore, network: Network) -> Refusal? {
   next.pores.push(pore)
   self = next
   none
+}
+
+// A quick pointer can come back over the refused pore, though the line between its targets doesn't.
+fn Stop.is_retraced(self, from: Pore, to: Pore, passed: [Pore]) -> Bool {
+  (last, refused) = (@route[@route.size - 2], @route[@route.size - 1])
+  goes_back_along(@route, from, to) or (from != last and to == last and passed.has(refused))
 }
 
 fn goes_back_along(route: [Pore], from: Pore, to: Pore) -> Bool {
