@@ -40,21 +40,33 @@ pub fn Drag.follow(
   }
 
   target = @pick_target(layout, to, network.level)
-  if @retraced_length(target, to, passed) is some(length) { @thread.wind_back_to(length) }
+  @wind_back(target, to, passed)
   refusal = @thread.reach(target, network, passed: passed)
   @track.add(to, passed, @thread.pores.size)
   refusal
 }
 
-// How much of the thread is left, if the pointer has come back its own way to a pore on it.
-fn Drag.retraced_length(self, target: Pore, point: Point, passed: [Pore]) -> Size? {
-  // The pointer may yet pass the target squarely.
-  meant = passed + [target]
-  for at, pore in @thread.pores {
-    if pore == target and @track.is_retraced(point, meant, at + 1) { return at + 1 }
+// Winds the thread in, if the pointer has come back its own way to a pore on it.
+fn Drag.wind_back(edit self, target: Pore, point: Point, passed: [Pore]) {
+  for length in 1..@thread.pores.size {
+    if @thread.pores[length - 1] != target or not @track.leads_back(length, point) { continue }
+    all_passed = @track.passed_since(length) + passed
+    if has_flat_loop(@thread.pores[length - 1..], all_passed) { continue }
+    @thread.wind_back_to(length, all_passed)
+    return
+  }
+}
+
+// A very flat loop looks like going back, but no line passes squarely over three pores that are all
+// neighbors. Such a loop is about to close at the first of these pores, or has closed at another.
+fn has_flat_loop(pores: [Pore], passed: [Pore]) -> Bool {
+  closed = pores.filter(pore => passed.has(pore) and pores.count(other => other == pore) > 1)
+  for corner in [pores[0]] + closed {
+    beside = neighbors(corner).filter(pore => passed.has(pore))
+    if beside.any(a => beside.any(b => steps_between(a, b) == 1)) { return true }
   }
 
-  none
+  false
 }
 
 fn Drag.pick_target(edit self, layout: Layout, point: Point, level: Level) -> Pore {

@@ -1,3 +1,5 @@
+import math { tau }
+import random
 import ./picture/layout { heading }
 import ./player { shaky_points }
 import ./puzzles/puzzle { handmade }
@@ -80,12 +82,28 @@ test "any line winds in and leaves no sentence, over any wood and threads, at an
   expect followed(layout, way, network) == ([start], none)
 }
 
+test "a slow, trembling hand winds in a line from food or a mushroom" (start: Pore, seed: u32) {
+  (layout, level) = (Layout.lying, first_light.level)
+  (from, to) = (layout.spot(start), layout.spot((level.food + level.mushrooms)[seed % 4]))
+  var rng = random.new(seed), way = reported([from, to, from], 40)
+  for edit point in way { point = point + heading(tau * rng.float()) * 0.05 }
+  expect followed(layout, way, first_light).0 == [start]
+}
+
 test "coming back quickly over a knot drops its sentence" {
   layout = Layout.lying
   (from, to) = (layout.spot(34) + heading(10.0) * 0.2, layout.spot(15))
   (out, network) = (reported([from, to], 1), Network(handmade[10]))
   expect followed(layout, out, network) == ([34], :knot)
   expect followed(layout, out + reported([to, from], 2), network) == ([34], none)
+}
+
+test "coming back over a knot drops its sentence, though the thread had gone round it" {
+  layout = Layout.upright
+  (from, to) = (layout.spot(23) + heading(3.0) * 0.2, layout.spot(2))
+  (out, network) = (reported([from, to], 15), Network(handmade[3]))
+  expect followed(layout, out, network) == ([23, 8], :knot)
+  expect followed(layout, out + reported([to, from], 10), network) == ([23], none)
 }
 
 test "a thread winds in round any bend that's no sharper than a right angle" (
@@ -98,6 +116,11 @@ test "a thread winds in round any bend that's no sharper than a right angle" (
   (from, corner, to) = (layout.spot(start), layout.spot(bend), layout.spot(end))
   if from.distance_to(to) < corner.distance_to(from).hypot(corner.distance_to(to)) { return }
   expect dragged(layout, [from, corner, to, corner, from], events) == [start]
+}
+
+test "a thread that ran out of growth winds in, after the pointer has run on round a bend" {
+  spots = [14, 75, 121, 75, 14].map(pore => Layout.lying.spot(pore))
+  expect dragged(:lying, spots, 2) == [14]
 }
 
 test "going part of the way back leaves the rest, and the thread goes on from there" {
@@ -113,11 +136,21 @@ test "a way back that's well clear of the way out makes a loop, even of brushed 
   expect dragged(layout, [from, middle + aside, to, middle - aside, from], 10).size == size
 }
 
+test "going twice round a ring isn't going back" {
+  ring: List<Pore> = [1, 2, 17, 32, 31, 15]
+  pores = ring + ring + [1]
+  expect dragged(:lying, pores.map(pore => Layout.lying.spot(pore)), each(1, 10)) == pores
+}
+
 test "a triangle grows however flat it's traced, if its three pores were meant" {
   layout = Layout.lying
   (from, to) = (layout.spot(1) + Point(0.0, 0.32), layout.spot(2) + Point(0.0, 0.32))
   corner = layout.spot(16) - Point(0.0, 0.32)
   expect dragged(layout, [from, to, corner, from], each(1, 10)) == [1, 2, 16, 1]
+
+  // It stays, even if the pointer then leaves by the way that it came.
+  stem = layout.spot(0)
+  expect dragged(layout, [stem, from, to, corner, from, stem], 10) == [0, 1, 2, 16, 1, 0]
 }
 
 test "a flat loop keeps its meant pores as it nears a mushroom that it snagged before" {

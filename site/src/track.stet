@@ -1,7 +1,7 @@
 // Where the pointer was as it drew a thread. A line can run between two pores, and brush one on the
 // way out and the other on the way back, so the pores alone can't tell going back from a loop.
 import ./picture/layout { Point }
-import ./rules/lattice { Pore, neighbors, steps_between }
+import ./rules/lattice { Pore }
 
 // The way back is the same as the way out if they're never more than this many steps apart.
 const leeway = 0.2
@@ -19,34 +19,32 @@ pub fn Track.add(edit self, point: Point, passed: [Pore], length: Size) {
   @marks.push(Mark { point, passed, length })
 }
 
+// The pores that the pointer has passed squarely, since the thread was this short.
+pub fn Track.passed_since(self, length: Size) -> List<Pore> {
+  @marks.filter(mark => mark.length > length).flat_map(mark => mark.passed)
+}
+
 // Whether the pointer has gone out and come back the same way, since the thread was this short.
-pub fn Track.is_retraced(self, point: Point, passed: [Pore], length: Size) -> Bool {
-  since = @marks.filter(mark => mark.length > length)
-  way = [point] + since.map(mark => mark.point) + [point]
-  var turn = 0
-  for at, other in way {
-    if other.distance_to(point) > way[turn].distance_to(point) { turn = at }
+pub fn Track.leads_back(self, length: Size, point: Point) -> Bool {
+  // A slow hand trembles back and forth, so its smallest moves are left out.
+  var way = List<Point>()
+  for mark in @marks {
+    is_tremor = way.last() is some(last) and last.distance_to(mark.point) < leeway
+    if mark.length > length and not is_tremor { way.push(mark.point) }
   }
 
-  (out, back) = (way[..turn + 1], way[turn..])
-  turn > 0
-    and not has_triangle(Set.of(since.flat_map(mark => mark.passed) + passed))
-    and keeps_to(out, back)
-    and keeps_to(back, out)
+  not way.is_empty() and is_there_and_back([point] + way + [point])
 }
 
-fn keeps_to(points: [Point], way: [Point]) -> Bool {
-  points.all(point => {
-    any i in 1..way.size { point.distance_to_line(way[i - 1], way[i]) <= leeway }
-  })
-}
-
-// No line passes squarely over three pores that are all neighbors, but a very flat loop may.
-fn has_triangle(pores: Set<Pore>) -> Bool {
-  for corner in pores {
-    beside = neighbors(corner).filter(pore => pores.has(pore))
-    if beside.any(a => beside.any(b => steps_between(a, b) == 1)) { return true }
+// Walks in from both ends of the way, which have to keep together until they meet.
+fn is_there_and_back(way: [Point]) -> Bool {
+  var out = 0, back = way.size - 1
+  while back - out > 2 {
+    out_gap = way[out + 1].distance_to_line(way[back], way[back - 1])
+    back_gap = way[back - 1].distance_to_line(way[out], way[out + 1])
+    if min(out_gap, back_gap) > leeway { return false }
+    if out_gap <= back_gap { out += 1 } else { back -= 1 }
   }
 
-  false
+  true
 }

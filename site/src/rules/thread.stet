@@ -59,13 +59,15 @@ pub fn Thread.reach(edit self, target: Pore, network: Network, passed: [Pore] = 
   @stops.last()?.refusal
 }
 
-// Keeps the first `length` pores, and forgets whatever stopped the thread beyond them.
-pub fn Thread.wind_back_to(edit self, length: Size) {
+// Keeps the first `length` pores, and forgets whatever stopped the thread beyond them. What stopped
+// it at the last of them stands, unless the pointer passed over that on its way.
+pub fn Thread.wind_back_to(edit self, length: Size, passed: [Pore]) {
   require 0 < length <= @pores.size
   claim @pores == (old @pores)[..length]
 
   @pores.truncate(length)
   @stops.retain(stop => stop.route.size <= length + 1)
+  @stops.retain(stop => stop.route.size <= length or not passed.has(stop.route[length]))
   @update_meant([])
 }
 

@@ -81,14 +81,16 @@ test "going back from a stop drops its reason, and winds the thread in" {
   expect thread.tip() == last and thread.pores.size == last + 1
 }
 
-test "winding back forgets a stop beyond the new tip, but not one at it" {
+test "winding back forgets a stop beyond the new tip, and one at it that was passed over" {
   network = Network(Level(". . O ."))
   var thread = Thread(0)
   _ = thread.reach(2, network, passed: [0, 1, 2])
   _ = thread.reach(16, network, passed: [16])
   length = each(1, 2)
-  thread.wind_back_to(length)
+  thread.wind_back_to(length, [16])
   expect thread.stops.size == length - 1 and not thread.is_meant(16)
+  thread.wind_back_to(length, [2])
+  expect thread.stops.is_empty()
 }
 
 test "a thread runs free along old strands, and stops when the growth runs out" {
