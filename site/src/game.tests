@@ -1,8 +1,19 @@
 // What this tab does about the saves that another tab makes.
-import test_tabs
-import ./player { drag_through, figures, hold_through, open_game, upper_half }
+import json
+import test_tabs { BrowserTab }
+import ./player { drag_through, figures, hold_through, open_game, saved_strands, upper_half }
+import ./rules/lattice { strands_along }
 
 with test_tabs
+
+type Gesture = drag | taps | shears
+
+// Saves a thread as another tab would, in place of all that was in that log.
+fn save_elsewhere(tab: BrowserTab, number: LogNumber, pores: [Pore]) {
+  var theirs = json.decode<Progress>(tab.stored(:local, "progress") else "\{}")
+  theirs.keep_strands(number, strands_along(pores))
+  tab.store(:local, "progress", json.encode(theirs))
+}
 
 test "shears that are held while another tab saves don't wipe out its thread" {
   tab = open_game()
@@ -12,4 +23,22 @@ test "shears that are held while another tab saves don't wipe out its thread" {
   tab.store(:local, "progress", `{"records":[[1,{"strands":[{"low":64,"high":65}]}]]}`)
   tab.pointer_up()
   expect figures(tab) == ["28 of 30", "0 of 3"]
+}
+
+test "any gesture changes only its own strands, in the network that's there when it ends" {
+  gesture = each(Gesture.all)
+  tab = open_game()
+  drag_through(tab, [0, 2])
+  if gesture == :taps { drag_through(tab, [4]) }
+  if gesture == :shears { tab.press("p") }
+  hold_through(tab, match gesture {
+    :drag => [4, 6]
+    :taps => [6]
+    :shears => [1, 2]
+  })
+
+  save_elsewhere(tab, 1, [1, 2, 3, 4])
+  tab.pointer_up()
+  expect saved_strands(tab)
+    == strands_along(if gesture == :shears { [2, 3, 4] } else { [1, 2, 3, 4, 5, 6] })
 }

@@ -1,9 +1,11 @@
 // Steps and questions that the page tests share.
+import json
 import math { tau }
 import random
 import test_tabs { BrowserTab, TestColor, css, open_blank_tab }
 import ./picture/layout { Layout, Point, heading }
-import ./rules/lattice { Pore, steps_between }
+import ./progress { Progress }
+import ./rules/lattice { Pore, Strand, steps_between }
 
 pub const log = css("#log")
 
@@ -84,6 +86,12 @@ pub fn release_and_skip(tab: BrowserTab) {
 
 // The growth that's left, and how many mushrooms glow.
 pub fn figures(tab: BrowserTab) -> List<Text> { tab.texts(css("#growth, #glowing")) }
+
+pub fn saved_strands(tab: BrowserTab) -> List<Strand> {
+  saved = tab.stored(:local, "progress") else return []
+  progress = json.decode<Progress>(saved)
+  progress.record(progress.current).strands
+}
 
 pub fn color_at(tab: BrowserTab, point: Point) -> TestColor {
   pixel = pixel_at(tab, point)

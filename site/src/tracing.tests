@@ -1,15 +1,13 @@
 // Which of the pores that a drag passes end up in its thread.
-import json
 import math { tau }
 import random
 import test_tabs { BrowserTab, css, role }
 import ./picture/layout { Layout, Point, heading }
 import ./player {
   choose_log, drag_through, figures, layout_of, log, open_game, pixel_at, release_and_skip,
-  shaky_points,
+  saved_strands, shaky_points,
 }
-import ./progress { Progress }
-import ./rules/lattice { Pore, Strand, joining, strands_along }
+import ./rules/lattice { Pore, joining, strands_along }
 import ./rules/level { Level }
 import ./rules/samples { drawn, ramble }
 
@@ -43,12 +41,6 @@ fn beside(layout: Layout, pore: Pore, other: Pore, steps: F64) -> Point {
 }
 
 fn growth(tab: BrowserTab) -> Text { figures(tab)[0] }
-
-fn saved_strands(tab: BrowserTab) -> List<Strand> {
-  saved = tab.stored(:local, "progress") else return []
-  progress = json.decode<Progress>(saved)
-  progress.record(progress.current).strands
-}
 
 test "a second way round a strand grows, and is one Undo" {
   tab = open_game()
