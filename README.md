@@ -51,7 +51,8 @@ These are proved for every log and every network, of calls that return. Growing 
 | A strand costs 1 in soft wood, 2 in firm wood and 4 in heartwood, by the harder of its ends. | rules/level.stet |
 | Growth that's spent and growth that's left add up to the log's allowance. A new strand is refused exactly when it touches a knot or can't be paid for, and for the right one of those reasons. | rules/network.stet |
 | A thread's strands, or a save's, grow in order. Each one grows unless it touches a knot or can't be paid for by then. Nothing else grows, and nothing that was there is lost. | rules/network.stet, rules/thread.stet, progress.stet |
-| Pruning takes just the strand that's named, or just those at the pore that's named. | rules/network.stet |
+| Pruning takes just the strands that are named, or just those at the pore that's named. Clearing takes them all. | rules/network.stet, rules/change.stet |
+| A thread, a pruning or a clearing is made to the network that's there at that moment. | play.stet |
 | A step of a thread never cuts the corner at a pore that's marked as meant, and only loses such a pore by winding in. | rules/thread.stet |
 | A thread has no gaps, and never turns straight back on itself. Unless it has been stopped, a step back to the pore before its tip winds the tip in, whatever is there. | rules/thread.stet |
 | The score counts the lights that are left after the worst bites, and the growth that wasn't spent. One more light beats any saving. | rules/score.stet |
@@ -62,10 +63,7 @@ These are proved for every log and every network, of calls that return. Growing 
 | A network whose strands are kept in its log's record comes back just as it was. Keeping strands or recording a try changes no other log's record. | progress.stet |
 | Recording a try keeps the better points and the better stars, and leaves the saved strands alone. | progress.stet |
 
-These are checked as the page runs:
-
-- Each strand in a save joins neighboring pores. If one doesn't, the save is set aside.
-- The network that a gesture leaves is one of the log that's open.
+One rule is checked as the page runs: each strand in a save joins neighboring pores. If one doesn't, the save is set aside.
 
 These are only tested:
 

@@ -50,7 +50,7 @@ pub fn run(command: Command) {
     :undo => game.undo_change()
     :redo => game.redo_change()
     :clear => {
-      game.clear()
+      game.change_network(:clear)
       hand.pick_up(:grow)
     }
     :release => game.release_slugs()

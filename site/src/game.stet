@@ -3,8 +3,7 @@ import storage
 import ./play { Play }
 import ./progress { Progress }
 import ./puzzles/puzzle { LogNumber, Puzzle }
-import ./rules/lattice { Pore }
-import ./rules/network { Network }
+import ./rules/change { Change }
 
 live saved = storage.slot("progress", Progress {}, on.outside_change: follow_other_tab())
 pub live progress = @saved.value
@@ -41,13 +40,9 @@ fn save_network() {
   @saved.change(it => it.keep_strands(number, strands))
 }
 
-pub fn change_network(changed: Network) {
-  if changed == @network { return }
-  @play.change_network(changed)
-  save_network()
+pub fn change_network(change: Change) {
+  if @play.change_network(change) { save_network() }
 }
-
-pub fn prune_around(pore: Pore) { change_network(@network.pruned_around(pore)) }
 
 pub fn undo_change() {
   if @play.undo() { save_network() }
@@ -56,8 +51,6 @@ pub fn undo_change() {
 pub fn redo_change() {
   if @play.redo() { save_network() }
 }
-
-pub fn clear() { change_network(Network(@puzzle.level)) }
 
 pub fn release_slugs() {
   score = @play.release_slugs()

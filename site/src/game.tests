@@ -2,7 +2,7 @@
 import json
 import test_tabs { BrowserTab }
 import ./player { drag_through, figures, hold_through, open_game, saved_strands, upper_half }
-import ./rules/lattice { strands_along }
+import ./rules/lattice { Pore, strands_along }
 
 with test_tabs
 

@@ -3,9 +3,10 @@
 import ./drag { Drag, pointed_pore }
 import ./game
 import ./picture/layout { Layout, Point }
+import ./rules/change { Change }
 import ./rules/glow { lights }
-import ./rules/lattice { Pore, column_of, pore_at, row_of }
-import ./rules/network { Network, Refusal }
+import ./rules/lattice { Pore, Strand, column_of, pore_at, row_of }
+import ./rules/network { Refusal }
 import ./rules/thread { Thread }
 
 // The shears cut a strand if they pass this near its middle. Any further, and pruning along a
@@ -15,7 +16,7 @@ const shears_reach = 0.4
 pub type Tool = grow | prune
 
 // A thread is drawn by dragging, or else pinned by one tap and stretched straight to the next.
-type Gesture = resting | drawing(Drag) | stretching(Thread) | pruning(left: Network)
+type Gesture = resting | drawing(Drag) | stretching(Thread) | pruning(cut: List<Strand>)
 
 data Press { pointer: Int, pore: Pore, last_point: Point }
 
@@ -27,15 +28,19 @@ pub var cursor: Pore? = none
 pub var refusal: Refusal? = none
 
 // The network as it would be if the gesture finished now.
-pub live draft = match @gesture {
-  :resting => game.network
-  :drawing(drawn) => drawn.thread.added_to(game.network)
-  :stretching(thread) => thread.added_to(game.network)
-  :pruning(left) => left
-}
+pub live draft = @gesture.change()?.made_to(game.network) else game.network
 
 pub live lights_glowing = lights(@draft, [])
 pub live pin = if @gesture is :stretching(thread) { thread.pores.first() } else { none }
+
+fn Gesture.change(self) -> Change? {
+  match self {
+    :resting => none
+    :drawing(drawn) => Change.grow(drawn.thread)
+    :stretching(thread) => Change.grow(thread)
+    :pruning(cut) => Change.prune(cut)
+  }
+}
 
 pub fn pick_up(chosen: Tool) { @tool = chosen }
 
@@ -44,7 +49,7 @@ pub fn press(event: PointerEvent) {
   game.keep_growing()
   @held = Press { pointer: event.id, pore: pore_under(event), last_point: locate(event).1 }
   @refusal = none
-  if @tool == :prune or event.button == 2 { @gesture = :pruning(game.network) }
+  if @tool == :prune or event.button == 2 { @gesture = :pruning([]) }
   move(event)
 }
 
@@ -106,7 +111,7 @@ pub fn cancel() {
 fn is_dragging() -> Bool { @gesture is :drawing(_) | :pruning(_) }
 
 fn finish() {
-  game.change_network(@draft)
+  if @gesture.change() is some(change) { game.change_network(change) }
   @gesture = :resting
 }
 
@@ -115,7 +120,7 @@ fn tap() {
   if @pin is not none {
     finish()
   } else if @tool == :prune {
-    game.prune_around(pore)
+    game.change_network(:prune_around(pore))
   } else {
     @refusal = none
     @gesture = :stretching(Thread(pore))
@@ -136,11 +141,9 @@ fn aim_at(pore: Pore) {
 }
 
 fn prune_along(layout: Layout, from: Point, to: Point) {
-  if edit @gesture is :pruning(left) {
-    for strand in game.network.strands {
-      if layout.middle(strand).distance_to_line(from, to) < shears_reach { left.prune(strand) }
-    }
-  }
+  crossed =
+    @draft.strands.filter(strand => layout.middle(strand).distance_to_line(from, to) < shears_reach)
+  if edit @gesture is :pruning(cut) { cut.extend(crossed) }
 }
 
 fn locate(event: PointerEvent) -> (Layout, Point) {

@@ -3,6 +3,7 @@ import extra/undo { History }
 import ./hunt { Act, Hunt }
 import ./progress { Progress }
 import ./puzzles/puzzle { Puzzle }
+import ./rules/change { Change }
 import ./rules/lattice { Strand }
 import ./rules/network { Network }
 import ./rules/score { Score, Stars, attack, is_attack_on, is_score_of }
@@ -59,13 +60,17 @@ pub fn Play.verdict(self) -> Verdict? {
   Verdict { own, shown, stars: shown.stars(@puzzle.target) }
 }
 
-pub fn Play.change_network(edit self, changed: Network) {
-  require changed.level == @puzzle.level
-  claim @network == changed
+// Returns false if it made no difference, and then it isn't a step for Undo.
+pub fn Play.change_network(edit self, change: Change) -> Bool {
+  claim @network == change.made_to(old @network)
+  claim result == (@network != old @network)
 
+  changed = change.made_to(@network)
+  if changed == @network { return false }
   @keep_growing()
   @history.record(@network.strands)
   @network = changed
+  true
 }
 
 // Returns false if there's nothing to undo.

@@ -1,4 +1,5 @@
 import ./rules/lattice { joining }
+import ./rules/thread { Thread }
 
 type Step = grow | clear | undo | redo | release | skip | show_elder | keep_growing
 
@@ -11,11 +12,16 @@ test "Undo and Redo agree with a plain list of networks, whatever the slugs do" 
     match step {
       :grow | :clear => {
         var changed = if step == :grow { play.network } else { Network(play.puzzle.level) }
+        var thread = Thread(at % 14)
+        _ = thread.reach(at % 14 + 1, changed)
         if step == :grow { changed.grow_all([joining(at % 14, at % 14 + 1)]) }
-        play.change_network(changed)
-        at += 1
-        versions.truncate(at)
-        versions.push(changed)
+        is_step = changed != versions[at]
+        expect play.change_network(if step == :grow { :grow(thread) } else { :clear }) == is_step
+        if is_step {
+          at += 1
+          versions.truncate(at)
+          versions.push(changed)
+        }
       }
       :undo => {
         expect play.undo() == (at > 0)

@@ -105,21 +105,19 @@ pub fn Network.prune(edit self, strand: Strand) {
   _ = @strands.remove(position)
 }
 
-pub fn Network.pruned_around(self, pore: Pore) -> Network {
+pub fn Network.without(self, cut: [Strand]) -> Network {
   claim result.level == @level
   claim every strand: Strand {
-    result.strands.has(strand)
-      == (@strands.has(strand) and strand.low != pore and strand.high != pore)
+    result.strands.has(strand) == (@strands.has(strand) and not cut.has(strand))
   }
 
   var pruned = self
-  for at, strand in @strands {
+  for at, strand in cut {
     invariant every other: Strand {
-      pruned.strands.has(other)
-        == (@strands.has(other) and not (other.touches(pore) and @strands[..at].has(other)))
+      pruned.strands.has(other) == (@strands.has(other) and not cut[..at].has(other))
     }
 
-    if strand.touches(pore) { pruned.prune(strand) }
+    pruned.prune(strand)
   }
 
   pruned
