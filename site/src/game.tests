@@ -1,18 +1,21 @@
 // What this tab does about the saves that another tab makes.
 import json
 import test_tabs { BrowserTab }
-import ./player { drag_through, figures, hold_through, open_game, saved_strands, upper_half }
+import ./player {
+  drag_through, figures, hold_through, lower_half, open_game, saved_strands, upper_half,
+}
 import ./rules/lattice { Pore, strands_along }
 
 with test_tabs
 
 type Gesture = drag | taps | shears
 
-// Saves a thread as another tab would, in place of all that was in that log.
-fn save_elsewhere(tab: BrowserTab, number: LogNumber, pores: [Pore]) {
+// Saves a thread as another tab would, in place of all that was in that log. A tab doesn't hear of
+// that if it's frozen in the background, or is saving at the same moment.
+fn save_elsewhere(tab: BrowserTab, number: LogNumber, pores: [Pore], is_heard: Bool = true) {
   var theirs = json.decode<Progress>(tab.stored(:local, "progress") else "\{}")
   theirs.keep_strands(number, strands_along(pores))
-  tab.store(:local, "progress", json.encode(theirs))
+  tab.store(:local, "progress", json.encode(theirs), is_heard: is_heard)
 }
 
 test "shears that are held while another tab saves don't wipe out its thread" {
@@ -41,4 +44,14 @@ test "any gesture changes only its own strands, in the network that's there when
   tab.pointer_up()
   expect saved_strands(tab)
     == strands_along(if gesture == :shears { [2, 3, 4] } else { [1, 2, 3, 4, 5, 6] })
+}
+
+test "a thread stays, and can be undone, though this tab missed a save in another log" {
+  tab = open_game()
+  drag_through(tab, upper_half)
+  save_elsewhere(tab, 2, [0, 1], is_heard: false)
+  drag_through(tab, lower_half)
+  expect figures(tab) == ["14 of 30", "3 of 3"]
+  tab.click("Undo")
+  expect figures(tab) == ["22 of 30", "2 of 3"]
 }
