@@ -10,6 +10,9 @@ pub live progress = @saved.value
 
 var play = Play(Puzzle(@progress.current), @progress)
 
+// The network that's being played is the one that a reload would bring back.
+tested claim @play.network == @progress.network_in(@play.puzzle)
+
 pub live puzzle = @play.puzzle
 pub live network = @play.network
 pub live hunt = @play.hunt

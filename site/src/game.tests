@@ -2,13 +2,15 @@
 import json
 import test_tabs { BrowserTab }
 import ./player {
-  drag_through, figures, hold_through, lower_half, open_game, saved_strands, upper_half,
+  drag_through, figures, hold_through, lower_half, open_game, release_and_skip, saved_strands,
+  upper_half,
 }
 import ./rules/lattice { Pore, strands_along }
 
 with test_tabs
 
 type Gesture = drag | taps | shears
+type Move = grow | prune | undo | redo | clear | release
 
 // Saves a thread as another tab would, in place of all that was in that log. A tab doesn't hear of
 // that if it's frozen in the background, or is saving at the same moment.
@@ -54,4 +56,44 @@ test "a thread stays, and can be undone, though this tab missed a save in anothe
   expect figures(tab) == ["14 of 30", "3 of 3"]
   tab.click("Undo")
   expect figures(tab) == ["22 of 30", "2 of 3"]
+}
+
+test "after a save that this tab missed, each move goes on from what was saved" {
+  set_time_limit(120s)
+  (move, number) = (each(Move.all), each(1, 2))
+  tab = open_game()
+  drag_through(tab, [0, 1])
+  drag_through(tab, [1, 2])
+  drag_through(tab, [2, 3])
+  tab.click("Undo")
+  save_elsewhere(tab, number, [1, 2, 3, 4], is_heard: false)
+  match move {
+    :grow => drag_through(tab, if number == 1 { [4, 5] } else { [2, 4] })
+    :prune => {
+      tab.click("Prune")
+      drag_through(tab, [0, 2])
+    }
+    :undo => tab.click("Undo")
+    :redo => tab.click("Redo")
+    :clear => tab.click("Clear the log")
+    :release => {
+      release_and_skip(tab)
+      tab.click("Keep growing")
+    }
+  }
+
+  // Another tab's work in this log can't be undone from here.
+  left: List<Pore> = match (move, number) {
+    (:grow, 1) => [1, 2, 3, 4, 5]
+    (:prune, 1) => [2, 3, 4]
+    (:undo | :redo | :release, 1) => [1, 2, 3, 4]
+    (:grow, _) => [0, 1, 2, 3, 4]
+    (:undo, _) => [0, 1]
+    (:redo, _) => [0, 1, 2, 3]
+    (:release, _) => [0, 1, 2]
+    (:prune | :clear, _) => []
+  }
+
+  strands = strands_along(left)
+  expect saved_strands(tab) == strands and figures(tab)[0] == "{30 - 2 * strands.size} of 30"
 }
