@@ -38,24 +38,26 @@ fn follow_other_tab() {
   if theirs.network != @network { @play = theirs }
 }
 
-fn save_network() {
+// A save first takes in any that this tab has missed, which would replace a play that had already
+// moved on. So this comes before each move that will be saved.
+fn catch_up() { @saved.read_again() }
+
+// `move` returns whether it changed the network.
+fn move_and_save(move: fn(edit Play) -> Bool) {
+  catch_up()
+  if not move(edit @play) { return }
   (number, strands) = (@puzzle.number, @network.strands)
   @saved.change(it => it.keep_strands(number, strands))
 }
 
-pub fn change_network(change: Change) {
-  if @play.change_network(change) { save_network() }
-}
+pub fn change_network(change: Change) { move_and_save(it => it.change_network(change)) }
 
-pub fn undo_change() {
-  if @play.undo() { save_network() }
-}
+pub fn undo_change() { move_and_save(it => it.undo()) }
 
-pub fn redo_change() {
-  if @play.redo() { save_network() }
-}
+pub fn redo_change() { move_and_save(it => it.redo()) }
 
 pub fn release_slugs() {
+  catch_up()
   score = @play.release_slugs()
   (number, stars) = (@puzzle.number, score.stars(@puzzle.target))
   @saved.change(it => it.keep_best(number, score.points(), stars))

@@ -2,8 +2,8 @@
 import json
 import test_tabs { BrowserTab }
 import ./player {
-  drag_through, figures, hold_through, lower_half, open_game, release_and_skip, saved_strands,
-  upper_half,
+  choose_log, drag_through, figures, hold_through, lower_half, open_game, release_and_skip,
+  saved_strands, upper_half,
 }
 import ./rules/lattice { Pore, strands_along }
 
@@ -96,4 +96,17 @@ test "after a save that this tab missed, each move goes on from what was saved" 
 
   strands = strands_along(left)
   expect saved_strands(tab) == strands and figures(tab)[0] == "{30 - 2 * strands.size} of 30"
+}
+
+test "with no room to save, each log keeps its network until the page is closed" {
+  tab = open_game()
+  drag_through(tab, [0, 1])
+  tab.set_storage_full(true)
+  drag_through(tab, [1, 2])
+  drag_through(tab, [2, 3])
+  tab.click("Undo")
+  choose_log(tab, 2)
+  drag_through(tab, [0, 1])
+  choose_log(tab, 1)
+  expect figures(tab)[0] == "26 of 30"
 }
