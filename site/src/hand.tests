@@ -1,8 +1,9 @@
 import test_tabs { wait }
 import ./player {
   drag_through, figures, hold_through, log, lower_half, open_game, painted_alight, pixel_of,
-  point_at, upper_half,
+  point_at, saved_strands, upper_half,
 }
+import ./rules/lattice { joining }
 
 with test_tabs
 
@@ -68,6 +69,14 @@ test "pruning along a thread leaves its branches" {
   tab.press("p")
   drag_through(tab, [64, 70])
   expect figures(tab) == ["26 of 30", "0 of 3"]
+}
+
+test "pruning along a strand leaves the one beside it, where the pores are close" {
+  tab = open_game()
+  drag_through(tab, [52, 37, 38])
+  tab.press("p")
+  drag_through(tab, [37, 52])
+  expect saved_strands(tab) == [joining(37, 38)]
 }
 
 test "Undo takes back a whole thread or a clearing, and passes over a gesture that did nothing" {
