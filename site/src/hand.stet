@@ -8,10 +8,7 @@ import ./rules/glow { lights }
 import ./rules/lattice { Pore, Strand, column_of, pore_at, row_of }
 import ./rules/network { Refusal }
 import ./rules/thread { Thread }
-
-// The shears cut a strand if they pass this near its middle. Any further, and pruning along a
-// thread would take the branches off it too.
-const shears_reach = 0.4
+import ./shears { sheared }
 
 pub type Tool = grow | prune
 
@@ -141,8 +138,7 @@ fn aim_at(pore: Pore) {
 }
 
 fn prune_along(layout: Layout, from: Point, to: Point) {
-  crossed =
-    @draft.strands.filter(strand => layout.middle(strand).distance_to_line(from, to) < shears_reach)
+  crossed = sheared(@draft.strands, layout, from, to)
   if edit @gesture is :pruning(cut) { cut.extend(crossed) }
 }
 
