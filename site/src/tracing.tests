@@ -185,3 +185,12 @@ test "any thread that's traced pore by pore grows just the strands that were tra
   drag_over(tab, shaky_points(layout_of(tab), pores, seed), pointer: pointer)
   expect saved_strands(tab) == drawn(Level(""), [pores]).strands
 }
+
+test "a finger that slips a little as it taps still ends the thread" {
+  tab = open_game(width: 390, height: 800)
+  layout = layout_of(tab)
+  drag_over(tab, [layout.spot(0)], pointer: :finger)
+  between = [0.48, 0.52].map(share => layout.spot(5).toward(layout.spot(6), share))
+  drag_over(tab, between, pointer: :finger)
+  expect saved_strands(tab) == strands_along([0, 1, 2, 3, 4, 5, 6])
+}
