@@ -7,7 +7,7 @@ import ./player {
   choose_log, drag_through, figures, layout_of, log, open_game, pixel_at, release_and_skip,
   saved_strands, shaky_points,
 }
-import ./rules/lattice { Pore, joining, strands_along }
+import ./rules/lattice { Pore, Strand, joining, neighbors, strands_along }
 import ./rules/level { Level }
 import ./rules/samples { drawn, ramble }
 
@@ -193,4 +193,25 @@ test "a finger that slips a little as it taps still ends the thread" {
   between = [0.48, 0.52].map(share => layout.spot(5).toward(layout.spot(6), share))
   drag_over(tab, between, pointer: :finger)
   expect saved_strands(tab) == strands_along([0, 1, 2, 3, 4, 5, 6])
+}
+
+test "a tap that slips under a fifth of a step, any way, does what a still tap does at its end" {
+  set_time_limit(120s)
+  (pore, is_first) = (each(32, 38), each(false, true))
+  tab = open_game()
+  layout = layout_of(tab)
+  for other in neighbors(pore) {
+    // This crosses the border of a plain pore, and that of a mushroom's wider grip.
+    slip = [beside(layout, pore, other, 0.44), beside(layout, pore, other, 0.63)]
+    var grown = List<List<Strand>>()
+    for tap in [slip[1..].list(), slip.list()] {
+      if is_first { drag_over(tab, tap) }
+      drag_over(tab, [layout.spot(95)])
+      if not is_first { drag_over(tab, tap) }
+      grown.push(saved_strands(tab))
+      tab.press("ctrl+z")
+    }
+
+    expect grown[0].size > 1 and grown[1] == grown[0]
+  }
 }
