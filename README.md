@@ -22,7 +22,7 @@ The page can't always tell a detour from a shaky hand, so it has one rule, for a
 - **If the pointer passes within a third of a step of a pore while the thread goes through it, you meant that pore.** The thread keeps it, however sharp the turn.
 - **A pore that you only brushed, from further off, is cut from a sharp turn,** unless it has food, a mushroom or a thread on it already.
 
-The rule goes by distance alone, and that's its limit. A shake that comes within a third of a step grows a detour, and a detour that stays further off is straightened. A quick pointer is taken to move straight between the places where the browser reports it. Food and mushrooms catch a press from 0.6 of a step, so a drag that starts that near one starts from it.
+The rule goes by distance alone, and that's its limit. A shake that comes within a third of a step grows a detour, and a detour that stays further off is straightened. A quick pointer is taken to move straight between the places where the browser reports it. Food and mushrooms catch a press from 0.6 of a step, so a drag that starts that near one starts from it. A press that slips no more than a fifth of a step is a tap.
 
 Going back along a thread winds it in, whether or not its pores were meant, and from food or a mushroom too. You can come back by the thread's own pores, or within a fifth of a step of the way that you went out, whichever pores that brushes. The last strand or two may stay until you're within a third of a step of a pore on the thread.
 

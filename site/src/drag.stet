@@ -12,6 +12,9 @@ const grip = 0.6
 // A drag passes a pore squarely if it comes this near, and from any further off only brushes it.
 const square_reach = 1.0 / 3.0
 
+// A pointer that's this near where it was pressed hasn't gone anywhere.
+pub const slip = 0.2
+
 // The inside of a sharp turn brushes the pore before the corner, and so does going back. Only
 // where the pointer goes next tells them apart.
 data Graze { pore: Pore, corner: Pore }

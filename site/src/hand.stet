@@ -1,6 +1,6 @@
 // What the player is doing to the log. A gesture only changes the game once it's finished, so one
 // that's interrupted leaves nothing behind.
-import ./drag { Drag, pointed_pore }
+import ./drag { Drag, pointed_pore, slip }
 import ./game
 import ./picture/layout { Layout, Point }
 import ./rules/change { Change }
@@ -15,7 +15,7 @@ pub type Tool = grow | prune
 // A thread is drawn by dragging, or else pinned by one tap and stretched straight to the next.
 type Gesture = resting | drawing(Drag) | stretching(Thread) | pruning(cut: List<Strand>)
 
-data Press { pointer: Int, pore: Pore, last_point: Point }
+data Press { pointer: Int, pore: Pore, first_point: Point, last_point: Point }
 
 var gesture = Gesture.resting
 var held: Press? = none
@@ -44,7 +44,8 @@ pub fn pick_up(chosen: Tool) { @tool = chosen }
 pub fn press(event: PointerEvent) {
   if @held is not none or event.button is not 0 | 2 or game.is_hunting { return }
   game.keep_growing()
-  @held = Press { pointer: event.id, pore: pore_under(event), last_point: locate(event).1 }
+  (pore, point) = (pore_under(event), locate(event).1)
+  @held = Press { pointer: event.id, pore, first_point: point, last_point: point }
   @refusal = none
   if @tool == :prune or event.button == 2 { @gesture = :pruning([]) }
   move(event)
@@ -54,10 +55,11 @@ pub fn move(event: PointerEvent) {
   pore = pore_under(event)
   start = @held else return aim_at(pore)
   if start.pointer != event.id { return }
-  if pore != start.pore and not is_dragging() { @gesture = :drawing(Drag(start.pore)) }
+  (layout, point) = locate(event)
+  has_set_off = pore != start.pore and point.distance_to(start.first_point) > slip
+  if has_set_off and not is_dragging() { @gesture = :drawing(Drag(start.pore)) }
 
   // A quick pointer moves a long way between events, so these look all along the way.
-  (layout, point) = locate(event)
   if edit @gesture is :drawing(drawn) {
     @refusal = drawn.follow(layout, start.last_point, point, game.network)
     @cursor = drawn.thread.last_target
