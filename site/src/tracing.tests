@@ -146,6 +146,15 @@ test "a thread that's drawn slowly to the acorn winds in along the same line" {
   expect growth(tab) == "30 of 30"
 }
 
+test "a thread winds in when the pointer comes back to where it was pressed, between two pores" {
+  tab = open_game()
+  layout = layout_of(tab)
+  (from, to) = (beside(layout, 1, 2, 0.45), layout.spot(5))
+  out = List.filled_by(9, eighths => from.toward(to, F64(eighths) / 8.0))
+  drag_over(tab, out + out.reversed())
+  expect growth(tab) == "30 of 30"
+}
+
 test "a detour grows as far as it can be paid for, and the page says why it stopped" {
   tab = open_game()
   drag_through(tab, [0, 14])
