@@ -82,6 +82,23 @@ test "any line winds in and leaves no sentence, over any wood and threads, at an
   expect followed(layout, way, network) == ([start], none)
 }
 
+test "any line winds in at the spot where it was pressed, however far that is from a pore" (
+  layout: Layout,
+  seed: u32,
+  out: EventCount,
+  back: EventCount,
+) {
+  network = drawn(handmade[Int(seed) % handmade.size], [ramble(seed)])
+  var rng = random.new(seed)
+  ends = List.filled_by(
+    2,
+    _ => layout.spot(Pore(rng.below(pore_count)))
+      + heading(tau * rng.float()) * (0.6 * rng.float()),
+  )
+  way = reported(ends, out) + reported(ends.reversed(), back)
+  expect followed(layout, way, network) == ([pointed_pore(layout, ends[0], network.level)], none)
+}
+
 test "a slow, trembling hand winds in a line from food or a mushroom" (start: Pore, seed: u32) {
   (layout, level) = (Layout.lying, first_light.level)
   (from, to) = (layout.spot(start), layout.spot((level.food + level.mushrooms)[seed % 4]))
