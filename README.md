@@ -24,7 +24,7 @@ The page can't always tell a detour from a shaky hand, so it has one rule, for a
 
 The rule goes by distance alone, and that's its limit. A shake that comes within a third of a step grows a detour, and a detour that stays further off is straightened. A quick pointer is taken to move straight between the places where the browser reports it. Food and mushrooms catch a press from 0.6 of a step, so a drag that starts that near one starts from it. A press that slips no more than a fifth of a step is a tap.
 
-Going back along a thread winds it in, whether or not its pores were meant, and from food or a mushroom too. You can come back by the thread's own pores, or within a fifth of a step of the way that you went out, whichever pores that brushes. The last strand or two may stay until you're within a third of a step of a pore on the thread.
+Going back along a thread winds it in, whether or not its pores were meant, and from food or a mushroom too. You can come back by the thread's own pores, or within a fifth of a step of the way that you went out, whichever pores that brushes. The last strand or two may stay until you're within a third of a step of a pore on the thread, or a fifth of a step of where you pressed.
 
 Brushing the pore before a corner, on the inside of the turn, isn't going back. Nor is coming back any other way, or by a new pore that you meant, which makes a loop. A thread leaves the pointer's way where it's stopped, and where it cuts a turn that's sharper than a right angle, so there you have to follow the thread to wind it in.
 

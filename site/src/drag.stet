@@ -19,9 +19,16 @@ pub const slip = 0.2
 // where the pointer goes next tells them apart.
 data Graze { pore: Pore, corner: Pore }
 
-pub type Drag { pub readonly thread: Thread, graze: Graze? = none, track: Track = Track() }
+pub type Drag {
+  pub readonly thread: Thread,
+  pressed_at: Point,
+  graze: Graze? = none,
+  track: Track = Track(),
+}
 
-pub fn Drag.new(start: Pore) -> Drag { Drag { thread: Thread(start) } }
+pub fn Drag.new(start: Pore, pressed_at: Point) -> Drag {
+  Drag { thread: Thread(start), pressed_at }
+}
 
 // Follows the pointer from one event to the next, and returns what has stopped the thread.
 pub fn Drag.follow(
@@ -43,18 +50,28 @@ pub fn Drag.follow(
   }
 
   target = @pick_target(layout, to, network.level)
-  @wind_back(target, to, passed)
+  @wind_back(layout, target, to, passed)
   refusal = @thread.reach(target, network, passed: passed)
+
+  // With nothing left to wind in, coming back the same way forgets what stopped the thread.
+  if @thread.pores.size == 1 and @is_back_at_press(to) and @track.leads_back(0, to) {
+    self = Drag(@thread.tip(), @pressed_at)
+    return none
+  }
+
   @track.add(to, passed, @thread.pores.size)
   refusal
 }
 
 // Winds the thread in, if the pointer has come back its own way to a pore on it.
-fn Drag.wind_back(edit self, target: Pore, point: Point, passed: [Pore]) {
+fn Drag.wind_back(edit self, layout: Layout, target: Pore, point: Point, passed: [Pore]) {
+  // A press that only brushed its pore isn't the corner of a loop.
+  may_close =
+    not @is_back_at_press(point) or layout.spot(target).distance_to(@pressed_at) <= square_reach
   for length in 1..@thread.pores.size {
     if @thread.pores[length - 1] != target or not @track.leads_back(length, point) { continue }
     all_passed = @track.passed_since(length) + passed
-    if has_flat_loop(@thread.pores[length - 1..], all_passed) { continue }
+    if has_flat_loop(@thread.pores[length - 1..], all_passed, may_close) { continue }
     @thread.wind_back_to(length, all_passed)
     return
   }
@@ -62,9 +79,9 @@ fn Drag.wind_back(edit self, target: Pore, point: Point, passed: [Pore]) {
 
 // A very flat loop looks like going back, but no line passes squarely over three pores that are all
 // neighbors. Such a loop is about to close at the first of these pores, or has closed at another.
-fn has_flat_loop(pores: [Pore], passed: [Pore]) -> Bool {
+fn has_flat_loop(pores: [Pore], passed: [Pore], may_close: Bool) -> Bool {
   closed = pores.filter(pore => passed.has(pore) and pores.count(other => other == pore) > 1)
-  for corner in [pores[0]] + closed {
+  for corner in if may_close { [pores[0]] + closed } else { closed } {
     beside = neighbors(corner).filter(pore => passed.has(pore))
     if beside.any(a => beside.any(b => steps_between(a, b) == 1)) { return true }
   }
@@ -73,6 +90,8 @@ fn has_flat_loop(pores: [Pore], passed: [Pore]) -> Bool {
 }
 
 fn Drag.pick_target(edit self, layout: Layout, point: Point, level: Level) -> Pore {
+  if @is_back_at_press(point) { return @thread.pores[0] }
+
   // Some pores are so close that one's grip would pull the thread off another that was meant.
   if layout.pores_near(point, point, square_reach) is [meant] { return meant }
   pore = pointed_pore(layout, point, level, tip: @thread.tip())
@@ -80,6 +99,12 @@ fn Drag.pick_target(edit self, layout: Layout, point: Point, level: Level) -> Po
   if not graze.may_be_turning(layout, point) { return pore }
   @graze = graze
   @thread.tip()
+}
+
+// A press between two pores counted as one of them, so coming back to it counts as that one again.
+fn Drag.is_back_at_press(self, point: Point) -> Bool {
+  point.distance_to(@pressed_at) <= slip
+    and (@thread.pores.size == 1 or @track.leads_back(1, point))
 }
 
 // This is none unless the thread last went from this pore to one that was meant.

@@ -24,7 +24,7 @@ fn reported(points: [Point], events: EventCount) -> List<Point> {
 
 // Returns the thread's pores, and what has stopped it.
 fn followed(layout: Layout, way: [Point], network: Network) -> (List<Pore>, Refusal?) {
-  var drag = Drag(pointed_pore(layout, way[0], network.level)), refusal: Refusal? = none
+  var drag = Drag(pointed_pore(layout, way[0], network.level), way[0]), refusal: Refusal? = none
   for i in 1..way.size { refusal = drag.follow(layout, way[i - 1], way[i], network) }
   (drag.thread.pores, refusal)
 }
@@ -99,6 +99,13 @@ test "any line winds in at the spot where it was pressed, however far that is fr
   expect followed(layout, way, network) == ([pointed_pore(layout, ends[0], network.level)], none)
 }
 
+test "a line that starts amid three pores, and passes over the other two, winds in" {
+  layout = Layout.lying
+  (from, to) = (layout.spot(116) + Point(0.298, 0.499), layout.spot(122))
+  way = reported([from, to], 5) + reported([to, from], 22)
+  expect followed(layout, way, Network(handmade[11])).0 == [116]
+}
+
 test "a slow, trembling hand winds in a line from food or a mushroom" (start: Pore, seed: u32) {
   (layout, level) = (Layout.lying, first_light.level)
   (from, to) = (layout.spot(start), layout.spot((level.food + level.mushrooms)[seed % 4]))
@@ -113,6 +120,14 @@ test "coming back quickly over a knot drops its sentence" {
   (out, network) = (reported([from, to], 1), Network(handmade[10]))
   expect followed(layout, out, network) == ([34], :knot)
   expect followed(layout, out + reported([to, from], 2), network) == ([34], none)
+}
+
+test "coming back over a knot drops its sentence, though the press was off to one side of it" {
+  layout = Layout.lying
+  (from, to) = (layout.spot(90) + Point(0.018, -0.429), layout.spot(115) + Point(-0.206, 0.194))
+  (out, network) = (reported([from, to], 1), Network(handmade[8]))
+  expect followed(layout, out, network) == ([90], :knot)
+  expect followed(layout, out + reported([to, from], 34), network) == ([90], none)
 }
 
 test "coming back over a knot drops its sentence, though the thread had gone round it" {

@@ -57,7 +57,7 @@ pub fn move(event: PointerEvent) {
   if start.pointer != event.id { return }
   (layout, point) = locate(event)
   has_set_off = pore != start.pore and point.distance_to(start.first_point) > slip
-  if has_set_off and not is_dragging() { @gesture = :drawing(Drag(start.pore)) }
+  if has_set_off and not is_dragging() { @gesture = :drawing(Drag(start.pore, start.first_point)) }
 
   // A quick pointer moves a long way between events, so these look all along the way.
   if edit @gesture is :drawing(drawn) {
