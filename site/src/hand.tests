@@ -1,11 +1,24 @@
-import test_tabs { wait }
+import test_tabs { BrowserTab, wait }
 import ./player {
   drag_through, figures, hold_through, log, lower_half, open_game, painted_alight, pixel_of,
   point_at, saved_strands, upper_half,
 }
-import ./rules/lattice { joining }
+import ./rules/lattice { Pore, joining }
 
 with test_tabs
+
+// Slides a finger through the pores, and keeps it down. An event from `fire_event` isn't this
+// finger's.
+fn touch_through(tab: BrowserTab, pores: [Pore]) {
+  for i, pore in pores {
+    pixel = pixel_of(tab, pore)
+    if i == 0 {
+      tab.finger_down(log, pixel.x, pixel.y)
+    } else {
+      tab.finger_move(log, pixel.x, pixel.y)
+    }
+  }
+}
 
 test "a thread lights the mushrooms on it, and costs less in soft wood" {
   tab = open_game()
@@ -52,6 +65,14 @@ test "on a phone, a second finger is ignored and a canceled touch grows nothing"
   expect figures(tab) == ["18 of 30", "1 of 3"]
   tab.cancel_touch()
   expect figures(tab) == ["30 of 30", "0 of 3"]
+}
+
+test "a thread goes on when the browser cancels some other touch, such as a palm's" {
+  tab = open_game()
+  touch_through(tab, upper_half)
+  tab.fire_event(log, "pointercancel")
+  tab.finger_up()
+  expect figures(tab) == ["22 of 30", "2 of 3"]
 }
 
 test "a swipe of the shears cuts what it crosses, and gives the growth back" {
