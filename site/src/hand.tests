@@ -75,6 +75,26 @@ test "a thread goes on when the browser cancels some other touch, such as a palm
   expect figures(tab) == ["22 of 30", "2 of 3"]
 }
 
+test "nothing that another pointer does can change a thread or a swipe of the shears" {
+  set_time_limit(120s)
+  is_pruning = each(false, true)
+  tab = open_game()
+  if is_pruning {
+    drag_through(tab, [64, 35])
+    tab.press("p")
+  }
+
+  for event in ["pointerdown", "pointermove", "pointerup", "pointerleave", "pointercancel"] {
+    touch_through(tab, [64, 49])
+    tab.fire_event(log, event)
+    end = pixel_of(tab, 35)
+    tab.finger_move(log, end.x, end.y)
+    tab.finger_up()
+    expect "{event}: {figures(tab)[0]}" == "{event}: {if is_pruning { 30 } else { 28 }} of 30"
+    tab.press("ctrl+z")
+  }
+}
+
 test "a swipe of the shears cuts what it crosses, and gives the growth back" {
   tab = open_game()
   drag_through(tab, upper_half + lower_half)
