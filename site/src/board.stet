@@ -40,7 +40,7 @@ pub view Board() {
         on.pointerup={hand.lift(event)}
         on.pointerleave={hand.leave()}
         on.contextmenu={event.prevent_default()}
-        on.pointercancel={hand.cancel()}
+        on.pointercancel={hand.interrupt(event)}
       ></canvas>
     </div>
   </div>

@@ -77,6 +77,10 @@ pub fn lift(event: PointerEvent) {
   if is_dragging() { finish() } else { tap() }
 }
 
+pub fn interrupt(event: PointerEvent) {
+  if @held?.pointer == event.id { cancel() }
+}
+
 pub fn leave() {
   if @held is not none { return }
   if @pin is some(pin) { aim_at(pin) }
