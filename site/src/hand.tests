@@ -120,6 +120,17 @@ test "pruning along a strand leaves the one beside it, where the pores are close
   expect saved_strands(tab) == [joining(37, 38)]
 }
 
+test "shears that are held as the log turns upright cut nothing that they didn't cross" {
+  tab = open_game()
+  drag_through(tab, upper_half + lower_half)
+  tab.press("p")
+  hold_through(tab, [14])
+  tab.resize(500, 900)
+  point_at(tab, 14)
+  tab.pointer_up()
+  expect figures(tab) == ["14 of 30", "3 of 3"]
+}
+
 test "Undo takes back a whole thread or a clearing, and passes over a gesture that did nothing" {
   tab = open_game()
   expect tab.is_disabled("Undo") and tab.is_disabled("Redo")
