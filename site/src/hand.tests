@@ -131,6 +131,20 @@ test "shears that are held as the log turns upright cut nothing that they didn't
   expect figures(tab) == ["14 of 30", "3 of 3"]
 }
 
+test "any gesture that's held as the log turns, either way, leaves nothing behind" {
+  set_time_limit(120s)
+  tab = open_game()
+  drag_through(tab, upper_half)
+  tab.press(each("g", "p"))
+  for (width, height) in [(500, 900), (1000, 700)] {
+    hold_through(tab, [64, 49, 48])
+    tab.resize(width, height)
+    point_at(tab, 70)
+    tab.pointer_up()
+    expect figures(tab) == ["22 of 30", "2 of 3"]
+  }
+}
+
 test "Undo takes back a whole thread or a clearing, and passes over a gesture that did nothing" {
   tab = open_game()
   expect tab.is_disabled("Undo") and tab.is_disabled("Redo")
