@@ -15,7 +15,7 @@ pub type Tool = grow | prune
 // A thread is drawn by dragging, or else pinned by one tap and stretched straight to the next.
 type Gesture = resting | drawing(Drag) | stretching(Thread) | pruning(cut: List<Strand>)
 
-data Press { pointer: Int, pore: Pore, first_point: Point, last_point: Point }
+data Press { pointer: Int, layout: Layout, pore: Pore, first_point: Point, last_point: Point }
 
 var gesture = Gesture.resting
 var held: Press? = none
@@ -44,8 +44,15 @@ pub fn pick_up(chosen: Tool) { @tool = chosen }
 pub fn press(event: PointerEvent) {
   if @held is not none or event.button is not 0 | 2 or game.is_hunting { return }
   game.keep_growing()
-  (pore, point) = (pore_under(event), locate(event).1)
-  @held = Press { pointer: event.id, pore, first_point: point, last_point: point }
+  (layout, point) = locate(event)
+  @held = Press {
+    pointer: event.id,
+    layout,
+    pore: pore_under(event),
+    first_point: point,
+    last_point: point,
+  }
+
   @refusal = none
   if @tool == :prune or event.button == 2 { @gesture = :pruning([]) }
   move(event)
@@ -56,6 +63,9 @@ pub fn move(event: PointerEvent) {
   start = @held else return aim_at(pore)
   if start.pointer != event.id { return }
   (layout, point) = locate(event)
+
+  // When the log turns, the pointer is suddenly over another part of it, without having gone there.
+  if layout != start.layout { return cancel() }
   has_set_off = pore != start.pore and point.distance_to(start.first_point) > slip
   if has_set_off and not is_dragging() { @gesture = :drawing(Drag(start.pore, start.first_point)) }
 
