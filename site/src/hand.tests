@@ -204,6 +204,15 @@ test "the keyboard grows and prunes, whichever way the log lies" {
   expect figures(tab) == ["20 of 30", "0 of 3"]
 }
 
+test "the arrow keys go on from a pinned thread after the mouse has left the log" {
+  tab = open_game()
+  drag_through(tab, [3])
+  tab.hover("Mute")
+  tab.press("right")
+  tab.press("space")
+  expect saved_strands(tab) == [joining(3, 4)]
+}
+
 test "a half-laid thread is dropped when the focus leaves the log" {
   tab = open_game()
   tab.focus(log)
