@@ -24,6 +24,9 @@ pub var tool = Tool.grow
 pub var cursor: Pore? = none
 pub var refusal: Refusal? = none
 
+// A pinned thread is aimed at the cursor, which is where the keys go on from.
+tested claim if @gesture is :stretching(thread) { @cursor == thread.last_target }
+
 // The network as it would be if the gesture finished now.
 pub live draft = @gesture.change()?.made_to(game.network) else game.network
 
