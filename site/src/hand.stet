@@ -96,8 +96,7 @@ pub fn interrupt(event: PointerEvent) {
 
 pub fn leave() {
   if @held is not none { return }
-  if @pin is some(pin) { aim_at(pin) }
-  @cursor = none
+  if @pin is some(pin) { aim_at(pin) } else { @cursor = none }
 }
 
 pub fn press_key(event: KeyEvent, layout: Layout) {
