@@ -71,6 +71,12 @@ test "the panel's buttons keep clear of its edges, on every shape of screen" {
   }
 }
 
+test "the slugs' button is inside the panel on the narrowest phone" {
+  tab = open_game(width: 320, height: 568)
+  choose_log(tab, 10)
+  expect has_room(tab, "Release the slugs")
+}
+
 test "random use never makes the page panic" {
   set_time_limit(120s)
   tab = open_game()
