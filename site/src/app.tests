@@ -77,6 +77,26 @@ test "the slugs' button is inside the panel on the narrowest phone" {
   expect has_room(tab, "Release the slugs")
 }
 
+test "all that's in the panel stays inside it, at any width of a phone or a tablet" {
+  set_time_limit(120s)
+  tab = open_game()
+  choose_log(tab, 12)
+  drag_through(tab, [77, 93])
+  if each(false, true) { release_and_skip(tab) }
+
+  // These go up in small steps through the phones, and then take each side of style.css's limits.
+  for width in List.filled_by(9, i => 320 + 8 * i) + [430, 640, 641, 960, 961] {
+    tab.resize(width, 700)
+    panel = tab.bounding_box(css(".panel"))
+    for box in tab.bounding_boxes(css(".panel :is(button, dt, dd, p, .total)")) {
+      (left, top) = (box.x - panel.x, box.y - panel.y)
+      room =
+        min(min(left, panel.width - box.width - left), min(top, panel.height - box.height - top))
+      expect room >= 2.0
+    }
+  }
+}
+
 test "random use never makes the page panic" {
   set_time_limit(120s)
   tab = open_game()
