@@ -166,6 +166,13 @@ h1, h2 { font-family: var(--font-heading) }
   .reckoning, #comparison { font-size: 0.8rem }
 }
 
+/* The tools and the slugs' button have to share a row, since the panel has no room for a third. */
+@media (max-width: 22.25rem) {
+  .game { padding-inline: 0.25rem }
+  .panel button { padding-inline: 0.3rem; font-size: 0.72rem }
+  .figures { gap: 0.5rem }
+}
+
 /* A phone on its side has the panel beside the log. */
 @media (max-height: 30rem) and (orientation: landscape) {
   .game { grid-template: auto auto minmax(10rem, 1fr) auto / minmax(0, 1fr) 16rem; column-gap: 0.5rem }
