@@ -60,6 +60,7 @@ These are proved for every log and every network, of calls that return. Growing 
 | Par is the score of the elder's network in the same log, so it can be matched. | puzzles/puzzle.stet |
 | Starting, playing, skipping or leaving a hunt, or looking at the elder's way, never changes your network. A change to the network ends the hunt. | play.stet |
 | There's a verdict exactly when a hunt has finished. Its score is that of the network on show, yours or the elder's, in the log that's open, and its stars are against that log's par. | play.stet |
+| Skipping a hunt finishes it with the same bites, and a finished hunt gives the picture just the bites that were scored. | play.stet, hunt.stet |
 | A network whose strands are kept in its log's record comes back just as it was. Keeping strands or recording a try changes no other log's record. | progress.stet |
 | Recording a try keeps the better points and the better stars, and leaves the saved strands alone. | progress.stet |
 

@@ -23,5 +23,8 @@ pub fn Hunt.progress(self, act: Act) -> F64 {
 }
 
 pub fn Hunt.bites_so_far(self) -> List<Strand> {
+  // The gaps beside a verdict are the bites that were scored.
+  claim if @has_reached(:finished) { result == @attack.bites }
+
   if @has_reached(:swallowing) { @attack.bites } else { [] }
 }

@@ -51,6 +51,7 @@ pub fn Play.verdict(self) -> Verdict? {
   claim if result is some(verdict) {
     is_score_of(@network, verdict.own)
       and is_score_of(@network_on_show(), verdict.shown)
+      and (not @is_showing_elder or is_score_of(@puzzle.elder, verdict.shown))
       and verdict.stars == verdict.shown.stars(@puzzle.target)
   }
 
@@ -107,6 +108,8 @@ pub fn Play.advance_hunt(edit self, seconds: F64) {
 }
 
 pub fn Play.skip_hunt(edit self) {
+  claim not @is_hunting() and @hunt?.attack == old @hunt?.attack
+
   if not @is_hunting() { return }
   if edit @hunt is some(hunt) { hunt.seconds = Act.finished.start }
 }
