@@ -21,13 +21,15 @@ data Graze { pore: Pore, corner: Pore }
 
 pub type Drag {
   pub readonly thread: Thread,
-  pressed_at: Point,
+  // Where it was pressed, if that only brushed the thread's first pore.
+  loose_press: Point?,
   graze: Graze? = none,
   track: Track = Track(),
 }
 
-pub fn Drag.new(start: Pore, pressed_at: Point) -> Drag {
-  Drag { thread: Thread(start), pressed_at }
+pub fn Drag.new(layout: Layout, start: Pore, press: Point) -> Drag {
+  is_loose = layout.spot(start).distance_to(press) > square_reach
+  Drag { thread: Thread(start), loose_press: if is_loose { press } else { none } }
 }
 
 // Follows the pointer from one event to the next, and returns what has stopped the thread.
@@ -50,12 +52,12 @@ pub fn Drag.follow(
   }
 
   target = @pick_target(layout, to, network.level)
-  @wind_back(layout, target, to, passed)
+  @wind_back(target, to, passed)
   refusal = @thread.reach(target, network, passed: passed)
 
   // With nothing left to wind in, coming back the same way forgets what stopped the thread.
   if @thread.pores.size == 1 and @is_back_at_press(to) and @track.leads_back(0, to) {
-    self = Drag(@thread.tip(), @pressed_at)
+    self = Drag { thread: Thread(@thread.tip()), loose_press: @loose_press }
     return none
   }
 
@@ -64,10 +66,9 @@ pub fn Drag.follow(
 }
 
 // Winds the thread in, if the pointer has come back its own way to a pore on it.
-fn Drag.wind_back(edit self, layout: Layout, target: Pore, point: Point, passed: [Pore]) {
+fn Drag.wind_back(edit self, target: Pore, point: Point, passed: [Pore]) {
   // A press that only brushed its pore isn't the corner of a loop.
-  may_close =
-    not @is_back_at_press(point) or layout.spot(target).distance_to(@pressed_at) <= square_reach
+  may_close = not @is_back_at_press(point)
   for length in 1..@thread.pores.size {
     if @thread.pores[length - 1] != target or not @track.leads_back(length, point) { continue }
     all_passed = @track.passed_since(length) + passed
@@ -103,8 +104,8 @@ fn Drag.pick_target(edit self, layout: Layout, point: Point, level: Level) -> Po
 
 // A press between two pores counted as one of them, so coming back to it counts as that one again.
 fn Drag.is_back_at_press(self, point: Point) -> Bool {
-  point.distance_to(@pressed_at) <= slip
-    and (@thread.pores.size == 1 or @track.leads_back(1, point))
+  press = @loose_press else return false
+  point.distance_to(press) <= slip and (@thread.pores.size == 1 or @track.leads_back(1, point))
 }
 
 // This is none unless the thread last went from this pore to one that was meant.

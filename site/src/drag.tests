@@ -24,13 +24,29 @@ fn reported(points: [Point], events: EventCount) -> List<Point> {
 
 // Returns the thread's pores, and what has stopped it.
 fn followed(layout: Layout, way: [Point], network: Network) -> (List<Pore>, Refusal?) {
-  var drag = Drag(pointed_pore(layout, way[0], network.level), way[0]), refusal: Refusal? = none
+  var drag = Drag(layout, pointed_pore(layout, way[0], network.level), way[0])
+  var refusal: Refusal? = none
   for i in 1..way.size { refusal = drag.follow(layout, way[i - 1], way[i], network) }
   (drag.thread.pores, refusal)
 }
 
 fn dragged(layout: Layout, points: [Point], events: EventCount) -> List<Pore> {
   followed(layout, reported(points, events), first_light).0
+}
+
+// A triangle's pores, and a way round them that pulls one corner and the opposite side together.
+fn flat_triangle(layout: Layout, seed: u32) -> (List<Pore>, List<Point>) {
+  var rng = random.new(seed)
+  first = Pore(rng.below(pore_count))
+  second = rng.choice(neighbors(first)) else panic("every pore has neighbors")
+  third = rng.choice(neighbors(first).filter(pore => steps_between(pore, second) == 1))
+    else panic("every strand is the side of a triangle")
+  (pores, apex) = ([first, second, third], rng.below(3))
+  spots = pores.map(pore => layout.spot(pore))
+  opposite = spots[(apex + 1) % 3].toward(spots[(apex + 2) % 3], 0.5)
+  pull = (opposite - spots[apex]) * (0.32 / opposite.distance_to(spots[apex]))
+  points = [0, 1, 2, 0].map(i => if i == apex { spots[i] + pull } else { spots[i] - pull })
+  (pores.list() + [first], points)
 }
 
 test "a shaky hand draws just the pores that it traces, at any speed" (
@@ -183,6 +199,15 @@ test "a triangle grows however flat it's traced, if its three pores were meant" 
   // It stays, even if the pointer then leaves by the way that it came.
   stem = layout.spot(0)
   expect dragged(layout, [stem, from, to, corner, from, stem], 10) == [0, 1, 2, 16, 1, 0]
+}
+
+test "any small triangle grows, with any corner flattened as far as it's still meant" (
+  layout: Layout,
+  seed: u32,
+  events: EventCount,
+) {
+  (pores, points) = flat_triangle(layout, seed)
+  expect followed(layout, reported(points, events), Network(Level(""))).0 == pores
 }
 
 test "a flat loop keeps its meant pores as it nears a mushroom that it snagged before" {
