@@ -176,6 +176,18 @@ test "a loop that runs out of growth keeps what it could pay for, and the page s
   expect tab.is_visible(out_of_growth)
 }
 
+test "a loop that runs out of growth says so, though its last side brushes the pore before" {
+  tab = open_game()
+  drag_through(tab, [0, 14])
+  layout = layout_of(tab)
+  (start, second) = (beside(layout, 66, 67, 0.3), layout.spot(67))
+  (third, inside) =
+    (beside(layout, 81, 67, 0.3), layout.middle(joining(66, 81)).toward(second, 0.35))
+  drag_over(tab, [start, second, third, inside, start])
+  expect saved_strands(tab).last() == joining(66, 67)
+  expect tab.is_visible(out_of_growth)
+}
+
 test "a loop that's traced through a knot doesn't vanish without a word" {
   tab = open_game()
   choose_log(tab, 4)
