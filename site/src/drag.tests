@@ -3,7 +3,8 @@ import random
 import ./picture/layout { heading }
 import ./player { shaky_points }
 import ./puzzles/puzzle { handmade }
-import ./rules/lattice { joining, pore_count }
+import ./rules/lattice { joining, pore_count, strands_along }
+import ./rules/level { Growth }
 import ./rules/samples { drawn, ramble }
 
 type EventCount = Int where 1 <= it <= 40
@@ -208,6 +209,30 @@ test "any small triangle grows, with any corner flattened as far as it's still m
 ) {
   (pores, points) = flat_triangle(layout, seed)
   expect followed(layout, reported(points, events), Network(Level(""))).0 == pores
+}
+
+test "any shaky trace or flat triangle grows up to what stops it, and still says so at the end" (
+  layout: Layout,
+  seed: u32,
+  events: EventCount,
+  is_triangle: Bool,
+) {
+  walk = ramble(seed)
+  (pores, points) = if is_triangle {
+    flat_triangle(layout, seed)
+  } else {
+    (walk, shaky_points(layout, walk, seed))
+  }
+
+  strands = strands_along(pores)
+
+  // The rule is about threads that aren't gone back along.
+  if Set.of(strands).size < strands.size { return }
+  for paid in 0..strands.size {
+    network = Network(Level("", growth: Growth(2 * paid)))
+    (thread, refusal) = followed(layout, reported(points, events), network)
+    expect thread.starts_with(pores[..paid + 1]) and refusal == :out_of_growth
+  }
 }
 
 test "a flat loop keeps its meant pores as it nears a mushroom that it snagged before" {
