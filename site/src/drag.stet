@@ -96,6 +96,11 @@ fn Drag.pick_target(edit self, layout: Layout, point: Point, level: Level) -> Po
   // Some pores are so close that one's grip would pull the thread off another that was meant.
   if layout.pores_near(point, point, square_reach) is [meant] { return meant }
   pore = pointed_pore(layout, point, level, tip: @thread.tip())
+  if @graze_past_stop(pore) is some(graze) and graze.may_be_turning(layout, point) {
+    @graze = graze
+    return graze.corner
+  }
+
   graze = graze_at(pore, @thread) else return pore
   if not graze.may_be_turning(layout, point) { return pore }
   @graze = graze
@@ -106,6 +111,15 @@ fn Drag.pick_target(edit self, layout: Layout, point: Point, level: Level) -> Po
 fn Drag.is_back_at_press(self, point: Point) -> Bool {
   press = @loose_press else return false
   point.distance_to(press) <= slip and (@thread.pores.size == 1 or @track.leads_back(1, point))
+}
+
+// Once a thread is stopped, the pointer turns its corners at pores that the thread never reached.
+fn Drag.graze_past_stop(self, pore: Pore) -> Graze? {
+  corner = @thread.last_target
+  is_graze = @thread.is_on_way_to_stop(pore)
+    and steps_between(pore, corner) == 1
+    and @track.passed_since(0).has(corner)
+  if is_graze { Graze { pore, corner } } else { none }
 }
 
 // This is none unless the thread last went from this pore to one that was meant.

@@ -123,6 +123,13 @@ test "a line that starts amid three pores, and passes over the other two, winds 
   expect followed(layout, way, Network(handmade[11])).0 == [116]
 }
 
+test "a line that a knot stopped winds in, though it brushes a pore beside the knot on its way back" {
+  layout = Layout.lying
+  (from, to) = (layout.spot(21) + Point(0.262, 0.334), layout.spot(13) + Point(-0.04, -0.053))
+  way = reported([from, to], 15) + reported([to, from], 21)
+  expect followed(layout, way, Network(handmade[3])) == ([21], none)
+}
+
 test "a slow, trembling hand winds in a line from food or a mushroom" (start: Pore, seed: u32) {
   (layout, level) = (Layout.lying, first_light.level)
   (from, to) = (layout.spot(start), layout.spot((level.food + level.mushrooms)[seed % 4]))

@@ -29,6 +29,10 @@ pub fn Thread.strands(self) -> List<Strand> { strands_along(@pores) }
 
 pub fn Thread.is_meant(self, pore: Pore) -> Bool { @meant.has(pore) }
 
+pub fn Thread.is_on_way_to_stop(self, pore: Pore) -> Bool {
+  @stops.any(stop => stop.route.has(pore))
+}
+
 pub fn Thread.added_to(self, take network: Network) -> Network {
   claim result.level == old network.level
   claim result.strands == grown_in_turn(result.level, old network.strands, strands_along(@pores))
