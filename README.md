@@ -9,9 +9,20 @@ It's written in Stet, whose pages are experimental. It has only been tried in Ch
     stet prove
     stet release        # writes the site to site/dist
 
+## Open questions for the owner
+
+The brief doesn't settle these, so each says what the page does now.
+
+1. **Should retracing your own way always wind a thread in?** It does on a straight drag, and round a bend that's no sharper than a right angle. After a sharper turn, or a stop on a winding thread, it can make a loop instead, as about 8 in 100 simulated drags with one random bend do. There you have to follow the thread itself. To wind those in too, the page would have to drop pores that were meant.
+2. **Should a brushed mushroom give way to a pore that you mean next?** Now the thread keeps it, as it keeps brushed food or a brushed thread. So if you pass within 0.6 of a step of a mushroom, go on to the pore beside it and then to the mushroom, that counts as going back, and that pore is wound in.
+3. **Should each log keep the network that made its best score?** Now it keeps only the latest, and Undo lasts until you leave the log or reload.
+4. **Should a damaged save cost only the damaged log?** Now one bad strand sets the whole save aside, under the key "progress.unread", and the page starts afresh without saying so.
+5. **Must a save outlast a browser that's killed?** Now the last minute can be lost. Stet has storage that keeps it, but today's saves would have to be moved there.
+6. **Should each tab come back to its own log?** Now a reload opens the log that was last chosen in any tab.
+
 ## How to play
 
-Drag to grow a thread, or tap its two ends. On a keyboard, the arrow keys move over the log and Space taps. A step costs 1 in soft wood, 2 in firm wood and 4 in heartwood, by the harder of its two ends. Pruning gives the growth back. When you're ready, release the slug.
+Drag to grow a thread, or tap its two ends. On a keyboard, the arrow keys move over the log and Space taps. A step costs 1 in soft wood, 2 in firm wood and 4 in heartwood, by the harder of its two ends. The shears cut a strand when they pass within a third of a step of its middle, or from the keyboard, all the strands at a pore. Pruning gives the growth back. When you're ready, release the slug.
 
 Each light that survives scores 100, and each unit of growth that you saved scores 1. An elder fungus sets par for each log, and you can see its network after a try. Your networks and best scores are kept in the browser. Press `?` for the rest.
 
@@ -30,12 +41,13 @@ Brushing the pore before a corner, on the inside of the turn, isn't going back. 
 
 A knot or a lack of growth stops a thread, and the page says which. If you meant the pore that was refused, the sentence and the pores that you meant before it stay until you go back along the thread, even if you go on to close the loop. The thread still follows you wherever it can.
 
-What a thread shows while you hold it is what grows when you let go, and one drag is one Undo.
+What a thread shows while you hold it is what grows when you let go, and one drag is one Undo. Other fingers are ignored meanwhile. If the screen is turned so that the log turns too, the drag is dropped.
 
 ## Where the brief was silent
 
 - **Two slugs plan together.** They take the pair of bites that darkens the most, even if neither bite would do any harm alone. The owner has confirmed this.
 - **Threads run between pores** that are laid out like a honeycomb. A strand is one step between two of them, so it's never in doubt whether threads meet or overlap.
+- **Tabs share one save.** A move goes on from the latest network that any tab saved in that log, and another tab's change to it ends your Undo.
 - **A dark log scores nothing,** however much growth was saved.
 - **Among bites that are equally bad,** slugs take those that are easiest to see. They bite even when it does no harm.
 
@@ -68,15 +80,15 @@ One rule is checked as the page runs: each strand in a save joins neighboring po
 
 These are only tested:
 
-- Turning drags, taps and keys into a thread's pores, or into the strands to prune, including gestures that are interrupted. That takes in which pores a drag marks as meant, when it's going back and how far, and that a stopped thread says why.
+- Turning drags, taps and keys into a thread's pores, or into the strands to prune, including gestures that are interrupted. That takes in telling a tap from a drag, which pores a drag marks as meant, when it's going back and how far, and that a stopped thread says why.
 - That each button and key calls the right rule, and that the canvas, the figures and the sentences show what the rules worked out. The proofs about a hunt stop at the network and the verdict that the views are given. The painted light takes a moment to follow.
-- Which network Undo and Redo bring back, opening another log, writing and reading the browser's storage, a second tab, and fitting a phone.
-- Reading a log's map, the generated logs, and the elder's search. Par isn't known to be the best score.
+- Which network Undo and Redo bring back, opening another log, writing and reading the browser's storage, a second tab, and fitting a phone. Every page test checks that the network in play is the saved one.
+- Reading a log's map, the generated logs, and the elder's search. A saved network only comes back if its log is the same, and a test checks that five generated logs still are. Par isn't known to be the best score.
 
 The sounds run in the tests, but nothing checks what they sound like.
 
 ## The code
 
-In site/src, rules/ has the rules, puzzles/ has the logs and the elder, and picture/ paints. play.stet has a log in play, game.stet and hand.stet hold the state, drag.stet and track.stet turn a pointer's way into a thread, commands.stet has what the buttons and keys do, and app.stet puts the views together.
+In site/src, rules/ has the rules, puzzles/ has the logs and the elder, and picture/ paints. play.stet has a log in play, game.stet and hand.stet hold the state, drag.stet and track.stet turn a pointer's way into a thread, shears.stet turns it into cuts, commands.stet has what the buttons and keys do, and app.stet puts the views together.
 
 The page uses Stet's look, icons, dialog, tooltips, shortcuts and extra/undo. It leaves out toasts, since a message about the log belongs in the one line above it, where it covers nothing. The slug's icon is drawn here, since the set only has a snail.
