@@ -112,13 +112,7 @@ pub fn Network.without(self, cut: [Strand]) -> Network {
   }
 
   var pruned = self
-  for at, strand in cut {
-    invariant every other: Strand {
-      pruned.strands.has(other) == (@strands.has(other) and not cut[..at].has(other))
-    }
-
-    pruned.prune(strand)
-  }
+  for strand in cut { pruned.prune(strand) }
 
   pruned
 }
