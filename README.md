@@ -13,7 +13,7 @@ It's written in Stet, whose pages are experimental. It has only been tried in Ch
 
 The brief doesn't settle these, so each says what the page does now.
 
-1. **Should retracing your own way always wind a thread in?** It does on a straight drag, and round a bend that's no sharper than a right angle. After a sharper turn, or a stop on a winding thread, it can make a loop instead, as about 8 in 100 simulated drags with one random bend do. There you have to follow the thread itself. To wind those in too, the page would have to drop pores that were meant.
+1. **Should retracing your own way always wind a thread in?** It does on a straight drag, and round a bend that's no sharper than a right angle. After a sharper turn, or a stop on a winding thread, it can make a loop instead, as about 8 in 100 simulated drags with one random bend do. There you have to follow the thread itself. To wind those in too, the page would have to drop pores that were meant. Coming back within a fifth of a step counts as the same way, which the owner has yet to confirm.
 2. **Should a brushed mushroom give way to a pore that you mean next?** Now the thread keeps it, as it keeps brushed food or a brushed thread. So if you pass within 0.6 of a step of a mushroom, go on to the pore beside it and then to the mushroom, that counts as going back, and that pore is wound in.
 3. **Should each log keep the network that made its best score?** Now it keeps only the latest, and Undo lasts until you leave the log or reload.
 4. **Should a damaged save cost only the damaged log?** Now one bad strand sets the whole save aside, under the key "progress.unread", and the page starts afresh without saying so.
