@@ -70,7 +70,9 @@ pub fn move(event: PointerEvent) {
   // When the log turns, the pointer is suddenly over another part of it, without having gone there.
   if layout != start.layout { return cancel() }
   has_set_off = pore != start.pore and point.distance_to(start.first_point) > slip
-  if has_set_off and not is_dragging() { @gesture = :drawing(Drag(layout, start.pore, start.first_point)) }
+  if has_set_off and not is_dragging() {
+    @gesture = :drawing(Drag(layout, start.pore, start.first_point))
+  }
 
   // A quick pointer moves a long way between events, so these look all along the way.
   if edit @gesture is :drawing(drawn) {
