@@ -9,17 +9,6 @@ It's written in Stet, whose pages are experimental. It has only been tried in Ch
     stet prove
     stet release        # writes the site to site/dist
 
-## Open questions for the owner
-
-The brief doesn't settle these, so each says what the page does now.
-
-1. **Should retracing your own way always wind a thread in?** It does on a straight drag, and round a bend that's no sharper than a right angle. After a sharper turn, or a stop on a winding thread, it can make a loop instead, as about 8 in 100 simulated drags with one random bend do. There you have to follow the thread itself. To wind those in too, the page would have to drop pores that were meant. Coming back within a fifth of a step counts as the same way, which the owner has yet to confirm.
-2. **Should a brushed mushroom give way to a pore that you mean next?** Now the thread keeps it, as it keeps brushed food or a brushed thread. So if you pass within 0.6 of a step of a mushroom, go on to the pore beside it and then to the mushroom, that counts as going back, and that pore is wound in.
-3. **Should each log keep the network that made its best score?** Now it keeps only the latest, and Undo lasts until you leave the log or reload.
-4. **Should a damaged save cost only the damaged log?** Now one bad strand sets the whole save aside, under the key "progress.unread", and the page starts afresh without saying so.
-5. **Must a save outlast a browser that's killed?** Now the last minute can be lost. Stet has storage that keeps it, but today's saves would have to be moved there.
-6. **Should each tab come back to its own log?** Now a reload opens the log that was last chosen in any tab.
-
 ## How to play
 
 Drag to grow a thread, or tap its two ends. On a keyboard, the arrow keys move over the log and Space taps. A step costs 1 in soft wood, 2 in firm wood and 4 in heartwood, by the harder of its two ends. The shears cut a strand when they pass within a third of a step of its middle, or from the keyboard, all the strands at a pore. Pruning gives the growth back. When you're ready, release the slug.
@@ -31,23 +20,32 @@ Each light that survives scores 100, and each unit of growth that you saved scor
 The page can't always tell a detour from a shaky hand, so it has one rule, for a mouse or a finger, on a lying or an upright log:
 
 - **If the pointer passes within a third of a step of a pore while the thread goes through it, you meant that pore.** The thread keeps it, however sharp the turn.
-- **A pore that you only brushed, from further off, is cut from a sharp turn,** unless it has food, a mushroom or a thread on it already.
+- **A pore that you only brushed, from further off, is cut from a sharp turn,** unless it has food, a mushroom or a thread on it already. So a brushed mushroom stays on the thread, and if you go on to the pore beside it and then to the mushroom, that's going back.
 
 The rule goes by distance alone, and that's its limit. A shake that comes within a third of a step grows a detour, and a detour that stays further off is straightened. A quick pointer is taken to move straight between the places where the browser reports it. Food and mushrooms catch a press from 0.6 of a step, so a drag that starts that near one starts from it. A press that slips no more than a fifth of a step is a tap.
 
-Going back along a thread winds it in, whether or not its pores were meant, and from food or a mushroom too. You can come back by the thread's own pores, or within a fifth of a step of the way that you went out, whichever pores that brushes. The last strand or two may stay until you're within a third of a step of a pore on the thread, or a fifth of a step of where you pressed.
+Going back along a thread winds it in, whether or not its pores were meant, and from food or a mushroom too. You can come back by the thread's own pores. Coming back within a fifth of a step of the way out is going back too, whichever pores that brushes. The last strand or two may stay until you're within a third of a step of a pore on the thread, or a fifth of a step of where you pressed.
 
-Brushing the pore before a corner, on the inside of the turn, isn't going back. Nor is coming back any other way, or by a new pore that you meant, which makes a loop. A thread leaves the pointer's way where it's stopped, and where it cuts a turn that's sharper than a right angle, so there you have to follow the thread to wind it in.
+Brushing the pore before a corner, on the inside of the turn, isn't going back. Nor is coming back any other way, or by a new pore that you meant, which makes a loop. A thread leaves the pointer's way where it's stopped, and where it cuts a turn that's sharper than a right angle, so retracing your own way there may leave a loop, and you have to follow the thread to wind it in.
 
-A knot or a lack of growth stops a thread, and the page says which. If you meant the pore that was refused, the sentence and the pores that you meant before it stay until you go back along the thread, even if you go on to close the loop. The thread still follows you wherever it can.
+A knot or a lack of growth stops a thread, and the page says which. If you meant the pore that was refused, the sentence and the pores that you meant before it stay until you go back along the thread, even if you go on to close the loop. The thread still follows you wherever it can. So after a square hit on a knot, the sentence stays up while the thread follows the pointer round it.
 
 What a thread shows while you hold it is what grows when you let go, and one drag is one Undo. Other fingers are ignored meanwhile. If the screen is turned so that the log turns too, the drag is dropped.
+
+## What's saved
+
+Each log keeps its latest network, its best points and stars, and the network that earned them. Undo lasts until you leave the log or reload.
+
+- **A try becomes the log's best when it scores more than every earlier one,** in any tab. A tie keeps the earlier network. A dark log is never a best, and neither is looking at the elder's way.
+- **"Back to my best" puts that network in place of the one in the log,** and releasing the slugs on it scores exactly the log's best score. The button shows that score. It's one Undo, and it's saved like any other change. It's disabled if the log has no best network, or already holds just those strands, in any order.
+- **A log that was saved with points and no best network** has none until a try scores at least those points.
+- **Tabs share one save.** A move goes on from the latest network that any tab saved in that log, and another tab's change to it ends your Undo. A reload opens the log that was last chosen in any tab.
+- **A browser that's killed may lose the last minute.**
 
 ## Where the brief was silent
 
 - **Two slugs plan together.** They take the pair of bites that darkens the most, even if neither bite would do any harm alone. The owner has confirmed this.
 - **Threads run between pores** that are laid out like a honeycomb. A strand is one step between two of them, so it's never in doubt whether threads meet or overlap.
-- **Tabs share one save.** A move goes on from the latest network that any tab saved in that log, and another tab's change to it ends your Undo.
 - **A dark log scores nothing,** however much growth was saved.
 - **Among bites that are equally bad,** slugs take those that are easiest to see. They bite even when it does no harm.
 
