@@ -1,8 +1,15 @@
 // What the page does with a save that's damaged.
+import json
 import test_tabs { BrowserTab, css }
 import ./player { drag_through, figures, open_game }
+import ./progress { Progress, Record }
+import ./puzzles/puzzle { LogNumber }
+import ./rules/lattice { Pore, strands_along }
 
 with test_tabs
+
+type Part = strand | strands | points | stars | number | record
+type Arrival = at_opening | heard | missed
 
 const notice = "Some saved progress couldn't be read."
 
@@ -48,4 +55,60 @@ test "a save that's cut off starts afresh, and says so" {
   tab = open_with(leaping_save[..leaping_save.size / 2])
   expect tab.texts(css("h2, #growth")) == ["1. First Light", "30 of 30"]
   expect earned(tab, 1) == ("", 0) and tab.is_visible(notice)
+}
+
+// Each of these logs has parts that are written as no other log's are.
+fn sound_record(number: Int) -> Record {
+  first = Pore(15 * number)
+  Record {
+    strands: strands_along([first, first + 1, first + 2]),
+    points: 100 + number,
+    stars: number - 1,
+  }
+}
+
+fn sound_save() -> Progress {
+  Progress { records: Map.of([2, 3, 4], n => (LogNumber(n), sound_record(n))) }
+}
+
+fn damaged_save(number: Int, part: Part, junk: Str) -> Text {
+  record = sound_record(number)
+  (sound, damaged) = match part {
+    :strand => (json.encode(record.strands[0]), "{junk}")
+    :strands => (json.encode(record.strands), "{junk}")
+    :points => (":{record.points}", ":{junk}")
+    :stars => ("\"stars\":{record.stars}", "\"stars\":{junk}")
+    :number => ("[{number},", "[{junk},")
+    :record => (json.encode(record), "{junk}")
+  }
+
+  json.encode(sound_save()).replace(sound, damaged)
+}
+
+test "damage to any part of a record costs no other, whenever it comes, and is told and set aside" {
+  set_time_limit(120s)
+  (part, arrival) = (each(Part.all), each(Arrival.all))
+  tab = open_game()
+  for (number, junk) in [(2, `"lots"`), (3, "[1.5]"), (4, "true")] {
+    save = damaged_save(number, part, junk)
+    tab.store(:local, "progress", save, is_heard: arrival == :heard)
+    if arrival == :at_opening { tab.reload() }
+    expect tab.is_visible(notice) == (arrival != :missed)
+    drag_through(tab, [0, 1])
+
+    // Damage that a move brings to light is told until the move after it.
+    expect tab.is_visible(notice) == (arrival == :missed)
+    drag_through(tab, [1, 2])
+    expect not tab.is_visible(notice) and tab.stored(:local, "progress.unread") == save
+
+    kept = json.decode<Progress>(tab.stored(:local, "progress") else "")
+    for other in 2..=4 {
+      expect other == number or kept.record(other) == sound_record(other)
+    }
+
+    sound = sound_record(number)
+    if part == :strand {
+      expect kept.record(number) == Record { ..sound, strands: sound.strands[1..] }
+    }
+  }
 }
