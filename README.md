@@ -42,6 +42,12 @@ Each log keeps its latest network, its best points and stars, and the network th
 - **Tabs share one save.** A move goes on from the latest network that any tab saved in that log, and another tab's change to it ends your Undo. A reload opens the log that was last chosen in any tab.
 - **A browser that's killed may lose the last minute.**
 
+If the save is damaged, the page keeps what it can read. The line above the log says so until your next move, which is a change to the network or a try, and not choosing a tool or a log. Before the damaged save is written over, it's set aside whole under the key "progress.unread", with a number added if that's taken.
+
+- **A strand that can't be read, or doesn't join neighboring pores, costs only that strand.**
+- **Any other damage within a log's record costs at most that record.** If it gives two records the same number, there's no telling which is that log's own. The log then gets the strands of both, as far as its growth goes, and the better points and stars.
+- **If the save can't be read at all,** as when it's cut off, the page starts afresh.
+
 ## Where the brief was silent
 
 - **Two slugs plan together.** They take the pair of bites that darkens the most, even if neither bite would do any harm alone. The owner has confirmed this.

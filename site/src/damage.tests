@@ -1,7 +1,7 @@
 // What the page does with a save that's damaged.
 import json
 import test_tabs { BrowserTab, css }
-import ./player { drag_through, figures, open_game }
+import ./player { choose_log, drag_through, figures, open_game, release_and_skip }
 import ./progress { Progress, Record }
 import ./puzzles/puzzle { LogNumber }
 import ./rules/lattice { Pore, strands_along }
@@ -98,8 +98,11 @@ test "damage to any part of a record costs no other, whenever it comes, and is t
 
     // Damage that a move brings to light is told until the move after it.
     expect tab.is_visible(notice) == (arrival == :missed)
-    drag_through(tab, [1, 2])
+    tab.click("Undo")
     expect not tab.is_visible(notice) and tab.stored(:local, "progress.unread") == save
+
+    // Otherwise the next one would be set aside under another key.
+    tab.store(:local, "progress.unread", none)
 
     kept = json.decode<Progress>(tab.stored(:local, "progress") else "")
     for other in 2..=4 {
@@ -111,4 +114,84 @@ test "damage to any part of a record costs no other, whenever it comes, and is t
       expect kept.record(number) == Record { ..sound, strands: sound.strands[1..] }
     }
   }
+}
+
+test "the sentence stays until a move is made, and a try is one" {
+  tab = open_with(leaping_save)
+  tab.click("Prune")
+  drag_through(tab, [60, 62])
+  expect tab.is_visible(notice)
+  choose_log(tab, 1)
+  choose_log(tab, 2)
+  expect tab.is_visible(notice) and figures(tab)[0] == "36 of 40"
+  release_and_skip(tab)
+  tab.click("Keep growing")
+  expect not tab.is_visible(notice)
+}
+
+test "a try that earns nothing still mends the save, however often it's damaged in the same way" {
+  tab = open_with(leaping_save)
+  for _ in 0..3 {
+    tab.store(:local, "progress", leaping_save)
+    expect tab.is_visible(notice)
+    release_and_skip(tab)
+    tab.click("Keep growing")
+  }
+
+  tab.reload()
+  expect not tab.is_visible(notice) and figures(tab)[0] == "36 of 40"
+}
+
+test "choosing a log salvages a damaged save that this tab missed" {
+  tab = open_game()
+  tab.store(:local, "progress", leaping_save, is_heard: false)
+  choose_log(tab, 3)
+  expect tab.is_visible(notice)
+  tab.reload()
+  expect tab.texts(css("h2"))[0].starts_with("3.") and earned(tab, 1) == ("314", 3)
+}
+
+test "with no room to set a damaged save aside, it isn't written over" {
+  tab = open_with(leaping_save)
+  tab.set_storage_full(true)
+  drag_through(tab, [2, 3])
+  drag_through(tab, [3, 4])
+  expect figures(tab)[0] == "32 of 40" and not tab.is_visible(notice)
+  expect tab.stored(:local, "progress") == leaping_save
+}
+
+test "a tab shows the latest of two damaged saves, and its Undo outlasts damage to another log" {
+  tab = open_game()
+  drag_through(tab, [0, 1])
+  first_light = `{"records":[[1,{"strands":[{"low":0,"high":1}]}],[2,{"points":"lots"}]]}`
+  tab.store(:local, "progress", first_light)
+  expect figures(tab)[0] == "28 of 30" and not tab.is_disabled("Undo")
+  tab.store(:local, "progress", leaping_save)
+  expect figures(tab)[0] == "30 of 30" and earned(tab, 1) == ("314", 3)
+}
+
+test "a damaged strand that's grown again is saved again" {
+  tab = open_game()
+  drag_through(tab, [0, 1, 2])
+  sound = tab.stored(:local, "progress") else ""
+  tab.store(:local, "progress", sound.replace(`"high":2`, `"high":9`))
+  expect figures(tab)[0] == "28 of 30"
+  drag_through(tab, [1, 2])
+  expect tab.stored(:local, "progress") == sound
+}
+
+test "a salvage that there was no room to save doesn't replace what another tab saves later" {
+  tab = open_with(leaping_save)
+  tab.set_storage_full(true)
+  drag_through(tab, [2, 3])
+  tab.set_storage_full(false)
+  tab.store(
+    :local,
+    "progress",
+    `{"records":[[3,{"points":150,"stars":1}]]}`,
+    is_heard: each(true, false),
+  )
+  drag_through(tab, [3, 4])
+  tab.reload()
+  expect earned(tab, 3) == ("150", 1)
 }

@@ -1,12 +1,26 @@
 // The game in progress.
+import json
 import storage
 import ./play { Play }
 import ./progress { Progress }
 import ./puzzles/puzzle { LogNumber, Puzzle }
 import ./rules/change { Change }
+import ./salvage { salvage }
 
-live saved = storage.slot("progress", Progress {}, on.outside_change: follow_other_tab())
-pub live progress = @saved.value
+const save_key = "progress"
+
+live saved = storage.slot(save_key, Progress {}, on.outside_change: follow_other_tab())
+
+// The slot doesn't report a save that it can't read.
+live other_tabs = storage.watch(save_key, on.outside_change: catch_up())
+var damaged_save = find_damaged_save()
+
+// What's left of a damaged save stands in for the slot's value, until it's saved in its place.
+var salvaged = @damaged_save.map(text => salvage(text))
+pub live progress = @salvaged else @saved.value
+
+// This lasts from when damage is found until the player's next move.
+pub var has_lost_progress = @damaged_save is not none
 
 var play = Play(Puzzle(@progress.current), @progress)
 
@@ -29,25 +43,59 @@ pub live network_on_show = @play.network_on_show()
 pub fn open_log(number: LogNumber) {
   keep_growing()
   if number == @puzzle.number { return }
+  catch_up()
   @play = Play(Puzzle(number), @progress)
-  @saved.change(it => it.current = number)
+  save(it => it.current = number)
+}
+
+fn find_damaged_save() -> Text? {
+  text = try Storage.get(:local, save_key)
+  if json.try_decode<Progress>(text) is none { text } else { none }
+}
+
+fn look_for_damage() {
+  found = find_damaged_save()
+  if found == @damaged_save { return }
+  @damaged_save = found
+  @salvaged = found.map(text => salvage(text))
+  if found is not none { @has_lost_progress = true }
+}
+
+// The slot sets a damaged save aside before it writes over it.
+fn save(change: pure fn(edit Progress)) {
+  var mended = @salvaged.take() else return @saved.change(it => change(edit it))
+  change(edit mended)
+
+  // It would skip a value that's the same as the last one it could read, and leave the damage.
+  if @saved.found == mended {
+    @saved.set(Progress { ..mended, current: if mended.current == 1 { 2 } else { 1 } })
+  }
+
+  @saved.set(mended)
+  @damaged_save = find_damaged_save()
 }
 
 fn follow_other_tab() {
+  look_for_damage()
   theirs = Play(@puzzle, @progress)
   if theirs.network != @network { @play = theirs }
 }
 
 // A save first takes in any that this tab has missed, which would replace a play that had already
 // moved on. So this comes before each move that will be saved.
-fn catch_up() { @saved.read_again() }
+fn catch_up() {
+  @saved.read_again()
+  follow_other_tab()
+}
 
 // `move` returns whether it changed the network.
 fn move_and_save(move: fn(edit Play) -> Bool) {
+  had_lost_progress = @has_lost_progress
   catch_up()
   if not move(edit @play) { return }
+  if had_lost_progress { @has_lost_progress = false }
   (number, strands) = (@puzzle.number, @network.strands)
-  @saved.change(it => it.keep_strands(number, strands))
+  save(it => it.keep_strands(number, strands))
 }
 
 pub fn change_network(change: Change) { move_and_save(it => it.change_network(change)) }
@@ -57,10 +105,11 @@ pub fn undo_change() { move_and_save(it => it.undo()) }
 pub fn redo_change() { move_and_save(it => it.redo()) }
 
 pub fn release_slugs() {
+  @has_lost_progress = false
   catch_up()
   score = @play.release_slugs()
   (number, stars) = (@puzzle.number, score.stars(@puzzle.target))
-  @saved.change(it => it.keep_best(number, score.points(), stars))
+  save(it => it.keep_best(number, score.points(), stars))
   if prefers_stillness() { skip_hunt() }
 }
 

@@ -60,6 +60,29 @@ pub fn Progress.keep_best(edit self, number: LogNumber, points: Int, stars: Star
   best.stars = max(best.stars, stars)
 }
 
+// Damage can give two records one number, with no telling which is the log's own. So it gets both.
+pub fn Progress.take_in(edit self, number: LogNumber, record: Record) {
+  spec before = (old self).record(number)
+  claim if not old @records.has(number) { @record(number) == record }
+  claim has_all_of(@record(number), record)
+  claim if old @records.has(number) { has_all_of(@record(number), before) }
+  claim every other: LogNumber { other == number or @record(other) == (old self).record(other) }
+
+  if edit @records.get(number) is some(twin) {
+    twin.strands.extend(record.strands)
+    twin.points = max(twin.points, record.points)
+    twin.stars = max(twin.stars, record.stars)
+  } else {
+    @records[number] = record
+  }
+}
+
+spec fn has_all_of(record: Record, other: Record) -> Bool {
+  record.points >= other.points
+    and record.stars >= other.stars
+    and every strand in other.strands { record.strands.has(strand) }
+}
+
 // Every handmade log, every wild one that has been tried, and the first wild one that hasn't.
 pub fn Progress.logs_on_offer(self) -> List<LogNumber> {
   var untried: LogNumber = handmade.size + 1

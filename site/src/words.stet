@@ -23,6 +23,7 @@ fn guidance_now() -> Text {
     return "Now pick where this thread ends, or the same spot to drop it."
   }
 
+  if game.has_lost_progress { return "Some saved progress couldn't be read." }
   if hand.tool == :prune {
     return "Swipe across a strand to prune it. You get its growth back."
   }
