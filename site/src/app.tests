@@ -11,6 +11,15 @@ fn has_room(tab: BrowserTab, control: Str) -> Bool {
   min(left, right) >= 8.0 and min(top, bottom) >= 6.0
 }
 
+// A space between two words of a label is about 4 pixels.
+fn expect_figures_apart(tab: BrowserTab) {
+  labels = tab.bounding_boxes(css(".figures dt"))
+  expect labels.size == 3
+  for i in 1..labels.size {
+    expect labels[i].x - (labels[i - 1].x + labels[i - 1].width) >= 16.0
+  }
+}
+
 test "the page opens on the first log" {
   expect open_tab("/").texts(css("h2")) == ["1. First Light"]
 }
@@ -95,6 +104,10 @@ test "all that's in the panel stays inside it, at any width of a phone or a tabl
       expect room >= 2.0
     }
   }
+}
+
+test "the figures' labels don't run together on a wide, low screen" {
+  expect_figures_apart(open_game(width: 1000, height: 390))
 }
 
 test "random use never makes the page panic" {
