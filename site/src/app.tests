@@ -11,12 +11,23 @@ fn has_room(tab: BrowserTab, control: Str) -> Bool {
   min(left, right) >= 8.0 and min(top, bottom) >= 6.0
 }
 
+// Phones both ways up, and each side of style.css's limits for width and height.
+fn screens() -> List<(Int, Int)> {
+  widths = [320, 340, 356, 357, 375, 430, 640, 641, 960, 961, 1400]
+  widths.map(width => (width, 700))
+    + [(480, 320), (568, 320), (844, 390), (1000, 390), (1400, 480), (900, 481)]
+}
+
 // A space between two words of a label is about 4 pixels.
 fn expect_figures_apart(tab: BrowserTab) {
   labels = tab.bounding_boxes(css(".figures dt"))
   expect labels.size == 3
   for i in 1..labels.size {
     expect labels[i].x - (labels[i - 1].x + labels[i - 1].width) >= 16.0
+  }
+
+  for i in 1..=3 {
+    expect not tab.overflows_horizontally(css(".figures > :nth-child({i})"))
   }
 }
 
@@ -108,6 +119,16 @@ test "all that's in the panel stays inside it, at any width of a phone or a tabl
 
 test "the figures' labels don't run together on a wide, low screen" {
   expect_figures_apart(open_game(width: 1000, height: 390))
+}
+
+test "the figures are apart, and each stays in its own column, on any screen" {
+  set_time_limit(120s)
+  tab = open_game()
+  choose_log(tab, 12)
+  for (width, height) in screens() {
+    tab.resize(width, height)
+    expect_figures_apart(tab)
+  }
 }
 
 test "random use never makes the page panic" {
