@@ -78,11 +78,13 @@ h1, h2 { font-family: var(--font-heading) }
   background: var(--panel);
 }
 
-.figures { display: flex; gap: 1.5rem; margin: 0; white-space: nowrap }
+.figures { --apart: 0.75rem; display: flex; gap: var(--apart); margin: 0; white-space: nowrap }
+.figures > div { flex: auto }
+.figures > div + div { padding-inline-start: var(--apart); border-inline-start: 1px solid var(--edge) }
 .figures dt { font-size: 0.7rem; letter-spacing: 0.08em; text-transform: uppercase; color: var(--faint) }
 .figures dd { margin: 0; color: var(--faint); font-variant-numeric: tabular-nums }
 .figures b { font: 600 1.6rem/1.2 var(--font-heading); color: var(--ink) }
-.figures .growth { width: 7rem }
+.figures .growth { min-width: 7rem }
 .gauge { display: block; height: 4px; border-radius: 2px; background: var(--edge) }
 .gauge span { display: block; height: 100%; border-radius: inherit; background: var(--foxfire); box-shadow: 0 0 0.5rem var(--foxfire) }
 
@@ -160,7 +162,11 @@ h1, h2 { font-family: var(--font-heading) }
   .panel { column-gap: 0.25rem; padding-inline: 0.5rem }
   .panel button { padding-inline: 0.45rem; font-size: 0.8rem }
   .panel button.icon { width: 1.75rem; min-width: 0; padding: 0 }
+  .figures { --apart: 0.5rem }
+  .figures dt { letter-spacing: 0; text-transform: none }
+  .figures dd { font-size: 0.8rem }
   .figures b { font-size: 1.2rem }
+  .figures .growth { min-width: 3.75rem }
   .total { flex-direction: column; gap: 0; padding-inline-end: 0.5rem; font-size: 0.9rem }
   .total b { font-size: 1.8rem }
   .reckoning, #comparison { font-size: 0.8rem }
@@ -170,7 +176,6 @@ h1, h2 { font-family: var(--font-heading) }
 @media (max-width: 22.25rem) {
   .game { padding-inline: 0.25rem }
   .panel button { padding-inline: 0.3rem; font-size: 0.72rem }
-  .figures { gap: 0.5rem }
 }
 
 /* A phone on its side has the panel beside the log. */
@@ -180,6 +185,4 @@ h1, h2 { font-family: var(--font-heading) }
   .message { height: 1.5rem }
   .panel { grid-area: 3 / 2 / 5; justify-content: center; height: auto; row-gap: 1rem }
   .verdict .buttons { flex-wrap: wrap; padding-inline: 0.5rem }
-  .figures { gap: 0.5rem }
-  .figures .growth { width: 5.5rem }
 }
