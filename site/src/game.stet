@@ -107,9 +107,9 @@ pub fn redo_change() { move_and_save(it => it.redo()) }
 pub fn release_slugs() {
   @has_lost_progress = false
   catch_up()
-  score = @play.release_slugs()
-  (number, stars) = (@puzzle.number, score.stars(@puzzle.target))
-  save(it => it.keep_best(number, score.points(), stars))
+  @play.release_slugs()
+  tried = @play
+  save(it => tried.record_try(edit it))
   if prefers_stillness() { skip_hunt() }
 }
 

@@ -92,14 +92,25 @@ pub fn Play.redo(edit self) -> Bool {
   true
 }
 
-// Returns the score that the hunt will end with.
-pub fn Play.release_slugs(edit self) -> Score {
-  claim @hunt?.attack.score == result
+pub fn Play.release_slugs(edit self) {
+  claim @hunt is not none
 
-  outcome = attack(@network)
   @is_showing_elder = false
-  @hunt = Hunt { attack: outcome }
-  outcome.score
+  @hunt = Hunt { attack: attack(@network) }
+}
+
+// Records the score that the hunt will end with.
+pub fn Play.record_try(self, edit progress: Progress) {
+  claim if @hunt is some(hunt) {
+    progress.record(@puzzle.number).points
+      == max(hunt.attack.score.points(), (old progress).record(@puzzle.number).points)
+  }
+
+  // Only the player's own network can become the best, whichever is on show.
+  claim progress.best_in(@puzzle) == (old progress).best_in(@puzzle)
+    or progress.best_in(@puzzle) == @network
+
+  if @hunt is some(hunt) { progress.keep_best(@puzzle, @network, hunt.attack.score) }
 }
 
 pub fn Play.advance_hunt(edit self, seconds: F64) {

@@ -31,7 +31,7 @@ test "Undo and Redo agree with a plain list of networks, whatever the slugs do" 
         expect play.redo() == (at < versions.size - 1)
         at = min(at + 1, versions.size - 1)
       }
-      :release => _ = play.release_slugs()
+      :release => play.release_slugs()
       :skip => play.skip_hunt()
       :show_elder => play.toggle_elder()
       :keep_growing => play.keep_growing()

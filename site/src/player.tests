@@ -13,6 +13,14 @@ pub const log = css("#log")
 // of its ring of soft wood costs 8.
 pub const upper_half: List<Pore> = [64, 35, 39, 70]
 pub const lower_half: List<Pore> = [70, 99, 95, 64]
+
+// The whole ring, pore by pore, scores 314. The fork costs 9, and scores 121.
+pub const ring: List<List<Pore>> = [
+  [64, 49, 35, 36, 37, 38, 39, 54, 70],
+  [70, 84, 99, 98, 97, 96, 95, 79, 64],
+]
+
+pub const fork: List<List<Pore>> = [[64, 49, 35, 36, 37, 38], [64, 79, 95, 96, 97]]
 const first_landmarks: List<Pore> = [64, 38, 70, 97]
 
 pub fn open_game(width: Int = 1000, height: Int = 700) -> BrowserTab {

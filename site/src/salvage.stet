@@ -24,6 +24,7 @@ fn salvage_record(record: Node) -> Record {
     strands: salvage_strands(record.at("strands")),
     points: record.at("points").as_int() else 0,
     stars: record.at("stars").decode<Stars>() catch _ { 0 },
+    best: salvage_strands(record.at("best")),
   }
 }
 

@@ -1,4 +1,4 @@
-import ./rules/lattice { strands_along }
+import ./rules/lattice { joining, strands_along }
 import ./rules/samples { ramble }
 
 const junk = [
@@ -25,7 +25,12 @@ fn sample(seed: u32) -> Progress {
   var progress = Progress { current: 2 }
   for number in 1..=3 {
     strands = strands_along(ramble(seed +% u32(number))[..3 + number])
-    progress.records[number] = Record { strands, points: 100 + number, stars: number }
+    progress.records[number] = Record {
+      strands,
+      points: 100 + number,
+      stars: number,
+      best: strands[2..].reversed(),
+    }
   }
 
   progress
@@ -54,21 +59,24 @@ test "whatever is written over any stretch of a record, every other log is read 
   }
 }
 
-test "junk for either end of a strand costs only that strand" (seed: u32, place: u8) {
+test "junk for either end of a strand, the latest or the best, costs only that strand" (
+  seed: u32,
+  place: u8,
+  is_best: Bool,
+) {
   sound = sample(seed)
   number = 1 + seed % 3
-  var rest = sound.record(number).strands
-  at = place % rest.size
-  strand = rest.remove(at)
-  var expected = copy sound
-  expected.keep_strands(number, rest)
-  record = json.encode(sound.record(number))
-  written = json.encode(strand)
-  if rest.has(strand) { return }
+
+  // The strand that's damaged is an extra one, which goes in anywhere among the sound ones.
+  extra = joining(0, 1)
+  if json.encode(sound).contains(json.encode(extra)) { return }
+  var longer = copy sound
+  edit record = longer.records.get(number) else panic("the sample has three logs")
+  edit strands = if is_best { record.best } else { record.strands }
+  strands.insert(place % (strands.size + 1), extra)
   for word in junk[..] + ["135", "-1"] {
-    for end in [strand.low, strand.high] {
-      damaged = record.replace(written, written.replace(":{end}", ":{word}"))
-      expect salvage(json.encode(sound).replace(record, damaged)) == expected
+    for damaged in [`{"low":` + word + `,"high":1}`, `{"low":0,"high":` + word + `}`] {
+      expect salvage(json.encode(longer).replace(json.encode(extra), damaged)) == sound
     }
   }
 }

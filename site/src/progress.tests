@@ -1,0 +1,48 @@
+import json
+import ./player { fork, ring }
+import ./rules/lattice { Pore }
+import ./rules/samples { drawn }
+import ./salvage { salvage }
+
+// The points are worked out by hand. The two with a stray strand tie, and so do the two rings.
+table Try         | threads: List<List<Pore>> | points: Int {
+  dark            | fork[..1].list()          | 0
+  forked          | fork                      | 121
+  stray_left      | fork + [[0, 1]]           | 119
+  stray_right     | fork + [[1, 2]]           | 119
+  ringed          | ring                      | 314
+  ringed_backward | ring.reversed()           | 314
+}
+
+fn Try.network(self) -> Network { drawn(Puzzle(1).level, @threads) }
+
+fn Progress.try_out(edit self, network: Network) {
+  @keep_strands(1, network.strands)
+  @keep_best(Puzzle(1), network, attack(network).score)
+}
+
+test "the best is the first of the highest tries that's lit, and reaches an older save's points" (
+  tries: List<Try>,
+) {
+  older_points = each(0, 119, 200, 314)
+  var progress = json.decode<Progress>(json.fill(`{"records":[[1,{"points":?}]]}`, older_points))
+  for one in tries { progress.try_out(one.network()) }
+
+  highest = (tries.map(one => one.points) + [older_points]).max()
+  first = tries.first_where(one => one.points > 0 and one.points == highest)
+  expect progress.best_in(Puzzle(1)) == first.map(one => one.network())
+  expect progress.record(1).points == highest
+}
+
+test "a best network that has lost a strand isn't offered, until its points are matched" {
+  var progress = Progress {}
+  progress.try_out(Try.ringed.network())
+  progress.keep_strands(1, [])
+  progress = salvage(json.encode(progress).replace(`"high":49`, `"high":"lots"`))
+  expect progress.record(1).best.size == 15 and progress.record(1).points == 314
+  expect progress.best_in(Puzzle(1)) is none
+  progress.try_out(Try.forked.network())
+  expect progress.best_in(Puzzle(1)) is none
+  progress.try_out(Try.ringed_backward.network())
+  expect progress.best_in(Puzzle(1)) == Try.ringed_backward.network()
+}
