@@ -69,7 +69,7 @@ h1, h2 { font-family: var(--font-heading) }
   align-items: center;
   justify-content: space-between;
   gap: 0.5rem 1.5rem;
-  width: min(100%, 68rem);
+  width: min(100%, 72rem);
   min-height: 5.25rem;
   margin-inline: auto;
   padding: 0.625rem 1.25rem;
@@ -78,14 +78,19 @@ h1, h2 { font-family: var(--font-heading) }
   background: var(--panel);
 }
 
-.figures { --apart: 0.75rem; display: flex; gap: var(--apart); margin: 0; white-space: nowrap }
+.standing { display: flex; align-items: center; gap: 0.5rem 1.25rem }
+.back-to-best { flex-direction: column; gap: 0; min-height: 2.75rem; padding-block: 0; font-size: 0.9rem; line-height: 1.15; white-space: normal }
+.back-to-best small { font-size: 0.9em; color: var(--foxfire) }
+.back-to-best:disabled small { color: inherit }
+
+.figures { --apart: 0.75rem; display: flex; flex: auto; gap: var(--apart); margin: 0; white-space: nowrap }
 .figures > div { flex: auto }
 .figures > div + div { padding-inline-start: var(--apart); border-inline-start: 1px solid var(--edge) }
 .figures dt { font-size: 0.7rem; letter-spacing: 0.08em; text-transform: uppercase; color: var(--faint) }
 .figures dd { margin: 0; color: var(--faint); font-variant-numeric: tabular-nums }
 .figures b { font: 600 1.6rem/1.2 var(--font-heading); color: var(--ink) }
 .figures .growth { min-width: 7rem }
-.gauge { display: block; height: 4px; border-radius: 2px; background: var(--edge) }
+.gauge { display: block; max-width: 7rem; height: 4px; border-radius: 2px; background: var(--edge) }
 .gauge span { display: block; height: 100%; border-radius: inherit; background: var(--foxfire); box-shadow: 0 0 0.5rem var(--foxfire) }
 
 .buttons { display: flex; align-items: center; gap: 0.375rem }
@@ -147,8 +152,11 @@ h1, h2 { font-family: var(--font-heading) }
 
 @media (max-width: 60rem), (max-height: 30rem) {
   .message { display: grid; align-content: center; height: 2.25rem; font-size: 0.85rem; line-height: 1.25; text-wrap: balance }
+}
+
+@media (max-width: 72rem), (max-height: 30rem) {
   .panel { flex-wrap: wrap; align-content: center; height: 7.25rem; gap: 0.375rem 0.75rem; padding: 0.375rem 0.75rem }
-  .panel .figures, .verdict .buttons { flex-basis: 100%; justify-content: space-between }
+  .standing, .verdict .buttons { flex-basis: 100%; justify-content: space-between }
   .verdict .buttons button { flex: auto }
 }
 
@@ -162,6 +170,7 @@ h1, h2 { font-family: var(--font-heading) }
   .panel { column-gap: 0.25rem; padding-inline: 0.5rem }
   .panel button { padding-inline: 0.45rem; font-size: 0.8rem }
   .panel button.icon { width: 1.75rem; min-width: 0; padding: 0 }
+  .standing { column-gap: 0.5rem }
   .figures { --apart: 0.5rem }
   .figures dt { letter-spacing: 0; text-transform: none }
   .figures dd { font-size: 0.8rem }
@@ -183,6 +192,8 @@ h1, h2 { font-family: var(--font-heading) }
   .game { grid-template: auto auto minmax(10rem, 1fr) auto / minmax(0, 1fr) 16rem; column-gap: 0.5rem }
   .masthead, .message { grid-column: 1 / -1 }
   .message { height: 1.5rem }
-  .panel { grid-area: 3 / 2 / 5; justify-content: center; height: auto; row-gap: 1rem }
+  .panel { grid-area: 3 / 2 / 5; justify-content: center; height: auto; row-gap: min(1rem, 2.5dvh) }
+  .standing { flex-wrap: wrap; justify-content: center; row-gap: inherit }
+  .figures { flex-basis: 100% }
   .verdict .buttons { flex-wrap: wrap; padding-inline: 0.5rem }
 }

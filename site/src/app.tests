@@ -1,4 +1,4 @@
-import test_tabs { BrowserTab, css, open_tab }
+import test_tabs { BrowserTab, css, open_blank_tab, open_tab }
 import ./player { choose_log, drag_through, log, open_game, release_and_skip }
 
 with test_tabs
@@ -13,7 +13,7 @@ fn has_room(tab: BrowserTab, control: Str) -> Bool {
 
 // Phones both ways up, and each side of style.css's limits for width and height.
 fn screens() -> List<(Int, Int)> {
-  widths = [320, 340, 356, 357, 375, 430, 640, 641, 960, 961, 1400]
+  widths = [320, 340, 356, 357, 375, 430, 640, 641, 960, 961, 1152, 1153, 1400]
   widths.map(width => (width, 700))
     + [(480, 320), (568, 320), (844, 390), (1000, 390), (1400, 480), (900, 481)]
 }
@@ -59,7 +59,7 @@ test "muting is remembered" {
 
 test "the page fits its screen, and the log stays put when the verdict comes" {
   set_time_limit(120s)
-  (width, height) = each((360, 700), (800, 370), (700, 900), (1000, 700))
+  (width, height) = each((360, 700), (800, 370), (700, 900), (1000, 700), (1200, 700))
   tab = open_game(width: width, height: height)
   choose_log(tab, 10)
   drag_through(tab, [16, 49])
@@ -76,15 +76,15 @@ test "the panel's buttons keep clear of its edges, on every shape of screen" {
   tab = open_game()
   choose_log(tab, 10)
   drag_through(tab, [16, 49])
-  var buttons: List<Text> = ["Grow", "Clear the log", "Release the slugs"]
+  var buttons: List<Text> = ["Grow", "Clear the log", "Back to my best", "Release the slugs"]
   if each(false, true) {
     release_and_skip(tab)
     buttons = ["Elder's way", "Keep growing", "Next log"]
   }
 
   // These take in each mix of style.css's rules for width and height.
-  short = [(800, 390), (568, 320), (1000, 390)]
-  tall = [(360, 700), (700, 900), (1000, 700)]
+  short = [(800, 390), (480, 320), (568, 320), (1000, 390)]
+  tall = [(360, 700), (700, 900), (1000, 700), (1200, 700)]
   for (width, height) in each(short, tall) {
     tab.resize(width, height)
     for button in buttons { expect has_room(tab, button) }
@@ -105,7 +105,7 @@ test "all that's in the panel stays inside it, at any width of a phone or a tabl
   if each(false, true) { release_and_skip(tab) }
 
   // These go up in small steps through the phones, and then take each side of style.css's limits.
-  for width in List.filled_by(9, i => 320 + 8 * i) + [430, 640, 641, 960, 961] {
+  for width in List.filled_by(9, i => 320 + 8 * i) + [430, 640, 641, 960, 961, 1152, 1153] {
     tab.resize(width, 700)
     panel = tab.bounding_box(css(".panel"))
     for box in tab.bounding_boxes(css(".panel :is(button, dt, dd, p, .total)")) {
@@ -128,6 +128,33 @@ test "the figures are apart, and each stays in its own column, on any screen" {
   for (width, height) in screens() {
     tab.resize(width, height)
     expect_figures_apart(tab)
+  }
+}
+
+test "on any touch screen, the panel's buttons are on show, apart, and big enough for a finger" {
+  set_time_limit(120s)
+  tab = open_blank_tab()
+  tab.add_touch_screen()
+  tab.set_frame_rate(10)
+  tab.visit("/")
+  choose_log(tab, 12)
+  for (width, height) in screens() {
+    tab.resize(width, height)
+    panel = tab.bounding_box(css(".panel"))
+    expect panel.x + panel.width <= F64(width) and panel.y + panel.height <= F64(height)
+    expect has_room(tab, "Back to my best") and has_room(tab, "Release the slugs")
+    for box in tab.bounding_boxes(css(".panel button")) {
+      expect box.width >= 28.0 and box.height >= 38.0
+    }
+
+    boxes = tab.bounding_boxes(css(".panel :is(button, .figures)"))
+    for i, a in boxes {
+      for b in boxes[..i] {
+        across = max(a.x - b.x - b.width, b.x - a.x - a.width)
+        down = max(a.y - b.y - b.height, b.y - a.y - a.height)
+        expect max(across, down) >= 0.0
+      }
+    }
   }
 }
 

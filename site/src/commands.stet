@@ -10,6 +10,7 @@ pub table Command | label: Str         | keys: shortcuts.Keys {
   undo            | "Undo"             | "mod+z"
   redo            | "Redo"             | "mod+shift+z"
   clear           | "Clear the log"    | ""
+  back_to_best    | "Back to my best"  | "b"
   release         | "Release the slug" | "s"
   skip            | "Skip"             | ""
   keep_growing    | "Keep growing"     | ""
@@ -34,6 +35,7 @@ pub fn is_allowed(command: Command) -> Bool {
     :undo => game.is_growing and game.can_undo
     :redo => game.is_growing and game.can_redo
     :clear | :release => game.is_growing and not game.network.strands.is_empty()
+    :back_to_best => game.is_growing and game.can_go_back_to_best
     :skip => game.is_hunting
     :keep_growing | :show_elder | :next_log => game.verdict is not none
     :choose_log | :help => true
@@ -52,6 +54,12 @@ pub fn run(command: Command) {
     :clear => {
       game.change_network(:clear)
       hand.pick_up(:grow)
+    }
+    :back_to_best => {
+      game.go_back_to_best()
+
+      // The button is now disabled, so it can't keep the focus.
+      Window.focus("log")
     }
     :release => game.release_slugs()
     :skip => game.skip_hunt()

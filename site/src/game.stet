@@ -34,6 +34,10 @@ pub live is_showing_elder = @play.is_showing_elder
 pub live can_undo = @play.history.can_undo()
 pub live can_redo = @play.history.can_redo()
 
+live best = @progress.best_in(@puzzle)
+pub live best_points = if @best is none { none } else { @progress.record(@puzzle.number).points }
+pub live can_go_back_to_best = @best is some(best) and not best.has_same_strands(@network)
+
 pub live is_first_move = @puzzle.number == 1 and @network.strands.is_empty()
 pub live is_growing = @hunt is none
 pub live is_hunting = @play.is_hunting()
@@ -88,21 +92,24 @@ fn catch_up() {
   follow_other_tab()
 }
 
-// `move` returns whether it changed the network.
-fn move_and_save(move: fn(edit Play) -> Bool) {
+// `move` is given the latest progress, and returns whether it changed the network.
+fn move_and_save(move: fn(edit Play, Progress) -> Bool) {
   had_lost_progress = @has_lost_progress
   catch_up()
-  if not move(edit @play) { return }
+  latest = @progress
+  if not move(edit @play, latest) { return }
   if had_lost_progress { @has_lost_progress = false }
   (number, strands) = (@puzzle.number, @network.strands)
   save(it => it.keep_strands(number, strands))
 }
 
-pub fn change_network(change: Change) { move_and_save(it => it.change_network(change)) }
+pub fn change_network(change: Change) { move_and_save((it, _) => it.change_network(change)) }
 
-pub fn undo_change() { move_and_save(it => it.undo()) }
+pub fn go_back_to_best() { move_and_save((it, latest) => it.go_back_to_best(latest)) }
 
-pub fn redo_change() { move_and_save(it => it.redo()) }
+pub fn undo_change() { move_and_save((it, _) => it.undo()) }
+
+pub fn redo_change() { move_and_save((it, _) => it.redo()) }
 
 pub fn release_slugs() {
   @has_lost_progress = false

@@ -38,6 +38,9 @@ pub view Help() {
           <li><StarRow stars={2}/>"Keep as many as the elder."</li>
           <li><StarRow stars={3}/>"Match its score, or beat it."</li>
         </ul>
+        <p>
+          "Each log keeps the network that earned your best score, so feel free to experiment. “Back to my best” shows that score, and puts that network in place of the one in the log. Undo takes it back."
+        </p>
       </section>
       <section>
         <h3>"Keys"</h3>

@@ -25,7 +25,9 @@ pub type Play {
   claim if @hunt is some(hunt) { is_attack_on(@network, hunt.attack) }
   claim if @is_showing_elder { @hunt is some(hunt) and hunt.has_reached(:finished) }
   // No part of a hunt changes the network, and whatever does change it ends the hunt.
-  claim every method except [change_network, undo, redo] { @network == old @network }
+  claim every method except [change_network, go_back_to_best, undo, redo] {
+    @network == old @network
+  }
   claim every method {
     @puzzle == old @puzzle and (@network == old @network or @hunt is none)
   }
@@ -71,6 +73,27 @@ pub fn Play.change_network(edit self, change: Change) -> Bool {
   @keep_growing()
   @history.record(@network.strands)
   @network = changed
+  true
+}
+
+// Returns false if the log has no best network, or already holds its strands.
+pub fn Play.go_back_to_best(edit self, progress: Progress) -> Bool {
+  claim result
+    == (progress.best_in(@puzzle) is some(best) and not best.has_same_strands(old @network))
+  claim if result { progress.best_in(@puzzle) == @network } else { identical(self, old self) }
+
+  // The slugs will give it exactly the log's best score.
+  claim every score: Score {
+    if result and is_score_of(@network, score) {
+      score.points() == progress.record(@puzzle.number).points
+    }
+  }
+
+  best = progress.best_in(@puzzle) else return false
+  if best.has_same_strands(@network) { return false }
+  @keep_growing()
+  @history.record(@network.strands)
+  @network = best
   true
 }
 

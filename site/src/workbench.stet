@@ -1,14 +1,14 @@
 // The figures and tools below the log, while the player is growing.
 import icons { Icon }
 import ./parts { IconButton, SlugIcon }
-import ./commands
+import ./commands { Command }
 import ./game
 import ./hand
 import ./words
 
 pub view Workbench() {
   <section class="panel" aria-label="Tools">
-    <Figures/>
+    <div class="standing"><Figures/><BackToBest/></div>
     <Tools/>
     <button
       class="release"
@@ -43,6 +43,21 @@ view Figures() {
       <dd id="target"><b>{game.puzzle.target.points()}</b></dd>
     </div>
   </dl>
+}
+
+view BackToBest() {
+  <button
+    class="back-to-best"
+    aria-label={Command.back_to_best.label}
+    aria-describedby="best-score"
+    disabled={not commands.is_allowed(:back_to_best)}
+    on.click={commands.run(:back_to_best)}
+  >
+    {Command.back_to_best.label}
+    <small id="best-score">
+      if game.best_points is some(points) { "{points} points" } else { "none yet" }
+    </small>
+  </button>
 }
 
 view Tools() {

@@ -119,6 +119,14 @@ pub fn Network.without(self, cut: [Strand]) -> Network {
 
 pub fn Network.touches(self, pore: Pore) -> Bool { @strands.any(strand => strand.touches(pore)) }
 
+// The order in which they were grown makes no difference.
+pub fn Network.has_same_strands(self, other: Network) -> Bool {
+  claim result == every strand: Strand { @strands.has(strand) == other.strands.has(strand) }
+
+  @strands.all(strand => other.strands.has(strand))
+    and other.strands.all(strand => @strands.has(strand))
+}
+
 proof fn grows_back(network: Network, count: Int) {
   require 0 <= count <= network.strands.size
   claim grown_in_turn(network.level, [], network.strands[..count]) == network.strands[..count]
