@@ -1,5 +1,4 @@
 // The game in progress.
-import json
 import storage
 import ./play { Play }
 import ./progress { Progress }
@@ -11,7 +10,7 @@ const save_key = "progress"
 
 live saved = storage.slot(save_key, Progress {}, on.outside_change: follow_other_tab())
 
-// The slot doesn't report a save that it can't read.
+// The slot doesn't count a save that it can't read as an outside change.
 live other_tabs = storage.watch(save_key, on.outside_change: catch_up())
 var damaged_save = find_damaged_save()
 
@@ -53,8 +52,7 @@ pub fn open_log(number: LogNumber) {
 }
 
 fn find_damaged_save() -> Text? {
-  text = try Storage.get(:local, save_key)
-  if json.try_decode<Progress>(text) is none { text } else { none }
+  if @saved.is_unreadable { Storage.get(:local, save_key) } else { none }
 }
 
 fn look_for_damage() {

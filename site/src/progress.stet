@@ -2,7 +2,6 @@
 import json { Json }
 import ./puzzles/puzzle { LogNumber, Puzzle, handmade }
 import ./rules/lattice { Strand }
-import ./rules/level { Level }
 import ./rules/network { Network, grown_in_turn }
 import ./rules/score { Score, Stars, attack, is_score_of }
 
@@ -48,6 +47,8 @@ pub proof fn a_saved_network_comes_back(progress: Progress, puzzle: Puzzle, netw
   claim progress.network_in(puzzle) == network
 }
 
+// Strands that were damaged, or edited by hand, may no longer earn the log's points. Then it has no
+// best network.
 pub fn Progress.best_in(self, puzzle: Puzzle) -> Network? {
   // Releasing the slugs on it scores exactly the log's best score, whatever the save held.
   claim if result is some(best) {
@@ -59,13 +60,8 @@ pub fn Progress.best_in(self, puzzle: Puzzle) -> Network? {
   }
 
   record = @record(puzzle.number)
-  earning(puzzle.level, record.best, record.points)
-}
-
-// Strands that were damaged, or edited by hand, no longer earn their points. Then this is none.
-pub fn earning(level: Level, strands: [Strand], points: Int) -> Network? {
-  network = Network.regrown(level, strands)
-  if points > 0 and attack(network).score.points() == points { network } else { none }
+  network = Network.regrown(puzzle.level, record.best)
+  if record.points > 0 and attack(network).score.points() == record.points { network } else { none }
 }
 
 // Records a try, in which `network` got `score`.
