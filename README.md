@@ -13,7 +13,7 @@ It's written in Stet, whose pages are experimental. It has only been tried in Ch
 
 Drag to grow a thread, or tap its two ends. On a keyboard, the arrow keys move over the log and Space taps. A step costs 1 in soft wood, 2 in firm wood and 4 in heartwood, by the harder of its two ends. The shears cut a strand when they pass within a third of a step of its middle, or from the keyboard, all the strands at a pore. Pruning gives the growth back. When you're ready, release the slug.
 
-Each light that survives scores 100, and each unit of growth that you saved scores 1. An elder fungus sets par for each log, and you can see its network after a try. Your networks and best scores are kept in the browser. Press `?` for the rest.
+Each light that survives scores 100, and each unit of growth that you saved scores 1. An elder fungus sets par for each log, and you can see its network after a try. Your networks and best scores are kept in the browser, and "Back to my best", or `B`, brings back the network that earned a log's best score. Press `?` for the rest.
 
 ## How a drag becomes a thread
 
@@ -39,14 +39,14 @@ Each log keeps its latest network, its best points and stars, and the network th
 - **A try becomes the log's best when it scores more than every earlier one,** in any tab. A tie keeps the earlier network. A dark log is never a best, and neither is looking at the elder's way.
 - **"Back to my best" puts that network in place of the one in the log,** and releasing the slugs on it scores exactly the log's best score. The button shows that score. It's one Undo, and it's saved like any other change. It's disabled if the log has no best network, or already holds just those strands, in any order.
 - **A log that was saved with points and no best network** has none until a try scores at least those points.
-- **Tabs share one save.** A move goes on from the latest network that any tab saved in that log, and another tab's change to it ends your Undo. A reload opens the log that was last chosen in any tab.
+- **Tabs share one save.** A move goes on from the latest network that any tab saved in that log, and another tab's change to it ends your Undo. A reload opens the log that was last chosen in any tab. The browser has no lock on the save, so of two that are made within a few milliseconds, one may be lost.
 - **A browser that's killed may lose the last minute.**
 
 If the save is damaged, the page keeps what it can read. The line above the log says so until your next move, which is a change to the network or a try, and not choosing a tool or a log. Before the damaged save is written over, it's set aside whole under the key "progress.unread", with a number added if that's taken.
 
-- **A strand that can't be read, or doesn't join neighboring pores, costs only that strand.**
-- **Any other damage within a log's record costs at most that record.** If it gives two records the same number, there's no telling which is that log's own. The log then gets the strands of both, as far as its growth goes, and the better points and stars.
-- **If the save can't be read at all,** as when it's cut off, the page starts afresh.
+- **A strand that can't be read, or doesn't join neighboring pores, costs only that strand.** But a best network that has lost a strand no longer earns the log's points. The log keeps those, and has no best network until a try scores at least as many.
+- **Any other damage within a log's record costs at most that record.** If it gives two records the same number, there's no telling which is that log's own. The log then gets the strands of both, as far as its growth goes, the better stars, and the better points with their network.
+- **If the save can't be read at all,** as when it's cut off, or garbled outside its records, the page starts afresh.
 
 ## Where the brief was silent
 
@@ -79,20 +79,27 @@ These are proved for every log and every network, of calls that return. Growing 
 | Skipping a hunt finishes it with the same bites, and a finished hunt gives the picture just the bites that were scored. | play.stet, hunt.stet |
 | A network whose strands are kept in its log's record comes back just as it was. Keeping strands or recording a try changes no other log's record. | progress.stet |
 | Recording a try keeps the better points and the better stars, and leaves the saved strands alone. | progress.stet |
+| A try becomes the log's best network exactly when it keeps a light, and either beats the log's points or matches them in a log that has no best network. Any other try, or keeping the latest strands, leaves the best alone. The network that's recorded is yours, and never the elder's. | progress.stet, play.stet |
+| Going back to the best puts just that network in the log. It does nothing exactly when there's none, or the log holds the same strands in some order. | play.stet, rules/network.stet |
+| Taking in a record that was salvaged changes no record of another number. One of the same number keeps its latest strands, and at least its points and stars. | progress.stet |
 
-One rule is checked as the page runs: each strand in a save joins neighboring pores. If one doesn't, the save is set aside.
+Two rules are checked as the page runs:
+
+- Each strand in a save joins neighboring pores. One that doesn't is left out.
+- A best network scores exactly its log's points. It's scored afresh each time that it's asked for, and isn't offered if they differ. That a new best passes this check is proved.
 
 These are only tested:
 
 - Turning drags, taps and keys into a thread's pores, or into the strands to prune, including gestures that are interrupted. That takes in telling a tap from a drag, which pores a drag marks as meant, when it's going back and how far, and that a stopped thread says why.
 - That each button and key calls the right rule, and that the canvas, the figures and the sentences show what the rules worked out. The proofs about a hunt stop at the network and the verdict that the views are given. The painted light takes a moment to follow.
 - Which network Undo and Redo bring back, opening another log, writing and reading the browser's storage, a second tab, and fitting a phone. Every page test checks that the network in play is the saved one.
+- Finding the records and strands in a damaged save, setting that save aside, and saying so.
 - Reading a log's map, the generated logs, and the elder's search. A saved network only comes back if its log is the same, and a test checks that five generated logs still are. Par isn't known to be the best score.
 
 The sounds run in the tests, but nothing checks what they sound like.
 
 ## The code
 
-In site/src, rules/ has the rules, puzzles/ has the logs and the elder, and picture/ paints. play.stet has a log in play, game.stet and hand.stet hold the state, drag.stet and track.stet turn a pointer's way into a thread, shears.stet turns it into cuts, commands.stet has what the buttons and keys do, and app.stet puts the views together.
+In site/src, rules/ has the rules, puzzles/ has the logs and the elder, and picture/ paints. play.stet has a log in play, progress.stet has what's saved, salvage.stet reads a damaged save, game.stet and hand.stet hold the state, drag.stet and track.stet turn a pointer's way into a thread, shears.stet turns it into cuts, commands.stet has what the buttons and keys do, and app.stet puts the views together.
 
 The page uses Stet's look, icons, dialog, tooltips, shortcuts and extra/undo. It leaves out toasts, since a message about the log belongs in the one line above it, where it covers nothing. The slug's icon is drawn here, since the set only has a snail.
