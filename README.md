@@ -1,6 +1,6 @@
 # Foxfire and the Slug
 
-A puzzle on a canvas. Inside a rotten log, grow the shortest fungus network that keeps its mushrooms glowing after a slug bites through the worst possible strand. There are twelve handmade logs, half of them with two slugs, and then generated ones without end.
+A puzzle on a canvas. Inside a rotten log, grow the shortest fungus network that keeps its mushrooms glowing after a slug bites through the worst possible strand. There are twelve handmade logs, half of them with two slugs, and then generated ones without end. You can also make your own, and send it to a friend as a link.
 
 It's written in Stet, whose pages are experimental. It has only been tried in Chromium.
 
@@ -32,6 +32,27 @@ A knot or a lack of growth stops a thread, and the page says which. If you meant
 
 What a thread shows while you hold it is what grows when you let go, and one drag is one Undo. Other fingers are ignored meanwhile. If the screen is turned so that the log turns too, the drag is dropped.
 
+## Making a log
+
+"Make a log", in the forest floor, opens the one draft. A blank draft is all firm wood, named "My log", with 30 growth and one slug. "Start from this log", beside it, gives the draft the open log's wood, food, mushrooms, growth and slugs, as one Undo. The draft keeps its name and its last network.
+
+- **Painting.** Choose a brush, and tap or drag. On a keyboard, Space paints, and holding it while you press the arrow keys makes a stroke. One stroke is one Undo, and so is a change of growth or slugs. Undo leaves the name alone, and lasts until you leave the maker or reload.
+- **A pore holds at most one knot, food or mushroom,** and the latest wins. The "Remove" brush takes away whichever is there. A knot leaves firm wood, and other wood stays under food and mushrooms.
+- **A log has 1 to 4 food, 1 to 12 mushrooms, 1 to 99 growth, one or two slugs, and a name of 1 to 30 characters.** The page refuses more, and says what's missing. Until nothing is, the draft can't be tried or finished. A name is kept just as it's typed, but one that's only spaces is missing. Characters are Unicode code points, so a flag counts as two.
+- **"Try it" plays the draft** by the usual rules, without par, stars or an elder, and "Edit" goes back. At each "Try it", the last network regrows in order, without strands that touch a knot or can't be paid for by then. What's left is then the last network.
+- **Any edit, except to the name, forgets the draft's best try,** and Undo doesn't bring it back. A stroke that changes nothing, or is refused, isn't an edit.
+- **"Finish" needs a try that kept a light.** The best try becomes the elder's way, and its score is par. The log joins "Made logs" in the forest floor and opens with no network, points or stars, and the draft goes blank. If that very log is there already, it opens with its progress.
+
+A finished log never changes, and plays and saves like any other. Its "Next log" opens the next made log, in the order that they arrived, or the forest floor after the last. It can be removed, with its progress, after confirming. Any tab that has it open then opens First Light.
+
+## Sending a log
+
+"Copy link" copies and shows a link that holds the whole log and its elder's way, but none of your progress. That's all after the `#`, so no server sees it, and it adds at most 1,000 characters to the page's address.
+
+- **Opening it adds the log to "Made logs" and opens it,** with its progress if it's there already. Logs that differ in anything, even the name or the elder's strands, are different logs. The order in which things were placed or grown is no part of a log.
+- **A link can't be read** if it's cut short, has a character changed, or holds a log that couldn't have been finished here. The page then opens as usual, adds nothing, and says so until your next move or choice of log.
+- **The link leaves the address once it's been opened,** so a reload opens the log that was last chosen. The draft doesn't count as a choice.
+
 ## What's saved
 
 Each log keeps its latest network, its best points and stars, and the network that earned them. Undo lasts until you leave the log or reload.
@@ -41,11 +62,13 @@ Each log keeps its latest network, its best points and stars, and the network th
 - **A log that was saved with points and no best network** has none until a try scores at least those points.
 - **Tabs share one save.** A move goes on from the latest network that any tab saved in that log, and another tab's change to it ends your Undo. A reload opens the log that was last chosen in any tab. The browser has no lock on the save, so of two that are made within a few milliseconds, one may be lost.
 - **A browser that's killed may lose the last minute.**
+- **Made logs and the draft are in the same save,** and all of these rules cover them. An edit of the draft is a move.
 
 If the save is damaged, the page keeps what it can read. The line above the log says so until your next move, which is a change to the network or a try, and not choosing a tool or a log. Before the damaged save is written over, it's set aside whole under the key "progress.unread", with a number added if that's taken.
 
 - **A strand that can't be read, or doesn't join neighboring pores, costs only that strand.** But a best network that has lost a strand no longer earns the log's points. The log keeps those, and has no best network until a try scores at least as many.
 - **Any other damage within a log's record costs at most that record.** If it gives two records the same number, there's no telling which is that log's own. The log then gets the strands of both, as far as its growth goes, the better stars, and the better points with their network.
+- **Damage to a made log, or to the draft, costs at most that one.**
 - **If the save can't be read at all,** as when it's cut off, or garbled outside its records, the page starts afresh.
 
 ## Where the brief was silent
