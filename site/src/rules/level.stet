@@ -1,4 +1,5 @@
 // A level is one log: its wood, what lives in it, and how much the fungus may grow there.
+import json { Json }
 import ./lattice { Pore, Strand, pore_at, pore_count }
 
 pub const max_growth = 99
@@ -6,6 +7,7 @@ pub const max_growth = 99
 pub type Growth = Int where 0 <= it <= max_growth
 pub type SlugCount = Int where 1 <= it <= 2
 pub type Wood = soft | firm | heartwood | knot
+pub Wood is Json
 
 pub data Level {
   name: Text,

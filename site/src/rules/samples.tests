@@ -1,8 +1,20 @@
 // Networks for the tests of the rules to share.
 import random
+import ./design { Design, blank }
 import ./lattice { Pore, Strand, neighbors, joining, pore_count, strands_along }
 import ./level { Level, SlugCount }
 import ./network { Network }
+
+// In Tiny the diamond scores 122, and the triangle 124.
+pub const diamond: List<Pore> = [64, 49, 50, 65, 64]
+pub const triangle: List<Pore> = [64, 49, 65, 64]
+
+pub fn tiny() -> Design {
+  var design = Design { ..blank, name: "Tiny" }
+  _ = design.apply(:stroke(:food, [64]))
+  _ = design.apply(:stroke(:mushroom, [65]))
+  design
+}
 
 pub fn drawn(level: Level, threads: List<List<Pore>>) -> Network {
   var network = Network(level)
