@@ -16,6 +16,25 @@ pub fn tiny() -> Design {
   design
 }
 
+// All soft, with as much of everything as a log may have.
+pub fn crowded() -> Design {
+  var design = Design { ..blank, name: `<b>Zoë's</b> & 100% "rot" #1?`, growth: 99, slugs: 2 }
+  _ = design.apply(:stroke(:soft, List.filled_by(pore_count, pore => Pore(pore))))
+  _ = design.apply(:stroke(:food, [0, 14, 120, 134]))
+  _ = design.apply(:stroke(:mushroom, List.filled_by(12, i => Pore(i + 1))))
+  design
+}
+
+// Every strand among pores 0 to 44 but the last, which scores 1200 in the crowded log.
+pub fn mesh() -> List<Strand> {
+  var strands = List<Strand>()
+  for low in 0..43 {
+    for high in neighbors(low).filter(high => low < high <= 44) { strands.push(joining(low, high)) }
+  }
+
+  strands
+}
+
 pub fn drawn(level: Level, threads: List<List<Pore>>) -> Network {
   var network = Network(level)
   for thread in threads { network.grow_all(strands_along(thread)) }
