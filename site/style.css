@@ -130,9 +130,11 @@ h1, h2 { font-family: var(--font-heading) }
 
 .forest { display: grid; grid-template-columns: repeat(auto-fill, minmax(8.75rem, 1fr)); gap: 0.625rem; padding: 0; list-style: none }
 .forest li { margin: 0 }
-.forest button { display: grid; grid-template-columns: 100%; gap: 0.25rem; width: 100%; padding: 0.5rem; border: 1px solid var(--edge); border-radius: var(--radius); font-size: 0.85rem; text-align: start }
-.forest button:hover { background: var(--edge) }
+.forest .log-card { display: grid; grid-template-columns: 100%; gap: 0.25rem; width: 100%; padding: 0.5rem; border: 1px solid var(--edge); border-radius: var(--radius); font-size: 0.85rem; text-align: start }
+.forest .log-card:hover { background: var(--edge) }
 .forest [aria-current=true] { border-color: var(--foxfire) }
+.log-card strong { white-space: pre-wrap; overflow-wrap: anywhere }
+.par { color: var(--faint) }
 .facts { display: flex; height: 1.25rem; align-items: center; gap: 0.375rem; color: var(--faint) }
 .slugs { display: inline-flex; margin-inline-start: auto; color: var(--slug) }
 
@@ -142,7 +144,7 @@ h1, h2 { font-family: var(--font-heading) }
 .thumbnail .mushrooms { fill: #b4b0bd }
 
 .help { display: grid; grid-template-columns: repeat(auto-fit, minmax(min(18rem, 100%), 1fr)); gap: 0.75rem 2rem; font-size: 0.92rem }
-.help h3 { margin: 0; font: 1.25rem var(--font-heading); color: var(--foxfire) }
+.leaflet h3 { margin: 0; font: 1.25rem var(--font-heading); color: var(--foxfire) }
 .help p { margin: 0.5rem 0 }
 .help ul { justify-content: start; padding: 0 }
 .help li { display: flex; align-items: center; gap: 0.375rem }

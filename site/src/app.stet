@@ -35,7 +35,7 @@ view Page() {
 view Masthead() {
   <header class="masthead">
     <h1>"Foxfire " <span>"and the Slug"</span></h1>
-    <h2>"{game.puzzle.number}. {game.puzzle.level.name}"</h2>
+    <h2>{words.title(game.puzzle.id, game.puzzle.level)}</h2>
     <div class="buttons">
       <button class="ghost" aria-label="Choose a log" on.click={commands.run(:choose_log)}>
         <Icon name={icons.trees}/><span class="wide-only">"Choose a log"</span>

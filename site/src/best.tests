@@ -3,6 +3,7 @@ import json
 import test_tabs { BrowserTab, css }
 import ./player {
   choose_log, drag_through, figures, fork, log, open_game, release_and_skip, ring, saved_strands,
+  try_out,
 }
 import ./progress { Progress, Record }
 import ./puzzles/puzzle { LogNumber }
@@ -24,14 +25,6 @@ fn prune(tab: BrowserTab, from: Pore, to: Pore) {
   tab.click("Prune")
   drag_through(tab, [from, to])
   tab.click("Grow")
-}
-
-// Releases the slug, goes back to growing, and returns the points.
-fn try_out(tab: BrowserTab) -> Text {
-  release_and_skip(tab)
-  points = tab.texts(css("#points"))[0]
-  tab.click("Keep growing")
-  points
 }
 
 fn offer(tab: BrowserTab) -> Text { tab.texts(css("#best-score"))[0] }

@@ -9,6 +9,7 @@ import ./picture/scene { Scene, paint_scene }
 import ./picture/surface { begin_picture, pixel_size }
 import ./picture/wood { paint_log }
 
+live seed = if game.puzzle.id is :numbered(number) { number } else { 0 }
 live network = if game.is_growing { hand.draft } else { game.network_on_show }
 live scene = if game.is_showing_elder { Scene { network: @network } } else { @own_scene }
 
@@ -54,9 +55,11 @@ fn current_layout() -> Layout {
 fn keep_log_painted(canvas: HTMLCanvasElement) {
   pen = canvas.get_context("2d") else return
   loop {
-    painted = (game.puzzle.number, pixel_size(canvas))
-    paint_log(pen, begin_picture(pen), game.puzzle.level, game.puzzle.number)
-    while painted == (game.puzzle.number, pixel_size(canvas)) { _ = await Window.next_frame() }
+    painted = (@seed, game.puzzle.level.wood, pixel_size(canvas))
+    paint_log(pen, begin_picture(pen), game.puzzle.level, @seed)
+    while painted == (@seed, game.puzzle.level.wood, pixel_size(canvas)) {
+      _ = await Window.next_frame()
+    }
   }
 }
 

@@ -2,7 +2,7 @@
 import widgets/shortcuts
 import ./game
 import ./hand
-import ./puzzles/puzzle { LogNumber }
+import ./puzzles/puzzle { Puzzle }
 
 pub table Command | label: Str         | keys: shortcuts.Keys {
   grow            | "Grow"             | "g"
@@ -68,17 +68,20 @@ pub fn run(command: Command) {
       Window.focus("log")
     }
     :show_elder => game.toggle_elder()
-    :next_log => open_log(game.puzzle.number + 1)
+    :next_log => match game.progress.log_after(game.puzzle.id) {
+      some(next) => open_log(next)
+      none => @popup = :forest
+    }
     :choose_log => @popup = :forest
     :help => @popup = :help
     :cancel => {}
   }
 }
 
-pub fn open_log(number: LogNumber) {
+pub fn open_log(puzzle: Puzzle) {
   close_popup()
   hand.pick_up(:grow)
-  game.open_log(number)
+  game.open_log(puzzle)
   Window.focus("log")
 }
 

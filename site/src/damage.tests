@@ -106,12 +106,12 @@ test "damage to any part of a record costs no other, whenever it comes, and is t
 
     kept = json.decode<Progress>(tab.stored(:local, "progress") else "")
     for other in 2..=4 {
-      expect other == number or kept.record(other) == sound_record(other)
+      expect other == number or kept.record(:numbered(other)) == sound_record(other)
     }
 
     sound = sound_record(number)
     if part == :strand {
-      expect kept.record(number) == Record { ..sound, strands: sound.strands[1..] }
+      expect kept.record(:numbered(number)) == Record { ..sound, strands: sound.strands[1..] }
     }
   }
 }

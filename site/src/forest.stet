@@ -3,31 +3,58 @@ import ./parts { Sheet, SlugIcon }
 import ./commands
 import ./game
 import ./picture/layout { Layout }
-import ./puzzles/puzzle { LogNumber, glimpse }
+import ./puzzles/puzzle { LogId, Puzzle, glimpse }
 import ./rules/lattice { Pore, Strand }
 import ./rules/level { Level }
 import ./verdict { StarRow }
+import ./words
 
 pub view Forest() {
   <Sheet title="The forest floor">
     <ul class="forest">
-      for number in game.progress.logs_on_offer() { <li><LogCard number={number}/></li> }
+      for number in game.progress.logs_on_offer() {
+        <li>
+          <LogCard
+            id="log-{number}"
+            log={:numbered(number)}
+            level={glimpse(number)}
+            on.click={commands.open_log(Puzzle(number))}
+          />
+        </li>
+      }
     </ul>
+    <MadeLogs/>
   </Sheet>
 }
 
-view LogCard(number: LogNumber) {
-  level = glimpse(number)
-  record = game.progress.record(number)
+view MadeLogs() {
+  live puzzles = game.progress.made_logs()
 
-  <button
-    class="plain"
-    id="log-{number}"
-    aria-current={number == game.puzzle.number}
-    on.click={commands.open_log(number)}
-  >
+  <h3>"Made logs"</h3>
+  if @puzzles.is_empty() {
+    <p class="muted">"The logs that you finish, and those that friends send you, will lie here."</p>
+  }
+  <ul class="forest" id="made">
+    for puzzle in @puzzles key puzzle.id {
+      <li>
+        <LogCard
+          log={puzzle.id}
+          level={puzzle.level}
+          par={puzzle.target.points()}
+          on.click={commands.open_log(puzzle)}
+        />
+      </li>
+    }
+  </ul>
+}
+
+view LogCard(log: LogId, level: Level, par: Int? = none, ...button) {
+  record = game.progress.record(log)
+
+  <button class="plain log-card" aria-current={log == game.puzzle.id} ...>
     <Thumbnail level={level} strands={record.strands}/>
-    <strong>"{number}. {level.name}"</strong>
+    <strong>{words.title(log, level)}</strong>
+    if par is some(points) { <small class="par">"Par {points}"</small> }
     <span class="facts">
       <StarRow stars={record.stars}/>
       <span class="best">

@@ -2,7 +2,7 @@
 import storage
 import ./play { Play }
 import ./progress { Progress }
-import ./puzzles/puzzle { LogNumber, Puzzle }
+import ./puzzles/puzzle { Puzzle }
 import ./rules/change { Change }
 import ./salvage { salvage }
 
@@ -21,7 +21,7 @@ pub live progress = @salvaged else @saved.value
 // This lasts from when damage is found until the player's next move.
 pub var has_lost_progress = @damaged_save is not none
 
-var play = Play(Puzzle(@progress.current), @progress)
+var play = Play(@progress.last_chosen(), @progress)
 
 // The network that's being played is the one that a reload would bring back.
 tested claim @play.network == @progress.network_in(@play.puzzle)
@@ -34,21 +34,21 @@ pub live can_undo = @play.history.can_undo()
 pub live can_redo = @play.history.can_redo()
 
 live best = @progress.best_in(@puzzle)
-pub live best_points = if @best is none { none } else { @progress.record(@puzzle.number).points }
+pub live best_points = if @best is none { none } else { @progress.record(@puzzle.id).points }
 pub live can_go_back_to_best = @best is some(best) and not best.has_same_strands(@network)
 
-pub live is_first_move = @puzzle.number == 1 and @network.strands.is_empty()
+pub live is_first_move = @puzzle.id == :numbered(1) and @network.strands.is_empty()
 pub live is_growing = @hunt is none
 pub live is_hunting = @play.is_hunting()
 pub live verdict = @play.verdict()
 pub live network_on_show = @play.network_on_show()
 
-pub fn open_log(number: LogNumber) {
+// A made log is added, if it's new.
+pub fn open_log(puzzle: Puzzle) {
   keep_growing()
-  if number == @puzzle.number { return }
   catch_up()
-  @play = Play(Puzzle(number), @progress)
-  save(it => it.current = number)
+  save(it => it.choose(puzzle.id))
+  if puzzle.id != @puzzle.id { @play = Play(puzzle, @progress) }
 }
 
 fn find_damaged_save() -> Text? {
@@ -79,8 +79,8 @@ fn save(change: pure fn(edit Progress)) {
 
 fn follow_other_tab() {
   look_for_damage()
-  theirs = Play(@puzzle, @progress)
-  if theirs.network != @network { @play = theirs }
+  theirs = Play(if @progress.is_gone(@puzzle.id) { Puzzle(1) } else { @puzzle }, @progress)
+  if theirs.puzzle.id != @puzzle.id or theirs.network != @network { @play = theirs }
 }
 
 // A save first takes in any that this tab has missed, which would replace a play that had already
@@ -90,15 +90,22 @@ fn catch_up() {
   follow_other_tab()
 }
 
+// Returns false if that closes the log, since a move that was meant for it mustn't land in another.
+fn catch_up_in_log() -> Bool {
+  id = @puzzle.id
+  catch_up()
+  @puzzle.id == id
+}
+
 // `move` is given the latest progress, and returns whether it changed the network.
 fn move_and_save(move: fn(edit Play, Progress) -> Bool) {
   had_lost_progress = @has_lost_progress
-  catch_up()
+  if not catch_up_in_log() { return }
   latest = @progress
   if not move(edit @play, latest) { return }
   if had_lost_progress { @has_lost_progress = false }
-  (number, strands) = (@puzzle.number, @network.strands)
-  save(it => it.keep_strands(number, strands))
+  (id, strands) = (@puzzle.id, @network.strands)
+  save(it => it.keep_strands(id, strands))
 }
 
 pub fn change_network(change: Change) { move_and_save((it, _) => it.change_network(change)) }
@@ -111,7 +118,7 @@ pub fn redo_change() { move_and_save((it, _) => it.redo()) }
 
 pub fn release_slugs() {
   @has_lost_progress = false
-  catch_up()
+  if not catch_up_in_log() { return }
   @play.release_slugs()
   tried = @play
   save(it => tried.record_try(edit it))

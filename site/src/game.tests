@@ -5,6 +5,7 @@ import ./player {
   choose_log, drag_through, figures, hold_through, lower_half, open_game, release_and_skip,
   saved_strands, upper_half,
 }
+import ./puzzles/puzzle { LogNumber }
 import ./rules/lattice { Pore, strands_along }
 
 with test_tabs
@@ -16,7 +17,7 @@ type Move = grow | prune | undo | redo | clear | release
 // that if it's frozen in the background, or is saving at the same moment.
 fn save_elsewhere(tab: BrowserTab, number: LogNumber, pores: [Pore], is_heard: Bool = true) {
   var theirs = json.decode<Progress>(tab.stored(:local, "progress") else "\{}")
-  theirs.keep_strands(number, strands_along(pores))
+  theirs.keep_strands(:numbered(number), strands_along(pores))
   tab.store(:local, "progress", json.encode(theirs), is_heard: is_heard)
 }
 

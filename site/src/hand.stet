@@ -125,6 +125,13 @@ pub fn cancel() {
   @refusal = none
 }
 
+// Another tab can close this log in the middle of a gesture.
+task drop_gesture_with_log {
+  restart on game.puzzle.id
+
+  cancel()
+}
+
 fn is_dragging() -> Bool { @gesture is :drawing(_) | :pruning(_) }
 
 fn finish() {

@@ -85,7 +85,7 @@ pub fn Play.go_back_to_best(edit self, progress: Progress) -> Bool {
   // The slugs will give it exactly the log's best score.
   claim every score: Score {
     if result and is_score_of(@network, score) {
-      score.points() == progress.record(@puzzle.number).points
+      score.points() == progress.record(@puzzle.id).points
     }
   }
 
@@ -125,8 +125,8 @@ pub fn Play.release_slugs(edit self) {
 // Records the score that the hunt will end with.
 pub fn Play.record_try(self, edit progress: Progress) {
   claim if @hunt is some(hunt) {
-    progress.record(@puzzle.number).points
-      == max(hunt.attack.score.points(), (old progress).record(@puzzle.number).points)
+    progress.record(@puzzle.id).points
+      == max(hunt.attack.score.points(), (old progress).record(@puzzle.id).points)
   }
 
   // Only the player's own network can become the best, whichever is on show.

@@ -5,7 +5,9 @@ import random
 import test_tabs { BrowserTab, TestColor, css, open_blank_tab }
 import ./picture/layout { Layout, Point, heading }
 import ./progress { Progress }
-import ./rules/lattice { Pore, Strand, steps_between }
+import ./puzzles/code { Code }
+import ./rules/lattice { Pore, Strand, steps_between, strands_along }
+import ./rules/samples { tiny }
 
 pub const log = css("#log")
 
@@ -23,8 +25,10 @@ pub const ring: List<List<Pore>> = [
 pub const fork: List<List<Pore>> = [[64, 49, 35, 36, 37, 38], [64, 79, 95, 96, 97]]
 const first_landmarks: List<Pore> = [64, 38, 70, 97]
 
-pub fn open_game(width: Int = 1000, height: Int = 700) -> BrowserTab {
-  tab = open_blank_tab()
+pub fn tiny_with(elder: [Pore]) -> Code { Code(tiny(), strands_along(elder)) }
+
+pub fn open_game(width: Int = 1000, height: Int = 700, browser: Str = "tab") -> BrowserTab {
+  tab = open_blank_tab(browser: browser)
   tab.resize(width, height)
   tab.set_frame_rate(10)
   tab.visit("/")
@@ -87,6 +91,35 @@ pub fn choose_log(tab: BrowserTab, number: Int) {
   tab.click(css("#log-{number}"))
 }
 
+pub fn choose_made_log(tab: BrowserTab, place: Int) {
+  tab.click("Choose a log")
+  tab.click(css("#made li:nth-child({place}) .log-card"))
+}
+
+// Each made log's name, par, points and stars, as the forest floor lists them.
+pub fn made_logs(tab: BrowserTab) -> List<Text> {
+  tab.click("Choose a log")
+  logs = List.filled_by(tab.count(css("#made li")), i => {
+    card = "#made li:nth-child({i + 1})"
+    facts = tab.texts(css("{card} :is(strong, .par, .best)")).filter(fact => not fact.is_empty())
+    "{facts.join(", ")}, {tab.count(css("{card} .earned"))} stars"
+  })
+
+  tab.click("Close")
+  logs
+}
+
+// The log's title, the growth that's left, and its par.
+pub fn standing(tab: BrowserTab) -> List<Text> { tab.texts(css("h2, #growth, #target")) }
+
+// Releases the slug, goes back to growing, and returns the points.
+pub fn try_out(tab: BrowserTab) -> Text {
+  release_and_skip(tab)
+  points = tab.texts(css("#points"))[0]
+  tab.click("Keep growing")
+  points
+}
+
 pub fn release_and_skip(tab: BrowserTab) {
   tab.press("s")
   tab.click("Skip")
@@ -98,7 +131,7 @@ pub fn figures(tab: BrowserTab) -> List<Text> { tab.texts(css("#growth, #glowing
 pub fn saved_strands(tab: BrowserTab) -> List<Strand> {
   saved = tab.stored(:local, "progress") else return []
   progress = json.decode<Progress>(saved)
-  progress.record(progress.current).strands
+  progress.record(progress.last_chosen().id).strands
 }
 
 pub fn color_at(tab: BrowserTab, point: Point) -> TestColor {

@@ -1,6 +1,7 @@
 // What's remembered between visits.
 import json { Json }
-import ./puzzles/puzzle { LogNumber, Puzzle, handmade }
+import ./puzzles/code { Code }
+import ./puzzles/puzzle { LogId, LogNumber, Puzzle, handmade }
 import ./rules/lattice { Strand }
 import ./rules/network { Network, grown_in_turn }
 import ./rules/score { Score, Stars, attack, is_score_of }
@@ -16,34 +17,116 @@ pub data Record {
 
 pub Record is Json
 
-pub data Progress { current: LogNumber = 1, records: Map<LogNumber, Record> = Map() }
+// salvage.stet relies on the order of these fields.
+pub data Progress {
+  current: LogNumber = 1,
+  // If a made log was the last to be chosen, `current` is what opens once that's gone.
+  current_made: Code? = none,
+  // These are in the order that they arrived.
+  made: Map<Code, Record> = Map(),
+  records: Map<LogNumber, Record> = Map(),
+}
+
 pub Progress is Json
 
-pub fn Progress.record(self, number: LogNumber) -> Record { @records.get(number) else Record {} }
+pub fn Progress.record(self, id: LogId) -> Record {
+  match id {
+    :numbered(number) => @records.get(number) else Record {}
+    :made(code) => @made.get(code) else Record {}
+  }
+}
+
+fn Progress.has_record(self, id: LogId) -> Bool {
+  match id {
+    :numbered(number) => @records.has(number)
+    :made(code) => @made.has(code)
+  }
+}
+
+fn Progress.set_record(edit self, id: LogId, take record: Record) {
+  match id {
+    :numbered(number) => @records[number] = record
+    :made(code) => @made[code] = record
+  }
+}
+
+pub fn Progress.is_gone(self, id: LogId) -> Bool { id is :made(code) and not @made.has(code) }
+
+pub fn Progress.last_chosen(self) -> Puzzle {
+  if @current_made is some(code) and @made.has(code) and Puzzle.made(code) is some(puzzle) {
+    return puzzle
+  }
+
+  Puzzle(@current)
+}
+
+// Choosing a made log adds it, if it's new.
+pub fn Progress.choose(edit self, id: LogId) {
+  claim every any_log: LogId { @record(any_log) == (old self).record(any_log) }
+  claim @records == old @records
+  claim @made.keys()
+    == if id is :made(code) and not old @made.has(code) {
+      old @made.keys() + [code]
+    } else {
+      old @made.keys()
+    }
+
+  match id {
+    :numbered(number) => {
+      @current = number
+      @current_made = none
+    }
+    :made(code) => {
+      @current = 1
+      @current_made = code
+      if not @made.has(code) { @made[code] = Record {} }
+    }
+  }
+}
+
+// A forged save may hold a code that has no puzzle, which is never offered.
+pub fn Progress.made_logs(self) -> List<Puzzle> {
+  @made.keys().filter_map(code => Puzzle.made(code))
+}
+
+// This is none after the last made log.
+pub fn Progress.log_after(self, id: LogId) -> Puzzle? {
+  match id {
+    :numbered(number) => Puzzle(number + 1)
+    :made(code) => {
+      codes = @made.keys()
+      for later in codes[(try codes.find(code)) + 1..] {
+        if Puzzle.made(later) is some(puzzle) { return puzzle }
+      }
+
+      none
+    }
+  }
+}
 
 // The saved strands are grown afresh, so a save that was edited by hand can't break the rules.
 pub fn Progress.network_in(self, puzzle: Puzzle) -> Network {
   claim result.level == puzzle.level
-  claim result.strands == grown_in_turn(puzzle.level, [], @record(puzzle.number).strands)
+  claim result.strands == grown_in_turn(puzzle.level, [], @record(puzzle.id).strands)
 
-  Network.regrown(puzzle.level, @record(puzzle.number).strands)
+  Network.regrown(puzzle.level, @record(puzzle.id).strands)
 }
 
-pub fn Progress.keep_strands(edit self, number: LogNumber, strands: [Strand]) {
-  claim every other: LogNumber {
+pub fn Progress.keep_strands(edit self, id: LogId, strands: [Strand]) {
+  claim every other: LogId {
     (now, before) = (@record(other), (old self).record(other))
     now.points == before.points
       and now.stars == before.stars
       and now.best == before.best
-      and if other == number { now.strands == strands } else { now.strands == before.strands }
+      and if other == id { now.strands == strands } else { now.strands == before.strands }
   }
 
-  @records.get_or_insert(number, Record {}).strands = strands
+  @set_record(id, Record { ..@record(id), strands })
 }
 
 pub proof fn a_saved_network_comes_back(progress: Progress, puzzle: Puzzle, network: Network) {
   require network.level == puzzle.level
-  require progress.record(puzzle.number).strands == network.strands
+  require progress.record(puzzle.id).strands == network.strands
   claim progress.network_in(puzzle) == network
 }
 
@@ -54,12 +137,12 @@ pub fn Progress.best_in(self, puzzle: Puzzle) -> Network? {
   claim if result is some(best) {
     best.level == puzzle.level and every score: Score {
       if is_score_of(best, score) {
-        score.lights > 0 and score.points() == @record(puzzle.number).points
+        score.lights > 0 and score.points() == @record(puzzle.id).points
       }
     }
   }
 
-  record = @record(puzzle.number)
+  record = @record(puzzle.id)
   network = Network.regrown(puzzle.level, record.best)
   if record.points > 0 and attack(network).score.points() == record.points { network } else { none }
 }
@@ -68,9 +151,9 @@ pub fn Progress.best_in(self, puzzle: Puzzle) -> Network? {
 pub fn Progress.keep_best(edit self, puzzle: Puzzle, network: Network, score: Score) {
   proved require network.level == puzzle.level and is_score_of(network, score)
 
-  spec before = (old self).record(puzzle.number)
-  claim @record(puzzle.number).points == max(score.points(), before.points)
-  claim @record(puzzle.number).stars == max(score.stars(puzzle.target), before.stars)
+  spec before = (old self).record(puzzle.id)
+  claim @record(puzzle.id).points == max(score.points(), before.points)
+  claim @record(puzzle.id).stars == max(score.stars(puzzle.target), before.stars)
 
   spec earlier = (old self).best_in(puzzle)
   spec is_best = score.lights > 0
@@ -85,43 +168,41 @@ pub fn Progress.keep_best(edit self, puzzle: Puzzle, network: Network, score: Sc
   }
 
   // A try leaves the saved network alone, and earns nothing in any other log.
-  claim @record(puzzle.number).strands == before.strands
-  claim every other: LogNumber {
-    other == puzzle.number or @record(other) == (old self).record(other)
+  claim @record(puzzle.id).strands == before.strands
+  claim every other: LogId {
+    other == puzzle.id or @record(other) == (old self).record(other)
   }
 
   // No log ever loses points or stars.
-  claim every other: LogNumber {
+  claim every other: LogId {
     @record(other).points >= (old self).record(other).points
       and @record(other).stars >= (old self).record(other).stars
   }
 
-  (points, to_beat) = (score.points(), @record(puzzle.number).points)
+  (points, to_beat) = (score.points(), @record(puzzle.id).points)
   takes_over = points > to_beat or (points == to_beat and @best_in(puzzle) is none)
-  edit record = @records.get_or_insert(puzzle.number, Record {})
+  var record = @record(puzzle.id)
   if points > 0 and takes_over { record.best = network.strands }
   record.points = max(record.points, points)
   record.stars = max(record.stars, score.stars(puzzle.target))
+  @set_record(puzzle.id, record)
 }
 
 // Damage can give two records one number, with no telling which is the log's own. So it gets both.
-pub fn Progress.take_in(edit self, number: LogNumber, record: Record) {
-  spec before = (old self).record(number)
-  claim if not old @records.has(number) { @record(number) == record }
-  claim has_all_of(@record(number), record)
-  claim if old @records.has(number) { has_all_of(@record(number), before) }
-  claim every other: LogNumber {
-    other == number or @record(other) == (old self).record(other)
-  }
+pub fn Progress.take_in(edit self, id: LogId, record: Record) {
+  spec before = (old self).record(id)
+  claim if not old @has_record(id) { @record(id) == record }
+  claim has_all_of(@record(id), record)
+  claim if old @has_record(id) { has_all_of(@record(id), before) }
+  claim every other: LogId { other == id or @record(other) == (old self).record(other) }
 
-  if edit @records.get(number) is some(twin) {
-    twin.strands.extend(record.strands)
-    if record.points > twin.points { twin.best = record.best }
-    twin.points = max(twin.points, record.points)
-    twin.stars = max(twin.stars, record.stars)
-  } else {
-    @records[number] = record
-  }
+  if not @has_record(id) { return @set_record(id, record) }
+  var twin = @record(id)
+  twin.strands.extend(record.strands)
+  if record.points > twin.points { twin.best = record.best }
+  twin.points = max(twin.points, record.points)
+  twin.stars = max(twin.stars, record.stars)
+  @set_record(id, twin)
 }
 
 spec fn has_all_of(record: Record, other: Record) -> Bool {

@@ -17,7 +17,7 @@ table Try         | threads: List<List<Pore>> | points: Int {
 fn Try.network(self) -> Network { drawn(Puzzle(1).level, @threads) }
 
 fn Progress.try_out(edit self, network: Network) {
-  @keep_strands(1, network.strands)
+  @keep_strands(:numbered(1), network.strands)
   @keep_best(Puzzle(1), network, attack(network).score)
 }
 
@@ -31,15 +31,16 @@ test "the best is the first of the highest tries that's lit, and reaches an olde
   highest = (tries.map(one => one.points) + [older_points]).max()
   first = tries.first_where(one => one.points > 0 and one.points == highest)
   expect progress.best_in(Puzzle(1)) == first.map(one => one.network())
-  expect progress.record(1).points == highest
+  expect progress.record(:numbered(1)).points == highest
 }
 
 test "a best network that has lost a strand isn't offered, until its points are matched" {
   var progress = Progress {}
   progress.try_out(Try.ringed.network())
-  progress.keep_strands(1, [])
+  progress.keep_strands(:numbered(1), [])
   progress = salvage(json.encode(progress).replace(`"high":49`, `"high":"lots"`))
-  expect progress.record(1).best.size == 15 and progress.record(1).points == 314
+  expect progress.record(:numbered(1)).best.size == 15
+    and progress.record(:numbered(1)).points == 314
   expect progress.best_in(Puzzle(1)) is none
   progress.try_out(Try.forked.network())
   expect progress.best_in(Puzzle(1)) is none

@@ -13,7 +13,7 @@ pub fn salvage(save: Str) -> Progress {
   var progress = Progress { current }
   for entry in doc.at("records").as_list() else json.no_items {
     number = entry.item(0).decode<LogNumber>() catch _ { continue }
-    progress.take_in(number, salvage_record(entry.item(1)))
+    progress.take_in(:numbered(number), salvage_record(entry.item(1)))
   }
 
   progress

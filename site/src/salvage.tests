@@ -47,14 +47,14 @@ test "whatever is written over any stretch of a record, every other log is read 
 ) {
   sound = sample(seed)
   number = 1 + seed % 3
-  (save, record) = (json.encode(sound), json.encode(sound.record(number)))
+  (save, record) = (json.encode(sound), json.encode(sound.record(:numbered(number))))
   start = Int(from) % record.size
   end = min(start + length, record.size)
   for word in junk {
     kept = salvage(save.replace(record, record[..start] + word + record[end..]))
     expect kept.current == 2
     for other in 1..=3 {
-      expect other == number or kept.record(other) == sound.record(other)
+      expect other == number or kept.record(:numbered(other)) == sound.record(:numbered(other))
     }
   }
 }
@@ -94,8 +94,8 @@ test "damage to which log is open costs no record" {
 
 test "a record whose number has become another log's costs that log nothing" {
   sound = sample(0)
-  own = sound.record(2)
-  kept = salvage(json.encode(sound).replace(each("[1,", "[3,"), "[2,")).record(2)
+  own = sound.record(:numbered(2))
+  kept = salvage(json.encode(sound).replace(each("[1,", "[3,"), "[2,")).record(:numbered(2))
   expect kept.points >= own.points and kept.stars >= own.stars
   expect own.strands.all(strand => kept.strands.has(strand))
 }

@@ -1,12 +1,18 @@
 // The sentences that the page says about the game.
 import ./game
 import ./hand
+import ./puzzles/puzzle { LogId }
 import ./rules/glow { lights }
+import ./rules/level { Level }
 import ./rules/network { Refusal }
 import ./rules/score { Score }
 
 pub live slugs = if game.puzzle.level.slugs == 1 { "slug" } else { "slugs" }
 pub live guidance = guidance_now()
+
+pub fn title(id: LogId, level: Level) -> Text {
+  if id is :numbered(number) { "{number}. {level.name}" } else { level.name }
+}
 
 fn guidance_now() -> Text {
   if game.is_hunting {

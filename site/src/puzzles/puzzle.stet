@@ -3,6 +3,7 @@ import ../rules/lattice { strands_along }
 import ../rules/level { Level }
 import ../rules/network { Network }
 import ../rules/score { Score, attack, is_score_of }
+import ./code { Code }
 import ./one_slug
 import ./remembered
 import ./two_slugs
@@ -10,23 +11,43 @@ import ./wild { wild_level, wild_network }
 
 pub const handmade = one_slug.levels + two_slugs.levels
 
+const made_advice = "The elder here is whoever made this log. Can you match their score?"
+
 pub type LogNumber = Int where it >= 1
 
+// A made log is known by all that's in it, so it's the same log in any tab or browser.
+pub type LogId = numbered(LogNumber) | made(Code)
+
 pub type Puzzle {
-  pub readonly number: LogNumber,
+  pub readonly id: LogId,
   pub readonly level: Level,
   pub readonly elder: Network,
   pub readonly target: Score,
 }
   // Par is the score of a real network in this very log, so it can be matched.
   claim @elder.level == @level and is_score_of(@elder, @target)
+  // Whatever a link or a save held, a made log's elder keeps a light.
+  claim if @id is :made(_) { @target.lights > 0 }
 
 pub fn Puzzle.new(number: LogNumber) -> Puzzle {
-  claim result.number == number
+  claim result.id == :numbered(number)
   claim if number <= handmade.size { result.level == handmade[number - 1] }
 
   elder = if number <= handmade.size { remembered_network(number) } else { wild_network(number) }
-  Puzzle { number, level: elder.level, target: attack(elder).score, elder }
+  Puzzle { id: :numbered(number), level: elder.level, target: attack(elder).score, elder }
+}
+
+// This is none for a log that couldn't have been finished here.
+pub fn Puzzle.made(code: Code) -> Puzzle? {
+  claim if result is some(puzzle) { puzzle.id == :made(code) }
+
+  contents = try code.contents()
+  if not contents.design.lacks().is_empty() { return none }
+  elder = Network.regrown(contents.design.level(advice: made_advice), contents.elder)
+  if elder.strands != contents.elder { return none }
+  target = attack(elder).score
+  if target.lights == 0 { return none }
+  Puzzle { id: :made(code), level: elder.level, target, elder }
 }
 
 // Shows what a log looks like without running the elder's search, which settles a wild log's

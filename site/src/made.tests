@@ -1,0 +1,67 @@
+// How a finished log plays and saves.
+import json
+import test_tabs { BrowserTab }
+import ./player {
+  choose_log, choose_made_log, drag_through, hold_through, made_logs, open_game, release_and_skip,
+  standing, tiny_with, try_out,
+}
+import ./progress { Progress }
+import ./puzzles/code { Code }
+import ./rules/samples { diamond, triangle }
+
+with test_tabs
+
+// The last of them is open.
+fn open_with(codes: [Code]) -> BrowserTab {
+  var progress = Progress {}
+  for code in codes { progress.choose(:made(code)) }
+  tab = open_game()
+  tab.store(:local, "progress", json.encode(progress))
+  tab.reload()
+  tab
+}
+
+test "each made log keeps its own network, best, points and stars, through a reload too" {
+  set_time_limit(120s)
+  tab = open_with([tiny_with(triangle), tiny_with(diamond)])
+  expect standing(tab) == ["Tiny", "30 of 30", "122"]
+  drag_through(tab, triangle)
+  expect try_out(tab) == "124"
+  drag_through(tab, [0, 1])
+  tab.reload()
+  expect standing(tab) == ["Tiny", "22 of 30", "122"]
+  tab.click("Back to my best")
+  expect made_logs(tab) == ["Tiny, Par 124, 0 stars", "Tiny, Par 122, 124, 3 stars"]
+  choose_made_log(tab, 1)
+  expect standing(tab) == ["Tiny", "30 of 30", "124"] and tab.is_disabled("Back to my best")
+  choose_log(tab, 1)
+  tab.reload()
+  expect standing(tab) == ["1. First Light", "30 of 30", "314"]
+}
+
+test "the next log is the next made one, or the forest floor after the last" {
+  tab = open_with([tiny_with(diamond), tiny_with([64, 65]), tiny_with(triangle)])
+  choose_made_log(tab, 1)
+  for next in ["Tiny, 30 of 30, 124", "Tiny, The forest floor"] {
+    drag_through(tab, [0, 1])
+    release_and_skip(tab)
+    tab.click("Next log")
+    expect standing(tab).join(", ") == next
+  }
+}
+
+test "a log with a dark elder is neither listed nor opened, though a forged save holds it" {
+  tab = open_with([tiny_with(diamond), tiny_with([64, 65])])
+  expect standing(tab)[0] == "1. First Light" and made_logs(tab) == ["Tiny, Par 122, 0 stars"]
+}
+
+test "when another tab removes the open log, First Light opens, and gets no move that was meant for it" {
+  tab = open_with([tiny_with(diamond)])
+  drag_through(tab, [0, 1])
+  (is_heard, is_drawing) = (each(true, false), each(true, false))
+  if is_drawing { hold_through(tab, [1, 2]) }
+  tab.store(:local, "progress", "\{}", is_heard: is_heard)
+  if is_drawing { tab.pointer_up() } else { tab.press("s") }
+  expect standing(tab) == ["1. First Light", "30 of 30", "314"]
+  expect tab.stored(:local, "progress") == "\{}"
+}
