@@ -65,3 +65,19 @@ test "when another tab removes the open log, First Light opens, and gets no move
   expect standing(tab) == ["1. First Light", "30 of 30", "314"]
   expect tab.stored(:local, "progress") == "\{}"
 }
+
+test "a made log with one wrong character is lost alone, which is told, and the save is set aside" {
+  (first, second) = (tiny_with(diamond), tiny_with(triangle))
+  tab = open_with([first, second])
+  drag_through(tab, triangle)
+  expect try_out(tab) == "124"
+  sound = tab.stored(:local, "progress") else ""
+  damaged = sound.replace(first.code, first.code[..100] + each("B", `"`) + first.code[101..])
+  tab.store(:local, "progress", damaged)
+  tab.reload()
+  expect tab.is_visible("Some saved progress couldn't be read.")
+  expect standing(tab) == ["Tiny", "24 of 30", "124"]
+  drag_through(tab, [0, 1])
+  expect made_logs(tab) == ["Tiny, Par 124, 124, 3 stars"]
+  expect tab.stored(:local, "progress.unread") == damaged
+}

@@ -1,16 +1,24 @@
 // Reads what it can of a damaged save. Each record, and each strand in it, is read by itself.
 import json { Doc, Node }
 import ./progress { Progress, Record }
+import ./puzzles/code { Code }
 import ./puzzles/puzzle { LogNumber }
 import ./rules/lattice { Strand }
 import ./rules/score { Stars }
 
 const strand_start = `{"low"`
+const code_start = `{"code":`
 
 pub fn salvage(save: Str) -> Progress {
   doc = parse(save) else (parse(without_garbled_records(save)) else return Progress {})
   current = doc.at("current").decode<LogNumber>() catch _ { 1 }
-  var progress = Progress { current }
+  current_made = doc.at("current_made").decode<Code?>() catch _ { none }
+  var progress = Progress { current, current_made }
+  for entry in doc.at("made").as_list() else json.no_items {
+    code = entry.item(0).decode<Code>() catch _ { continue }
+    progress.take_in(:made(code), salvage_record(entry.item(1)))
+  }
+
   for entry in doc.at("records").as_list() else json.no_items {
     number = entry.item(0).decode<LogNumber>() catch _ { continue }
     progress.take_in(:numbered(number), salvage_record(entry.item(1)))
@@ -45,13 +53,52 @@ fn parse(text: Str) -> Doc? {
 }
 
 // One stray character stops the whole save from being JSON. So this finds the records by the
-// brackets that the page writes round them. A save that's cut off has lost those, and stays as it
-// is.
+// names and brackets that the page writes round them. A save that's cut off has lost those, and
+// stays as it is.
 fn without_garbled_records(save: Str) -> Text {
-  (head, some(rest)) = save.cut_text(`"records":[[`) else return save
-  records = rest.strip_suffix("]]\}") else return save
-  entries = records.split_text("],[").list().map(entry => "[{without_garbled_strands(entry)}]")
-  head + `"records":[` + entries.filter(entry => parse(entry) is not none).join(",") + "]\}"
+  (before_records, some(tail)) = save.cut_text(`"records":[`) else return save
+  records = numbered_entries(tail) else return save
+  (before_made, made) = before_records.cut_text(`"made":`)
+  (head, current_made) = before_made.cut_text(`"current_made":`)
+  head
+    + field("current_made", current_made)
+    + list_field("made", made_entries(made else ""))
+    + ","
+    + list_field("records", records)
+    + "\}"
+}
+
+// `value` has the comma that comes after it.
+fn field(name: Str, value: Str?) -> Text {
+  if value?.strip_suffix(",") is some(text) and parse(text) is not none {
+    "\"{name}\":{text},"
+  } else {
+    ""
+  }
+}
+
+fn list_field(name: Str, entries: [Text]) -> Text {
+  "\"{name}\":[{entries.filter(entry => parse(entry) is not none).join(",")}]"
+}
+
+// `tail` is all that comes after the list's first bracket.
+fn numbered_entries(tail: Str) -> List<Text>? {
+  if tail == "]\}" { return List<Text>() }
+  records = try (try tail.strip_prefix("[")).strip_suffix("]]\}")
+  records.split_text("],[").list().map(entry => "[{without_garbled_strands(entry)}]")
+}
+
+// A made log outlasts its record, since it may be the only copy.
+fn made_entries(list: Str) -> List<Text> {
+  var entries = List<Text>()
+  for piece in list.split_text(code_start).list()[1..] {
+    (code, rest) = piece.cut('}')
+    mended = without_garbled_strands(rest else "")
+    whole = "[{code_start}{code}\}{mended.cut_text("]\}").0}]\}]"
+    entries.push(if parse(whole) is none { "[{code_start}{code}\}]" } else { whole })
+  }
+
+  entries
 }
 
 fn without_garbled_strands(entry: Str) -> Text {

@@ -1,5 +1,6 @@
+import ./player { tiny_with }
 import ./rules/lattice { joining, strands_along }
-import ./rules/samples { ramble }
+import ./rules/samples { diamond, ramble, triangle }
 
 const junk = [
   "null",
@@ -36,8 +37,66 @@ fn sample(seed: u32) -> Progress {
   progress
 }
 
+// The same, with those records in three made logs too, and the second of those open.
+fn sample_with_made(seed: u32) -> Progress {
+  var progress = sample(seed)
+  for i, elder in [diamond, triangle, diamond + [65]] {
+    progress.made[tiny_with(elder)] = Record {
+      ..sample(seed +% 9).record(:numbered(i + 1)),
+      stars: 0,
+    }
+  }
+
+  progress.choose(:made(tiny_with(triangle)))
+  progress
+}
+
 test "a sound save is read whole" (progress: Progress) {
   expect salvage(json.encode(progress)) == progress
+}
+
+test "a sound save's made logs are read whole, in order" {
+  sound = sample_with_made(0)
+  kept = salvage(json.encode(sound))
+  expect kept == sound and kept.made.keys() == sound.made.keys()
+}
+
+test "whatever is written over any stretch of a made log, all else is read whole" (
+  seed: u32,
+  from: u16,
+  length: u8,
+) {
+  var sound = sample_with_made(seed)
+  if seed % 2 == 0 { sound.records.clear() }
+  code = sound.made.keys()[seed % 3]
+  (save, entry) = (json.encode(sound), json.encode((code, sound.record(:made(code)))))
+  start = Int(from) % entry.size
+  end = min(start + length, entry.size)
+  sound.made.retain((other, _) => other != code)
+  for word in junk {
+    var kept = salvage(save.replace(entry, entry[..start] + word + entry[end..]))
+
+    // Damage to its record never costs the log itself.
+    expect kept.made.has(code) or start <= json.encode(code).size + 1
+    kept.made.retain((other, _) => other != code)
+    expect kept == sound and kept.made.keys() == sound.made.keys()
+  }
+}
+
+test "a garbled record or strand costs no made log" {
+  sound = sample_with_made(0)
+  save = json.encode(sound)
+  expect salvage(save.replace(`"stars":2`, `"stars":lots`)).made == sound.made
+  expect salvage(save.replace(`"strands":[`, `"strands":[{"low":0,"high":]},`)) == sound
+}
+
+test "damage to which made log is open costs no log" {
+  sound = sample_with_made(0)
+  name = `"current_made":{"code":`
+  for word in junk {
+    kept = salvage(json.encode(sound).replace(name + `"`, name + word + `"x`))
+    expect kept == Progress { ..sound, current_made: none }
+  }
 }
 
 test "whatever is written over any stretch of a record, every other log is read whole" (
@@ -82,7 +141,7 @@ test "junk for either end of a strand, the latest or the best, costs only that s
 }
 
 test "a save that's cut off anywhere can't be read at all" {
-  save = json.encode(sample(0))
+  save = json.encode(each(sample(0), sample_with_made(0)))
   for end in 0..save.size { expect salvage(save[..end]) == Progress {} }
 }
 
