@@ -36,6 +36,8 @@ h1, h2 { font-family: var(--font-heading) }
 .masthead h1 { margin: 0; font-size: 1.5rem; color: var(--foxfire); text-shadow: 0 0 1rem #5dffb488 }
 .masthead h1 span { font-size: 1.05rem; font-style: italic; font-weight: 400; color: var(--faint); text-shadow: none }
 .masthead h2 { margin: 0; font-size: 1.5rem; font-weight: 400 }
+.masthead.crowded h1 { white-space: nowrap }
+.masthead.crowded h2 { overflow: hidden; white-space: pre; text-overflow: ellipsis }
 .masthead .buttons { justify-content: end }
 
 .message { min-height: 1.5rem; margin: 0.125rem 0; text-align: center; color: var(--faint) }
@@ -138,6 +140,16 @@ h1, h2 { font-family: var(--font-heading) }
 .facts { display: flex; height: 1.25rem; align-items: center; gap: 0.375rem; color: var(--faint) }
 .slugs { display: inline-flex; margin-inline-start: auto; color: var(--slug) }
 
+#made li { display: grid; grid-template: 1fr auto / 100% }
+#made .log-card { align-content: space-between }
+#made .buttons { justify-content: space-between; gap: 0 }
+#made .buttons button { padding-inline: 0.375rem; font-size: 0.8rem; color: var(--faint) }
+
+.link { width: 36rem }
+.link h2, .confirm h2 { white-space: pre-wrap; overflow-wrap: anywhere }
+.link textarea { width: 100%; height: 6rem; font: 0.8rem monospace; word-break: break-all }
+.link button { display: flex; margin-inline-start: auto }
+
 .forest .thumbnail { width: 100%; height: auto; border-radius: 6px; background: #2b1f18 }
 .thumbnail line { stroke: var(--foxfire); stroke-width: 0.18; stroke-linecap: round }
 .thumbnail .food { fill: var(--amber) }
@@ -167,6 +179,9 @@ h1, h2 { font-family: var(--font-heading) }
   .masthead { grid-template-columns: auto 1fr auto }
   .masthead h1, .masthead h2 { font-size: 1.05rem; text-align: center }
   .masthead h1 span, .release svg, .segmented svg { display: none }
+  .masthead.crowded { grid-template-columns: minmax(0, 1fr) auto }
+  .masthead.crowded h1 { display: none }
+  .masthead.crowded h2 { padding-inline-start: 0.25rem; text-align: start }
   .masthead .buttons, .tools { gap: 0 }
   .legend { column-gap: 0.625rem; margin-bottom: 0.25rem; font-size: 0.72rem }
   .panel { column-gap: 0.25rem; padding-inline: 0.5rem }

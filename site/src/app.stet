@@ -1,5 +1,6 @@
 // Foxfire and the Slug: grow a fungus that stays alight after the worst possible bite.
 import icons { Icon }
+import widgets/dialog { ConfirmDialog }
 import widgets/tooltips { Tooltips }
 import ./board { Board }
 import ./commands
@@ -8,10 +9,14 @@ import ./game
 import ./hand
 import ./help { Help, Legend }
 import ./parts { IconButton }
+import ./sharing { LinkDialog }
 import ./sound
 import ./verdict { Suspense, VerdictPanel }
 import ./words
 import ./workbench { Workbench }
+
+// A made log may be the only copy.
+claim before game.remove_log(_) { dialog.confirm returned true }
 
 view Page() {
   <main class="game dark" on.keydown={commands.press_key(event)}>
@@ -28,15 +33,22 @@ view Page() {
     }
     if commands.popup == :forest { <Forest/> }
     if commands.popup == :help { <Help/> }
+    <LinkDialog/>
+    <ConfirmDialog/>
     <Tooltips/>
   </main>
 }
 
 view Masthead() {
-  <header class="masthead">
+  <header class="masthead" class.crowded={game.puzzle.id is :made(_)}>
     <h1>"Foxfire " <span>"and the Slug"</span></h1>
     <h2>{words.title(game.puzzle.id, game.puzzle.level)}</h2>
     <div class="buttons">
+      if game.puzzle.id is :made(_) {
+        <button class="ghost" aria-label="Copy link" on.click={sharing.copy_link(game.puzzle)}>
+          <Icon name={icons.link}/><span class="wide-only">"Copy link"</span>
+        </button>
+      }
       <button class="ghost" aria-label="Choose a log" on.click={commands.run(:choose_log)}>
         <Icon name={icons.trees}/><span class="wide-only">"Choose a log"</span>
       </button>

@@ -80,9 +80,17 @@ pub fn run(command: Command) {
 
 pub fn open_log(puzzle: Puzzle) {
   close_popup()
+  hand.cancel()
   hand.pick_up(:grow)
   game.open_log(puzzle)
   Window.focus("log")
+}
+
+// A link can be pasted into a tab that's in use, where anything might hide the sentence.
+pub fn refuse_link() {
+  close_popup()
+  hand.cancel()
+  game.refuse_link()
 }
 
 pub fn close_popup() { @popup = none }

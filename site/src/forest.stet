@@ -1,4 +1,6 @@
 // The dialog in which a log is chosen.
+import icons { Icon }
+import widgets/dialog
 import ./parts { Sheet, SlugIcon }
 import ./commands
 import ./game
@@ -6,6 +8,7 @@ import ./picture/layout { Layout }
 import ./puzzles/puzzle { LogId, Puzzle, glimpse }
 import ./rules/lattice { Pore, Strand }
 import ./rules/level { Level }
+import ./sharing
 import ./verdict { StarRow }
 import ./words
 
@@ -34,7 +37,7 @@ view MadeLogs() {
   if @puzzles.is_empty() {
     <p class="muted">"The logs that you finish, and those that friends send you, will lie here."</p>
   }
-  <ul class="forest" id="made">
+  <ul class="forest" id="made" tabindex="-1">
     for puzzle in @puzzles key puzzle.id {
       <li>
         <LogCard
@@ -43,9 +46,38 @@ view MadeLogs() {
           par={puzzle.target.points()}
           on.click={commands.open_log(puzzle)}
         />
+        <div class="buttons">
+          <button
+            class="ghost"
+            aria-label="Copy link to {puzzle.level.name}"
+            on.click={sharing.copy_link(puzzle)}
+          >
+            <Icon name={icons.link}/>"Copy link"
+          </button>
+          <button
+            class="ghost icon"
+            aria-label="Remove {puzzle.level.name}"
+            on.click={ask_to_remove(puzzle)}
+          >
+            <Icon name={icons.trash_2}/>
+          </button>
+        </div>
       </li>
     }
   </ul>
+}
+
+action ask_to_remove(puzzle: Puzzle) {
+  skip if running
+
+  :made(code) = puzzle.id else return
+  is_sure = await dialog.confirm(
+    "Remove “{puzzle.level.name}”?",
+    detail: "Your network, points and stars in it go too. Only its link can bring the log back.",
+    accept: "Remove",
+    is_destructive: true,
+  )
+  if is_sure { game.remove_log(code) }
 }
 
 view LogCard(log: LogId, level: Level, par: Int? = none, ...button) {

@@ -2,6 +2,7 @@
 import storage
 import ./play { Play }
 import ./progress { Progress }
+import ./puzzles/code { Code }
 import ./puzzles/puzzle { Puzzle }
 import ./rules/change { Change }
 import ./salvage { salvage }
@@ -20,6 +21,9 @@ pub live progress = @salvaged else @saved.value
 
 // This lasts from when damage is found until the player's next move.
 pub var has_lost_progress = @damaged_save is not none
+
+// This lasts until the next move, or choice of a log.
+pub var has_bad_link = false
 
 var play = Play(@progress.last_chosen(), @progress)
 
@@ -47,8 +51,21 @@ pub live network_on_show = @play.network_on_show()
 pub fn open_log(puzzle: Puzzle) {
   keep_growing()
   catch_up()
+  @has_bad_link = false
   save(it => it.choose(puzzle.id))
   if puzzle.id != @puzzle.id { @play = Play(puzzle, @progress) }
+}
+
+pub fn remove_log(code: Code) {
+  was_open = @puzzle.id == :made(code)
+  catch_up()
+  save(it => it.remove(code))
+  if was_open { open_log(Puzzle(1)) }
+}
+
+pub fn refuse_link() {
+  keep_growing()
+  @has_bad_link = true
 }
 
 fn find_damaged_save() -> Text? {
@@ -104,6 +121,7 @@ fn move_and_save(move: fn(edit Play, Progress) -> Bool) {
   latest = @progress
   if not move(edit @play, latest) { return }
   if had_lost_progress { @has_lost_progress = false }
+  @has_bad_link = false
   (id, strands) = (@puzzle.id, @network.strands)
   save(it => it.keep_strands(id, strands))
 }
@@ -118,6 +136,7 @@ pub fn redo_change() { move_and_save((it, _) => it.redo()) }
 
 pub fn release_slugs() {
   @has_lost_progress = false
+  @has_bad_link = false
   if not catch_up_in_log() { return }
   @play.release_slugs()
   tried = @play

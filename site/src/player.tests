@@ -27,11 +27,11 @@ const first_landmarks: List<Pore> = [64, 38, 70, 97]
 
 pub fn tiny_with(elder: [Pore]) -> Code { Code(tiny(), strands_along(elder)) }
 
-pub fn open_game(width: Int = 1000, height: Int = 700, browser: Str = "tab") -> BrowserTab {
+pub fn open_game(width: Int = 1000, height: Int = 700, browser: Str = "tab", address: Str = "/") -> BrowserTab {
   tab = open_blank_tab(browser: browser)
   tab.resize(width, height)
   tab.set_frame_rate(10)
-  tab.visit("/")
+  tab.visit(address)
   tab
 }
 

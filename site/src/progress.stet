@@ -84,6 +84,16 @@ pub fn Progress.choose(edit self, id: LogId) {
   }
 }
 
+pub fn Progress.remove(edit self, code: Code) {
+  claim @record(:made(code)) == Record {}
+  claim @made.keys() == (old @made.keys()).filter(other => other != code)
+  claim every other: LogId { other == :made(code) or @record(other) == (old self).record(other) }
+  claim @records == old @records
+
+  @made.retain((other, _) => other != code)
+  if @current_made == code { @current_made = none }
+}
+
 // A forged save may hold a code that has no puzzle, which is never offered.
 pub fn Progress.made_logs(self) -> List<Puzzle> {
   @made.keys().filter_map(code => Puzzle.made(code))

@@ -29,7 +29,7 @@ fn guidance_now() -> Text {
     return "Now pick where this thread ends, or the same spot to drop it."
   }
 
-  if game.has_lost_progress { return "Some saved progress couldn't be read." }
+  if trouble(game.has_bad_link, game.has_lost_progress) is some(sentence) { return sentence }
   if hand.tool == :prune {
     return "Swipe across a strand to prune it. You get its growth back."
   }
@@ -39,6 +39,13 @@ fn guidance_now() -> Text {
   }
 
   game.puzzle.level.advice
+}
+
+table trouble(has_bad_link: Bool, has_lost_progress: Bool) -> Str? {
+  true  | true  => "The link couldn't be read. Some saved progress couldn't be read."
+  true  | false => "The link couldn't be read."
+  false | true  => "Some saved progress couldn't be read."
+  false | false => none
 }
 
 table explain(refusal: Refusal) -> Str {
