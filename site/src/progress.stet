@@ -2,6 +2,7 @@
 import json { Json }
 import ./puzzles/code { Code }
 import ./puzzles/puzzle { LogId, LogNumber, Puzzle, handmade }
+import ./rules/design { Design, blank }
 import ./rules/lattice { Strand }
 import ./rules/network { Network, grown_in_turn }
 import ./rules/score { Score, Stars, attack, is_score_of }
@@ -17,11 +18,18 @@ pub data Record {
 
 pub Record is Json
 
+// The record has the last network that was tried in the draft, and its best try.
+pub data Draft { design: Design, record: Record }
+pub Draft is Json
+
+pub const blank_draft = Draft { design: blank, record: Record {} }
+
 // salvage.stet relies on the order of these fields.
 pub data Progress {
   current: LogNumber = 1,
   // If a made log was the last to be chosen, `current` is what opens once that's gone.
   current_made: Code? = none,
+  draft: Draft = blank_draft,
   // These are in the order that they arrived.
   made: Map<Code, Record> = Map(),
   records: Map<LogNumber, Record> = Map(),
@@ -92,6 +100,17 @@ pub fn Progress.remove(edit self, code: Code) {
 
   @made.retain((other, _) => other != code)
   if @current_made == code { @current_made = none }
+}
+
+// Any edit but a new name forgets the best try. The last network stays whole until the next one.
+pub fn Progress.keep_design(edit self, design: Design) {
+  spec before = old @draft
+  claim identical(self, Progress { ..old self, draft: @draft }) and @draft.design == design
+  claim @draft.record
+    == if design.plays_like(before.design) { before.record } else { Record { strands: before.record.strands } }
+
+  if not design.plays_like(@draft.design) { @draft.record = Record { strands: @draft.record.strands } }
+  @draft.design = design
 }
 
 // A forged save may hold a code that has no puzzle, which is never offered.

@@ -1,8 +1,9 @@
 // Reads what it can of a damaged save. Each record, and each strand in it, is read by itself.
 import json { Doc, Node }
-import ./progress { Progress, Record }
+import ./progress { Draft, Progress, Record, blank_draft }
 import ./puzzles/code { Code }
 import ./puzzles/puzzle { LogNumber }
+import ./rules/design { Design }
 import ./rules/lattice { Strand }
 import ./rules/score { Stars }
 
@@ -13,7 +14,7 @@ pub fn salvage(save: Str) -> Progress {
   doc = parse(save) else (parse(without_garbled_records(save)) else return Progress {})
   current = doc.at("current").decode<LogNumber>() catch _ { 1 }
   current_made = doc.at("current_made").decode<Code?>() catch _ { none }
-  var progress = Progress { current, current_made }
+  var progress = Progress { current, current_made, draft: salvage_draft(doc.at("draft")) }
   for entry in doc.at("made").as_list() else json.no_items {
     code = entry.item(0).decode<Code>() catch _ { continue }
     progress.take_in(:made(code), salvage_record(entry.item(1)))
@@ -25,6 +26,11 @@ pub fn salvage(save: Str) -> Progress {
   }
 
   progress
+}
+
+fn salvage_draft(draft: Node) -> Draft {
+  design = draft.at("design").decode<Design>() catch _ { return blank_draft }
+  Draft { design, record: salvage_record(draft.at("record")) }
 }
 
 fn salvage_record(record: Node) -> Record {
@@ -59,9 +65,11 @@ fn without_garbled_records(save: Str) -> Text {
   (before_records, some(tail)) = save.cut_text(`"records":[`) else return save
   records = numbered_entries(tail) else return save
   (before_made, made) = before_records.cut_text(`"made":`)
-  (head, current_made) = before_made.cut_text(`"current_made":`)
+  (before_draft, draft) = before_made.cut_text(`"draft":`)
+  (head, current_made) = before_draft.cut_text(`"current_made":`)
   head
     + field("current_made", current_made)
+    + field("draft", draft)
     + list_field("made", made_entries(made else ""))
     + ","
     + list_field("records", records)
@@ -70,11 +78,8 @@ fn without_garbled_records(save: Str) -> Text {
 
 // `value` has the comma that comes after it.
 fn field(name: Str, value: Str?) -> Text {
-  if value?.strip_suffix(",") is some(text) and parse(text) is not none {
-    "\"{name}\":{text},"
-  } else {
-    ""
-  }
+  mended = without_garbled_strands(value?.strip_suffix(",") else return "")
+  if parse(mended) is none { "" } else { "\"{name}\":{mended}," }
 }
 
 fn list_field(name: Str, entries: [Text]) -> Text {

@@ -1,6 +1,6 @@
 import ./player { tiny_with }
 import ./rules/lattice { joining, strands_along }
-import ./rules/samples { diamond, ramble, triangle }
+import ./rules/samples { diamond, ramble, tiny, triangle }
 
 const junk = [
   "null",
@@ -37,7 +37,10 @@ fn sample(seed: u32) -> Progress {
   progress
 }
 
-// The same, with those records in three made logs too, and the second of those open.
+// This has all that a garbled save is split at.
+const awkward_name = `],["made":[{"low"}]},"draft":`
+
+// The same, with a draft and three made logs, and the second of those open.
 fn sample_with_made(seed: u32) -> Progress {
   var progress = sample(seed)
   for i, elder in [diamond, triangle, diamond + [65]] {
@@ -48,6 +51,11 @@ fn sample_with_made(seed: u32) -> Progress {
   }
 
   progress.choose(:made(tiny_with(triangle)))
+  progress.draft = Draft {
+    design: Design { ..tiny(), name: awkward_name },
+    record: Record { strands: strands_along(triangle), points: 122, best: strands_along(diamond) },
+  }
+
   progress
 }
 
@@ -83,10 +91,39 @@ test "whatever is written over any stretch of a made log, all else is read whole
   }
 }
 
-test "a garbled record or strand costs no made log" {
+test "whatever is written over any stretch of the draft, all else is read whole" (
+  from: u16,
+  length: u8,
+  is_near_end: Bool,
+) {
+  sound = sample_with_made(0)
+  (save, draft) = (json.encode(sound), json.encode(sound.draft))
+  start = if is_near_end { draft.size - 1 - from % 300 } else { Int(from) % draft.size }
+  end = min(start + length, draft.size)
+  for word in junk {
+    kept = salvage(save.replace(draft, draft[..start] + word + draft[end..]))
+    expect Progress { ..kept, draft: sound.draft } == sound
+  }
+}
+
+test "a draft that's beyond a limit, or has life in a knot, goes blank" {
+  sound = sample_with_made(0)
+  (part, forged) = each(
+    (`"growth":30`, `"growth":100`),
+    (`"slugs":1`, `"slugs":3`),
+    (`"life":"nothing"`, `"life":"food"`),
+    (`"wood":"firm"`, `"wood":"knot"`),
+  )
+  save = json.encode(sound).replace(part, forged)
+  expect json.try_decode<Progress>(save) is none
+  expect salvage(save) == Progress { ..sound, draft: blank_draft }
+}
+
+test "a garbled record or strand costs neither a made log nor the draft" {
   sound = sample_with_made(0)
   save = json.encode(sound)
-  expect salvage(save.replace(`"stars":2`, `"stars":lots`)).made == sound.made
+  kept = salvage(save.replace(`"stars":2`, `"stars":lots`))
+  expect kept.made == sound.made and kept.draft == sound.draft
   expect salvage(save.replace(`"strands":[`, `"strands":[{"low":0,"high":]},`)) == sound
 }
 
