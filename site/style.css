@@ -101,6 +101,24 @@ h1, h2 { font-family: var(--font-heading) }
 .slug-icon { width: 1.4em; height: 1em; fill: currentColor; stroke: currentColor; stroke-width: 1.8; stroke-linecap: round; stroke-linejoin: round }
 .suspense { margin: 0; font: italic 1.2rem var(--font-heading); color: var(--slug) }
 
+.brushes { display: flex; flex: auto; gap: 0.25rem }
+.brushes button { display: grid; flex: auto; justify-items: center; gap: 0.125rem; padding: 0.375rem 0.5rem; border: 1px solid transparent; border-radius: var(--radius); font-size: 0.8rem; line-height: 1.2; color: var(--faint) }
+.brushes button:hover { background: var(--edge) }
+.brushes button[aria-pressed=true] { border-color: var(--foxfire); color: var(--ink); background: #5dffb418 }
+.swatch { display: grid; width: 1.6rem; height: 1.6rem }
+.swatch svg { width: 100%; height: 100% }
+.swatch.wood::before { content: ""; border: 1px solid #ffffff40; border-radius: 50% }
+.swatch.food { padding: 0.25rem; border-radius: 50%; color: #5c3312; background: var(--amber) }
+.swatch.mushroom { color: var(--foxfire) }
+
+.settings { display: flex; flex: auto; align-items: end; gap: 0.75rem }
+.settings label, .slug-count { display: grid; gap: 0.125rem; margin: 0; font-size: 0.7rem; font-weight: 400; line-height: 1.2; letter-spacing: 0.08em; text-transform: uppercase; color: var(--faint) }
+.settings input { width: 100%; min-width: 0; font-size: 1rem; letter-spacing: 0; color: var(--ink) }
+.settings .name { flex: 1; min-width: 0 }
+.allowance { width: 3.75rem }
+.allowance input { text-align: center }
+.slug-count .slug-icon { color: var(--slug) }
+
 .verdict .buttons { gap: 0.625rem }
 .verdict [aria-pressed=true] { color: var(--foxfire) }
 .total { display: flex; align-items: center; gap: 0.75rem; font-size: 1.35rem }
@@ -129,6 +147,11 @@ h1, h2 { font-family: var(--font-heading) }
 .leaflet { width: 52rem; max-width: calc(100vw - 1.5rem); color: var(--ink); background: var(--panel) }
 .leaflet header { display: flex; align-items: center; justify-content: space-between }
 .leaflet h2 { margin: 0; font-size: 1.6rem; font-weight: 400 }
+
+.making { display: flex; gap: 0.625rem }
+.making button { min-height: 2.75rem }
+.making button + button { display: grid; flex: 0 1 auto; min-width: 0; gap: 0; padding-block: 0; line-height: 1.15 }
+.making small { overflow: hidden; font-size: 0.8em; text-overflow: ellipsis; color: var(--faint) }
 
 .forest { display: grid; grid-template-columns: repeat(auto-fill, minmax(8.75rem, 1fr)); gap: 0.625rem; padding: 0; list-style: none }
 .forest li { margin: 0 }
@@ -172,6 +195,9 @@ h1, h2 { font-family: var(--font-heading) }
   .panel { flex-wrap: wrap; align-content: center; height: 7.25rem; gap: 0.375rem 0.75rem; padding: 0.375rem 0.75rem }
   .standing, .verdict .buttons { flex-basis: 100%; justify-content: space-between }
   .verdict .buttons button { flex: auto }
+  .maker { row-gap: 0.125rem; padding-block: 0 }
+  .brushes, .settings { flex-basis: 100% }
+  .brushes button { padding-block: 0.2rem }
 }
 
 @media (max-width: 40rem), (max-height: 30rem) {
@@ -196,6 +222,13 @@ h1, h2 { font-family: var(--font-heading) }
   .total { flex-direction: column; gap: 0; padding-inline-end: 0.5rem; font-size: 0.9rem }
   .total b { font-size: 1.8rem }
   .reckoning, #comparison { font-size: 0.8rem }
+  .brushes { gap: 0 }
+  .panel .brushes button { padding-inline: 0.1rem; font-size: 0.68rem }
+  .settings { gap: 0.375rem }
+  .settings label, .slug-count { letter-spacing: 0; text-transform: none }
+  .settings input { padding-inline: 0.375rem }
+  .allowance { width: 2.6rem }
+  .panel .slug-count button { min-width: 1.75rem }
 }
 
 /* The tools and the slugs' button have to share a row, since the panel has no room for a third. */
@@ -213,4 +246,8 @@ h1, h2 { font-family: var(--font-heading) }
   .standing { flex-wrap: wrap; justify-content: center; row-gap: inherit }
   .figures { flex-basis: 100% }
   .verdict .buttons { flex-wrap: wrap; padding-inline: 0.5rem }
+  .maker { row-gap: 0.25rem }
+  .brushes, .settings { flex-wrap: wrap; justify-content: space-between }
+  .brushes button { flex-basis: 25% }
+  .settings .name { flex-basis: 100% }
 }

@@ -8,6 +8,7 @@ import ./forest { Forest }
 import ./game
 import ./hand
 import ./help { Help, Legend }
+import ./maker { Maker }
 import ./parts { IconButton }
 import ./sharing { LinkDialog }
 import ./sound
@@ -21,10 +22,18 @@ claim before game.remove_log(_) { dialog.confirm returned true }
 view Page() {
   <main class="game dark" on.keydown={commands.press_key(event)}>
     <Masthead/>
-    <p class="message" class.refused={hand.refusal is not none} role="status">{words.guidance}</p>
+    <p
+      class="message"
+      class.refused={hand.refusal is not none or hand.excess is not none}
+      role="status"
+    >
+      {words.guidance}
+    </p>
     <Board/>
     <Legend/>
-    if game.verdict is some(verdict) {
+    if game.is_editing {
+      <Maker/>
+    } else if game.verdict is some(verdict) {
       <VerdictPanel verdict={verdict}/>
     } else if game.is_hunting {
       <Suspense/>
@@ -40,11 +49,21 @@ view Page() {
 }
 
 view Masthead() {
-  <header class="masthead" class.crowded={game.puzzle.id is :made(_)}>
+  live is_made_log = game.mode == :playing and game.puzzle.id is :made(_)
+
+  <header class="masthead" class.crowded={@is_made_log or game.mode != :playing}>
     <h1>"Foxfire " <span>"and the Slug"</span></h1>
-    <h2>{words.title(game.puzzle.id, game.puzzle.level)}</h2>
+    <h2>
+      {
+        if game.mode == :playing {
+          words.title(game.puzzle.id, game.puzzle.level)
+        } else {
+          game.design.name
+        }
+      }
+    </h2>
     <div class="buttons">
-      if game.puzzle.id is :made(_) {
+      if @is_made_log {
         <button class="ghost" aria-label="Copy link" on.click={sharing.copy_link(game.puzzle)}>
           <Icon name={icons.link}/><span class="wide-only">"Copy link"</span>
         </button>

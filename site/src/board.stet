@@ -8,10 +8,22 @@ import ./picture/light { Light }
 import ./picture/scene { Scene, paint_scene }
 import ./picture/surface { begin_picture, pixel_size }
 import ./picture/wood { paint_log }
+import ./rules/network { Network }
 
-live seed = if game.puzzle.id is :numbered(number) { number } else { 0 }
+live seed = if game.mode == :playing and game.puzzle.id is :numbered(number) { number } else { 0 }
 live network = if game.is_growing { hand.draft } else { game.network_on_show }
-live scene = if game.is_showing_elder { Scene { network: @network } } else { @own_scene }
+
+live scene = if game.is_editing {
+  Scene {
+    network: Network(hand.level),
+    cursor: hand.cursor,
+    is_cursor_red: hand.excess is not none,
+  }
+} else if game.is_showing_elder {
+  Scene { network: @network }
+} else {
+  @own_scene
+}
 
 live own_scene = Scene {
   network: @network,
@@ -31,11 +43,18 @@ pub view Board() {
         class.pruning={hand.tool == :prune}
         role="application"
         tabindex="0"
-        aria-label="The log. Move with the arrow keys, and press Space at each end of a thread."
+        aria-label={
+          if game.is_editing {
+            "The draft. Move with the arrow keys, and press or hold Space to paint."
+          } else {
+            "The log. Move with the arrow keys, and press Space at each end of a thread."
+          }
+        }
         on.mount={await animate(element)}
         on.focus={hand.show_cursor()}
         on.blur={hand.cancel()}
         on.keydown={hand.press_key(event, current_layout())}
+        on.keyup={hand.lift_key(event)}
         on.pointerdown={hand.press(event)}
         on.pointermove={hand.move(event)}
         on.pointerup={hand.lift(event)}
@@ -55,11 +74,9 @@ fn current_layout() -> Layout {
 fn keep_log_painted(canvas: HTMLCanvasElement) {
   pen = canvas.get_context("2d") else return
   loop {
-    painted = (@seed, game.puzzle.level.wood, pixel_size(canvas))
-    paint_log(pen, begin_picture(pen), game.puzzle.level, @seed)
-    while painted == (@seed, game.puzzle.level.wood, pixel_size(canvas)) {
-      _ = await Window.next_frame()
-    }
+    painted = (@seed, hand.level.wood, pixel_size(canvas))
+    paint_log(pen, begin_picture(pen), hand.level, @seed)
+    while painted == (@seed, hand.level.wood, pixel_size(canvas)) { _ = await Window.next_frame() }
   }
 }
 

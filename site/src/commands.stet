@@ -3,22 +3,25 @@ import widgets/shortcuts
 import ./game
 import ./hand
 import ./puzzles/puzzle { Puzzle }
+import ./rules/design { Brush }
 
-pub table Command | label: Str         | keys: shortcuts.Keys {
-  grow            | "Grow"             | "g"
-  prune           | "Prune"            | "p"
-  undo            | "Undo"             | "mod+z"
-  redo            | "Redo"             | "mod+shift+z"
-  clear           | "Clear the log"    | ""
-  back_to_best    | "Back to my best"  | "b"
-  release         | "Release the slug" | "s"
-  skip            | "Skip"             | ""
-  keep_growing    | "Keep growing"     | ""
-  show_elder      | "Elder's way"      | ""
-  next_log        | "Next log"         | ""
-  choose_log      | "Choose a log"     | "l"
-  help            | "How to play"      | "?"
-  cancel          | "Drop the thread"  | "escape"
+pub table Command | label: Str            | keys: shortcuts.Keys {
+  grow            | "Grow"                | "g"
+  prune           | "Prune"               | "p"
+  undo            | "Undo"                | "mod+z"
+  redo            | "Redo"                | "mod+shift+z"
+  clear           | "Clear the log"       | ""
+  back_to_best    | "Back to my best"     | "b"
+  release         | "Release the slug"    | "s"
+  skip            | "Skip"                | ""
+  keep_growing    | "Keep growing"        | ""
+  show_elder      | "Elder's way"         | ""
+  next_log        | "Next log"            | ""
+  choose_log      | "Choose a log"        | "l"
+  make_log        | "Make a log"          | ""
+  start_from_log  | "Start from this log" | ""
+  help            | "How to play"         | "?"
+  cancel          | "Drop the thread"     | "escape"
 }
 
 pub type Popup = forest | help
@@ -30,16 +33,30 @@ pub const with_keys = Command.all
   .filter(command => command.keys != "")
   .map(id => shortcuts.Command { id, label: id.label, keys: id.keys })
 
+pub table brush_label(brush: Brush) -> Str {
+  :soft      => "Soft"
+  :firm      => "Firm"
+  :heartwood => "Heartwood"
+  :knot      => "Knot"
+  :food      => "Food"
+  :mushroom  => "Mushroom"
+  :remove    => "Remove"
+}
+
+const brush_keys =
+  Brush.all.map(id => shortcuts.Command { id, label: brush_label(id), keys: "{Int(id) + 1}" })
+
 pub fn is_allowed(command: Command) -> Bool {
   match command {
-    :undo => game.is_growing and game.can_undo
-    :redo => game.is_growing and game.can_redo
+    :undo => game.hunt is none and game.can_undo
+    :redo => game.hunt is none and game.can_redo
     :clear | :release => game.is_growing and not game.network.strands.is_empty()
     :back_to_best => game.is_growing and game.can_go_back_to_best
     :skip => game.is_hunting
     :keep_growing | :show_elder | :next_log => game.verdict is not none
-    :choose_log | :help => true
-    :grow | :prune | :cancel => game.is_growing
+    :choose_log | :make_log | :start_from_log | :help => true
+    :grow | :prune => game.is_growing
+    :cancel => game.hunt is none
   }
 }
 
@@ -73,17 +90,34 @@ pub fn run(command: Command) {
       none => @popup = :forest
     }
     :choose_log => @popup = :forest
+    :make_log => {
+      game.open_maker()
+      show_log()
+    }
+    :start_from_log => {
+      game.start_from_log()
+      show_log()
+    }
     :help => @popup = :help
     :cancel => {}
   }
 }
 
 pub fn open_log(puzzle: Puzzle) {
-  close_popup()
   hand.cancel()
-  hand.pick_up(:grow)
   game.open_log(puzzle)
+  show_log()
+}
+
+fn show_log() {
+  close_popup()
+  hand.pick_up(:grow)
   Window.focus("log")
+}
+
+pub fn pick_brush(brush: Brush) {
+  hand.cancel()
+  hand.pick_brush(brush)
 }
 
 // A link can be pasted into a tab that's in use, where anything might hide the sentence.
@@ -96,5 +130,6 @@ pub fn refuse_link() {
 pub fn close_popup() { @popup = none }
 
 pub fn press_key(event: KeyEvent) {
-  if @listener.press(event, with_keys) is some(command) { run(command) }
+  if @listener.press(event, with_keys) is some(command) { return run(command) }
+  if game.is_editing and @listener.press(event, brush_keys) is some(brush) { pick_brush(brush) }
 }

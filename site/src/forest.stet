@@ -2,7 +2,7 @@
 import icons { Icon }
 import widgets/dialog
 import ./parts { Sheet, SlugIcon }
-import ./commands
+import ./commands { Command }
 import ./game
 import ./picture/layout { Layout }
 import ./puzzles/puzzle { LogId, Puzzle, glimpse }
@@ -14,6 +14,19 @@ import ./words
 
 pub view Forest() {
   <Sheet title="The forest floor">
+    <div class="making">
+      <button class="primary" on.click={commands.run(:make_log)}>
+        <Icon name={icons.paintbrush}/>{Command.make_log.label}
+      </button>
+      <button
+        aria-label={Command.start_from_log.label}
+        aria-describedby="open-log"
+        on.click={commands.run(:start_from_log)}
+      >
+        {Command.start_from_log.label}
+        <small id="open-log">{words.title(game.chosen.id, game.chosen.level)}</small>
+      </button>
+    </div>
     <ul class="forest">
       for number in game.progress.logs_on_offer() {
         <li>
@@ -83,7 +96,7 @@ action ask_to_remove(puzzle: Puzzle) {
 view LogCard(log: LogId, level: Level, par: Int? = none, ...button) {
   record = game.progress.record(log)
 
-  <button class="plain log-card" aria-current={log == game.puzzle.id} ...>
+  <button class="plain log-card" aria-current={log == game.chosen.id} ...>
     <Thumbnail level={level} strands={record.strands}/>
     <strong>{words.title(log, level)}</strong>
     if par is some(points) { <small class="par">"Par {points}"</small> }

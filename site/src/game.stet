@@ -1,13 +1,17 @@
 // The game in progress.
 import storage
+import ./drafting { Drafting }
 import ./play { Play }
 import ./progress { Progress }
 import ./puzzles/code { Code }
 import ./puzzles/puzzle { Puzzle }
 import ./rules/change { Change }
+import ./rules/design { Design, Edit, Excess, Name }
 import ./salvage { salvage }
 
 const save_key = "progress"
+
+pub type Mode = playing | editing
 
 live saved = storage.slot(save_key, Progress {}, on.outside_change: follow_other_tab())
 
@@ -25,24 +29,42 @@ pub var has_lost_progress = @damaged_save is not none
 // This lasts until the next move, or choice of a log.
 pub var has_bad_link = false
 
-var play = Play(@progress.last_chosen(), @progress)
+pub var mode = Mode.playing
+
+// This stays open behind the maker.
+pub var chosen = @progress.last_chosen()
+var play = Play(@chosen, @progress)
+var drafting = Drafting(@progress.draft.design)
 
 // The network that's being played is the one that a reload would bring back.
 tested claim @play.network == @progress.network_in(@play.puzzle)
+tested claim @drafting.design == @progress.draft.design
 
 pub live puzzle = @play.puzzle
 pub live network = @play.network
 pub live hunt = @play.hunt
 pub live is_showing_elder = @play.is_showing_elder
-pub live can_undo = @play.history.can_undo()
-pub live can_redo = @play.history.can_redo()
+pub live design = @drafting.design
+pub live is_editing = @mode == :editing
+
+pub live can_undo = if @is_editing {
+  @drafting.history.can_undo()
+} else {
+  @play.history.can_undo()
+}
+
+pub live can_redo = if @is_editing {
+  @drafting.history.can_redo()
+} else {
+  @play.history.can_redo()
+}
 
 live best = @progress.best_in(@puzzle)
 pub live best_points = if @best is none { none } else { @progress.record(@puzzle.id).points }
 pub live can_go_back_to_best = @best is some(best) and not best.has_same_strands(@network)
 
 pub live is_first_move = @puzzle.id == :numbered(1) and @network.strands.is_empty()
-pub live is_growing = @hunt is none
+pub live is_growing = @hunt is none and not @is_editing
 pub live is_hunting = @play.is_hunting()
 pub live verdict = @play.verdict()
 pub live network_on_show = @play.network_on_show()
@@ -53,14 +75,56 @@ pub fn open_log(puzzle: Puzzle) {
   catch_up()
   @has_bad_link = false
   save(it => it.choose(puzzle.id))
-  if puzzle.id != @puzzle.id { @play = Play(puzzle, @progress) }
+  @chosen = puzzle
+  @drafting = Drafting(@progress.draft.design)
+  switch_to(:playing)
+}
+
+pub fn open_maker() {
+  @has_bad_link = false
+  catch_up()
+  switch_to(:editing)
+}
+
+fn switch_to(mode: Mode) {
+  was = replace(edit @mode, mode)
+  if mode != was or @chosen.id != @puzzle.id { @play = Play(@chosen, @progress) }
+}
+
+pub fn start_from_log() {
+  source = Design.of_level(@chosen.level) else panic("every log is within a maker's limits")
+  open_maker()
+  _ = edit_draft(:start_from(source))
+}
+
+pub fn edit_draft(change: Edit) -> Excess? {
+  var excess: Excess? = none
+  draft_and_save(it => excess = it.apply(change))
+  excess
+}
+
+pub fn rename_draft(name: Name) { draft_and_save(it => it.rename(name)) }
+
+fn draft_and_save(move: fn(edit Drafting)) {
+  had_lost_progress = @has_lost_progress
+  catch_up()
+  move(edit @drafting)
+  edited = @design
+  if edited == @progress.draft.design { return }
+  if had_lost_progress { @has_lost_progress = false }
+  @has_bad_link = false
+  save(it => it.keep_design(edited))
 }
 
 pub fn remove_log(code: Code) {
-  was_open = @puzzle.id == :made(code)
+  was_open = @chosen.id == :made(code)
   catch_up()
-  save(it => it.remove(code))
-  if was_open { open_log(Puzzle(1)) }
+  save(it => {
+    it.remove(code)
+    if was_open { it.choose(:numbered(1)) }
+  })
+
+  follow_save()
 }
 
 pub fn refuse_link() {
@@ -96,7 +160,13 @@ fn save(change: pure fn(edit Progress)) {
 
 fn follow_other_tab() {
   look_for_damage()
-  theirs = Play(if @progress.is_gone(@puzzle.id) { Puzzle(1) } else { @puzzle }, @progress)
+  follow_save()
+}
+
+fn follow_save() {
+  @drafting.follow(@progress.draft.design)
+  if @progress.is_gone(@chosen.id) { @chosen = Puzzle(1) }
+  theirs = Play(@chosen, @progress)
   if theirs.puzzle.id != @puzzle.id or theirs.network != @network { @play = theirs }
 }
 
@@ -130,9 +200,13 @@ pub fn change_network(change: Change) { move_and_save((it, _) => it.change_netwo
 
 pub fn go_back_to_best() { move_and_save((it, latest) => it.go_back_to_best(latest)) }
 
-pub fn undo_change() { move_and_save((it, _) => it.undo()) }
+pub fn undo_change() {
+  if @is_editing { draft_and_save(it => it.undo()) } else { move_and_save((it, _) => it.undo()) }
+}
 
-pub fn redo_change() { move_and_save((it, _) => it.redo()) }
+pub fn redo_change() {
+  if @is_editing { draft_and_save(it => it.redo()) } else { move_and_save((it, _) => it.redo()) }
+}
 
 pub fn release_slugs() {
   @has_lost_progress = false

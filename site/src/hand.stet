@@ -4,16 +4,25 @@ import ./drag { Drag, pointed_pore, slip }
 import ./game
 import ./picture/layout { Layout, Point }
 import ./rules/change { Change }
+import ./rules/design { Brush, Design, Edit, Excess }
 import ./rules/glow { lights }
 import ./rules/lattice { Pore, Strand, column_of, pore_at, row_of }
 import ./rules/network { Refusal }
 import ./rules/thread { Thread }
 import ./shears { sheared }
+import ./stroke { brushed }
 
 pub type Tool = grow | prune
 
 // A thread is drawn by dragging, or else pinned by one tap and stretched straight to the next.
-type Gesture = resting | drawing(Drag) | stretching(Thread) | pruning(cut: List<Strand>)
+type Gesture =
+  | resting
+  | drawing(Drag)
+  | stretching(Thread)
+  | pruning(cut: List<Strand>)
+  | painting(List<Pore>)
+
+const middle_pore: Pore = 67
 
 data Press { pointer: Int, layout: Layout, pore: Pore, first_point: Point, last_point: Point }
 
@@ -24,28 +33,49 @@ pub var tool = Tool.grow
 pub var cursor: Pore? = none
 pub var refusal: Refusal? = none
 
+// These stand in for the tool and the refusal while the draft is being edited.
+pub var brush = Brush.soft
+pub var excess: Excess? = none
+
 // A pinned thread is aimed at the cursor, which is where the keys go on from.
 tested claim if @gesture is :stretching(thread) { @cursor == thread.last_target }
 
 // The network as it would be if the gesture finished now.
 pub live draft = @gesture.change()?.made_to(game.network) else game.network
 
+// And the same for the log itself.
+pub live level = if game.is_editing { painted_design().0.level() } else { game.puzzle.level }
+
 pub live lights_glowing = lights(@draft, [])
 pub live pin = if @gesture is :stretching(thread) { thread.pores.first() } else { none }
 
 fn Gesture.change(self) -> Change? {
   match self {
-    :resting => none
+    :resting | :painting(_) => none
     :drawing(drawn) => Change.grow(drawn.thread)
     :stretching(thread) => Change.grow(thread)
     :pruning(cut) => Change.prune(cut)
   }
 }
 
+fn painted_design() -> (Design, Excess?) {
+  var design = game.design
+  :painting(pores) = @gesture else return (design, none)
+  refused = design.apply(:stroke(@brush, pores))
+  (design, refused)
+}
+
 pub fn pick_up(chosen: Tool) { @tool = chosen }
+
+pub fn pick_brush(chosen: Brush) { @brush = chosen }
+
+pub fn edit_draft(change: Edit) { @excess = game.edit_draft(change) }
+
+pub fn refuse(too_much: Excess?) { @excess = too_much }
 
 pub fn press(event: PointerEvent) {
   if @held is not none or event.button is not 0 | 2 or game.is_hunting { return }
+  if game.is_editing and event.button != 0 { return }
   game.keep_growing()
   (layout, point) = locate(event)
   @held = Press {
@@ -57,7 +87,12 @@ pub fn press(event: PointerEvent) {
   }
 
   @refusal = none
-  if @tool == :prune or event.button == 2 { @gesture = :pruning([]) }
+  if game.is_editing {
+    @gesture = :painting([])
+  } else if @tool == :prune or event.button == 2 {
+    @gesture = :pruning([])
+  }
+
   move(event)
 }
 
@@ -78,6 +113,11 @@ pub fn move(event: PointerEvent) {
   if edit @gesture is :drawing(drawn) {
     @refusal = drawn.follow(layout, start.last_point, point, game.network)
     @cursor = drawn.thread.last_target
+  } else if @gesture is :painting(pores) {
+    aim_at(pore)
+
+    // A tap that slips paints just the one pore.
+    if has_set_off or pores.size != 1 { paint(brushed(layout, start.last_point, point)) }
   } else {
     aim_at(pore)
     prune_along(layout, start.last_point, point)
@@ -102,27 +142,47 @@ pub fn leave() {
 }
 
 pub fn press_key(event: KeyEvent, layout: Layout) {
-  if @held is not none or not game.is_growing or event.alt or event.ctrl or event.meta { return }
+  if @held is not none or game.hunt is not none or event.alt or event.ctrl or event.meta { return }
   match event.key {
     "ArrowLeft" => nudge(-1, 0, layout)
     "ArrowRight" => nudge(1, 0, layout)
     "ArrowUp" => nudge(0, -1, layout)
     "ArrowDown" => nudge(0, 1, layout)
-    " " | "Enter" => if not event.repeat { tap() }
+    " " | "Enter" => if not event.repeat {
+      if game.is_editing { begin_stroke() } else { tap() }
+    }
     else => return
   }
 
+  if @cursor is some(pore) { paint([pore]) }
   event.prevent_default()
 }
 
+// The arrow keys make a stroke for as long as Space is held.
+pub fn lift_key(event: KeyEvent) {
+  if @held is none and event.key is " " | "Enter" and @gesture is :painting(_) { finish() }
+}
+
+fn begin_stroke() {
+  show_cursor()
+  if @gesture is :resting { @gesture = :painting([]) }
+}
+
+fn paint(brushed_pores: [Pore]) {
+  :painting(pores) = @gesture else return
+  @gesture = :painting(pores + brushed_pores.filter(pore => not pores.has(pore)))
+  @excess = painted_design().1
+}
+
 pub fn show_cursor() {
-  if @cursor is none { @cursor = game.puzzle.level.food.first() }
+  if @cursor is none { @cursor = @level.food.first() else middle_pore }
 }
 
 pub fn cancel() {
   @gesture = :resting
   @held = none
   @refusal = none
+  @excess = none
 }
 
 // Another tab can close this log in the middle of a gesture.
@@ -132,10 +192,11 @@ task drop_gesture_with_log {
   cancel()
 }
 
-fn is_dragging() -> Bool { @gesture is :drawing(_) | :pruning(_) }
+fn is_dragging() -> Bool { @gesture is :drawing(_) | :pruning(_) | :painting(_) }
 
 fn finish() {
   if @gesture.change() is some(change) { game.change_network(change) }
+  if @gesture is :painting(pores) { edit_draft(:stroke(@brush, pores)) }
   @gesture = :resting
 }
 
@@ -176,5 +237,5 @@ fn locate(event: PointerEvent) -> (Layout, Point) {
 
 fn pore_under(event: PointerEvent) -> Pore {
   (layout, point) = locate(event)
-  pointed_pore(layout, point, game.puzzle.level)
+  if game.is_editing { layout.nearest_pore(point) } else { pointed_pore(layout, point, @level) }
 }

@@ -33,3 +33,10 @@ pub view SlugIcon() {
     <path d="M1 18C7 16 9 10 15 11c3 0 3-4 6-4 5 0 5 11-2 11zM20 7l-2-5M23 7l3-5"/>
   </svg>
 }
+
+// Nor has it a mushroom.
+pub view MushroomIcon() {
+  <svg viewBox="0 0 24 24" aria-hidden="true">
+    <path fill="currentColor" d="M2 13a10 10 0 0 1 20 0zM10 14h4l.5 6a2.5 2 0 0 1-5 0z"/>
+  </svg>
+}

@@ -6,7 +6,9 @@ import test_tabs { BrowserTab, TestColor, css, open_blank_tab }
 import ./picture/layout { Layout, Point, heading }
 import ./progress { Progress }
 import ./puzzles/code { Code }
+import ./rules/design { Design }
 import ./rules/lattice { Pore, Strand, steps_between, strands_along }
+import ./rules/level { Wood }
 import ./rules/samples { tiny }
 
 pub const log = css("#log")
@@ -27,7 +29,12 @@ const first_landmarks: List<Pore> = [64, 38, 70, 97]
 
 pub fn tiny_with(elder: [Pore]) -> Code { Code(tiny(), strands_along(elder)) }
 
-pub fn open_game(width: Int = 1000, height: Int = 700, browser: Str = "tab", address: Str = "/") -> BrowserTab {
+pub fn open_game(
+  width: Int = 1000,
+  height: Int = 700,
+  browser: Str = "tab",
+  address: Str = "/",
+) -> BrowserTab {
   tab = open_blank_tab(browser: browser)
   tab.resize(width, height)
   tab.set_frame_rate(10)
@@ -89,6 +96,43 @@ pub fn shaky_points(layout: Layout, pores: [Pore], seed: u32) -> List<Point> {
 pub fn choose_log(tab: BrowserTab, number: Int) {
   tab.click("Choose a log")
   tab.click(css("#log-{number}"))
+}
+
+pub fn open_maker(tab: BrowserTab) {
+  tab.click("Choose a log")
+  tab.click("Make a log")
+}
+
+pub fn paint(tab: BrowserTab, brush: Str, pores: [Pore]) {
+  tab.click(brush)
+  drag_through(tab, pores)
+}
+
+pub fn type_growth(tab: BrowserTab, growth: Str) {
+  tab.type("Growth", growth)
+  tab.press("enter")
+}
+
+pub fn make_tiny(tab: BrowserTab) {
+  open_maker(tab)
+  tab.type("Name", "Tiny")
+  paint(tab, "Food", [64])
+  paint(tab, "Mushroom", [65])
+}
+
+pub fn message(tab: BrowserTab) -> Text { tab.texts(css(".message"))[0] }
+
+pub fn saved_design(tab: BrowserTab) -> Design {
+  json.decode<Progress>(tab.stored(:local, "progress") else "\{}").draft.design
+}
+
+// Tells a wood by its color, just beside the pore.
+pub fn painted_wood(tab: BrowserTab, pore: Pore) -> Wood {
+  pixel = pixel_at(tab, layout_of(tab).spot(pore) + Point(0.1, 0.1))
+  color = tab.color_at(css("canvas[aria-hidden]"), pixel.x, pixel.y)
+  if color.r < 15 { return :knot }
+  if color.r > 2 * color.g { return :heartwood }
+  if color.g > 40 { :soft } else { :firm }
 }
 
 pub fn choose_made_log(tab: BrowserTab, place: Int) {

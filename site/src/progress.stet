@@ -95,7 +95,10 @@ pub fn Progress.choose(edit self, id: LogId) {
 pub fn Progress.remove(edit self, code: Code) {
   claim @record(:made(code)) == Record {}
   claim @made.keys() == (old @made.keys()).filter(other => other != code)
-  claim every other: LogId { other == :made(code) or @record(other) == (old self).record(other) }
+  claim every other: LogId {
+    other == :made(code) or @record(other) == (old self).record(other)
+  }
+
   claim @records == old @records
 
   @made.retain((other, _) => other != code)
@@ -107,9 +110,16 @@ pub fn Progress.keep_design(edit self, design: Design) {
   spec before = old @draft
   claim identical(self, Progress { ..old self, draft: @draft }) and @draft.design == design
   claim @draft.record
-    == if design.plays_like(before.design) { before.record } else { Record { strands: before.record.strands } }
+    == if design.plays_like(before.design) {
+      before.record
+    } else {
+      Record { strands: before.record.strands }
+    }
 
-  if not design.plays_like(@draft.design) { @draft.record = Record { strands: @draft.record.strands } }
+  if not design.plays_like(@draft.design) {
+    @draft.record = Record { strands: @draft.record.strands }
+  }
+
   @draft.design = design
 }
 

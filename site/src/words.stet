@@ -2,8 +2,9 @@
 import ./game
 import ./hand
 import ./puzzles/puzzle { LogId }
+import ./rules/design { Excess, Lack, max_food, max_mushrooms, max_name_length }
 import ./rules/glow { lights }
-import ./rules/level { Level }
+import ./rules/level { Level, max_growth }
 import ./rules/network { Refusal }
 import ./rules/score { Score }
 
@@ -15,6 +16,7 @@ pub fn title(id: LogId, level: Level) -> Text {
 }
 
 fn guidance_now() -> Text {
+  if game.is_editing { return guidance_for_maker() }
   if game.is_hunting {
     return "The {@slugs} {if game.puzzle.level.slugs == 1 { "is" } else { "are" }} studying your network."
   }
@@ -39,6 +41,32 @@ fn guidance_now() -> Text {
   }
 
   game.puzzle.level.advice
+}
+
+fn guidance_for_maker() -> Text {
+  if hand.excess is some(excess) { return limit(excess) }
+  if trouble(game.has_bad_link, game.has_lost_progress) is some(sentence) { return sentence }
+  match game.design.lacks().map(lack => lacking(lack)) {
+    [one] => "This log is missing {one}."
+    [one, other] => "This log is missing {one} and {other}."
+    [first, second, third] => "This log is missing {first}, {second} and {third}."
+    else => "Paint the wood as you like, and then try it."
+  }
+}
+
+table lacking(lack: Lack) -> Str {
+  :food     => "food"
+  :mushroom => "a mushroom"
+  :name     => "a name"
+}
+
+fn limit(excess: Excess) -> Text {
+  match excess {
+    :food => "A log has at most {max_food} food. Remove one to place another."
+    :mushrooms => "A log has at most {max_mushrooms} mushrooms. Remove one to place another."
+    :growth => "A log's growth is a whole number from 1 to {max_growth}."
+    :name => "A name has at most {max_name_length} characters."
+  }
 }
 
 table trouble(has_bad_link: Bool, has_lost_progress: Bool) -> Str? {

@@ -13,12 +13,12 @@ pub fn paint_log(pen: Pen, layout: Layout, level: Level, seed: Int) {
   pen.save()
   if layout == :upright { pen.transform(0, 1, 1, 0, 0, 0) }
   paint_bark(pen, edit rng)
-  paint_inside(pen, level, edit rng)
+  paint_inside(pen, level, seed, edit rng)
   paint_greenery(pen, edit rng)
   pen.restore()
 }
 
-fn paint_inside(pen: Pen, level: Level, edit rng: Rng) {
+fn paint_inside(pen: Pen, level: Level, seed: Int, edit rng: Rng) {
   trace_outline(pen, 0.55, edit rng)
   stroke(pen, 0.1, "#59402a")
   pen.fill_style = "#2b1f18"
@@ -26,8 +26,8 @@ fn paint_inside(pen: Pen, level: Level, edit rng: Rng) {
   pen.save()
   pen.clip()
   for shadow in 1..=6 { stroke(pen, 0.22 * F64(shadow), "rgb(0 0 0 / 0.09)") }
-  paint_soft_wood(pen, pores_of(level, :soft), edit rng)
-  paint_heartwood(pen, pores_of(level, :heartwood), edit rng)
+  paint_soft_wood(pen, pores_of(level, :soft), seed)
+  paint_heartwood(pen, pores_of(level, :heartwood), seed)
   knots = pores_of(level, :knot).map(spot)
   paint_grain(pen, knots, edit rng)
   for pore in 0..pore_count {
@@ -50,9 +50,15 @@ fn pores_of(level: Level, wood: Wood) -> List<Pore> {
   pores
 }
 
+// Each pore has its own random numbers, so that painting one in the maker leaves the rest still.
+fn rng_at(pore: Pore, seed: Int, layer: Int) -> Rng {
+  random.stream(seed, layer * pore_count + pore)
+}
+
 // Covers the pores, and the wood between those that are neighbors.
-fn paint_patch(pen: Pen, pores: [Pore], radius: F64, color: Str, edit rng: Rng) {
+fn paint_patch(pen: Pen, pores: [Pore], radius: F64, color: Str, seed: Int, layer: Int) {
   for pore in pores {
+    var rng = rng_at(pore, seed, layer)
     disc(pen, spot(pore), radius, color)
     for other in neighbors(pore).filter(other => pores.has(other)) {
       line(pen, [spot(pore), spot(other)], 2.0 * radius, color)
@@ -66,10 +72,11 @@ fn paint_patch(pen: Pen, pores: [Pore], radius: F64, color: Str, edit rng: Rng) 
 }
 
 // Soft wood is speckled and heartwood is hatched, so that color isn't all that tells them apart.
-fn paint_soft_wood(pen: Pen, pores: [Pore], edit rng: Rng) {
-  paint_patch(pen, pores, 0.42, "#3e3220", edit rng)
-  paint_patch(pen, pores, 0.32, "#54472a", edit rng)
+fn paint_soft_wood(pen: Pen, pores: [Pore], seed: Int) {
+  paint_patch(pen, pores, 0.42, "#3e3220", seed, 1)
+  paint_patch(pen, pores, 0.32, "#54472a", seed, 2)
   for pore in pores {
+    var rng = rng_at(pore, seed, 3)
     for _ in 0..30 {
       fleck = spot(pore) + heading(tau * rng.float()) * (0.52 * rng.float().sqrt())
       size = 0.01 + 0.022 * rng.float()
@@ -78,10 +85,11 @@ fn paint_soft_wood(pen: Pen, pores: [Pore], edit rng: Rng) {
   }
 }
 
-fn paint_heartwood(pen: Pen, pores: [Pore], edit rng: Rng) {
-  paint_patch(pen, pores, 0.56, "#3b1915", edit rng)
-  paint_patch(pen, pores, 0.45, "#571f1b", edit rng)
+fn paint_heartwood(pen: Pen, pores: [Pore], seed: Int) {
+  paint_patch(pen, pores, 0.56, "#3b1915", seed, 1)
+  paint_patch(pen, pores, 0.45, "#571f1b", seed, 2)
   for pore in pores {
+    var rng = rng_at(pore, seed, 3)
     for streak in -3..=3 {
       middle = spot(pore) + Point(0.1 * rng.float() - 0.05, 0.12 * F64(streak))
       reach = Point(0.44 - 0.025 * F64(streak * streak), -0.05)

@@ -1,0 +1,80 @@
+// The brushes and settings below the log, while the draft is being edited.
+import icons { Icon }
+import ./commands
+import ./game
+import ./hand
+import ./parts { IconButton, MushroomIcon, SlugIcon }
+import ./rules/design { Allowance, Brush, Name }
+import ./rules/level { SlugCount }
+
+pub view Maker() {
+  <section class="panel maker" aria-label="Tools">
+    <div class="brushes" role="group" aria-label="Brush">
+      for brush in Brush.all {
+        <button
+          class="plain"
+          aria-pressed={hand.brush == brush}
+          on.click={commands.pick_brush(brush)}
+        >
+          <Swatch brush={brush}/>{commands.brush_label(brush)}
+        </button>
+      }
+    </div>
+    <div class="settings">
+      <label class="name">
+        "Name"
+        <input autocomplete="off" value="{game.design.name}" on.input={rename(value)}/>
+      </label>
+      <label class="allowance">
+        "Growth"
+        <input
+          inputmode="numeric"
+          autocomplete="off"
+          value="{game.design.growth}"
+          on.change={set_growth(value)}
+        />
+      </label>
+      <div class="slug-count" role="group" aria-label="Slugs">
+        "Slugs"
+        <div class="segmented">
+          <SlugChoice count={1} label="One slug"/>
+          <SlugChoice count={2} label="Two slugs"/>
+        </div>
+      </div>
+      <div class="buttons tools">
+        <IconButton command={:undo}><Icon name={icons.undo_2}/></IconButton>
+        <IconButton command={:redo}><Icon name={icons.redo_2}/></IconButton>
+      </div>
+    </div>
+  </section>
+}
+
+view Swatch(brush: Brush) {
+  match brush {
+    :food => <span class="swatch food"><Icon name={icons.nut}/></span>
+    :mushroom => <span class="swatch mushroom"><MushroomIcon/></span>
+    :remove => <span class="swatch"><Icon name={icons.eraser}/></span>
+    else => <span class="swatch wood wood-{brush.name}"></span>
+  }
+}
+
+view SlugChoice(count: SlugCount, label: Str) {
+  <button
+    aria-label={label}
+    aria-pressed={game.design.slugs == count}
+    on.click={hand.edit_draft(:slugs(count))}
+  >
+    "{count}"<SlugIcon/>
+  </button>
+}
+
+fn rename(typed: Str) {
+  name = Name.of(typed) else return hand.refuse(:name)
+  hand.refuse(none)
+  game.rename_draft(name)
+}
+
+fn set_growth(typed: Str) {
+  growth = Allowance.of(typed.trim().to_int() else 0) else return hand.refuse(:growth)
+  hand.edit_draft(:growth(growth))
+}
