@@ -96,8 +96,10 @@ h1, h2 { font-family: var(--font-heading) }
 .gauge span { display: block; height: 100%; border-radius: inherit; background: var(--foxfire); box-shadow: 0 0 0.5rem var(--foxfire) }
 
 .buttons { display: flex; align-items: center; gap: 0.375rem }
-.release { min-height: 2.75rem; border: 0; font-weight: 600; color: #2a1204; background: var(--slug) }
-.release:hover:enabled { background: #ffb184 }
+.release { min-height: 2.75rem }
+.draft-buttons { margin-inline-end: 0.25rem }
+.release, .try { border: 0; font-weight: 600; color: #2a1204; background: var(--slug) }
+:is(.release, .try):hover:enabled { background: #ffb184 }
 .slug-icon { width: 1.4em; height: 1em; fill: currentColor; stroke: currentColor; stroke-width: 1.8; stroke-linecap: round; stroke-linejoin: round }
 .suspense { margin: 0; font: italic 1.2rem var(--font-heading); color: var(--slug) }
 
@@ -209,6 +211,8 @@ h1, h2 { font-family: var(--font-heading) }
   .masthead.crowded h1 { display: none }
   .masthead.crowded h2 { padding-inline-start: 0.25rem; text-align: start }
   .masthead .buttons, .tools { gap: 0 }
+  .masthead .draft-buttons { gap: 0.25rem; margin: 0 }
+  .draft-buttons button { padding-inline: 0.45rem; font-size: 0.8rem }
   .legend { column-gap: 0.625rem; margin-bottom: 0.25rem; font-size: 0.72rem }
   .panel { column-gap: 0.25rem; padding-inline: 0.5rem }
   .panel button { padding-inline: 0.45rem; font-size: 0.8rem }

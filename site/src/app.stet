@@ -8,7 +8,7 @@ import ./forest { Forest }
 import ./game
 import ./hand
 import ./help { Help, Legend }
-import ./maker { Maker }
+import ./maker { DraftButtons, Maker }
 import ./parts { IconButton }
 import ./sharing { LinkDialog }
 import ./sound
@@ -63,6 +63,7 @@ view Masthead() {
       }
     </h2>
     <div class="buttons">
+      if game.mode != :playing { <DraftButtons/> }
       if @is_made_log {
         <button class="ghost" aria-label="Copy link" on.click={sharing.copy_link(game.puzzle)}>
           <Icon name={icons.link}/><span class="wide-only">"Copy link"</span>

@@ -20,6 +20,9 @@ pub table Command | label: Str            | keys: shortcuts.Keys {
   choose_log      | "Choose a log"        | "l"
   make_log        | "Make a log"          | ""
   start_from_log  | "Start from this log" | ""
+  try_draft       | "Try it"              | "t"
+  edit_draft      | "Edit"                | "e"
+  finish          | "Finish"              | ""
   help            | "How to play"         | "?"
   cancel          | "Drop the thread"     | "escape"
 }
@@ -53,7 +56,13 @@ pub fn is_allowed(command: Command) -> Bool {
     :clear | :release => game.is_growing and not game.network.strands.is_empty()
     :back_to_best => game.is_growing and game.can_go_back_to_best
     :skip => game.is_hunting
-    :keep_growing | :show_elder | :next_log => game.verdict is not none
+    :keep_growing => game.verdict is not none
+    :show_elder | :next_log => game.verdict is not none and game.mode == :playing
+    :try_draft => game.is_editing and game.design.lacks().is_empty()
+    :edit_draft => game.mode == :trying
+
+    // The try has been recorded by then, and the button would give away how it ends.
+    :finish => game.can_finish and not game.is_hunting
     :choose_log | :make_log | :start_from_log | :help => true
     :grow | :prune => game.is_growing
     :cancel => game.hunt is none
@@ -90,12 +99,20 @@ pub fn run(command: Command) {
       none => @popup = :forest
     }
     :choose_log => @popup = :forest
-    :make_log => {
+    :make_log | :edit_draft => {
       game.open_maker()
       show_log()
     }
     :start_from_log => {
       game.start_from_log()
+      show_log()
+    }
+    :try_draft => {
+      game.try_draft()
+      show_log()
+    }
+    :finish => {
+      game.finish_draft()
       show_log()
     }
     :help => @popup = :help

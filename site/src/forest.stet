@@ -56,7 +56,7 @@ view MadeLogs() {
         <LogCard
           log={puzzle.id}
           level={puzzle.level}
-          par={puzzle.target.points()}
+          par={puzzle.par?.score.points()}
           on.click={commands.open_log(puzzle)}
         />
         <div class="buttons">

@@ -11,7 +11,7 @@ import ./salvage { salvage }
 
 const save_key = "progress"
 
-pub type Mode = playing | editing
+pub type Mode = playing | editing | trying
 
 live saved = storage.slot(save_key, Progress {}, on.outside_change: follow_other_tab())
 
@@ -63,6 +63,8 @@ live best = @progress.best_in(@puzzle)
 pub live best_points = if @best is none { none } else { @progress.record(@puzzle.id).points }
 pub live can_go_back_to_best = @best is some(best) and not best.has_same_strands(@network)
 
+pub live can_finish = @mode != :playing and @progress.finishing_try() is not none
+
 pub live is_first_move = @puzzle.id == :numbered(1) and @network.strands.is_empty()
 pub live is_growing = @hunt is none and not @is_editing
 pub live is_hunting = @play.is_hunting()
@@ -88,7 +90,23 @@ pub fn open_maker() {
 
 fn switch_to(mode: Mode) {
   was = replace(edit @mode, mode)
-  if mode != was or @chosen.id != @puzzle.id { @play = Play(@chosen, @progress) }
+  if mode != was or puzzle_to_play().id != @puzzle.id { @play = Play(puzzle_to_play(), @progress) }
+}
+
+fn puzzle_to_play() -> Puzzle {
+  if @mode == :trying { Puzzle.draft(@design) } else { @chosen }
+}
+
+pub fn try_draft() {
+  catch_up()
+  if not @design.lacks().is_empty() { return }
+  save(it => it.start_try())
+  switch_to(:trying)
+}
+
+pub fn finish_draft() {
+  catch_up()
+  open_log(save(it => it.finish_draft()) else return)
 }
 
 pub fn start_from_log() {
@@ -145,9 +163,9 @@ fn look_for_damage() {
 }
 
 // The slot sets a damaged save aside before it writes over it.
-fn save(change: pure fn(edit Progress)) {
+fn save<Result: Owned>(change: pure fn(edit Progress) -> Result) -> Result {
   var mended = @salvaged.take() else return @saved.change(it => change(edit it))
-  change(edit mended)
+  answer = change(edit mended)
 
   // It would skip a value that's the same as the last one it could read, and leave the damage.
   if @saved.found == mended {
@@ -156,6 +174,7 @@ fn save(change: pure fn(edit Progress)) {
 
   @saved.set(mended)
   @damaged_save = find_damaged_save()
+  answer
 }
 
 fn follow_other_tab() {
@@ -166,7 +185,8 @@ fn follow_other_tab() {
 fn follow_save() {
   @drafting.follow(@progress.draft.design)
   if @progress.is_gone(@chosen.id) { @chosen = Puzzle(1) }
-  theirs = Play(@chosen, @progress)
+  if @mode == :trying and not @design.lacks().is_empty() { @mode = :editing }
+  theirs = Play(puzzle_to_play(), @progress)
   if theirs.puzzle.id != @puzzle.id or theirs.network != @network { @play = theirs }
 }
 

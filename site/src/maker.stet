@@ -1,6 +1,6 @@
 // The brushes and settings below the log, while the draft is being edited.
 import icons { Icon }
-import ./commands
+import ./commands { Command }
 import ./game
 import ./hand
 import ./parts { IconButton, MushroomIcon, SlugIcon }
@@ -47,6 +47,23 @@ pub view Maker() {
       </div>
     </div>
   </section>
+}
+
+// These are in the masthead, so that they keep their place whichever panel is below the log.
+pub view DraftButtons() {
+  <div class="buttons draft-buttons">
+    <DraftButton
+      command={if game.is_editing { Command.try_draft } else { Command.edit_draft }}
+      class.try={game.is_editing}
+    />
+    <DraftButton command={:finish} class="primary"/>
+  </div>
+}
+
+view DraftButton(command: Command, ...button) {
+  <button disabled={not commands.is_allowed(command)} on.click={commands.run(command)} ...>
+    {command.label}
+  </button>
 }
 
 view Swatch(brush: Brush) {

@@ -24,6 +24,7 @@ pub type Play {
   // A hunt never outlasts the network that it's about.
   claim if @hunt is some(hunt) { is_attack_on(@network, hunt.attack) }
   claim if @is_showing_elder { @hunt is some(hunt) and hunt.has_reached(:finished) }
+  claim if @is_showing_elder { @puzzle.par is not none }
   // No part of a hunt changes the network, and whatever does change it ends the hunt.
   claim every method except [change_network, go_back_to_best, undo, redo] {
     @network == old @network
@@ -45,7 +46,7 @@ pub fn Play.network_on_show(self) -> Network {
   claim @is_showing_elder or result == @network
   claim result.level == @puzzle.level
 
-  if @is_showing_elder { @puzzle.elder } else { @network }
+  if @is_showing_elder and @puzzle.par is some(par) { par.elder } else { @network }
 }
 
 pub fn Play.verdict(self) -> Verdict? {
@@ -53,14 +54,15 @@ pub fn Play.verdict(self) -> Verdict? {
   claim if result is some(verdict) {
     is_score_of(@network, verdict.own)
       and is_score_of(@network_on_show(), verdict.shown)
-      and (not @is_showing_elder or is_score_of(@puzzle.elder, verdict.shown))
-      and verdict.stars == verdict.shown.stars(@puzzle.target)
+      and (not @is_showing_elder
+        or (@puzzle.par is some(par) and is_score_of(par.elder, verdict.shown)))
+      and verdict.stars == @puzzle.stars_for(verdict.shown)
   }
 
   if @is_hunting() { return none }
   own = try @hunt?.attack.score
-  shown = if @is_showing_elder { @puzzle.target } else { own }
-  Verdict { own, shown, stars: shown.stars(@puzzle.target) }
+  shown = if @is_showing_elder and @puzzle.par is some(par) { par.score } else { own }
+  Verdict { own, shown, stars: @puzzle.stars_for(shown) }
 }
 
 // Returns false if it made no difference, and then it isn't a step for Undo.
@@ -154,5 +156,7 @@ pub fn Play.keep_growing(edit self) {
 }
 
 pub fn Play.toggle_elder(edit self) {
-  if @verdict() is not none { @is_showing_elder = not @is_showing_elder }
+  if @verdict() is not none and @puzzle.par is not none {
+    @is_showing_elder = not @is_showing_elder
+  }
 }

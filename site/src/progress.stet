@@ -41,6 +41,7 @@ pub fn Progress.record(self, id: LogId) -> Record {
   match id {
     :numbered(number) => @records.get(number) else Record {}
     :made(code) => @made.get(code) else Record {}
+    :draft => @draft.record
   }
 }
 
@@ -48,6 +49,7 @@ fn Progress.has_record(self, id: LogId) -> Bool {
   match id {
     :numbered(number) => @records.has(number)
     :made(code) => @made.has(code)
+    :draft => true
   }
 }
 
@@ -55,6 +57,7 @@ fn Progress.set_record(edit self, id: LogId, take record: Record) {
   match id {
     :numbered(number) => @records[number] = record
     :made(code) => @made[code] = record
+    :draft => @draft.record = record
   }
 }
 
@@ -68,7 +71,7 @@ pub fn Progress.last_chosen(self) -> Puzzle {
   Puzzle(@current)
 }
 
-// Choosing a made log adds it, if it's new.
+// Choosing a made log adds it, if it's new. A reload never opens the draft.
 pub fn Progress.choose(edit self, id: LogId) {
   claim every any_log: LogId { @record(any_log) == (old self).record(any_log) }
   claim @records == old @records
@@ -89,6 +92,7 @@ pub fn Progress.choose(edit self, id: LogId) {
       @current_made = code
       if not @made.has(code) { @made[code] = Record {} }
     }
+    :draft => {}
   }
 }
 
@@ -123,6 +127,54 @@ pub fn Progress.keep_design(edit self, design: Design) {
   @draft.design = design
 }
 
+// The strands that no longer fit the draft are gone for good.
+pub fn Progress.start_try(edit self) {
+  spec puzzle = Puzzle.draft((old @draft).design)
+  claim identical(self, Progress { ..old self, draft: @draft })
+    and @draft.design == old @draft.design
+  claim @draft.record.strands == grown_in_turn(puzzle.level, [], old @draft.record.strands)
+  claim @best_in(puzzle) == (old self).best_in(puzzle)
+
+  trial = Puzzle.draft(@draft.design)
+
+  // Points whose network was lost to damage would stop any lesser try from counting.
+  if @best_in(trial) is none { @draft.record = Record { strands: @draft.record.strands } }
+  @draft.record.strands = @network_in(trial).strands
+}
+
+// The try that would be the elder's way. This is none unless the draft can be finished.
+pub fn Progress.finishing_try(self) -> Network? {
+  claim if result is some(best) {
+    best.level == @draft.design.level() and every score: Score {
+      if is_score_of(best, score) { score.lights > 0 and score.points() == @draft.record.points }
+    }
+  }
+
+  if @draft.design.lacks().is_empty() { @best_in(Puzzle.draft(@draft.design)) } else { none }
+}
+
+// Returns the made log, or none if the draft can't be finished.
+pub fn Progress.finish_draft(edit self) -> Puzzle? {
+  claim (result is none) == ((old self).finishing_try() is none)
+  claim if result is some(puzzle) {
+    @draft == blank_draft and puzzle.id is :made(code) and @made.has(code) and @current_made == code
+  } else {
+    identical(self, old self)
+  }
+
+  claim every other: LogId {
+    other == :draft or @record(other) == (old self).record(other)
+  }
+
+  claim @records == old @records and @made.keys().starts_with(old @made.keys())
+
+  best = try @finishing_try()
+  puzzle = Puzzle.made(Code(@draft.design, best.strands)) else panic("a lit try makes a log")
+  @choose(puzzle.id)
+  @draft = blank_draft
+  puzzle
+}
+
 // A forged save may hold a code that has no puzzle, which is never offered.
 pub fn Progress.made_logs(self) -> List<Puzzle> {
   @made.keys().filter_map(code => Puzzle.made(code))
@@ -140,6 +192,7 @@ pub fn Progress.log_after(self, id: LogId) -> Puzzle? {
 
       none
     }
+    :draft => none
   }
 }
 
@@ -192,7 +245,7 @@ pub fn Progress.keep_best(edit self, puzzle: Puzzle, network: Network, score: Sc
 
   spec before = (old self).record(puzzle.id)
   claim @record(puzzle.id).points == max(score.points(), before.points)
-  claim @record(puzzle.id).stars == max(score.stars(puzzle.target), before.stars)
+  claim @record(puzzle.id).stars == max(puzzle.stars_for(score), before.stars)
 
   spec earlier = (old self).best_in(puzzle)
   spec is_best = score.lights > 0
@@ -223,7 +276,7 @@ pub fn Progress.keep_best(edit self, puzzle: Puzzle, network: Network, score: Sc
   var record = @record(puzzle.id)
   if points > 0 and takes_over { record.best = network.strands }
   record.points = max(record.points, points)
-  record.stars = max(record.stars, score.stars(puzzle.target))
+  record.stars = max(record.stars, puzzle.stars_for(score))
   @set_record(puzzle.id, record)
 }
 

@@ -14,12 +14,12 @@ pub view Suspense() {
 }
 
 pub view VerdictPanel(verdict: Verdict) {
-  (score, shown, target) = (verdict.own, verdict.shown, game.puzzle.target)
+  (score, shown, par) = (verdict.own, verdict.shown, game.puzzle.par)
 
   <section class="panel verdict" aria-label="Result">
     <div class="total">
       <b id="points">{shown.points()}</b>
-      <StarRow stars={verdict.stars}/>
+      if par is not none { <StarRow stars={verdict.stars}/> }
     </div>
     <div class="reckoning">
       <p id="sum">
@@ -32,23 +32,32 @@ pub view VerdictPanel(verdict: Verdict) {
       <p id="comparison">
         if game.is_showing_elder {
           "You scored {score.points()}."
+        } else if par is some(elders) {
+          "{words.compare(score, elders.score)}"
         } else {
-          "{words.compare(score, target)}"
+          "{words.prospect}"
         }
       </p>
     </div>
     <div class="buttons">
-      <button
-        class="ghost"
-        aria-pressed={game.is_showing_elder}
-        on.click={commands.run(:show_elder)}
-      >
-        "Elder's way"
-      </button>
+      if par is not none {
+        <button
+          class="ghost"
+          aria-pressed={game.is_showing_elder}
+          on.click={commands.run(:show_elder)}
+        >
+          "Elder's way"
+        </button>
+      }
       <button autofocus on.click={commands.run(:keep_growing)}>"Keep growing"</button>
-      <button class.primary={score.stars(target) >= 2} on.click={commands.run(:next_log)}>
-        "Next log"
-      </button>
+      if par is not none {
+        <button
+          class.primary={game.puzzle.stars_for(score) >= 2}
+          on.click={commands.run(:next_log)}
+        >
+          "Next log"
+        </button>
+      }
     </div>
   </section>
 }

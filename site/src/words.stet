@@ -11,6 +11,13 @@ import ./rules/score { Score }
 pub live slugs = if game.puzzle.level.slugs == 1 { "slug" } else { "slugs" }
 pub live guidance = guidance_now()
 
+// What it would take to finish the draft, or what finishing it would give.
+pub live prospect = if game.can_finish {
+  "Finish now, and your best try sets par at {game.progress.draft.record.points}."
+} else {
+  "To finish this log, keep a light in a try."
+}
+
 pub fn title(id: LogId, level: Level) -> Text {
   if id is :numbered(number) { "{number}. {level.name}" } else { level.name }
 }
@@ -40,7 +47,7 @@ fn guidance_now() -> Text {
     return "Drag from the acorn to each mushroom. A mushroom glows once it's fed."
   }
 
-  game.puzzle.level.advice
+  if game.mode == :trying { @prospect } else { game.puzzle.level.advice }
 }
 
 fn guidance_for_maker() -> Text {
@@ -50,7 +57,7 @@ fn guidance_for_maker() -> Text {
     [one] => "This log is missing {one}."
     [one, other] => "This log is missing {one} and {other}."
     [first, second, third] => "This log is missing {first}, {second} and {third}."
-    else => "Paint the wood as you like, and then try it."
+    else => if game.can_finish { @prospect } else { "Paint the wood as you like, and then try it." }
   }
 }
 

@@ -38,10 +38,12 @@ view Figures() {
       <dt>"Glowing"</dt>
       <dd id="glowing"><b>{hand.lights_glowing}</b>" of {level.mushrooms.size}"</dd>
     </div>
-    <div>
-      <dt>"Par score"</dt>
-      <dd id="target"><b>{game.puzzle.target.points()}</b></dd>
-    </div>
+    if game.puzzle.par is some(par) {
+      <div>
+        <dt>"Par score"</dt>
+        <dd id="target"><b>{par.score.points()}</b></dd>
+      </div>
+    }
   </dl>
 }
 

@@ -1,8 +1,9 @@
 // A puzzle is a level, with the elder's network and its score to measure the player's against.
+import ../rules/design { Design }
 import ../rules/lattice { strands_along }
 import ../rules/level { Level }
 import ../rules/network { Network }
-import ../rules/score { Score, attack, is_score_of }
+import ../rules/score { Score, Stars, attack, is_score_of }
 import ./code { Code }
 import ./one_slug
 import ./remembered
@@ -16,25 +17,30 @@ const made_advice = "The elder here is whoever made this log. Can you match thei
 pub type LogNumber = Int where it >= 1
 
 // A made log is known by all that's in it, so it's the same log in any tab or browser.
-pub type LogId = numbered(LogNumber) | made(Code)
+pub type LogId = numbered(LogNumber) | made(Code) | draft
 
-pub type Puzzle {
-  pub readonly id: LogId,
-  pub readonly level: Level,
-  pub readonly elder: Network,
-  pub readonly target: Score,
-}
+// The elder's way, and its score.
+pub data Par { elder: Network, score: Score }
+
+pub type Puzzle { pub readonly id: LogId, pub readonly level: Level, pub readonly par: Par? }
+  claim (@par is none) == (@id == :draft)
   // Par is the score of a real network in this very log, so it can be matched.
-  claim @elder.level == @level and is_score_of(@elder, @target)
+  claim if @par is some(par) {
+    par.elder.level == @level and is_score_of(par.elder, par.score)
+  }
   // Whatever a link or a save held, a made log's elder keeps a light.
-  claim if @id is :made(_) { @target.lights > 0 }
+  claim if @id is :made(_) { @par is some(par) and par.score.lights > 0 }
 
 pub fn Puzzle.new(number: LogNumber) -> Puzzle {
   claim result.id == :numbered(number)
   claim if number <= handmade.size { result.level == handmade[number - 1] }
 
   elder = if number <= handmade.size { remembered_network(number) } else { wild_network(number) }
-  Puzzle { id: :numbered(number), level: elder.level, target: attack(elder).score, elder }
+  Puzzle {
+    id: :numbered(number),
+    level: elder.level,
+    par: Par { elder, score: attack(elder).score },
+  }
 }
 
 // This is none for a log that couldn't have been finished here.
@@ -45,9 +51,19 @@ pub fn Puzzle.made(code: Code) -> Puzzle? {
   if not contents.design.lacks().is_empty() { return none }
   elder = Network.regrown(contents.design.level(advice: made_advice), contents.elder)
   if elder.strands != contents.elder { return none }
-  target = attack(elder).score
-  if target.lights == 0 { return none }
-  Puzzle { id: :made(code), level: elder.level, target, elder }
+  score = attack(elder).score
+  if score.lights == 0 { return none }
+  Puzzle { id: :made(code), level: elder.level, par: Par { elder, score } }
+}
+
+pub fn Puzzle.draft(design: Design) -> Puzzle {
+  Puzzle { id: :draft, level: design.level(), par: none }
+}
+
+pub fn Puzzle.stars_for(self, score: Score) -> Stars {
+  claim result == if @par is some(par) { score.stars(par.score) } else { 0 }
+
+  if @par is some(par) { score.stars(par.score) } else { 0 }
 }
 
 // Shows what a log looks like without running the elder's search, which settles a wild log's

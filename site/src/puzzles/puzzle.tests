@@ -3,12 +3,12 @@ import ../rules/lattice { Strand, joining }
 import ../rules/samples { crowded, diamond, mesh, tiny, triangle }
 
 test "the elder's remembered networks still earn the scores that they were found with" {
-  scores = List.filled_by(handmade.size, i => Puzzle(i + 1).target.points())
+  scores = List.filled_by(handmade.size, i => Puzzle(i + 1).par?.score.points() else 0)
   expect scores == [314, 407, 414, 607, 609, 505, 211, 410, 607, 510, 705, 717]
 }
 
 fn par_of(design: Design, elder: [Strand]) -> Int? {
-  Puzzle.made(Code(design, elder))?.target.points()
+  Puzzle.made(Code(design, elder))?.par?.score.points()
 }
 
 test "a made log's par is its elder's score" {
