@@ -2,7 +2,8 @@
 import widgets/shortcuts
 import ./commands
 import ./parts { Sheet }
-import ./rules/level { Wood, price_between }
+import ./rules/design { max_food, max_mushrooms, max_name_length }
+import ./rules/level { Wood, max_growth, price_between }
 import ./rules/score { points_per_light }
 import ./verdict { StarRow }
 
@@ -43,8 +44,27 @@ pub view Help() {
         </p>
       </section>
       <section>
+        <h3>"Make a log"</h3>
+        <p>
+          "Under “Choose a log”, “Make a log” opens your draft, and “Start from this log” fills it with the log that's open. Choose a brush, and tap or drag to paint wood, or to place or remove food and mushrooms."
+        </p>
+        <p>
+          "A log has 1 to {max_food} food, 1 to {max_mushrooms} mushrooms, 1 to {max_growth} growth, one or two slugs, and a name of up to {max_name_length} characters."
+        </p>
+        <p>
+          "“Try it” plays the draft, and “Edit” goes back. Keep a light, and you can “Finish”. Then you're the elder, and your best try is par. Any edit but a new name forgets that try, and a finished log never changes."
+        </p>
+      </section>
+      <section>
+        <h3>"Send it"</h3>
+        <p>
+          "“Copy link” gives a link that holds a made log and its elder's way, but none of your progress. Whoever opens it gets the log in their own “Made logs”, where it can be removed too."
+        </p>
+      </section>
+      <section>
         <h3>"Keys"</h3>
         <p>"On the log, the arrow keys move and Space taps. The right mouse button prunes."</p>
+        <p>"In the maker, 1 to 7 choose a brush. Hold Space as you move to paint a stroke."</p>
         <shortcuts.Sheet commands={commands.with_keys}/>
       </section>
     </div>

@@ -176,3 +176,19 @@ test "an edit goes on from another tab's, heard or not, which ends this tab's Un
   tab.click("Undo")
   expect saved_design(tab) == tiny() and tab.is_disabled("Undo")
 }
+
+test "the help explains the maker" {
+  tab = open_game()
+  open_maker(tab)
+  tab.press("?")
+  for words in [
+    "Make a log",
+    "Start from this log",
+    "Try it",
+    "Finish",
+    "Copy link",
+    "Hold Space",
+  ] {
+    expect tab.has_text(css(".help"), words)
+  }
+}
