@@ -110,7 +110,7 @@ h1, h2 { font-family: var(--font-heading) }
 .swatch { display: grid; width: 1.6rem; height: 1.6rem }
 .swatch svg { width: 100%; height: 100% }
 .swatch.wood::before { content: ""; border: 1px solid #ffffff40; border-radius: 50% }
-.swatch.food { padding: 0.25rem; border-radius: 50%; color: #5c3312; background: var(--amber) }
+.swatch.food { padding: 0.2rem; border-radius: 50%; color: #5c3312; background: var(--amber) }
 .swatch.mushroom { color: var(--foxfire) }
 
 .settings { display: flex; flex: auto; align-items: end; gap: 0.75rem }
@@ -150,9 +150,9 @@ h1, h2 { font-family: var(--font-heading) }
 .leaflet header { display: flex; align-items: center; justify-content: space-between }
 .leaflet h2 { margin: 0; font-size: 1.6rem; font-weight: 400 }
 
-.making { display: flex; gap: 0.625rem }
-.making button { min-height: 2.75rem }
-.making button + button { display: grid; flex: 0 1 auto; min-width: 0; gap: 0; padding-block: 0; line-height: 1.15 }
+.making { display: flex; flex-wrap: wrap; gap: 0.625rem }
+.making button { min-height: 2.75rem; max-width: 100% }
+.making button + button { display: grid; align-content: center; gap: 0; padding-block: 0; line-height: 1.15 }
 .making small { overflow: hidden; font-size: 0.8em; text-overflow: ellipsis; color: var(--faint) }
 
 .forest { display: grid; grid-template-columns: repeat(auto-fill, minmax(8.75rem, 1fr)); gap: 0.625rem; padding: 0; list-style: none }
@@ -161,19 +161,23 @@ h1, h2 { font-family: var(--font-heading) }
 .forest .log-card:hover { background: var(--edge) }
 .forest [aria-current=true] { border-color: var(--foxfire) }
 .log-card strong { white-space: pre-wrap; overflow-wrap: anywhere }
-.par { color: var(--faint) }
+.par { font-size: inherit; color: var(--faint) }
 .facts { display: flex; height: 1.25rem; align-items: center; gap: 0.375rem; color: var(--faint) }
 .slugs { display: inline-flex; margin-inline-start: auto; color: var(--slug) }
 
+#made { margin-top: 0.5rem }
 #made li { display: grid; grid-template: 1fr auto / 100% }
-#made .log-card { align-content: space-between }
+#made .log-card { grid-template-rows: auto 1fr auto auto; align-items: start }
 #made .buttons { justify-content: space-between; gap: 0 }
 #made .buttons button { padding-inline: 0.375rem; font-size: 0.8rem; color: var(--faint) }
 
-.link { width: 36rem }
-.link h2, .confirm h2 { white-space: pre-wrap; overflow-wrap: anywhere }
-.link textarea { width: 100%; height: 6rem; font: 0.8rem monospace; word-break: break-all }
-.link button { display: flex; margin-inline-start: auto }
+.sending { width: 36rem }
+.sending h2 { font-size: 1.3rem }
+.sending p { margin: 0.75rem 0 }
+.confirm { color: var(--ink); background: var(--panel) }
+.sending h2, .confirm h2 { white-space: pre-wrap; overflow-wrap: anywhere }
+.sending textarea { display: block; width: 100%; height: 6rem; resize: none; font: 0.8rem monospace; word-break: break-all }
+.sending button { display: flex; margin: 0.75rem 0 0 auto }
 
 .forest .thumbnail { width: 100%; height: auto; border-radius: 6px; background: #2b1f18 }
 .thumbnail line { stroke: var(--foxfire); stroke-width: 0.18; stroke-linecap: round }
@@ -199,7 +203,9 @@ h1, h2 { font-family: var(--font-heading) }
   .verdict .buttons button { flex: auto }
   .maker { row-gap: 0.125rem; padding-block: 0 }
   .brushes, .settings { flex-basis: 100% }
-  .brushes button { padding-block: 0.2rem }
+  .brushes button { gap: 0; padding-block: 0.15rem }
+  .swatch { width: 1.35rem; height: 1.35rem }
+  .masthead.crowded h1 span { display: none }
 }
 
 @media (max-width: 40rem), (max-height: 30rem) {
@@ -209,7 +215,8 @@ h1, h2 { font-family: var(--font-heading) }
   .masthead h1 span, .release svg, .segmented svg { display: none }
   .masthead.crowded { grid-template-columns: minmax(0, 1fr) auto }
   .masthead.crowded h1 { display: none }
-  .masthead.crowded h2 { padding-inline-start: 0.25rem; text-align: start }
+  .masthead.crowded h2 { display: -webkit-box; -webkit-box-orient: vertical; -webkit-line-clamp: 2; padding-inline-start: 0.25rem; font-size: 0.95rem; line-height: 1.15; text-align: start; white-space: pre-wrap; overflow-wrap: anywhere }
+  .making button { flex: auto }
   .masthead .buttons, .tools { gap: 0 }
   .masthead .draft-buttons { gap: 0.25rem; margin: 0 }
   .draft-buttons button { padding-inline: 0.45rem; font-size: 0.8rem }

@@ -1,5 +1,5 @@
 import test_tabs { BrowserTab, css, open_blank_tab, open_tab }
-import ./player { choose_log, drag_through, log, open_game, release_and_skip }
+import ./player { choose_log, drag_through, log, open_game, release_and_skip, screens }
 
 with test_tabs
 
@@ -9,13 +9,6 @@ fn has_room(tab: BrowserTab, control: Str) -> Bool {
   (left, top) = (box.x - panel.x, box.y - panel.y)
   (right, bottom) = (panel.width - box.width - left, panel.height - box.height - top)
   min(left, right) >= 8.0 and min(top, bottom) >= 6.0
-}
-
-// Phones both ways up, and each side of style.css's limits for width and height.
-fn screens() -> List<(Int, Int)> {
-  widths = [320, 340, 356, 357, 375, 430, 640, 641, 960, 961, 1152, 1153, 1400]
-  widths.map(width => (width, 700))
-    + [(480, 320), (568, 320), (844, 390), (1000, 390), (1400, 480), (900, 481)]
 }
 
 // A space between two words of a label is about 4 pixels.

@@ -137,11 +137,13 @@ pub fn pick_brush(brush: Brush) {
   hand.pick_brush(brush)
 }
 
-// A link can be pasted into a tab that's in use, where anything might hide the sentence.
-pub fn refuse_link() {
+// `linked` is none if the link couldn't be read. It may have been pasted into a tab that's in use.
+pub fn open_link(linked: Puzzle?) {
   close_popup()
   hand.cancel()
-  game.refuse_link()
+  puzzle = linked else return game.refuse_link()
+  hand.pick_up(:grow)
+  game.open_log(puzzle)
 }
 
 pub fn close_popup() { @popup = none }

@@ -18,11 +18,7 @@ task open_link {
   text = router.fragment()
   if text.is_empty() { return }
   @shared = none
-  if Code.from_text(text) is some(code) and Puzzle.made(code) is some(puzzle) {
-    commands.open_log(puzzle)
-  } else {
-    commands.refuse_link()
-  }
+  commands.open_link(if Code.from_text(text) is some(code) { Puzzle.made(code) } else { none })
 
   // Otherwise a reload would open it again.
   router.replace(Href.on_this_site(page_address()) else "/")
@@ -41,7 +37,7 @@ pub action copy_link(puzzle: Puzzle) {
 pub view LinkDialog() {
   showing = @shared else return
 
-  <Dialog class="leaflet link" aria-label="Send this log" on.close={@shared = none}>
+  <Dialog class="leaflet sending" aria-label="Send this log" on.close={@shared = none}>
     <h2>"Send “{showing.name}” to a friend"</h2>
     <p role="status">
       match showing.is_copied {

@@ -55,7 +55,7 @@ test "the link that's copied is shown too, from the log or its card, and holds n
   }
 
   link = tab.value("Link")
-  expect tab.copied() == link and tab.has_text(css(".link"), "The link is copied.")
+  expect tab.copied() == link and tab.has_text(css(".sending"), "The link is copied.")
   expect link.starts_with("http") and link.ends_with(link_to(tiny_with(diamond)))
   tab.click("Done")
   expect not tab.is_visible("Link")

@@ -1,7 +1,7 @@
 // The mushrooms and the patches of food.
 import browser
 import ./brush { Pen, disc, halo, line, oval, placed, stroke }
-import ./layout { Point, heading }
+import ./layout { Layout, Point, heading }
 
 pub const foxfire = "84 255 178"
 
@@ -11,12 +11,14 @@ const unlit = Tint { cap: "#8b8796", gills: "#46424f", stem: "#a09aa0", spots: "
 const lit = Tint { cap: "#5dffb4", gills: "#12a872", stem: "#d2ffe8", spots: "#f2fff8" }
 
 // `glow` goes from 0 for a dark mushroom to 1 for a bright one.
-pub fn paint_mushroom(pen: Pen, center: Point, glow: F64, seconds: F64) {
+pub fn paint_mushroom(pen: Pen, layout: Layout, center: Point, glow: F64, seconds: F64) {
   foot = center + Point(0.0, 0.16)
   breath = (1.6 * seconds + 2.0 * foot.x).sin()
   oval(pen, foot + Point(0.0, 0.07), 0.3, 0.1, "rgb(0 0 0 / 0.35)")
   if glow > 0.0 {
-    halo(pen, foot - Point(0.0, 0.35), 1.9 + 0.12 * breath, foxfire, 0.45 * glow)
+    // The picture's edge would cut a straight line through it.
+    cap = foot - Point(0.0, 0.35)
+    halo(pen, cap, min(1.9 + 0.12 * breath, layout.room_round(cap)), foxfire, 0.45 * glow)
   }
 
   placed(pen, foot + Point(0.0, 0.06), 0.04 * breath * glow, 0.9 + 0.2 * glow, () => {

@@ -53,6 +53,12 @@ pub fn Layout.shows(self, point: Point) -> Bool {
   0.0 <= point.x <= corner.x and 0.0 <= point.y <= corner.y
 }
 
+// How far a point is from the nearest edge of the picture.
+pub fn Layout.room_round(self, point: Point) -> F64 {
+  corner = @place(Point(length, girth))
+  min(min(point.x, corner.x - point.x), min(point.y, corner.y - point.y))
+}
+
 pub fn Layout.spot(self, pore: Pore) -> Point { @place(spots[pore]) }
 
 pub fn Layout.middle(self, strand: Strand) -> Point {

@@ -32,7 +32,7 @@ pub fn paint_scene(pen: Pen, layout: Layout, scene: Scene, light: Light, seconds
 
   for patch in level.food { paint_food(pen, layout.spot(patch), seconds) }
   for pore in level.mushrooms {
-    paint_mushroom(pen, layout.spot(pore), light.glow[pore], seconds)
+    paint_mushroom(pen, layout, layout.spot(pore), light.glow[pore], seconds)
   }
 
   if scene.pin is some(pin) { disc(pen, layout.spot(pin), 0.13, "#ffffff") }
