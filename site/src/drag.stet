@@ -141,7 +141,9 @@ fn Graze.may_be_turning(self, layout: Layout, point: Point) -> Bool {
 }
 
 pub fn pointed_pore(layout: Layout, point: Point, level: Level, tip: Pore? = none) -> Pore {
-  var sticky = level.food + level.mushrooms
+  // In a made log they can be side by side, and then the nearer one has the pointer.
+  var sticky =
+    (level.food + level.mushrooms).sorted_by(pore => layout.spot(pore).distance_to(point))
   if tip is some(pore) { sticky.push(pore) }
   sticky.first_where(pore => layout.spot(pore).distance_to(point) < grip)
     else layout.nearest_pore(point)

@@ -248,3 +248,10 @@ test "a flat loop keeps its meant pores as it nears a mushroom that it snagged b
   points = misses.map(((pore, x, y)) => layout.spot(pore) + Point(x, y))
   expect followed(layout, reported(points, 4), Network(handmade[5])).0 == [76, 92, 91, 106, 92]
 }
+
+test "of food and a mushroom that are side by side, the nearer one catches a press" {
+  (level, layout) = (Level("F M"), Layout.lying)
+  for (share, caught) in [(0.45, 0), (0.55, 1)] {
+    expect pointed_pore(layout, layout.spot(0).toward(layout.spot(1), share), level) == caught
+  }
+}
