@@ -5,12 +5,17 @@ import ./parts { Sheet, SlugIcon }
 import ./commands { Command }
 import ./game
 import ./picture/layout { Layout }
+import ./puzzles/code { Code }
 import ./puzzles/puzzle { LogId, Puzzle, glimpse }
 import ./rules/lattice { Pore, Strand }
 import ./rules/level { Level }
 import ./sharing
 import ./verdict { StarRow }
 import ./words
+
+// Each made log that has been read so far. One that was forged may have no puzzle, and isn't
+// listed.
+var puzzles_by_code = Map<Code, Puzzle?>()
 
 pub view Forest() {
   <Sheet title="The forest floor">
@@ -44,10 +49,25 @@ pub view Forest() {
 }
 
 view MadeLogs() {
-  live puzzles = game.progress.made_logs()
+  live codes = game.progress.made.keys()
+  live puzzles = @codes.filter_map(code => @puzzles_by_code.get(code) else none)
+
+  // Scoring a full log's elder takes a moment, so the page is drawn in between.
+  task read_new_logs {
+    restart on @codes
+
+    var last_drawn = Clock.monotonic()
+    for code in copy @codes {
+      if not @puzzles_by_code.has(code) { @puzzles_by_code[code] = Puzzle.made(code) }
+      if Clock.monotonic() - last_drawn > 100ms {
+        _ = await Window.next_frame()
+        last_drawn = Clock.monotonic()
+      }
+    }
+  }
 
   <h3>"Made logs"</h3>
-  if @puzzles.is_empty() {
+  if @codes.is_empty() {
     <p class="muted">"The logs that you finish, and those that friends send you, will lie here."</p>
   }
   <ul class="forest" id="made" tabindex="-1">

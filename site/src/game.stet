@@ -2,7 +2,7 @@
 import storage
 import ./drafting { Drafting }
 import ./play { Play }
-import ./progress { Progress }
+import ./progress { Draft, Progress, Record }
 import ./puzzles/code { Code }
 import ./puzzles/puzzle { Puzzle }
 import ./rules/change { Change }
@@ -59,11 +59,22 @@ pub live can_redo = if @is_editing {
   @play.history.can_redo()
 }
 
-live best = @progress.best_in(@puzzle)
+// Scoring a full log takes a moment. These leave out what makes no difference to a best try, so
+// that it isn't scored again at each move, or at each letter of a name.
+live best_so_far = Record { ..@progress.record(@puzzle.id), strands: [] }
+
+live draft_so_far = Draft {
+  design: Design { ..@design, name: "" },
+  record: Record { ..@progress.draft.record, strands: [] },
+}
+
+live best = @best_so_far.best_in(@puzzle)
+live has_lit_try = @draft_so_far.best_try() is not none
+
 pub live best_points = if @best is none { none } else { @progress.record(@puzzle.id).points }
 pub live can_go_back_to_best = @best is some(best) and not best.has_same_strands(@network)
 
-pub live can_finish = @mode != :playing and @progress.finishing_try() is not none
+pub live can_finish = @mode != :playing and @design.lacks().is_empty() and @has_lit_try
 
 pub live is_first_move = @puzzle.id == :numbered(1) and @network.strands.is_empty()
 pub live is_growing = @hunt is none and not @is_editing

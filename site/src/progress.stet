@@ -18,11 +18,28 @@ pub data Record {
 
 pub Record is Json
 
+// Strands that were damaged, or edited by hand, may no longer earn the log's points. Then it has no
+// best network.
+pub fn Record.best_in(self, puzzle: Puzzle) -> Network? {
+  // Releasing the slugs on it scores exactly the log's best score, whatever the save held.
+  claim if result is some(best) {
+    best.level == puzzle.level and every score: Score {
+      if is_score_of(best, score) { score.lights > 0 and score.points() == @points }
+    }
+  }
+
+  network = Network.regrown(puzzle.level, @best)
+  if @points > 0 and attack(network).score.points() == @points { network } else { none }
+}
+
 // The record has the last network that was tried in the draft, and its best try.
 pub data Draft { design: Design, record: Record }
 pub Draft is Json
 
 pub const blank_draft = Draft { design: blank, record: Record {} }
+
+// The try that would be the elder's way, if the draft were finished.
+pub fn Draft.best_try(self) -> Network? { @record.best_in(Puzzle.draft(@design)) }
 
 // salvage.stet relies on the order of these fields.
 pub data Progress {
@@ -142,20 +159,10 @@ pub fn Progress.start_try(edit self) {
   @draft.record.strands = @network_in(trial).strands
 }
 
-// The try that would be the elder's way. This is none unless the draft can be finished.
-pub fn Progress.finishing_try(self) -> Network? {
-  claim if result is some(best) {
-    best.level == @draft.design.level() and every score: Score {
-      if is_score_of(best, score) { score.lights > 0 and score.points() == @draft.record.points }
-    }
-  }
-
-  if @draft.design.lacks().is_empty() { @best_in(Puzzle.draft(@draft.design)) } else { none }
-}
-
 // Returns the made log, or none if the draft can't be finished.
 pub fn Progress.finish_draft(edit self) -> Puzzle? {
-  claim (result is none) == ((old self).finishing_try() is none)
+  claim (result is none)
+    == (not old @draft.design.lacks().is_empty() or old @draft.best_try() is none)
   claim if result is some(puzzle) {
     @draft == blank_draft and puzzle.id is :made(code) and @made.has(code) and @current_made == code
   } else {
@@ -168,19 +175,15 @@ pub fn Progress.finish_draft(edit self) -> Puzzle? {
 
   claim @records == old @records and @made.keys().starts_with(old @made.keys())
 
-  best = try @finishing_try()
+  if not @draft.design.lacks().is_empty() { return none }
+  best = try @draft.best_try()
   puzzle = Puzzle.made(Code(@draft.design, best.strands)) else panic("a lit try makes a log")
   @choose(puzzle.id)
   @draft = blank_draft
   puzzle
 }
 
-// A forged save may hold a code that has no puzzle, which is never offered.
-pub fn Progress.made_logs(self) -> List<Puzzle> {
-  @made.keys().filter_map(code => Puzzle.made(code))
-}
-
-// This is none after the last made log.
+// This is none after the last made log. One that was forged, and has no puzzle, is passed over.
 pub fn Progress.log_after(self, id: LogId) -> Puzzle? {
   match id {
     :numbered(number) => Puzzle(number + 1)
@@ -222,22 +225,7 @@ pub proof fn a_saved_network_comes_back(progress: Progress, puzzle: Puzzle, netw
   claim progress.network_in(puzzle) == network
 }
 
-// Strands that were damaged, or edited by hand, may no longer earn the log's points. Then it has no
-// best network.
-pub fn Progress.best_in(self, puzzle: Puzzle) -> Network? {
-  // Releasing the slugs on it scores exactly the log's best score, whatever the save held.
-  claim if result is some(best) {
-    best.level == puzzle.level and every score: Score {
-      if is_score_of(best, score) {
-        score.lights > 0 and score.points() == @record(puzzle.id).points
-      }
-    }
-  }
-
-  record = @record(puzzle.id)
-  network = Network.regrown(puzzle.level, record.best)
-  if record.points > 0 and attack(network).score.points() == record.points { network } else { none }
-}
+pub fn Progress.best_in(self, puzzle: Puzzle) -> Network? { @record(puzzle.id).best_in(puzzle) }
 
 // Records a try, in which `network` got `score`.
 pub fn Progress.keep_best(edit self, puzzle: Puzzle, network: Network, score: Score) {
