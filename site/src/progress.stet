@@ -5,7 +5,7 @@ import ./puzzles/puzzle { LogId, LogNumber, Puzzle, handmade }
 import ./rules/design { Design, blank }
 import ./rules/lattice { Strand }
 import ./rules/network { Network, grown_in_turn }
-import ./rules/score { Score, Stars, attack, is_score_of }
+import ./rules/score { Score, Stars, attack, is_score_of, order_makes_no_difference }
 
 // The strands are the latest that were grown. The points and stars are the best so far, and `best`
 // has the strands that earned them, unless they were earned before the page kept those.
@@ -40,6 +40,27 @@ pub const blank_draft = Draft { design: blank, record: Record {} }
 
 // The try that would be the elder's way, if the draft were finished.
 pub fn Draft.best_try(self) -> Network? { @record.best_in(Puzzle.draft(@design)) }
+
+fn Draft.finished(self) -> Puzzle? {
+  claim (result is none) == (not @design.lacks().is_empty() or @best_try() is none)
+
+  // The log is just the draft, the elder's way is its best try, and par is that try's score.
+  claim if result is some(puzzle) {
+    puzzle.id is :made(_)
+      and puzzle.level == @design.level()
+      and puzzle.par is some(par)
+      and @best_try() is some(best)
+      and par.elder.has_same_strands(best)
+      and par.score.points() == @record.points
+  }
+
+  if not @design.lacks().is_empty() { return none }
+  best = try @best_try()
+  puzzle = Puzzle.made(Code(@design, best.strands)) else panic("a lit try makes a log")
+  prove is_score_of(best, attack(best).score)
+  proof if puzzle.par is some(par) { order_makes_no_difference(best, par.elder) }
+  puzzle
+}
 
 // salvage.stet relies on the order of these fields.
 pub data Progress {
@@ -115,7 +136,7 @@ pub fn Progress.choose(edit self, id: LogId) {
 
 pub fn Progress.remove(edit self, code: Code) {
   claim @record(:made(code)) == Record {}
-  claim @made.keys() == (old @made.keys()).filter(other => other != code)
+  claim every other: Code { @made.has(other) == (other != code and old @made.has(other)) }
   claim every other: LogId {
     other == :made(code) or @record(other) == (old self).record(other)
   }
@@ -161,8 +182,7 @@ pub fn Progress.start_try(edit self) {
 
 // Returns the made log, or none if the draft can't be finished.
 pub fn Progress.finish_draft(edit self) -> Puzzle? {
-  claim (result is none)
-    == (not old @draft.design.lacks().is_empty() or old @draft.best_try() is none)
+  claim result == (old @draft).finished()
   claim if result is some(puzzle) {
     @draft == blank_draft and puzzle.id is :made(code) and @made.has(code) and @current_made == code
   } else {
@@ -175,9 +195,7 @@ pub fn Progress.finish_draft(edit self) -> Puzzle? {
 
   claim @records == old @records and @made.keys().starts_with(old @made.keys())
 
-  if not @draft.design.lacks().is_empty() { return none }
-  best = try @draft.best_try()
-  puzzle = Puzzle.made(Code(@draft.design, best.strands)) else panic("a lit try makes a log")
+  puzzle = try @draft.finished()
   @choose(puzzle.id)
   @draft = blank_draft
   puzzle

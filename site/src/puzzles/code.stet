@@ -4,7 +4,7 @@ import bytes { Bytes }
 import codec
 import crc
 import json { Json }
-import ../rules/design { Allowance, Design, Name, Spot, is_within_limits }
+import ../rules/design { Allowance, Design, Name, Spot, Spots, is_within_limits }
 import ../rules/lattice { Pore, Strand, pore_count, strand_between }
 import ../rules/level { SlugCount }
 
@@ -38,10 +38,16 @@ pub fn Code.from_text(text: Str) -> Code? {
 
 // The strands are put in order, so that the same log always has the same code.
 pub fn Code.new(design: Design, elder: [Strand]) -> Code {
+  claim result.read() is some(contents)
+    and contents.design == design
+    and is_permutation(contents.elder, elder)
+
   Code.sealing(pack(design, elder.sorted_by(strand => (strand.low, strand.high))))
 }
 
 pub fn Code.sealing(packed: Packed) -> Code {
+  claim unsealed(result.code) == bytes.encode(packed)
+
   body = bytes.encode(packed)
   var sealed = List<u8>()
   sealed.put_be32(crc.crc32(0, body))
@@ -51,9 +57,14 @@ pub fn Code.sealing(packed: Packed) -> Code {
 
 // This is none unless it's just what `Code.new` writes for some log.
 pub fn Code.contents(self) -> Contents? {
-  contents = try unpack(try bytes.try_decode<Packed>(try unsealed(@code)))
+  // So two codes never hold the same log.
+  claim if result is some(contents) { Code(contents.design, contents.elder) == self }
+
+  contents = try @read()
   if Code(contents.design, contents.elder) == self { contents } else { none }
 }
+
+fn Code.read(self) -> Contents? { unpack(try bytes.try_decode<Packed>(try unsealed(@code))) }
 
 fn unsealed(code: Str) -> List<u8>? {
   sealed = try codec.from_base64_exact(code, codec.base64_url_safe)
@@ -62,27 +73,20 @@ fn unsealed(code: Str) -> List<u8>? {
 }
 
 pub fn pack(design: Design, elder: [Strand]) -> Packed {
+  claim unpack(result) is some(contents) and contents.design == design and contents.elder == elder
+
   Packed {
     name: design.name,
-    spots: design.spots.map(spot => u8(spot_kinds.find(spot) else panic("every spot is listed"))),
-    elder: elder.flat_map(strand => [u8(strand.low), u8(strand.high)].list()),
+    spots: design.spots.map(kind_of),
+    elder: ends_of(elder),
     growth: u8(design.growth),
     slugs: u8(design.slugs),
   }
 }
 
 fn unpack(packed: Packed) -> Contents? {
-  if packed.spots.size != pore_count { return none }
-  var spots = [Spot {}; pore_count]
-  for pore, kind in packed.spots { spots[pore] = try spot_kinds.get(kind) }
+  spots = try spots_from(packed.spots)
   if not is_within_limits(spots) { return none }
-
-  var elder = List<Strand>()
-  for i in 0..packed.elder.size / 2 {
-    (low, high) = (try Pore.of(packed.elder[2 * i]), try Pore.of(packed.elder[2 * i + 1]))
-    elder.push(try strand_between(low, high))
-  }
-
   design = Design {
     name: try Name.of(packed.name),
     spots,
@@ -90,5 +94,60 @@ fn unpack(packed: Packed) -> Contents? {
     slugs: try SlugCount.of(packed.slugs),
   }
 
-  Contents { design, elder }
+  Contents { design, elder: try strands_from(packed.elder) }
+}
+
+fn kind_of(spot: Spot) -> u8 {
+  claim spot_kinds.get(result) == spot
+
+  u8(spot_kinds.find(spot) else panic("every spot is listed"))
+}
+
+fn spots_from(kinds: [u8]) -> Spots? {
+  claim (result is not none)
+    == (kinds.size == pore_count and every kind in kinds { kind < spot_kinds.size })
+  claim if result is some(spots) {
+    every pore: Pore { spots[pore] == spot_kinds[kinds[pore]] }
+  }
+
+  if kinds.size != pore_count { return none }
+  var spots = [Spot {}; pore_count]
+  for pore, kind in kinds { spots[pore] = try spot_kinds.get(kind) }
+  spots
+}
+
+spec fn are_ends_of(ends: [u8], strands: [Strand]) -> Bool {
+  ends.size == 2 * strands.size
+    and every i, strand in strands { ends[2 * i] == strand.low and ends[2 * i + 1] == strand.high }
+}
+
+fn ends_of(strands: [Strand]) -> List<u8> {
+  claim are_ends_of(result, strands)
+
+  var ends = List<u8>()
+  for at, strand in strands {
+    invariant are_ends_of(ends, strands[..at])
+
+    ends.push(u8(strand.low))
+    ends.push(u8(strand.high))
+  }
+
+  ends
+}
+
+fn strands_from(ends: [u8]) -> List<Strand>? {
+  claim every written: [Strand] {
+    if are_ends_of(ends, written) { result == written }
+  }
+
+  var strands = List<Strand>()
+  for i in 0..ends.size / 2 {
+    invariant strands.size == i and are_ends_of(ends[..2 * i], strands)
+
+    (low, high) = (try Pore.of(ends[2 * i]), try Pore.of(ends[2 * i + 1]))
+    if low > high { return none }
+    strands.push(try strand_between(low, high))
+  }
+
+  strands
 }

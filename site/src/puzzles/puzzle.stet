@@ -12,8 +12,6 @@ import ./wild { wild_level, wild_network }
 
 pub const handmade = one_slug.levels + two_slugs.levels
 
-const made_advice = "The elder here is whoever made this log. Can you match their score?"
-
 pub type LogNumber = Int where it >= 1
 
 // A made log is known by all that's in it, so it's the same log in any tab or browser.
@@ -47,9 +45,25 @@ pub fn Puzzle.new(number: LogNumber) -> Puzzle {
 pub fn Puzzle.made(code: Code) -> Puzzle? {
   claim if result is some(puzzle) { puzzle.id == :made(code) }
 
+  // It's just the log that's in the code, with every one of the elder's strands.
+  claim if result is some(puzzle) {
+    code.contents() is some(contents)
+      and puzzle.level == contents.design.level()
+      and puzzle.par?.elder.strands == contents.elder
+  }
+
+  // Nothing that a link holds gets round a maker's limits.
+  claim if result?.level is some(level) {
+    1 <= level.food.size <= 4
+      and 1 <= level.mushrooms.size <= 12
+      and 1 <= level.growth <= 99
+      and not level.name.is_blank()
+      and level.name.char_count() <= 30
+  }
+
   contents = try code.contents()
   if not contents.design.lacks().is_empty() { return none }
-  elder = Network.regrown(contents.design.level(advice: made_advice), contents.elder)
+  elder = Network.regrown(contents.design.level(), contents.elder)
   if elder.strands != contents.elder { return none }
   score = attack(elder).score
   if score.lights == 0 { return none }
@@ -61,7 +75,11 @@ pub fn Puzzle.draft(design: Design) -> Puzzle {
 }
 
 pub fn Puzzle.stars_for(self, score: Score) -> Stars {
-  claim result == if @par is some(par) { score.stars(par.score) } else { 0 }
+  claim every par: Par {
+    if @par == par { result == score.stars(par.score) }
+  }
+
+  claim if @id == :draft { result == 0 }
 
   if @par is some(par) { score.stars(par.score) } else { 0 }
 }

@@ -7,6 +7,8 @@ pub const max_food = 4
 pub const max_mushrooms = 12
 pub const max_name_length = 30
 
+const advice = "The elder here is whoever made this log. Can you match their score?"
+
 // A field for one line of text can't hold a line break.
 pub type Name = Text
   where it.char_count() <= max_name_length and not it.has('\n') and not it.has('\r')
@@ -59,8 +61,10 @@ pub fn Design.of_level(level: Level) -> Design? {
   Design { ..blank, spots, growth: try Allowance.of(level.growth), slugs: level.slugs }
 }
 
-pub fn Design.level(self, advice: Str = "") -> Level {
+pub fn Design.level(self) -> Level {
   claim result.name == @name and result.growth == @growth and result.slugs == @slugs
+  claim result.food.size == count_of(:food, @spots)
+  claim result.mushrooms.size == count_of(:mushroom, @spots)
   claim every pore: Pore {
     result.wood[pore] == @spots[pore].wood
       and result.food.has(pore) == (@spots[pore].life == :food)
@@ -69,6 +73,9 @@ pub fn Design.level(self, advice: Str = "") -> Level {
 
   var wood = [Wood.firm; pore_count], food = List<Pore>(), mushrooms = List<Pore>()
   for pore in 0..pore_count {
+    invariant food.size == count_of(:food, @spots[..pore])
+    invariant mushrooms.size == count_of(:mushroom, @spots[..pore])
+
     wood[pore] = @spots[pore].wood
     if @spots[pore].life == :food { food.push(pore) }
     if @spots[pore].life == :mushroom { mushrooms.push(pore) }

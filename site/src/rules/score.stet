@@ -1,6 +1,6 @@
 // The score combines the lights that still glow with the growth that was saved.
-import ./glow { joined_mushrooms, lights }
-import ./lattice { Strand }
+import ./glow { Trail, joined_mushrooms, leads_from_food, lights }
+import ./lattice { Pore, Strand }
 import ./level { Growth }
 import ./network { Network }
 import ./slug { choose_bites, is_fair }
@@ -57,6 +57,20 @@ pub spec fn is_attack_on(network: Network, outcome: Attack) -> Bool {
 
 pub spec fn is_score_of(network: Network, score: Score) -> Bool {
   any outcome: Attack { is_attack_on(network, outcome) and outcome.score == score }
+}
+
+// The order in which a network's strands grew makes no difference to its score.
+pub proof fn order_makes_no_difference(a: Network, b: Network) {
+  require a.level == b.level and is_permutation(a.strands, b.strands)
+  claim every of_a: Score, of_b: Score {
+    if is_score_of(a, of_a) and is_score_of(b, of_b) { of_a == of_b }
+  }
+
+  prove every bites: [Strand] { joined_mushrooms(a, bites) == joined_mushrooms(b, bites) } by {
+    prove every trail: Trail, end: Pore {
+      leads_from_food(a, bites, trail, end) == leads_from_food(b, bites, trail, end)
+    }
+  }
 }
 
 pub fn attack(network: Network) -> Attack {
