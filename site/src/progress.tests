@@ -1,7 +1,8 @@
 import json
-import ./player { fork, ring }
+import ./player { fork, ring, tiny_with }
 import ./rules/lattice { Pore }
-import ./rules/samples { drawn }
+import ./rules/level { SlugCount }
+import ./rules/samples { diamond, drawn, tangle, triangle }
 import ./salvage { salvage }
 
 // The points are worked out by hand. The two with a stray strand tie, and so do the two rings.
@@ -46,4 +47,34 @@ test "a best network that has lost a strand isn't offered, until its points are 
   expect progress.best_in(Puzzle(1)) is none
   progress.try_out(Try.ringed_backward.network())
   expect progress.best_in(Puzzle(1)) == Try.ringed_backward.network()
+}
+
+test "any try that keeps a light can be finished, and its score is par" (
+  seed: u32,
+  slugs: SlugCount,
+) {
+  tried = tangle(seed, slugs: slugs)
+  design = Design.of_level(tried.level) else panic("a tangle's log is within the limits")
+  var progress = Progress {}
+  progress.keep_design(Design { ..design, growth: max(99 - tried.growth_left, 1) })
+  trial = Puzzle.draft(progress.draft.design)
+  network = Network.regrown(trial.level, tried.strands)
+  score = attack(network).score
+  progress.keep_best(trial, network, score)
+  expect progress.finish_draft()?.par?.score == if score.lights > 0 { score } else { none }
+}
+
+test "made logs stay in the order that they arrived, whichever are removed" (
+  steps: List<(Bool, u8)>,
+) {
+  codes = [diamond, triangle, diamond + [65], triangle + [63]].map(elder => tiny_with(elder))
+  var progress = Progress {}, arrived = List<Code>()
+  for (is_removal, pick) in steps {
+    code = codes[pick % 4]
+    if is_removal { progress.remove(code) } else { progress.choose(:made(code)) }
+    if is_removal { arrived.retain(other => other != code) }
+    if not is_removal and not arrived.has(code) { arrived.push(code) }
+  }
+
+  expect json.decode<Progress>(json.encode(progress)).made.keys() == arrived
 }

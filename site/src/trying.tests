@@ -175,3 +175,11 @@ test "a best try that's damaged can't be finished, and any lit try then takes it
   drag_through(tab, [0, 1])
   expect try_out(tab) == "120" and tab.is_enabled("Finish")
 }
+
+test "random use of the maker and a made log never makes the page panic" {
+  set_time_limit(180s)
+  tab = open_game(address: "/#{tiny_with(triangle).code}")
+  expect try_tiny(tab, diamond) == "122"
+  if each(false, true) { tab.click("Edit") }
+  tab.run_random_steps(40)
+}
