@@ -116,6 +116,11 @@ pub fn Design.apply(edit self, change: Edit) -> Excess? {
     :start_from(other) => @plays_like(other)
   }
 
+  // Unless it says that some was refused, a stroke paints every one of its pores.
+  claim if change is :stroke(brush, pores) and result is none {
+    every pore in pores { @spots[pore] == (old @spots)[pore].painted(brush) }
+  }
+
   var excess: Excess? = none
   match change {
     :stroke(brush, pores) => for pore in pores {
@@ -152,6 +157,7 @@ fn Spot.painted(self, brush: Brush) -> Spot {
   claim if brush is :knot | :remove { result.life == :nothing }
   claim if brush is :soft | :firm | :heartwood { result.life == @life }
   claim (result.wood == :knot) == (brush == :knot)
+  claim if brush is :soft | :firm | :heartwood { result.wood.name == brush.name }
 
   // A knot leaves firm wood, and other wood stays.
   claim if brush is :food | :mushroom | :remove {
