@@ -22,7 +22,7 @@ The page can't always tell a detour from a shaky hand, so it has one rule, for a
 - **If the pointer passes within a third of a step of a pore while the thread goes through it, you meant that pore.** The thread keeps it, however sharp the turn.
 - **A pore that you only brushed, from further off, is cut from a sharp turn,** unless it has food, a mushroom or a thread on it already. So a brushed mushroom stays on the thread, and if you go on to the pore beside it and then to the mushroom, that's going back.
 
-The rule goes by distance alone, and that's its limit. A shake that comes within a third of a step grows a detour, and a detour that stays further off is straightened. A quick pointer is taken to move straight between the places where the browser reports it. Food and mushrooms catch a press from 0.6 of a step, so a drag that starts that near one starts from it. A press that slips no more than a fifth of a step is a tap.
+The rule goes by distance alone, and that's its limit. A shake that comes within a third of a step grows a detour, and a detour that stays further off is straightened. A quick pointer is taken to move straight between the places where the browser reports it. Food and mushrooms catch a press from 0.6 of a step, so a drag that starts that near one starts from it, or from the nearer of two. A press that slips no more than a fifth of a step is a tap.
 
 Going back along a thread winds it in, whether or not its pores were meant, and from food or a mushroom too. You can come back by the thread's own pores. Coming back within a fifth of a step of the way out is going back too, whichever pores that brushes. The last strand or two may stay until you're within a third of a step of a pore on the thread, or a fifth of a step of where you pressed.
 
@@ -36,7 +36,7 @@ What a thread shows while you hold it is what grows when you let go, and one dra
 
 "Make a log", in the forest floor, opens the one draft. A blank draft is all firm wood, named "My log", with 30 growth and one slug. "Start from this log", beside it, gives the draft the open log's wood, food, mushrooms, growth and slugs, as one Undo. The draft keeps its name and its last network.
 
-- **Painting.** Choose a brush, and tap or drag. On a keyboard, Space paints, and holding it while you press the arrow keys makes a stroke. One stroke is one Undo, and so is a change of growth or slugs. Undo leaves the name alone, and lasts until you leave the maker or reload.
+- **Painting.** Choose a brush, and tap or drag. On a keyboard, 1 to 7 choose a brush, Space paints, and holding it while you press the arrow keys makes a stroke. One stroke is one Undo, and so is a change of growth or slugs. Undo leaves the name alone, and lasts until you leave the maker or reload.
 - **A pore holds at most one knot, food or mushroom,** and the latest wins. The "Remove" brush takes away whichever is there. A knot leaves firm wood, and other wood stays under food and mushrooms.
 - **A log has 1 to 4 food, 1 to 12 mushrooms, 1 to 99 growth, one or two slugs, and a name of 1 to 30 characters.** The page refuses more, and says what's missing. Until nothing is, the draft can't be tried or finished. A name is kept just as it's typed, but one that's only spaces is missing. Characters are Unicode code points, so a flag counts as two.
 - **"Try it" plays the draft** by the usual rules, without par, stars or an elder, and "Edit" goes back. At each "Try it", the last network regrows in order, without strands that touch a knot or can't be paid for by then. What's left is then the last network.
@@ -98,31 +98,44 @@ These are proved for every log and every network, of calls that return. Growing 
 | A dark log earns no star. Any light earns one, as many lights as the elder's earn two, and its points earn three. More points never earn fewer stars. | rules/score.stet |
 | Par is the score of the elder's network in the same log, so it can be matched. | puzzles/puzzle.stet |
 | Starting, playing, skipping or leaving a hunt, or looking at the elder's way, never changes your network. A change to the network ends the hunt. | play.stet |
-| There's a verdict exactly when a hunt has finished. Its score is that of the network on show, yours or the elder's, in the log that's open, and its stars are against that log's par. | play.stet |
+| There's a verdict exactly when a hunt has finished. Its score is that of the network on show, yours or the elder's, in the log that's open, and its stars are against that log's par. The draft has no par, and earns none. | play.stet |
 | Skipping a hunt finishes it with the same bites, and a finished hunt gives the picture just the bites that were scored. | play.stet, hunt.stet |
 | A network whose strands are kept in its log's record comes back just as it was. Keeping strands or recording a try changes no other log's record. | progress.stet |
 | Recording a try keeps the better points and the better stars, and leaves the saved strands alone. | progress.stet |
 | A try becomes the log's best network exactly when it keeps a light, and either beats the log's points or matches them in a log that has no best network. Any other try, or keeping the latest strands, leaves the best alone. The network that's recorded is yours, and never the elder's. | progress.stet, play.stet |
 | Going back to the best puts just that network in the log. It does nothing exactly when there's none, or the log holds the same strands in some order. | play.stet, rules/network.stet |
-| Taking in a record that was salvaged changes no record of another number. One of the same number keeps its latest strands, and at least its points and stars. | progress.stet |
+| A design never has more than 4 food or 12 mushrooms, or either of them in a knot. The latest of the three wins, a knot leaves firm wood, and other wood stays under food and mushrooms. A pore is refused exactly when it would be one too many, and is then left alone. A stroke changes only its own pores, and paints them all unless it says that one was refused. | rules/design.stet |
+| A design is missing something exactly when it has no food, no mushroom or a blank name. The log that's played has just its wood, food, mushrooms, growth, slugs and name. | rules/design.stet |
+| Keeping a design forgets the draft's best try unless only the name changed, and keeps the last network. Starting a try regrows that in order, and keeps the best. Neither changes anything but the draft. | progress.stet |
+| The draft is only finished if nothing is missing and it has a best try, which keeps a light. The made log is then just that design, its elder has just that try's strands, par is that try's score, and the draft goes blank. | progress.stet |
+| A log's code reads back as the same design and the same strands. | puzzles/code.stet |
+| Whatever a link or a save holds, a made log that opens is the one in its code, and is within the maker's limits. Its elder has every strand in the code, is lawful and keeps a light, and par is its score. | puzzles/puzzle.stet |
+| Finishing, receiving, choosing or removing a log changes no other log's record, and puts no other wild log on offer. A new made log goes last, and one that's there already keeps its place and its progress. | progress.stet |
+| The page only removes a made log after a yes. | app.stet |
+| Taking in a record that was salvaged changes no other log's record. One of the same log keeps its latest strands, and at least its points and stars. | progress.stet |
 
-Two rules are checked as the page runs:
+These rules are checked as the page runs:
 
 - Each strand in a save joins neighboring pores. One that doesn't is left out.
 - A best network scores exactly its log's points. It's scored afresh each time that it's asked for, and isn't offered if they differ. That a new best passes this check is proved.
+- A code has a checksum, and is only read if it's just what the page would write for its log, so no log has two. A checksum shows damage, but not forgery. A forged log that couldn't have been finished is refused in a link, and in a save it's neither listed nor opened.
+- Finishing reads the new log back from its code, as a friend's browser will, and stops with an error if it can't. That it always can is only tested.
 
 These are only tested:
 
 - Turning drags, taps and keys into a thread's pores, or into the strands to prune, including gestures that are interrupted. That takes in telling a tap from a drag, which pores a drag marks as meant, when it's going back and how far, and that a stopped thread says why.
 - That each button and key calls the right rule, and that the canvas, the figures and the sentences show what the rules worked out. The proofs about a hunt stop at the network and the verdict that the views are given. The painted light takes a moment to follow.
 - Which network Undo and Redo bring back, opening another log, writing and reading the browser's storage, a second tab, and fitting a phone. Every page test checks that the network in play is the saved one.
-- Finding the records and strands in a damaged save, setting that save aside, and saying so.
+- Turning drags, taps and keys into the maker's strokes, the maker's Undo, "Start from this log", and going between editing, trying and playing.
+- That a link which is cut short or has a character changed is refused, that the longest link is within the limit, that the order of strands makes no difference to a code, and that codes are still written as they first were. The longest is about 640 characters.
+- Putting a code in a link and taking it out of the address, "Next log", and the order of the made logs once one is removed.
+- Finding the records, strands, made logs and draft in a damaged save, setting that save aside, and saying so.
 - Reading a log's map, the generated logs, and the elder's search. A saved network only comes back if its log is the same, and a test checks that five generated logs still are. Par isn't known to be the best score.
 
 The sounds run in the tests, but nothing checks what they sound like.
 
 ## The code
 
-In site/src, rules/ has the rules, puzzles/ has the logs and the elder, and picture/ paints. play.stet has a log in play, progress.stet has what's saved, salvage.stet reads a damaged save, game.stet and hand.stet hold the state, drag.stet and track.stet turn a pointer's way into a thread, shears.stet turns it into cuts, commands.stet has what the buttons and keys do, and app.stet puts the views together.
+In site/src, rules/ has the rules, puzzles/ has the logs and the elder, and picture/ paints. play.stet has a log in play, progress.stet has what's saved, salvage.stet reads a damaged save, game.stet and hand.stet hold the state, drag.stet and track.stet turn a pointer's way into a thread, shears.stet turns it into cuts, commands.stet has what the buttons and keys do, and app.stet puts the views together. For the maker, rules/design.stet has the brushes and limits, drafting.stet has the draft's Undo, stroke.stet turns a pointer's way into pores, and maker.stet has the panel. puzzles/code.stet writes a finished log as text, and sharing.stet opens and copies links.
 
-The page uses Stet's look, icons, dialog, tooltips, shortcuts and extra/undo. It leaves out toasts, since a message about the log belongs in the one line above it, where it covers nothing. The slug's icon is drawn here, since the set only has a snail.
+The page uses Stet's look, icons, dialog, tooltips, shortcuts and extra/undo. It leaves out toasts, since a message about the log belongs in the one line above it, where it covers nothing. It leaves out tabs, since the brushes choose a tool and not a panel. The slug's and the mushroom's icons are drawn here, since the set has neither.
