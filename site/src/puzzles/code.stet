@@ -125,9 +125,7 @@ fn ends_of(strands: [Strand]) -> List<u8> {
   claim are_ends_of(result, strands)
 
   var ends = List<u8>()
-  for at, strand in strands {
-    invariant are_ends_of(ends, strands[..at])
-
+  for strand in strands {
     ends.push(u8(strand.low))
     ends.push(u8(strand.high))
   }
