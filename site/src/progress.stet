@@ -243,7 +243,18 @@ pub proof fn a_saved_network_comes_back(progress: Progress, puzzle: Puzzle, netw
   claim progress.network_in(puzzle) == network
 }
 
-pub fn Progress.best_in(self, puzzle: Puzzle) -> Network? { @record(puzzle.id).best_in(puzzle) }
+pub fn Progress.best_in(self, puzzle: Puzzle) -> Network? {
+  // It's held to the points of this log, and no other.
+  claim if result is some(best) {
+    best.level == puzzle.level and every score: Score {
+      if is_score_of(best, score) {
+        score.lights > 0 and score.points() == @record(puzzle.id).points
+      }
+    }
+  }
+
+  @record(puzzle.id).best_in(puzzle)
+}
 
 // Records a try, in which `network` got `score`.
 pub fn Progress.keep_best(edit self, puzzle: Puzzle, network: Network, score: Score) {
