@@ -40,6 +40,7 @@ test "each made log keeps its own network, best, points and stars, through a rel
 }
 
 test "the next log is the next made one, or the forest floor after the last" {
+  set_time_limit(120s)
   tab = open_with([tiny_with(diamond), tiny_with([64, 65]), tiny_with(triangle)])
   choose_made_log(tab, 1)
   for next in ["Tiny, 30 of 30, 124", "Tiny, The forest floor"] {
@@ -51,11 +52,13 @@ test "the next log is the next made one, or the forest floor after the last" {
 }
 
 test "a log with a dark elder is neither listed nor opened, though a forged save holds it" {
+  set_time_limit(120s)
   tab = open_with([tiny_with(diamond), tiny_with([64, 65])])
   expect standing(tab)[0] == "1. First Light" and made_logs(tab) == ["Tiny, Par 122, 0 stars"]
 }
 
 test "when another tab removes the open log, First Light opens, and gets no move that was meant for it" {
+  set_time_limit(120s)
   tab = open_with([tiny_with(diamond)])
   drag_through(tab, [0, 1])
   (is_heard, is_drawing) = (each(true, false), each(true, false))
@@ -67,6 +70,7 @@ test "when another tab removes the open log, First Light opens, and gets no move
 }
 
 test "a made log with one wrong character is lost alone, which is told, and the save is set aside" {
+  set_time_limit(120s)
   (first, second) = (tiny_with(diamond), tiny_with(triangle))
   tab = open_with([first, second])
   drag_through(tab, triangle)

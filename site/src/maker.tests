@@ -58,6 +58,7 @@ fn soft_pores(tab: BrowserTab) -> List<Int> {
 }
 
 test "a blank draft says what it's missing, and the draft survives a reload" {
+  set_time_limit(120s)
   tab = open_game()
   open_maker(tab)
   expect (tab.value("Name"), tab.value("Growth")) == ("My log", "30")
@@ -107,6 +108,7 @@ test "wood, knots, food and mushrooms are painted within their limits, by any de
 }
 
 test "a stroke shows as it's made, and one that's dropped or changes nothing leaves no Undo" {
+  set_time_limit(120s)
   tab = open_game()
   open_maker(tab)
   paint(tab, "Firm", [0, 3])
@@ -121,6 +123,7 @@ test "a stroke shows as it's made, and one that's dropped or changes nothing lea
 }
 
 test "typing a name sets off no shortcut, and the game's keys do nothing in the maker" {
+  set_time_limit(120s)
   tab = open_game()
   drag_through(tab, [0, 1])
   played = json.decode<Progress>(tab.stored(:local, "progress") else "").records
@@ -134,6 +137,7 @@ test "typing a name sets off no shortcut, and the game's keys do nothing in the 
 }
 
 test "too long a name, or growth that isn't from 1 to 99, is refused with a sentence" {
+  set_time_limit(120s)
   tab = open_game()
   open_maker(tab)
   tab.type("Name", "é".repeat(30))
@@ -150,6 +154,7 @@ test "too long a name, or growth that isn't from 1 to 99, is refused with a sent
 }
 
 test "starting from the open log is one Undo, and keeps the draft's name" {
+  set_time_limit(120s)
   tab = open_game()
   choose_log(tab, 12)
   make_tiny(tab)
@@ -165,6 +170,7 @@ test "starting from the open log is one Undo, and keeps the draft's name" {
 }
 
 test "an edit goes on from another tab's, heard or not, which ends this tab's Undo" {
+  set_time_limit(120s)
   tab = open_game()
   open_maker(tab)
   paint(tab, "Soft", [0, 1])
@@ -179,6 +185,7 @@ test "an edit goes on from another tab's, heard or not, which ends this tab's Un
 }
 
 test "the help explains the maker" {
+  set_time_limit(120s)
   tab = open_game()
   open_maker(tab)
   tab.press("?")

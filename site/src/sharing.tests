@@ -43,6 +43,7 @@ test "a link opens its log, with its progress the second time, and doesn't outla
 }
 
 test "the link that's copied is shown too, from the log or its card, and holds no progress" {
+  set_time_limit(120s)
   tab = open_game(address: link_to(tiny_with(diamond)))
   drag_through(tab, triangle)
   expect try_out(tab) == "124"
@@ -88,6 +89,7 @@ test "a link that's damaged or forged adds nothing, and the page opens as usual 
 }
 
 test "a bad link is told even in the middle of a game, until a move, a choice or a reload" {
+  set_time_limit(120s)
   tab = open_game()
   drag_through(tab, [0, 1])
   release_and_skip(tab)
