@@ -43,11 +43,22 @@ What a thread shows while you hold it is what grows when you let go, and one dra
 - **Any edit, except to the name, forgets the draft's best try,** and Undo doesn't bring it back. A stroke that changes nothing, or is refused, isn't an edit.
 - **"Finish" needs a try that kept a light.** The best try becomes the elder's way, and its score is par. The log joins "Made logs" in the forest floor and opens with no network, points or stars, and the draft goes blank. If that very log is there already, it opens with its progress.
 
-A finished log never changes, and plays and saves like any other. Its "Next log" opens the next made log, in the order that they arrived, or the forest floor after the last. It can be removed, with its progress, after confirming. Any tab that has it open then opens First Light.
+Only the name of a finished log can change, and it plays and saves like any other. Its "Next log" opens the next made log, in the order that they arrived, or the forest floor after the last. It can be removed, with its progress, after confirming. Any tab that has it open then opens First Light.
+
+## Renaming a log
+
+Each card in "Made logs" has "Rename", whether the log was finished here or came by a link. Enter or "Save" takes the name. Escape, "Cancel" or saving the name that it has changes nothing.
+
+- **A renamed log plays exactly as it did,** with the same elder's way and par. It keeps its network, best, points and stars, and its place in "Made logs".
+- **A name follows the maker's rules.** If it can't be used, the page says why, and you can type another.
+- **Logs can share a name, unless it's all that tells them apart.** A name that would make a log the very same as another in "Made logs" is refused, since one link would then stand for two logs, each with its own progress.
+- **Renaming isn't a move or a choice of log.** It opens and closes nothing, isn't a step for Undo, and doesn't end Undo.
+- **Another tab stays in the log,** and shows the new name. If two tabs rename it, the later one wins. If it's been removed meanwhile, saving a name doesn't bring it back, and the page says that it's gone.
+- **A link keeps the name that it was copied under.** So one from before the renaming is now a different log, and opening it adds that log afresh, beside the renamed one. So does finishing the same draft again.
 
 ## Sending a log
 
-"Copy link" copies and shows a link that holds the whole log and its elder's way, but none of your progress. That's all after the `#`, so no server sees it, and it adds at most 1,000 characters to the page's address.
+"Copy link" copies and shows a link that holds the whole log under its present name, and its elder's way, but none of your progress. That's all after the `#`, so no server sees it, and it adds at most 1,000 characters to the page's address.
 
 - **Opening it adds the log to "Made logs" and opens it,** with its progress if it's there already. Logs that differ in anything, even the name or the elder's strands, are different logs. The order in which things were placed or grown is no part of a log.
 - **A link can't be read** if it's cut short, has a character changed, or holds a log that couldn't have been finished here. The page then opens as usual, adds nothing, and says so until your next move or choice of log.
