@@ -5,8 +5,7 @@ import ./parts { Sheet, SlugIcon }
 import ./commands { Command }
 import ./game
 import ./picture/layout { Layout }
-import ./puzzles/code { Code }
-import ./puzzles/puzzle { LogId, Puzzle, glimpse }
+import ./puzzles/puzzle { LogId, MadeId, Puzzle, glimpse }
 import ./rules/lattice { Pore, Strand }
 import ./rules/level { Level }
 import ./sharing
@@ -15,7 +14,7 @@ import ./words
 
 // Each made log that has been read so far. One that was forged may have no puzzle, and isn't
 // listed.
-var puzzles_by_code = Map<Code, Puzzle?>()
+var puzzles_by_id = Map<MadeId, Puzzle?>()
 
 pub view Forest() {
   <Sheet title="The forest floor">
@@ -49,16 +48,16 @@ pub view Forest() {
 }
 
 view MadeLogs() {
-  live codes = game.progress.made.keys()
-  live puzzles = @codes.filter_map(code => @puzzles_by_code.get(code) else none)
+  live ids = game.progress.made.keys()
+  live puzzles = @ids.filter_map(id => @puzzles_by_id.get(id) else none)
 
   // Scoring a full log's elder takes a moment, so the page is drawn in between.
   task read_new_logs {
-    restart on @codes
+    restart on @ids
 
     var last_drawn = Clock.monotonic()
-    for code in copy @codes {
-      if not @puzzles_by_code.has(code) { @puzzles_by_code[code] = Puzzle.made(code) }
+    for id in copy @ids {
+      if not @puzzles_by_id.has(id) { @puzzles_by_id[id] = Puzzle.made(id) }
       if Clock.monotonic() - last_drawn > 100ms {
         _ = await Window.next_frame()
         last_drawn = Clock.monotonic()
@@ -67,7 +66,7 @@ view MadeLogs() {
   }
 
   <h3>"Made logs"</h3>
-  if @codes.is_empty() {
+  if @ids.is_empty() {
     <p class="muted">"The logs that you finish, and those that friends send you, will lie here."</p>
   }
   <ul class="forest" id="made" tabindex="-1">
@@ -103,14 +102,14 @@ view MadeLogs() {
 action ask_to_remove(puzzle: Puzzle) {
   skip if running
 
-  :made(code) = puzzle.id else return
+  :made(id) = puzzle.id else return
   is_sure = await dialog.confirm(
     "Remove “{puzzle.level.name}”?",
     detail: "Your network, points and stars in it go too. Only its link can bring the log back.",
     accept: "Remove",
     is_destructive: true,
   )
-  if is_sure { game.remove_log(code) }
+  if is_sure { game.remove_log(id) }
 }
 
 view LogCard(log: LogId, level: Level, par: Int? = none, ...button) {

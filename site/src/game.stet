@@ -3,8 +3,7 @@ import storage
 import ./drafting { Drafting }
 import ./play { Play }
 import ./progress { Draft, Progress, Record }
-import ./puzzles/code { Code }
-import ./puzzles/puzzle { Puzzle }
+import ./puzzles/puzzle { MadeId, Puzzle }
 import ./rules/change { Change }
 import ./rules/design { Design, Edit, Excess, Name }
 import ./salvage { salvage }
@@ -145,11 +144,11 @@ fn draft_and_save(move: fn(edit Drafting)) {
   save(it => it.keep_design(edited))
 }
 
-pub fn remove_log(code: Code) {
-  was_open = @chosen.id == :made(code)
+pub fn remove_log(id: MadeId) {
+  was_open = @chosen.id == :made(id)
   catch_up()
   save(it => {
-    it.remove(code)
+    it.remove(id)
     if was_open { it.choose(:numbered(1)) }
   })
 

@@ -7,6 +7,7 @@ import ./player {
 }
 import ./progress { Progress }
 import ./puzzles/code { Code }
+import ./puzzles/puzzle { MadeId }
 import ./rules/samples { diamond, triangle }
 
 with test_tabs
@@ -14,7 +15,7 @@ with test_tabs
 // The last of them is open.
 fn open_with(codes: [Code]) -> BrowserTab {
   var progress = Progress {}
-  for code in codes { progress.choose(:made(code)) }
+  for code in codes { progress.choose(:made(MadeId(code))) }
   tab = open_game()
   tab.store(:local, "progress", json.encode(progress))
   tab.reload()
@@ -84,4 +85,21 @@ test "a made log with one wrong character is lost alone, which is told, and the 
   drag_through(tab, [0, 1])
   expect made_logs(tab) == ["Tiny, Par 124, 124, 3 stars"]
   expect tab.stored(:local, "progress.unread") == damaged
+}
+
+test "a save from before logs could be renamed still opens, even if it's damaged" {
+  set_time_limit(120s)
+  code = `{"code":"h5OQJoXfMAVBaGjNxcDkRFRpbnkYHliHAAAAAAAAAAAAAAAAAAAAAAAAAAAAAAAAAAAAAAAAAAAAAAAAAAAAAAAAAAAAAAAAAAAAAAAAAAAAAAAAAAAAAAQFAAAAAAAAAAAAAAAAAAAAAAAAAAAAAAAAAAAAAAAAAAAAAAAAAAAAAAAAAAAAAAAAAAAAAAAAAAAAAAAAAAAAAAAAAAAASDEyMUAyQUBBAQ"}`
+  strands = `[{"low":49,"high":64},{"low":49,"high":65},{"low":64,"high":65}]`
+  record = `{"strands":` + strands + `,"points":124,"stars":3,"best":` + strands + `}`
+  (chosen, made) = (`"current_made":` + code, `"made":[[` + code + "," + record + "]]")
+  tab = open_game()
+  tab.store(
+    :local,
+    "progress",
+    "\{\"current\":1,{chosen},{made},\"records\":[{each("", "[1,lots]")}]\}",
+  )
+  tab.reload()
+  expect standing(tab) == ["Tiny", "24 of 30", "122"]
+  expect made_logs(tab) == ["Tiny, Par 122, 124, 3 stars"]
 }

@@ -1,7 +1,7 @@
 // What's remembered between visits.
 import json { Json }
 import ./puzzles/code { Code }
-import ./puzzles/puzzle { LogId, LogNumber, Puzzle, handmade }
+import ./puzzles/puzzle { LogId, LogNumber, MadeId, Puzzle, handmade }
 import ./rules/design { Design, blank }
 import ./rules/lattice { Strand }
 import ./rules/network { Network, grown_in_turn }
@@ -56,7 +56,7 @@ fn Draft.finished(self) -> Puzzle? {
 
   if not @design.lacks().is_empty() { return none }
   best = try @best_try()
-  puzzle = Puzzle.made(Code(@design, best.strands)) else panic("a lit try makes a log")
+  puzzle = Puzzle.made(MadeId(Code(@design, best.strands))) else panic("a lit try makes a log")
   prove is_score_of(best, attack(best).score)
   proof if puzzle.par is some(par) { order_makes_no_difference(best, par.elder) }
   puzzle
@@ -66,10 +66,10 @@ fn Draft.finished(self) -> Puzzle? {
 pub data Progress {
   current: LogNumber = 1,
   // If a made log was the last to be chosen, `current` is what opens once that's gone.
-  current_made: Code? = none,
+  current_made: MadeId? = none,
   draft: Draft = blank_draft,
   // These are in the order that they arrived.
-  made: Map<Code, Record> = Map(),
+  made: Map<MadeId, Record> = Map(),
   records: Map<LogNumber, Record> = Map(),
 }
 
@@ -78,7 +78,7 @@ pub Progress is Json
 pub fn Progress.record(self, id: LogId) -> Record {
   match id {
     :numbered(number) => @records.get(number) else Record {}
-    :made(code) => @made.get(code) else Record {}
+    :made(made) => @made.get(made) else Record {}
     :draft => @draft.record
   }
 }
@@ -86,7 +86,7 @@ pub fn Progress.record(self, id: LogId) -> Record {
 fn Progress.has_record(self, id: LogId) -> Bool {
   match id {
     :numbered(number) => @records.has(number)
-    :made(code) => @made.has(code)
+    :made(made) => @made.has(made)
     :draft => true
   }
 }
@@ -94,15 +94,15 @@ fn Progress.has_record(self, id: LogId) -> Bool {
 fn Progress.set_record(edit self, id: LogId, take record: Record) {
   match id {
     :numbered(number) => @records[number] = record
-    :made(code) => @made[code] = record
+    :made(made) => @made[made] = record
     :draft => @draft.record = record
   }
 }
 
-pub fn Progress.is_gone(self, id: LogId) -> Bool { id is :made(code) and not @made.has(code) }
+pub fn Progress.is_gone(self, id: LogId) -> Bool { id is :made(made) and not @made.has(made) }
 
 pub fn Progress.last_chosen(self) -> Puzzle {
-  if @current_made is some(code) and @made.has(code) and Puzzle.made(code) is some(puzzle) {
+  if @current_made is some(made) and @made.has(made) and Puzzle.made(made) is some(puzzle) {
     return puzzle
   }
 
@@ -114,8 +114,8 @@ pub fn Progress.choose(edit self, id: LogId) {
   claim every any_log: LogId { @record(any_log) == (old self).record(any_log) }
   claim @records == old @records
   claim @made.keys()
-    == if id is :made(code) and not old @made.has(code) {
-      old @made.keys() + [code]
+    == if id is :made(made) and not old @made.has(made) {
+      old @made.keys() + [made]
     } else {
       old @made.keys()
     }
@@ -125,26 +125,26 @@ pub fn Progress.choose(edit self, id: LogId) {
       @current = number
       @current_made = none
     }
-    :made(code) => {
+    :made(made) => {
       @current = 1
-      @current_made = code
-      if not @made.has(code) { @made[code] = Record {} }
+      @current_made = made
+      if not @made.has(made) { @made[made] = Record {} }
     }
     :draft => {}
   }
 }
 
-pub fn Progress.remove(edit self, code: Code) {
-  claim @record(:made(code)) == Record {}
-  claim every other: Code { @made.has(other) == (other != code and old @made.has(other)) }
+pub fn Progress.remove(edit self, made: MadeId) {
+  claim @record(:made(made)) == Record {}
+  claim every other: MadeId { @made.has(other) == (other != made and old @made.has(other)) }
   claim every other: LogId {
-    other == :made(code) or @record(other) == (old self).record(other)
+    other == :made(made) or @record(other) == (old self).record(other)
   }
 
   claim @records == old @records
 
-  @made.retain((other, _) => other != code)
-  if @current_made == code { @current_made = none }
+  @made.retain((other, _) => other != made)
+  if @current_made == made { @current_made = none }
 }
 
 // Any edit but a new name forgets the best try. The last network stays whole until the next one.
@@ -184,7 +184,7 @@ pub fn Progress.start_try(edit self) {
 pub fn Progress.finish_draft(edit self) -> Puzzle? {
   claim result == (old @draft).finished()
   claim if result is some(puzzle) {
-    @draft == blank_draft and puzzle.id is :made(code) and @made.has(code) and @current_made == code
+    @draft == blank_draft and puzzle.id is :made(made) and @made.has(made) and @current_made == made
   } else {
     identical(self, old self)
   }
@@ -205,9 +205,9 @@ pub fn Progress.finish_draft(edit self) -> Puzzle? {
 pub fn Progress.log_after(self, id: LogId) -> Puzzle? {
   match id {
     :numbered(number) => Puzzle(number + 1)
-    :made(code) => {
-      codes = @made.keys()
-      for later in codes[(try codes.find(code)) + 1..] {
+    :made(made) => {
+      ids = @made.keys()
+      for later in ids[(try ids.find(made)) + 1..] {
         if Puzzle.made(later) is some(puzzle) { return puzzle }
       }
 

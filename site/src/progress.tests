@@ -67,13 +67,13 @@ test "any try that keeps a light can be finished, and its score is par" (
 test "made logs stay in the order that they arrived, whichever are removed" (
   steps: List<(Bool, u8)>,
 ) {
-  codes = [diamond, triangle, diamond + [65], triangle + [63]].map(elder => tiny_with(elder))
-  var progress = Progress {}, arrived = List<Code>()
+  ids = [diamond, triangle, diamond + [65], triangle + [63]].map(elder => MadeId(tiny_with(elder)))
+  var progress = Progress {}, arrived = List<MadeId>()
   for (is_removal, pick) in steps {
-    code = codes[pick % 4]
-    if is_removal { progress.remove(code) } else { progress.choose(:made(code)) }
-    if is_removal { arrived.retain(other => other != code) }
-    if not is_removal and not arrived.has(code) { arrived.push(code) }
+    id = ids[pick % 4]
+    if is_removal { progress.remove(id) } else { progress.choose(:made(id)) }
+    if is_removal { arrived.retain(other => other != id) }
+    if not is_removal and not arrived.has(id) { arrived.push(id) }
   }
 
   expect json.decode<Progress>(json.encode(progress)).made.keys() == arrived

@@ -1,8 +1,7 @@
 // Reads what it can of a damaged save. Each record, and each strand in it, is read by itself.
 import json { Doc, Node }
 import ./progress { Draft, Progress, Record, blank_draft }
-import ./puzzles/code { Code }
-import ./puzzles/puzzle { LogNumber }
+import ./puzzles/puzzle { LogNumber, MadeId }
 import ./rules/design { Design }
 import ./rules/lattice { Strand }
 import ./rules/score { Stars }
@@ -13,11 +12,11 @@ const code_start = `{"code":`
 pub fn salvage(save: Str) -> Progress {
   doc = parse(save) else (parse(without_garbled_records(save)) else return Progress {})
   current = doc.at("current").decode<LogNumber>() catch _ { 1 }
-  current_made = doc.at("current_made").decode<Code?>() catch _ { none }
+  current_made = doc.at("current_made").decode<MadeId?>() catch _ { none }
   var progress = Progress { current, current_made, draft: salvage_draft(doc.at("draft")) }
   for entry in doc.at("made").as_list() else json.no_items {
-    code = entry.item(0).decode<Code>() catch _ { continue }
-    progress.take_in(:made(code), salvage_record(entry.item(1)))
+    id = entry.item(0).decode<MadeId>() catch _ { continue }
+    progress.take_in(:made(id), salvage_record(entry.item(1)))
   }
 
   for entry in doc.at("records").as_list() else json.no_items {

@@ -44,13 +44,13 @@ const awkward_name = `],["made":[{"low"}]},"draft":`
 fn sample_with_made(seed: u32) -> Progress {
   var progress = sample(seed)
   for i, elder in [diamond, triangle, diamond + [65]] {
-    progress.made[tiny_with(elder)] = Record {
+    progress.made[MadeId(tiny_with(elder))] = Record {
       ..sample(seed +% 9).record(:numbered(i + 1)),
       stars: 0,
     }
   }
 
-  progress.choose(:made(tiny_with(triangle)))
+  progress.choose(:made(MadeId(tiny_with(triangle))))
   progress.draft = Draft {
     design: Design { ..tiny(), name: awkward_name },
     record: Record { strands: strands_along(triangle), points: 122, best: strands_along(diamond) },
@@ -76,17 +76,17 @@ test "whatever is written over any stretch of a made log, all else is read whole
 ) {
   var sound = sample_with_made(seed)
   if seed % 2 == 0 { sound.records.clear() }
-  code = sound.made.keys()[seed % 3]
-  (save, entry) = (json.encode(sound), json.encode((code, sound.record(:made(code)))))
+  id = sound.made.keys()[seed % 3]
+  (save, entry) = (json.encode(sound), json.encode((id, sound.record(:made(id)))))
   start = Int(from) % entry.size
   end = min(start + length, entry.size)
-  sound.made.retain((other, _) => other != code)
+  sound.made.retain((other, _) => other != id)
   for word in junk {
     var kept = salvage(save.replace(entry, entry[..start] + word + entry[end..]))
 
     // Damage to its record never costs the log itself.
-    expect kept.made.has(code) or start <= json.encode(code).size + 1
-    kept.made.retain((other, _) => other != code)
+    expect kept.made.has(id) or start <= json.encode(id).size + 1
+    kept.made.retain((other, _) => other != id)
     expect kept == sound and kept.made.keys() == sound.made.keys()
   }
 }

@@ -4,7 +4,7 @@ import router
 import widgets/dialog { Dialog }
 import ./commands
 import ./puzzles/code { Code }
-import ./puzzles/puzzle { Puzzle }
+import ./puzzles/puzzle { MadeId, Puzzle }
 
 data Shared { name: Text, link: Text, is_copied: Bool? = none }
 
@@ -18,7 +18,9 @@ task open_link {
   text = router.fragment()
   if text.is_empty() { return }
   @shared = none
-  commands.open_link(if Code.from_text(text) is some(code) { Puzzle.made(code) } else { none })
+  commands.open_link(
+    if Code.from_text(text) is some(code) { Puzzle.made(MadeId(code)) } else { none }
+  )
 
   // Otherwise a reload would open it again.
   router.replace(Href.on_this_site(page_address()) else "/")
@@ -27,7 +29,8 @@ task open_link {
 pub action copy_link(puzzle: Puzzle) {
   restart if running
 
-  :made(code) = puzzle.id else return
+  :made(id) = puzzle.id else return
+  code = id.first_code.value
   showing = Shared { name: puzzle.level.name, link: "{window.origin}{page_address()}#{code.code}" }
   @shared = showing
   is_copied = await Clipboard.write(showing.link)

@@ -6,6 +6,7 @@ import ./player {
   paint, release_and_skip, ring, standing, tiny_with, try_out, type_growth,
 }
 import ./progress { Progress }
+import ./puzzles/puzzle { MadeId }
 import ./rules/design { Design }
 import ./rules/lattice { Pore, strands_along }
 import ./rules/samples { diamond, tiny, triangle }
@@ -45,7 +46,7 @@ test "a draft is finished with its best try, which outlasts a worse one and a re
   tab.click("Finish")
   expect standing(tab) == ["Tiny", "30 of 30", "122"]
     and made_logs(tab) == ["Tiny, Par 122, 0 stars"]
-  expect saved(tab).made.keys() == [tiny_with(diamond)]
+  expect saved(tab).made.keys() == [MadeId(tiny_with(diamond))]
   drag_through(tab, [0, 1])
   release_and_skip(tab)
   tab.click("Elder's way")

@@ -1,4 +1,6 @@
 // A puzzle is a level, with the elder's network and its score to measure the player's against.
+import format { Flat }
+import json { Json }
 import ../rules/design { Design }
 import ../rules/lattice { strands_along }
 import ../rules/level { Level }
@@ -14,8 +16,16 @@ pub const handmade = one_slug.levels + two_slugs.levels
 
 pub type LogNumber = Int where it >= 1
 
-// A made log is known by all that's in it, so it's the same log in any tab or browser.
-pub type LogId = numbered(LogNumber) | made(Code) | draft
+// Every tab knows a made log by the code that it arrived with, whatever it's called by now. Once
+// it's been renamed, that code can arrive again as another log, and `repeat` tells them apart.
+pub data MadeId { first_code: Flat<Code>, repeat: Int = 0 }
+pub MadeId is Json
+
+pub fn MadeId.new(code: Code, repeat: Int = 0) -> MadeId {
+  MadeId { first_code: Flat(code), repeat }
+}
+
+pub type LogId = numbered(LogNumber) | made(MadeId) | draft
 
 // The elder's way, and its score.
 pub data Par { elder: Network, score: Score }
@@ -42,12 +52,12 @@ pub fn Puzzle.new(number: LogNumber) -> Puzzle {
 }
 
 // This is none for a log that couldn't have been finished here.
-pub fn Puzzle.made(code: Code) -> Puzzle? {
-  claim if result is some(puzzle) { puzzle.id == :made(code) }
+pub fn Puzzle.made(id: MadeId) -> Puzzle? {
+  claim if result is some(puzzle) { puzzle.id == :made(id) }
 
   // It's just the log that's in the code, with every one of the elder's strands.
   claim if result is some(puzzle) {
-    code.contents() is some(contents)
+    id.first_code.value.contents() is some(contents)
       and puzzle.level == contents.design.level()
       and puzzle.par?.elder.strands == contents.elder
   }
@@ -61,13 +71,13 @@ pub fn Puzzle.made(code: Code) -> Puzzle? {
       and level.name.char_count() <= 30
   }
 
-  contents = try code.contents()
+  contents = try id.first_code.value.contents()
   if not contents.design.lacks().is_empty() { return none }
   elder = Network.regrown(contents.design.level(), contents.elder)
   if elder.strands != contents.elder { return none }
   score = attack(elder).score
   if score.lights == 0 { return none }
-  Puzzle { id: :made(code), level: elder.level, par: Par { elder, score } }
+  Puzzle { id: :made(id), level: elder.level, par: Par { elder, score } }
 }
 
 pub fn Puzzle.draft(design: Design) -> Puzzle {

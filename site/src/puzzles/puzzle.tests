@@ -8,7 +8,7 @@ test "the elder's remembered networks still earn the scores that they were found
 }
 
 fn par_of(design: Design, elder: [Strand]) -> Int? {
-  Puzzle.made(Code(design, elder))?.par?.score.points()
+  Puzzle.made(MadeId(Code(design, elder)))?.par?.score.points()
 }
 
 test "a made log's par is its elder's score" {
