@@ -60,7 +60,7 @@ pub live can_redo = if @is_editing {
 
 // Scoring a full log takes a moment. These leave out what makes no difference to a best try, so
 // that it isn't scored again at each move, or at each letter of a name.
-live best_so_far = Record { ..@progress.record(@puzzle.id), strands: [] }
+live best_so_far = Record { ..@progress.record(@puzzle.id), name: none, strands: [] }
 
 live draft_so_far = Draft {
   design: Design { ..@design, name: "" },

@@ -2,7 +2,7 @@
 import json { Json }
 import ./puzzles/code { Code }
 import ./puzzles/puzzle { LogId, LogNumber, MadeId, Puzzle, handmade }
-import ./rules/design { Design, blank }
+import ./rules/design { Design, FinishedName, blank }
 import ./rules/lattice { Strand }
 import ./rules/network { Network, grown_in_turn }
 import ./rules/score { Score, Stars, attack, is_score_of, order_makes_no_difference }
@@ -10,6 +10,8 @@ import ./rules/score { Score, Stars, attack, is_score_of, order_makes_no_differe
 // The strands are the latest that were grown. The points and stars are the best so far, and `best`
 // has the strands that earned them, unless they were earned before the page kept those.
 pub data Record {
+  // Only a made log that has been renamed has one.
+  name: FinishedName? = none,
   strands: List<Strand> = [],
   points: Int = 0,
   stars: Stars = 0,
@@ -100,6 +102,30 @@ fn Progress.set_record(edit self, id: LogId, take record: Record) {
 }
 
 pub fn Progress.is_gone(self, id: LogId) -> Bool { id is :made(made) and not @made.has(made) }
+
+// What a link to the log holds, under its present name.
+pub fn Progress.code_of(self, made: MadeId) -> Code {
+  first = made.first_code.value
+  if @record(:made(made)).name is some(name) { first.renamed(name) } else { first }
+}
+
+fn Progress.find_made(self, code: Code) -> MadeId? {
+  @made.keys().first_where(made => @code_of(made) == code)
+}
+
+pub type RenameRefusal = blank | too_long | duplicate | gone
+
+// Returns the reason, if the log can't have that name.
+pub fn Progress.rename(edit self, made: MadeId, typed: Str) -> RenameRefusal? {
+  if not @made.has(made) { return :gone }
+  if typed.is_blank() { return :blank }
+  name = FinishedName.of(typed) else return :too_long
+  code = made.first_code.value.renamed(name)
+  if code == @code_of(made) { return none }
+  if @find_made(code) is not none { return :duplicate }
+  @made[made] = Record { ..@record(:made(made)), name }
+  none
+}
 
 pub fn Progress.last_chosen(self) -> Puzzle {
   if @current_made is some(made) and @made.has(made) and Puzzle.made(made) is some(puzzle) {
@@ -308,6 +334,7 @@ pub fn Progress.take_in(edit self, id: LogId, record: Record) {
   if not @has_record(id) { return @set_record(id, record) }
   var twin = @record(id)
   twin.strands.extend(record.strands)
+  if twin.name is none { twin.name = record.name }
   if record.points > twin.points { twin.best = record.best }
   twin.points = max(twin.points, record.points)
   twin.stars = max(twin.stars, record.stars)

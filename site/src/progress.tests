@@ -1,8 +1,9 @@
 import json
 import ./player { fork, ring, tiny_with }
-import ./rules/lattice { Pore }
+import ./rules/design { Name }
+import ./rules/lattice { Pore, strands_along }
 import ./rules/level { SlugCount }
-import ./rules/samples { diamond, drawn, tangle, triangle }
+import ./rules/samples { diamond, drawn, tangle, tiny, triangle }
 import ./salvage { salvage }
 
 // The points are worked out by hand. The two with a stray strand tie, and so do the two rings.
@@ -77,4 +78,42 @@ test "made logs stay in the order that they arrived, whichever are removed" (
   }
 
   expect json.decode<Progress>(json.encode(progress)).made.keys() == arrived
+}
+
+fn tiny_called(name: Name) -> Code { Code(Design { ..tiny(), name }, strands_along(diamond)) }
+
+test "a name is kept just as it's typed, or is refused for the right reason" {
+  id = MadeId(tiny_called("Tiny"))
+  var before = Progress {}
+  for code in [
+    tiny_called("Tiny"),
+    tiny_called("Twin"),
+    Code(Design { ..tiny(), name: "Other" }, strands_along(triangle)),
+  ] {
+    before.choose(:made(MadeId(code)))
+  }
+
+  cases: List<(Text, RenameRefusal?)> = [
+    ("", :blank),
+    ("   ", :blank),
+    ("a".repeat(31), :too_long),
+    ("🍄".repeat(31), :too_long),
+    ("Twin", :duplicate),
+    ("Tiny", none),
+    ("Other", none),
+    ("twin", none),
+    (" Twin ", none),
+    ("a", none),
+    ("🍄".repeat(30), none),
+  ]
+
+  for (typed, refusal) in cases {
+    var progress = copy before
+    expect progress.rename(id, typed) == refusal
+    expect (progress == before) == (refusal is not none or typed == "Tiny")
+    expect progress.code_of(id) == tiny_called(if refusal is none { Name(typed) } else { "Tiny" })
+  }
+
+  before.remove(id)
+  expect before.rename(id, "Acorn") == :gone and not before.made.has(id)
 }

@@ -2,7 +2,7 @@
 import json { Doc, Node }
 import ./progress { Draft, Progress, Record, blank_draft }
 import ./puzzles/puzzle { LogNumber, MadeId }
-import ./rules/design { Design }
+import ./rules/design { Design, FinishedName }
 import ./rules/lattice { Strand }
 import ./rules/score { Stars }
 
@@ -34,6 +34,7 @@ fn salvage_draft(draft: Node) -> Draft {
 
 fn salvage_record(record: Node) -> Record {
   Record {
+    name: record.at("name").decode<FinishedName?>() catch _ { none },
     strands: salvage_strands(record.at("strands")),
     points: record.at("points").as_int() else 0,
     stars: record.at("stars").decode<Stars>() catch _ { 0 },

@@ -64,6 +64,12 @@ pub fn Code.contents(self) -> Contents? {
   if Code(contents.design, contents.elder) == self { contents } else { none }
 }
 
+// A forged code that holds no log has no name to change.
+pub fn Code.renamed(self, name: Name) -> Code {
+  contents = @contents() else return self
+  Code(Design { ..contents.design, name }, contents.elder)
+}
+
 fn Code.read(self) -> Contents? { unpack(try bytes.try_decode<Packed>(try unsealed(@code))) }
 
 fn unsealed(code: Str) -> List<u8>? {

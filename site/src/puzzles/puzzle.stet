@@ -51,7 +51,8 @@ pub fn Puzzle.new(number: LogNumber) -> Puzzle {
   }
 }
 
-// This is none for a log that couldn't have been finished here.
+// This is none for a log that couldn't have been finished here. Renaming a log leaves its puzzle
+// alone, so the level has the name that it arrived with, and words.title has the one to show.
 pub fn Puzzle.made(id: MadeId) -> Puzzle? {
   claim if result is some(puzzle) { puzzle.id == :made(id) }
 

@@ -13,6 +13,9 @@ const advice = "The elder here is whoever made this log. Can you match their sco
 pub type Name = Text
   where it.char_count() <= max_name_length and not it.has('\n') and not it.has('\r')
 
+// Only a draft can go without a name.
+pub type FinishedName = Name where not it.is_blank()
+
 pub type Allowance = Int where 1 <= it <= max_growth
 
 pub type Life = nothing | food | mushroom
