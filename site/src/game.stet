@@ -3,6 +3,7 @@ import storage
 import ./drafting { Drafting }
 import ./play { Play }
 import ./progress { Draft, Progress, Record }
+import ./puzzles/code { Code }
 import ./puzzles/puzzle { MadeId, Puzzle }
 import ./rules/change { Change }
 import ./rules/design { Design, Edit, Excess, Name }
@@ -84,12 +85,37 @@ pub live network_on_show = @play.network_on_show()
 // A made log is added, if it's new.
 pub fn open_log(puzzle: Puzzle) {
   keep_growing()
-  catch_up()
+  opening = catch_up_with(puzzle)
   @has_bad_link = false
-  save(it => it.choose(puzzle.id))
-  @chosen = puzzle
+  save(it => it.choose(opening.id))
+  @chosen = opening
   @drafting = Drafting(@progress.draft.design)
   switch_to(:playing)
+}
+
+// This is none for a log that couldn't have been finished here.
+pub fn linked_log(code: Code) -> Puzzle? {
+  catch_up()
+  Puzzle.made(@progress.id_for(code))
+}
+
+// If another tab has removed the log, this has the name that it was last shown with.
+pub fn latest_code(id: MadeId) -> Code {
+  shown = @progress.code_of(id)
+  catch_up()
+  if @progress.is_gone(:made(id)) { shown } else { @progress.code_of(id) }
+}
+
+// A card that has outlasted its log does what that log's link would.
+fn catch_up_with(puzzle: Puzzle) -> Puzzle {
+  :made(id) = puzzle.id else {
+    catch_up()
+    return puzzle
+  }
+
+  code = latest_code(id)
+  if not @progress.is_gone(puzzle.id) or @progress.id_for(code) == id { return puzzle }
+  linked_log(code) else panic("a made log opens under any name")
 }
 
 pub fn open_maker() {

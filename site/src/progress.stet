@@ -4,6 +4,7 @@ import ./puzzles/code { Code }
 import ./puzzles/puzzle { LogId, LogNumber, MadeId, Puzzle, handmade }
 import ./rules/design { Design, FinishedName, blank }
 import ./rules/lattice { Strand }
+import ./rules/level { Level }
 import ./rules/network { Network, grown_in_turn }
 import ./rules/score { Score, Stars, attack, is_score_of, order_makes_no_difference }
 
@@ -42,27 +43,6 @@ pub const blank_draft = Draft { design: blank, record: Record {} }
 
 // The try that would be the elder's way, if the draft were finished.
 pub fn Draft.best_try(self) -> Network? { @record.best_in(Puzzle.draft(@design)) }
-
-fn Draft.finished(self) -> Puzzle? {
-  claim (result is none) == (not @design.lacks().is_empty() or @best_try() is none)
-
-  // The log is just the draft, the elder's way is its best try, and par is that try's score.
-  claim if result is some(puzzle) {
-    puzzle.id is :made(_)
-      and puzzle.level == @design.level()
-      and puzzle.par is some(par)
-      and @best_try() is some(best)
-      and par.elder.has_same_strands(best)
-      and par.score.points() == @record.points
-  }
-
-  if not @design.lacks().is_empty() { return none }
-  best = try @best_try()
-  puzzle = Puzzle.made(MadeId(Code(@design, best.strands))) else panic("a lit try makes a log")
-  prove is_score_of(best, attack(best).score)
-  proof if puzzle.par is some(par) { order_makes_no_difference(best, par.elder) }
-  puzzle
-}
 
 // salvage.stet relies on the order of these fields.
 pub data Progress {
@@ -112,6 +92,15 @@ pub fn Progress.code_of(self, made: MadeId) -> Code {
 fn Progress.find_made(self, code: Code) -> MadeId? {
   @made.keys().first_where(made => @code_of(made) == code)
 }
+
+pub fn Progress.unused_id(self, code: Code) -> MadeId {
+  var repeat = 0
+  while @made.has(MadeId(code, repeat: repeat)) { repeat += 1 }
+  MadeId(code, repeat: repeat)
+}
+
+// The made log that has this code by now, or else an id to add it under.
+pub fn Progress.id_for(self, code: Code) -> MadeId { @find_made(code) else @unused_id(code) }
 
 pub type RenameRefusal = blank | too_long | duplicate | gone
 
@@ -206,9 +195,32 @@ pub fn Progress.start_try(edit self) {
   @draft.record.strands = @network_in(trial).strands
 }
 
+fn Progress.finished_draft(self) -> Puzzle? {
+  claim (result is none) == (not @draft.design.lacks().is_empty() or @draft.best_try() is none)
+
+  // The log is just the draft, the elder's way is its best try, and par is that try's score.
+  claim if result is some(puzzle) {
+    puzzle.id is :made(made)
+      and @code_of(made).contents()?.design == @draft.design
+      and Level { ..puzzle.level, name: @draft.design.name } == @draft.design.level()
+      and puzzle.par is some(par)
+      and @draft.best_try() is some(best)
+      and par.elder.has_same_strands(best)
+      and par.score.points() == @draft.record.points
+  }
+
+  if not @draft.design.lacks().is_empty() { return none }
+  best = try @draft.best_try()
+  puzzle =
+    Puzzle.made(@id_for(Code(@draft.design, best.strands))) else panic("a lit try makes a log")
+  prove is_score_of(best, attack(best).score)
+  proof if puzzle.par is some(par) { order_makes_no_difference(best, par.elder) }
+  puzzle
+}
+
 // Returns the made log, or none if the draft can't be finished.
 pub fn Progress.finish_draft(edit self) -> Puzzle? {
-  claim result == (old @draft).finished()
+  claim result == (old self).finished_draft()
   claim if result is some(puzzle) {
     @draft == blank_draft and puzzle.id is :made(made) and @made.has(made) and @current_made == made
   } else {
@@ -221,7 +233,7 @@ pub fn Progress.finish_draft(edit self) -> Puzzle? {
 
   claim @records == old @records and @made.keys().starts_with(old @made.keys())
 
-  puzzle = try @draft.finished()
+  puzzle = try @finished_draft()
   @choose(puzzle.id)
   @draft = blank_draft
   puzzle

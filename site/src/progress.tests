@@ -80,6 +80,12 @@ test "made logs stay in the order that they arrived, whichever are removed" (
   expect json.decode<Progress>(json.encode(progress)).made.keys() == arrived
 }
 
+fn Progress.receive(edit self, code: Code) -> MadeId {
+  id = @id_for(code)
+  @choose(:made(id))
+  id
+}
+
 fn tiny_called(name: Name) -> Code { Code(Design { ..tiny(), name }, strands_along(diamond)) }
 
 test "a name is kept just as it's typed, or is refused for the right reason" {
@@ -116,4 +122,62 @@ test "a name is kept just as it's typed, or is refused for the right reason" {
 
   before.remove(id)
   expect before.rename(id, "Acorn") == :gone and not before.made.has(id)
+}
+
+type Step = receive | finish | rename | remove | score
+
+// The model is a plain list, in which a log is known by its name and its elder.
+data Listed { name: Name, is_diamond: Bool, points: Int = 0 }
+
+fn Listed.elder(self) -> List<Pore> {
+  if @is_diamond { diamond } else { triangle }
+}
+
+fn Listed.design(self) -> Design { Design { ..tiny(), name: @name } }
+
+fn Listed.code(self) -> Code { Code(@design(), strands_along(@elder())) }
+
+fn Progress.finish_as(edit self, log: Listed) -> Puzzle? {
+  @keep_design(log.design())
+  trial = Puzzle.draft(log.design())
+  network = drawn(trial.level, [log.elder()])
+  @keep_best(trial, network, attack(network).score)
+  @finish_draft()
+}
+
+test "however logs arrive, are renamed and go, each is listed once with its own place and points" (
+  steps: List<(Step, u8, u8)>,
+) {
+  set_time_limit(120s)
+  names: List<Name> = ["A", "B", "C"]
+  var progress = Progress {}, model = List<Listed>()
+  for turn, (step, pick, naming) in steps[..min(steps.size, 30)] {
+    name = names[naming % 3]
+    if step is :receive | :finish {
+      log = Listed { name, is_diamond: pick % 4 > 0 }
+      if step == :receive { _ = progress.receive(log.code()) } else { _ = progress.finish_as(log) }
+      if not model.any(other => other.code() == log.code()) { model.push(log) }
+      expect progress.current_made.map(id => progress.code_of(id)) == log.code()
+    } else if not model.is_empty() {
+      place = pick % model.size
+      id = progress.made.keys()[place]
+      if step == :remove {
+        progress.remove(id)
+        _ = model.remove(place)
+      } else if step == :score {
+        progress.made[id] = Record { ..progress.record(:made(id)), points: turn }
+        model[place].points = turn
+      } else {
+        is_diamond = model[place].is_diamond
+        is_taken = model[place].name != name
+          and model.any(other => other.name == name and other.is_diamond == is_diamond)
+        expect progress.rename(id, name) == if is_taken { RenameRefusal.duplicate } else { none }
+        if not is_taken { model[place].name = name }
+      }
+    }
+  }
+
+  saved = json.decode<Progress>(json.encode(progress))
+  expect saved.made.map((id, record) => (saved.code_of(id), record.points))
+    == model.map(log => (log.code(), log.points))
 }

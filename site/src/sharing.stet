@@ -3,8 +3,10 @@ import browser
 import router
 import widgets/dialog { Dialog }
 import ./commands
+import ./game
 import ./puzzles/code { Code }
-import ./puzzles/puzzle { MadeId, Puzzle }
+import ./puzzles/puzzle { Puzzle }
+import ./words
 
 data Shared { name: Text, link: Text, is_copied: Bool? = none }
 
@@ -18,9 +20,7 @@ task open_link {
   text = router.fragment()
   if text.is_empty() { return }
   @shared = none
-  commands.open_link(
-    if Code.from_text(text) is some(code) { Puzzle.made(MadeId(code)) } else { none }
-  )
+  commands.open_link(if Code.from_text(text) is some(code) { game.linked_log(code) } else { none })
 
   // Otherwise a reload would open it again.
   router.replace(Href.on_this_site(page_address()) else "/")
@@ -30,8 +30,12 @@ pub action copy_link(puzzle: Puzzle) {
   restart if running
 
   :made(id) = puzzle.id else return
-  code = id.first_code.value
-  showing = Shared { name: puzzle.level.name, link: "{window.origin}{page_address()}#{code.code}" }
+  code = game.latest_code(id)
+  showing = Shared {
+    name: words.title(puzzle.id, puzzle.level),
+    link: "{window.origin}{page_address()}#{code.code}",
+  }
+
   @shared = showing
   is_copied = await Clipboard.write(showing.link)
   if @shared is not none { @shared = Shared { ..showing, is_copied } }

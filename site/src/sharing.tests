@@ -1,9 +1,12 @@
+import json
 import test_tabs { BrowserTab, css, role }
 import ./player {
   choose_log, choose_made_log, drag_through, made_logs, open_game, release_and_skip, saved_strands,
   standing, tiny_with, try_out,
 }
+import ./progress { Progress }
 import ./puzzles/code { Packed, pack }
+import ./puzzles/puzzle { MadeId }
 import ./rules/design { Design }
 import ./rules/lattice { joining, strands_along }
 import ./rules/samples { diamond, tiny, triangle }
@@ -136,4 +139,47 @@ test "a log is removed only after confirming, with its progress, and takes nothi
   tab.visit(link_to(tiny_with(diamond)))
   expect standing(tab) == ["Tiny", "30 of 30", "122"]
   expect made_logs(tab) == ["Tiny, Par 124, 124, 3 stars", "Tiny, Par 122, 0 stars"]
+}
+
+fn open_renamed_unheard() -> BrowserTab {
+  tab = open_game(address: link_to(tiny_with(diamond)))
+  drag_through(tab, triangle)
+  expect try_out(tab) == "124"
+  var theirs = json.decode<Progress>(tab.stored(:local, "progress") else "")
+  expect theirs.rename(MadeId(tiny_with(diamond)), "Acorn") is none
+  tab.store(:local, "progress", json.encode(theirs), is_heard: false)
+  tab
+}
+
+test "a link has the log's latest name, though this tab missed the renaming" {
+  set_time_limit(120s)
+  tab = open_renamed_unheard()
+  tab.click("Copy link")
+  expect tab.value("Link")
+    .ends_with(link_to(Code(Design { ..tiny(), name: "Acorn" }, strands_along(diamond))))
+  expect tab.is_visible("Send “Acorn” to a friend")
+}
+
+test "a link from before a renaming opens the log that was sent, and leaves the renamed one alone" {
+  set_time_limit(120s)
+  tab = open_renamed_unheard()
+  for left in ["30 of 30", "28 of 30"] {
+    tab.visit(link_to(tiny_with(diamond)))
+    expect standing(tab) == ["Tiny", left, "122"]
+    drag_through(tab, [0, 1])
+    tab.reload()
+    expect standing(tab) == ["Tiny", "28 of 30", "122"]
+    expect made_logs(tab) == ["Acorn, Par 122, 124, 3 stars", "Tiny, Par 122, 0 stars"]
+  }
+}
+
+test "a card whose log was removed unheard brings it back under the name on the card" {
+  set_time_limit(120s)
+  tab = open_renamed_unheard()
+  tab.reload()
+  tab.click("Choose a log")
+  tab.store(:local, "progress", "\{}", is_heard: false)
+  tab.click(css("#made .log-card"))
+  expect standing(tab) == ["Acorn", "30 of 30", "122"]
+    and made_logs(tab) == ["Acorn, Par 122, 0 stars"]
 }

@@ -19,7 +19,8 @@ pub live prospect = if game.can_finish {
 }
 
 pub fn title(id: LogId, level: Level) -> Text {
-  if id is :numbered(number) { "{number}. {level.name}" } else { level.name }
+  if id is :numbered(number) { return "{number}. {level.name}" }
+  game.progress.record(id).name else level.name
 }
 
 fn guidance_now() -> Text {
