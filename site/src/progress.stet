@@ -346,7 +346,6 @@ pub fn Progress.take_in(edit self, id: LogId, record: Record) {
   if not @has_record(id) { return @set_record(id, record) }
   var twin = @record(id)
   twin.strands.extend(record.strands)
-  if twin.name is none { twin.name = record.name }
   if record.points > twin.points { twin.best = record.best }
   twin.points = max(twin.points, record.points)
   twin.stars = max(twin.stars, record.stars)

@@ -15,8 +15,15 @@ pub fn salvage(save: Str) -> Progress {
   current_made = doc.at("current_made").decode<MadeId?>() catch _ { none }
   var progress = Progress { current, current_made, draft: salvage_draft(doc.at("draft")) }
   for entry in doc.at("made").as_list() else json.no_items {
-    id = entry.item(0).decode<MadeId>() catch _ { continue }
-    progress.take_in(:made(id), salvage_record(entry.item(1)))
+    var id = entry.item(0).decode<MadeId>() catch _ { continue }
+    record = salvage_record(entry.item(1))
+
+    // Damage can give one id to two logs that came with the same code. Their names still differ.
+    if progress.made.get(id) is some(twin) and twin.name != record.name {
+      id = progress.unused_id(id.first_code.value)
+    }
+
+    progress.take_in(:made(id), record)
   }
 
   for entry in doc.at("records").as_list() else json.no_items {
@@ -93,14 +100,19 @@ fn numbered_entries(tail: Str) -> List<Text>? {
   records.split_text("],[").list().map(entry => "[{without_garbled_strands(entry)}]")
 }
 
-// A made log outlasts its record, since it may be the only copy.
+// A made log and its name outlast the rest of its record, since it may be the only copy.
 fn made_entries(list: Str) -> List<Text> {
   var entries = List<Text>()
   for piece in list.split_text(code_start).list()[1..] {
-    (code, rest) = piece.cut('}')
-    mended = without_garbled_strands(rest else "")
-    whole = "[{code_start}{code}\}{mended.cut_text("]\}").0}]\}]"
-    entries.push(if parse(whole) is none { "[{code_start}{code}\}]" } else { whole })
+    (id, rest) = piece.cut('}')
+    (start, record) = ("[{code_start}{id}\}", rest else "")
+
+    // A name comes before the strands, and may have brackets in it.
+    named = record[..record.find_bytes(`"strands":`) else 0]
+    mended = without_garbled_strands(record[named.size..])
+    whole = "{start}{named}{mended.cut_text("]\}").0}]\}]"
+    name_alone = "{start}{named.strip_suffix(",") else named}\}]"
+    entries.push([whole, name_alone].first_where(entry => parse(entry) is not none) else "{start}]")
   }
 
   entries

@@ -40,7 +40,7 @@ fn sample(seed: u32) -> Progress {
 // This has all that a garbled save is split at.
 const awkward_name = `],["made":[{"low"}]},"draft":`
 
-// The same, with a draft and three made logs, and the second of those open.
+// The same, with a draft and three made logs, of which the second is open and the last renamed.
 fn sample_with_made(seed: u32) -> Progress {
   var progress = sample(seed)
   for i, elder in [diamond, triangle, diamond + [65]] {
@@ -51,6 +51,7 @@ fn sample_with_made(seed: u32) -> Progress {
   }
 
   progress.choose(:made(MadeId(tiny_with(triangle))))
+  expect progress.rename(progress.made.keys()[2], awkward_name) is none
   progress.draft = Draft {
     design: Design { ..tiny(), name: awkward_name },
     record: Record { strands: strands_along(triangle), points: 122, best: strands_along(diamond) },
@@ -125,6 +126,31 @@ test "a garbled record or strand costs neither a made log nor the draft" {
   kept = salvage(save.replace(`"stars":2`, `"stars":lots`))
   expect kept.made == sound.made and kept.draft == sound.draft
   expect salvage(save.replace(`"strands":[`, `"strands":[{"low":0,"high":]},`)) == sound
+}
+
+test "a renamed log keeps its name when the rest of its record is garbled" {
+  sound = sample_with_made(0)
+  id = sound.made.keys()[2]
+  kept = salvage(json.encode(sound).replace(`"points":103`, `"points":lots`))
+  expect kept.made.get(id) == Record { name: awkward_name }
+}
+
+test "a new name that couldn't have been given costs only that name" {
+  sound = sample_with_made(0)
+  id = sound.made.keys()[2]
+  name = each(`""`, `"  "`, `"a\nb"`, "7", json.quote("a".repeat(31)))
+  save = json.encode(sound).replace("{json.quote(awkward_name)},\"strands\"", "{name},\"strands\"")
+  expect json.try_decode<Progress>(save) is none
+  var unnamed = copy sound
+  unnamed.made[id] = Record { ..sound.record(:made(id)), name: none }
+  expect salvage(save) == unnamed
+}
+
+test "two logs that came with the same code aren't mixed when damage gives them one id" {
+  var sound = sample_with_made(0)
+  sound.made[sound.id_for(tiny_with(diamond + [65]))] = sample(5).record(:numbered(1))
+  save = json.encode(sound).replace(`"repeat":1`, each(`"repeat":0`, `"rxpeat":1`))
+  expect json.try_decode<Progress>(save) is none and salvage(save) == sound
 }
 
 test "damage to which made log is open costs no log" {
