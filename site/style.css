@@ -168,11 +168,16 @@ h1, h2 { font-family: var(--font-heading) }
 #made { margin-top: 0.5rem }
 #made li { display: grid; grid-template: 1fr auto / 100% }
 #made .log-card { grid-template-rows: auto 1fr auto auto; align-items: start }
-#made .buttons { justify-content: space-between; gap: 0 }
+#made .buttons { flex-wrap: wrap; gap: 0 }
+#made .icon { margin-inline-start: auto }
 #made .buttons button { padding-inline: 0.375rem; font-size: 0.8rem; color: var(--faint) }
 
+.renaming { width: 26rem; margin: auto }
+.renaming form { gap: 0.5rem; margin-top: 0.5rem }
+#name-refusal, .too-late { margin: 0; font-size: 0.9rem; color: var(--slug) }
+
 .sending { width: 36rem }
-.sending h2 { font-size: 1.3rem }
+.sending h2, .renaming h2 { font-size: 1.3rem }
 .sending p { margin: 0.75rem 0 }
 .confirm { color: var(--ink); background: var(--panel) }
 .sending h2, .confirm h2 { white-space: pre-wrap; overflow-wrap: anywhere }

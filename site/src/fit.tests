@@ -125,3 +125,34 @@ test "the fullest log can be made, and its link opens it whole in another browse
     }
   }
 }
+
+test "a log can be renamed by touch, and its card's buttons and the dialog fit any screen" {
+  set_time_limit(180s)
+  tab = open_on(true)
+  tab.visit("/#{Code(crowded(), mesh()).code}")
+  tab.resize(320, 640)
+  tab.tap("Choose a log")
+  tab.tap("Rename {crowded().name}")
+  tab.type("New name", widest_name + "W")
+  tab.tap("Save")
+  for (width, height) in screens() {
+    tab.resize(width, height)
+    screen = BoundingBox { x: 0.0, y: 0.0, width: F64(width), height: F64(height) }
+    box = tab.bounding_box(css(".renaming"))
+    expect is_within(box, screen)
+    expect_apart_within(tab, ".renaming :is(h2, input, p, button)", box)
+  }
+
+  tab.resize(320, 640)
+  tab.tap("New name")
+  tab.type("New name", widest_name)
+  tab.tap("Save")
+  expect tab.texts(css("#made strong")) == [widest_name]
+  for (width, height) in screens() {
+    tab.resize(width, height)
+    expect_apart_within(tab, "#made button", tab.bounding_box(css("#made li")))
+    expect not tab.overflows_horizontally(css("dialog"))
+    expect tab.bounding_boxes(css("#made button"))
+      .all(box => box.width >= 28.0 and box.height >= 38.0)
+  }
+}

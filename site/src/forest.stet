@@ -6,6 +6,7 @@ import ./commands { Command }
 import ./game
 import ./picture/layout { Layout }
 import ./puzzles/puzzle { LogId, MadeId, Puzzle, glimpse }
+import ./renaming { RenameDialog }
 import ./rules/lattice { Pore, Strand }
 import ./rules/level { Level }
 import ./sharing
@@ -48,6 +49,9 @@ pub view Forest() {
 }
 
 view MadeLogs() {
+  // The dialog outlasts the card, if another tab removes the log.
+  var renaming: Puzzle? = none
+  var was_too_late = false
   live ids = game.progress.made.keys()
   live puzzles = @ids.filter_map(id => @puzzles_by_id.get(id) else none)
 
@@ -66,11 +70,13 @@ view MadeLogs() {
   }
 
   <h3>"Made logs"</h3>
+  if @was_too_late { <p class="too-late" role="alert">{words.why_not_renamed(:gone)}</p> }
   if @ids.is_empty() {
     <p class="muted">"The logs that you finish, and those that friends send you, will lie here."</p>
   }
   <ul class="forest" id="made" tabindex="-1">
     for puzzle in @puzzles key puzzle.id {
+      name = words.title(puzzle.id, puzzle.level)
       <li>
         <LogCard
           log={puzzle.id}
@@ -81,14 +87,24 @@ view MadeLogs() {
         <div class="buttons">
           <button
             class="ghost"
-            aria-label="Copy link to {puzzle.level.name}"
+            aria-label="Copy link to {name}"
             on.click={sharing.copy_link(puzzle)}
           >
             <Icon name={icons.link}/>"Copy link"
           </button>
           <button
+            class="ghost"
+            aria-label="Rename {name}"
+            on.click={
+              @renaming = puzzle
+              @was_too_late = false
+            }
+          >
+            <Icon name={icons.pencil}/>"Rename"
+          </button>
+          <button
             class="ghost icon"
-            aria-label="Remove {puzzle.level.name}"
+            aria-label="Remove {name}"
             on.click={ask_to_remove(puzzle)}
           >
             <Icon name={icons.trash_2}/>
@@ -97,6 +113,14 @@ view MadeLogs() {
       </li>
     }
   </ul>
+  if @renaming is some(puzzle) and puzzle.id is :made(id) {
+    <RenameDialog
+      id={id}
+      name={words.title(puzzle.id, puzzle.level)}
+      on.close={@renaming = none}
+      on.gone={@was_too_late = true}
+    />
+  }
 }
 
 action ask_to_remove(puzzle: Puzzle) {
@@ -104,7 +128,7 @@ action ask_to_remove(puzzle: Puzzle) {
 
   :made(id) = puzzle.id else return
   is_sure = await dialog.confirm(
-    "Remove “{puzzle.level.name}”?",
+    "Remove “{words.title(puzzle.id, puzzle.level)}”?",
     detail: "Your network, points and stars in it go too. Only its link can bring the log back.",
     accept: "Remove",
     is_destructive: true,

@@ -2,7 +2,7 @@
 import storage
 import ./drafting { Drafting }
 import ./play { Play }
-import ./progress { Draft, Progress, Record }
+import ./progress { Draft, Progress, Record, RenameRefusal }
 import ./puzzles/code { Code }
 import ./puzzles/puzzle { MadeId, Puzzle }
 import ./rules/change { Change }
@@ -168,6 +168,14 @@ fn draft_and_save(move: fn(edit Drafting)) {
   if had_lost_progress { @has_lost_progress = false }
   @has_bad_link = false
   save(it => it.keep_design(edited))
+}
+
+// This isn't a move, and leaves the log that's in play alone.
+pub fn rename_log(id: MadeId, typed: Str) -> RenameRefusal? {
+  catch_up()
+  var renamed = copy @progress
+  refusal = renamed.rename(id, typed)
+  if renamed == @progress { refusal } else { save(it => it.rename(id, typed)) }
 }
 
 pub fn remove_log(id: MadeId) {

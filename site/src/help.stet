@@ -52,13 +52,16 @@ pub view Help() {
           "A log has 1 to {max_food} food, 1 to {max_mushrooms} mushrooms, 1 to {max_growth} growth, one or two slugs, and a name of up to {max_name_length} characters."
         </p>
         <p>
-          "“Try it” plays the draft, and “Edit” goes back. Keep a light, and you can “Finish”. Then you're the elder, and your best try is par. Any edit but a new name forgets that try, and a finished log never changes."
+          "“Try it” plays the draft, and “Edit” goes back. Keep a light, and you can “Finish”. Then you're the elder, and your best try is par. Any edit but a new name forgets that try, and only the name of a finished log can change."
         </p>
       </section>
       <section>
         <h3>"Send it"</h3>
         <p>
           "“Copy link” gives a link that holds a made log and its elder's way, but none of your progress. Whoever opens it gets the log in their own “Made logs”, where it can be removed too."
+        </p>
+        <p>
+          "“Rename”, on a made log's card, gives it a new name and keeps all your progress. Links that you copy from then on have that name."
         </p>
       </section>
       <section>

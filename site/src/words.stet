@@ -1,6 +1,7 @@
 // The sentences that the page says about the game.
 import ./game
 import ./hand
+import ./progress { RenameRefusal }
 import ./puzzles/puzzle { LogId }
 import ./rules/design { Excess, Lack, max_food, max_mushrooms, max_name_length }
 import ./rules/glow { lights }
@@ -74,6 +75,15 @@ fn limit(excess: Excess) -> Text {
     :mushrooms => "A log has at most {max_mushrooms} mushrooms. Remove one to place another."
     :growth => "A log's growth is a whole number from 1 to {max_growth}."
     :name => "A name has at most {max_name_length} characters."
+  }
+}
+
+pub fn why_not_renamed(refusal: RenameRefusal) -> Text {
+  match refusal {
+    :blank => "A log needs a name, with more than spaces in it."
+    :too_long => limit(:name)
+    :duplicate => "You already have this very log under that name. Choose another."
+    :gone => "That log was removed in another tab, so it couldn't be renamed."
   }
 }
 
