@@ -1,7 +1,7 @@
-import test_tabs { BrowserTab, css, role }
+import test_tabs { BrowserTab, css }
 import ./player {
-  choose_log, choose_made_log, drag_through, made_logs, make_tiny, open_game, release_and_skip,
-  saved_strands, standing, tiny_with, try_out, type_growth,
+  choose_log, choose_made_log, drag_through, hold_through, made_logs, make_tiny, open_game,
+  release_and_skip, saved_strands, standing, tiny_with, try_out, type_growth,
 }
 import ./rules/lattice { Pore, strands_along }
 import ./rules/samples { diamond, triangle }
@@ -191,4 +191,102 @@ test "a log can be renamed by keyboard alone, and the letters set off no shortcu
   tab.press("escape")
   expect standing(tab) == ["Big slug pool?", "22 of 30", "122"]
   expect tab.attribute("Grow", "aria-pressed") == "true"
+}
+
+// The tab is told that the save is as it was, and misses that it's since been changed.
+fn miss_changes_since(tab: BrowserTab, before: Text?) {
+  after = tab.stored(:local, "progress")
+  tab.store(:local, "progress", before)
+  tab.store(:local, "progress", after, is_heard: false)
+}
+
+test "another tab stays in a renamed log, and its try counts there, whether or not it heard" {
+  set_time_limit(120s)
+  (first, second) = (open_tiny(), open_game())
+  before = first.stored(:local, "progress")
+  rename(first, "Tiny", "Acorn")
+  expect standing(second)[0] == "Acorn"
+  if each(false, true) {
+    miss_changes_since(second, before)
+    expect standing(second)[0] == "Tiny"
+  }
+
+  drag_through(second, triangle)
+  expect try_out(second) == "124" and standing(second)[0] == "Acorn"
+  for tab in [first, second] {
+    tab.reload()
+    expect made_logs(tab) == ["Acorn, Par 122, 124, 3 stars"]
+  }
+}
+
+test "a tab that missed a renaming doesn't take a newer log with the old name for its own" {
+  set_time_limit(120s)
+  (first, second) = (open_tiny(), open_game())
+  before = first.stored(:local, "progress")
+  rename(first, "Tiny", "Acorn")
+  finish_like_tiny(first, "Tiny", diamond)
+  expect standing(first)[0] == "Tiny"
+  miss_changes_since(second, before)
+  drag_through(second, triangle)
+  expect try_out(second) == "124"
+  expect made_logs(second) == ["Acorn, Par 122, 124, 3 stars", "Tiny, Par 122, 0 stars"]
+}
+
+test "a renaming ends neither a verdict, nor another tab's thread or Undo" {
+  set_time_limit(120s)
+  (first, second) = (open_tiny(), open_game())
+  drag_through(second, triangle)
+  release_and_skip(first)
+  hold_through(second, [0, 1])
+  rename(first, "Tiny", "Acorn")
+  expect first.texts(css("h2, #points")) == ["Acorn", "124"]
+  second.pointer_up()
+  expect standing(second) == ["Acorn", "22 of 30", "122"]
+  for _ in 0..2 { second.click("Undo") }
+  expect standing(second) == ["Acorn", "30 of 30", "122"]
+}
+
+test "of two tabs that rename a log the later wins, and a removal that was begun still finds it" {
+  set_time_limit(120s)
+  (first, second) = (open_tiny(), open_game())
+  begin_renaming(first, "Tiny")
+  first.type("New name", "Acorn")
+  rename(second, "Tiny", "Oak")
+  second.click("Choose a log")
+  second.click("Remove Oak")
+  first.click("Save")
+  for tab in [first, second] { expect names_on_cards(tab) == ["Acorn"] }
+  second.click("Remove")
+  for tab in [first, second] { expect names_on_cards(tab).is_empty() }
+}
+
+test "saving a name doesn't bring back a log that another tab has removed" {
+  set_time_limit(120s)
+  (first, second) = (open_tiny(), open_game())
+  before = first.stored(:local, "progress")
+  begin_renaming(first, "Tiny")
+  for step in ["Choose a log", "Remove Tiny", "Remove", "Close"] { second.click(step) }
+  if each(false, true) { miss_changes_since(first, before) }
+  first.type("New name", "Acorn")
+  first.click("Save")
+  expect first.is_visible("That log was removed in another tab, so it couldn't be renamed.")
+  first.click("Close")
+  for tab in [first, second] {
+    expect made_logs(tab).is_empty() and standing(tab)[0] == "1. First Light"
+  }
+}
+
+test "renaming isn't a move, and a damaged save is only written over for a new name" {
+  set_time_limit(120s)
+  tab = open_game(address: "/#{tiny_with(diamond).code}")
+  damaged = (tab.stored(:local, "progress") else "").replace(`"records":[]`, `"records":[[1,lots]]`)
+  tab.store(:local, "progress", damaged)
+  tab.reload()
+  rename(tab, "Tiny", "Tiny")
+  expect tab.stored(:local, "progress") == damaged
+  rename(tab, "Tiny", "Acorn")
+  expect tab.is_visible("Some saved progress couldn't be read.")
+  expect tab.stored(:local, "progress.unread") == damaged
+  tab.reload()
+  expect standing(tab)[0] == "Acorn"
 }
