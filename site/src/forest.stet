@@ -70,7 +70,9 @@ view MadeLogs() {
   }
 
   <h3>"Made logs"</h3>
-  if @was_too_late { <p class="too-late" role="alert">{words.why_not_renamed(:gone)}</p> }
+  if @was_too_late {
+    <p class="too-late" role="alert">{words.why_not_renamed(:gone)}</p>
+  }
   if @ids.is_empty() {
     <p class="muted">"The logs that you finish, and those that friends send you, will lie here."</p>
   }
@@ -102,11 +104,7 @@ view MadeLogs() {
           >
             <Icon name={icons.pencil}/>"Rename"
           </button>
-          <button
-            class="ghost icon"
-            aria-label="Remove {name}"
-            on.click={ask_to_remove(puzzle)}
-          >
+          <button class="ghost icon" aria-label="Remove {name}" on.click={ask_to_remove(puzzle)}>
             <Icon name={icons.trash_2}/>
           </button>
         </div>

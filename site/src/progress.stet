@@ -1,8 +1,8 @@
 // What's remembered between visits.
 import json { Json }
-import ./puzzles/code { Code }
+import ./puzzles/code { Code, Contents }
 import ./puzzles/puzzle { LogId, LogNumber, MadeId, Puzzle, handmade }
-import ./rules/design { Design, FinishedName, blank }
+import ./rules/design { Design, FinishedName, Name, a_name_is_only_a_label, blank }
 import ./rules/lattice { Strand }
 import ./rules/level { Level }
 import ./rules/network { Network, grown_in_turn }
@@ -85,6 +85,11 @@ pub fn Progress.is_gone(self, id: LogId) -> Bool { id is :made(made) and not @ma
 
 // What a link to the log holds, under its present name.
 pub fn Progress.code_of(self, made: MadeId) -> Code {
+  claim if made.first_code.value.contents() is some(first) {
+    name = @record(:made(made)).name else first.design.name
+    result.contents() == Contents { ..first, design: Design { ..first.design, name } }
+  }
+
   first = made.first_code.value
   if @record(:made(made)).name is some(name) { first.renamed(name) } else { first }
 }
@@ -94,18 +99,62 @@ fn Progress.find_made(self, code: Code) -> MadeId? {
 }
 
 pub fn Progress.unused_id(self, code: Code) -> MadeId {
+  claim not @made.has(result) and result.first_code.value == code
+
   var repeat = 0
   while @made.has(MadeId(code, repeat: repeat)) { repeat += 1 }
   MadeId(code, repeat: repeat)
 }
 
 // The made log that has this code by now, or else an id to add it under.
-pub fn Progress.id_for(self, code: Code) -> MadeId { @find_made(code) else @unused_id(code) }
+pub fn Progress.id_for(self, code: Code) -> MadeId {
+  // A link never opens another log, or the same one under another name, and never adds one twice.
+  claim @code_of(result) == code
+  claim @made.has(result) == any made, _ in @made { @code_of(made) == code }
+  claim if result.first_code.value.contents() is some(first) {
+    code.contents() is some(linked)
+      and first.design.plays_like(linked.design)
+      and first.elder == linked.elder
+  }
+
+  @find_made(code) else @unused_id(code)
+}
 
 pub type RenameRefusal = blank | too_long | duplicate | gone
 
 // Returns the reason, if the log can't have that name.
 pub fn Progress.rename(edit self, made: MadeId, typed: Str) -> RenameRefusal? {
+  spec is_there = old @made.has(made)
+  spec is_one_line = not typed.has('\n') and not typed.has('\r')
+  claim (result == :gone) == not is_there
+  claim (result == :blank) == (is_there and typed.is_blank())
+  claim (result == :too_long)
+    == (is_there and not typed.is_blank() and (typed.char_count() > 30 or not is_one_line))
+  claim if result == :duplicate {
+    any other, _ in @made {
+      other != made and @code_of(other) == made.first_code.value.renamed(Name(typed))
+    }
+  }
+
+  // A refusal or the same name changes nothing, and otherwise the name is just what was typed.
+  spec name_before = (old self).code_of(made).contents()?.design.name
+  claim if result is not none or name_before == typed { identical(self, old self) }
+  claim if result is none and name_before is not none {
+    @code_of(made).contents()?.design.name == typed
+  }
+
+  // No log is opened, added, lost or moved, and each keeps its network, best, points and stars.
+  claim identical(self, Progress { ..old self, made: @made }) and @made.keys() == old @made.keys()
+  claim every other: LogId {
+    (now, before) = (@record(other), (old self).record(other))
+    now == if other == :made(made) { Record { ..before, name: now.name } } else { before }
+  }
+
+  // One link never comes to stand for two logs.
+  claim every other, _ in @made {
+    if @code_of(other) == @code_of(made) { (old self).code_of(other) == (old self).code_of(made) }
+  }
+
   if not @made.has(made) { return :gone }
   if typed.is_blank() { return :blank }
   name = FinishedName.of(typed) else return :too_long
@@ -211,10 +260,24 @@ fn Progress.finished_draft(self) -> Puzzle? {
 
   if not @draft.design.lacks().is_empty() { return none }
   best = try @draft.best_try()
-  puzzle =
-    Puzzle.made(@id_for(Code(@draft.design, best.strands))) else panic("a lit try makes a log")
+  code = Code(@draft.design, best.strands)
+  made = @id_for(code)
+  puzzle = Puzzle.made(made) else panic("a lit try makes a log")
+  proof if made.first_code.value.contents() is some(first) {
+    prove code.contents() is some(now) and is_permutation(now.elder, best.strands)
+    prove is_permutation(first.elder, best.strands)
+    prove puzzle.par is some(par) and par.elder.strands == first.elder
+    a_name_is_only_a_label(first.design, @draft.design.name)
+  }
+
   prove is_score_of(best, attack(best).score)
-  proof if puzzle.par is some(par) { order_makes_no_difference(best, par.elder) }
+  prove attack(best).score.points() == @draft.record.points
+  proof if puzzle.par is some(par) {
+    order_makes_no_difference(best, par.elder)
+    prove is_score_of(par.elder, par.score)
+    prove par.score == attack(best).score
+  }
+
   puzzle
 }
 
@@ -266,7 +329,8 @@ pub fn Progress.network_in(self, puzzle: Puzzle) -> Network {
 pub fn Progress.keep_strands(edit self, id: LogId, strands: [Strand]) {
   claim every other: LogId {
     (now, before) = (@record(other), (old self).record(other))
-    now.points == before.points
+    now.name == before.name
+      and now.points == before.points
       and now.stars == before.stars
       and now.best == before.best
       and if other == id { now.strands == strands } else { now.strands == before.strands }
@@ -314,8 +378,8 @@ pub fn Progress.keep_best(edit self, puzzle: Puzzle, network: Network, score: Sc
     }
   }
 
-  // A try leaves the saved network alone, and earns nothing in any other log.
-  claim @record(puzzle.id).strands == before.strands
+  // A try leaves the saved network and the name alone, and earns nothing in any other log.
+  claim @record(puzzle.id).strands == before.strands and @record(puzzle.id).name == before.name
   claim every other: LogId {
     other == puzzle.id or @record(other) == (old self).record(other)
   }

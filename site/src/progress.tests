@@ -1,6 +1,5 @@
 import json
 import ./player { fork, ring, tiny_with }
-import ./rules/design { Name }
 import ./rules/lattice { Pore, strands_along }
 import ./rules/level { SlugCount }
 import ./rules/samples { diamond, drawn, tangle, tiny, triangle }

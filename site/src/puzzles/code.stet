@@ -41,6 +41,7 @@ pub fn Code.new(design: Design, elder: [Strand]) -> Code {
   claim result.read() is some(contents)
     and contents.design == design
     and is_permutation(contents.elder, elder)
+    and contents.elder == elder.sorted_by(strand => (strand.low, strand.high))
 
   Code.sealing(pack(design, elder.sorted_by(strand => (strand.low, strand.high))))
 }
@@ -66,6 +67,9 @@ pub fn Code.contents(self) -> Contents? {
 
 // A forged code that holds no log has no name to change.
 pub fn Code.renamed(self, name: Name) -> Code {
+  claim result.contents()
+    == @contents().map(it => Contents { ..it, design: Design { ..it.design, name } })
+
   contents = @contents() else return self
   Code(Design { ..contents.design, name }, contents.elder)
 }

@@ -1,11 +1,11 @@
 // A puzzle is a level, with the elder's network and its score to measure the player's against.
 import format { Flat }
 import json { Json }
-import ../rules/design { Design }
+import ../rules/design { Design, FinishedName, a_name_is_only_a_label }
 import ../rules/lattice { strands_along }
 import ../rules/level { Level }
-import ../rules/network { Network }
-import ../rules/score { Score, Stars, attack, is_score_of }
+import ../rules/network { Network, grows_under_any_name }
+import ../rules/score { Score, Stars, attack, is_score_of, order_makes_no_difference }
 import ./code { Code }
 import ./one_slug
 import ./remembered
@@ -79,6 +79,30 @@ pub fn Puzzle.made(id: MadeId) -> Puzzle? {
   score = attack(elder).score
   if score.lights == 0 { return none }
   Puzzle { id: :made(id), level: elder.level, par: Par { elder, score } }
+}
+
+// A renamed log's link opens as the same log, with the same elder's way and par.
+pub proof fn a_renamed_link_plays_the_same(own: MadeId, sent: MadeId, name: FinishedName) {
+  require sent.first_code.value == own.first_code.value.renamed(name)
+  claim if Puzzle.made(own) is some(before) {
+    Puzzle.made(sent) is some(after)
+      and after.level == Level { ..before.level, name }
+      and after.par?.elder.strands == before.par?.elder.strands
+      and after.par?.score == before.par?.score
+  }
+
+  if Puzzle.made(own) is not none and own.first_code.value.contents() is some(contents) {
+    (design, renamed) = (contents.design, Design { ..contents.design, name })
+    a_name_is_only_a_label(design, name)
+    grows_under_any_name(design.level(), name, contents.elder)
+    (a, b) = (
+      Network.regrown(design.level(), contents.elder),
+      Network.regrown(renamed.level(), contents.elder),
+    )
+    prove renamed.lacks().is_empty()
+    prove is_score_of(a, attack(a).score) and is_score_of(b, attack(b).score)
+    order_makes_no_difference(a, b)
+  }
 }
 
 pub fn Puzzle.draft(design: Design) -> Puzzle {

@@ -66,6 +66,9 @@ pub fn Design.of_level(level: Level) -> Design? {
 
 pub fn Design.level(self) -> Level {
   claim result.name == @name and result.growth == @growth and result.slugs == @slugs
+  claim result.advice == advice
+  claim result.food == pores_with(:food, @spots, pore_count)
+  claim result.mushrooms == pores_with(:mushroom, @spots, pore_count)
   claim result.food.size == count_of(:food, @spots)
   claim result.mushrooms.size == count_of(:mushroom, @spots)
   claim every pore: Pore {
@@ -76,6 +79,8 @@ pub fn Design.level(self) -> Level {
 
   var wood = [Wood.firm; pore_count], food = List<Pore>(), mushrooms = List<Pore>()
   for pore in 0..pore_count {
+    invariant food == pores_with(:food, @spots, pore)
+    invariant mushrooms == pores_with(:mushroom, @spots, pore)
     invariant food.size == count_of(:food, @spots[..pore])
     invariant mushrooms.size == count_of(:mushroom, @spots[..pore])
 
@@ -85,6 +90,14 @@ pub fn Design.level(self) -> Level {
   }
 
   Level { name: @name, advice, wood, food, mushrooms, growth: @growth, slugs: @slugs }
+}
+
+spec fn pores_with(life: Life, spots: Spots, end: Int) -> [Int] {
+  range_list(0, end).filter(pore => spots[pore].life == life)
+}
+
+pub proof fn a_name_is_only_a_label(design: Design, name: Name) {
+  claim Design { ..design, name }.level() == Level { ..design.level(), name }
 }
 
 // A design can be tried or finished once this is empty.
