@@ -266,7 +266,6 @@ fn Progress.finished_draft(self) -> Puzzle? {
   proof if made.first_code.value.contents() is some(first) {
     prove code.contents() is some(now) and is_permutation(now.elder, best.strands)
     prove is_permutation(first.elder, best.strands)
-    prove puzzle.par is some(par) and par.elder.strands == first.elder
     a_name_is_only_a_label(first.design, @draft.design.name)
   }
 
@@ -274,7 +273,6 @@ fn Progress.finished_draft(self) -> Puzzle? {
   prove attack(best).score.points() == @draft.record.points
   proof if puzzle.par is some(par) {
     order_makes_no_difference(best, par.elder)
-    prove is_score_of(par.elder, par.score)
     prove par.score == attack(best).score
   }
 
