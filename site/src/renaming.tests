@@ -144,16 +144,25 @@ test "a name that can't be used is refused with a sentence, and another can be t
   expect names_on_cards(tab) == ["Acorn", "Twin"]
 }
 
-test "Escape, Cancel or the same name changes nothing, and leaves the forest floor open" {
+test "Escape, Cancel, a click outside or the same name changes nothing, and leaves the forest floor open" {
   set_time_limit(120s)
   tab = open_tiny()
   save = tab.stored(:local, "progress")
   tab.click("Choose a log")
-  for way in ["escape", "Cancel", "Save"] {
+  for way in ["escape", "Cancel", "outside", "Save"] {
     tab.click("Rename Tiny")
     expect tab.value("New name") == "Tiny"
     if way != "Save" { tab.type("New name", "Acorn") }
-    if way == "escape" { tab.press(way) } else { tab.click(way) }
+    match way {
+      "escape" => tab.press(way)
+      "outside" => {
+        tab.point_at(css(".renaming"), -250.0, 0.0)
+        tab.pointer_down()
+        tab.pointer_up()
+      }
+      else => tab.click(way)
+    }
+
     expect tab.count(css("dialog")) == 1 and tab.is_focused("Rename Tiny")
     expect names_on_cards(tab) == ["Tiny"] and tab.stored(:local, "progress") == save
   }
