@@ -47,13 +47,13 @@ Only the name of a finished log can change, and it plays and saves like any othe
 
 ## Renaming a log
 
-Each card in "Made logs" has "Rename", whether the log was finished here or came by a link. Enter or "Save" takes the name. Escape, "Cancel" or saving the name that it has changes nothing.
+Each card in "Made logs" has "Rename", whether the log was finished here or came by a link. Enter or "Save" takes the name. Escape, "Cancel", a click outside or saving the name that it has changes nothing.
 
 - **A renamed log plays exactly as it did,** with the same elder's way and par. It keeps its network, best, points and stars, and its place in "Made logs".
 - **A name follows the maker's rules.** If it can't be used, the page says why, and you can type another.
 - **Logs can share a name, unless it's all that tells them apart.** A name that would make a log the very same as another in "Made logs" is refused, since one link would then stand for two logs, each with its own progress.
 - **Renaming isn't a move or a choice of log.** It opens and closes nothing, isn't a step for Undo, and doesn't end Undo.
-- **Another tab stays in the log,** and shows the new name. If two tabs rename it, the later one wins. If it's been removed meanwhile, saving a name doesn't bring it back, and the page says that it's gone.
+- **Another tab stays in the log,** and shows the new name. Only a link or a question about removing it that's already on show there keeps the old one. If two tabs rename it, the later one wins. If it's been removed meanwhile, saving a name doesn't bring it back, and the page says that it's gone.
 - **A link keeps the name that it was copied under.** So one from before the renaming is now a different log, and opening it adds that log afresh, beside the renamed one. So does finishing the same draft again.
 
 ## Sending a log
@@ -79,7 +79,7 @@ If the save is damaged, the page keeps what it can read. The line above the log 
 
 - **A strand that can't be read, or doesn't join neighboring pores, costs only that strand.** But a best network that has lost a strand no longer earns the log's points. The log keeps those, and has no best network until a try scores at least as many.
 - **Any other damage within a log's record costs at most that record.** If it gives two records the same number, there's no telling which is that log's own. The log then gets the strands of both, as far as its growth goes, the better stars, and the better points with their network.
-- **Damage to a made log, or to the draft, costs at most that one.**
+- **Damage to a made log, or to the draft, costs at most that one.** A renamed log whose new name can't be read goes back to the name that it arrived with.
 - **If the save can't be read at all,** as when it's cut off, or garbled outside its records, the page starts afresh.
 
 ## Where the brief was silent
@@ -122,6 +122,10 @@ These are proved for every log and every network, of calls that return. Growing 
 | A log's code reads back as the same design and the same strands. | puzzles/code.stet |
 | Whatever a link or a save holds, a made log that opens is the one in its code, and is within the maker's limits. Its elder has every strand in the code, is lawful and keeps a light, and par is its score. | puzzles/puzzle.stet |
 | Finishing, receiving, choosing or removing a log changes no other log's record, and puts no other wild log on offer. A new made log goes last, and one that's there already keeps its place and its progress. | progress.stet |
+| Renaming changes no log's network, best, points or stars, no other log's name, and not the order of the made logs or which is chosen. A log's puzzle comes from its id alone, which renaming keeps, so it plays as it did. Keeping strands or recording a try leaves the name alone. | progress.stet |
+| A log that's there takes any name of 1 to 30 characters on one line that isn't only spaces, just as it's typed, unless another made log already has the code that this would give it. A refusal, or the name that it has, changes nothing. Renaming never gives two logs one code, or brings one back. | progress.stet |
+| A renamed log's code opens as the same log under the new name, with the same elder's way and par. | progress.stet, puzzles/puzzle.stet |
+| A link's code, or a finished draft's, finds a made log exactly when one has that code under its present name. | progress.stet |
 | The page only removes a made log after a yes. | app.stet |
 | Taking in a record that was salvaged changes no other log's record. One of the same log keeps its latest strands, and at least its points and stars. | progress.stet |
 
@@ -140,13 +144,14 @@ These are only tested:
 - Turning drags, taps and keys into the maker's strokes, the maker's Undo, "Start from this log", and going between editing, trying and playing.
 - That a link which is cut short or has a character changed is refused, that the longest link is within the limit, that the order of strands makes no difference to a code, and that codes are still written as they first were. The longest is about 640 characters.
 - Putting a code in a link and taking it out of the address, "Next log", and the order of the made logs once one is removed.
-- Finding the records, strands, made logs and draft in a damaged save, setting that save aside, and saying so.
+- The dialog that renames a log, that the new name is the one shown and sent, and that the open log, its Undo and other tabs carry on.
+- Finding the records, strands, made logs, names and draft in a damaged save, setting that save aside, and saying so.
 - Reading a log's map, the generated logs, and the elder's search. A saved network only comes back if its log is the same, and a test checks that five generated logs still are. Par isn't known to be the best score.
 
 The sounds run in the tests, but nothing checks what they sound like.
 
 ## The code
 
-In site/src, rules/ has the rules, puzzles/ has the logs and the elder, and picture/ paints. play.stet has a log in play, progress.stet has what's saved, salvage.stet reads a damaged save, game.stet and hand.stet hold the state, drag.stet and track.stet turn a pointer's way into a thread, shears.stet turns it into cuts, commands.stet has what the buttons and keys do, and app.stet puts the views together. For the maker, rules/design.stet has the brushes and limits, drafting.stet has the draft's Undo, stroke.stet turns a pointer's way into pores, and maker.stet has the panel. puzzles/code.stet writes a finished log as text, and sharing.stet opens and copies links.
+In site/src, rules/ has the rules, puzzles/ has the logs and the elder, and picture/ paints. play.stet has a log in play, progress.stet has what's saved, salvage.stet reads a damaged save, game.stet and hand.stet hold the state, drag.stet and track.stet turn a pointer's way into a thread, shears.stet turns it into cuts, commands.stet has what the buttons and keys do, and app.stet puts the views together. For the maker, rules/design.stet has the brushes and limits, drafting.stet has the draft's Undo, stroke.stet turns a pointer's way into pores, and maker.stet has the panel. puzzles/code.stet writes a finished log as text, and sharing.stet opens and copies links. renaming.stet asks for a new name, which is kept in the log's record, while the log goes on being known by the code that it arrived with.
 
 The page uses Stet's look, icons, dialog, tooltips, shortcuts and extra/undo. It leaves out toasts, since a message about the log belongs in the one line above it, where it covers nothing. It leaves out tabs, since the brushes choose a tool and not a panel. The slug's and the mushroom's icons are drawn here, since the set has neither.
