@@ -91,43 +91,63 @@ If the save is damaged, the page keeps what it can read. The line above the log 
 
 ## The rules, and what's proved
 
-These are proved for every log and every network, of calls that return. Growing a list of strands, and choosing and scoring the bites, are proved to end and never to panic. For the other calls, that's only tested.
+The rules in these tables are proved for every log and every network. Three limits apply to them all:
 
-| Rule | In site/src |
+- **The proofs start once the page has read your input, and stop before it draws.** That a click or a drag does what you meant, and that the screen shows the answer, is only tested.
+- **A rule about progress is proved for one tab's copy of the save.** Writing that to the browser and reading it back is only tested. Two tabs that save together can still lose a change, even a whole made log.
+- **A rule holds for a step that finishes.** Growing a list of strands, and choosing and scoring the bites, are proved always to finish without an error. For other steps, that's only tested.
+
+A log's *progress* is its latest network, its best network, and its points and stars. A *hunt* is the slugs' visit, and the *verdict* is the result that follows it. A made log's *code* is the text after the `#` in its link.
+
+| Growing | In site/src |
+|-|-|
+| A strand can join two pores exactly when they're neighbors. It's the same whichever way it's drawn, is in the network only once, and is paid for only once. | rules/lattice.stet, rules/network.stet |
+| A strand costs 1 in soft wood, 2 in firm wood and 4 in heartwood, by the harder of its ends. | rules/level.stet |
+| Growth that's spent and growth that's left add up to the log's growth. A new strand is refused exactly when it touches a knot or can't be paid for, and for the right reason. | rules/network.stet |
+| Strands grow in the order that they were drawn or saved, leaving out any that's refused. Nothing else grows, and nothing that was there is lost. | rules/network.stet, rules/thread.stet, progress.stet |
+| Pruning takes just the chosen strands, or just those at the chosen pore. Clearing takes them all. | rules/network.stet, rules/change.stet |
+| Growing, pruning and clearing act on the network that's in the log at that moment. | play.stet |
+| A thread has no gaps, and never turns straight back on itself. A step back winds in its tip, unless a knot or a lack of growth has stopped it. | rules/thread.stet |
+| Once the page has decided that you meant a pore, a step of the thread never cuts that corner. Only winding in takes the pore off. | rules/thread.stet |
+
+| The slugs and the score | In site/src |
 |-|-|
 | A mushroom counts as glowing exactly when a path of unbitten strands joins it to food. | rules/glow.stet |
 | No bite leaves fewer lights than the slug's, and no one or two bites leave fewer than the two slugs'. Each slug bites a different strand of the network, if there are enough. | rules/slug.stet |
-| A strand can join two pores exactly when they're neighbors in the honeycomb. It's the same whichever way it's drawn, is in the network only once, and is paid for only once. | rules/lattice.stet, rules/network.stet |
-| A strand costs 1 in soft wood, 2 in firm wood and 4 in heartwood, by the harder of its ends. | rules/level.stet |
-| Growth that's spent and growth that's left add up to the log's allowance. A new strand is refused exactly when it touches a knot or can't be paid for, and for the right one of those reasons. | rules/network.stet |
-| A thread's strands, or a save's, grow in order. Each one grows unless it touches a knot or can't be paid for by then. Nothing else grows, and nothing that was there is lost. | rules/network.stet, rules/thread.stet, progress.stet |
-| Pruning takes just the strands that are named, or just those at the pore that's named. Clearing takes them all. | rules/network.stet, rules/change.stet |
-| A thread, a pruning or a clearing is made to the network that's there at that moment. | play.stet |
-| A step of a thread never cuts the corner at a pore that's marked as meant, and only loses such a pore by winding in. | rules/thread.stet |
-| A thread has no gaps, and never turns straight back on itself. Unless it has been stopped, a step back to the pore before its tip winds the tip in, whatever is there. | rules/thread.stet |
 | The score counts the lights that are left after the worst bites, and the growth that wasn't spent. One more light beats any saving. | rules/score.stet |
 | A dark log earns no star. Any light earns one, as many lights as the elder's earn two, and its points earn three. More points never earn fewer stars. | rules/score.stet |
 | Par is the score of the elder's network in the same log, so it can be matched. | puzzles/puzzle.stet |
-| Starting, playing, skipping or leaving a hunt, or looking at the elder's way, never changes your network. A change to the network ends the hunt. | play.stet |
-| There's a verdict exactly when a hunt has finished. Its score is that of the network on show, yours or the elder's, in the log that's open, and its stars are against that log's par. The draft has no par, and earns none. | play.stet |
-| Skipping a hunt finishes it with the same bites, and a finished hunt gives the picture just the bites that were scored. | play.stet, hunt.stet |
-| A network whose strands are kept in its log's record comes back just as it was. Keeping strands or recording a try changes no other log's record. | progress.stet |
-| Recording a try keeps the better points and the better stars, and leaves the saved strands alone. | progress.stet |
-| A try becomes the log's best network exactly when it keeps a light, and either beats the log's points or matches them in a log that has no best network. Any other try, or keeping the latest strands, leaves the best alone. The network that's recorded is yours, and never the elder's. | progress.stet, play.stet |
-| Going back to the best puts just that network in the log. It does nothing exactly when there's none, or the log holds the same strands in some order. | play.stet, rules/network.stet |
-| A design never has more than 4 food or 12 mushrooms, or either of them in a knot. The latest of the three wins, a knot leaves firm wood, and other wood stays under food and mushrooms. A pore is refused exactly when it would be one too many, and is then left alone. A stroke changes only its own pores, and paints them all unless it says that one was refused. | rules/design.stet |
-| A design is missing something exactly when it has no food, no mushroom or a blank name. The log that's played has just its wood, food, mushrooms, growth, slugs and name. | rules/design.stet |
-| Keeping a design forgets the draft's best try unless only the name changed, and keeps the last network. Starting a try regrows that in order, and keeps the best. Neither changes anything but the draft. | progress.stet |
-| The draft is only finished if nothing is missing and it has a best try, which keeps a light. The made log is then just that design, its elder has just that try's strands, par is that try's score, and the draft goes blank. | progress.stet |
-| A log's code reads back as the same design and the same strands. | puzzles/code.stet |
-| Whatever a link or a save holds, a made log that opens is the one in its code, and is within the maker's limits. Its elder has every strand in the code, is lawful and keeps a light, and par is its score. | puzzles/puzzle.stet |
-| Finishing, receiving, choosing or removing a log changes no other log's record, and puts no other wild log on offer. A new made log goes last, and one that's there already keeps its place and its progress. | progress.stet |
-| Renaming changes no log's network, best, points or stars, no other log's name, and not the order of the made logs or which is chosen. A log's puzzle comes from its id alone, which renaming keeps, so it plays as it did. Keeping strands or recording a try leaves the name alone. | progress.stet |
-| A log that's there takes any name of 1 to 30 characters on one line that isn't only spaces, just as it's typed, unless another made log already has the code that this would give it. A refusal, or the name that it has, changes nothing. Renaming never gives two logs one code, or brings one back. | progress.stet |
-| A renamed log's code opens as the same log under the new name, with the same elder's way and par. | progress.stet, puzzles/puzzle.stet |
-| A link's code, or a finished draft's, finds a made log exactly when one has that code under its present name. | progress.stet |
-| The page only removes a made log after a yes. | app.stet |
-| Taking in a record that was salvaged changes no other log's record. One of the same log keeps its latest strands, and at least its points and stars. | progress.stet |
+| No part of a hunt changes your network, and nor does looking at the elder's way. A change to the network ends the hunt. | play.stet |
+| There's a verdict exactly when a hunt has finished. It scores the network on show, yours or the elder's, and gives stars against the open log's par. The draft earns no stars. | play.stet |
+| Skipping a hunt doesn't change its bites. The bites that are left to draw at the end are those that were scored. | play.stet, hunt.stet |
+
+| Progress | In site/src |
+|-|-|
+| A saved network comes back just as it was. Saving a network or a try changes no other log's progress, and no name. | progress.stet |
+| A try never lowers a log's points or stars, and raises them if it did better. It leaves the latest network alone. | progress.stet |
+| A try becomes the best network exactly when it keeps a light, and either beats the log's points or matches them in a log that has no best network. Any other try, a change to the network or a look at the elder's way leaves the best alone. | progress.stet, play.stet |
+| "Back to my best" puts just that network in the log. It does nothing exactly when there's none, or the log already holds the same strands. | play.stet, rules/network.stet |
+| Finishing, receiving, choosing or removing a log changes no other log's progress, and puts no other wild log on offer. A new made log goes last, and one that's there already keeps its place and its progress. | progress.stet |
+| Progress that's rescued from a damaged save changes no other log's. If two lots are for one log, it gets the latest strands of both, and at least the points and stars of each. | progress.stet |
+
+| Making a log | In site/src |
+|-|-|
+| The draft never has more than 4 food or 12 mushrooms, or either in a knot. Painting a pore is refused exactly when it would make one too many, and that pore is left alone. | rules/design.stet |
+| Of a knot, food and a mushroom on one pore, the latest wins. A knot leaves firm wood, and other wood stays under food and mushrooms. | rules/design.stet |
+| A stroke changes only its own pores, and paints them all unless it says that one was refused. What it paints after a refusal isn't proved. | rules/design.stet |
+| The draft is missing something exactly when it has no food, no mushroom or a blank name. A try is played with just the draft's wood, food, mushrooms, growth, slugs and name. | rules/design.stet |
+| An edit forgets the draft's best try, unless only the name changed, and keeps its last network. "Try it" regrows that network in order, and keeps the best try. Neither changes anything but the draft. | progress.stet |
+| The draft is only finished if nothing is missing and its best try keeps a light. The made log is then just that draft, with that try as the elder's way and its score as par. The draft goes blank. | progress.stet |
+
+| Sending, renaming and removing | In site/src |
+|-|-|
+| A log's code reads back as the same log, with the same elder's way. | puzzles/code.stet |
+| If a link or a save opens a made log, it's the one in the code, and is within the maker's limits. Its elder's way can be grown in full and keeps a light, and par is its score. That a sound link always opens is only tested. | puzzles/puzzle.stet |
+| A link, or a finished draft, counts as a log that you already have exactly when it matches one under that log's present name. | progress.stet |
+| A renamed log plays as it did, and its new code holds the same log under the new name, with the same elder's way and par. | progress.stet, puzzles/puzzle.stet |
+| Renaming changes no log's progress, no other log's name, and not the order of the made logs or which is chosen. It never brings back a removed log. | progress.stet |
+| A log takes any name of 1 to 30 characters on one line that isn't only spaces, just as it's typed. The one exception is a name that would make it the very same as another made log, which is always refused. A refused or unchanged name changes nothing. | progress.stet |
+| "Remove" only goes ahead after a yes. That it takes the log that you were asked about is only tested. | app.stet |
 
 These rules are checked as the page runs:
 
@@ -138,15 +158,15 @@ These rules are checked as the page runs:
 
 These are only tested:
 
-- Turning drags, taps and keys into a thread's pores, or into the strands to prune, including gestures that are interrupted. That takes in telling a tap from a drag, which pores a drag marks as meant, when it's going back and how far, and that a stopped thread says why.
-- That each button and key calls the right rule, and that the canvas, the figures and the sentences show what the rules worked out. The proofs about a hunt stop at the network and the verdict that the views are given. The painted light takes a moment to follow.
+- Turning drags, taps and keys into threads and prunings, including gestures that are interrupted. That takes in telling a tap from a drag, which pores you meant, when you're going back and how far, and that a stopped thread says why.
+- That each button and key calls the right rule, and that the canvas, the figures and the sentences show what the rules worked out. The painted light takes a moment to follow.
 - Which network Undo and Redo bring back, opening another log, writing and reading the browser's storage, a second tab, and fitting a phone. Every page test checks that the network in play is the saved one.
 - Turning drags, taps and keys into the maker's strokes, the maker's Undo, "Start from this log", and going between editing, trying and playing.
 - That a link which is cut short or has a character changed is refused, that the longest link is within the limit, that the order of strands makes no difference to a code, and that codes are still written as they first were. The longest is about 640 characters.
 - Putting a code in a link and taking it out of the address, "Next log", and the order of the made logs once one is removed.
 - The dialog that renames a log, that the new name is the one shown and sent, and that the open log, its Undo and other tabs carry on.
-- Finding the records, strands, made logs, names and draft in a damaged save, setting that save aside, and saying so.
-- Reading a log's map, the generated logs, and the elder's search. A saved network only comes back if its log is the same, and a test checks that five generated logs still are. Par isn't known to be the best score.
+- Noticing that a save is damaged, finding what can be read in it, setting it aside, and saying so.
+- Reading a handmade log's map, generating the wild logs, and the elder's search. A saved network only comes back if its log is the same, and a test checks that five wild logs still are. Par isn't known to be the best score.
 
 The sounds run in the tests, but nothing checks what they sound like.
 
