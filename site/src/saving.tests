@@ -1,12 +1,18 @@
 // What the page does when there's no room to save.
-import test_tabs { BrowserTab }
+import json
+import test_tabs { BrowserTab, css }
 import ./player {
-  choose_log, drag_through, made_logs, make_tiny, open_game, saved_strands, standing, try_out,
+  choose_log, drag_through, made_logs, make_tiny, open_game, open_maker, saved_strands, standing,
+  tiny_with, try_out,
 }
-import ./rules/lattice { strands_along }
+import ./progress { Progress, Record }
+import ./rules/lattice { Pore, joining, strands_along }
 import ./rules/samples { diamond, triangle }
 
 with test_tabs
+
+type Move = grow | try_out | paint | rename | choose
+type OtherTab = idle | heard | missed | damaging
 
 const warning = "Your changes couldn't be saved on this device."
 
@@ -46,4 +52,65 @@ test "once there's room a finished log is kept, whether or not another tab has s
   expect standing(tab)[0] == "Tiny" and made_logs(tab) == ["Tiny, Par 122, 124, 3 stars"]
   choose_log(tab, 1)
   expect saved_strands(tab) == strands_along(if has_second_tab { [120, 121] } else { [0, 1, 2] })
+}
+
+fn stored(tab: BrowserTab) -> Progress {
+  json.decode<Progress>(tab.stored(:local, "progress") else "")
+}
+
+// Makes a move that differs at each turn, and returns whether the browser's storage then has it.
+fn is_saved(tab: BrowserTab, move: Move, turn: Int) -> Bool {
+  pore = Pore(turn)
+  match move {
+    :grow => {
+      drag_through(tab, [pore, pore + 1])
+      stored(tab).record(:numbered(1)).strands.has(joining(pore, pore + 1))
+    }
+    :try_out => try_out(tab) == "{stored(tab).made.values()[0].points}"
+    :paint => {
+      drag_through(tab, [pore])
+      stored(tab).draft.design.spots[pore].wood == :soft
+    }
+    :rename => {
+      tab.click(css("#made [aria-label^=Rename]"))
+      tab.type("New name", "Log {turn}")
+      tab.press("enter")
+      stored(tab).made.values()[0].name == "Log {turn}"
+    }
+    :choose => {
+      choose_log(tab, turn + 2)
+      stored(tab).current == turn + 2
+    }
+  }
+}
+
+test "any move is saved if there's room and told if there isn't, and keeps another tab's work" {
+  set_time_limit(120s)
+  (move, other_tab) = (each(Move.all), each(OtherTab.all))
+  tab = open_game(address: "/#{tiny_with(diamond).code}")
+  match move {
+    :grow | :choose => choose_log(tab, 1)
+    :try_out => drag_through(tab, triangle)
+    :paint => open_maker(tab)
+    :rename => tab.click("Choose a log")
+  }
+
+  for turn, is_full in [true, true, false] {
+    has_news = other_tab != :idle and turn > 0
+    if has_news {
+      var theirs = stored(tab)
+      theirs.records[12] = Record { points: turn }
+      damage = if other_tab == :damaging and not is_full { "[11,lots]," } else { "" }
+      text = json.encode(theirs).replace(`"records":[`, `"records":[` + damage)
+      tab.store(:local, "progress", text, is_heard: other_tab != :missed)
+    }
+
+    tab.set_storage_full(is_full)
+    expect is_saved(tab, move, turn) == not is_full
+    expect tab.is_visible(warning) == is_full
+    if has_news { expect stored(tab).record(:numbered(12)).points == turn }
+    if turn == 0 { tab.click("Dismiss") }
+  }
+
+  expect (tab.stored(:local, "progress.unread") is not none) == (other_tab == :damaging)
 }
