@@ -72,6 +72,7 @@ Each log keeps its latest network, its best points and stars, and the network th
 - **"Back to my best" puts that network in place of the one in the log,** and releasing the slugs on it scores exactly the log's best score. The button shows that score. It's one Undo, and it's saved like any other change. It's disabled if the log has no best network, or already holds just those strands, in any order.
 - **A log that was saved with points and no best network** has none until a try scores at least those points.
 - **Tabs share one save.** A move goes on from the latest network that any tab saved in that log, and another tab's change to it ends your Undo. A reload opens the log that was last chosen in any tab. The browser has no lock on the save, so of two that are made within a few milliseconds, one may be lost.
+- **A move is saved, or the page says that it wasn't.** Each one that can't be saved brings the warning back, even after "Dismiss", and the game goes on. Once there's room, the next move is saved, with all that went before it. But if another tab saves first, what couldn't be saved gives way to that.
 - **A browser that's killed may lose the last minute.**
 - **Made logs and the draft are in the same save,** and all of these rules cover them. An edit of the draft is a move.
 
@@ -165,6 +166,7 @@ These are only tested:
 - That a link which is cut short or has a character changed is refused, that the longest link is within the limit, that the order of strands makes no difference to a code, and that codes are still written as they first were. The longest is about 640 characters.
 - Putting a code in a link and taking it out of the address, "Next log", and the order of the made logs once one is removed.
 - The dialog that renames a log, that the new name is the one shown and sent, and that the open log, its Undo and other tabs carry on.
+- That each move which can't be saved is told, and that saving goes on once there's room.
 - Noticing that a save is damaged, finding what can be read in it, setting it aside, and saying so.
 - Reading a handmade log's map, generating the wild logs, and the elder's search. A saved network only comes back if its log is the same, and a test checks that five wild logs still are. Par isn't known to be the best score.
 
@@ -174,4 +176,4 @@ The sounds run in the tests, but nothing checks what they sound like.
 
 In site/src, rules/ has the rules, puzzles/ has the logs and the elder, and picture/ paints. play.stet has a log in play, progress.stet has what's saved, salvage.stet reads a damaged save, game.stet and hand.stet hold the state, drag.stet and track.stet turn a pointer's way into a thread, shears.stet turns it into cuts, commands.stet has what the buttons and keys do, and app.stet puts the views together. For the maker, rules/design.stet has the brushes and limits, drafting.stet has the draft's Undo, stroke.stet turns a pointer's way into pores, and maker.stet has the panel. puzzles/code.stet writes a finished log as text, and sharing.stet opens and copies links. renaming.stet asks for a new name, which is kept in the log's record, while the log goes on being known by the code that it arrived with.
 
-The page uses Stet's look, icons, dialog, tooltips, shortcuts and extra/undo. It leaves out toasts, since a message about the log belongs in the one line above it, where it covers nothing. It leaves out tabs, since the brushes choose a tool and not a panel. The slug's and the mushroom's icons are drawn here, since the set has neither.
+The page uses Stet's look, icons, dialog, toasts, tooltips, shortcuts and extra/undo. The only toast is the warning of a failed save, since a message about the log belongs in the one line above it, where it covers nothing. It leaves out tabs, since the brushes choose a tool and not a panel. The slug's and the mushroom's icons are drawn here, since the set has neither.

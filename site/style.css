@@ -64,6 +64,12 @@ h1, h2 { font-family: var(--font-heading) }
 .wood-heartwood::before { background: #732c22 }
 .wood-knot::before { background: #050404; box-shadow: inset 0 0 0 2px #54402c }
 
+/* The warning of a failed save comes back at each move, so it lies over the legend, clear of the pores and the panel. */
+
+.toasts { --above: 6.125rem; --toasts-inset: auto 0 var(--above) 0; width: fit-content; max-width: calc(100vw - 0.5rem); margin-inline: auto }
+.toast { gap: 0.5rem; padding: 0.125rem 0.25rem 0.125rem 0.625rem; font-size: 0.85rem; line-height: 1.15 }
+.toast [aria-label=Dismiss] { display: none }
+
 /* The panel below the log */
 
 .panel {
@@ -204,6 +210,7 @@ h1, h2 { font-family: var(--font-heading) }
 
 @media (max-width: 72rem), (max-height: 30rem) {
   .panel { flex-wrap: wrap; align-content: center; height: 7.25rem; gap: 0.375rem 0.75rem; padding: 0.375rem 0.75rem }
+  .toasts { --above: 8.125rem }
   .standing, .verdict .buttons { flex-basis: 100%; justify-content: space-between }
   .verdict .buttons button { flex: auto }
   .maker { row-gap: 0.125rem; padding-block: 0 }
@@ -226,6 +233,7 @@ h1, h2 { font-family: var(--font-heading) }
   .masthead .draft-buttons { gap: 0.25rem; margin: 0 }
   .draft-buttons button { padding-inline: 0.45rem; font-size: 0.8rem }
   .legend { column-gap: 0.625rem; margin-bottom: 0.25rem; font-size: 0.72rem }
+  .toasts { --above: 7.75rem }
   .panel { column-gap: 0.25rem; padding-inline: 0.5rem }
   .panel button { padding-inline: 0.45rem; font-size: 0.8rem }
   .panel button.icon { width: 1.75rem; min-width: 0; padding: 0 }
@@ -258,6 +266,7 @@ h1, h2 { font-family: var(--font-heading) }
   .game { grid-template: auto auto minmax(10rem, 1fr) auto / minmax(0, 1fr) 16rem; column-gap: 0.5rem }
   .masthead, .message { grid-column: 1 / -1 }
   .message { height: 1.5rem }
+  .toasts { --toasts-inset: auto 17rem 0.125rem 0.25rem }
   .panel { grid-area: 3 / 2 / 5; justify-content: center; height: auto; row-gap: min(1rem, 2.5dvh) }
   .standing { flex-wrap: wrap; justify-content: center; row-gap: inherit }
   .figures { flex-basis: 100% }

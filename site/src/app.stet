@@ -1,6 +1,7 @@
 // Foxfire and the Slug: grow a fungus that stays alight after the worst possible bite.
 import icons { Icon }
 import widgets/dialog { ConfirmDialog }
+import widgets/toasts { ToastList }
 import widgets/tooltips { Tooltips }
 import ./board { Board }
 import ./commands
@@ -44,6 +45,7 @@ view Page() {
     if commands.popup == :help { <Help/> }
     <LinkDialog/>
     <ConfirmDialog/>
+    <ToastList/>
     <Tooltips/>
   </main>
 }

@@ -1,5 +1,7 @@
 // The game in progress.
+import json
 import storage
+import widgets/toasts
 import ./drafting { Drafting }
 import ./play { Play }
 import ./progress { Draft, Progress, Record, RenameRefusal }
@@ -13,18 +15,29 @@ const save_key = "progress"
 
 pub type Mode = playing | editing | trying
 
-live saved = storage.slot(save_key, Progress {}, on.outside_change: follow_other_tab())
+// The slot's own notice would only tell of the first in a run of failures.
+live saved = storage.slot(
+  save_key,
+  Progress {},
+  shows_notice: false,
+  on.outside_change: follow_other_tab(),
+)
 
-// The slot doesn't count a save that it can't read as an outside change.
+// The slot doesn't take in a save that's damaged, or any save while its own last one has failed.
 live other_tabs = storage.watch(save_key, on.outside_change: catch_up())
-var damaged_save = find_damaged_save()
 
-// What's left of a damaged save stands in for the slot's value, until it's saved in its place.
-var salvaged = @damaged_save.map(text => salvage(text))
-pub live progress = @salvaged else @saved.value
+// What the browser held when the slot was last out of step with it in either way.
+var stray_save = find_stray_save()
+
+// What can be read of that stands in for the slot's value, until it's saved in its place.
+var stand_in = @stray_save.map(text => salvage(text))
+pub live progress = @stand_in else @saved.value
 
 // This lasts from when damage is found until the player's next move.
-pub var has_lost_progress = @damaged_save is not none
+pub var has_lost_progress = @saved.is_unreadable
+
+// Each save that fails brings the warning back, and it lasts until it's dismissed or one works.
+var is_warning = false
 
 // This lasts until the next move, or choice of a log.
 pub var has_bad_link = false
@@ -194,21 +207,29 @@ pub fn refuse_link() {
   @has_bad_link = true
 }
 
-fn find_damaged_save() -> Text? {
-  if @saved.is_unreadable { Storage.get(:local, save_key) } else { none }
+fn find_stray_save() -> Text? {
+  if not @saved.is_unreadable and not @saved.has_failed { return none }
+  Storage.get(:local, save_key) else "\{}"
 }
 
-fn look_for_damage() {
-  found = find_damaged_save()
-  if found == @damaged_save { return }
-  @damaged_save = found
-  @salvaged = found.map(text => salvage(text))
-  if found is not none { @has_lost_progress = true }
+fn look_for_stray_save() {
+  found = find_stray_save()
+  if found == @stray_save { return }
+  @stray_save = found
+  @stand_in = found.map(text => salvage(text))
+  if found is some(text) and json.try_decode<Progress>(text) is none { @has_lost_progress = true }
+}
+
+fn save<Result: Owned>(change: pure fn(edit Progress) -> Result) -> Result {
+  answer = write(change)
+  @stray_save = find_stray_save()
+  @is_warning = @saved.has_failed
+  answer
 }
 
 // The slot sets a damaged save aside before it writes over it.
-fn save<Result: Owned>(change: pure fn(edit Progress) -> Result) -> Result {
-  var mended = @salvaged.take() else return @saved.change(it => change(edit it))
+fn write<Result: Owned>(change: pure fn(edit Progress) -> Result) -> Result {
+  var mended = @stand_in.take() else return @saved.change(it => change(edit it))
   answer = change(edit mended)
 
   // It would skip a value that's the same as the last one it could read, and leave the damage.
@@ -217,12 +238,23 @@ fn save<Result: Owned>(change: pure fn(edit Progress) -> Result) -> Result {
   }
 
   @saved.set(mended)
-  @damaged_save = find_damaged_save()
   answer
 }
 
+task warn_of_failed_save {
+  run while @is_warning
+
+  _ = await toasts.show_with_button(
+    "Your changes couldn't be saved on this device.",
+    "Dismiss",
+    kind: :error,
+    duration: 0s,
+  )
+  @is_warning = false
+}
+
 fn follow_other_tab() {
-  look_for_damage()
+  look_for_stray_save()
   follow_save()
 }
 

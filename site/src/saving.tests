@@ -1,9 +1,9 @@
 // What the page does when there's no room to save.
 import json
-import test_tabs { BrowserTab, css }
+import test_tabs { BrowserTab, css, wait }
 import ./player {
-  choose_log, drag_through, made_logs, make_tiny, open_game, open_maker, saved_strands, standing,
-  tiny_with, try_out,
+  choose_log, drag_through, log, made_logs, make_tiny, open_game, open_maker, pixel_of,
+  saved_strands, screens, standing, tiny_with, try_out,
 }
 import ./progress { Progress, Record }
 import ./rules/lattice { Pore, joining, strands_along }
@@ -113,4 +113,32 @@ test "any move is saved if there's room and told if there isn't, and keeps anoth
   }
 
   expect (tab.stored(:local, "progress.unread") is not none) == (other_tab == :damaging)
+}
+
+test "a tab whose save failed saves again after the storage has been emptied" {
+  tab = open_game()
+  drag_through(tab, [0, 1])
+  tab.set_storage_full(true)
+  drag_through(tab, [1, 2])
+  tab.store(:local, "progress", none, is_heard: each(true, false))
+  tab.set_storage_full(false)
+  drag_through(tab, [3, 4])
+  expect saved_strands(tab) == strands_along([3, 4]) and not tab.is_visible(warning)
+}
+
+test "the warning covers no pore and none of the panel, on any screen" {
+  set_time_limit(120s)
+  tab = open_game()
+  tab.set_storage_full(true)
+  drag_through(tab, [0, 1])
+  wait(1s)
+  for (width, height) in screens() {
+    tab.resize(width, height)
+    toast = tab.bounding_box(css(".toast"))
+    expect toast.x >= 0.0 and toast.y + toast.height <= F64(height)
+    expect not toast.overlaps(tab.bounding_box(css(".panel")))
+    for corner in [Pore(119), 134] {
+      expect tab.bounding_box(log).y + pixel_of(tab, corner).y < toast.y
+    }
+  }
 }
