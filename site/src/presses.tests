@@ -1,0 +1,104 @@
+// A press changes only what it was meant for.
+import test_tabs { BrowserTab, css, open_blank_tab, wait }
+import ./picture/layout { Point }
+import ./player {
+  drag_through, figures, log, make_tiny, message, pixel_of, saved_design, saved_strands, standing,
+  try_out,
+}
+import ./puzzles/puzzle { handmade }
+import ./rules/design { blank }
+import ./rules/lattice { Pore, strands_along }
+import ./rules/samples { tiny, triangle }
+
+with test_tabs
+
+table Screen | width: Int | height: Int | is_touch: Bool {
+  desk       | 1200       | 800         | false
+  upright    | 320        | 640         | true
+  sideways   | 844        | 390         | true
+}
+
+fn open_on(screen: Screen) -> BrowserTab {
+  tab = open_blank_tab()
+  if screen.is_touch { tab.add_touch_screen() }
+  tab.resize(screen.width, screen.height)
+  tab.set_frame_rate(10)
+  tab.visit("/")
+  tab
+}
+
+fn middle_of(tab: BrowserTab, target: Str) -> Point {
+  box = tab.bounding_box(target)
+  Point(box.x + box.width / 2.0, box.y + box.height / 2.0)
+}
+
+fn place_of(tab: BrowserTab, pore: Pore) -> Point {
+  box = tab.bounding_box(log)
+  Point(box.x, box.y) + pixel_of(tab, pore)
+}
+
+// Presses whatever is at that place in the window.
+fn press_at(tab: BrowserTab, screen: Screen, place: Point) {
+  front = css(if tab.count(css("dialog")) > 0 { "dialog" } else { "html" })
+  box = tab.bounding_box(front)
+  (x, y) = (place.x - box.x, place.y - box.y)
+  if screen.is_touch {
+    tab.finger_down(front, x, y)
+    tab.finger_up()
+  } else {
+    tab.point_at(front, x, y)
+    tab.pointer_down()
+    tab.pointer_up()
+  }
+}
+
+fn press_twice(tab: BrowserTab, screen: Screen, place: Point) {
+  press_at(tab, screen, place)
+  wait(130ms)
+  press_at(tab, screen, place)
+}
+
+test "a double press on “Make a log” leaves the draft and its best try, and a later one paints" {
+  set_time_limit(120s)
+  screen = each(Screen.all)
+  tab = open_on(screen)
+  make_tiny(tab)
+  tab.click("Try it")
+  drag_through(tab, triangle)
+  expect try_out(tab) == "124"
+  tab.click("Clear the log")
+  tab.reload()
+  tab.click("Choose a log")
+  place = middle_of(tab, "Make a log")
+  press_twice(tab, screen, place)
+  expect saved_design(tab) == tiny()
+  expect message(tab) == "Finish now, and your best try sets par at 124."
+  wait(1s)
+  press_at(tab, screen, place)
+  expect saved_design(tab) != tiny()
+}
+
+test "a double click on a card pins no thread" {
+  tab = open_on(:desk)
+  tab.click("Choose a log")
+  press_twice(tab, :desk, middle_of(tab, css("#log-7")))
+  expect standing(tab)[..2] == ["7. Company", "42 of 42"] and message(tab) == handmade[6].advice
+}
+
+test "a double click on “Start from this log” is one Undo" {
+  tab = open_on(:desk)
+  tab.click("Choose a log")
+  press_twice(tab, :desk, middle_of(tab, "Start from this log"))
+  expect saved_design(tab).level().wood == handmade[0].wood
+  tab.click("Undo")
+  expect saved_design(tab) == blank and tab.is_disabled("Undo")
+}
+
+test "two quick taps on the log both count" {
+  screen = each(Screen.all)
+  tab = open_on(screen)
+  press_at(tab, screen, place_of(tab, 64))
+  wait(130ms)
+  press_at(tab, screen, place_of(tab, 49))
+  expect saved_strands(tab) == strands_along([64, 49]) and figures(tab)[0] == "29 of 30"
+}
