@@ -3,12 +3,12 @@ import test_tabs { BrowserTab, css, open_blank_tab, wait }
 import ./picture/layout { Point }
 import ./player {
   drag_through, figures, log, make_tiny, message, pixel_of, saved_design, saved_strands, standing,
-  try_out,
+  tiny_with, try_out,
 }
 import ./puzzles/puzzle { handmade }
 import ./rules/design { blank }
 import ./rules/lattice { Pore, strands_along }
-import ./rules/samples { tiny, triangle }
+import ./rules/samples { diamond, tiny, triangle }
 
 with test_tabs
 
@@ -16,6 +16,16 @@ table Screen | width: Int | height: Int | is_touch: Bool {
   desk       | 1200       | 800         | false
   upright    | 320        | 640         | true
   sideways   | 844        | 390         | true
+}
+
+// What can lie over the log, and goes when it's pressed.
+table Cover  | opener: Str    | target: Text {
+  make_log   | "Choose a log" | "Make a log"
+  start_from | "Choose a log" | "Start from this log"
+  card       | "Choose a log" | css("#log-7")
+  made_card  | "Choose a log" | css("#made .log-card")
+  close_help | "How to play"  | "Close"
+  link_done  | "Copy link"    | "Done"
 }
 
 fn open_on(screen: Screen) -> BrowserTab {
@@ -78,11 +88,15 @@ test "a double press on “Make a log” leaves the draft and its best try, and 
   expect saved_design(tab) != tiny()
 }
 
-test "a double click on a card pins no thread" {
+test "a double click on a card pins no thread, and nor does a third click" {
   tab = open_on(:desk)
   tab.click("Choose a log")
-  press_twice(tab, :desk, middle_of(tab, css("#log-7")))
+  place = middle_of(tab, css("#log-7"))
+  press_twice(tab, :desk, place)
   expect standing(tab)[..2] == ["7. Company", "42 of 42"] and message(tab) == handmade[6].advice
+  wait(130ms)
+  press_at(tab, :desk, place)
+  expect message(tab) == handmade[6].advice
 }
 
 test "a double click on “Start from this log” is one Undo" {
@@ -101,4 +115,62 @@ test "two quick taps on the log both count" {
   wait(130ms)
   press_at(tab, screen, place_of(tab, 49))
   expect saved_strands(tab) == strands_along([64, 49]) and figures(tab)[0] == "29 of 30"
+}
+
+// The second half slips a little, as a hand does.
+fn expect_second_half_unfelt(tab: BrowserTab, screen: Screen, place: Point) {
+  press_at(tab, screen, place)
+  wait(300ms)
+  (shown, save) = (tab.screen(), tab.stored(:local, "progress"))
+  press_at(tab, screen, place + Point(1.0, -1.0) * if screen.is_touch { 12.0 } else { 3.0 })
+  expect tab.screen() == shown and tab.stored(:local, "progress") == save
+}
+
+test "a double press on any part of any button or card over the log does just what one press does" {
+  set_time_limit(120s)
+  screen = each(Screen.all)
+  tab = open_on(screen)
+  for cover in Cover.all {
+    for share in [0.2, 0.8] {
+      tab.visit("/#{tiny_with(diamond).code}")
+      wait(1s)
+      tab.click(cover.opener)
+      wait(1s)
+      tab.hover(cover.target)
+      box = tab.bounding_box(cover.target)
+      expect_second_half_unfelt(
+        tab,
+        screen,
+        Point(box.x, box.y) + Point(box.width, box.height) * share,
+      )
+      expect tab.count(css("dialog")) == 0
+    }
+  }
+}
+
+test "so does one on “Dismiss”, or outside a dialog" {
+  set_time_limit(120s)
+  tab = open_on(:upright)
+  tab.set_storage_full(true)
+  drag_through(tab, [0, 1])
+  wait(1s)
+  expect_second_half_unfelt(tab, :upright, middle_of(tab, "Dismiss"))
+  other = open_on(:desk)
+  other.click("Choose a log")
+  wait(1s)
+  expect_second_half_unfelt(other, :desk, place_of(other, 60))
+}
+
+test "a press elsewhere on the log counts at once, and so does the next where the card was" {
+  set_time_limit(120s)
+  screen = each(Screen.all)
+  tab = open_on(screen)
+  tab.click("Choose a log")
+  wait(1s)
+  place = middle_of(tab, css("#log-2"))
+  press_at(tab, screen, place)
+  press_at(tab, screen, place - Point(0.0, if screen.is_touch { 45.0 } else { 20.0 }))
+  expect message(tab).starts_with("Now pick where this thread ends")
+  press_at(tab, screen, place)
+  expect message(tab) == handmade[1].advice
 }
