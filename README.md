@@ -15,6 +15,8 @@ Drag to grow a thread, or tap its two ends. On a keyboard, the arrow keys move o
 
 Each light that survives scores 100, and each unit of growth that you saved scores 1. An elder fungus sets par for each log, and you can see its network after a try. Your networks and best scores are kept in the browser, and "Back to my best", or `B`, brings back the network that earned a log's best score. Press `?` for the rest.
 
+The second half of a double click or tap that began off the log, as on a button or a card, does nothing to the log. That's a press within half a second of the first, and within 10 pixels of it, or 30 by touch. A press elsewhere on the log counts at once, and so do quick taps that are all on the log.
+
 ## How a drag becomes a thread
 
 The page can't always tell a detour from a shaky hand, so it has one rule, for a mouse or a finger, on a lying or an upright log:
@@ -160,6 +162,7 @@ These rules are checked as the page runs:
 These are only tested:
 
 - Turning drags, taps and keys into threads and prunings, including gestures that are interrupted. That takes in telling a tap from a drag, which pores you meant, when you're going back and how far, and that a stopped thread says why.
+- That the second half of a double click or tap on a button or a card does nothing to the log.
 - That each button and key calls the right rule, and that the canvas, the figures and the sentences show what the rules worked out. The painted light takes a moment to follow.
 - Which network Undo and Redo bring back, opening another log, writing and reading the browser's storage, a second tab, and fitting a phone. Every page test checks that the network in play is the saved one.
 - Turning drags, taps and keys into the maker's strokes, the maker's Undo, "Start from this log", and going between editing, trying and playing.
@@ -174,6 +177,6 @@ The sounds run in the tests, but nothing checks what they sound like.
 
 ## The code
 
-In site/src, rules/ has the rules, puzzles/ has the logs and the elder, and picture/ paints. play.stet has a log in play, progress.stet has what's saved, salvage.stet reads a damaged save, game.stet and hand.stet hold the state, drag.stet and track.stet turn a pointer's way into a thread, shears.stet turns it into cuts, commands.stet has what the buttons and keys do, and app.stet puts the views together. For the maker, rules/design.stet has the brushes and limits, drafting.stet has the draft's Undo, stroke.stet turns a pointer's way into pores, and maker.stet has the panel. puzzles/code.stet writes a finished log as text, and sharing.stet opens and copies links. renaming.stet asks for a new name, which is kept in the log's record, while the log goes on being known by the code that it arrived with.
+In site/src, rules/ has the rules, puzzles/ has the logs and the elder, and picture/ paints. play.stet has a log in play, progress.stet has what's saved, salvage.stet reads a damaged save, game.stet and hand.stet hold the state, drag.stet and track.stet turn a pointer's way into a thread, shears.stet turns it into cuts, presses.stet decides whether a press counts, commands.stet has what the buttons and keys do, and app.stet puts the views together. For the maker, rules/design.stet has the brushes and limits, drafting.stet has the draft's Undo, stroke.stet turns a pointer's way into pores, and maker.stet has the panel. puzzles/code.stet writes a finished log as text, and sharing.stet opens and copies links. renaming.stet asks for a new name, which is kept in the log's record, while the log goes on being known by the code that it arrived with.
 
 The page uses Stet's look, icons, dialog, toasts, tooltips, shortcuts and extra/undo. The only toast is the warning of a failed save, since a message about the log belongs in the one line above it, where it covers nothing. It leaves out tabs, since the brushes choose a tool and not a panel. The slug's and the mushroom's icons are drawn here, since the set has neither.

@@ -3,6 +3,7 @@
 import ./drag { Drag, pointed_pore, slip }
 import ./game
 import ./picture/layout { Layout, Point }
+import ./presses
 import ./rules/change { Change }
 import ./rules/design { Brush, Design, Edit, Excess }
 import ./rules/glow { lights }
@@ -76,6 +77,7 @@ pub fn refuse(too_much: Excess?) { @excess = too_much }
 pub fn press(event: PointerEvent) {
   if @held is not none or event.button is not 0 | 2 or game.is_hunting { return }
   if game.is_editing and event.button != 0 { return }
+  if not presses.accept_on_log(event) { return }
   game.keep_growing()
   (layout, point) = locate(event)
   @held = Press {
