@@ -299,3 +299,60 @@ test "renaming isn't a move, and a damaged save is only written over for a new n
   tab.reload()
   expect standing(tab)[0] == "Acorn"
 }
+
+fn link_to_tiny() -> Text { "/#{tiny_with(diamond).code}" }
+
+// Removes the log with that name, and then scores 124 in the one that Tiny's link opens.
+fn replace_with_tiny(tab: BrowserTab, name: Str) {
+  for step in ["Choose a log", "Remove {name}", "Remove", "Close"] { tab.click(step) }
+  tab.visit(link_to_tiny())
+  drag_through(tab, triangle)
+  expect try_out(tab) == "124"
+}
+
+test "a yes or a name for a log that's been removed leaves alone the one that its old link opened" {
+  set_time_limit(120s)
+  is_removal = each(true, false)
+  first = open_game(address: link_to_tiny())
+  rename(first, "Tiny", "Acorn")
+  first.click("Choose a log")
+  first.click(if is_removal { "Remove Acorn" } else { "Rename Acorn" })
+  second = open_game()
+  replace_with_tiny(second, "Acorn")
+  if is_removal {
+    expect first.is_visible("Remove “Acorn”?")
+    first.click("Remove")
+  } else {
+    first.type("New name", "Oak")
+    first.click("Save")
+    expect first.is_visible("That log was removed in another tab, so it couldn't be renamed.")
+  }
+
+  first.click("Close")
+  for tab in [first, second] { expect made_logs(tab) == ["Tiny, Par 122, 124, 3 stars"] }
+}
+
+test "a move in a log that was removed unheard adds nothing to the one that its old link opened" {
+  set_time_limit(120s)
+  tab = open_game(address: link_to_tiny())
+  rename(tab, "Tiny", "Acorn")
+  other = open_game(browser: "unheard")
+  other.store(:local, "progress", tab.stored(:local, "progress"))
+  replace_with_tiny(other, "Acorn")
+  tab.store(:local, "progress", other.stored(:local, "progress"), is_heard: false)
+  drag_through(tab, [0, 1])
+  expect standing(tab) == ["1. First Light", "30 of 30", "314"]
+  expect tab.stored(:local, "progress") == other.stored(:local, "progress")
+}
+
+test "a yes still removes a log that another tab has only renamed" {
+  set_time_limit(120s)
+  first = open_game(address: link_to_tiny())
+  first.click("Choose a log")
+  first.click("Remove Tiny")
+  second = open_game()
+  rename(second, "Tiny", "Acorn")
+  first.click("Remove")
+  first.click("Close")
+  for tab in [first, second] { expect made_logs(tab).is_empty() }
+}
