@@ -180,3 +180,35 @@ test "however logs arrive, are renamed and go, each is listed once with its own 
   expect saved.made.map((id, record) => (saved.code_of(id), record.points))
     == model.map(log => (log.code(), log.points))
 }
+
+// A dialog or another tab can hold an id for any length of time.
+test "whatever arrives later, a removed log's id stands for no log, even in a salvaged save" (
+  steps: List<(Step, u8, Bool)>,
+) {
+  set_time_limit(120s)
+  names: List<Name> = ["A", "B"]
+  var progress = Progress {}, removed = List<MadeId>()
+  for (step, pick, is_damaged) in steps[..min(steps.size, 30)] {
+    log = Listed { name: names[pick / 16 % 2], is_diamond: true }
+    ids = progress.made.keys()
+    match step {
+      :receive => _ = progress.receive(log.code())
+      :finish => _ = progress.finish_as(log)
+      :rename if not ids.is_empty() => _ = progress.rename(ids[pick % ids.size], log.name)
+      :remove if not ids.is_empty() => {
+        removed.push(ids[pick % ids.size])
+        progress.remove(ids[pick % ids.size])
+      }
+      else => {
+        save = json.encode(progress)
+        progress = if is_damaged {
+          salvage(save.replace(`"records":[]`, `"records":[[1,lots]]`))
+        } else {
+          json.decode<Progress>(save)
+        }
+      }
+    }
+
+    expect removed.all(id => progress.is_gone(:made(id)))
+  }
+}
