@@ -47,6 +47,8 @@ What a thread shows while you hold it is what grows when you let go, and one dra
 
 Only the name of a finished log can change, and it plays and saves like any other. Its "Next log" opens the next made log, in the order that they arrived, or the forest floor after the last. It can be removed, with its progress, after confirming. Any tab that has it open then opens First Light.
 
+A yes, a name or a move that's meant for a removed log never lands in another. That holds even if its link has been opened again since, which adds a new log. A log that was only renamed meanwhile is still the same log.
+
 ## Renaming a log
 
 Each card in "Made logs" has "Rename", whether the log was finished here or came by a link. Enter or "Save" takes the name. Escape, "Cancel", a click outside or saving the name that it has changes nothing.
@@ -150,6 +152,7 @@ A log's *progress* is its latest network, its best network, and its points and s
 | A renamed log plays as it did, and its new code holds the same log under the new name, with the same elder's way and par. | progress.stet, puzzles/puzzle.stet |
 | Renaming changes no log's progress, no other log's name, and not the order of the made logs or which is chosen. It never brings back a removed log. | progress.stet |
 | A log takes any name of 1 to 30 characters on one line that isn't only spaces, just as it's typed. The one exception is a name that would make it the very same as another made log, which is always refused. A refused or unchanged name changes nothing. | progress.stet |
+| Removing a log retires its id, by which dialogs and other tabs know it. No link or finished draft is ever given a retired id, and removing, finishing or choosing another log brings none back. | progress.stet |
 | "Remove" only goes ahead after a yes. That it takes the log that you were asked about is only tested. | app.stet |
 
 These rules are checked as the page runs:
@@ -170,6 +173,7 @@ These are only tested:
 - Putting a code in a link and taking it out of the address, "Next log", and the order of the made logs once one is removed.
 - The dialog that renames a log, that the new name is the one shown and sent, and that the open log, its Undo and other tabs carry on.
 - That each move which can't be saved is told, and that saving goes on once there's room.
+- That a yes, a name or a move for a removed log changes no other, whether or not the tab had heard of the removal.
 - Noticing that a save is damaged, finding what can be read in it, setting it aside, and saying so.
 - Reading a handmade log's map, generating the wild logs, and the elder's search. A saved network only comes back if its log is the same, and a test checks that five wild logs still are. Par isn't known to be the best score.
 

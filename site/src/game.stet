@@ -16,12 +16,8 @@ const save_key = "progress"
 pub type Mode = playing | editing | trying
 
 // The slot's own notice would only tell of the first in a run of failures.
-live saved = storage.slot(
-  save_key,
-  Progress {},
-  shows_notice: false,
-  on.outside_change: follow_other_tab(),
-)
+live saved =
+  storage.slot(save_key, Progress {}, shows_notice: false, on.outside_change: follow_other_tab())
 
 // The slot doesn't take in a save that's damaged, or any save while its own last one has failed.
 live other_tabs = storage.watch(save_key, on.outside_change: catch_up())
@@ -194,6 +190,7 @@ pub fn rename_log(id: MadeId, typed: Str) -> RenameRefusal? {
 pub fn remove_log(id: MadeId) {
   was_open = @chosen.id == :made(id)
   catch_up()
+  if @progress.is_gone(:made(id)) { return }
   save(it => {
     it.remove(id)
     if was_open { it.choose(:numbered(1)) }

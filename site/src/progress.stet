@@ -49,6 +49,8 @@ pub data Progress {
   current: LogNumber = 1,
   // If a made log was the last to be chosen, `current` is what opens once that's gone.
   current_made: MadeId? = none,
+  // The highest `repeat` of any log that's been removed. Later logs get a higher one.
+  highest_removed: Int? = none,
   draft: Draft = blank_draft,
   // These are in the order that they arrived.
   made: Map<MadeId, Record> = Map(),
@@ -83,6 +85,15 @@ fn Progress.set_record(edit self, id: LogId, take record: Record) {
 
 pub fn Progress.is_gone(self, id: LogId) -> Bool { id is :made(made) and not @made.has(made) }
 
+// A dialog or another tab may still hold a removed log's id, so no other log is ever given it.
+spec fn Progress.is_retired(self, made: MadeId) -> Bool {
+  not @made.has(made) and @highest_removed is some(highest) and made.repeat <= highest
+}
+
+spec fn keeps_retired(before: Progress, after: Progress) -> Bool {
+  every made: MadeId { not before.is_retired(made) or after.is_retired(made) }
+}
+
 // What a link to the log holds, under its present name.
 pub fn Progress.code_of(self, made: MadeId) -> Code {
   claim if made.first_code.value.contents() is some(first) {
@@ -100,8 +111,9 @@ fn Progress.find_made(self, code: Code) -> MadeId? {
 
 pub fn Progress.unused_id(self, code: Code) -> MadeId {
   claim not @made.has(result) and result.first_code.value == code
+  claim not @is_retired(result)
 
-  var repeat = 0
+  var repeat = (@highest_removed else -1) + 1
   while @made.has(MadeId(code, repeat: repeat)) { repeat += 1 }
   MadeId(code, repeat: repeat)
 }
@@ -116,6 +128,8 @@ pub fn Progress.id_for(self, code: Code) -> MadeId {
       and first.design.plays_like(linked.design)
       and first.elder == linked.elder
   }
+
+  claim not @is_retired(result)
 
   @find_made(code) else @unused_id(code)
 }
@@ -177,6 +191,7 @@ pub fn Progress.last_chosen(self) -> Puzzle {
 pub fn Progress.choose(edit self, id: LogId) {
   claim every any_log: LogId { @record(any_log) == (old self).record(any_log) }
   claim @records == old @records
+  claim (id is :made(made) and (old self).is_retired(made)) or keeps_retired(old self, self)
   claim @made.keys()
     == if id is :made(made) and not old @made.has(made) {
       old @made.keys() + [made]
@@ -206,8 +221,10 @@ pub fn Progress.remove(edit self, made: MadeId) {
   }
 
   claim @records == old @records
+  claim @is_retired(made) and keeps_retired(old self, self)
 
   @made.retain((other, _) => other != made)
+  @highest_removed = max(@highest_removed else 0, made.repeat)
   if @current_made == made { @current_made = none }
 }
 
@@ -250,6 +267,7 @@ fn Progress.finished_draft(self) -> Puzzle? {
   // The log is just the draft, the elder's way is its best try, and par is that try's score.
   claim if result is some(puzzle) {
     puzzle.id is :made(made)
+      and not @is_retired(made)
       and @code_of(made).contents()?.design == @draft.design
       and Level { ..puzzle.level, name: @draft.design.name } == @draft.design.level()
       and puzzle.par is some(par)
@@ -293,6 +311,7 @@ pub fn Progress.finish_draft(edit self) -> Puzzle? {
   }
 
   claim @records == old @records and @made.keys().starts_with(old @made.keys())
+  claim keeps_retired(old self, self)
 
   puzzle = try @finished_draft()
   @choose(puzzle.id)

@@ -332,7 +332,7 @@ test "a yes or a name for a log that's been removed leaves alone the one that it
   for tab in [first, second] { expect made_logs(tab) == ["Tiny, Par 122, 124, 3 stars"] }
 }
 
-test "a move in a log that was removed unheard adds nothing to the one that its old link opened" {
+test "a move or a yes for a log that was removed unheard changes nothing in the save" {
   set_time_limit(120s)
   tab = open_game(address: link_to_tiny())
   rename(tab, "Tiny", "Acorn")
@@ -340,7 +340,12 @@ test "a move in a log that was removed unheard adds nothing to the one that its 
   other.store(:local, "progress", tab.stored(:local, "progress"))
   replace_with_tiny(other, "Acorn")
   tab.store(:local, "progress", other.stored(:local, "progress"), is_heard: false)
-  drag_through(tab, [0, 1])
+  if each(true, false) {
+    drag_through(tab, [0, 1])
+  } else {
+    for step in ["Choose a log", "Remove Acorn", "Remove", "Close"] { tab.click(step) }
+  }
+
   expect standing(tab) == ["1. First Light", "30 of 30", "314"]
   expect tab.stored(:local, "progress") == other.stored(:local, "progress")
 }

@@ -13,7 +13,9 @@ pub fn salvage(save: Str) -> Progress {
   doc = parse(save) else (parse(without_garbled_records(save)) else return Progress {})
   current = doc.at("current").decode<LogNumber>() catch _ { 1 }
   current_made = doc.at("current_made").decode<MadeId?>() catch _ { none }
-  var progress = Progress { current, current_made, draft: salvage_draft(doc.at("draft")) }
+  highest_removed = doc.at("highest_removed").as_int()
+  draft = salvage_draft(doc.at("draft"))
+  var progress = Progress { current, current_made, highest_removed, draft }
   for entry in doc.at("made").as_list() else json.no_items {
     var id = entry.item(0).decode<MadeId>() catch _ { continue }
     record = salvage_record(entry.item(1))
@@ -73,9 +75,11 @@ fn without_garbled_records(save: Str) -> Text {
   records = numbered_entries(tail) else return save
   (before_made, made) = before_records.cut_text(`"made":`)
   (before_draft, draft) = before_made.cut_text(`"draft":`)
-  (head, current_made) = before_draft.cut_text(`"current_made":`)
+  (before_removed, highest_removed) = before_draft.cut_text(`"highest_removed":`)
+  (head, current_made) = before_removed.cut_text(`"current_made":`)
   head
     + field("current_made", current_made)
+    + field("highest_removed", highest_removed)
     + field("draft", draft)
     + list_field("made", made_entries(made else ""))
     + ","

@@ -162,6 +162,14 @@ test "damage to which made log is open costs no log" {
   }
 }
 
+test "damage to the note of removed logs costs nothing else" {
+  sound = sample_with_made(0)
+  save = json.encode(Progress { ..sound, highest_removed: 7 })
+  for word in junk {
+    expect salvage(save.replace(`"highest_removed":7`, `"highest_removed":` + word)) == sound
+  }
+}
+
 test "whatever is written over any stretch of a record, every other log is read whole" (
   seed: u32,
   from: u16,

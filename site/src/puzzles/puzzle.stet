@@ -17,7 +17,7 @@ pub const handmade = one_slug.levels + two_slugs.levels
 pub type LogNumber = Int where it >= 1
 
 // Every tab knows a made log by the code that it arrived with, whatever it's called by now. Once
-// it's been renamed, that code can arrive again as another log, and `repeat` tells them apart.
+// it's been renamed or removed, that code can arrive as another log, and `repeat` tells them apart.
 pub data MadeId { first_code: Flat<Code>, repeat: Int = 0 }
 pub MadeId is Json
 
