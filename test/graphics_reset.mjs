@@ -63,4 +63,17 @@ else await withChromium(process.env.SITE, async (send, address) => {
   await tab.drag(0, 1)
   await expectItComesBack("Heartwood")
   assert.equal(await tab.run(() => document.querySelector("#growth").textContent), "52 of 54")
+
+  await tab.press("[aria-label='Choose a log']")
+  await tab.press("button", "Make a log")
+  for (const [brush, ...pores] of [["Knot", 32], ["Soft", 50, 53], ["Food", 64], ["Mushroom", 65]]) {
+    await tab.press(".brushes button", brush)
+    await tab.drag(...pores)
+  }
+
+  await expectItComesBack("the draft")
+
+  await tab.press("button", "Try it")
+  await tab.drag(64, 49, 65, 64)
+  await expectItComesBack("a try")
 })

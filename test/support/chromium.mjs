@@ -68,6 +68,12 @@ export async function withChromium(site, use) {
   }
 }
 
+// A GPU that's made of software can't keep up with 60 frames a second.
+function slowFrames() {
+  const request = requestAnimationFrame
+  window.requestAnimationFrame = draw => setTimeout(() => request(draw), 150)
+}
+
 // The page is asked for no motion, so that its picture comes to rest.
 export async function openTab(sendToBrowser, address, width, height) {
   const { targetId } = await sendToBrowser("Target.createTarget", { url: "about:blank" })
@@ -109,13 +115,15 @@ export async function openTab(sendToBrowser, address, width, height) {
 
   await send("Emulation.setDeviceMetricsOverride", { width, height, deviceScaleFactor: 1, mobile: false })
   await send("Emulation.setEmulatedMedia", { features: [{ name: "prefers-reduced-motion", value: "reduce" }] })
+  await send("Page.enable")
+  await send("Page.addScriptToEvaluateOnNewDocument", { source: `(${slowFrames})()` })
   await send("Page.navigate", { url: address })
   await until(() => run(() => document.querySelector("#log") !== null), "the page didn't open")
   return { send, run, press, drag }
 }
 
 export async function becomesTrue(condition) {
-  for (const deadline = Date.now() + 30_000; Date.now() < deadline; await sleep(100)) {
+  for (const deadline = Date.now() + 60_000; Date.now() < deadline; await sleep(100)) {
     if (await condition()) return true
   }
 
