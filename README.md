@@ -5,7 +5,7 @@ A puzzle on a canvas. Inside a rotten log, grow the shortest fungus network that
 It's written in Stet, whose pages are experimental. It has only been tried in Chromium.
 
     stet run --watch    # serves it, and needs Node 22.15 or later
-    stet test           # the page tests need Chromium
+    stet test           # the page tests need Chromium, and --scripts adds those in test/
     stet prove
     stet release        # writes the site to site/dist
 
@@ -167,6 +167,7 @@ These are only tested:
 - Turning drags, taps and keys into threads and prunings, including gestures that are interrupted. That takes in telling a tap from a drag, which pores you meant, when you're going back and how far, and that a stopped thread says why.
 - That the second half of a double click or tap on a button or a card does nothing to the log.
 - That each button and key calls the right rule, and that the canvas, the figures and the sentences show what the rules worked out. The painted light takes a moment to follow.
+- That the whole picture comes back by itself when the browser's graphics are reset, in the maker too. test/graphics_reset.mjs restarts Chromium's GPU process for that.
 - Which network Undo and Redo bring back, opening another log, writing and reading the browser's storage, a second tab, and fitting a phone. Every page test checks that the network in play is the saved one.
 - Turning drags, taps and keys into the maker's strokes, the maker's Undo, "Start from this log", and going between editing, trying and playing.
 - That a link which is cut short or has a character changed is refused, that the longest link is within the limit, that the order of strands makes no difference to a code, and that codes are still written as they first were. The longest is about 640 characters.

@@ -10,6 +10,9 @@ import ./picture/surface { begin_picture, pixel_size }
 import ./picture/wood { paint_log }
 import ./rules/network { Network }
 
+// The browser wipes a canvas when its graphics are reset. The upper one is painted at each frame.
+var times_wiped = 0
+
 live seed = if game.mode == :playing and game.puzzle.id is :numbered(number) { number } else { 0 }
 live network = if game.is_growing { hand.draft } else { game.network_on_show }
 
@@ -73,10 +76,13 @@ fn current_layout() -> Layout {
 
 fn keep_log_painted(canvas: HTMLCanvasElement) {
   pen = canvas.get_context("2d") else return
+  canvas.on_contextrestored(_ => @times_wiped += 1)
   loop {
-    painted = (@seed, hand.level.wood, pixel_size(canvas))
+    painted = (@seed, hand.level.wood, pixel_size(canvas), @times_wiped)
     paint_log(pen, begin_picture(pen), hand.level, @seed)
-    while painted == (@seed, hand.level.wood, pixel_size(canvas)) { _ = await Window.next_frame() }
+    while painted == (@seed, hand.level.wood, pixel_size(canvas), @times_wiped) {
+      _ = await Window.next_frame()
+    }
   }
 }
 
