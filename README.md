@@ -41,6 +41,7 @@ What a thread shows while you hold it is what grows when you let go, and one dra
 - **Painting.** Choose a brush, and tap or drag. On a keyboard, 1 to 7 choose a brush, Space paints, and holding it while you press the arrow keys makes a stroke. One stroke is one Undo, and so is a change of growth or slugs. Undo leaves the name alone, and lasts until you leave the maker or reload.
 - **A pore holds at most one knot, food or mushroom,** and the latest wins. The "Remove" brush takes away whichever is there. A knot leaves firm wood, and other wood stays under food and mushrooms.
 - **A log has 1 to 4 food, 1 to 12 mushrooms, 1 to 99 growth, one or two slugs, and a name of 1 to 30 characters.** The page refuses more, and says what's missing. Until nothing is, the draft can't be tried or finished. A name is kept just as it's typed, but one that's only spaces is missing. Characters are Unicode code points, so a flag counts as two.
+- **Typed growth counts at Enter, when you leave the field, or before your next press does,** by mouse or by touch. If it's refused, the field goes back and the page says why. That press then doesn't paint, try or finish, but any other button works as usual.
 - **"Try it" plays the draft** by the usual rules, without par, stars or an elder, and "Edit" goes back. At each "Try it", the last network regrows in order, without strands that touch a knot or can't be paid for by then. What's left is then the last network.
 - **Any edit, except to the name, forgets the draft's best try,** and Undo doesn't bring it back. A stroke that changes nothing, or is refused, isn't an edit.
 - **"Finish" needs a try that kept a light.** The best try becomes the elder's way, and its score is par. The log joins "Made logs" in the forest floor and opens with no network, points or stars, and the draft goes blank. If that very log is there already, it opens with its progress.
@@ -170,6 +171,7 @@ These are only tested:
 - That the whole picture comes back by itself when the browser's graphics are reset, in the maker too. test/graphics_reset.mjs restarts Chromium's GPU process for that.
 - Which network Undo and Redo bring back, opening another log, writing and reading the browser's storage, a second tab, and fitting a phone. Every page test checks that the network in play is the saved one.
 - Turning drags, taps and keys into the maker's strokes, the maker's Undo, "Start from this log", and going between editing, trying and playing.
+- That typed growth counts before the next press, and that a refusal stops that press. Touch is only emulated, with no keyboard on the screen.
 - That a link which is cut short or has a character changed is refused, that the longest link is within the limit, that the order of strands makes no difference to a code, and that codes are still written as they first were. The longest is about 640 characters.
 - Putting a code in a link and taking it out of the address, "Next log", and the order of the made logs once one is removed.
 - The dialog that renames a log, that the new name is the one shown and sent, and that the open log, its Undo and other tabs carry on.
@@ -182,6 +184,6 @@ The sounds run in the tests, but nothing checks what they sound like.
 
 ## The code
 
-In site/src, rules/ has the rules, puzzles/ has the logs and the elder, and picture/ paints. play.stet has a log in play, progress.stet has what's saved, salvage.stet reads a damaged save, game.stet and hand.stet hold the state, drag.stet and track.stet turn a pointer's way into a thread, shears.stet turns it into cuts, presses.stet decides whether a press counts, commands.stet has what the buttons and keys do, and app.stet puts the views together. For the maker, rules/design.stet has the brushes and limits, drafting.stet has the draft's Undo, stroke.stet turns a pointer's way into pores, and maker.stet has the panel. puzzles/code.stet writes a finished log as text, and sharing.stet opens and copies links. renaming.stet asks for a new name, which is kept in the log's record, while the log goes on being known by the code that it arrived with.
+In site/src, rules/ has the rules, puzzles/ has the logs and the elder, and picture/ paints. play.stet has a log in play, progress.stet has what's saved, salvage.stet reads a damaged save, game.stet and hand.stet hold the state, drag.stet and track.stet turn a pointer's way into a thread, shears.stet turns it into cuts, presses.stet decides whether a press counts, commands.stet has what the buttons and keys do, and app.stet puts the views together. For the maker, rules/design.stet has the brushes and limits, drafting.stet has the draft's Undo, stroke.stet turns a pointer's way into pores, growth_field.stet takes typed growth, and maker.stet has the panel. puzzles/code.stet writes a finished log as text, and sharing.stet opens and copies links. renaming.stet asks for a new name, which is kept in the log's record, while the log goes on being known by the code that it arrived with.
 
 The page uses Stet's look, icons, dialog, toasts, tooltips, shortcuts and extra/undo. The only toast is the warning of a failed save, since a message about the log belongs in the one line above it, where it covers nothing. It leaves out tabs, since the brushes choose a tool and not a panel. The slug's and the mushroom's icons are drawn here, since the set has neither.

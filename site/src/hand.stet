@@ -2,6 +2,7 @@
 // that's interrupted leaves nothing behind.
 import ./drag { Drag, pointed_pore, slip }
 import ./game
+import ./growth_field
 import ./picture/layout { Layout, Point }
 import ./presses
 import ./rules/change { Change }
@@ -36,7 +37,10 @@ pub var refusal: Refusal? = none
 
 // These stand in for the tool and the refusal while the draft is being edited.
 pub var brush = Brush.soft
-pub var excess: Excess? = none
+var last_excess: Excess? = none
+
+// The press that had growth refused mustn't wipe the reason, whatever else it does.
+pub live excess = if growth_field.was_just_refused { Excess.growth } else { @last_excess }
 
 // A pinned thread is aimed at the cursor, which is where the keys go on from.
 tested claim if @gesture is :stretching(thread) { @cursor == thread.last_target }
@@ -70,14 +74,14 @@ pub fn pick_up(chosen: Tool) { @tool = chosen }
 
 pub fn pick_brush(chosen: Brush) { @brush = chosen }
 
-pub fn edit_draft(change: Edit) { @excess = game.edit_draft(change) }
+pub fn edit_draft(change: Edit) { @last_excess = game.edit_draft(change) }
 
-pub fn refuse(too_much: Excess?) { @excess = too_much }
+pub fn refuse(too_much: Excess?) { @last_excess = too_much }
 
 pub fn press(event: PointerEvent) {
   if @held is not none or event.button is not 0 | 2 or game.is_hunting { return }
   if game.is_editing and event.button != 0 { return }
-  if not presses.accept_on_log(event) { return }
+  if growth_field.was_just_refused or not presses.accept_on_log(event) { return }
   game.keep_growing()
   (layout, point) = locate(event)
   @held = Press {
@@ -173,7 +177,7 @@ fn begin_stroke() {
 fn paint(brushed_pores: [Pore]) {
   :painting(pores) = @gesture else return
   @gesture = :painting(pores + brushed_pores.filter(pore => not pores.has(pore)))
-  @excess = painted_design().1
+  @last_excess = painted_design().1
 }
 
 pub fn show_cursor() {
@@ -184,7 +188,7 @@ pub fn cancel() {
   @gesture = :resting
   @held = none
   @refusal = none
-  @excess = none
+  @last_excess = none
 }
 
 // Another tab can close this log in the middle of a gesture.

@@ -2,9 +2,10 @@
 import icons { Icon }
 import ./commands { Command }
 import ./game
+import ./growth_field { GrowthField }
 import ./hand
 import ./parts { IconButton, MushroomIcon, SlugIcon }
-import ./rules/design { Allowance, Brush, Name }
+import ./rules/design { Brush, Name }
 import ./rules/level { SlugCount }
 
 pub view Maker() {
@@ -25,15 +26,7 @@ pub view Maker() {
         "Name"
         <input autocomplete="off" value="{game.design.name}" on.input={rename(value)}/>
       </label>
-      <label class="allowance">
-        "Growth"
-        <input
-          inputmode="numeric"
-          autocomplete="off"
-          value="{game.design.growth}"
-          on.change={set_growth(value)}
-        />
-      </label>
+      <GrowthField/>
       <div class="slug-count" role="group" aria-label="Slugs">
         "Slugs"
         <div class="segmented">
@@ -89,9 +82,4 @@ fn rename(typed: Str) {
   name = Name.of(typed) else return hand.refuse(:name)
   hand.refuse(none)
   game.rename_draft(name)
-}
-
-fn set_growth(typed: Str) {
-  growth = Allowance.of(typed.trim().to_int() else 0) else return hand.refuse(:growth)
-  hand.edit_draft(:growth(growth))
 }
