@@ -48,7 +48,7 @@ What a thread shows while you hold it is what grows when you let go, and one dra
 
 Only the name of a finished log can change, and it plays and saves like any other. Its "Next log" opens the next made log, in the order that they arrived, or the forest floor after the last. It can be removed, with its progress, after confirming. Any tab that has it open then opens First Light.
 
-A yes, a name or a move that's meant for a removed log never lands in another. That holds even if its link has been opened again since, which adds a new log. A log that was only renamed meanwhile is still the same log.
+A yes, a name or a move that's meant for a removed log never lands in another. That holds even if its link has been opened again since, which adds a new log. A log that was only renamed meanwhile is still the same log. The save keeps a note of removals for this, so it may not hold for one from before the save was erased or damaged.
 
 ## Renaming a log
 
@@ -87,6 +87,17 @@ If the save is damaged, the page keeps what it can read. The line above the log 
 - **Any other damage within a log's record costs at most that record.** If it gives two records the same number, there's no telling which is that log's own. The log then gets the strands of both, as far as its growth goes, the better stars, and the better points with their network.
 - **Damage to a made log, or to the draft, costs at most that one.** A renamed log whose new name can't be read goes back to the name that it arrived with.
 - **If the save can't be read at all,** as when it's cut off, or garbled outside its records, the page starts afresh.
+
+## Limits
+
+- Undo keeps 200 steps.
+- Of links that are opened at the same moment, some may have to be opened again.
+- A save that's cut off may lose its made logs. A garbled field name may lose what it held, without a sentence.
+- "Start from this log" doesn't ask first.
+- A press on the elder's way acts on your own network.
+- A name can be invisible.
+- A copied link keeps the address's query.
+- Windows smaller than a phone's aren't catered for.
 
 ## Where the brief was silent
 
