@@ -126,6 +126,21 @@ test "a tab whose save failed saves again after the storage has been emptied" {
   expect saved_strands(tab) == strands_along([3, 4]) and not tab.is_visible(warning)
 }
 
+test "what was salvaged while there was no room is saved once there is" {
+  set_time_limit(120s)
+  tab = open_game()
+  tab.set_storage_full(true)
+  if each(false, true) { drag_through(tab, [7, 8]) }
+  damaged = `{"records":[[1,{"strands":[{"low":0,"high":1}]}],[2,lots]]}`
+  tab.store(:local, "progress", damaged)
+  drag_through(tab, [1, 2])
+  expect tab.is_visible(warning) and tab.stored(:local, "progress") == damaged
+  tab.set_storage_full(false)
+  drag_through(tab, [2, 3])
+  expect saved_strands(tab) == strands_along([0, 1, 2, 3]) and not tab.is_visible(warning)
+  expect tab.stored(:local, "progress.unread") == damaged
+}
+
 test "the warning covers no pore and none of the panel, on any screen" {
   set_time_limit(120s)
   tab = open_game()
