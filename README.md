@@ -195,6 +195,6 @@ The sounds run in the tests, but nothing checks what they sound like.
 
 ## The code
 
-In site/src, rules/ has the rules, puzzles/ has the logs and the elder, and picture/ paints. play.stet has a log in play, progress.stet has what's saved, salvage.stet reads a damaged save, game.stet and hand.stet hold the state, drag.stet and track.stet turn a pointer's way into a thread, shears.stet turns it into cuts, presses.stet decides whether a press counts, commands.stet has what the buttons and keys do, and app.stet puts the views together. For the maker, rules/design.stet has the brushes and limits, drafting.stet has the draft's Undo, stroke.stet turns a pointer's way into pores, growth_field.stet takes typed growth, and maker.stet has the panel. puzzles/code.stet writes a finished log as text, and sharing.stet opens and copies links. renaming.stet asks for a new name, which is kept in the log's record, while the log goes on being known by the code that it arrived with.
+In site/src, rules/ has the rules, puzzles/ has the logs and the elder, and picture/ paints. play.stet has a log in play, progress.stet has what's saved, salvage.stet reads a damaged save, game.stet and hand.stet hold the state, drag.stet and track.stet turn a pointer's way into a thread, shears.stet turns it into cuts, presses.stet keeps a double click off the log, commands.stet has what the buttons and keys do, and app.stet puts the views together. For the maker, rules/design.stet has the brushes and limits, drafting.stet has the draft's Undo, stroke.stet turns a pointer's way into pores, growth_field.stet takes typed growth, and maker.stet has the panel. puzzles/code.stet writes a finished log as text, and sharing.stet opens and copies links. renaming.stet asks for a new name, which is kept in the log's record, while the log goes on being known by the code that it arrived with.
 
 The page uses Stet's look, icons, dialog, toasts, tooltips, shortcuts and extra/undo. The only toast is the warning of a failed save, since a message about the log belongs in the one line above it, where it covers nothing. It leaves out tabs, since the brushes choose a tool and not a panel. The slug's and the mushroom's icons are drawn here, since the set has neither.

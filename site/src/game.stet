@@ -22,10 +22,10 @@ live saved =
 // The slot doesn't take in a save that's damaged, or any save while its own last one has failed.
 live other_tabs = storage.watch(save_key, on.outside_change: catch_up())
 
-// What the browser held when the slot was last out of step with it in either way.
+// While either is so, this is the browser's text as it was last seen.
 var stray_save = find_stray_save()
 
-// What can be read of that stands in for the slot's value, until it's saved in its place.
+// When that's new, what can be read of it stands in for the slot's value, until the next save.
 var stand_in = @stray_save.map(text => salvage(text))
 pub live progress = @stand_in else @saved.value
 

@@ -1,4 +1,4 @@
-// Each press anywhere on the page is heard here, before whatever it lands on hears it.
+// Tells a press that's meant for the log from the second half of a double click on something else.
 import browser
 import ./picture/layout { Point }
 
@@ -25,8 +25,7 @@ fn note_lift(event: browser.PointerEvent) {
   }
 }
 
-// The first half of a double click may have closed a dialog, and left the log under the second.
-// Returns false for such a press.
+// Returns false for a second half. The first may have closed a dialog, and left the log beneath.
 pub fn accept_on_log(event: PointerEvent) -> Bool {
   first = @first_half else return true
   reach = if event.touch or event.pen { finger_reach } else { mouse_reach }
