@@ -1,7 +1,9 @@
 // What the page does with a save that's damaged.
 import json
 import test_tabs { BrowserTab, css }
-import ./player { choose_log, drag_through, figures, open_game, release_and_skip }
+import ./player {
+  choose_log, drag_through, figures, message, open_game, open_maker, paint, release_and_skip,
+}
 import ./progress { Progress, Record }
 import ./puzzles/puzzle { LogNumber }
 import ./rules/lattice { Pore, strands_along }
@@ -194,4 +196,17 @@ test "a salvage that there was no room to save doesn't replace what another tab 
   drag_through(tab, [3, 4])
   tab.reload()
   expect earned(tab, 3) == ("150", 1)
+}
+
+test "opening the maker ends the sentence about a bad link, and only an edit ends this one" {
+  set_time_limit(120s)
+  tab = open_with(`{"records":[[1,lots]]}`)
+  tab.visit("/#nonsense")
+  expect message(tab) == "The link couldn't be read. {notice}"
+  open_maker(tab)
+  expect message(tab) == notice
+  paint(tab, "Firm", [3])
+  expect message(tab) == notice
+  paint(tab, "Soft", [3])
+  expect message(tab) == "This log is missing food and a mushroom."
 }

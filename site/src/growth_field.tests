@@ -2,7 +2,8 @@
 import json
 import test_tabs { BrowserTab, css, open_blank_tab }
 import ./player {
-  drag_through, figures, log, make_tiny, message, open_maker, pixel_of, saved_design,
+  drag_through, figures, log, make_tiny, message, open_maker, pixel_of, saved_design, standing,
+  try_out,
 }
 import ./progress { Draft, Progress, Record }
 import ./rules/design { Allowance, Design }
@@ -170,4 +171,17 @@ test "a press in the field leaves what's typed, and one that's untouched follows
   expect tab.value("Growth") == "50"
   stroke(tab, :touch, 3, 3)
   expect saved_design(tab) == tiny_but(50, [3])
+}
+
+test "the same growth in another spelling is no edit, so the draft can still be finished" {
+  set_time_limit(120s)
+  device = each(Device.all)
+  tab = open_draft(device)
+  press(tab, device, "Try it")
+  drag_through(tab, triangle)
+  expect try_out(tab) == "124"
+  press(tab, device, "Edit")
+  tab.type("Growth", " 030 ")
+  press(tab, device, "Finish")
+  expect standing(tab) == ["Tiny", "30 of 30", "124"]
 }

@@ -234,3 +234,21 @@ test "a finger can tap out a thread, and the right button prunes the strand unde
   tab.right_click(log)
   expect figures(tab) == ["20 of 30", "0 of 3"]
 }
+
+test "Undo keeps the last 200 changes to a network" {
+  set_time_limit(240s)
+  tab = open_game(width: 640, height: 400)
+  tab.set_frame_rate(1)
+  (food, above) = (pixel_of(tab, 64), pixel_of(tab, 49))
+  for turn in 0..=100 {
+    if turn > 0 { tab.click("Clear the log") }
+    tab.point_at(log, food.x, food.y)
+    tab.pointer_down()
+    tab.point_at(log, above.x, above.y)
+    tab.pointer_up()
+  }
+
+  for _ in 0..199 { tab.press("ctrl+z") }
+  tab.click("Undo")
+  expect tab.is_disabled("Undo") and figures(tab)[0] == "29 of 30"
+}

@@ -2,13 +2,13 @@
 import json
 import test_tabs { BrowserTab }
 import ./player {
-  choose_log, choose_made_log, drag_through, hold_through, made_logs, open_game, release_and_skip,
-  standing, tiny_with, try_out,
+  choose_log, choose_made_log, drag_through, hold_through, made_logs, message, open_game,
+  release_and_skip, standing, tiny_with, try_out,
 }
 import ./progress { Progress }
 import ./puzzles/code { Code }
 import ./puzzles/puzzle { MadeId }
-import ./rules/samples { diamond, triangle }
+import ./rules/samples { diamond, tiny, triangle }
 
 with test_tabs
 
@@ -102,4 +102,22 @@ test "a save from before logs could be renamed still opens, even if it's damaged
   tab.reload()
   expect standing(tab) == ["Tiny", "24 of 30", "122"]
   expect made_logs(tab) == ["Tiny, Par 122, 124, 3 stars"]
+}
+
+test "a save with a renamed log and a note of removals opens whole, and the old link is another log" {
+  set_time_limit(120s)
+  code = tiny_with(diamond).code
+  save = `{"current":1,"current_made":{"code":"CODE","repeat":1},"highest_removed":0,"made":[[`
+    + `{"code":"CODE","repeat":1},{"name":"Acorn","strands":[{"low":0,"high":1}],"points":124,`
+    + `"stars":3,"best":[{"low":49,"high":64},{"low":49,"high":65},{"low":64,"high":65}]}]]}`
+  tab = open_game()
+  tab.store(:local, "progress", save.replace("CODE", code))
+  tab.reload()
+  expect standing(tab) == ["Acorn", "28 of 30", "122"]
+  expect message(tab) == tiny().level().advice
+  tab.click("Back to my best")
+  expect try_out(tab) == "124"
+  tab.visit("/#{code}")
+  expect made_logs(tab) == ["Acorn, Par 122, 124, 3 stars", "Tiny, Par 122, 0 stars"]
+  expect tab.stored_keys(:local) == ["progress"]
 }

@@ -200,3 +200,16 @@ test "the help explains the maker" {
     expect tab.has_text(css(".help"), words)
   }
 }
+
+test "Undo keeps the last 200 edits of the draft" {
+  set_time_limit(240s)
+  tab = open_game(width: 640, height: 400)
+  tab.set_frame_rate(1)
+  open_maker(tab)
+  for turn in 0..201 {
+    tab.click(if turn % 2 == 0 { "Two slugs" } else { "One slug" })
+  }
+
+  for _ in 0..200 { tab.click("Undo") }
+  expect tab.is_disabled("Undo") and tab.attribute("Two slugs", "aria-pressed") == "true"
+}

@@ -157,3 +157,20 @@ test "the warning covers no pore and none of the panel, on any screen" {
     }
   }
 }
+
+test "a log that's removed while there's no room stays removed, once the next move is saved" {
+  set_time_limit(120s)
+  tab = open_game(address: "/#{tiny_with(diamond).code}")
+  drag_through(tab, triangle)
+  expect try_out(tab) == "124"
+  save = tab.stored(:local, "progress")
+  tab.set_storage_full(true)
+  for step in ["Choose a log", "Remove Tiny", "Remove", "Close"] { tab.click(step) }
+  expect standing(tab)[0] == "1. First Light" and made_logs(tab).is_empty()
+  expect tab.is_visible(warning) and tab.stored(:local, "progress") == save
+  tab.set_storage_full(false)
+  drag_through(tab, [0, 1])
+  expect not tab.is_visible(warning)
+  tab.reload()
+  expect made_logs(tab).is_empty() and standing(tab)[..2] == ["1. First Light", "28 of 30"]
+}

@@ -183,3 +183,12 @@ test "a card whose log was removed unheard brings it back under the name on the 
   expect standing(tab) == ["Acorn", "30 of 30", "122"]
     and made_logs(tab) == ["Acorn, Par 122, 0 stars"]
 }
+
+test "the address keeps its query once a link has left it, and so does a link that's copied" {
+  set_time_limit(120s)
+  code = tiny_with(diamond).code
+  tab = open_game(address: "/?from=a#{code}")
+  expect standing(tab)[0] == "Tiny" and tab.address() == "/?from=a"
+  tab.click("Copy link")
+  expect tab.value("Link").starts_with("http") and tab.value("Link").ends_with("/?from=a#{code}")
+}

@@ -1,9 +1,10 @@
 import test_tabs { css, role, wait }
 import ./player {
   color_at, drag_through, figures, hold_through, layout_of, log, lower_half, open_game,
-  painted_alight, release_and_skip, upper_half,
+  painted_alight, pixel_at, release_and_skip, saved_strands, tiny_with, upper_half,
 }
 import ./rules/lattice { joining }
+import ./rules/samples { diamond, triangle }
 
 with test_tabs
 
@@ -101,4 +102,21 @@ test "the elder's network can be looked at, but doesn't become the player's" {
   wait(2s)
   expect painted_alight(tab, [38, 70, 97]) == [38, 70]
   expect figures(tab) == ["22 of 30", "2 of 3"]
+}
+
+test "a press on the elder's way goes back to growing, and prunes the player's own strand" {
+  set_time_limit(120s)
+  tab = open_game(address: "/#{tiny_with(diamond).code}")
+  drag_through(tab, triangle)
+  tab.click("Prune")
+  release_and_skip(tab)
+  tab.click("Elder's way")
+  halfway = pixel_at(tab, layout_of(tab).middle(joining(49, 65)))
+  tab.point_at(log, halfway.x, halfway.y)
+  tab.pointer_down()
+  tab.pointer_up()
+  expect figures(tab)[0] == "26 of 30" and saved_strands(tab) == [joining(64, 49), joining(65, 64)]
+  expect tab.texts(css("#best-score")) == ["124 points"]
+  tab.click("Undo")
+  expect figures(tab)[0] == "24 of 30"
 }
