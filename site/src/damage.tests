@@ -210,3 +210,34 @@ test "opening the maker ends the sentence about a bad link, and only an edit end
   paint(tab, "Soft", [3])
   expect message(tab) == "This log is missing food and a mushroom."
 }
+
+// Growing the lost strand again makes the save just what it was before the damage.
+test "each damaged save is set aside once, even when the next move only restores the save" {
+  set_time_limit(120s)
+  tab = open_game()
+  drag_through(tab, [0, 1, 2])
+  sound = tab.stored(:local, "progress") else ""
+  (first, second, third) =
+    (sound.replace(":2\}", ":7\}"), sound.replace(":2\}", ":8\}"), sound.replace(":2\}", ":9\}"))
+  for (damaged, from) in [(first, 5), (second, 1), (first, 1)] {
+    tab.store(:local, "progress", sound)
+    tab.store(:local, "progress", damaged)
+    drag_through(tab, [from, from + 1])
+  }
+
+  expect tab.stored(:local, "progress") == sound
+  tab.store(:local, "progress", third)
+  tab.set_storage_full(true)
+  drag_through(tab, [1, 2])
+  expect tab.is_visible("Your changes couldn't be saved on this device.")
+  expect figures(tab)[0] == "26 of 30" and tab.stored(:local, "progress") == third
+  tab.set_storage_full(false)
+  release_and_skip(tab)
+  expect not tab.is_visible("Your changes couldn't be saved on this device.")
+  expect tab.stored_keys(:local).map(key => (key, tab.stored(:local, key) else "")) == [
+    ("progress", sound),
+    ("progress.unread", first),
+    ("progress.unread.2", second),
+    ("progress.unread.3", third),
+  ]
+}

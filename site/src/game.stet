@@ -1,7 +1,5 @@
 // The game in progress.
-import json
-import storage
-import widgets/toasts
+import ./browser_save { browser_save }
 import ./drafting { Drafting }
 import ./play { Play }
 import ./progress { Draft, Progress, Record, RenameRefusal }
@@ -9,31 +7,14 @@ import ./puzzles/code { Code }
 import ./puzzles/puzzle { MadeId, Puzzle }
 import ./rules/change { Change }
 import ./rules/design { Design, Edit, Excess, Name }
-import ./salvage { salvage }
-
-const save_key = "progress"
 
 pub type Mode = playing | editing | trying
 
-// The slot's own notice would only tell of the first in a run of failures.
-live saved =
-  storage.slot(save_key, Progress {}, shows_notice: false, on.outside_change: follow_other_tab())
-
-// The slot doesn't take in a save that's damaged, or any save while its own last one has failed.
-live other_tabs = storage.watch(save_key, on.outside_change: catch_up())
-
-// While either is so, this is the browser's text as it was last seen.
-var stray_save = find_stray_save()
-
-// When that's new, what can be read of it stands in for the slot's value, until the next save.
-var stand_in = @stray_save.map(text => salvage(text))
-pub live progress = @stand_in else @saved.value
+live save = browser_save(on.news: follow_save(), on.damage: @has_lost_progress = true)
+pub live progress = @save.progress
 
 // This lasts from when damage is found until the player's next move.
-pub var has_lost_progress = @saved.is_unreadable
-
-// Each save that fails brings the warning back, and it lasts until it's dismissed or one works.
-var is_warning = false
+pub var has_lost_progress = @save.is_damaged
 
 // This lasts until the next move, or choice of a log.
 pub var has_bad_link = false
@@ -96,7 +77,7 @@ pub fn open_log(puzzle: Puzzle) {
   keep_growing()
   opening = catch_up_with(puzzle)
   @has_bad_link = false
-  save(it => it.choose(opening.id))
+  @save.change(it => it.choose(opening.id))
   @chosen = opening
   @drafting = Drafting(@progress.draft.design)
   switch_to(:playing)
@@ -104,21 +85,21 @@ pub fn open_log(puzzle: Puzzle) {
 
 // This is none for a log that couldn't have been finished here.
 pub fn linked_log(code: Code) -> Puzzle? {
-  catch_up()
+  @save.catch_up()
   Puzzle.made(@progress.id_for(code))
 }
 
 // If another tab has removed the log, this has the name that it was last shown with.
 pub fn latest_code(id: MadeId) -> Code {
   shown = @progress.code_of(id)
-  catch_up()
+  @save.catch_up()
   if @progress.is_gone(:made(id)) { shown } else { @progress.code_of(id) }
 }
 
 // A card that has outlasted its log does what that log's link would.
 fn catch_up_with(puzzle: Puzzle) -> Puzzle {
   :made(id) = puzzle.id else {
-    catch_up()
+    @save.catch_up()
     return puzzle
   }
 
@@ -129,7 +110,7 @@ fn catch_up_with(puzzle: Puzzle) -> Puzzle {
 
 pub fn open_maker() {
   @has_bad_link = false
-  catch_up()
+  @save.catch_up()
   switch_to(:editing)
 }
 
@@ -143,15 +124,15 @@ fn puzzle_to_play() -> Puzzle {
 }
 
 pub fn try_draft() {
-  catch_up()
+  @save.catch_up()
   if not @design.lacks().is_empty() { return }
-  save(it => it.start_try())
+  @save.change(it => it.start_try())
   switch_to(:trying)
 }
 
 pub fn finish_draft() {
-  catch_up()
-  open_log(save(it => it.finish_draft()) else return)
+  @save.catch_up()
+  open_log(@save.change(it => it.finish_draft()) else return)
 }
 
 pub fn start_from_log() {
@@ -170,28 +151,28 @@ pub fn rename_draft(name: Name) { draft_and_save(it => it.rename(name)) }
 
 fn draft_and_save(move: fn(edit Drafting)) {
   had_lost_progress = @has_lost_progress
-  catch_up()
+  @save.catch_up()
   move(edit @drafting)
   edited = @design
   if edited == @progress.draft.design { return }
   if had_lost_progress { @has_lost_progress = false }
   @has_bad_link = false
-  save(it => it.keep_design(edited))
+  @save.change(it => it.keep_design(edited))
 }
 
 // This isn't a move, and leaves the log that's in play alone.
 pub fn rename_log(id: MadeId, typed: Str) -> RenameRefusal? {
-  catch_up()
+  @save.catch_up()
   var renamed = copy @progress
   refusal = renamed.rename(id, typed)
-  if renamed == @progress { refusal } else { save(it => it.rename(id, typed)) }
+  if renamed == @progress { refusal } else { @save.change(it => it.rename(id, typed)) }
 }
 
 pub fn remove_log(id: MadeId) {
   was_open = @chosen.id == :made(id)
-  catch_up()
+  @save.catch_up()
   if @progress.is_gone(:made(id)) { return }
-  save(it => {
+  @save.change(it => {
     it.remove(id)
     if was_open { it.choose(:numbered(1)) }
   })
@@ -204,57 +185,6 @@ pub fn refuse_link() {
   @has_bad_link = true
 }
 
-fn find_stray_save() -> Text? {
-  if not @saved.is_unreadable and not @saved.has_failed { return none }
-  Storage.get(:local, save_key) else "\{}"
-}
-
-fn look_for_stray_save() {
-  found = find_stray_save()
-  if found == @stray_save { return }
-  @stray_save = found
-  @stand_in = found.map(text => salvage(text))
-  if found is some(text) and json.try_decode<Progress>(text) is none { @has_lost_progress = true }
-}
-
-fn save<Result: Owned>(change: pure fn(edit Progress) -> Result) -> Result {
-  answer = write(change)
-  @stray_save = find_stray_save()
-  @is_warning = @saved.has_failed
-  answer
-}
-
-// The slot sets a damaged save aside before it writes over it.
-fn write<Result: Owned>(change: pure fn(edit Progress) -> Result) -> Result {
-  var mended = @stand_in.take() else return @saved.change(it => change(edit it))
-  answer = change(edit mended)
-
-  // It would skip a value that's the same as the last one it could read, and leave the damage.
-  if @saved.found == mended {
-    @saved.set(Progress { ..mended, current: if mended.current == 1 { 2 } else { 1 } })
-  }
-
-  @saved.set(mended)
-  answer
-}
-
-task warn_of_failed_save {
-  run while @is_warning
-
-  _ = await toasts.show_with_button(
-    "Your changes couldn't be saved on this device.",
-    "Dismiss",
-    kind: :error,
-    duration: 0s,
-  )
-  @is_warning = false
-}
-
-fn follow_other_tab() {
-  look_for_stray_save()
-  follow_save()
-}
-
 fn follow_save() {
   @drafting.follow(@progress.draft.design)
   if @progress.is_gone(@chosen.id) { @chosen = Puzzle(1) }
@@ -263,17 +193,10 @@ fn follow_save() {
   if theirs.puzzle.id != @puzzle.id or theirs.network != @network { @play = theirs }
 }
 
-// A save first takes in any that this tab has missed, which would replace a play that had already
-// moved on. So this comes before each move that will be saved.
-fn catch_up() {
-  @saved.read_again()
-  follow_other_tab()
-}
-
 // Returns false if that closes the log, since a move that was meant for it mustn't land in another.
 fn catch_up_in_log() -> Bool {
   id = @puzzle.id
-  catch_up()
+  @save.catch_up()
   @puzzle.id == id
 }
 
@@ -286,7 +209,7 @@ fn move_and_save(move: fn(edit Play, Progress) -> Bool) {
   if had_lost_progress { @has_lost_progress = false }
   @has_bad_link = false
   (id, strands) = (@puzzle.id, @network.strands)
-  save(it => it.keep_strands(id, strands))
+  @save.change(it => it.keep_strands(id, strands))
 }
 
 pub fn change_network(change: Change) { move_and_save((it, _) => it.change_network(change)) }
@@ -307,7 +230,7 @@ pub fn release_slugs() {
   if not catch_up_in_log() { return }
   @play.release_slugs()
   tried = @play
-  save(it => tried.record_try(edit it))
+  @save.change(it => tried.record_try(edit it))
   if prefers_stillness() { skip_hunt() }
 }
 
