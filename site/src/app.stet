@@ -4,6 +4,7 @@ import widgets/dialog { ConfirmDialog }
 import widgets/toasts { ToastList }
 import widgets/tooltips { Tooltips }
 import ./board { Board }
+import ./browser_save { shared_progress }
 import ./commands
 import ./forest { Forest }
 import ./game
@@ -19,6 +20,9 @@ import ./workbench { Workbench }
 
 // A made log may be the only copy.
 claim before game.remove_log(_) { dialog.confirm returned true }
+
+// Otherwise a tab that had missed another's save could write over it.
+claim before shared_progress.change(_) { shared_progress.catch_up called }
 
 view Page() {
   <main class="game dark" on.keydown={commands.press_key(event)}>

@@ -19,7 +19,7 @@ fn Stray.new(text: Str) -> Stray { Stray { text, stand_in: salvage(text) } }
 
 // `on.news` runs whenever another tab may have changed `progress`, and `on.damage` runs for each
 // damaged save that turns up once the page is open.
-pub helper browser_save(on.news, on.damage) {
+pub helper shared_progress(on.news, on.damage) {
   // The slot's own notice would only tell of the first in a run of failures.
   live slot =
     storage.slot(save_key, Progress {}, shows_notice: false, on.outside_change: pass_on_news())

@@ -151,6 +151,10 @@ pub fn open_link(linked: Puzzle?) {
 pub fn close_popup() { @popup = none }
 
 pub fn press_key(event: KeyEvent) {
-  if @listener.press(event, with_keys) is some(command) { return run(command) }
-  if game.is_editing and @listener.press(event, brush_keys) is some(brush) { pick_brush(brush) }
+  if command_for(event) is some(command) { return run(command) }
+  if game.is_editing and brush_for(event) is some(brush) { pick_brush(brush) }
 }
+
+fn command_for(event: KeyEvent) -> Command? { @listener.press(event, with_keys) }
+
+fn brush_for(event: KeyEvent) -> Brush? { @listener.press(event, brush_keys) }

@@ -1,5 +1,6 @@
-// The game in progress.
-import ./browser_save { browser_save }
+// The game in progress. Whatever saves begins with `@save.catch_up()`, so that it goes on from the
+// latest that any tab has saved. app.stet has the claim that holds it to that.
+import ./browser_save { shared_progress }
 import ./drafting { Drafting }
 import ./play { Play }
 import ./progress { Draft, Progress, Record, RenameRefusal }
@@ -10,14 +11,14 @@ import ./rules/design { Design, Edit, Excess, Name }
 
 pub type Mode = playing | editing | trying
 
-live save = browser_save(on.news: follow_save(), on.damage: @has_lost_progress = true)
+// What has gone wrong, for the line above the log to say. The next move ends either, and opening a
+// log or the maker ends the one about a link.
+pub type Notice = bad_link | lost_progress
+
+live save = shared_progress(on.news: follow_save(), on.damage: @notices.add(:lost_progress))
 pub live progress = @save.progress
 
-// This lasts from when damage is found until the player's next move.
-pub var has_lost_progress = @save.is_damaged
-
-// This lasts until the next move, or choice of a log.
-pub var has_bad_link = false
+pub var notices = if @save.is_damaged { Set.of([Notice.lost_progress]) } else { Set<Notice>() }
 
 pub var mode = Mode.playing
 
@@ -72,46 +73,13 @@ pub live is_hunting = @play.is_hunting()
 pub live verdict = @play.verdict()
 pub live network_on_show = @play.network_on_show()
 
-// A made log is added, if it's new.
-pub fn open_log(puzzle: Puzzle) {
-  keep_growing()
-  opening = catch_up_with(puzzle)
-  @has_bad_link = false
-  @save.change(it => it.choose(opening.id))
-  @chosen = opening
-  @drafting = Drafting(@progress.draft.design)
-  switch_to(:playing)
-}
-
-// This is none for a log that couldn't have been finished here.
-pub fn linked_log(code: Code) -> Puzzle? {
-  @save.catch_up()
-  Puzzle.made(@progress.id_for(code))
-}
-
-// If another tab has removed the log, this has the name that it was last shown with.
-pub fn latest_code(id: MadeId) -> Code {
-  shown = @progress.code_of(id)
-  @save.catch_up()
-  if @progress.is_gone(:made(id)) { shown } else { @progress.code_of(id) }
-}
-
-// A card that has outlasted its log does what that log's link would.
-fn catch_up_with(puzzle: Puzzle) -> Puzzle {
-  :made(id) = puzzle.id else {
-    @save.catch_up()
-    return puzzle
-  }
-
-  code = latest_code(id)
-  if not @progress.is_gone(puzzle.id) or @progress.id_for(code) == id { return puzzle }
-  linked_log(code) else panic("a made log opens under any name")
-}
-
-pub fn open_maker() {
-  @has_bad_link = false
-  @save.catch_up()
-  switch_to(:editing)
+// Brings the draft, the chosen log and the network into line with what's saved.
+fn follow_save() {
+  @drafting.follow(@progress.draft.design)
+  if @progress.is_gone(@chosen.id) { @chosen = Puzzle(1) }
+  if @mode == :trying and not @design.lacks().is_empty() { @mode = :editing }
+  theirs = Play(puzzle_to_play(), @progress)
+  if theirs.puzzle.id != @puzzle.id or theirs.network != @network { @play = theirs }
 }
 
 fn switch_to(mode: Mode) {
@@ -123,49 +91,54 @@ fn puzzle_to_play() -> Puzzle {
   if @mode == :trying { Puzzle.draft(@design) } else { @chosen }
 }
 
-pub fn try_draft() {
+// A made log is added, if it's new.
+pub fn open_log(puzzle: Puzzle) {
+  keep_growing()
+  shown = if puzzle.id is :made(id) { @progress.code_of(id) } else { none }
   @save.catch_up()
-  if not @design.lacks().is_empty() { return }
-  @save.change(it => it.start_try())
-  switch_to(:trying)
+  opening = if shown is some(code) { log_for_card(puzzle, code) } else { puzzle }
+  end_notices([:bad_link])
+  @save.change(it => it.choose(opening.id))
+  @chosen = opening
+  @drafting = Drafting(@progress.draft.design)
+  switch_to(:playing)
 }
 
-pub fn finish_draft() {
+// A card that has outlasted its log opens what that log's link would.
+fn log_for_card(card: Puzzle, link: Code) -> Puzzle {
+  if not @progress.is_gone(card.id) { return card }
+  id = @progress.id_for(link)
+  if card.id == :made(id) { return card }
+  Puzzle.made(id) else panic("a made log opens under any name")
+}
+
+// This is none for a log that couldn't have been finished here.
+pub fn linked_log(code: Code) -> Puzzle? {
   @save.catch_up()
-  open_log(@save.change(it => it.finish_draft()) else return)
+  Puzzle.made(@progress.id_for(code))
 }
 
-pub fn start_from_log() {
-  source = Design.of_level(@chosen.level) else panic("every log is within a maker's limits")
-  open_maker()
-  _ = edit_draft(:start_from(source))
+pub fn refuse_link() {
+  keep_growing()
+  @notices.add(:bad_link)
 }
 
-pub fn edit_draft(change: Edit) -> Excess? {
-  var excess: Excess? = none
-  draft_and_save(it => excess = it.apply(change))
-  excess
-}
-
-pub fn rename_draft(name: Name) { draft_and_save(it => it.rename(name)) }
-
-fn draft_and_save(move: fn(edit Drafting)) {
-  had_lost_progress = @has_lost_progress
+// If another tab has removed the log, this has the name that it was last shown with.
+pub fn latest_code(id: MadeId) -> Code {
+  shown = @progress.code_of(id)
   @save.catch_up()
-  move(edit @drafting)
-  edited = @design
-  if edited == @progress.draft.design { return }
-  if had_lost_progress { @has_lost_progress = false }
-  @has_bad_link = false
-  @save.change(it => it.keep_design(edited))
+  if @progress.is_gone(:made(id)) { shown } else { @progress.code_of(id) }
 }
 
 // This isn't a move, and leaves the log that's in play alone.
 pub fn rename_log(id: MadeId, typed: Str) -> RenameRefusal? {
   @save.catch_up()
+
+  // It works on a copy, since a name that changes nothing mustn't write over a damaged save.
   var renamed = copy @progress
   refusal = renamed.rename(id, typed)
-  if renamed == @progress { refusal } else { @save.change(it => it.rename(id, typed)) }
+  if renamed != @progress { @save.change(it => it = copy renamed) }
+  refusal
 }
 
 pub fn remove_log(id: MadeId) {
@@ -180,59 +153,94 @@ pub fn remove_log(id: MadeId) {
   follow_save()
 }
 
-pub fn refuse_link() {
-  keep_growing()
-  @has_bad_link = true
-}
-
-fn follow_save() {
-  @drafting.follow(@progress.draft.design)
-  if @progress.is_gone(@chosen.id) { @chosen = Puzzle(1) }
-  if @mode == :trying and not @design.lacks().is_empty() { @mode = :editing }
-  theirs = Play(puzzle_to_play(), @progress)
-  if theirs.puzzle.id != @puzzle.id or theirs.network != @network { @play = theirs }
-}
-
-// Returns false if that closes the log, since a move that was meant for it mustn't land in another.
-fn catch_up_in_log() -> Bool {
-  id = @puzzle.id
+pub fn open_maker() {
   @save.catch_up()
-  @puzzle.id == id
+  end_notices([:bad_link])
+  switch_to(:editing)
 }
 
-// `move` is given the latest progress, and returns whether it changed the network.
-fn move_and_save(move: fn(edit Play, Progress) -> Bool) {
-  had_lost_progress = @has_lost_progress
-  if not catch_up_in_log() { return }
-  latest = @progress
-  if not move(edit @play, latest) { return }
-  if had_lost_progress { @has_lost_progress = false }
-  @has_bad_link = false
-  (id, strands) = (@puzzle.id, @network.strands)
-  @save.change(it => it.keep_strands(id, strands))
+pub fn start_from_log() {
+  source = Design.of_level(@chosen.level) else panic("every log is within a maker's limits")
+  open_maker()
+  _ = edit_draft(:start_from(source))
 }
 
-pub fn change_network(change: Change) { move_and_save((it, _) => it.change_network(change)) }
+pub fn try_draft() {
+  @save.catch_up()
+  if not @design.lacks().is_empty() { return }
+  @save.change(it => it.start_try())
+  switch_to(:trying)
+}
 
-pub fn go_back_to_best() { move_and_save((it, latest) => it.go_back_to_best(latest)) }
+pub fn finish_draft() {
+  @save.catch_up()
+  open_log(@save.change(it => it.finish_draft()) else return)
+}
+
+pub fn edit_draft(change: Edit) -> Excess? {
+  var excess: Excess? = none
+  move_in_maker(it => excess = it.apply(change))
+  excess
+}
+
+pub fn rename_draft(name: Name) { move_in_maker(it => it.rename(name)) }
+
+pub fn change_network(change: Change) { move_in_log((it, _) => it.change_network(change)) }
+
+pub fn go_back_to_best() { move_in_log((it, latest) => it.go_back_to_best(latest)) }
 
 pub fn undo_change() {
-  if @is_editing { draft_and_save(it => it.undo()) } else { move_and_save((it, _) => it.undo()) }
+  if @is_editing { move_in_maker(it => it.undo()) } else { move_in_log((it, _) => it.undo()) }
 }
 
 pub fn redo_change() {
-  if @is_editing { draft_and_save(it => it.redo()) } else { move_and_save((it, _) => it.redo()) }
+  if @is_editing { move_in_maker(it => it.redo()) } else { move_in_log((it, _) => it.redo()) }
+}
+
+fn move_in_maker(move: fn(edit Drafting)) {
+  make_move(_ => {
+    move(edit @drafting)
+    edited = @design
+    if edited == @progress.draft.design { return false }
+    @save.change(it => it.keep_design(edited))
+    true
+  })
+}
+
+// `move` is given the latest progress, and returns whether it changed the network.
+fn move_in_log(move: fn(edit Play, Progress) -> Bool) {
+  make_move(is_same_log => {
+    latest = @progress
+    if not is_same_log or not move(edit @play, latest) { return false }
+    (id, strands) = (@puzzle.id, @network.strands)
+    @save.change(it => it.keep_strands(id, strands))
+    true
+  })
 }
 
 pub fn release_slugs() {
-  @has_lost_progress = false
-  @has_bad_link = false
-  if not catch_up_in_log() { return }
-  @play.release_slugs()
-  tried = @play
-  @save.change(it => tried.record_try(edit it))
-  if prefers_stillness() { skip_hunt() }
+  // A try ends the notices whatever comes of it, so any damage that it finds is told afresh.
+  end_notices(Notice.all)
+  make_move(is_same_log => {
+    if not is_same_log { return false }
+    @play.release_slugs()
+    tried = @play
+    @save.change(it => tried.record_try(edit it))
+    if prefers_stillness() { skip_hunt() }
+    true
+  })
 }
+
+// `move` returns whether it was made. It's told if the same log is still in play after catching up,
+// since a move that was meant for one log mustn't land in another.
+fn make_move(move: fn(Bool) -> Bool) {
+  // Damage that this move brings to light is told until the next one.
+  (told, id) = (Notice.all.filter(notice => @notices.has(notice)), @puzzle.id)
+  @save.catch_up()
+  if move(@puzzle.id == id) { end_notices(told) }
+}
+
+fn end_notices(ended: [Notice]) { @notices.retain(notice => not ended.has(notice)) }
 
 pub fn skip_hunt() { @play.skip_hunt() }
 

@@ -11,6 +11,7 @@ import ./rules/score { Score }
 
 pub live slugs = if game.puzzle.level.slugs == 1 { "slug" } else { "slugs" }
 pub live guidance = guidance_now()
+live trouble = describe_trouble(game.notices.has(:bad_link), game.notices.has(:lost_progress))
 
 // What it would take to finish the draft, or what finishing it would give.
 pub live prospect = if game.can_finish {
@@ -40,7 +41,7 @@ fn guidance_now() -> Text {
     return "Now pick where this thread ends, or the same spot to drop it."
   }
 
-  if trouble(game.has_bad_link, game.has_lost_progress) is some(sentence) { return sentence }
+  if @trouble is some(sentence) { return sentence }
   if hand.tool == :prune {
     return "Swipe across a strand to prune it. You get its growth back."
   }
@@ -54,7 +55,7 @@ fn guidance_now() -> Text {
 
 fn guidance_for_maker() -> Text {
   if hand.excess is some(excess) { return limit(excess) }
-  if trouble(game.has_bad_link, game.has_lost_progress) is some(sentence) { return sentence }
+  if @trouble is some(sentence) { return sentence }
   match game.design.lacks().map(lack => lacking(lack)) {
     [one] => "This log is missing {one}."
     [one, other] => "This log is missing {one} and {other}."
@@ -87,7 +88,7 @@ pub fn why_not_renamed(refusal: RenameRefusal) -> Text {
   }
 }
 
-table trouble(has_bad_link: Bool, has_lost_progress: Bool) -> Str? {
+table describe_trouble(has_bad_link: Bool, has_lost_progress: Bool) -> Str? {
   true  | true  => "The link couldn't be read. Some saved progress couldn't be read."
   true  | false => "The link couldn't be read."
   false | true  => "Some saved progress couldn't be read."
