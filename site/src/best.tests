@@ -2,12 +2,12 @@
 import json
 import test_tabs { BrowserTab, css }
 import ./player {
-  choose_log, drag_through, figures, fork, log, open_game, release_and_skip, ring, saved_strands,
-  try_out,
+  choose_log, drag_through, figures, fork, log, open_game, release_and_skip, ring, try_out,
 }
 import ./progress { Progress, Record }
 import ./puzzles/puzzle { LogNumber }
 import ./rules/lattice { Pore, Strand, strands_along }
+import ./stored { open_with, saved_strands, store, store_text, stored_text }
 
 with test_tabs
 
@@ -93,13 +93,11 @@ test "the best strands in another order are still the best network, but one more
 
 test "an older save has no best network until a try matches its points" {
   set_time_limit(120s)
-  tab = open_game()
   older = json.fill(
     `{"current":1,"records":[[1,{"strands":?,"points":314,"stars":3}]]}`,
     strands_of(fork),
   )
-  tab.store(:local, "progress", older)
-  tab.reload()
+  tab = open_with(older)
   expect figures(tab)[0] == "21 of 30" and tab.is_disabled(back)
   expect try_out(tab) == "121"
   tab.click("Clear the log")
@@ -118,10 +116,10 @@ test "a worse try in a second tab leaves the best in both, whether or not it had
   expect try_out(first) == "314"
   if each(false, true) {
     // The second tab hears that the save is gone, and misses that it's back.
-    save = first.stored(:local, "progress")
-    second.store(:local, "progress", none)
+    save = stored_text(first)
+    store_text(second, none)
     expect offer(second) == "none yet"
-    second.store(:local, "progress", save, is_heard: false)
+    store_text(second, save, is_heard: false)
     expect offer(second) == "none yet"
     grow(second, fork[..1] + [[0, 1]])
   }
@@ -143,12 +141,7 @@ test "a try or the button goes by a better try that this tab missed" {
   expect try_out(tab) == "121"
   grow(tab, [[0, 1]])
   theirs = Record { strands: saved_strands(tab), points: 314, stars: 3, best: strands_of(ring) }
-  tab.store(
-    :local,
-    "progress",
-    json.encode(Progress { records: Map.of([theirs], it => (LogNumber(1), it)) }),
-    is_heard: false,
-  )
+  store(tab, Progress { records: Map.of([theirs], it => (LogNumber(1), it)) }, is_heard: false)
   if each(false, true) { expect try_out(tab) == "119" }
   tab.click(back)
   expect saved_strands(tab) == strands_of(ring) and offer(tab) == "314 points"

@@ -7,25 +7,19 @@ import ./player {
 import ./progress { Progress, Record }
 import ./puzzles/puzzle { LogNumber }
 import ./rules/lattice { Pore, strands_along }
+import ./stored {
+  damage_notice, no_room_warning, open_with, saved, store_text, stored_text, text_set_aside,
+}
 
 with test_tabs
 
 type Part = strand | strands | points | stars | number | record
 type Arrival = at_opening | heard | missed
 
-const notice = "Some saved progress couldn't be read."
-
 // 0 and 5 aren't neighbors.
 const leaping_save =
   `{"current":2,"records":[[1,{"strands":[],"points":314,"stars":3}],[2,{"strands":[`
     + `{"low":0,"high":1},{"low":0,"high":5},{"low":1,"high":2}],"points":205,"stars":1}]]}`
-
-fn open_with(save: Str) -> BrowserTab {
-  tab = open_game()
-  tab.store(:local, "progress", save)
-  tab.reload()
-  tab
-}
 
 // The points and stars that the forest shows for a log.
 fn earned(tab: BrowserTab, number: Int) -> (Text, Int) {
@@ -39,24 +33,24 @@ test "a strand that leaps between pores costs only that strand" {
   tab = open_with(leaping_save)
   expect tab.texts(css("h2, #growth")) == ["2. Two Larders", "36 of 40"]
   expect (earned(tab, 1), earned(tab, 2)) == (("314", 3), ("205", 1))
-  expect tab.is_visible(notice)
+  expect tab.is_visible(damage_notice)
   drag_through(tab, [2, 3])
-  expect not tab.is_visible(notice)
+  expect not tab.is_visible(damage_notice)
   tab.reload()
-  expect not tab.is_visible(notice) and figures(tab)[0] == "34 of 40"
+  expect not tab.is_visible(damage_notice) and figures(tab)[0] == "34 of 40"
   expect (earned(tab, 1), earned(tab, 2)) == (("314", 3), ("205", 1))
-  expect tab.stored(:local, "progress.unread") == leaping_save
+  expect text_set_aside(tab) == leaping_save
 }
 
 test "points that are a word cost no other log its points or stars" {
   tab = open_with(leaping_save.replace("205", each(`"lots"`, "lots")))
-  expect earned(tab, 1) == ("314", 3) and tab.is_visible(notice)
+  expect earned(tab, 1) == ("314", 3) and tab.is_visible(damage_notice)
 }
 
 test "a save that's cut off starts afresh, and says so" {
   tab = open_with(leaping_save[..leaping_save.size / 2])
   expect tab.texts(css("h2, #growth")) == ["1. First Light", "30 of 30"]
-  expect earned(tab, 1) == ("", 0) and tab.is_visible(notice)
+  expect earned(tab, 1) == ("", 0) and tab.is_visible(damage_notice)
 }
 
 // Each of these logs has parts that are written as no other log's are.
@@ -93,20 +87,20 @@ test "damage to any part of a record costs no other, whenever it comes, and is t
   tab = open_game()
   for (number, junk) in [(2, `"lots"`), (3, "[1.5]"), (4, "true")] {
     save = damaged_save(number, part, junk)
-    tab.store(:local, "progress", save, is_heard: arrival == :heard)
+    store_text(tab, save, is_heard: arrival == :heard)
     if arrival == :at_opening { tab.reload() }
-    expect tab.is_visible(notice) == (arrival != :missed)
+    expect tab.is_visible(damage_notice) == (arrival != :missed)
     drag_through(tab, [0, 1])
 
     // Damage that a move brings to light is told until the move after it.
-    expect tab.is_visible(notice) == (arrival == :missed)
+    expect tab.is_visible(damage_notice) == (arrival == :missed)
     tab.click("Undo")
-    expect not tab.is_visible(notice) and tab.stored(:local, "progress.unread") == save
+    expect not tab.is_visible(damage_notice) and text_set_aside(tab) == save
 
     // Otherwise the next one would be set aside under another key.
     tab.store(:local, "progress.unread", none)
 
-    kept = json.decode<Progress>(tab.stored(:local, "progress") else "")
+    kept = saved(tab)
     for other in 2..=4 {
       expect other == number or kept.record(:numbered(other)) == sound_record(other)
     }
@@ -122,33 +116,33 @@ test "the sentence stays until a move is made, and a try is one" {
   tab = open_with(leaping_save)
   tab.click("Prune")
   drag_through(tab, [60, 62])
-  expect tab.is_visible(notice)
+  expect tab.is_visible(damage_notice)
   choose_log(tab, 1)
   choose_log(tab, 2)
-  expect tab.is_visible(notice) and figures(tab)[0] == "36 of 40"
+  expect tab.is_visible(damage_notice) and figures(tab)[0] == "36 of 40"
   release_and_skip(tab)
   tab.click("Keep growing")
-  expect not tab.is_visible(notice)
+  expect not tab.is_visible(damage_notice)
 }
 
 test "a try that earns nothing still mends the save, however often it's damaged in the same way" {
   tab = open_with(leaping_save)
   for _ in 0..3 {
-    tab.store(:local, "progress", leaping_save)
-    expect tab.is_visible(notice)
+    store_text(tab, leaping_save)
+    expect tab.is_visible(damage_notice)
     release_and_skip(tab)
     tab.click("Keep growing")
   }
 
   tab.reload()
-  expect not tab.is_visible(notice) and figures(tab)[0] == "36 of 40"
+  expect not tab.is_visible(damage_notice) and figures(tab)[0] == "36 of 40"
 }
 
 test "choosing a log salvages a damaged save that this tab missed" {
   tab = open_game()
-  tab.store(:local, "progress", leaping_save, is_heard: false)
+  store_text(tab, leaping_save, is_heard: false)
   choose_log(tab, 3)
-  expect tab.is_visible(notice)
+  expect tab.is_visible(damage_notice)
   tab.reload()
   expect tab.texts(css("h2"))[0].starts_with("3.") and earned(tab, 1) == ("314", 3)
 }
@@ -158,28 +152,28 @@ test "with no room to set a damaged save aside, it isn't written over" {
   tab.set_storage_full(true)
   drag_through(tab, [2, 3])
   drag_through(tab, [3, 4])
-  expect figures(tab)[0] == "32 of 40" and not tab.is_visible(notice)
-  expect tab.stored(:local, "progress") == leaping_save
+  expect figures(tab)[0] == "32 of 40" and not tab.is_visible(damage_notice)
+  expect stored_text(tab) == leaping_save
 }
 
 test "a tab shows the latest of two damaged saves, and its Undo outlasts damage to another log" {
   tab = open_game()
   drag_through(tab, [0, 1])
   first_light = `{"records":[[1,{"strands":[{"low":0,"high":1}]}],[2,{"points":"lots"}]]}`
-  tab.store(:local, "progress", first_light)
+  store_text(tab, first_light)
   expect figures(tab)[0] == "28 of 30" and not tab.is_disabled("Undo")
-  tab.store(:local, "progress", leaping_save)
+  store_text(tab, leaping_save)
   expect figures(tab)[0] == "30 of 30" and earned(tab, 1) == ("314", 3)
 }
 
 test "a damaged strand that's grown again is saved again" {
   tab = open_game()
   drag_through(tab, [0, 1, 2])
-  sound = tab.stored(:local, "progress") else ""
-  tab.store(:local, "progress", sound.replace(`"high":2`, `"high":9`))
+  sound = stored_text(tab) else ""
+  store_text(tab, sound.replace(`"high":2`, `"high":9`))
   expect figures(tab)[0] == "28 of 30"
   drag_through(tab, [1, 2])
-  expect tab.stored(:local, "progress") == sound
+  expect stored_text(tab) == sound
 }
 
 test "a salvage that there was no room to save doesn't replace what another tab saves later" {
@@ -187,12 +181,7 @@ test "a salvage that there was no room to save doesn't replace what another tab 
   tab.set_storage_full(true)
   drag_through(tab, [2, 3])
   tab.set_storage_full(false)
-  tab.store(
-    :local,
-    "progress",
-    `{"records":[[3,{"points":150,"stars":1}]]}`,
-    is_heard: each(true, false),
-  )
+  store_text(tab, `{"records":[[3,{"points":150,"stars":1}]]}`, is_heard: each(true, false))
   drag_through(tab, [3, 4])
   tab.reload()
   expect earned(tab, 3) == ("150", 1)
@@ -202,11 +191,11 @@ test "opening the maker ends the sentence about a bad link, and only an edit end
   set_time_limit(120s)
   tab = open_with(`{"records":[[1,lots]]}`)
   tab.visit("/#nonsense")
-  expect message(tab) == "The link couldn't be read. {notice}"
+  expect message(tab) == "The link couldn't be read. {damage_notice}"
   open_maker(tab)
-  expect message(tab) == notice
+  expect message(tab) == damage_notice
   paint(tab, "Firm", [3])
-  expect message(tab) == notice
+  expect message(tab) == damage_notice
   paint(tab, "Soft", [3])
   expect message(tab) == "This log is missing food and a mushroom."
 }
@@ -216,24 +205,24 @@ test "each damaged save is set aside once, even when the next move only restores
   set_time_limit(120s)
   tab = open_game()
   drag_through(tab, [0, 1, 2])
-  sound = tab.stored(:local, "progress") else ""
+  sound = stored_text(tab) else ""
   (first, second, third) =
     (sound.replace(":2\}", ":7\}"), sound.replace(":2\}", ":8\}"), sound.replace(":2\}", ":9\}"))
   for (damaged, from) in [(first, 5), (second, 1), (first, 1)] {
-    tab.store(:local, "progress", sound)
-    tab.store(:local, "progress", damaged)
+    store_text(tab, sound)
+    store_text(tab, damaged)
     drag_through(tab, [from, from + 1])
   }
 
-  expect tab.stored(:local, "progress") == sound
-  tab.store(:local, "progress", third)
+  expect stored_text(tab) == sound
+  store_text(tab, third)
   tab.set_storage_full(true)
   drag_through(tab, [1, 2])
-  expect tab.is_visible("Your changes couldn't be saved on this device.")
-  expect figures(tab)[0] == "26 of 30" and tab.stored(:local, "progress") == third
+  expect tab.is_visible(no_room_warning)
+  expect figures(tab)[0] == "26 of 30" and stored_text(tab) == third
   tab.set_storage_full(false)
   release_and_skip(tab)
-  expect not tab.is_visible("Your changes couldn't be saved on this device.")
+  expect not tab.is_visible(no_room_warning)
   expect tab.stored_keys(:local).map(key => (key, tab.stored(:local, key) else "")) == [
     ("progress", sound),
     ("progress.unread", first),

@@ -2,8 +2,8 @@
 import test_tabs { BoundingBox, BrowserTab, css, open_blank_tab, wait }
 import ./picture/layout { Point }
 import ./player {
-  color_at, drag_through, figures, layout_of, make_tiny, open_game, open_maker, paint,
-  painted_alight, release_and_skip, screens, standing, try_out, type_growth,
+  color_at, copied_link, drag_through, figures, layout_of, link_to, make_tiny, open_game,
+  open_maker, paint, painted_alight, release_and_skip, screens, standing, try_out, type_growth,
 }
 import ./puzzles/code { Code }
 import ./rules/design { Design }
@@ -71,7 +71,7 @@ test "the maker fits any screen, editing or trying, with the widest name" {
 test "a made log with the widest name fits any screen, and so do its dialogs" {
   set_time_limit(180s)
   tab = open_on(each(true, false))
-  tab.visit("/#{Code(Design { ..crowded(), name: widest_name }, mesh()).code}")
+  tab.visit(link_to(Code(Design { ..crowded(), name: widest_name }, mesh())))
   for (width, height) in screens() { expect_fits(tab, width, height) }
   tab.resize(320, 640)
   for steps in [
@@ -106,10 +106,10 @@ test "the fullest log can be made, and its link opens it whole in another browse
   expect figures(tab) == ["0 of 99", "12 of 12"] and try_out(tab) == "1200"
   tab.click("Finish")
   tab.click("Copy link")
-  added = tab.value("Link").cut('#').1 else panic("the link has no log")
-  expect added == Code(crowded(), mesh()).code and added.size < 1000
+  link = copied_link(tab)
+  expect link == link_to(Code(crowded(), mesh())) and link.size < 1000
 
-  friend = open_game(browser: "friend's", address: "/#{added}")
+  friend = open_game(browser: "friend's", address: link)
   expect standing(friend) == [crowded().name, "99 of 99", "1200"]
   drag_through(friend, [60, 61])
   release_and_skip(friend)
@@ -129,7 +129,7 @@ test "the fullest log can be made, and its link opens it whole in another browse
 test "a log can be renamed by touch, and its card's buttons and the dialog fit any screen" {
   set_time_limit(180s)
   tab = open_on(true)
-  tab.visit("/#{Code(crowded(), mesh()).code}")
+  tab.visit(link_to(Code(crowded(), mesh())))
   tab.resize(320, 640)
   tab.tap("Choose a log")
   tab.tap("Rename {crowded().name}")

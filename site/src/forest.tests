@@ -3,6 +3,7 @@ import ./player {
   choose_log, drag_through, figures, log, lower_half, open_game, painted_alight, release_and_skip,
   upper_half,
 }
+import ./stored { open_with, store_text }
 
 with test_tabs
 
@@ -67,7 +68,7 @@ test "what another tab saves is grown by the rules, and can't be undone from her
   tab = open_game()
   drag_through(tab, upper_half)
   strand = `{"low":64,"high":65}`
-  tab.store(:local, "progress", `{"records":[[1,{"strands":[` + "{strand},{strand}" + `]}]]}`)
+  store_text(tab, `{"records":[[1,{"strands":[` + "{strand},{strand}" + `]}]]}`)
   expect figures(tab) == ["28 of 30", "0 of 3"] and tab.is_disabled("Undo")
 }
 
@@ -78,15 +79,13 @@ test "a save that was edited by hand can't grow through a knot, or leap between 
   // In The Narrows, 37 is beside 36, 51 is a knot beside it, and 38 is two steps away.
   for (high, growth_left) in [(37, 56), (51, 58), (38, 58)] {
     strand = `{"low":36,"high":` + "{high}" + `}`
-    tab.store(:local, "progress", `{"records":[[4,{"strands":[` + strand + `]}]]}`)
+    store_text(tab, `{"records":[[4,{"strands":[` + strand + `]}]]}`)
     expect figures(tab)[0] == "{growth_left} of 58"
   }
 }
 
 test "the game goes on when its save is damaged, or there's no room for one" {
-  tab = open_game()
-  tab.store(:local, "progress", `{"current":-4}`)
-  tab.reload()
+  tab = open_with(`{"current":-4}`)
   tab.set_storage_full(true)
   drag_through(tab, upper_half)
   expect figures(tab) == ["22 of 30", "2 of 3"]

@@ -1,24 +1,23 @@
 // What this tab does about the saves that another tab makes.
-import json
 import test_tabs { BrowserTab }
 import ./player {
   choose_log, drag_through, figures, hold_through, lower_half, open_game, release_and_skip,
-  saved_strands, upper_half,
+  upper_half,
 }
 import ./puzzles/puzzle { LogNumber }
 import ./rules/lattice { Pore, strands_along }
+import ./stored { saved, saved_strands, store, store_text }
 
 with test_tabs
 
 type Gesture = drag | taps | shears
 type Move = grow | prune | undo | redo | clear | release
 
-// Saves a thread as another tab would, in place of all that was in that log. A tab doesn't hear of
-// that if it's frozen in the background, or is saving at the same moment.
+// Saves a thread as another tab would, in place of all that was in that log.
 fn save_elsewhere(tab: BrowserTab, number: LogNumber, pores: [Pore], is_heard: Bool = true) {
-  var theirs = json.decode<Progress>(tab.stored(:local, "progress") else "\{}")
+  var theirs = saved(tab)
   theirs.keep_strands(:numbered(number), strands_along(pores))
-  tab.store(:local, "progress", json.encode(theirs), is_heard: is_heard)
+  store(tab, theirs, is_heard: is_heard)
 }
 
 test "shears that are held while another tab saves don't wipe out its thread" {
@@ -26,7 +25,7 @@ test "shears that are held while another tab saves don't wipe out its thread" {
   drag_through(tab, upper_half)
   tab.press("p")
   hold_through(tab, [130, 131])
-  tab.store(:local, "progress", `{"records":[[1,{"strands":[{"low":64,"high":65}]}]]}`)
+  store_text(tab, `{"records":[[1,{"strands":[{"low":64,"high":65}]}]]}`)
   tab.pointer_up()
   expect figures(tab) == ["28 of 30", "0 of 3"]
 }

@@ -1,14 +1,13 @@
 // Growth that's typed in the maker, with no Enter after it.
-import json
-import test_tabs { BrowserTab, css, open_blank_tab }
+import test_tabs { BrowserTab, open_blank_tab }
 import ./player {
-  drag_through, figures, log, make_tiny, message, open_maker, pixel_of, saved_design, standing,
-  try_out,
+  drag_through, figures, log, make_tiny, message, open_maker, pixel_of, standing, try_out,
 }
 import ./progress { Draft, Progress, Record }
 import ./rules/design { Allowance, Design }
 import ./rules/lattice { Pore, strands_along }
 import ./rules/samples { tiny, triangle }
+import ./stored { saved_design, store }
 
 with test_tabs
 
@@ -83,7 +82,7 @@ test "growth that's refused stops the press that follows it, and no other" {
 // Opens the draft Tiny, ready to be finished, and makes one press after typing.
 fn type_and_press(tab: BrowserTab, device: Device, typed: Str, next: Press) {
   record = Record { points: 124, best: strands_along(triangle) }
-  tab.store(:local, "progress", json.encode(Progress { draft: Draft { design: tiny(), record } }))
+  store(tab, Progress { draft: Draft { design: tiny(), record } })
   tab.reload()
   open_maker(tab)
   if next == :undo { press(tab, device, "Two slugs") }
@@ -167,7 +166,7 @@ test "a press in the field leaves what's typed, and one that's untouched follows
   tab.type("Growth", "46")
   stroke(tab, :touch, 20, 21)
   draft = Draft { design: tiny_but(50, []), record: Record {} }
-  tab.store(:local, "progress", json.encode(Progress { draft }))
+  store(tab, Progress { draft })
   expect tab.value("Growth") == "50"
   stroke(tab, :touch, 3, 3)
   expect saved_design(tab) == tiny_but(50, [3])

@@ -1,9 +1,10 @@
 import test_tabs { BrowserTab, wait }
 import ./player {
   drag_through, figures, hold_through, log, lower_half, open_game, painted_alight, pixel_of,
-  point_at, saved_strands, upper_half,
+  point_at, upper_half,
 }
 import ./rules/lattice { Pore, joining }
+import ./stored { saved_strands }
 
 with test_tabs
 

@@ -1,30 +1,17 @@
 // How a finished log plays and saves.
-import json
-import test_tabs { BrowserTab }
+import test_tabs
 import ./player {
-  choose_log, choose_made_log, drag_through, hold_through, made_logs, message, open_game,
+  choose_log, choose_made_log, drag_through, hold_through, link_to, made_logs, message,
   release_and_skip, standing, tiny_with, try_out,
 }
-import ./progress { Progress }
-import ./puzzles/code { Code }
-import ./puzzles/puzzle { MadeId }
 import ./rules/samples { diamond, tiny, triangle }
+import ./stored { damage_notice, open_with, save_of, store_text, stored_text, text_set_aside }
 
 with test_tabs
 
-// The last of them is open.
-fn open_with(codes: [Code]) -> BrowserTab {
-  var progress = Progress {}
-  for code in codes { progress.choose(:made(MadeId(code))) }
-  tab = open_game()
-  tab.store(:local, "progress", json.encode(progress))
-  tab.reload()
-  tab
-}
-
 test "each made log keeps its own network, best, points and stars, through a reload too" {
   set_time_limit(120s)
-  tab = open_with([tiny_with(triangle), tiny_with(diamond)])
+  tab = open_with(save_of([tiny_with(triangle), tiny_with(diamond)]))
   expect standing(tab) == ["Tiny", "30 of 30", "122"]
   drag_through(tab, triangle)
   expect try_out(tab) == "124"
@@ -42,7 +29,7 @@ test "each made log keeps its own network, best, points and stars, through a rel
 
 test "the next log is the next made one, or the forest floor after the last" {
   set_time_limit(120s)
-  tab = open_with([tiny_with(diamond), tiny_with([64, 65]), tiny_with(triangle)])
+  tab = open_with(save_of([tiny_with(diamond), tiny_with([64, 65]), tiny_with(triangle)]))
   choose_made_log(tab, 1)
   for next in ["Tiny, 30 of 30, 124", "Tiny, The forest floor"] {
     drag_through(tab, [0, 1])
@@ -54,37 +41,37 @@ test "the next log is the next made one, or the forest floor after the last" {
 
 test "a log with a dark elder is neither listed nor opened, though a forged save holds it" {
   set_time_limit(120s)
-  tab = open_with([tiny_with(diamond), tiny_with([64, 65])])
+  tab = open_with(save_of([tiny_with(diamond), tiny_with([64, 65])]))
   expect standing(tab)[0] == "1. First Light" and made_logs(tab) == ["Tiny, Par 122, 0 stars"]
 }
 
 test "when another tab removes the open log, First Light opens, and gets no move that was meant for it" {
   set_time_limit(120s)
-  tab = open_with([tiny_with(diamond)])
+  tab = open_with(save_of([tiny_with(diamond)]))
   drag_through(tab, [0, 1])
   (is_heard, is_drawing) = (each(true, false), each(true, false))
   if is_drawing { hold_through(tab, [1, 2]) }
-  tab.store(:local, "progress", "\{}", is_heard: is_heard)
+  store_text(tab, "\{}", is_heard: is_heard)
   if is_drawing { tab.pointer_up() } else { tab.press("s") }
   expect standing(tab) == ["1. First Light", "30 of 30", "314"]
-  expect tab.stored(:local, "progress") == "\{}"
+  expect stored_text(tab) == "\{}"
 }
 
 test "a made log with one wrong character is lost alone, which is told, and the save is set aside" {
   set_time_limit(120s)
   (first, second) = (tiny_with(diamond), tiny_with(triangle))
-  tab = open_with([first, second])
+  tab = open_with(save_of([first, second]))
   drag_through(tab, triangle)
   expect try_out(tab) == "124"
-  sound = tab.stored(:local, "progress") else ""
+  sound = stored_text(tab) else ""
   damaged = sound.replace(first.code, first.code[..100] + each("B", `"`) + first.code[101..])
-  tab.store(:local, "progress", damaged)
+  store_text(tab, damaged)
   tab.reload()
-  expect tab.is_visible("Some saved progress couldn't be read.")
+  expect tab.is_visible(damage_notice)
   expect standing(tab) == ["Tiny", "24 of 30", "124"]
   drag_through(tab, [0, 1])
   expect made_logs(tab) == ["Tiny, Par 124, 124, 3 stars"]
-  expect tab.stored(:local, "progress.unread") == damaged
+  expect text_set_aside(tab) == damaged
 }
 
 test "a save from before logs could be renamed still opens, even if it's damaged" {
@@ -93,31 +80,23 @@ test "a save from before logs could be renamed still opens, even if it's damaged
   strands = `[{"low":49,"high":64},{"low":49,"high":65},{"low":64,"high":65}]`
   record = `{"strands":` + strands + `,"points":124,"stars":3,"best":` + strands + `}`
   (chosen, made) = (`"current_made":` + code, `"made":[[` + code + "," + record + "]]")
-  tab = open_game()
-  tab.store(
-    :local,
-    "progress",
-    "\{\"current\":1,{chosen},{made},\"records\":[{each("", "[1,lots]")}]\}",
-  )
-  tab.reload()
+  tab = open_with("\{\"current\":1,{chosen},{made},\"records\":[{each("", "[1,lots]")}]\}")
   expect standing(tab) == ["Tiny", "24 of 30", "122"]
   expect made_logs(tab) == ["Tiny, Par 122, 124, 3 stars"]
 }
 
 test "a save with a renamed log and a note of removals opens whole, and the old link is another log" {
   set_time_limit(120s)
-  code = tiny_with(diamond).code
+  code = tiny_with(diamond)
   save = `{"current":1,"current_made":{"code":"CODE","repeat":1},"highest_removed":0,"made":[[`
     + `{"code":"CODE","repeat":1},{"name":"Acorn","strands":[{"low":0,"high":1}],"points":124,`
     + `"stars":3,"best":[{"low":49,"high":64},{"low":49,"high":65},{"low":64,"high":65}]}]]}`
-  tab = open_game()
-  tab.store(:local, "progress", save.replace("CODE", code))
-  tab.reload()
+  tab = open_with(save.replace("CODE", code.code))
   expect standing(tab) == ["Acorn", "28 of 30", "122"]
   expect message(tab) == tiny().level().advice
   tab.click("Back to my best")
   expect try_out(tab) == "124"
-  tab.visit("/#{code}")
+  tab.visit(link_to(code))
   expect made_logs(tab) == ["Acorn, Par 122, 124, 3 stars", "Tiny, Par 122, 0 stars"]
   expect tab.stored_keys(:local) == ["progress"]
 }

@@ -1,9 +1,8 @@
 // Editing the draft.
-import json
 import test_tabs { BrowserTab, css, open_blank_tab, wait }
 import ./player {
   choose_log, drag_through, hold_through, log, make_tiny, message, open_game, open_maker, paint,
-  painted_wood, pixel_of, saved_design, type_growth,
+  painted_wood, pixel_of, type_growth,
 }
 import ./progress { Progress }
 import ./puzzles/puzzle { handmade }
@@ -11,6 +10,7 @@ import ./rules/design { Brush, Design, Spot, blank }
 import ./rules/lattice { Pore, column_of, pore_count, row_of }
 import ./rules/level { Level }
 import ./rules/samples { tiny }
+import ./stored { saved, saved_design, store }
 
 with test_tabs
 
@@ -126,14 +126,14 @@ test "typing a name sets off no shortcut, and the game's keys do nothing in the 
   set_time_limit(120s)
   tab = open_game()
   drag_through(tab, [0, 1])
-  played = json.decode<Progress>(tab.stored(:local, "progress") else "").records
+  played = saved(tab).records
   make_tiny(tab)
   tab.type("Name", "Big slug pool? 7 t e l")
   tab.type("Growth", "12")
   expect tab.count(css("dialog")) == 0 and tab.attribute("Mushroom", "aria-pressed") == "true"
   for key in ["s", "b", "p"] { tab.press_in(log, key) }
   expect saved_design(tab) == Design { ..tiny(), name: "Big slug pool? 7 t e l", growth: 12 }
-  expect json.decode<Progress>(tab.stored(:local, "progress") else "").records == played
+  expect saved(tab).records == played
 }
 
 test "too long a name, or growth that isn't from 1 to 99, is refused with a sentence" {
@@ -177,7 +177,7 @@ test "an edit goes on from another tab's, heard or not, which ends this tab's Un
   var theirs = Progress {}
   theirs.keep_design(tiny())
   hold_through(tab, [3, 4])
-  tab.store(:local, "progress", json.encode(theirs), is_heard: each(true, false))
+  store(tab, theirs, is_heard: each(true, false))
   tab.pointer_up()
   expect soft_pores(tab) == [3, 4] and tab.value("Name") == "Tiny"
   tab.click("Undo")

@@ -1,13 +1,10 @@
-// Steps and questions that the page tests share.
-import json
+// Steps and questions that the page tests share. stored.tests has those about the browser's save.
 import math { tau }
 import random
 import test_tabs { BrowserTab, TestColor, css, open_blank_tab }
 import ./picture/layout { Layout, Point, heading }
-import ./progress { Progress }
 import ./puzzles/code { Code }
-import ./rules/design { Design }
-import ./rules/lattice { Pore, Strand, steps_between, strands_along }
+import ./rules/lattice { Pore, steps_between, strands_along }
 import ./rules/level { Wood }
 import ./rules/samples { tiny }
 
@@ -28,6 +25,13 @@ pub const fork: List<List<Pore>> = [[64, 49, 35, 36, 37, 38], [64, 79, 95, 96, 9
 const first_landmarks: List<Pore> = [64, 38, 70, 97]
 
 pub fn tiny_with(elder: [Pore]) -> Code { Code(tiny(), strands_along(elder)) }
+
+pub fn link_to(code: Code) -> Text { "/#{code.code}" }
+
+// The link that "Copy link" is showing, as an address to visit.
+pub fn copied_link(tab: BrowserTab) -> Text {
+  "/#{tab.value("Link").cut('#').1 else panic("the link has no log")}"
+}
 
 pub fn open_game(
   width: Int = 1000,
@@ -129,10 +133,6 @@ pub fn make_tiny(tab: BrowserTab) {
 
 pub fn message(tab: BrowserTab) -> Text { tab.texts(css(".message"))[0] }
 
-pub fn saved_design(tab: BrowserTab) -> Design {
-  json.decode<Progress>(tab.stored(:local, "progress") else "\{}").draft.design
-}
-
 // Tells a wood by its color, just beside the pore.
 pub fn painted_wood(tab: BrowserTab, pore: Pore) -> Wood {
   pixel = pixel_at(tab, layout_of(tab).spot(pore) + Point(0.1, 0.1))
@@ -178,12 +178,6 @@ pub fn release_and_skip(tab: BrowserTab) {
 
 // The growth that's left, and how many mushrooms glow.
 pub fn figures(tab: BrowserTab) -> List<Text> { tab.texts(css("#growth, #glowing")) }
-
-pub fn saved_strands(tab: BrowserTab) -> List<Strand> {
-  saved = tab.stored(:local, "progress") else return []
-  progress = json.decode<Progress>(saved)
-  progress.record(progress.last_chosen().id).strands
-}
 
 pub fn color_at(tab: BrowserTab, point: Point) -> TestColor {
   pixel = pixel_at(tab, point)

@@ -2,13 +2,13 @@
 import test_tabs { BrowserTab, css, open_blank_tab, wait }
 import ./picture/layout { Point }
 import ./player {
-  drag_through, figures, log, make_tiny, message, pixel_of, saved_design, saved_strands, standing,
-  tiny_with, try_out,
+  drag_through, figures, link_to, log, make_tiny, message, pixel_of, standing, tiny_with, try_out,
 }
 import ./puzzles/puzzle { handmade }
 import ./rules/design { blank }
 import ./rules/lattice { Pore, strands_along }
 import ./rules/samples { diamond, tiny, triangle }
+import ./stored { saved_design, saved_strands, stored_text }
 
 with test_tabs
 
@@ -121,9 +121,9 @@ test "two quick taps on the log both count" {
 fn expect_second_half_unfelt(tab: BrowserTab, screen: Screen, place: Point) {
   press_at(tab, screen, place)
   wait(300ms)
-  (shown, save) = (tab.screen(), tab.stored(:local, "progress"))
+  (shown, save) = (tab.screen(), stored_text(tab))
   press_at(tab, screen, place + Point(1.0, -1.0) * if screen.is_touch { 12.0 } else { 3.0 })
-  expect tab.screen() == shown and tab.stored(:local, "progress") == save
+  expect tab.screen() == shown and stored_text(tab) == save
 }
 
 test "a double press on any part of any button or card over the log does just what one press does" {
@@ -132,7 +132,7 @@ test "a double press on any part of any button or card over the log does just wh
   tab = open_on(screen)
   for cover in Cover.all {
     for share in [0.2, 0.8] {
-      tab.visit("/#{tiny_with(diamond).code}")
+      tab.visit(link_to(tiny_with(diamond)))
       wait(1s)
       tab.click(cover.opener)
       wait(1s)

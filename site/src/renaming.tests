@@ -1,10 +1,13 @@
 import test_tabs { BrowserTab, css }
 import ./player {
-  choose_log, choose_made_log, drag_through, hold_through, made_logs, make_tiny, open_game,
-  release_and_skip, saved_strands, standing, tiny_with, try_out, type_growth,
+  choose_log, choose_made_log, copied_link, drag_through, hold_through, link_to, made_logs,
+  make_tiny, open_game, release_and_skip, standing, tiny_with, try_out, type_growth,
 }
 import ./rules/lattice { Pore, strands_along }
 import ./rules/samples { diamond, triangle }
+import ./stored {
+  damage_notice, miss_changes_since, saved_strands, store_text, stored_text, text_set_aside,
+}
 
 with test_tabs
 
@@ -78,7 +81,7 @@ test "a renamed log's link has its new name, and each browser names it for itsel
     tab.click("Copy link")
   }
 
-  address = "/#{tab.value("Link").cut('#').1 else ""}"
+  address = copied_link(tab)
   friend = open_game(browser: "friend's", address: address)
   expect standing(friend) == ["Acorn", "30 of 30", "122"]
   expect friend.texts(css("#best-score")) == ["none yet"]
@@ -124,7 +127,7 @@ test "a name that can't be used is refused with a sentence, and another can be t
   set_time_limit(120s)
   tab = open_tiny()
   finish_like_tiny(tab, "Twin", diamond)
-  save = tab.stored(:local, "progress")
+  save = stored_text(tab)
   begin_renaming(tab, "Tiny")
   for (typed, sentence) in [
     ("", "A log needs a name, with more than spaces in it."),
@@ -136,7 +139,7 @@ test "a name that can't be used is refused with a sentence, and another can be t
     expect tab.texts(css("#name-refusal")) == [""]
     tab.click("Save")
     expect tab.texts(css("#name-refusal")) == [sentence] and tab.is_focused("New name")
-    expect tab.value("New name") == typed and tab.stored(:local, "progress") == save
+    expect tab.value("New name") == typed and stored_text(tab) == save
   }
 
   tab.type("New name", "Acorn")
@@ -147,7 +150,7 @@ test "a name that can't be used is refused with a sentence, and another can be t
 test "Escape, Cancel, a click outside or the same name changes nothing, and leaves the forest floor open" {
   set_time_limit(120s)
   tab = open_tiny()
-  save = tab.stored(:local, "progress")
+  save = stored_text(tab)
   tab.click("Choose a log")
   for way in ["escape", "Cancel", "outside", "Save"] {
     tab.click("Rename Tiny")
@@ -164,7 +167,7 @@ test "Escape, Cancel, a click outside or the same name changes nothing, and leav
     }
 
     expect tab.count(css("dialog")) == 1 and tab.is_focused("Rename Tiny")
-    expect names_on_cards(tab) == ["Tiny"] and tab.stored(:local, "progress") == save
+    expect names_on_cards(tab) == ["Tiny"] and stored_text(tab) == save
   }
 }
 
@@ -202,17 +205,10 @@ test "a log can be renamed by keyboard alone, and the letters set off no shortcu
   expect tab.attribute("Grow", "aria-pressed") == "true"
 }
 
-// The tab is told that the save is as it was, and misses that it's since been changed.
-fn miss_changes_since(tab: BrowserTab, before: Text?) {
-  after = tab.stored(:local, "progress")
-  tab.store(:local, "progress", before)
-  tab.store(:local, "progress", after, is_heard: false)
-}
-
 test "another tab stays in a renamed log, and its try counts there, whether or not it heard" {
   set_time_limit(120s)
   (first, second) = (open_tiny(), open_game())
-  before = first.stored(:local, "progress")
+  before = stored_text(first)
   rename(first, "Tiny", "Acorn")
   expect standing(second)[0] == "Acorn"
   if each(false, true) {
@@ -231,7 +227,7 @@ test "another tab stays in a renamed log, and its try counts there, whether or n
 test "a tab that missed a renaming doesn't take a newer log with the old name for its own" {
   set_time_limit(120s)
   (first, second) = (open_tiny(), open_game())
-  before = first.stored(:local, "progress")
+  before = stored_text(first)
   rename(first, "Tiny", "Acorn")
   finish_like_tiny(first, "Tiny", diamond)
   expect standing(first)[0] == "Tiny"
@@ -272,7 +268,7 @@ test "of two tabs that rename a log the later wins, and a removal that was begun
 test "saving a name doesn't bring back a log that another tab has removed" {
   set_time_limit(120s)
   (first, second) = (open_tiny(), open_game())
-  before = first.stored(:local, "progress")
+  before = stored_text(first)
   begin_renaming(first, "Tiny")
   for step in ["Choose a log", "Remove Tiny", "Remove", "Close"] { second.click(step) }
   if each(false, true) { miss_changes_since(first, before) }
@@ -287,25 +283,23 @@ test "saving a name doesn't bring back a log that another tab has removed" {
 
 test "renaming isn't a move, and a damaged save is only written over for a new name" {
   set_time_limit(120s)
-  tab = open_game(address: "/#{tiny_with(diamond).code}")
-  damaged = (tab.stored(:local, "progress") else "").replace(`"records":[]`, `"records":[[1,lots]]`)
-  tab.store(:local, "progress", damaged)
+  tab = open_game(address: link_to(tiny_with(diamond)))
+  damaged = (stored_text(tab) else "").replace(`"records":[]`, `"records":[[1,lots]]`)
+  store_text(tab, damaged)
   tab.reload()
   rename(tab, "Tiny", "Tiny")
-  expect tab.stored(:local, "progress") == damaged
+  expect stored_text(tab) == damaged
   rename(tab, "Tiny", "Acorn")
-  expect tab.is_visible("Some saved progress couldn't be read.")
-  expect tab.stored(:local, "progress.unread") == damaged
+  expect tab.is_visible(damage_notice)
+  expect text_set_aside(tab) == damaged
   tab.reload()
   expect standing(tab)[0] == "Acorn"
 }
 
-fn link_to_tiny() -> Text { "/#{tiny_with(diamond).code}" }
-
 // Removes the log with that name, and then scores 124 in the one that Tiny's link opens.
 fn replace_with_tiny(tab: BrowserTab, name: Str) {
   for step in ["Choose a log", "Remove {name}", "Remove", "Close"] { tab.click(step) }
-  tab.visit(link_to_tiny())
+  tab.visit(link_to(tiny_with(diamond)))
   drag_through(tab, triangle)
   expect try_out(tab) == "124"
 }
@@ -313,7 +307,7 @@ fn replace_with_tiny(tab: BrowserTab, name: Str) {
 test "a yes or a name for a log that's been removed leaves alone the one that its old link opened" {
   set_time_limit(120s)
   is_removal = each(true, false)
-  first = open_game(address: link_to_tiny())
+  first = open_game(address: link_to(tiny_with(diamond)))
   rename(first, "Tiny", "Acorn")
   first.click("Choose a log")
   first.click(if is_removal { "Remove Acorn" } else { "Rename Acorn" })
@@ -334,12 +328,12 @@ test "a yes or a name for a log that's been removed leaves alone the one that it
 
 test "a move or a yes for a log that was removed unheard changes nothing in the save" {
   set_time_limit(120s)
-  tab = open_game(address: link_to_tiny())
+  tab = open_game(address: link_to(tiny_with(diamond)))
   rename(tab, "Tiny", "Acorn")
   other = open_game(browser: "unheard")
-  other.store(:local, "progress", tab.stored(:local, "progress"))
+  store_text(other, stored_text(tab))
   replace_with_tiny(other, "Acorn")
-  tab.store(:local, "progress", other.stored(:local, "progress"), is_heard: false)
+  store_text(tab, stored_text(other), is_heard: false)
   if each(true, false) {
     drag_through(tab, [0, 1])
   } else {
@@ -347,12 +341,12 @@ test "a move or a yes for a log that was removed unheard changes nothing in the 
   }
 
   expect standing(tab) == ["1. First Light", "30 of 30", "314"]
-  expect tab.stored(:local, "progress") == other.stored(:local, "progress")
+  expect stored_text(tab) == stored_text(other)
 }
 
 test "a yes still removes a log that another tab has only renamed" {
   set_time_limit(120s)
-  first = open_game(address: link_to_tiny())
+  first = open_game(address: link_to(tiny_with(diamond)))
   first.click("Choose a log")
   first.click("Remove Tiny")
   second = open_game()

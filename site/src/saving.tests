@@ -2,28 +2,27 @@
 import json
 import test_tabs { BrowserTab, css, wait }
 import ./player {
-  choose_log, drag_through, log, made_logs, make_tiny, open_game, open_maker, pixel_of,
-  saved_strands, screens, standing, tiny_with, try_out,
+  choose_log, drag_through, link_to, log, made_logs, make_tiny, open_game, open_maker, paint,
+  pixel_of, screens, standing, tiny_with, try_out,
 }
-import ./progress { Progress, Record }
+import ./progress { Record }
 import ./rules/lattice { Pore, joining, strands_along }
 import ./rules/samples { diamond, triangle }
+import ./stored { no_room_warning, saved, saved_strands, store_text, stored_text, text_set_aside }
 
 with test_tabs
 
 type Move = grow | try_out | paint | rename | choose
 type OtherTab = idle | heard | missed | damaging
 
-const warning = "Your changes couldn't be saved on this device."
-
 test "a move that isn't saved is told, though the last warning was dismissed" {
   tab = open_game()
   tab.set_storage_full(true)
   drag_through(tab, [0, 1])
   tab.click("Dismiss")
-  expect not tab.is_visible(warning)
+  expect not tab.is_visible(no_room_warning)
   drag_through(tab, [1, 2])
-  expect tab.is_visible(warning)
+  expect tab.is_visible(no_room_warning)
 }
 
 test "once there's room a finished log is kept, whether or not another tab has saved meanwhile" {
@@ -54,32 +53,28 @@ test "once there's room a finished log is kept, whether or not another tab has s
   expect saved_strands(tab) == strands_along(if has_second_tab { [120, 121] } else { [0, 1, 2] })
 }
 
-fn stored(tab: BrowserTab) -> Progress {
-  json.decode<Progress>(tab.stored(:local, "progress") else "")
-}
-
 // Makes a move that differs at each turn, and returns whether the browser's storage then has it.
 fn is_saved(tab: BrowserTab, move: Move, turn: Int) -> Bool {
   pore = Pore(turn)
   match move {
     :grow => {
       drag_through(tab, [pore, pore + 1])
-      stored(tab).record(:numbered(1)).strands.has(joining(pore, pore + 1))
+      saved(tab).record(:numbered(1)).strands.has(joining(pore, pore + 1))
     }
-    :try_out => try_out(tab) == "{stored(tab).made.values()[0].points}"
+    :try_out => try_out(tab) == "{saved(tab).made.values()[0].points}"
     :paint => {
       drag_through(tab, [pore])
-      stored(tab).draft.design.spots[pore].wood == :soft
+      saved(tab).draft.design.spots[pore].wood == :soft
     }
     :rename => {
       tab.click(css("#made [aria-label^=Rename]"))
       tab.type("New name", "Log {turn}")
       tab.press("enter")
-      stored(tab).made.values()[0].name == "Log {turn}"
+      saved(tab).made.values()[0].name == "Log {turn}"
     }
     :choose => {
       choose_log(tab, turn + 2)
-      stored(tab).current == turn + 2
+      saved(tab).current == turn + 2
     }
   }
 }
@@ -87,7 +82,7 @@ fn is_saved(tab: BrowserTab, move: Move, turn: Int) -> Bool {
 test "any move is saved if there's room and told if there isn't, and keeps another tab's work" {
   set_time_limit(120s)
   (move, other_tab) = (each(Move.all), each(OtherTab.all))
-  tab = open_game(address: "/#{tiny_with(diamond).code}")
+  tab = open_game(address: link_to(tiny_with(diamond)))
   match move {
     :grow | :choose => choose_log(tab, 1)
     :try_out => drag_through(tab, triangle)
@@ -98,21 +93,21 @@ test "any move is saved if there's room and told if there isn't, and keeps anoth
   for turn, is_full in [true, true, false] {
     has_news = other_tab != :idle and turn > 0
     if has_news {
-      var theirs = stored(tab)
+      var theirs = saved(tab)
       theirs.records[12] = Record { points: turn }
       damage = if other_tab == :damaging and not is_full { "[11,lots]," } else { "" }
       text = json.encode(theirs).replace(`"records":[`, `"records":[` + damage)
-      tab.store(:local, "progress", text, is_heard: other_tab != :missed)
+      store_text(tab, text, is_heard: other_tab != :missed)
     }
 
     tab.set_storage_full(is_full)
     expect is_saved(tab, move, turn) == not is_full
-    expect tab.is_visible(warning) == is_full
-    if has_news { expect stored(tab).record(:numbered(12)).points == turn }
+    expect tab.is_visible(no_room_warning) == is_full
+    if has_news { expect saved(tab).record(:numbered(12)).points == turn }
     if turn == 0 { tab.click("Dismiss") }
   }
 
-  expect (tab.stored(:local, "progress.unread") is not none) == (other_tab == :damaging)
+  expect (text_set_aside(tab) is not none) == (other_tab == :damaging)
 }
 
 test "a tab whose save failed saves again after the storage has been emptied" {
@@ -120,10 +115,10 @@ test "a tab whose save failed saves again after the storage has been emptied" {
   drag_through(tab, [0, 1])
   tab.set_storage_full(true)
   drag_through(tab, [1, 2])
-  tab.store(:local, "progress", none, is_heard: each(true, false))
+  store_text(tab, none, is_heard: each(true, false))
   tab.set_storage_full(false)
   drag_through(tab, [3, 4])
-  expect saved_strands(tab) == strands_along([3, 4]) and not tab.is_visible(warning)
+  expect saved_strands(tab) == strands_along([3, 4]) and not tab.is_visible(no_room_warning)
 }
 
 test "what was salvaged while there was no room is saved once there is" {
@@ -132,13 +127,13 @@ test "what was salvaged while there was no room is saved once there is" {
   tab.set_storage_full(true)
   if each(false, true) { drag_through(tab, [7, 8]) }
   damaged = `{"records":[[1,{"strands":[{"low":0,"high":1}]}],[2,lots]]}`
-  tab.store(:local, "progress", damaged)
+  store_text(tab, damaged)
   drag_through(tab, [1, 2])
-  expect tab.is_visible(warning) and tab.stored(:local, "progress") == damaged
+  expect tab.is_visible(no_room_warning) and stored_text(tab) == damaged
   tab.set_storage_full(false)
   drag_through(tab, [2, 3])
-  expect saved_strands(tab) == strands_along([0, 1, 2, 3]) and not tab.is_visible(warning)
-  expect tab.stored(:local, "progress.unread") == damaged
+  expect saved_strands(tab) == strands_along([0, 1, 2, 3]) and not tab.is_visible(no_room_warning)
+  expect text_set_aside(tab) == damaged
 }
 
 test "the warning covers no pore and none of the panel, on any screen" {
@@ -160,17 +155,17 @@ test "the warning covers no pore and none of the panel, on any screen" {
 
 test "a log that's removed while there's no room stays removed, once the next move is saved" {
   set_time_limit(120s)
-  tab = open_game(address: "/#{tiny_with(diamond).code}")
+  tab = open_game(address: link_to(tiny_with(diamond)))
   drag_through(tab, triangle)
   expect try_out(tab) == "124"
-  save = tab.stored(:local, "progress")
+  save = stored_text(tab)
   tab.set_storage_full(true)
   for step in ["Choose a log", "Remove Tiny", "Remove", "Close"] { tab.click(step) }
   expect standing(tab)[0] == "1. First Light" and made_logs(tab).is_empty()
-  expect tab.is_visible(warning) and tab.stored(:local, "progress") == save
+  expect tab.is_visible(no_room_warning) and stored_text(tab) == save
   tab.set_storage_full(false)
   drag_through(tab, [0, 1])
-  expect not tab.is_visible(warning)
+  expect not tab.is_visible(no_room_warning)
   tab.reload()
   expect made_logs(tab).is_empty() and standing(tab)[..2] == ["1. First Light", "28 of 30"]
 }

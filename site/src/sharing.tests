@@ -1,21 +1,18 @@
-import json
 import test_tabs { BrowserTab, css, role }
 import ./player {
-  choose_log, choose_made_log, drag_through, made_logs, open_game, release_and_skip, saved_strands,
+  choose_log, choose_made_log, drag_through, link_to, made_logs, open_game, release_and_skip,
   standing, tiny_with, try_out,
 }
-import ./progress { Progress }
 import ./puzzles/code { Packed, pack }
 import ./puzzles/puzzle { MadeId }
 import ./rules/design { Design }
 import ./rules/lattice { joining, strands_along }
 import ./rules/samples { diamond, tiny, triangle }
+import ./stored { saved, saved_strands, store, store_text, stored_text }
 
 with test_tabs
 
 const unreadable = "The link couldn't be read."
-
-fn link_to(code: Code) -> Text { "/#{code.code}" }
 
 test "a link opens its log, with its progress the second time, and doesn't outlast a reload" {
   set_time_limit(120s)
@@ -82,12 +79,12 @@ test "a link that's damaged or forged adds nothing, and the page opens as usual 
 
   tab = open_game()
   choose_log(tab, 2)
-  save = tab.stored(:local, "progress")
+  save = stored_text(tab)
   for i, text in damaged + forged.map(code => code.code) {
     // A new query makes the page load afresh.
     tab.visit("/?{i}#{text}")
     expect standing(tab)[0] == "2. Two Larders" and tab.is_visible(unreadable)
-    expect tab.stored(:local, "progress") == save
+    expect stored_text(tab) == save
   }
 }
 
@@ -145,9 +142,9 @@ fn open_renamed_unheard() -> BrowserTab {
   tab = open_game(address: link_to(tiny_with(diamond)))
   drag_through(tab, triangle)
   expect try_out(tab) == "124"
-  var theirs = json.decode<Progress>(tab.stored(:local, "progress") else "")
+  var theirs = saved(tab)
   expect theirs.rename(MadeId(tiny_with(diamond)), "Acorn") is none
-  tab.store(:local, "progress", json.encode(theirs), is_heard: false)
+  store(tab, theirs, is_heard: false)
   tab
 }
 
@@ -178,7 +175,7 @@ test "a card whose log was removed unheard brings it back under the name on the 
   tab = open_renamed_unheard()
   tab.reload()
   tab.click("Choose a log")
-  tab.store(:local, "progress", "\{}", is_heard: false)
+  store_text(tab, "\{}", is_heard: false)
   tab.click(css("#made .log-card"))
   expect standing(tab) == ["Acorn", "30 of 30", "122"]
     and made_logs(tab) == ["Acorn, Par 122, 0 stars"]

@@ -1,15 +1,14 @@
 // Which of the pores that a drag passes end up in its thread.
-import math { tau }
-import random
 import test_tabs { BrowserTab, css, role }
-import ./picture/layout { Layout, Point, heading }
+import ./picture/layout { Layout, Point }
 import ./player {
   choose_log, drag_through, figures, layout_of, log, open_game, pixel_at, release_and_skip,
-  saved_strands, shaky_points,
+  shaky_points,
 }
 import ./rules/lattice { Pore, Strand, joining, neighbors, strands_along }
 import ./rules/level { Level }
 import ./rules/samples { drawn, ramble }
+import ./stored { saved_strands }
 
 with test_tabs
 

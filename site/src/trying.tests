@@ -1,23 +1,19 @@
 // Trying the draft, and finishing it.
-import json
 import test_tabs { BrowserTab, css }
 import ./player {
-  choose_log, drag_through, figures, fork, made_logs, make_tiny, message, open_game, open_maker,
-  paint, release_and_skip, ring, standing, tiny_with, try_out, type_growth,
+  choose_log, drag_through, figures, fork, link_to, made_logs, make_tiny, message, open_game,
+  open_maker, paint, release_and_skip, ring, standing, tiny_with, try_out, type_growth,
 }
 import ./progress { Progress }
 import ./puzzles/puzzle { MadeId }
 import ./rules/design { Design }
 import ./rules/lattice { Pore, strands_along }
 import ./rules/samples { diamond, tiny, triangle }
+import ./stored { damage_notice, miss_changes_since, saved, store, store_text, stored_text }
 
 with test_tabs
 
 type Alteration = rename | no_change | heartwood | knot | lean | two_slugs | undone_knot
-
-fn saved(tab: BrowserTab) -> Progress {
-  json.decode<Progress>(tab.stored(:local, "progress") else "")
-}
 
 fn try_tiny(tab: BrowserTab, thread: [Pore]) -> Text {
   make_tiny(tab)
@@ -116,15 +112,9 @@ test "a log that's finished in one tab and one that's received in another are bo
   set_time_limit(120s)
   (maker, friend) = (open_game(), open_game())
   expect try_tiny(maker, diamond) == "122"
-  before = maker.stored(:local, "progress")
-  friend.visit("/#{tiny_with(triangle).code}")
-  if each(false, true) {
-    // The maker's tab hears that the save is as it was, and misses that the link has been opened.
-    after = friend.stored(:local, "progress")
-    maker.store(:local, "progress", before)
-    maker.store(:local, "progress", after, is_heard: false)
-  }
-
+  before = stored_text(maker)
+  friend.visit(link_to(tiny_with(triangle)))
+  if each(false, true) { miss_changes_since(maker, before) }
   maker.click("Finish")
   for tab in [maker, friend] {
     tab.reload()
@@ -134,7 +124,7 @@ test "a log that's finished in one tab and one that's received in another are bo
 
 test "finishing a log that's already there keeps its progress" {
   set_time_limit(120s)
-  tab = open_game(address: "/#{tiny_with(diamond).code}")
+  tab = open_game(address: link_to(tiny_with(diamond)))
   drag_through(tab, triangle)
   expect try_out(tab) == "124" and try_tiny(tab, diamond.reversed()) == "122"
   tab.click("Finish")
@@ -153,7 +143,7 @@ test "a try follows another tab's edit, and ends if that tab finishes the draft"
     theirs.keep_design(Design { ..tiny(), growth: 5 })
   }
 
-  tab.store(:local, "progress", json.encode(theirs), is_heard: false)
+  store(tab, theirs, is_heard: false)
   if each(false, true) { tab.click("Finish") } else { drag_through(tab, [0, 1]) }
   expect saved(tab) == theirs and tab.is_disabled("Finish")
   if is_finished {
@@ -167,11 +157,11 @@ test "a best try that's damaged can't be finished, and any lit try then takes it
   set_time_limit(120s)
   tab = open_game()
   expect try_tiny(tab, diamond) == "122"
-  sound = tab.stored(:local, "progress") else ""
-  tab.store(:local, "progress", sound.replace(`"best":[{"low":49`, `"best":[{"low":4`))
+  sound = stored_text(tab) else ""
+  store_text(tab, sound.replace(`"best":[{"low":49`, `"best":[{"low":4`))
   tab.reload()
   open_maker(tab)
-  expect message(tab) == "Some saved progress couldn't be read." and tab.is_disabled("Finish")
+  expect message(tab) == damage_notice and tab.is_disabled("Finish")
   tab.click("Try it")
   drag_through(tab, [0, 1])
   expect try_out(tab) == "120" and tab.is_enabled("Finish")
@@ -179,7 +169,7 @@ test "a best try that's damaged can't be finished, and any lit try then takes it
 
 test "random use of the maker and a made log never makes the page panic" {
   set_time_limit(180s)
-  tab = open_game(address: "/#{tiny_with(triangle).code}")
+  tab = open_game(address: link_to(tiny_with(triangle)))
   expect try_tiny(tab, diamond) == "122"
   if each(false, true) { tab.click("Edit") }
   tab.run_random_steps(40)

@@ -1,10 +1,11 @@
 import test_tabs { css, role, wait }
 import ./player {
-  color_at, drag_through, figures, hold_through, layout_of, log, lower_half, open_game,
-  painted_alight, pixel_at, release_and_skip, saved_strands, tiny_with, upper_half,
+  color_at, drag_through, figures, hold_through, layout_of, link_to, log, lower_half, open_game,
+  painted_alight, pixel_at, release_and_skip, tiny_with, upper_half,
 }
 import ./rules/lattice { joining }
 import ./rules/samples { diamond, triangle }
+import ./stored { saved_strands }
 
 with test_tabs
 
@@ -106,7 +107,7 @@ test "the elder's network can be looked at, but doesn't become the player's" {
 
 test "a press on the elder's way goes back to growing, and prunes the player's own strand" {
   set_time_limit(120s)
-  tab = open_game(address: "/#{tiny_with(diamond).code}")
+  tab = open_game(address: link_to(tiny_with(diamond)))
   drag_through(tab, triangle)
   tab.click("Prune")
   release_and_skip(tab)
