@@ -1,4 +1,4 @@
-import test_tabs { BrowserTab, css, open_blank_tab, open_tab }
+import test_tabs { BrowserTab, css, open_tab }
 import ./player { choose_log, drag_through, log, open_game, release_and_skip, screens }
 
 with test_tabs
@@ -126,10 +126,7 @@ test "the figures are apart, and each stays in its own column, on any screen" {
 
 test "on any touch screen, the panel's buttons are on show, apart, and big enough for a finger" {
   set_time_limit(120s)
-  tab = open_blank_tab()
-  tab.add_touch_screen()
-  tab.set_frame_rate(10)
-  tab.visit("/")
+  tab = open_game(pointer: :finger)
   choose_log(tab, 12)
   for (width, height) in screens() {
     tab.resize(width, height)

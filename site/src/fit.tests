@@ -1,8 +1,8 @@
 // The maker and made logs fit any screen, however much is in them.
-import test_tabs { BoundingBox, BrowserTab, css, open_blank_tab, wait }
+import test_tabs { BoundingBox, BrowserTab, css, wait }
 import ./picture/layout { Point }
 import ./player {
-  color_at, copied_link, drag_through, figures, layout_of, link_to, make_tiny, open_game,
+  Pointer, color_at, copied_link, drag_through, figures, layout_of, link_to, make_tiny, open_game,
   open_maker, paint, painted_alight, release_and_skip, screens, standing, try_out, type_growth,
 }
 import ./puzzles/code { Code }
@@ -42,25 +42,16 @@ fn expect_fits(tab: BrowserTab, width: Int, height: Int) {
   expect not tab.overflows_horizontally(css("html"))
 }
 
-fn open_on(has_touch: Bool) -> BrowserTab {
-  tab = open_blank_tab()
-  if has_touch { tab.add_touch_screen() }
-  tab.resize(1000, 700)
-  tab.set_frame_rate(10)
-  tab.visit("/")
-  tab
-}
-
 test "the maker fits any screen, editing or trying, with the widest name" {
   set_time_limit(180s)
-  has_touch = each(true, false)
-  tab = open_on(has_touch)
+  pointer = each(Pointer.all)
+  tab = open_game(pointer: pointer)
   make_tiny(tab)
   tab.type("Name", widest_name)
   for (width, height) in screens() {
     expect_fits(tab, width, height)
     for box in tab.bounding_boxes(css(".panel :is(button, input), .draft-buttons button")) {
-      expect not has_touch or (box.width >= 28.0 and box.height >= 38.0)
+      expect pointer == :mouse or (box.width >= 28.0 and box.height >= 38.0)
     }
   }
 
@@ -70,7 +61,7 @@ test "the maker fits any screen, editing or trying, with the widest name" {
 
 test "a made log with the widest name fits any screen, and so do its dialogs" {
   set_time_limit(180s)
-  tab = open_on(each(true, false))
+  tab = open_game(pointer: each(Pointer.all))
   tab.visit(link_to(Code(Design { ..crowded(), name: widest_name }, mesh())))
   for (width, height) in screens() { expect_fits(tab, width, height) }
   tab.resize(320, 640)
@@ -128,7 +119,7 @@ test "the fullest log can be made, and its link opens it whole in another browse
 
 test "a log can be renamed by touch, and its card's buttons and the dialog fit any screen" {
   set_time_limit(180s)
-  tab = open_on(true)
+  tab = open_game(pointer: :finger)
   tab.visit(link_to(Code(crowded(), mesh())))
   tab.resize(320, 640)
   tab.tap("Choose a log")

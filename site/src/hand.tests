@@ -1,4 +1,4 @@
-import test_tabs { BrowserTab, wait }
+import test_tabs { wait }
 import ./player {
   drag_through, figures, hold_through, log, lower_half, open_game, painted_alight, pixel_of,
   point_at, upper_half,
@@ -7,19 +7,6 @@ import ./rules/lattice { Pore, joining }
 import ./stored { saved_strands }
 
 with test_tabs
-
-// Slides a finger through the pores, and keeps it down. An event from `fire_event` isn't this
-// finger's.
-fn touch_through(tab: BrowserTab, pores: [Pore]) {
-  for i, pore in pores {
-    pixel = pixel_of(tab, pore)
-    if i == 0 {
-      tab.finger_down(log, pixel.x, pixel.y)
-    } else {
-      tab.finger_move(log, pixel.x, pixel.y)
-    }
-  }
-}
 
 test "a thread lights the mushrooms on it, and costs less in soft wood" {
   tab = open_game()
@@ -68,9 +55,10 @@ test "on a phone, a second finger is ignored and a canceled touch grows nothing"
   expect figures(tab) == ["30 of 30", "0 of 3"]
 }
 
+// An event from `fire_event` isn't the held finger's.
 test "a thread goes on when the browser cancels some other touch, such as a palm's" {
   tab = open_game()
-  touch_through(tab, upper_half)
+  hold_through(tab, upper_half, pointer: :finger)
   tab.fire_event(log, "pointercancel")
   tab.finger_up()
   expect figures(tab) == ["22 of 30", "2 of 3"]
@@ -86,7 +74,7 @@ test "nothing that another pointer does can change a thread or a swipe of the sh
   }
 
   for event in ["pointerdown", "pointermove", "pointerup", "pointerleave", "pointercancel"] {
-    touch_through(tab, [64, 49])
+    hold_through(tab, [64, 49], pointer: :finger)
     tab.fire_event(log, event)
     end = pixel_of(tab, 35)
     tab.finger_move(log, end.x, end.y)
@@ -226,11 +214,7 @@ test "a half-laid thread is dropped when the focus leaves the log" {
 
 test "a finger can tap out a thread, and the right button prunes the strand under it" {
   tab = open_game()
-  for end in [pixel_of(tab, 64), pixel_of(tab, 70)] {
-    tab.finger_down(log, end.x, end.y)
-    tab.finger_up()
-  }
-
+  for end in [Pore(64), 70] { drag_through(tab, [end], pointer: :finger) }
   expect figures(tab) == ["18 of 30", "1 of 3"]
   tab.right_click(log)
   expect figures(tab) == ["20 of 30", "0 of 3"]

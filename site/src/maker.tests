@@ -1,8 +1,8 @@
 // Editing the draft.
-import test_tabs { BrowserTab, css, open_blank_tab, wait }
+import test_tabs { BrowserTab, css, wait }
 import ./player {
-  choose_log, drag_through, hold_through, log, make_tiny, message, open_game, open_maker, paint,
-  painted_wood, pixel_of, type_growth,
+  Pointer, choose_log, drag_through, hold_through, log, make_tiny, message, open_game, open_maker,
+  paint, painted_wood, type_growth,
 }
 import ./progress { Progress }
 import ./puzzles/puzzle { handmade }
@@ -14,14 +14,18 @@ import ./stored { saved, saved_design, store }
 
 with test_tabs
 
-type Device = mouse | keyboard | touch
+table Device | pointer: Pointer | width: Int | height: Int {
+  mouse      | :mouse           | 1000       | 700
+  keyboard   | :mouse           | 1000       | 700
+  touch      | :finger          | 320        | 640
+}
 
 fn press_times(tab: BrowserTab, key: Str, times: Int) {
   for _ in 0..times { tab.press(key) }
 }
 
 // Makes one stroke along a row, and returns where it leaves the cursor.
-fn stroke(
+fn use_brush(
   tab: BrowserTab,
   device: Device,
   brush: Brush,
@@ -29,26 +33,18 @@ fn stroke(
   from: Pore,
   to: Pore,
 ) -> Pore {
-  match device {
-    :mouse => paint(tab, commands.brush_label(brush), [from, to])
-    :keyboard => {
-      tab.press("{Int(brush) + 1}")
-      (right, down) = (column_of(from) - column_of(cursor), row_of(from) - row_of(cursor))
-      press_times(tab, if right < 0 { "left" } else { "right" }, right.abs())
-      press_times(tab, if down < 0 { "up" } else { "down" }, down.abs())
-      tab.key_down("space")
-      press_times(tab, "right", to - from)
-      tab.key_up("space")
-    }
-    :touch => {
-      tab.tap(commands.brush_label(brush))
-      (start, end) = (pixel_of(tab, from), pixel_of(tab, to))
-      tab.finger_down(log, start.x, start.y)
-      if to != from { tab.finger_move(log, end.x, end.y) }
-      tab.finger_up()
-    }
+  if device != :keyboard {
+    paint(tab, commands.brush_label(brush), [from, to], pointer: device.pointer)
+    return to
   }
 
+  tab.press("{Int(brush) + 1}")
+  (right, down) = (column_of(from) - column_of(cursor), row_of(from) - row_of(cursor))
+  press_times(tab, if right < 0 { "left" } else { "right" }, right.abs())
+  press_times(tab, if down < 0 { "up" } else { "down" }, down.abs())
+  tab.key_down("space")
+  press_times(tab, "right", to - from)
+  tab.key_up("space")
   to
 }
 
@@ -79,30 +75,26 @@ test "a blank draft says what it's missing, and the draft survives a reload" {
 test "wood, knots, food and mushrooms are painted within their limits, by any device" {
   set_time_limit(120s)
   device = each(Device.all)
-  tab = open_blank_tab()
-  if device == :touch { tab.add_touch_screen() }
-  if device == :touch { tab.resize(320, 640) } else { tab.resize(1000, 700) }
-  tab.set_frame_rate(10)
-  tab.visit("/")
+  tab = open_game(width: device.width, height: device.height, pointer: device.pointer)
   open_maker(tab)
-  var at = stroke(tab, device, :food, 67, 64, 64)
-  at = stroke(tab, device, :mushroom, at, 65, 65)
-  at = stroke(tab, device, :soft, at, 63, 66)
+  var at = use_brush(tab, device, :food, 67, 64, 64)
+  at = use_brush(tab, device, :mushroom, at, 65, 65)
+  at = use_brush(tab, device, :soft, at, 63, 66)
   expect soft_pores(tab) == [63, 64, 65, 66]
   expect (saved_design(tab).level().food, saved_design(tab).level().mushrooms) == ([64], [65])
   if device == :touch { tab.tap("Undo") } else { tab.press("ctrl+z") }
   expect saved_design(tab).plays_like(tiny())
-  at = stroke(tab, device, :knot, at, 65, 65)
+  at = use_brush(tab, device, :knot, at, 65, 65)
   expect message(tab) == "This log is missing a mushroom."
-  at = stroke(tab, device, :food, at, 65, 67)
+  at = use_brush(tab, device, :food, at, 65, 67)
   expect saved_design(tab).spots[65] == Spot { wood: :firm, life: :food }
-  at = stroke(tab, device, :food, at, 68, 68)
+  at = use_brush(tab, device, :food, at, 68, 68)
   expect message(tab) == "A log has at most 4 food. Remove one to place another."
-  at = stroke(tab, device, :mushroom, at, 46, 57)
+  at = use_brush(tab, device, :mushroom, at, 46, 57)
   expect message(tab).starts_with("Paint")
-  at = stroke(tab, device, :mushroom, at, 58, 58)
+  at = use_brush(tab, device, :mushroom, at, 58, 58)
   expect message(tab) == "A log has at most 12 mushrooms. Remove one to place another."
-  _ = stroke(tab, device, :remove, at, 47, 58)
+  _ = use_brush(tab, device, :remove, at, 47, 58)
   level = saved_design(tab).level()
   expect (level.food, level.mushrooms) == ([64, 65, 66, 67], [46])
 }

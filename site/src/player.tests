@@ -8,6 +8,8 @@ import ./rules/lattice { Pore, steps_between, strands_along }
 import ./rules/level { Wood }
 import ./rules/samples { tiny }
 
+pub type Pointer = mouse | finger
+
 pub const log = css("#log")
 
 // In the first log the food is at 64, and the mushrooms are at 38, 70 and 97. Each of these halves
@@ -38,8 +40,10 @@ pub fn open_game(
   height: Int = 700,
   browser: Str = "tab",
   address: Str = "/",
+  pointer: Pointer = :mouse,
 ) -> BrowserTab {
   tab = open_blank_tab(browser: browser)
+  if pointer == :finger { tab.add_touch_screen() }
   tab.resize(width, height)
   tab.set_frame_rate(10)
   tab.visit(address)
@@ -69,16 +73,42 @@ pub fn point_at(tab: BrowserTab, pore: Pore) {
   tab.point_at(log, pixel.x, pixel.y)
 }
 
-// Drags through the pores, and keeps the button down.
-pub fn hold_through(tab: BrowserTab, pores: [Pore]) {
-  point_at(tab, pores[0])
-  tab.pointer_down()
-  for pore in pores[1..] { point_at(tab, pore) }
+pub fn press(tab: BrowserTab, control: Str, pointer: Pointer) {
+  if pointer == :finger { tab.tap(control) } else { tab.click(control) }
 }
 
-pub fn drag_through(tab: BrowserTab, pores: [Pore]) {
-  hold_through(tab, pores)
-  tab.pointer_up()
+// Goes straight from each point of the picture to the next, and doesn't let go.
+fn hold_over(tab: BrowserTab, points: [Point], pointer: Pointer) {
+  for i, point in points {
+    pixel = pixel_at(tab, point)
+    match pointer {
+      :mouse => {
+        tab.point_at(log, pixel.x, pixel.y)
+        if i == 0 { tab.pointer_down() }
+      }
+      :finger if i == 0 => tab.finger_down(log, pixel.x, pixel.y)
+      :finger => if point != points[i - 1] { tab.finger_move(log, pixel.x, pixel.y) }
+    }
+  }
+}
+
+pub fn drag_over(tab: BrowserTab, points: [Point], pointer: Pointer = :mouse) {
+  hold_over(tab, points, pointer)
+  if pointer == :finger { tab.finger_up() } else { tab.pointer_up() }
+}
+
+pub fn hold_through(tab: BrowserTab, pores: [Pore], pointer: Pointer = :mouse) {
+  hold_over(tab, spots_of(tab, pores), pointer)
+}
+
+// With just one pore, this is a tap.
+pub fn drag_through(tab: BrowserTab, pores: [Pore], pointer: Pointer = :mouse) {
+  drag_over(tab, spots_of(tab, pores), pointer: pointer)
+}
+
+fn spots_of(tab: BrowserTab, pores: [Pore]) -> List<Point> {
+  layout = layout_of(tab)
+  pores.map(pore => layout.spot(pore))
 }
 
 // Where a shaky hand goes as it traces these pores in the first log. It misses each by almost a
@@ -114,9 +144,9 @@ pub fn open_maker(tab: BrowserTab) {
   tab.click("Make a log")
 }
 
-pub fn paint(tab: BrowserTab, brush: Str, pores: [Pore]) {
-  tab.click(brush)
-  drag_through(tab, pores)
+pub fn paint(tab: BrowserTab, brush: Str, pores: [Pore], pointer: Pointer = :mouse) {
+  press(tab, brush, pointer)
+  drag_through(tab, pores, pointer: pointer)
 }
 
 pub fn type_growth(tab: BrowserTab, growth: Str) {

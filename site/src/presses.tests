@@ -1,8 +1,9 @@
 // A press changes only what it was meant for.
-import test_tabs { BrowserTab, css, open_blank_tab, wait }
+import test_tabs { BrowserTab, css, wait }
 import ./picture/layout { Point }
 import ./player {
-  drag_through, figures, link_to, log, make_tiny, message, pixel_of, standing, tiny_with, try_out,
+  Pointer, drag_through, figures, link_to, log, make_tiny, message, open_game, pixel_of, standing,
+  tiny_with, try_out,
 }
 import ./puzzles/puzzle { handmade }
 import ./rules/design { blank }
@@ -12,10 +13,10 @@ import ./stored { saved_design, saved_strands, stored_text }
 
 with test_tabs
 
-table Screen | width: Int | height: Int | is_touch: Bool {
-  desk       | 1200       | 800         | false
-  upright    | 320        | 640         | true
-  sideways   | 844        | 390         | true
+table Screen | width: Int | height: Int | pointer: Pointer {
+  desk       | 1200       | 800         | :mouse
+  upright    | 320        | 640         | :finger
+  sideways   | 844        | 390         | :finger
 }
 
 // What can lie over the log, and goes when it's pressed.
@@ -28,14 +29,7 @@ table Cover  | opener: Str    | target: Text {
   link_done  | "Copy link"    | "Done"
 }
 
-fn open_on(screen: Screen) -> BrowserTab {
-  tab = open_blank_tab()
-  if screen.is_touch { tab.add_touch_screen() }
-  tab.resize(screen.width, screen.height)
-  tab.set_frame_rate(10)
-  tab.visit("/")
-  tab
-}
+fn Screen.open(self) -> BrowserTab { open_game(width: @width, height: @height, pointer: @pointer) }
 
 fn middle_of(tab: BrowserTab, target: Str) -> Point {
   box = tab.bounding_box(target)
@@ -52,7 +46,7 @@ fn press_at(tab: BrowserTab, screen: Screen, place: Point) {
   front = css(if tab.count(css("dialog")) > 0 { "dialog" } else { "html" })
   box = tab.bounding_box(front)
   (x, y) = (place.x - box.x, place.y - box.y)
-  if screen.is_touch {
+  if screen.pointer == :finger {
     tab.finger_down(front, x, y)
     tab.finger_up()
   } else {
@@ -71,7 +65,7 @@ fn press_twice(tab: BrowserTab, screen: Screen, place: Point) {
 test "a double press on “Make a log” leaves the draft and its best try, and a later one paints" {
   set_time_limit(120s)
   screen = each(Screen.all)
-  tab = open_on(screen)
+  tab = screen.open()
   make_tiny(tab)
   tab.click("Try it")
   drag_through(tab, triangle)
@@ -89,7 +83,7 @@ test "a double press on “Make a log” leaves the draft and its best try, and 
 }
 
 test "a double click on a card pins no thread, and nor does a third click" {
-  tab = open_on(:desk)
+  tab = Screen.desk.open()
   tab.click("Choose a log")
   place = middle_of(tab, css("#log-7"))
   press_twice(tab, :desk, place)
@@ -100,7 +94,7 @@ test "a double click on a card pins no thread, and nor does a third click" {
 }
 
 test "a double click on “Start from this log” is one Undo" {
-  tab = open_on(:desk)
+  tab = Screen.desk.open()
   tab.click("Choose a log")
   press_twice(tab, :desk, middle_of(tab, "Start from this log"))
   expect saved_design(tab).level().wood == handmade[0].wood
@@ -110,7 +104,7 @@ test "a double click on “Start from this log” is one Undo" {
 
 test "two quick taps on the log both count" {
   screen = each(Screen.all)
-  tab = open_on(screen)
+  tab = screen.open()
   press_at(tab, screen, place_of(tab, 64))
   wait(130ms)
   press_at(tab, screen, place_of(tab, 49))
@@ -122,14 +116,18 @@ fn expect_second_half_unfelt(tab: BrowserTab, screen: Screen, place: Point) {
   press_at(tab, screen, place)
   wait(300ms)
   (shown, save) = (tab.screen(), stored_text(tab))
-  press_at(tab, screen, place + Point(1.0, -1.0) * if screen.is_touch { 12.0 } else { 3.0 })
+  press_at(
+    tab,
+    screen,
+    place + Point(1.0, -1.0) * if screen.pointer == :finger { 12.0 } else { 3.0 },
+  )
   expect tab.screen() == shown and stored_text(tab) == save
 }
 
 test "a double press on any part of any button or card over the log does just what one press does" {
   set_time_limit(120s)
   screen = each(Screen.all)
-  tab = open_on(screen)
+  tab = screen.open()
   for cover in Cover.all {
     for share in [0.2, 0.8] {
       tab.visit(link_to(tiny_with(diamond)))
@@ -150,12 +148,12 @@ test "a double press on any part of any button or card over the log does just wh
 
 test "so does one on “Dismiss”, or outside a dialog" {
   set_time_limit(120s)
-  tab = open_on(:upright)
+  tab = Screen.upright.open()
   tab.set_storage_full(true)
   drag_through(tab, [0, 1])
   wait(1s)
   expect_second_half_unfelt(tab, :upright, middle_of(tab, "Dismiss"))
-  other = open_on(:desk)
+  other = Screen.desk.open()
   other.click("Choose a log")
   wait(1s)
   expect_second_half_unfelt(other, :desk, place_of(other, 60))
@@ -164,12 +162,12 @@ test "so does one on “Dismiss”, or outside a dialog" {
 test "a press elsewhere on the log counts at once, and so does the next where the card was" {
   set_time_limit(120s)
   screen = each(Screen.all)
-  tab = open_on(screen)
+  tab = screen.open()
   tab.click("Choose a log")
   wait(1s)
   place = middle_of(tab, css("#log-2"))
   press_at(tab, screen, place)
-  press_at(tab, screen, place - Point(0.0, if screen.is_touch { 45.0 } else { 20.0 }))
+  press_at(tab, screen, place - Point(0.0, if screen.pointer == :finger { 45.0 } else { 20.0 }))
   expect message(tab).starts_with("Now pick where this thread ends")
   press_at(tab, screen, place)
   expect message(tab) == handmade[1].advice

@@ -2,7 +2,7 @@
 import test_tabs { BrowserTab, css, role }
 import ./picture/layout { Layout, Point }
 import ./player {
-  choose_log, drag_through, figures, layout_of, log, open_game, pixel_at, release_and_skip,
+  Pointer, choose_log, drag_over, drag_through, figures, layout_of, open_game, release_and_skip,
   shaky_points,
 }
 import ./rules/lattice { Pore, Strand, joining, neighbors, strands_along }
@@ -13,25 +13,6 @@ import ./stored { saved_strands }
 with test_tabs
 
 const out_of_growth = "There isn't enough growth left. Prune a thread to get some back."
-
-type Pointer = mouse | finger
-
-// Drags straight from each point of the picture to the next.
-fn drag_over(tab: BrowserTab, points: [Point], pointer: Pointer = :mouse) {
-  for i, point in points {
-    pixel = pixel_at(tab, point)
-    match pointer {
-      :mouse => {
-        tab.point_at(log, pixel.x, pixel.y)
-        if i == 0 { tab.pointer_down() }
-      }
-      :finger if i == 0 => tab.finger_down(log, pixel.x, pixel.y)
-      :finger => tab.finger_move(log, pixel.x, pixel.y)
-    }
-  }
-
-  if pointer == :mouse { tab.pointer_up() } else { tab.finger_up() }
-}
 
 // The point that's this many steps from one pore, in the direction of another.
 fn beside(layout: Layout, pore: Pore, other: Pore, steps: F64) -> Point {

@@ -1,7 +1,7 @@
 import test_tabs { css, role, wait }
 import ./player {
-  color_at, drag_through, figures, hold_through, layout_of, link_to, log, lower_half, open_game,
-  painted_alight, pixel_at, release_and_skip, tiny_with, upper_half,
+  color_at, drag_over, drag_through, figures, hold_through, layout_of, link_to, log, lower_half,
+  open_game, painted_alight, release_and_skip, tiny_with, upper_half,
 }
 import ./rules/lattice { joining }
 import ./rules/samples { diamond, triangle }
@@ -112,10 +112,7 @@ test "a press on the elder's way goes back to growing, and prunes the player's o
   tab.click("Prune")
   release_and_skip(tab)
   tab.click("Elder's way")
-  halfway = pixel_at(tab, layout_of(tab).middle(joining(49, 65)))
-  tab.point_at(log, halfway.x, halfway.y)
-  tab.pointer_down()
-  tab.pointer_up()
+  drag_over(tab, [layout_of(tab).middle(joining(49, 65))])
   expect figures(tab)[0] == "26 of 30" and saved_strands(tab) == [joining(64, 49), joining(65, 64)]
   expect tab.texts(css("#best-score")) == ["124 points"]
   tab.click("Undo")
