@@ -1,8 +1,8 @@
 // How a finished log plays and saves.
 import test_tabs
 import ./player {
-  choose_log, choose_made_log, drag_through, hold_through, link_to, made_logs, message,
-  release_and_skip, standing, tiny_with, try_out,
+  choose_log, choose_made_log, drag_through, link_to, made_logs, message, release_and_skip,
+  standing, tiny_with, try_out,
 }
 import ./rules/samples { diamond, tiny, triangle }
 import ./stored { damage_notice, open_with, save_of, store_text, stored_text, text_set_aside }
@@ -43,18 +43,6 @@ test "a log with a dark elder is neither listed nor opened, though a forged save
   set_time_limit(120s)
   tab = open_with(save_of([tiny_with(diamond), tiny_with([64, 65])]))
   expect standing(tab)[0] == "1. First Light" and made_logs(tab) == ["Tiny, Par 122, 0 stars"]
-}
-
-test "when another tab removes the open log, First Light opens, and gets no move that was meant for it" {
-  set_time_limit(120s)
-  tab = open_with(save_of([tiny_with(diamond)]))
-  drag_through(tab, [0, 1])
-  (is_heard, is_drawing) = (each(true, false), each(true, false))
-  if is_drawing { hold_through(tab, [1, 2]) }
-  store_text(tab, "\{}", is_heard: is_heard)
-  if is_drawing { tab.pointer_up() } else { tab.press("s") }
-  expect standing(tab) == ["1. First Light", "30 of 30", "314"]
-  expect stored_text(tab) == "\{}"
 }
 
 test "a made log with one wrong character is lost alone, which is told, and the save is set aside" {

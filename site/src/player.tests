@@ -6,7 +6,7 @@ import ./picture/layout { Layout, Point, heading }
 import ./puzzles/code { Code }
 import ./rules/lattice { Pore, steps_between, strands_along }
 import ./rules/level { Wood }
-import ./rules/samples { tiny }
+import ./rules/samples { diamond, tiny }
 
 pub type Pointer = mouse | finger
 
@@ -223,4 +223,38 @@ pub fn painted_alight(tab: BrowserTab, mushrooms: [Pore]) -> List<Pore> {
   }
 
   alight
+}
+
+pub fn finish_like_tiny(tab: BrowserTab, name: Str, elder: [Pore], growth: Str = "30") {
+  make_tiny(tab)
+  tab.type("Name", name)
+  type_growth(tab, growth)
+  tab.click("Try it")
+  drag_through(tab, elder)
+  _ = try_out(tab)
+  tab.click("Finish")
+}
+
+pub fn open_tiny() -> BrowserTab {
+  tab = open_game()
+  finish_like_tiny(tab, "Tiny", diamond)
+  tab
+}
+
+pub fn begin_renaming(tab: BrowserTab, name: Str) {
+  tab.click("Choose a log")
+  tab.click("Rename {name}")
+}
+
+pub fn rename(tab: BrowserTab, from: Str, to: Str) {
+  begin_renaming(tab, from)
+  tab.type("New name", to)
+  tab.click("Save")
+  tab.click("Close")
+}
+
+pub fn names_on_cards(tab: BrowserTab) -> List<Text> { tab.texts(css("#made strong")) }
+
+pub fn remove(tab: BrowserTab, name: Str) {
+  for step in ["Choose a log", "Remove {name}", "Remove", "Close"] { tab.click(step) }
 }

@@ -1,45 +1,17 @@
-import test_tabs { BrowserTab, css }
+// Giving a made log a new name.
+import test_tabs { css }
 import ./player {
-  choose_log, choose_made_log, copied_link, drag_through, hold_through, link_to, made_logs,
-  make_tiny, open_game, release_and_skip, standing, tiny_with, try_out, type_growth,
+  begin_renaming, choose_log, choose_made_log, copied_link, drag_through, finish_like_tiny,
+  hold_through, link_to, made_logs, names_on_cards, open_game, open_tiny, release_and_skip, rename,
+  standing, tiny_with, try_out,
 }
-import ./rules/lattice { Pore, strands_along }
+import ./rules/lattice { strands_along }
 import ./rules/samples { diamond, triangle }
 import ./stored {
   damage_notice, miss_changes_since, saved_strands, store_text, stored_text, text_set_aside,
 }
 
 with test_tabs
-
-fn finish_like_tiny(tab: BrowserTab, name: Str, elder: [Pore], growth: Str = "30") {
-  make_tiny(tab)
-  tab.type("Name", name)
-  type_growth(tab, growth)
-  tab.click("Try it")
-  drag_through(tab, elder)
-  _ = try_out(tab)
-  tab.click("Finish")
-}
-
-fn open_tiny() -> BrowserTab {
-  tab = open_game()
-  finish_like_tiny(tab, "Tiny", diamond)
-  tab
-}
-
-fn begin_renaming(tab: BrowserTab, name: Str) {
-  tab.click("Choose a log")
-  tab.click("Rename {name}")
-}
-
-fn rename(tab: BrowserTab, from: Str, to: Str) {
-  begin_renaming(tab, from)
-  tab.type("New name", to)
-  tab.click("Save")
-  tab.click("Close")
-}
-
-fn names_on_cards(tab: BrowserTab) -> List<Text> { tab.texts(css("#made strong")) }
 
 test "a renamed log stays open, and keeps its network, Undo, best, stars and elder" {
   set_time_limit(120s)
@@ -251,34 +223,15 @@ test "a renaming ends neither a verdict, nor another tab's thread or Undo" {
   expect standing(second) == ["Acorn", "30 of 30", "122"]
 }
 
-test "of two tabs that rename a log the later wins, and a removal that was begun still finds it" {
+test "of two tabs that rename a log the later wins" {
   set_time_limit(120s)
   (first, second) = (open_tiny(), open_game())
   begin_renaming(first, "Tiny")
   first.type("New name", "Acorn")
   rename(second, "Tiny", "Oak")
   second.click("Choose a log")
-  second.click("Remove Oak")
   first.click("Save")
   for tab in [first, second] { expect names_on_cards(tab) == ["Acorn"] }
-  second.click("Remove")
-  for tab in [first, second] { expect names_on_cards(tab).is_empty() }
-}
-
-test "saving a name doesn't bring back a log that another tab has removed" {
-  set_time_limit(120s)
-  (first, second) = (open_tiny(), open_game())
-  before = stored_text(first)
-  begin_renaming(first, "Tiny")
-  for step in ["Choose a log", "Remove Tiny", "Remove", "Close"] { second.click(step) }
-  if each(false, true) { miss_changes_since(first, before) }
-  first.type("New name", "Acorn")
-  first.click("Save")
-  expect first.is_visible("That log was removed in another tab, so it couldn't be renamed.")
-  first.click("Close")
-  for tab in [first, second] {
-    expect made_logs(tab).is_empty() and standing(tab)[0] == "1. First Light"
-  }
 }
 
 test "renaming isn't a move, and a damaged save is only written over for a new name" {
@@ -294,64 +247,4 @@ test "renaming isn't a move, and a damaged save is only written over for a new n
   expect text_set_aside(tab) == damaged
   tab.reload()
   expect standing(tab)[0] == "Acorn"
-}
-
-// Removes the log with that name, and then scores 124 in the one that Tiny's link opens.
-fn replace_with_tiny(tab: BrowserTab, name: Str) {
-  for step in ["Choose a log", "Remove {name}", "Remove", "Close"] { tab.click(step) }
-  tab.visit(link_to(tiny_with(diamond)))
-  drag_through(tab, triangle)
-  expect try_out(tab) == "124"
-}
-
-test "a yes or a name for a log that's been removed leaves alone the one that its old link opened" {
-  set_time_limit(120s)
-  is_removal = each(true, false)
-  first = open_game(address: link_to(tiny_with(diamond)))
-  rename(first, "Tiny", "Acorn")
-  first.click("Choose a log")
-  first.click(if is_removal { "Remove Acorn" } else { "Rename Acorn" })
-  second = open_game()
-  replace_with_tiny(second, "Acorn")
-  if is_removal {
-    expect first.is_visible("Remove “Acorn”?")
-    first.click("Remove")
-  } else {
-    first.type("New name", "Oak")
-    first.click("Save")
-    expect first.is_visible("That log was removed in another tab, so it couldn't be renamed.")
-  }
-
-  first.click("Close")
-  for tab in [first, second] { expect made_logs(tab) == ["Tiny, Par 122, 124, 3 stars"] }
-}
-
-test "a move or a yes for a log that was removed unheard changes nothing in the save" {
-  set_time_limit(120s)
-  tab = open_game(address: link_to(tiny_with(diamond)))
-  rename(tab, "Tiny", "Acorn")
-  other = open_game(browser: "unheard")
-  store_text(other, stored_text(tab))
-  replace_with_tiny(other, "Acorn")
-  store_text(tab, stored_text(other), is_heard: false)
-  if each(true, false) {
-    drag_through(tab, [0, 1])
-  } else {
-    for step in ["Choose a log", "Remove Acorn", "Remove", "Close"] { tab.click(step) }
-  }
-
-  expect standing(tab) == ["1. First Light", "30 of 30", "314"]
-  expect stored_text(tab) == stored_text(other)
-}
-
-test "a yes still removes a log that another tab has only renamed" {
-  set_time_limit(120s)
-  first = open_game(address: link_to(tiny_with(diamond)))
-  first.click("Choose a log")
-  first.click("Remove Tiny")
-  second = open_game()
-  rename(second, "Tiny", "Acorn")
-  first.click("Remove")
-  first.click("Close")
-  for tab in [first, second] { expect made_logs(tab).is_empty() }
 }

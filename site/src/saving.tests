@@ -3,7 +3,7 @@ import json
 import test_tabs { BrowserTab, css, wait }
 import ./player {
   choose_log, drag_through, link_to, log, made_logs, make_tiny, open_game, open_maker, paint,
-  pixel_of, screens, standing, tiny_with, try_out,
+  pixel_of, remove, rename, screens, standing, tiny_with, try_out,
 }
 import ./progress { Record }
 import ./rules/lattice { Pore, joining, strands_along }
@@ -160,7 +160,7 @@ test "a log that's removed while there's no room stays removed, once the next mo
   expect try_out(tab) == "124"
   save = stored_text(tab)
   tab.set_storage_full(true)
-  for step in ["Choose a log", "Remove Tiny", "Remove", "Close"] { tab.click(step) }
+  remove(tab, "Tiny")
   expect standing(tab)[0] == "1. First Light" and made_logs(tab).is_empty()
   expect tab.is_visible(no_room_warning) and stored_text(tab) == save
   tab.set_storage_full(false)

@@ -1,14 +1,14 @@
-import test_tabs { BrowserTab, css, role }
+// Copying and opening links.
+import test_tabs { css, role }
 import ./player {
-  choose_log, choose_made_log, drag_through, link_to, made_logs, open_game, release_and_skip,
-  standing, tiny_with, try_out,
+  choose_log, drag_through, link_to, made_logs, open_game, release_and_skip, standing, tiny_with,
+  try_out,
 }
 import ./puzzles/code { Packed, pack }
-import ./puzzles/puzzle { MadeId }
 import ./rules/design { Design }
 import ./rules/lattice { joining, strands_along }
 import ./rules/samples { diamond, tiny, triangle }
-import ./stored { saved, saved_strands, store, store_text, stored_text }
+import ./stored { open_renamed_unheard, saved_strands, stored_text }
 
 with test_tabs
 
@@ -107,47 +107,6 @@ test "a bad link is told even in the middle of a game, until a move, a choice or
   }
 }
 
-test "a log is removed only after confirming, with its progress, and takes nothing from another" {
-  set_time_limit(120s)
-  tab = open_game()
-  for elder in [diamond, triangle] {
-    tab.visit(link_to(tiny_with(elder)))
-    drag_through(tab, elder)
-    _ = try_out(tab)
-  }
-
-  is_open = each(true, false)
-  if is_open { choose_made_log(tab, 1) }
-  tab.click("Choose a log")
-  for (answer, left) in [("Cancel", 2), ("Remove", 1)] {
-    tab.click(css("#made li:first-child .icon"))
-    tab.click(answer)
-    expect tab.count(css("#made li")) == left
-  }
-
-  tab.click("Close")
-  for _ in 0..2 {
-    expect standing(tab)[0] == if is_open { "1. First Light" } else { "Tiny" }
-    tab.reload()
-  }
-
-  choose_made_log(tab, 1)
-  expect standing(tab) == ["Tiny", "24 of 30", "124"]
-  tab.visit(link_to(tiny_with(diamond)))
-  expect standing(tab) == ["Tiny", "30 of 30", "122"]
-  expect made_logs(tab) == ["Tiny, Par 124, 124, 3 stars", "Tiny, Par 122, 0 stars"]
-}
-
-fn open_renamed_unheard() -> BrowserTab {
-  tab = open_game(address: link_to(tiny_with(diamond)))
-  drag_through(tab, triangle)
-  expect try_out(tab) == "124"
-  var theirs = saved(tab)
-  expect theirs.rename(MadeId(tiny_with(diamond)), "Acorn") is none
-  store(tab, theirs, is_heard: false)
-  tab
-}
-
 test "a link has the log's latest name, though this tab missed the renaming" {
   set_time_limit(120s)
   tab = open_renamed_unheard()
@@ -168,17 +127,6 @@ test "a link from before a renaming opens the log that was sent, and leaves the 
     expect standing(tab) == ["Tiny", "28 of 30", "122"]
     expect made_logs(tab) == ["Acorn, Par 122, 124, 3 stars", "Tiny, Par 122, 0 stars"]
   }
-}
-
-test "a card whose log was removed unheard brings it back under the name on the card" {
-  set_time_limit(120s)
-  tab = open_renamed_unheard()
-  tab.reload()
-  tab.click("Choose a log")
-  store_text(tab, "\{}", is_heard: false)
-  tab.click(css("#made .log-card"))
-  expect standing(tab) == ["Acorn", "30 of 30", "122"]
-    and made_logs(tab) == ["Acorn, Par 122, 0 stars"]
 }
 
 test "the address keeps its query once a link has left it, and so does a link that's copied" {

@@ -1,12 +1,13 @@
 // How the page tests read the browser's save, and write it as another tab or damage would.
 import json
 import test_tabs { BrowserTab }
-import ./player { open_game }
+import ./player { drag_through, link_to, open_game, tiny_with, try_out }
 import ./progress { Progress }
 import ./puzzles/code { Code }
 import ./puzzles/puzzle { MadeId }
 import ./rules/design { Design, blank }
 import ./rules/lattice { Strand }
+import ./rules/samples { diamond, triangle }
 
 pub const damage_notice = "Some saved progress couldn't be read."
 pub const no_room_warning = "Your changes couldn't be saved on this device."
@@ -58,4 +59,15 @@ pub fn save_of(codes: [Code]) -> Text {
   var progress = Progress {}
   for code in codes { progress.choose(:made(MadeId(code))) }
   json.encode(progress)
+}
+
+// Tiny is open with 124 points, and the tab has missed that it's now called Acorn.
+pub fn open_renamed_unheard() -> BrowserTab {
+  tab = open_game(address: link_to(tiny_with(diamond)))
+  drag_through(tab, triangle)
+  expect try_out(tab) == "124"
+  var theirs = saved(tab)
+  expect theirs.rename(MadeId(tiny_with(diamond)), "Acorn") is none
+  store(tab, theirs, is_heard: false)
+  tab
 }

@@ -2,7 +2,7 @@
 import test_tabs { BrowserTab, css }
 import ./player {
   choose_log, drag_through, figures, fork, link_to, made_logs, make_tiny, message, open_game,
-  open_maker, paint, release_and_skip, ring, standing, tiny_with, try_out, type_growth,
+  open_maker, paint, release_and_skip, rename, ring, standing, tiny_with, try_out, type_growth,
 }
 import ./progress { Progress }
 import ./puzzles/puzzle { MadeId }
