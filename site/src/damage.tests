@@ -1,33 +1,22 @@
 // What the page does with a save that's damaged.
 import json
-import test_tabs { BrowserTab, css }
+import test_tabs { css }
 import ./player {
-  choose_log, drag_through, figures, message, open_game, open_maker, paint, release_and_skip,
+  choose_log, drag_through, earned, figures, link_to, made_logs, message, open_game, open_maker,
+  paint, release_and_skip, rename, standing, tiny_with, try_out, try_tiny,
 }
 import ./progress { Progress, Record }
 import ./puzzles/puzzle { LogNumber }
 import ./rules/lattice { Pore, strands_along }
+import ./rules/samples { diamond, triangle }
 import ./stored {
-  damage_notice, no_room_warning, open_with, saved, store_text, stored_text, text_set_aside,
+  damage_notice, leaping_save, open_with, save_of, saved, store_text, stored_text, text_set_aside,
 }
 
 with test_tabs
 
 type Part = strand | strands | points | stars | number | record
 type Arrival = at_opening | heard | missed
-
-// 0 and 5 aren't neighbors.
-const leaping_save =
-  `{"current":2,"records":[[1,{"strands":[],"points":314,"stars":3}],[2,{"strands":[`
-    + `{"low":0,"high":1},{"low":0,"high":5},{"low":1,"high":2}],"points":205,"stars":1}]]}`
-
-// The points and stars that the forest shows for a log.
-fn earned(tab: BrowserTab, number: Int) -> (Text, Int) {
-  tab.click("Choose a log")
-  shown = (tab.texts(css("#log-{number} .best")).join(""), tab.count(css("#log-{number} .earned")))
-  tab.click("Close")
-  shown
-}
 
 test "a strand that leaps between pores costs only that strand" {
   tab = open_with(leaping_save)
@@ -147,15 +136,6 @@ test "choosing a log salvages a damaged save that this tab missed" {
   expect tab.texts(css("h2"))[0].starts_with("3.") and earned(tab, 1) == ("314", 3)
 }
 
-test "with no room to set a damaged save aside, it isn't written over" {
-  tab = open_with(leaping_save)
-  tab.set_storage_full(true)
-  drag_through(tab, [2, 3])
-  drag_through(tab, [3, 4])
-  expect figures(tab)[0] == "32 of 40" and not tab.is_visible(damage_notice)
-  expect stored_text(tab) == leaping_save
-}
-
 test "a tab shows the latest of two damaged saves, and its Undo outlasts damage to another log" {
   tab = open_game()
   drag_through(tab, [0, 1])
@@ -174,17 +154,6 @@ test "a damaged strand that's grown again is saved again" {
   expect figures(tab)[0] == "28 of 30"
   drag_through(tab, [1, 2])
   expect stored_text(tab) == sound
-}
-
-test "a salvage that there was no room to save doesn't replace what another tab saves later" {
-  tab = open_with(leaping_save)
-  tab.set_storage_full(true)
-  drag_through(tab, [2, 3])
-  tab.set_storage_full(false)
-  store_text(tab, `{"records":[[3,{"points":150,"stars":1}]]}`, is_heard: each(true, false))
-  drag_through(tab, [3, 4])
-  tab.reload()
-  expect earned(tab, 3) == ("150", 1)
 }
 
 test "opening the maker ends the sentence about a bad link, and only an edit ends this one" {
@@ -206,27 +175,77 @@ test "each damaged save is set aside once, even when the next move only restores
   tab = open_game()
   drag_through(tab, [0, 1, 2])
   sound = stored_text(tab) else ""
-  (first, second, third) =
-    (sound.replace(":2\}", ":7\}"), sound.replace(":2\}", ":8\}"), sound.replace(":2\}", ":9\}"))
+  (first, second) = (sound.replace(":2\}", ":7\}"), sound.replace(":2\}", ":8\}"))
   for (damaged, from) in [(first, 5), (second, 1), (first, 1)] {
     store_text(tab, sound)
     store_text(tab, damaged)
     drag_through(tab, [from, from + 1])
   }
 
-  expect stored_text(tab) == sound
-  store_text(tab, third)
-  tab.set_storage_full(true)
-  drag_through(tab, [1, 2])
-  expect tab.is_visible(no_room_warning)
-  expect figures(tab)[0] == "26 of 30" and stored_text(tab) == third
-  tab.set_storage_full(false)
-  release_and_skip(tab)
-  expect not tab.is_visible(no_room_warning)
-  expect tab.stored_keys(:local).map(key => (key, tab.stored(:local, key) else "")) == [
-    ("progress", sound),
-    ("progress.unread", first),
-    ("progress.unread.2", second),
-    ("progress.unread.3", third),
-  ]
+  expect tab.stored_keys(:local).map(key => (key, tab.stored(:local, key) else ""))
+    == [("progress", sound), ("progress.unread", first), ("progress.unread.2", second)]
+}
+
+test "a save that was edited by hand can't grow through a knot, or leap between pores" {
+  tab = open_game()
+  choose_log(tab, 4)
+
+  // In The Narrows, 37 is beside 36, 51 is a knot beside it, and 38 is two steps away.
+  for (high, growth_left) in [(37, 56), (51, 58), (38, 58)] {
+    strand = `{"low":36,"high":` + "{high}" + `}`
+    store_text(tab, `{"records":[[4,{"strands":[` + strand + `]}]]}`)
+    expect figures(tab)[0] == "{growth_left} of 58"
+  }
+}
+
+test "a log with a dark elder is neither listed nor opened, though a forged save holds it" {
+  set_time_limit(120s)
+  tab = open_with(save_of([tiny_with(diamond), tiny_with([64, 65])]))
+  expect standing(tab)[0] == "1. First Light" and made_logs(tab) == ["Tiny, Par 122, 0 stars"]
+}
+
+test "a made log with one wrong character is lost alone, which is told, and the save is set aside" {
+  set_time_limit(120s)
+  (first, second) = (tiny_with(diamond), tiny_with(triangle))
+  tab = open_with(save_of([first, second]))
+  drag_through(tab, triangle)
+  expect try_out(tab) == "124"
+  sound = stored_text(tab) else ""
+  damaged = sound.replace(first.code, first.code[..100] + each("B", `"`) + first.code[101..])
+  store_text(tab, damaged)
+  tab.reload()
+  expect tab.is_visible(damage_notice)
+  expect standing(tab) == ["Tiny", "24 of 30", "124"]
+  drag_through(tab, [0, 1])
+  expect made_logs(tab) == ["Tiny, Par 124, 124, 3 stars"]
+  expect text_set_aside(tab) == damaged
+}
+
+test "renaming isn't a move, and a damaged save is only written over for a new name" {
+  set_time_limit(120s)
+  tab = open_game(address: link_to(tiny_with(diamond)))
+  damaged = (stored_text(tab) else "").replace(`"records":[]`, `"records":[[1,lots]]`)
+  store_text(tab, damaged)
+  tab.reload()
+  rename(tab, "Tiny", "Tiny")
+  expect stored_text(tab) == damaged
+  rename(tab, "Tiny", "Acorn")
+  expect tab.is_visible(damage_notice)
+  expect text_set_aside(tab) == damaged
+  tab.reload()
+  expect standing(tab)[0] == "Acorn"
+}
+
+test "a best try that's damaged can't be finished, and any lit try then takes its place" {
+  set_time_limit(120s)
+  tab = open_game()
+  expect try_tiny(tab, diamond) == "122"
+  sound = stored_text(tab) else ""
+  store_text(tab, sound.replace(`"best":[{"low":49`, `"best":[{"low":4`))
+  tab.reload()
+  open_maker(tab)
+  expect message(tab) == damage_notice and tab.is_disabled("Finish")
+  tab.click("Try it")
+  drag_through(tab, [0, 1])
+  expect try_out(tab) == "120" and tab.is_enabled("Finish")
 }

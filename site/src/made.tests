@@ -5,7 +5,7 @@ import ./player {
   standing, tiny_with, try_out,
 }
 import ./rules/samples { diamond, tiny, triangle }
-import ./stored { damage_notice, open_with, save_of, store_text, stored_text, text_set_aside }
+import ./stored { open_with, save_of }
 
 with test_tabs
 
@@ -37,29 +37,6 @@ test "the next log is the next made one, or the forest floor after the last" {
     tab.click("Next log")
     expect standing(tab).join(", ") == next
   }
-}
-
-test "a log with a dark elder is neither listed nor opened, though a forged save holds it" {
-  set_time_limit(120s)
-  tab = open_with(save_of([tiny_with(diamond), tiny_with([64, 65])]))
-  expect standing(tab)[0] == "1. First Light" and made_logs(tab) == ["Tiny, Par 122, 0 stars"]
-}
-
-test "a made log with one wrong character is lost alone, which is told, and the save is set aside" {
-  set_time_limit(120s)
-  (first, second) = (tiny_with(diamond), tiny_with(triangle))
-  tab = open_with(save_of([first, second]))
-  drag_through(tab, triangle)
-  expect try_out(tab) == "124"
-  sound = stored_text(tab) else ""
-  damaged = sound.replace(first.code, first.code[..100] + each("B", `"`) + first.code[101..])
-  store_text(tab, damaged)
-  tab.reload()
-  expect tab.is_visible(damage_notice)
-  expect standing(tab) == ["Tiny", "24 of 30", "124"]
-  drag_through(tab, [0, 1])
-  expect made_logs(tab) == ["Tiny, Par 124, 124, 3 stars"]
-  expect text_set_aside(tab) == damaged
 }
 
 test "a save from before logs could be renamed still opens, even if it's damaged" {

@@ -258,3 +258,18 @@ pub fn names_on_cards(tab: BrowserTab) -> List<Text> { tab.texts(css("#made stro
 pub fn remove(tab: BrowserTab, name: Str) {
   for step in ["Choose a log", "Remove {name}", "Remove", "Close"] { tab.click(step) }
 }
+
+// The points and stars that the forest shows for a log.
+pub fn earned(tab: BrowserTab, number: Int) -> (Text, Int) {
+  tab.click("Choose a log")
+  shown = (tab.texts(css("#log-{number} .best")).join(""), tab.count(css("#log-{number} .earned")))
+  tab.click("Close")
+  shown
+}
+
+pub fn try_tiny(tab: BrowserTab, thread: [Pore]) -> Text {
+  make_tiny(tab)
+  tab.click("Try it")
+  drag_through(tab, thread)
+  try_out(tab)
+}

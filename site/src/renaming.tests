@@ -2,14 +2,12 @@
 import test_tabs { css }
 import ./player {
   begin_renaming, choose_log, choose_made_log, copied_link, drag_through, finish_like_tiny,
-  hold_through, link_to, made_logs, names_on_cards, open_game, open_tiny, release_and_skip, rename,
-  standing, tiny_with, try_out,
+  hold_through, made_logs, names_on_cards, open_game, open_tiny, release_and_skip, rename, standing,
+  try_out,
 }
 import ./rules/lattice { strands_along }
 import ./rules/samples { diamond, triangle }
-import ./stored {
-  damage_notice, miss_changes_since, saved_strands, store_text, stored_text, text_set_aside,
-}
+import ./stored { miss_changes_since, saved_strands, stored_text }
 
 with test_tabs
 
@@ -232,19 +230,4 @@ test "of two tabs that rename a log the later wins" {
   second.click("Choose a log")
   first.click("Save")
   for tab in [first, second] { expect names_on_cards(tab) == ["Acorn"] }
-}
-
-test "renaming isn't a move, and a damaged save is only written over for a new name" {
-  set_time_limit(120s)
-  tab = open_game(address: link_to(tiny_with(diamond)))
-  damaged = (stored_text(tab) else "").replace(`"records":[]`, `"records":[[1,lots]]`)
-  store_text(tab, damaged)
-  tab.reload()
-  rename(tab, "Tiny", "Tiny")
-  expect stored_text(tab) == damaged
-  rename(tab, "Tiny", "Acorn")
-  expect tab.is_visible(damage_notice)
-  expect text_set_aside(tab) == damaged
-  tab.reload()
-  expect standing(tab)[0] == "Acorn"
 }

@@ -12,6 +12,11 @@ import ./rules/samples { diamond, triangle }
 pub const damage_notice = "Some saved progress couldn't be read."
 pub const no_room_warning = "Your changes couldn't be saved on this device."
 
+// This is damaged, since 0 and 5 aren't neighbors.
+pub const leaping_save =
+  `{"current":2,"records":[[1,{"strands":[],"points":314,"stars":3}],[2,{"strands":[`
+    + `{"low":0,"high":1},{"low":0,"high":5},{"low":1,"high":2}],"points":205,"stars":1}]]}`
+
 pub fn stored_text(tab: BrowserTab) -> Text? { tab.stored(:local, "progress") }
 
 // The first damaged save that was set aside.

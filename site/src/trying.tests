@@ -1,26 +1,19 @@
 // Trying the draft, and finishing it.
-import test_tabs { BrowserTab, css }
+import test_tabs { css }
 import ./player {
-  choose_log, drag_through, figures, fork, link_to, made_logs, make_tiny, message, open_game,
-  open_maker, paint, release_and_skip, rename, ring, standing, tiny_with, try_out, type_growth,
+  choose_log, drag_through, figures, fork, link_to, made_logs, message, open_game, open_maker,
+  paint, release_and_skip, ring, standing, tiny_with, try_out, try_tiny, type_growth,
 }
 import ./progress { Progress }
 import ./puzzles/puzzle { MadeId }
 import ./rules/design { Design }
 import ./rules/lattice { Pore, strands_along }
 import ./rules/samples { diamond, tiny, triangle }
-import ./stored { damage_notice, miss_changes_since, saved, store, store_text, stored_text }
+import ./stored { miss_changes_since, saved, store, stored_text }
 
 with test_tabs
 
 type Alteration = rename | no_change | heartwood | knot | lean | two_slugs | undone_knot
-
-fn try_tiny(tab: BrowserTab, thread: [Pore]) -> Text {
-  make_tiny(tab)
-  tab.click("Try it")
-  drag_through(tab, thread)
-  try_out(tab)
-}
 
 test "a draft is finished with its best try, which outlasts a worse one and a reload" {
   set_time_limit(120s)
@@ -151,20 +144,6 @@ test "a try follows another tab's edit, and ends if that tab finishes the draft"
   } else {
     expect figures(tab)[0] == "1 of 5"
   }
-}
-
-test "a best try that's damaged can't be finished, and any lit try then takes its place" {
-  set_time_limit(120s)
-  tab = open_game()
-  expect try_tiny(tab, diamond) == "122"
-  sound = stored_text(tab) else ""
-  store_text(tab, sound.replace(`"best":[{"low":49`, `"best":[{"low":4`))
-  tab.reload()
-  open_maker(tab)
-  expect message(tab) == damage_notice and tab.is_disabled("Finish")
-  tab.click("Try it")
-  drag_through(tab, [0, 1])
-  expect try_out(tab) == "120" and tab.is_enabled("Finish")
 }
 
 test "random use of the maker and a made log never makes the page panic" {

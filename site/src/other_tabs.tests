@@ -1,5 +1,5 @@
-// What this tab does about the saves that another tab makes.
-import test_tabs { BrowserTab }
+// How the network in play follows the saves that another tab makes.
+import test_tabs { BrowserTab, css }
 import ./player {
   choose_log, drag_through, figures, hold_through, lower_half, open_game, release_and_skip,
   upper_half,
@@ -98,15 +98,26 @@ test "after a save that this tab missed, each move goes on from what was saved" 
   expect saved_strands(tab) == strands and figures(tab)[0] == "{30 - 2 * strands.size} of 30"
 }
 
-test "with no room to save, each log keeps its network until the page is closed" {
+test "what another tab saves is grown by the rules, and can't be undone from here" {
   tab = open_game()
-  drag_through(tab, [0, 1])
-  tab.set_storage_full(true)
-  drag_through(tab, [1, 2])
-  drag_through(tab, [2, 3])
-  tab.click("Undo")
-  choose_log(tab, 2)
-  drag_through(tab, [0, 1])
-  choose_log(tab, 1)
-  expect figures(tab)[0] == "26 of 30"
+  drag_through(tab, upper_half)
+  strand = `{"low":64,"high":65}`
+  store_text(tab, `{"records":[[1,{"strands":[` + "{strand},{strand}" + `]}]]}`)
+  expect figures(tab) == ["28 of 30", "0 of 3"] and tab.is_disabled("Undo")
+}
+
+test "a verdict stands while a second tab hunts, and goes when that tab changes the network" {
+  set_time_limit(120s)
+  tab = open_game()
+  drag_through(tab, upper_half)
+  release_and_skip(tab)
+  other = open_game()
+  expect figures(other) == ["22 of 30", "2 of 3"]
+  choose_log(other, 2)
+  drag_through(other, [0, 2])
+  release_and_skip(other)
+  expect tab.texts(css("h2, #points")) == ["1. First Light", "0"]
+  choose_log(other, 1)
+  drag_through(other, lower_half)
+  expect tab.count(css("#points")) == 0 and figures(tab) == ["14 of 30", "3 of 3"]
 }

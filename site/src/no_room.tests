@@ -2,13 +2,16 @@
 import json
 import test_tabs { BrowserTab, css, wait }
 import ./player {
-  choose_log, drag_through, link_to, log, made_logs, make_tiny, open_game, open_maker, paint,
-  pixel_of, remove, rename, screens, standing, tiny_with, try_out,
+  choose_log, drag_through, earned, figures, link_to, log, made_logs, make_tiny, open_game,
+  open_maker, pixel_of, release_and_skip, remove, screens, standing, tiny_with, try_out, upper_half,
 }
 import ./progress { Record }
 import ./rules/lattice { Pore, joining, strands_along }
 import ./rules/samples { diamond, triangle }
-import ./stored { no_room_warning, saved, saved_strands, store_text, stored_text, text_set_aside }
+import ./stored {
+  damage_notice, leaping_save, no_room_warning, open_with, saved, saved_strands, store_text,
+  stored_text, text_set_aside,
+}
 
 with test_tabs
 
@@ -168,4 +171,61 @@ test "a log that's removed while there's no room stays removed, once the next mo
   expect not tab.is_visible(no_room_warning)
   tab.reload()
   expect made_logs(tab).is_empty() and standing(tab)[..2] == ["1. First Light", "28 of 30"]
+}
+
+test "with no room to save, each log keeps its network until the page is closed" {
+  tab = open_game()
+  drag_through(tab, [0, 1])
+  tab.set_storage_full(true)
+  drag_through(tab, [1, 2])
+  drag_through(tab, [2, 3])
+  tab.click("Undo")
+  choose_log(tab, 2)
+  drag_through(tab, [0, 1])
+  choose_log(tab, 1)
+  expect figures(tab)[0] == "26 of 30"
+}
+
+test "the game goes on when its save is damaged, or there's no room for one" {
+  tab = open_with(`{"current":-4}`)
+  tab.set_storage_full(true)
+  drag_through(tab, upper_half)
+  expect figures(tab) == ["22 of 30", "2 of 3"]
+}
+
+test "with no room to set a damaged save aside, it isn't written over" {
+  tab = open_with(leaping_save)
+  tab.set_storage_full(true)
+  drag_through(tab, [2, 3])
+  drag_through(tab, [3, 4])
+  expect figures(tab)[0] == "32 of 40" and not tab.is_visible(damage_notice)
+  expect stored_text(tab) == leaping_save
+}
+
+test "a salvage that there was no room to save doesn't replace what another tab saves later" {
+  tab = open_with(leaping_save)
+  tab.set_storage_full(true)
+  drag_through(tab, [2, 3])
+  tab.set_storage_full(false)
+  store_text(tab, `{"records":[[3,{"points":150,"stars":1}]]}`, is_heard: each(true, false))
+  drag_through(tab, [3, 4])
+  tab.reload()
+  expect earned(tab, 3) == ("150", 1)
+}
+
+test "a move that only restores a damaged save is told if there's no room, and saved once there is" {
+  set_time_limit(120s)
+  tab = open_game()
+  drag_through(tab, [0, 1, 2])
+  sound = stored_text(tab) else ""
+  damaged = sound.replace(`"high":2`, `"high":9`)
+  store_text(tab, damaged)
+  tab.set_storage_full(true)
+  drag_through(tab, [1, 2])
+  expect tab.is_visible(no_room_warning)
+  expect figures(tab)[0] == "26 of 30" and stored_text(tab) == damaged
+  tab.set_storage_full(false)
+  release_and_skip(tab)
+  expect not tab.is_visible(no_room_warning)
+  expect stored_text(tab) == sound and text_set_aside(tab) == damaged
 }
