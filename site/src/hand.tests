@@ -1,3 +1,4 @@
+// Growing, pruning and undoing, by mouse, finger and keyboard.
 import test_tabs { wait }
 import ./player {
   drag_through, figures, hold_through, log, lower_half, open_game, painted_alight, pixel_of,

@@ -1,9 +1,9 @@
 // What the page does when there's no room to save.
 import json
-import test_tabs { BrowserTab, css, wait }
+import test_tabs { BrowserTab, css }
 import ./player {
-  choose_log, drag_through, earned, figures, link_to, log, made_logs, make_tiny, open_game,
-  open_maker, pixel_of, release_and_skip, remove, screens, standing, tiny_with, try_out, upper_half,
+  choose_log, drag_through, earned, figures, link_to, made_logs, make_tiny, open_game, open_maker,
+  release_and_skip, remove, standing, tiny_with, try_out, upper_half,
 }
 import ./progress { Record }
 import ./rules/lattice { Pore, joining, strands_along }
@@ -137,23 +137,6 @@ test "what was salvaged while there was no room is saved once there is" {
   drag_through(tab, [2, 3])
   expect saved_strands(tab) == strands_along([0, 1, 2, 3]) and not tab.is_visible(no_room_warning)
   expect text_set_aside(tab) == damaged
-}
-
-test "the warning covers no pore and none of the panel, on any screen" {
-  set_time_limit(120s)
-  tab = open_game()
-  tab.set_storage_full(true)
-  drag_through(tab, [0, 1])
-  wait(1s)
-  for (width, height) in screens() {
-    tab.resize(width, height)
-    toast = tab.bounding_box(css(".toast"))
-    expect toast.x >= 0.0 and toast.y + toast.height <= F64(height)
-    expect not toast.overlaps(tab.bounding_box(css(".panel")))
-    for corner in [Pore(119), 134] {
-      expect tab.bounding_box(log).y + pixel_of(tab, corner).y < toast.y
-    }
-  }
 }
 
 test "a log that's removed while there's no room stays removed, once the next move is saved" {

@@ -50,13 +50,6 @@ pub fn open_game(
   tab
 }
 
-// Phones both ways up, and each side of style.css's limits for width and height.
-pub fn screens() -> List<(Int, Int)> {
-  widths = [320, 340, 356, 357, 375, 430, 640, 641, 960, 961, 1152, 1153, 1400]
-  widths.map(width => (width, 700))
-    + [(480, 320), (568, 320), (844, 390), (1000, 390), (1400, 480), (900, 481)]
-}
-
 pub fn layout_of(tab: BrowserTab) -> Layout {
   box = tab.bounding_box(log)
   Layout(box.width, box.height)

@@ -1,3 +1,4 @@
+// The slugs' visit, and the result that follows it.
 import test_tabs { css, role, wait }
 import ./player {
   color_at, drag_over, drag_through, figures, hold_through, layout_of, link_to, log, lower_half,
