@@ -6,6 +6,7 @@ import widgets/tooltips { Tooltips }
 import ./board { Board }
 import ./browser_save { shared_progress }
 import ./commands
+import ./editor
 import ./forest { Forest }
 import ./game
 import ./hand
@@ -29,7 +30,7 @@ view Page() {
     <Masthead/>
     <p
       class="message"
-      class.refused={hand.refusal is not none or hand.excess is not none}
+      class.refused={hand.refusal is not none or editor.objection is not none}
       role="status"
     >
       {words.guidance}

@@ -1,6 +1,7 @@
 // The log on the screen. The wood is on one canvas, and all that moves is on another above it.
 import browser
 import page
+import ./editor
 import ./game
 import ./hand
 import ./picture/layout { Layout }
@@ -20,7 +21,7 @@ live scene = if game.is_editing {
   Scene {
     network: Network(hand.level),
     cursor: hand.cursor,
-    is_cursor_red: hand.excess is not none,
+    is_cursor_red: editor.objection is not none,
   }
 } else if game.is_showing_elder {
   Scene { network: @network }
@@ -58,7 +59,7 @@ pub view Board() {
         on.blur={hand.cancel()}
         on.keydown={hand.press_key(event, current_layout())}
         on.keyup={hand.lift_key(event)}
-        on.pointerdown={hand.press(event)}
+        on.pointerdown={if not editor.is_press_stopped { hand.press(event) }}
         on.pointermove={hand.move(event)}
         on.pointerup={hand.lift(event)}
         on.pointerleave={hand.leave()}

@@ -1,7 +1,6 @@
 // Each button and each shortcut runs one of these, so the two always agree on what's allowed.
 import widgets/shortcuts
 import ./game
-import ./growth_field
 import ./hand
 import ./puzzles/puzzle { Puzzle }
 import ./rules/design { Brush }
@@ -72,7 +71,6 @@ pub fn is_allowed(command: Command) -> Bool {
 
 pub fn run(command: Command) {
   if not is_allowed(command) { return }
-  if command is :try_draft | :finish and growth_field.stops_command() { return }
   hand.cancel()
   match command {
     :grow => hand.pick_up(:grow)

@@ -1,12 +1,12 @@
 // What the player is doing to the log. A gesture only changes the game once it's finished, so one
 // that's interrupted leaves nothing behind.
 import ./drag { Drag, pointed_pore, slip }
+import ./editor
 import ./game
-import ./growth_field
 import ./picture/layout { Layout, Point }
 import ./presses
 import ./rules/change { Change }
-import ./rules/design { Brush, Design, Edit, Excess }
+import ./rules/design { Brush, Design, Excess }
 import ./rules/glow { lights }
 import ./rules/lattice { Pore, Strand, column_of, pore_at, row_of }
 import ./rules/network { Refusal }
@@ -35,12 +35,8 @@ pub var tool = Tool.grow
 pub var cursor: Pore? = none
 pub var refusal: Refusal? = none
 
-// These stand in for the tool and the refusal while the draft is being edited.
+// This stands in for the tool while the draft is being edited.
 pub var brush = Brush.soft
-var last_excess: Excess? = none
-
-// The press that had growth refused mustn't wipe the reason, whatever else it does.
-pub live excess = if growth_field.was_just_refused { Excess.growth } else { @last_excess }
 
 // A pinned thread is aimed at the cursor, which is where the keys go on from.
 tested claim if @gesture is :stretching(thread) { @cursor == thread.last_target }
@@ -74,14 +70,10 @@ pub fn pick_up(chosen: Tool) { @tool = chosen }
 
 pub fn pick_brush(chosen: Brush) { @brush = chosen }
 
-pub fn edit_draft(change: Edit) { @last_excess = game.edit_draft(change) }
-
-pub fn refuse(too_much: Excess?) { @last_excess = too_much }
-
 pub fn press(event: PointerEvent) {
   if @held is not none or event.button is not 0 | 2 or game.is_hunting { return }
   if game.is_editing and event.button != 0 { return }
-  if growth_field.was_just_refused or not presses.accept_on_log(event) { return }
+  if not presses.accept_on_log(event) { return }
   game.keep_growing()
   (layout, point) = locate(event)
   @held = Press {
@@ -177,7 +169,7 @@ fn begin_stroke() {
 fn paint(brushed_pores: [Pore]) {
   :painting(pores) = @gesture else return
   @gesture = :painting(pores + brushed_pores.filter(pore => not pores.has(pore)))
-  @last_excess = painted_design().1
+  editor.note_excess(painted_design().1)
 }
 
 pub fn show_cursor() {
@@ -188,7 +180,7 @@ pub fn cancel() {
   @gesture = :resting
   @held = none
   @refusal = none
-  @last_excess = none
+  editor.forget_objection()
 }
 
 // Another tab can close this log in the middle of a gesture.
@@ -202,7 +194,7 @@ fn is_dragging() -> Bool { @gesture is :drawing(_) | :pruning(_) | :painting(_) 
 
 fn finish() {
   if @gesture.change() is some(change) { game.change_network(change) }
-  if @gesture is :painting(pores) { edit_draft(:stroke(@brush, pores)) }
+  if @gesture is :painting(pores) { editor.apply(:stroke(@brush, pores)) }
   @gesture = :resting
 }
 

@@ -1,11 +1,12 @@
 // The brushes and settings below the log, while the draft is being edited.
 import icons { Icon }
 import ./commands { Command }
+import ./editor
 import ./game
 import ./growth_field { GrowthField }
 import ./hand
 import ./parts { IconButton, MushroomIcon, SlugIcon }
-import ./rules/design { Brush, Name }
+import ./rules/design { Brush }
 import ./rules/level { SlugCount }
 
 pub view Maker() {
@@ -24,7 +25,7 @@ pub view Maker() {
     <div class="settings">
       <label class="name">
         "Name"
-        <input autocomplete="off" value="{game.design.name}" on.input={rename(value)}/>
+        <input autocomplete="off" value="{game.design.name}" on.input={editor.set_name(value)}/>
       </label>
       <GrowthField/>
       <div class="slug-count" role="group" aria-label="Slugs">
@@ -54,7 +55,12 @@ pub view DraftButtons() {
 }
 
 view DraftButton(command: Command, ...button) {
-  <button disabled={not commands.is_allowed(command)} on.click={commands.run(command)} ...>
+  // A refusal stops just one click, since a screen reader's next may come with no press before it.
+  fn click() {
+    if editor.is_press_stopped { editor.allow_next_press() } else { commands.run(command) }
+  }
+
+  <button disabled={not commands.is_allowed(command)} on.click={click()} ...>
     {command.label}
   </button>
 }
@@ -72,14 +78,8 @@ view SlugChoice(count: SlugCount, label: Str) {
   <button
     aria-label={label}
     aria-pressed={game.design.slugs == count}
-    on.click={hand.edit_draft(:slugs(count))}
+    on.click={editor.apply(:slugs(count))}
   >
     "{count}"<SlugIcon/>
   </button>
-}
-
-fn rename(typed: Str) {
-  name = Name.of(typed) else return hand.refuse(:name)
-  hand.refuse(none)
-  game.rename_draft(name)
 }

@@ -1,9 +1,10 @@
 // The sentences that the page says about the game.
+import ./editor { Objection }
 import ./game
 import ./hand
 import ./progress { RenameRefusal }
 import ./puzzles/puzzle { LogId }
-import ./rules/design { Excess, Lack, max_food, max_mushrooms, max_name_length }
+import ./rules/design { Lack, max_food, max_mushrooms, max_name_length }
 import ./rules/glow { lights }
 import ./rules/level { Level, max_growth }
 import ./rules/network { Refusal }
@@ -54,7 +55,7 @@ fn guidance_now() -> Text {
 }
 
 fn guidance_for_maker() -> Text {
-  if hand.excess is some(excess) { return limit(excess) }
+  if editor.objection is some(objection) { return limit(objection) }
   if @trouble is some(sentence) { return sentence }
   match game.design.lacks().map(lack => lacking(lack)) {
     [one] => "This log is missing {one}."
@@ -70,19 +71,20 @@ table lacking(lack: Lack) -> Str {
   :name     => "a name"
 }
 
-fn limit(excess: Excess) -> Text {
-  match excess {
-    :food => "A log has at most {max_food} food. Remove one to place another."
-    :mushrooms => "A log has at most {max_mushrooms} mushrooms. Remove one to place another."
-    :growth => "A log's growth is a whole number from 1 to {max_growth}."
-    :name => "A name has at most {max_name_length} characters."
+fn limit(objection: Objection) -> Text {
+  match objection {
+    :too_many(:food) => "A log has at most {max_food} food. Remove one to place another."
+    :too_many(:mushrooms) =>
+      "A log has at most {max_mushrooms} mushrooms. Remove one to place another."
+    :bad_growth => "A log's growth is a whole number from 1 to {max_growth}."
+    :long_name => "A name has at most {max_name_length} characters."
   }
 }
 
 pub fn why_not_renamed(refusal: RenameRefusal) -> Text {
   match refusal {
     :blank => "A log needs a name, with more than spaces in it."
-    :too_long => limit(:name)
+    :too_long => limit(:long_name)
     :duplicate => "You already have this very log under that name. Choose another."
     :gone => "That log was removed in another tab, so it couldn't be renamed."
   }

@@ -32,7 +32,7 @@ pub data Design { name: Name, spots: Spots, growth: Allowance, slugs: SlugCount 
 pub Design is Json
 
 pub type Brush = soft | firm | heartwood | knot | food | mushroom | remove
-pub type Excess = food | mushrooms | growth | name
+pub type Excess = food | mushrooms
 pub type Lack = food | mushroom | name
 
 // What a maker can do to a design, apart from naming it. Like a change to a network, it's right for
