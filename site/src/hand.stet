@@ -28,6 +28,10 @@ const middle_pore: Pore = 67
 
 data Press { pointer: Int, layout: Layout, pore: Pore, first_point: Point, last_point: Point }
 
+fn Press.has_set_off(self, pore: Pore, point: Point) -> Bool {
+  pore != @pore and point.distance_to(@first_point) > slip
+}
+
 var gesture = Gesture.resting
 var held: Press? = none
 
@@ -102,26 +106,42 @@ pub fn move(event: PointerEvent) {
 
   // When the log turns, the pointer is suddenly over another part of it, without having gone there.
   if layout != start.layout { return cancel() }
-  has_set_off = pore != start.pore and point.distance_to(start.first_point) > slip
-  if has_set_off and not is_dragging() {
-    @gesture = :drawing(Drag(layout, start.pore, start.first_point))
-  }
 
-  // A quick pointer moves a long way between events, so these look all along the way.
-  if edit @gesture is :drawing(drawn) {
-    @refusal = drawn.follow(layout, start.last_point, point, game.network)
-    @cursor = drawn.thread.last_target
-  } else if @gesture is :painting(pores) {
-    aim_at(pore)
-
-    // A tap that slips paints just the one pore.
-    if has_set_off or pores.size != 1 { paint(brushed(layout, start.last_point, point)) }
-  } else {
-    aim_at(pore)
-    prune_along(layout, start.last_point, point)
+  // A quick pointer moves a long way between events, so each of these looks all along the way.
+  match @gesture {
+    :resting | :drawing(_) | :stretching(_) => steer_thread(start, pore, point)
+    :pruning(_) => steer_shears(start, pore, point)
+    :painting(pores) => steer_brush(start, pore, point, pores.size)
   }
 
   @held = Press { ..start, last_point: point }
+}
+
+fn steer_thread(start: Press, pore: Pore, point: Point) {
+  if @gesture is not :drawing(_) and start.has_set_off(pore, point) {
+    @gesture = :drawing(Drag(start.layout, start.pore, start.first_point))
+  }
+
+  if edit @gesture is :drawing(drawn) {
+    @refusal = drawn.follow(start.layout, start.last_point, point, game.network)
+    @cursor = drawn.thread.last_target
+  } else {
+    aim_at(pore)
+  }
+}
+
+fn steer_shears(start: Press, pore: Pore, point: Point) {
+  aim_at(pore)
+  crossed = sheared(@draft.strands, start.layout, start.last_point, point)
+  if edit @gesture is :pruning(cut) { cut.extend(crossed) }
+}
+
+fn steer_brush(start: Press, pore: Pore, point: Point, pores_painted: Int) {
+  aim_at(pore)
+
+  // A tap that slips paints just the one pore.
+  if pores_painted == 1 and not start.has_set_off(pore, point) { return }
+  paint(brushed(start.layout, start.last_point, point))
 }
 
 pub fn lift(event: PointerEvent) {
@@ -221,11 +241,6 @@ fn aim_at(pore: Pore) {
   @cursor = pore
   if @pin is some(pin) { @gesture = :stretching(Thread(pin)) }
   if edit @gesture is :stretching(thread) { @refusal = thread.reach(pore, game.network) }
-}
-
-fn prune_along(layout: Layout, from: Point, to: Point) {
-  crossed = sheared(@draft.strands, layout, from, to)
-  if edit @gesture is :pruning(cut) { cut.extend(crossed) }
 }
 
 fn locate(event: PointerEvent) -> (Layout, Point) {
