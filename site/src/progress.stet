@@ -44,7 +44,6 @@ pub const blank_draft = Draft { design: blank, record: Record {} }
 // The try that would be the elder's way, if the draft were finished.
 pub fn Draft.best_try(self) -> Network? { @record.best_in(Puzzle.draft(@design)) }
 
-// salvage.stet relies on the order of these fields.
 pub data Progress {
   current: LogNumber = 1,
   // If a made log was the last to be chosen, `current` is what opens once that's gone.
