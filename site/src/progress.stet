@@ -66,7 +66,7 @@ pub fn Progress.record(self, id: LogId) -> Record {
   }
 }
 
-fn Progress.has_record(self, id: LogId) -> Bool {
+pub fn Progress.has_record(self, id: LogId) -> Bool {
   match id {
     :numbered(number) => @records.has(number)
     :made(made) => @made.has(made)
@@ -74,7 +74,7 @@ fn Progress.has_record(self, id: LogId) -> Bool {
   }
 }
 
-fn Progress.set_record(edit self, id: LogId, take record: Record) {
+pub fn Progress.set_record(edit self, id: LogId, take record: Record) {
   match id {
     :numbered(number) => @records[number] = record
     :made(made) => @made[made] = record
@@ -413,29 +413,6 @@ pub fn Progress.keep_best(edit self, puzzle: Puzzle, network: Network, score: Sc
   record.points = max(record.points, points)
   record.stars = max(record.stars, puzzle.stars_for(score))
   @set_record(puzzle.id, record)
-}
-
-// Damage can give two records one number, with no telling which is the log's own. So it gets both.
-pub fn Progress.take_in(edit self, id: LogId, record: Record) {
-  spec before = (old self).record(id)
-  claim if not old @has_record(id) { @record(id) == record }
-  claim has_all_of(@record(id), record)
-  claim if old @has_record(id) { has_all_of(@record(id), before) }
-  claim every other: LogId { other == id or @record(other) == (old self).record(other) }
-
-  if not @has_record(id) { return @set_record(id, record) }
-  var twin = @record(id)
-  twin.strands.extend(record.strands)
-  if record.points > twin.points { twin.best = record.best }
-  twin.points = max(twin.points, record.points)
-  twin.stars = max(twin.stars, record.stars)
-  @set_record(id, twin)
-}
-
-spec fn has_all_of(record: Record, other: Record) -> Bool {
-  record.points >= other.points
-    and record.stars >= other.stars
-    and every strand in other.strands { record.strands.has(strand) }
 }
 
 // Every handmade log, every wild one that has been tried, and the first wild one that hasn't.

@@ -2,7 +2,7 @@
 import json { Node }
 import ./garbled { parse_around_damage }
 import ./progress { Draft, Progress, Record, blank_draft }
-import ./puzzles/puzzle { LogNumber, MadeId }
+import ./puzzles/puzzle { LogId, LogNumber, MadeId }
 import ./rules/design { Design, FinishedName }
 import ./rules/lattice { Strand }
 import ./rules/score { Stars }
@@ -24,12 +24,12 @@ pub fn salvage(save: Str) -> Progress {
       id = progress.unused_id(id.first_code.value)
     }
 
-    progress.take_in(:made(id), record)
+    take_in(edit progress, :made(id), record)
   }
 
   for entry in doc.at("records").as_list() else json.no_items {
     number = entry.item(0).decode<LogNumber>() catch _ { continue }
-    progress.take_in(:numbered(number), salvage_record(entry.item(1)))
+    take_in(edit progress, :numbered(number), salvage_record(entry.item(1)))
   }
 
   progress
@@ -57,4 +57,29 @@ fn salvage_strands(list: Node) -> List<Strand> {
   }
 
   strands
+}
+
+// Damage can give two records one number, with no telling which is the log's own. So it gets both.
+fn take_in(edit progress: Progress, id: LogId, record: Record) {
+  spec before = (old progress).record(id)
+  claim if not (old progress).has_record(id) { progress.record(id) == record }
+  claim has_all_of(progress.record(id), record)
+  claim if (old progress).has_record(id) { has_all_of(progress.record(id), before) }
+  claim every other: LogId {
+    other == id or progress.record(other) == (old progress).record(other)
+  }
+
+  if not progress.has_record(id) { return progress.set_record(id, record) }
+  var twin = progress.record(id)
+  twin.strands.extend(record.strands)
+  if record.points > twin.points { twin.best = record.best }
+  twin.points = max(twin.points, record.points)
+  twin.stars = max(twin.stars, record.stars)
+  progress.set_record(id, twin)
+}
+
+spec fn has_all_of(record: Record, other: Record) -> Bool {
+  record.points >= other.points
+    and record.stars >= other.stars
+    and every strand in other.strands { record.strands.has(strand) }
 }
