@@ -61,13 +61,7 @@ view Masthead() {
   <header class="masthead" class.crowded={@is_made_log or game.mode != :playing}>
     <h1>"Foxfire " <span>"and the Slug"</span></h1>
     <h2>
-      {
-        if game.mode == :playing {
-          words.title(game.puzzle.id, game.puzzle.level)
-        } else {
-          game.design.name
-        }
-      }
+      {if game.mode == :playing { game.progress.title(game.puzzle) } else { game.design.name }}
     </h2>
     <div class="buttons">
       if game.mode != :playing { <DraftButtons/> }

@@ -5,7 +5,7 @@ import ./parts { Sheet, SlugIcon }
 import ./commands { Command }
 import ./game
 import ./picture/layout { Layout }
-import ./puzzles/puzzle { LogId, MadeId, Puzzle, glimpse }
+import ./puzzles/puzzle { LogId, MadeId, Puzzle, glimpse, numbered_title }
 import ./renaming { RenameDialog }
 import ./rules/lattice { Pore, Strand }
 import ./rules/level { Level }
@@ -29,7 +29,7 @@ pub view Forest() {
         on.click={commands.run(:start_from_log)}
       >
         {Command.start_from_log.label}
-        <small id="open-log">{words.title(game.chosen.id, game.chosen.level)}</small>
+        <small id="open-log">{game.progress.title(game.chosen)}</small>
       </button>
     </div>
     <ul class="forest">
@@ -38,6 +38,7 @@ pub view Forest() {
           <LogCard
             id="log-{number}"
             log={:numbered(number)}
+            name={numbered_title(number)}
             level={glimpse(number)}
             on.click={commands.open_log(Puzzle(number))}
           />
@@ -78,10 +79,11 @@ view MadeLogs() {
   }
   <ul class="forest" id="made" tabindex="-1">
     for puzzle in @puzzles key puzzle.id {
-      name = words.title(puzzle.id, puzzle.level)
+      name = game.progress.title(puzzle)
       <li>
         <LogCard
           log={puzzle.id}
+          name={name}
           level={puzzle.level}
           par={puzzle.par?.score.points()}
           on.click={commands.open_log(puzzle)}
@@ -114,7 +116,7 @@ view MadeLogs() {
   if @renaming is some(puzzle) and puzzle.id is :made(id) {
     <RenameDialog
       id={id}
-      name={words.title(puzzle.id, puzzle.level)}
+      name={game.progress.title(puzzle)}
       on.close={@renaming = none}
       on.gone={@was_too_late = true}
     />
@@ -126,7 +128,7 @@ action ask_to_remove(puzzle: Puzzle) {
 
   :made(id) = puzzle.id else return
   is_sure = await dialog.confirm(
-    "Remove “{words.title(puzzle.id, puzzle.level)}”?",
+    "Remove “{game.progress.title(puzzle)}”?",
     detail: "Your network, points and stars in it go too. Only its link can bring the log back.",
     accept: "Remove",
     is_destructive: true,
@@ -134,12 +136,12 @@ action ask_to_remove(puzzle: Puzzle) {
   if is_sure { game.remove_log(id) }
 }
 
-view LogCard(log: LogId, level: Level, par: Int? = none, ...button) {
+view LogCard(log: LogId, name: Str, level: Level, par: Int? = none, ...button) {
   record = game.progress.record(log)
 
   <button class="plain log-card" aria-current={log == game.chosen.id} ...>
     <Thumbnail level={level} strands={record.strands}/>
-    <strong>{words.title(log, level)}</strong>
+    <strong>{name}</strong>
     if par is some(points) { <small class="par">"Par {points}"</small> }
     <span class="facts">
       <StarRow stars={record.stars}/>

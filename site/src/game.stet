@@ -79,7 +79,7 @@ fn follow_save() {
   if @progress.is_gone(@chosen.id) { @chosen = Puzzle(1) }
   if @mode == :trying and not @design.lacks().is_empty() { @mode = :editing }
   theirs = Play(puzzle_to_play(), @progress)
-  if theirs.puzzle.id != @puzzle.id or theirs.network != @network { @play = theirs }
+  if theirs.puzzle != @puzzle or theirs.network != @network { @play = theirs }
 }
 
 fn switch_to(mode: Mode) {

@@ -153,8 +153,8 @@ test "starting from the open log is one Undo, and keeps the draft's name" {
   if each(false, true) { choose_log(tab, 12) }
   tab.click("Choose a log")
   tab.click("Start from this log")
-  expect saved_design(tab).level()
-    == Level { ..handmade[11], name: "Tiny", advice: tiny().level().advice }
+  expect saved_design(tab).level() == Level { ..handmade[11], advice: tiny().level().advice }
+  expect saved_design(tab).name == "Tiny"
   wait(300ms)
   expect painted_wood(tab, 95) == :heartwood and tab.value("Growth") == "{handmade[11].growth}"
   tab.click("Undo")

@@ -5,7 +5,6 @@ import ./puzzles/code { Code, Contents }
 import ./puzzles/puzzle { LogId, LogNumber, MadeId, Puzzle, handmade }
 import ./rules/design { Design, FinishedName, Name, a_name_is_only_a_label, blank }
 import ./rules/lattice { Strand }
-import ./rules/level { Level }
 import ./rules/network { Network, grown_in_turn }
 import ./rules/score { Score, Stars, attack, is_score_of, order_makes_no_difference }
 

@@ -6,7 +6,6 @@ import ./commands
 import ./game
 import ./puzzles/code { Code }
 import ./puzzles/puzzle { Puzzle }
-import ./words
 
 data Shared { name: Text, link: Text, is_copied: Bool? = none }
 
@@ -32,7 +31,7 @@ pub action copy_link(puzzle: Puzzle) {
   :made(id) = puzzle.id else return
   code = game.latest_code(id)
   showing = Shared {
-    name: words.title(puzzle.id, puzzle.level),
+    name: game.progress.title(puzzle),
     link: "{window.origin}{page_address()}#{code.code}",
   }
 

@@ -3,10 +3,9 @@ import ./editor { Objection }
 import ./game
 import ./hand
 import ./progress { RenameRefusal }
-import ./puzzles/puzzle { LogId }
 import ./rules/design { Lack, max_food, max_mushrooms, max_name_length }
 import ./rules/glow { lights }
-import ./rules/level { Level, max_growth }
+import ./rules/level { max_growth }
 import ./rules/network { Refusal }
 import ./rules/score { Score }
 
@@ -19,11 +18,6 @@ pub live prospect = if game.can_finish {
   "Finish now, and your best try sets par at {game.progress.draft.record.points}."
 } else {
   "To finish this log, keep a light in a try."
-}
-
-pub fn title(id: LogId, level: Level) -> Text {
-  if id is :numbered(number) { return "{number}. {level.name}" }
-  game.progress.record(id).name else level.name
 }
 
 fn guidance_now() -> Text {

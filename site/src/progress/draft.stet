@@ -51,7 +51,7 @@ fn Progress.finished_draft(self) -> Puzzle? {
     puzzle.id is :made(made)
       and not @is_retired(made)
       and @code_of(made).contents()?.design == @draft.design
-      and Level { ..puzzle.level, name: @draft.design.name } == @draft.design.level()
+      and puzzle.level == @draft.design.level()
       and puzzle.par is some(par)
       and @draft.best_try() is some(best)
       and par.elder.has_same_strands(best)

@@ -1,6 +1,9 @@
 // Made logs: the ids that they're known by, their names, and their removal.
 part of progress
 
+// What any log is called now.
+pub fn Progress.title(self, puzzle: Puzzle) -> Text { puzzle.title_given(@record(puzzle.id).name) }
+
 // What a link to the log holds, under its present name.
 pub fn Progress.code_of(self, made: MadeId) -> Code {
   claim if made.first_code.value.contents() is some(first) {

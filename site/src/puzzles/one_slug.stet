@@ -1,8 +1,8 @@
 // The logs that have one slug, in the order that they're met. rules/level.stet explains the signs.
-import ../rules/level { Level }
+import ./handmade_log { HandmadeLog }
 
-pub const levels: List<Level> = [
-  Level(
+pub const logs: List<HandmadeLog> = [
+  HandmadeLog(
     """
       . . . . . . . . . . . . . . .
        . . . . . ~ ~ ~ . . . . . . .
@@ -18,7 +18,7 @@ pub const levels: List<Level> = [
     advice: "The slug gets one bite. A loop gives every mushroom a second way home.",
     growth: 30,
   ),
-  Level(
+  HandmadeLog(
     """
       . . . . . . . . . . . . . . .
        . . . ~ ~ ~ . . . . . . ~ ~ .
@@ -34,7 +34,7 @@ pub const levels: List<Level> = [
     advice: "Any food will do. A thread that's fed from both ends needs no loop.",
     growth: 40,
   ),
-  Level(
+  HandmadeLog(
     """
       . . . . ~ ~ ~ ~ ~ ~ . . . . .
        . . ~ ~ ~ . . . ~ ~ M . . . .
@@ -50,7 +50,7 @@ pub const levels: List<Level> = [
     advice: "Red heartwood costs four times what soft wood does. The long way may be the short way.",
     growth: 54,
   ),
-  Level(
+  HandmadeLog(
     """
       . . . . . . . O . . . . . . .
        . ~ ~ . . . . O . . ~ ~ M . .
@@ -66,7 +66,7 @@ pub const levels: List<Level> = [
     advice: "Nothing grows through a knot, and the slug loves a bottleneck.",
     growth: 58,
   ),
-  Level(
+  HandmadeLog(
     """
       . . . . . . . . . . . ~ ~ . .
        . M . . # # . M . . ~ ~ m ~ .
@@ -82,7 +82,7 @@ pub const levels: List<Level> = [
     advice: "Which mushroom should eat from where? Separate networks are fine.",
     growth: 60,
   ),
-  Level(
+  HandmadeLog(
     """
       . . . # . . . . . . . # # . .
        . M # # . ~ ~ M . . # # . M .

@@ -31,3 +31,10 @@ test "a log that couldn't have been finished has no puzzle" {
   expect par_of(Design { ..tiny(), growth: 9 }, elder + [joining(133, 134)]) is none
   expect par_of(tiny(), elder + [elder[0]]) is none
 }
+
+test "only a made log takes a new name" {
+  made = Puzzle.made(MadeId(Code(tiny(), strands_along(diamond)))) else panic("Tiny is sound")
+  expect (made.title_given(none), made.title_given("Oak")) == ("Tiny", "Oak")
+  expect [12, 13].map(number => Puzzle(number).title_given("Oak"))
+    == ["12. The Old Giant", "13. Wild Log"]
+}

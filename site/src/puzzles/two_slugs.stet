@@ -1,8 +1,8 @@
 // The logs that have two slugs, in the order that they're met. rules/level.stet explains the signs.
-import ../rules/level { Level }
+import ./handmade_log { HandmadeLog }
 
-pub const levels: List<Level> = [
-  Level(
+pub const logs: List<HandmadeLog> = [
+  HandmadeLog(
     """
       . . . . . . . . . . . . . . .
        . . . . . ~ ~ ~ . . . . . . .
@@ -19,7 +19,7 @@ pub const levels: List<Level> = [
     growth: 42,
     slugs: 2,
   ),
-  Level(
+  HandmadeLog(
     """
       . . . . . . . . . . . . . . .
        . . F ~ ~ . . . . . ~ ~ F . .
@@ -36,7 +36,7 @@ pub const levels: List<Level> = [
     growth: 58,
     slugs: 2,
   ),
-  Level(
+  HandmadeLog(
     """
       . . . . . . . . . . . . . . .
        . # . . . m ~ ~ ~ m . . . # .
@@ -53,7 +53,7 @@ pub const levels: List<Level> = [
     growth: 70,
     slugs: 2,
   ),
-  Level(
+  HandmadeLog(
     """
       ~ ~ . . . # # # # . . . . . .
        ~ f ~ . . # # # . . M . . . .
@@ -70,7 +70,7 @@ pub const levels: List<Level> = [
     growth: 66,
     slugs: 2,
   ),
-  Level(
+  HandmadeLog(
     """
       . . . . . O . . . . . . . . .
        . M . . . . ~ ~ O . . . M . .
@@ -87,7 +87,7 @@ pub const levels: List<Level> = [
     growth: 99,
     slugs: 2,
   ),
-  Level(
+  HandmadeLog(
     """
       . . . # # . . ~ ~ ~ . . # . .
        . M . # . . ~ m ~ ~ . # # M .

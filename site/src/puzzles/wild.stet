@@ -23,7 +23,6 @@ pub fn wild_level(number: Int) -> Level {
   patches = slugs + rng.below(2)
   landmarks = scattered(patches + rng.between(5, 9 - slugs), edit rng)
   Level {
-    name: "Wild Log",
     advice: "Nobody planned this log, and the elder fungus was in a hurry.",
     wood: wild_wood(landmarks, edit rng),
     food: landmarks[..patches],

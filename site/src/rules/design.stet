@@ -65,7 +65,7 @@ pub fn Design.of_level(level: Level) -> Design? {
 }
 
 pub fn Design.level(self) -> Level {
-  claim result.name == @name and result.growth == @growth and result.slugs == @slugs
+  claim result.growth == @growth and result.slugs == @slugs
   claim result.advice == advice
   claim result.food == pores_with(:food, @spots, pore_count)
   claim result.mushrooms == pores_with(:mushroom, @spots, pore_count)
@@ -89,7 +89,7 @@ pub fn Design.level(self) -> Level {
     if @spots[pore].life == :mushroom { mushrooms.push(pore) }
   }
 
-  Level { name: @name, advice, wood, food, mushrooms, growth: @growth, slugs: @slugs }
+  Level { advice, wood, food, mushrooms, growth: @growth, slugs: @slugs }
 }
 
 spec fn pores_with(life: Life, spots: Spots, end: Int) -> [Int] {
@@ -97,7 +97,7 @@ spec fn pores_with(life: Life, spots: Spots, end: Int) -> [Int] {
 }
 
 pub proof fn a_name_is_only_a_label(design: Design, name: Name) {
-  claim Design { ..design, name }.level() == Level { ..design.level(), name }
+  claim Design { ..design, name }.level() == design.level()
 }
 
 // A design can be tried or finished once this is empty.

@@ -1,10 +1,10 @@
-import ../puzzles/puzzle { handmade }
+import ../puzzles/puzzle { Puzzle, handmade }
 import ../puzzles/wild { wild_level }
 import ./samples { tiny }
 
 test "a blank draft is all firm, and is missing food and a mushroom" {
   level = blank.level()
-  expect (level.name, level.growth, level.slugs) == ("My log", 30, 1)
+  expect (Puzzle.draft(blank).title_given(none), level.growth, level.slugs) == ("My log", 30, 1)
   expect level.wood.all(wood => wood == :firm) and blank.lacks() == [:food, :mushroom]
   expect tiny().lacks() == [] and Design { ..tiny(), name: each("", "  ") }.lacks() == [:name]
 }

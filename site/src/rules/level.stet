@@ -1,4 +1,5 @@
-// A level is one log: its wood, what lives in it, and how much the fungus may grow there.
+// A level is one log: its wood, what lives in it, and how much the fungus may grow there. It has
+// no name, since a made log's can change while it's being played.
 import json { Json }
 import ./lattice { Pore, Strand, pore_at, pore_count }
 
@@ -10,7 +11,6 @@ pub type Wood = soft | firm | heartwood | knot
 pub Wood is Json
 
 pub data Level {
-  name: Text,
   advice: Text,
   wood: [Wood; pore_count],
   food: List<Pore>,
@@ -56,7 +56,6 @@ pub fn Level.is_landmark(self, pore: Pore) -> Bool { @food.has(pore) or @mushroo
 // heartwood and `O` is a knot. `M` is a mushroom and `F` is food, or `m` and `f` in soft wood.
 pub fn Level.new(
   map: Str,
-  name: Str = "",
   advice: Str = "",
   growth: Growth = max_growth,
   slugs: SlugCount = 1,
@@ -71,7 +70,7 @@ pub fn Level.new(
     }
   }
 
-  Level { name, advice, wood, food, mushrooms, growth, slugs }
+  Level { advice, wood, food, mushrooms, growth, slugs }
 }
 
 table wood_for(sign: Str) -> Wood? {

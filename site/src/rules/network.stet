@@ -92,12 +92,6 @@ pub spec fn grown_in_turn(level: Level, there: [Strand], drawn: [Strand]) -> [St
   before + [last]
 }
 
-pub proof fn grows_under_any_name(level: Level, name: Text, drawn: [Strand]) {
-  claim grown_in_turn(Level { ..level, name }, [], drawn) == grown_in_turn(level, [], drawn)
-
-  if drawn.size > 0 { grows_under_any_name(level, name, drawn[..drawn.size - 1]) }
-}
-
 // Takes a strand away, and gives back all that it cost.
 pub fn Network.prune(edit self, strand: Strand) {
   claim every other: Strand {

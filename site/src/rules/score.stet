@@ -1,7 +1,7 @@
 // The score combines the lights that still glow with the growth that was saved.
 import ./glow { Trail, joined_mushrooms, leads_from_food, lights }
 import ./lattice { Pore, Strand }
-import ./level { Growth, Level }
+import ./level { Growth }
 import ./network { Network }
 import ./slug { choose_bites, is_fair }
 
@@ -59,11 +59,9 @@ pub spec fn is_score_of(network: Network, score: Score) -> Bool {
   any outcome: Attack { is_attack_on(network, outcome) and outcome.score == score }
 }
 
-// The order in which a network's strands grew makes no difference to its score, and nor does its
-// log's name.
+// The order in which a network's strands grew makes no difference to its score.
 pub proof fn order_makes_no_difference(a: Network, b: Network) {
-  require Level { ..a.level, name: b.level.name } == b.level
-    and is_permutation(a.strands, b.strands)
+  require a.level == b.level and is_permutation(a.strands, b.strands)
   claim every of_a: Score, of_b: Score {
     if is_score_of(a, of_a) and is_score_of(b, of_b) { of_a == of_b }
   }
