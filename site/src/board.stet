@@ -15,7 +15,7 @@ import ./rules/network { Network }
 var times_wiped = 0
 
 live seed = if game.mode == :playing and game.puzzle.id is :numbered(number) { number } else { 0 }
-live network = if game.is_growing { hand.draft } else { game.network_on_show }
+live network = if game.is_growing { hand.preview } else { game.network_on_show }
 
 live scene = if game.is_editing {
   Scene {
@@ -32,7 +32,7 @@ live scene = if game.is_editing {
 live own_scene = Scene {
   network: @network,
   hunt: game.hunt,
-  shows_how: game.is_first_move and hand.draft.strands.is_empty(),
+  shows_how: game.is_first_move and hand.preview.strands.is_empty(),
   pin: hand.pin,
   cursor: hand.cursor,
   is_cursor_red: hand.refusal is not none or hand.tool == :prune,

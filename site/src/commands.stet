@@ -21,7 +21,7 @@ pub table Command | label: Str            | keys: shortcuts.Keys {
   make_log        | "Make a log"          | ""
   start_from_log  | "Start from this log" | ""
   try_draft       | "Try it"              | "t"
-  edit_draft      | "Edit"                | "e"
+  stop_trying     | "Edit"                | "e"
   finish          | "Finish"              | ""
   help            | "How to play"         | "?"
   cancel          | "Drop the thread"     | "escape"
@@ -59,7 +59,7 @@ pub fn is_allowed(command: Command) -> Bool {
     :keep_growing => game.verdict is not none
     :show_elder | :next_log => game.verdict is not none and game.mode == :playing
     :try_draft => game.is_editing and game.design.lacks().is_empty()
-    :edit_draft => game.mode == :trying
+    :stop_trying => game.mode == :trying
 
     // The try has been recorded by then, and the button would give away how it ends.
     :finish => game.can_finish and not game.is_hunting
@@ -99,7 +99,7 @@ pub fn run(command: Command) {
       none => @popup = :forest
     }
     :choose_log => @popup = :forest
-    :make_log | :edit_draft => {
+    :make_log | :stop_trying => {
       game.open_maker()
       show_log()
     }

@@ -1,13 +1,12 @@
 // The draft as it's being edited, with what can be undone.
 import extra/undo { History }
+import ./history { empty_history }
 import ./rules/design { Design, Edit, Excess, Name }
 
 pub type Drafting { pub readonly design: Design, pub readonly history: History<Design> }
   claim every method except [rename, follow] { @design.name == old @design.name }
 
-pub fn Drafting.new(design: Design) -> Drafting {
-  Drafting { design, history: History.new(max_steps: 200) }
-}
+pub fn Drafting.new(design: Design) -> Drafting { Drafting { design, history: empty_history() } }
 
 // An edit that makes no difference isn't a step for Undo.
 pub fn Drafting.apply(edit self, change: Edit) -> Excess? {

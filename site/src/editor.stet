@@ -12,7 +12,7 @@ pub var is_press_stopped = false
 
 pub live objection = if @is_press_stopped { Objection.bad_growth } else { @last_objection }
 
-pub fn apply(change: Edit) { note_excess(game.edit_draft(change)) }
+pub fn apply(change: Edit) { note_excess(game.change_design(change)) }
 
 // A stroke that's still being made is explained as it goes.
 pub fn note_excess(excess: Excess?) { @last_objection = excess.map(it => Objection.too_many(it)) }

@@ -162,7 +162,7 @@ pub fn open_maker() {
 pub fn start_from_log() {
   source = Design.of_level(@chosen.level) else panic("every log is within a maker's limits")
   open_maker()
-  _ = edit_draft(:start_from(source))
+  _ = change_design(:start_from(source))
 }
 
 pub fn try_draft() {
@@ -177,7 +177,7 @@ pub fn finish_draft() {
   open_log(@save.change(it => it.finish_draft()) else return)
 }
 
-pub fn edit_draft(change: Edit) -> Excess? {
+pub fn change_design(change: Edit) -> Excess? {
   var excess: Excess? = none
   move_in_maker(it => excess = it.apply(change))
   excess

@@ -46,12 +46,12 @@ pub var brush = Brush.soft
 tested claim if @gesture is :stretching(thread) { @cursor == thread.last_target }
 
 // The network as it would be if the gesture finished now.
-pub live draft = @gesture.change()?.made_to(game.network) else game.network
+pub live preview = @gesture.change()?.made_to(game.network) else game.network
 
 // And the same for the log itself.
 pub live level = if game.is_editing { painted_design().0.level() } else { game.puzzle.level }
 
-pub live lights_glowing = lights(@draft, [])
+pub live lights_glowing = lights(@preview, [])
 pub live pin = if @gesture is :stretching(thread) { thread.pores.first() } else { none }
 
 fn Gesture.change(self) -> Change? {
@@ -132,7 +132,7 @@ fn steer_thread(start: Press, pore: Pore, point: Point) {
 
 fn steer_shears(start: Press, pore: Pore, point: Point) {
   aim_at(pore)
-  crossed = sheared(@draft.strands, start.layout, start.last_point, point)
+  crossed = sheared(@preview.strands, start.layout, start.last_point, point)
   if edit @gesture is :pruning(cut) { cut.extend(crossed) }
 }
 

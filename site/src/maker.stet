@@ -47,7 +47,7 @@ pub view Maker() {
 pub view DraftButtons() {
   <div class="buttons draft-buttons">
     <DraftButton
-      command={if game.is_editing { Command.try_draft } else { Command.edit_draft }}
+      command={if game.is_editing { Command.try_draft } else { Command.stop_trying }}
       class.try={game.is_editing}
     />
     <DraftButton command={:finish} class="primary"/>

@@ -1,5 +1,6 @@
 // One log as it's being played: its network, what can be undone, and the slugs' visit.
 import extra/undo { History }
+import ./history { empty_history }
 import ./hunt { Act, Hunt }
 import ./progress { Progress }
 import ./puzzles/puzzle { Puzzle }
@@ -37,7 +38,7 @@ pub fn Play.new(puzzle: Puzzle, progress: Progress) -> Play {
   claim result.puzzle == puzzle and result.network == progress.network_in(puzzle)
   claim result.hunt is none
 
-  Play { puzzle, network: progress.network_in(puzzle), history: History.new(max_steps: 200) }
+  Play { puzzle, network: progress.network_in(puzzle), history: empty_history() }
 }
 
 pub fn Play.is_hunting(self) -> Bool { @hunt is some(hunt) and not hunt.has_reached(:finished) }

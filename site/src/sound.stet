@@ -25,9 +25,9 @@ task chime_for_each_light {
 
 task tick_for_each_strand {
   loop {
-    before = hand.draft.strands.size
-    await until hand.draft.strands.size != before
-    play(if hand.draft.strands.size > before { 330.0 } else { 220.0 }, :triangle, 0.06)
+    before = hand.preview.strands.size
+    await until hand.preview.strands.size != before
+    play(if hand.preview.strands.size > before { 330.0 } else { 220.0 }, :triangle, 0.06)
   }
 }
 

@@ -28,9 +28,9 @@ view Figures() {
     <div class="growth">
       <dt>"Growth left"</dt>
       <dd>
-        <span id="growth"><b>{hand.draft.growth_left}</b>" of {level.growth}"</span>
+        <span id="growth"><b>{hand.preview.growth_left}</b>" of {level.growth}"</span>
         <span class="gauge">
-          <span style.width="{100 * hand.draft.growth_left / level.growth}%"></span>
+          <span style.width="{100 * hand.preview.growth_left / level.growth}%"></span>
         </span>
       </dd>
     </div>

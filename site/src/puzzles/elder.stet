@@ -11,12 +11,13 @@ import ./routes { all_strands, separate_routes }
 // A regrown network is kept even if it's this many points worse, to get out of dead ends.
 const patience = 2
 
-data Draft { strands: List<Int> = [], lights: Int = 0, cost: Int = 0 }
+// A network that the search has come up with.
+data Candidate { strands: List<Int> = [], lights: Int = 0, cost: Int = 0 }
 
-fn Draft.merit(self) -> Int { @lights * points_per_light - @cost }
+fn Candidate.merit(self) -> Int { @lights * points_per_light - @cost }
 
 pub fn elder_network(level: Level, rounds: Int) -> Network {
-  var rng = random.new(1), current = Draft {}, best = Draft {}
+  var rng = random.new(1), current = Candidate {}, best = Candidate {}
   for _ in 0..rounds {
     next = regrow(level, torn(current, edit rng), edit rng)
     if next.merit() > best.merit() { best = next }
@@ -26,27 +27,27 @@ pub fn elder_network(level: Level, rounds: Int) -> Network {
   Network.regrown(level, best.strands.map(strand => all_strands[strand]))
 }
 
-fn torn(draft: Draft, edit rng: Rng) -> List<Int> {
-  center = all_strands[rng.choice(draft.strands) else return []].low
+fn torn(candidate: Candidate, edit rng: Rng) -> List<Int> {
+  center = all_strands[rng.choice(candidate.strands) else return []].low
   radius = rng.below(7)
-  draft.strands.filter(strand => steps_between(all_strands[strand].low, center) > radius)
+  candidate.strands.filter(strand => steps_between(all_strands[strand].low, center) > radius)
 }
 
 // Makes each mushroom safe in turn, unless there isn't the growth for it.
-fn regrow(level: Level, remains: [Int], edit rng: Rng) -> Draft {
-  var prices = rough_prices(level, edit rng), draft = Draft {}
+fn regrow(level: Level, remains: [Int], edit rng: Rng) -> Candidate {
+  var prices = rough_prices(level, edit rng), candidate = Candidate {}
   for strand in remains { prices[strand] = 2 }
 
   for mushroom in rng.sample(level.mushrooms, level.mushrooms.size) {
     routes = separate_routes(mushroom, level.food, prices, level.slugs + 1) else continue
-    added = routes.filter(strand => not draft.strands.has(strand))
-    cost = draft.cost + added.sum(strand => level.price(all_strands[strand]))
+    added = routes.filter(strand => not candidate.strands.has(strand))
+    cost = candidate.cost + added.sum(strand => level.price(all_strands[strand]))
     if cost > level.growth { continue }
     for strand in added { prices[strand] = 1 }
-    draft = Draft { strands: draft.strands + added, lights: draft.lights + 1, cost }
+    candidate = Candidate { strands: candidate.strands + added, lights: candidate.lights + 1, cost }
   }
 
-  draft
+  candidate
 }
 
 // These are scaled up, so that a strand that's already there is nearly free. Their noise makes each
