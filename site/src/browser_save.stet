@@ -41,10 +41,12 @@ pub helper shared_progress(on.news, on.damage) {
 
   // Changes `progress`, and saves it if there's room.
   pub fn change<Result: Owned>(make_change: pure fn(edit Progress) -> Result) -> Result {
-    if @stray is some(stray) and stray.stand_in is some(stand_in) {
+    // Keep the `take`. Without it the compiler stops sharing maps between copies of a Progress, and
+    // each move copies the whole save.
+    if edit @stray is some(stray) and stray.stand_in.take() is some(stand_in) {
       var mended = copy stand_in
       answer = make_change(edit mended)
-      write_over(stray.text, mended)
+      write_over(copy stray.text, mended)
       return answer
     }
 
@@ -55,7 +57,6 @@ pub helper shared_progress(on.news, on.damage) {
 
   fn write_over(text: Text, mended: Progress) {
     if @slot.found != mended or @slot.has_failed {
-      @stray = Stray { text, stand_in: none }
       @slot.set(mended)
       return note_slots_save()
     }
