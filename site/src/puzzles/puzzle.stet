@@ -113,7 +113,6 @@ pub proof fn a_renamed_link_plays_the_same(own: MadeId, sent: MadeId, name: Fini
       Network.regrown(renamed.level(), contents.elder),
     )
     prove renamed.lacks().is_empty()
-    prove is_score_of(a, attack(a).score) and is_score_of(b, attack(b).score)
     order_makes_no_difference(a, b)
   }
 }
